@@ -1,0 +1,93 @@
+// Which way the craft is pointing, and how to work that out from stars that it has recognized.
+
+import random
+import vectors { Vec3, vec3 }
+import extra/space { Mat3, Quat }
+import ./sky { Direction }
+
+// The rotation from the camera's axes (x forward, y left and z up) to the sky's.
+pub type Orientation { rotation: Quat<F64> }
+
+// In degrees. With no roll, north is up. A positive roll turns the camera clockwise.
+pub data Angles { right_ascension: F64, declination: F64, roll: F64 }
+
+// Where the camera saw a star, and where that star is in the sky.
+pub data Sighting { seen: Direction, star: Direction }
+
+pub Angles is Shown {
+  fn text(self) -> Text {
+    "ra {@right_ascension.to_fixed(4)} dec {@declination.to_fixed(4)} roll {@roll.to_fixed(4)}"
+  }
+}
+
+pub fn Orientation.of(angles: Angles) -> Orientation {
+  yaw = angles.right_ascension.to_radians()
+  pitch = -angles.declination.to_radians()
+  Orientation { rotation: Quat.from_euler(:zyx, yaw, pitch, angles.roll.to_radians()) }
+}
+
+pub fn Orientation.angles(self) -> Angles {
+  (yaw, pitch, roll) = @rotation.to_euler(:zyx)
+  Angles {
+    right_ascension: yaw.to_degrees().floor_mod(360.0),
+    declination: -pitch.to_degrees(),
+    roll: roll.to_degrees().floor_mod(360.0),
+  }
+}
+
+// Every orientation is equally likely.
+pub fn Orientation.tumbled(edit rng: random.Rng) -> Orientation {
+  Orientation.of(Angles {
+    right_ascension: 360.0 * rng.float(),
+    declination: (2.0 * rng.float() - 1.0).asin().to_degrees(),
+    roll: 360.0 * rng.float(),
+  })
+}
+
+pub fn Orientation.to_sky(self, seen: Direction) -> Direction { @rotation.rotate(seen) }
+
+pub fn Orientation.to_camera(self, star: Direction) -> Direction {
+  @rotation.inverse().rotate(star)
+}
+
+// Returns the orientation that lines up two sightings, sharing any error equally between them.
+// Returns none if they're in the same place or opposite, since the craft could then roll freely.
+pub fn Orientation.through(a: Sighting, b: Sighting) -> Orientation? {
+  camera_axes = try axes_of_pair(a.seen, b.seen)
+  sky_axes = try axes_of_pair(a.star, b.star)
+  Orientation { rotation: try Quat.from_mat3(sky_axes.times(camera_axes.transpose())) }
+}
+
+fn axes_of_pair(a: Direction, b: Direction) -> Mat3<F64>? {
+  middle = try (a + b).normalize()
+  along = try (a - b).normalize()
+  Mat3 { x: middle, y: along, z: middle.cross(along) }
+}
+
+// Returns the least-squares fit to the sightings, starting from this orientation, which has to be
+// within a few degrees of it. Returns none if they don't settle the roll.
+pub fn Orientation.refined(self, sightings: [Sighting]) -> Orientation? {
+  // Each step about squares the error, so three leave far less than any camera's jitter.
+  var best = self
+  for _ in 0..3 { best = try best.stepped_toward(sightings) }
+  best
+}
+
+// One Gauss-Newton step. Think of a spring from each sighting to its star: the step is the turn
+// that balances them.
+fn Orientation.stepped_toward(self, sightings: [Sighting]) -> Orientation? {
+  var torque = Vec3<F64>.zero(), stiffness = Mat3<F64>.from_scale(Vec3.zero())
+  for sighting in sightings {
+    at = @to_sky(sighting.seen)
+    torque += at.cross(sighting.star)
+    stiffness += Mat3.identity() - Mat3 { x: at.scale(at.x), y: at.scale(at.y), z: at.scale(at.z) }
+  }
+
+  turn = Quat.from_rotation_vector((try stiffness.inverse()).apply(torque))
+  Orientation { rotation: try turn.times(@rotation).normalize() }
+}
+
+// The size in radians of the one turn that takes this orientation to the other.
+pub fn Orientation.angle_to(self, other: Orientation) -> F64 {
+  other.rotation.times(@rotation.inverse()).to_rotation_vector().length()
+}
