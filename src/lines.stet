@@ -25,4 +25,10 @@ pub fn Line.number_pair(self) -> (F64, F64)? {
   (try first.to_float(), try second.to_float())
 }
 
+// Returns none unless the line is exactly this name and a finite number.
+pub fn Line.number_named(self, name: Str) -> F64? {
+  [first, second] = @text.words().list() else return none
+  if first == name { second.to_float() } else { none }
+}
+
 pub fn Line.is_not(self, expected: Str) -> BadLine { BadLine { number: @number, expected } }

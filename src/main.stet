@@ -1,20 +1,44 @@
 // The starnav command. Only this module touches files, the terminal or the clock.
 import cli
+import error
 import io
-import ./sky
+import random
+import system
+import ./camera { Camera, FieldOfView, Jitter }
+import ./glimpse { Chance, Faults, Glimpse, SpeckCount }
+import ./lines
+import ./orientation { Angles, Orientation }
+import ./sky { Sky, StarCount }
 
 // Works out where a lost spacecraft is pointing, from one noisy view of an invented sky.
 type Command =
-  | sky(SkyOptions)  // invent a sky
+  | sky(SkyOptions)                         // invent a sky
+  | glimpse(sky: cli.File, GlimpseOptions)  // simulate one view of a sky
 
 data SkyOptions {
-  stars: sky.StarCount = 10_000,  // how many stars
-  seed: Int = 1,                  // the same seed gives the same sky
-  out: cli.File?,                 // where to save it, instead of printing it
+  stars: StarCount = 10_000,  // how many stars
+  seed: Int = 1,              // the same seed gives the same sky
+  out: cli.File?,             // where to save it, instead of printing it
 }
+
+data GlimpseOptions {
+  ra: Turn?,                // the right ascension to aim at, in degrees, instead of a random one
+  dec: Declination?,        // the declination, likewise
+  roll: Turn?,              // the roll, likewise
+  fov: FieldOfView = 15.0,  // the field of view, in degrees
+  jitter: Jitter = 0.5,     // the standard deviation of a star's position, in pixels
+  missing: Chance = 0.1,    // the chance that a star isn't seen
+  specks: SpeckCount = 5,   // how many false spots to add
+  seed: Int = 1,            // the same seed gives the same glimpse
+  out: cli.File?,           // where to save it, instead of printing it
+}
+
+type Turn = F64 where 0.0 <= it <= 360.0, "has to be from 0 to 360 degrees"
+type Declination = F64 where -90.0 <= it <= 90.0, "has to be from -90 to 90 degrees"
 
 Command is cli.Cli
 SkyOptions is cli.Cli { out as "-o --out FILE" }
+GlimpseOptions is cli.Cli { out as "-o --out FILE" }
 
 const exit_trouble: u8 = 2
 
@@ -22,9 +46,42 @@ fn invent_sky(options: SkyOptions) {
   io.save_or_print(options.out?.path(), write => sky.invent(options.stars, options.seed, write))
 }
 
+fn simulate_glimpse(sky_file: cli.File, options: GlimpseOptions) {
+  if options.out is some(out) { refuse_to_overwrite(sky_file, out) }
+  var rng = random.new(options.seed)
+  tumbled = Orientation.tumbled(edit rng).angles()
+  truth = Angles {
+    right_ascension: options.ra else tumbled.right_ascension,
+    declination: options.dec else tumbled.declination,
+    roll: options.roll else tumbled.roll,
+  }
+
+  camera = Camera { field_of_view: options.fov, jitter: options.jitter }
+  faults = Faults { missing: options.missing, specks: options.specks }
+  view = Glimpse.simulate(read_sky(sky_file), Orientation.of(truth), camera, faults, edit rng)
+
+  // The truth is only a comment, so the solver never sees it.
+  io.save_or_print(options.out?.path(), write => write("# truth: {truth}\n{view.file_text()}"))
+}
+
+fn read_sky(file: cli.File) -> Sky {
+  Sky.parse(io.read_text(file.path())) catch lines.BadLine(e) { fail bad_file(file.text(), "{e}") }
+}
+
+fn bad_file(name: Str, problem: Str) -> error.Error {
+  error.other("{name}: {system.unquoted_line(problem)}")
+}
+
+fn refuse_to_overwrite(sky_file: cli.File, out: cli.File) {
+  if io.is_same_file(sky_file.path(), out.path()) {
+    fail error.other("--out would overwrite the sky")
+  }
+}
+
 fn run(command: Command) -> u8 {
   match command {
     :sky(options) => invent_sky(options)
+    :glimpse(sky_file, options) => simulate_glimpse(sky_file, options)
   }
 
   0

@@ -1,0 +1,54 @@
+// A pinhole camera with a square sensor.
+
+import vectors { vec3 }
+import ./sky { Direction }
+
+pub const sensor_pixels = 1024.0
+
+// In degrees, from edge to edge. A sky file's positions are too coarse for a narrower camera, and a
+// pinhole stretches the edges of a wider one too far.
+pub type FieldOfView = F64 where 0.1 <= it <= 120.0, "has to be from 0.1 to 120 degrees"
+
+// The standard deviation of a spot's position along each axis, in pixels.
+pub type Jitter = F64 where 0.0 <= it <= sensor_pixels, "has to be from 0 to 1024 pixels"
+
+pub data Camera { field_of_view: FieldOfView, jitter: Jitter }
+
+// A point of light, in pixels from the sensor's top left corner.
+pub data Spot { x: F64, y: F64 }
+
+pub fn Spot.is_on_sensor(self) -> Bool { 0.0 <= @x <= sensor_pixels and 0.0 <= @y <= sensor_pixels }
+
+// The angle in radians that a pixel covers at the center of the view, where it covers the most.
+pub fn Camera.pixel_angle(self) -> F64 {
+  2.0 * (@field_of_view.to_radians() / 2.0).tan() / sensor_pixels
+}
+
+// Returns where light from this direction lands, which may be off the sensor, or none if it comes
+// from behind.
+pub fn Camera.spot_of(self, seen: Direction) -> Spot? {
+  if seen.x <= 0.0 { return none }
+  pixel = seen.x * @pixel_angle()
+  Spot { x: sensor_pixels / 2.0 - seen.y / pixel, y: sensor_pixels / 2.0 - seen.z / pixel }
+}
+
+pub fn Camera.direction_of(self, spot: Spot) -> Direction {
+  pixel = @pixel_angle()
+  ray = vec3(1.0, (sensor_pixels / 2.0 - spot.x) * pixel, (sensor_pixels / 2.0 - spot.y) * pixel)
+  ray.scale(1.0 / ray.length())
+}
+
+test "the field of view reaches from edge to edge, with y to the left and z at the top" {
+  camera = Camera { field_of_view: 90.0, jitter: 0.0 }
+  half = 0.5.sqrt()
+  expect sky.distance(camera.direction_of(Spot { x: 0.0, y: 512.0 }), vec3(half, half, 0.0)) < 1e-12
+  expect sky.distance(camera.direction_of(Spot { x: 512.0, y: 0.0 }), vec3(half, 0.0, half)) < 1e-12
+  expect camera.spot_of(vec3(-1.0, 0.0, 0.0)) is none
+}
+
+test "a spot's direction leads back to it" (camera: Camera, x: u8, y: u8) {
+  spot = Spot { x: 4.0 * F64(x), y: 4.0 * F64(y) }
+  expect camera.spot_of(camera.direction_of(spot)) is some(back)
+    and back.x.is_near(spot.x, 1e-6)
+    and back.y.is_near(spot.y, 1e-6)
+}

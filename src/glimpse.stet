@@ -1,0 +1,78 @@
+// One view through the camera. Its file describes the camera, and then has a line for each spot:
+//
+//     fov 15
+//     jitter 0.5
+//     512.25 100.75
+
+import random
+import ./camera { Camera, FieldOfView, Jitter, Spot, sensor_pixels }
+import ./lines { Line }
+import ./orientation { Orientation }
+import ./sky { Sky }
+
+pub data Glimpse { camera: Camera, spots: List<Spot> }
+
+pub type Chance = F64 where 0.0 <= it <= 1.0, "has to be from 0 to 1"
+
+// A spot's number is kept in 32 bits, as a star's is.
+pub type SpeckCount = sky.StarCount
+
+// What goes wrong with a view, besides the camera's jitter.
+pub data Faults { missing: Chance, specks: SpeckCount }
+
+pub fn Glimpse.simulate(
+  sky: Sky,
+  orientation: Orientation,
+  camera: Camera,
+  faults: Faults,
+  edit rng: random.Rng,
+) -> Glimpse {
+  var spots = List<Spot>()
+  for star in sky.stars {
+    exact = camera.spot_of(orientation.to_camera(star)) else continue
+    if not exact.is_on_sensor() or rng.chance(faults.missing) { continue }
+    spot = Spot {
+      x: exact.x + camera.jitter * rng.normal(),
+      y: exact.y + camera.jitter * rng.normal(),
+    }
+
+    if spot.is_on_sensor() { spots.push(spot) }
+  }
+
+  for _ in 0..faults.specks {
+    spots.push(Spot { x: sensor_pixels * rng.float(), y: sensor_pixels * rng.float() })
+  }
+
+  // The order mustn't give away which spots are real.
+  rng.shuffle(edit spots)
+  Glimpse { camera, spots }
+}
+
+pub fn Glimpse.file_text(self) -> Text {
+  var text = "fov {@camera.field_of_view}\njitter {@camera.jitter}\n"
+  for spot in @spots { text.add("{spot.x.to_fixed(3)} {spot.y.to_fixed(3)}\n") }
+  text
+}
+
+pub fn Glimpse.parse(text: Str) -> Glimpse {
+  entries = lines.entries(text)
+  [first, second, ..] = entries else fail lines.BadLine {
+    number: text.lines().size + 1,
+    expected: "a fov line and a jitter line",
+  }
+
+  field_of_view = parse_field_of_view(first) else fail first.is_not("fov, from 0.1 to 120")
+  jitter = parse_jitter(second) else fail second.is_not("jitter, from 0 to 1024")
+  spots =
+    entries[2..].map(line => parse_spot(line) else fail line.is_not("x and y, from 0 to 1024"))
+  Glimpse { camera: Camera { field_of_view, jitter }, spots }
+}
+
+fn parse_field_of_view(line: Line) -> FieldOfView? { FieldOfView.of(try line.number_named("fov")) }
+fn parse_jitter(line: Line) -> Jitter? { Jitter.of(try line.number_named("jitter")) }
+
+fn parse_spot(line: Line) -> Spot? {
+  (x, y) = try line.number_pair()
+  spot = Spot { x, y }
+  if spot.is_on_sensor() { spot } else { none }
+}
