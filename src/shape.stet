@@ -45,20 +45,10 @@ pub inline fn Shape.is_within(self, tolerance: u16, other: Shape) -> Bool {
 
 // A sorting network, which has no branches to mispredict.
 inline fn sort_six(edit xs: [F64; 6]) {
-  for (i, j) in [
-    (0, 5),
-    (1, 3),
-    (2, 4),
-    (1, 2),
-    (3, 4),
-    (0, 3),
-    (2, 5),
-    (0, 1),
-    (2, 3),
-    (4, 5),
-    (1, 2),
-    (3, 4),
-  ] {
-    (xs[i], xs[j]) = (min(xs[i], xs[j]), max(xs[i], xs[j]))
-  }
+  for (i, j) in [(0, 5), (1, 3), (2, 4), (1, 2), (3, 4), (0, 3)] { order(edit xs, i, j) }
+  for (i, j) in [(2, 5), (0, 1), (2, 3), (4, 5), (1, 2), (3, 4)] { order(edit xs, i, j) }
+}
+
+inline fn order(edit xs: [F64; 6], i: Int, j: Int) {
+  (xs[i], xs[j]) = (min(xs[i], xs[j]), max(xs[i], xs[j]))
 }
