@@ -6,19 +6,27 @@ import random
 import system
 import ./camera { Camera, FieldOfView, Jitter }
 import ./glimpse { Chance, Faults, Glimpse, SpeckCount }
+import ./index { Index }
 import ./lines
 import ./orientation { Angles, Orientation }
+import ./quads { NeighborCount }
 import ./sky { Sky, StarCount }
 
 // Works out where a lost spacecraft is pointing, from one noisy view of an invented sky.
 type Command =
   | sky(SkyOptions)                         // invent a sky
+  | index(sky: cli.File, IndexOptions)      // build and save a sky's pattern index
   | glimpse(sky: cli.File, GlimpseOptions)  // simulate one view of a sky
 
 data SkyOptions {
   stars: StarCount = 10_000,  // how many stars
   seed: Int = 1,              // the same seed gives the same sky
   out: cli.File?,             // where to save it, instead of printing it
+}
+
+data IndexOptions {
+  neighbors: NeighborCount = 11,  // group each star with every three of its N nearest
+  out: cli.File,                  // where to save it
 }
 
 data GlimpseOptions {
@@ -38,12 +46,23 @@ type Declination = F64 where -90.0 <= it <= 90.0, "has to be from -90 to 90 degr
 
 Command is cli.Cli
 SkyOptions is cli.Cli { out as "-o --out FILE" }
+IndexOptions is cli.Cli { out as "-o --out FILE" }
 GlimpseOptions is cli.Cli { out as "-o --out FILE" }
 
 const exit_trouble: u8 = 2
 
 fn invent_sky(options: SkyOptions) {
   io.save_or_print(options.out?.path(), write => sky.invent(options.stars, options.seed, write))
+}
+
+fn build_index(sky_file: cli.File, options: IndexOptions) {
+  refuse_to_overwrite(sky_file, options.out)
+  sky = read_sky(sky_file)
+  index = Index.build(sky, options.neighbors)
+  io.save_or_print(options.out.path(), write => write(index.encode()))
+
+  patterns = index.table.patterns.size.with_noun("pattern", "patterns")
+  io.print_error("indexed {patterns} of {sky.stars.size.with_noun("star", "stars")}")
 }
 
 fn simulate_glimpse(sky_file: cli.File, options: GlimpseOptions) {
@@ -81,6 +100,7 @@ fn refuse_to_overwrite(sky_file: cli.File, out: cli.File) {
 fn run(command: Command) -> u8 {
   match command {
     :sky(options) => invent_sky(options)
+    :index(sky_file, options) => build_index(sky_file, options)
     :glimpse(sky_file, options) => simulate_glimpse(sky_file, options)
   }
 

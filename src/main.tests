@@ -1,5 +1,7 @@
 // These tests run the real main on a simulated machine.
-import server/scenarios { CommandResult, check_all_or_nothing, read_file, run_command, write_file }
+import server/scenarios {
+  CommandResult, check_all_or_nothing, read_file, read_file_bytes, run_command, write_file,
+}
 import ./samples { sky_text }
 
 fn with_tool(scene: fn()) { scenarios.run(main, autostart: false, scene) }
@@ -56,10 +58,29 @@ test "a sky that can't be read is named" with scenarios {
 }
 
 test "the output never replaces the sky" with scenarios {
+  command = each("glimpse", "index")
   with_tool(() => {
     write_file("sky", "1 2\n")
-    expect run_command("glimpse sky -o ./sky")
+    expect run_command("{command} sky -o ./sky")
       == CommandResult { exit_code: 2, stderr: "starnav: --out would overwrite the sky\n" }
     expect read_file("sky") == "1 2\n"
+  })
+}
+
+test "index saves a sky's patterns" with scenarios {
+  with_tool(() => {
+    write_file("sky", sky_text(5, 1))
+    expect run_command("index sky -o index")
+      == CommandResult { stderr: "indexed 5 patterns of 5 stars\n" }
+    expect read_file_bytes("index") == Index.build(Sky.parse(sky_text(5, 1)), 11).encode()
+  })
+}
+
+test "whatever fails, an index or a glimpse is saved whole or not at all" with scenarios {
+  command = each("glimpse", "index")
+  with_tool(() => {
+    write_file("sky", sky_text(5, 1))
+    write_file("out", "an older one")
+    check_all_or_nothing("{command} sky -o out")
   })
 }
