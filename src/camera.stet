@@ -24,6 +24,10 @@ pub fn Camera.pixel_angle(self) -> F64 {
   2.0 * (@field_of_view.to_radians() / 2.0).tan() / sensor_pixels
 }
 
+// How far from its star a spot may be, in radians. Jitter leaves about 1 real spot in 450 beyond
+// 3.5 standard deviations. The fifth of a pixel is for the rounding in files.
+pub fn Camera.match_radius(self) -> F64 { (3.5 * @jitter + 0.2) * @pixel_angle() }
+
 // Returns where light from this direction lands, which may be off the sensor, or none if it comes
 // from behind.
 pub fn Camera.spot_of(self, seen: Direction) -> Spot? {

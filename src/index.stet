@@ -46,7 +46,7 @@ pub table Refusal | reason: Str {
 }
 
 pub fn Index.build(sky: Sky, neighbors: NeighborCount) -> Index {
-  neighborhoods = Neighborhoods.new(sky.stars, KdTree.new(sky.stars), neighbors)
+  neighborhoods = Neighborhoods.new(KdTree.new(sky.stars), neighbors)
   by_star = parallel.filled_by(sky.stars.size, star => {
     neighborhoods.quads_at(u32(star)).filter_map(stars => {
       Pattern { shape: try Shape.of(quads.corners(stars, sky.stars)), stars }

@@ -8,16 +8,16 @@ const leaf_size = 8
 
 // The tree has no pointers. The middle node of a range splits it: those before it are no further
 // along its axis, and those after it are no less far.
-pub type KdTree { nodes: List<Node> }
+pub type KdTree { pub readonly points: List<Direction>, nodes: List<Node> }
 type Node { at: Direction, number: u32, axis: u8 }
 
-// A point's number is its position in the list that the tree was made from.
+// A point's number is its position in the tree's `points`.
 pub data Nearby { number: u32, distance_squared: F64 }
 
 pub fn KdTree.new(points: [Direction]) -> KdTree {
   var nodes = List.filled_by(points.size, i => Node { at: points[i], number: u32(i), axis: 0 })
   arrange(edit nodes)
-  KdTree { nodes }
+  KdTree { points, nodes }
 }
 
 fn arrange(edit nodes: [Node]) {

@@ -14,11 +14,10 @@ pub type NeighborCount = Int where 3 <= it <= 32, "has to be from 3 to 32"
 // Each point has a row of `width` neighbors, nearest first.
 pub type Neighborhoods { width: Int, rows: List<u32> } where 0 <= width <= 32
 
-// The tree has to have been made from these points.
-pub fn Neighborhoods.new(points: [Direction], tree: KdTree, count: NeighborCount) -> Neighborhoods {
-  width = min(count, max(points.size - 1, 0))
+pub fn Neighborhoods.new(tree: KdTree, count: NeighborCount) -> Neighborhoods {
+  width = min(count, max(tree.points.size - 1, 0))
   var rows = List<u32>(), found = List<Nearby>()
-  for number, point in points {
+  for number, point in tree.points {
     // The point itself is usually first, but needn't be there at all if others coincide with it.
     tree.nearest(point, width + 1, edit found)
     found.retain(near => near.number != number)

@@ -6,7 +6,7 @@ type FewNeighbors = Int where 3 <= it <= 7
 
 // Each quad is sorted, so that two with the same stars are equal.
 fn all_quads(points: [Direction], count: NeighborCount) -> List<List<Int>> {
-  neighborhoods = Neighborhoods.new(points, KdTree.new(points), count)
+  neighborhoods = Neighborhoods.new(KdTree.new(points), count)
   List
     .filled_by(points.size, anchor => neighborhoods.quads_at(u32(anchor)))
     .flatten()

@@ -1,0 +1,90 @@
+// Decides whether a guessed orientation is right, by checking it against every spot in view. A Fix
+// can only come from here, so however a guess was made, it's never reported without this check.
+
+import ./kd_tree { KdTree, Nearby }
+import ./orientation { Orientation, Sighting }
+import ./sky { Direction, distance }
+
+pub const fewest_stars = 8
+
+// A guess comes from a pattern, so four stars line up whether it's right or wrong.
+const pattern_stars = 4
+
+// The most likely that it may be for a wrong guess to line up as many other stars by luck.
+const max_luck = 1e-9
+
+// How crowded the sky is around a spot is measured out to this many match radii.
+const crowd_radii = 8.0
+
+// Each fit brings in spots further from the pattern. It seldom takes more than three to settle.
+const max_fits = 8
+
+// The number of a spot, and of the star that it turned out to be.
+pub data Pair { spot: Size, star: u32 }
+
+pub type Fix { pub readonly orientation: Orientation, pub readonly pairs: List<Pair> }
+
+// `near_misses` counts the other stars around the spots.
+type Tally { pairs: List<Pair>, near_misses: Size }
+
+// Refines the guess, and returns it if enough of the spots then land within `radius` of a star.
+pub fn confirm(guess: Orientation, spots: [Direction], stars: KdTree, radius: F64) -> Fix? {
+  var orientation = guess, tally = pair_up(guess, spots, stars, radius)
+  for _ in 0..max_fits {
+    sightings =
+      tally.pairs.map(pair => Sighting { seen: spots[pair.spot], star: stars.points[pair.star] })
+    orientation = try orientation.refined(sightings)
+    before = replace(edit tally, pair_up(orientation, spots, stars, radius))
+    if tally.pairs == before.pairs { break }
+  }
+
+  // In a cluster, a wrong guess hits far more stars than the sky's average would suggest.
+  local_luck = F64(tally.near_misses) / (crowd_radii * crowd_radii)
+  lucky_hits = max(average_luck(spots.size, stars.points.size, radius), local_luck)
+  if not is_enough(tally.pairs.size, lucky_hits) { return none }
+  Fix { orientation, pairs: tally.pairs }
+}
+
+// Returns false if there's no use in searching, since it wouldn't be enough for every spot to
+// match.
+pub fn is_possible(spot_count: Size, star_count: Size, radius: F64) -> Bool {
+  is_enough(min(spot_count, star_count), average_luck(spot_count, star_count, radius))
+}
+
+// Pairs each spot with the nearest star, if that's within the radius and not yet spoken for.
+fn pair_up(orientation: Orientation, spots: [Direction], stars: KdTree, radius: F64) -> Tally {
+  var pairs = List<Pair>(), near_misses: Size = 0
+  var spoken_for = Set<u32>(), crowd = List<Nearby>()
+  for spot, seen in spots {
+    at = orientation.to_sky(seen)
+    stars.within(at, crowd_radii * radius, edit crowd)
+    star = crowd.min_by(near => near.distance_squared)?.number else continue
+    is_hit = distance(at, stars.points[star]) <= radius
+    near_misses += crowd.size - Int(is_hit)
+    if not is_hit or spoken_for.has(star) { continue }
+
+    pairs.push(Pair { spot, star })
+    spoken_for.add(star)
+
+    // Stars that blur together line up together, so they're only one piece of evidence.
+    for near in crowd {
+      if near.distance_squared <= 4.0 * radius * radius { spoken_for.add(near.number) }
+    }
+  }
+
+  Tally { pairs, near_misses }
+}
+
+// How many spots a wrong guess puts on stars, on average. A star's circle is r²/4 of the sphere.
+fn average_luck(spot_count: Size, star_count: Size, radius: F64) -> F64 {
+  F64(spot_count) * F64(star_count) * radius * radius / 4.0
+}
+
+// Whether this many stars confirm a guess, where a wrong one would hit `lucky_hits` on average.
+fn is_enough(stars: Size, lucky_hits: F64) -> Bool {
+  if stars < fewest_stars { return false }
+
+  // This is the Chernoff bound on the chance of so many hits.
+  hits = F64(stars - pattern_stars)
+  hits > lucky_hits and hits - lucky_hits + hits * (lucky_hits / hits).ln() < max_luck.ln()
+}

@@ -1,0 +1,78 @@
+import random
+import ./orientation { Angles }
+import ./sky { Sky }
+
+const radius = 0.0005
+
+fn rolled(roll: F64) -> Orientation {
+  Orientation.of(Angles { right_ascension: 100.0, declination: 0.0, roll })
+}
+
+// Stars in a square this many degrees wide, which `rolled` looks straight at.
+fn patch(count: Size, width: F64, seed: Int) -> List<Direction> {
+  var rng = random.new(seed), text = ""
+  for _ in 0..count {
+    text.add("{100.0 + width * (rng.float() - 0.5)} {width * (rng.float() - 0.5)}\n")
+  }
+
+  Sky.parse(text).stars
+}
+
+fn as_seen(stars: [Direction]) -> List<Direction> { stars.map(star => rolled(0.0).to_camera(star)) }
+
+test "eight stars confirm an orientation, and seven don't" {
+  stars = patch(20, 15.0, 1)
+  tree = KdTree.new(stars)
+  expect confirm(rolled(0.0), as_seen(stars[..8]), tree, radius) is some(fix)
+    and fix.pairs == List.filled_by(8, i => Pair { spot: i, star: u32(i) })
+  expect confirm(rolled(0.0), as_seen(stars[..7]), tree, radius) is none
+  expect is_possible(8, 20, radius) and not is_possible(7, 20, radius)
+}
+
+test "a rough guess is refined until it takes in the distant stars too" {
+  stars = patch(4, 2.0, 1) + patch(40, 15.0, 2)
+  spots = as_seen(stars + patch(10, 15.0, 3))
+  expect pair_up(rolled(1.0), spots, KdTree.new(stars), radius).pairs.size < 10
+  expect confirm(rolled(1.0), spots, KdTree.new(stars), radius) is some(fix)
+    and fix.pairs.size == 44
+    and fix.orientation.angle_to(rolled(0.0)) < 1e-9
+}
+
+test "a star counts once, however many spots are on it" {
+  stars = patch(7, 15.0, 1)
+  expect confirm(rolled(0.0), as_seen(stars.repeat(5)), KdTree.new(stars), radius) is none
+}
+
+test "a double star counts once" {
+  singles = patch(7, 15.0, 1)
+  doubles = singles + singles.map(star => rolled(0.1).to_sky(rolled(0.0).to_camera(star)))
+  expect confirm(rolled(0.0), as_seen(doubles), KdTree.new(doubles), radius) is none
+}
+
+test "in a dense cluster, a wrong roll isn't confirmed by the stars that it happens to hit" {
+  stars = patch(300, 2.0, 1)
+  (spots, tree) = (as_seen(stars), KdTree.new(stars))
+  wrong = rolled(each(40.0, 90.0, 180.0))
+  expect pair_up(wrong, spots, tree, radius).pairs.size > 25
+  expect confirm(wrong, spots, tree, radius) is none
+  expect confirm(rolled(0.0), spots, tree, radius) is not none
+}
+
+// This adds up the Poisson distribution's tail, which the code only bounds.
+test "enough stars are too many for luck, and not many more are asked for" {
+  for lucky_hits in [0.001, 0.03, 0.5, 3.0, 40.0] {
+    needed = List.filled_by(200, n => is_enough(n, lucky_hits)).find(true) else panic("200 will do")
+    expect chance_of_at_least(needed - 4, lucky_hits) < 1e-9
+    expect needed == 8 or chance_of_at_least(needed - 4 - 5, lucky_hits) > 1e-9
+  }
+}
+
+fn chance_of_at_least(hits: Int, mean: F64) -> F64 {
+  var term = (-mean).exp(), total = 0.0
+  for k in 0..400 {
+    if k >= hits { total += term }
+    term *= mean / F64(k + 1)
+  }
+
+  total
+}
