@@ -1,5 +1,6 @@
 // Which way the craft is pointing, and how to work that out from stars that it has recognized.
 
+import arrays
 import random
 import vectors { Vec3, vec3 }
 import extra/space { Mat3, Quat }
@@ -90,4 +91,12 @@ fn Orientation.stepped_toward(self, sightings: [Sighting]) -> Orientation? {
 // The size in radians of the one turn that takes this orientation to the other.
 pub fn Orientation.angle_to(self, other: Orientation) -> F64 {
   other.rotation.times(@rotation.inverse()).to_rotation_vector().length()
+}
+
+// Returns this orientation's place in a grid whose cells are about `width` radians across.
+pub fn Orientation.cell(self, width: F64) -> [Int; 3] {
+  turn = @rotation.to_rotation_vector()
+  arrays.map([turn.x, turn.y, turn.z], angle => {
+    (angle / width).floor().to_int() else panic("a turn is at most pi")
+  })
 }

@@ -1,0 +1,92 @@
+// Solves a glimpse. Each pattern that matches four spots votes for an orientation. As soon as a few
+// agree, that orientation is checked, so a typical solve only looks up a handful of patterns.
+
+import ./confirm { Fix }
+import ./glimpse { Glimpse }
+import ./index { Index }
+import ./kd_tree { KdTree }
+import ./matching { Match }
+import ./orientation { Orientation, Sighting }
+import ./quads { Neighborhoods }
+import ./sky { Direction, Sky }
+
+// Orientations in the same cell, about 2 degrees wide, count as the same vote. One that's on a
+// cell's edge has its votes split, which only delays it a little.
+const ballot_width = 0.035
+
+// An orientation is checked when it has this many votes, and again each time that they double.
+const quorum = 3
+
+// If no orientation with a quorum is confirmed, this many of the leading ones get a last check.
+const runners_up = 16
+
+pub type Navigator { stars: KdTree, index: Index }
+
+// `fix` is none if the craft is still lost.
+pub data Solution { fix: Fix?, lookups: Size }
+
+// The votes for one orientation: the first match's guess, and every voter's four sightings.
+type Ballot {
+  guess: Orientation,
+  sightings: List<Sighting> = [],
+  votes: Size = 0,
+  next_check: Size = quorum,
+}
+
+pub fn Navigator.new(sky: Sky, take index: Index) -> Navigator {
+  require index.sky_fingerprint == sky.fingerprint
+
+  Navigator { stars: KdTree.new(sky.stars), index }
+}
+
+pub fn Navigator.solve(self, glimpse: Glimpse) -> Solution {
+  spots = glimpse.spots.map(spot => glimpse.camera.direction_of(spot))
+  radius = glimpse.camera.match_radius()
+  var lookups: Size = 0
+  if not confirm.is_possible(spots.size, @stars.points.size, radius) {
+    return Solution { fix: none, lookups }
+  }
+
+  neighborhoods = Neighborhoods.new(KdTree.new(spots), @index.neighbors)
+  var ballots = Map<[Int; 3], Ballot>()
+
+  // A spot near the edge has neighbors that are out of view, so start in the middle.
+  for anchor in spots.sorted_indexes((a, b) => a.x > b.x) {
+    for quad in neighborhoods.quads_at(u32(anchor)) {
+      lookups += 1
+      for found in matching.matches(
+        quads.corners(quad, spots),
+        radius,
+        @index.table,
+        @stars.points,
+      ) {
+        cell = found.orientation.cell(ballot_width)
+        edit ballot = ballots.get_or_insert(cell, Ballot { guess: found.orientation })
+        is_due = ballot.add_vote(found)
+        if is_due and @check(ballot, spots, radius) is some(fix) {
+          return Solution { fix, lookups }
+        }
+      }
+    }
+  }
+
+  leaders = ballots.values().sorted_by(ballot => -ballot.votes)
+  for ballot in leaders.first_items(runners_up) {
+    if @check(ballot, spots, radius) is some(fix) { return Solution { fix, lookups } }
+  }
+
+  Solution { fix: none, lookups }
+}
+
+// Returns true if it's time to check the ballot.
+fn Ballot.add_vote(edit self, voter: Match) -> Bool {
+  @sightings.extend(voter.sightings)
+  @votes += 1
+  if @votes < @next_check { return false }
+  @next_check *= 2
+  true
+}
+
+fn Navigator.check(self, ballot: Ballot, spots: [Direction], radius: F64) -> Fix? {
+  confirm.confirm(try ballot.guess.refined(ballot.sightings), spots, @stars, radius)
+}

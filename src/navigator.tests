@@ -1,0 +1,88 @@
+import random
+import ./camera { Camera, Spot }
+import ./glimpse { Faults }
+import ./orientation { Angles }
+import ./samples { random_sky }
+
+// A small sky and a wide camera see about as many stars at once as the defaults do.
+const wide = Camera { field_of_view: 60.0, jitter: 0.5 }
+const usual = Faults { missing: 0.1, specks: 5 }
+
+fn navigator_for(sky: Sky) -> Navigator {
+  Navigator.new(sky, Index.build(sky, 7) catch _ { panic("a small index fits") })
+}
+
+// Checks a fix by the rule in NOTES.md, with none of the solver's own bookkeeping.
+fn expect_confirmed(fix: Fix, sky: Sky, view: Glimpse) {
+  var confirming = Set<Int>()
+  for number, star in sky.stars {
+    at = view.camera.spot_of(fix.orientation.to_camera(star)) else continue
+    if view.spots.any(spot => (spot.x - at.x).hypot(spot.y - at.y) < 4.0) { confirming.add(number) }
+  }
+
+  expect confirming.size >= 8 and fix.pairs.all(pair => confirming.has(pair.star))
+}
+
+test "glimpses are solved, despite jitter, missing stars and specks" {
+  faults = each(Faults { missing: 0.0, specks: 0 }, usual, Faults { missing: 0.3, specks: 25 })
+  sky = random_sky(600, 1)
+  navigator = navigator_for(sky)
+  var rng = random.new(1)
+  for _ in 0..10 {
+    truth = Orientation.tumbled(edit rng)
+    view = Glimpse.simulate(sky, truth, wide, faults, edit rng)
+    fix = navigator.solve(view).fix else panic("it's still lost")
+    expect fix.orientation.angle_to(truth).to_degrees() < 0.1
+    expect_confirmed(fix, sky, view)
+  }
+}
+
+// At a half turn, tiny errors send the votes to opposite sides of the grid.
+test "a perfect camera is solved exactly, at the poles and at a half turn" {
+  sky = random_sky(600, 1)
+  navigator = navigator_for(sky)
+  var rng = random.new(1)
+  for (right_ascension, declination) in [(0.0, 0.0), (180.0, 0.0), (10.0, 90.0), (10.0, -90.0)] {
+    truth = Orientation.of(Angles { right_ascension, declination, roll: 0.0 })
+    view = Glimpse.simulate(sky, truth, Camera { ..wide, jitter: 0.0 }, usual, edit rng)
+    expect navigator.solve(view).fix is some(fix) and fix.orientation.angle_to(truth) < 1e-9
+  }
+}
+
+test "another sky, a mirror image or a cloud of specks leaves the craft lost" {
+  (sky, other) = (random_sky(600, 1), random_sky(600, 2))
+  navigator = navigator_for(sky)
+  var rng = random.new(1)
+  for _ in 0..5 {
+    truth = Orientation.tumbled(edit rng)
+    real = Glimpse.simulate(sky, truth, wide, usual, edit rng)
+    for view in [
+      Glimpse.simulate(other, truth, wide, usual, edit rng),
+      Glimpse { camera: wide, spots: real.spots.map(spot => Spot { x: spot.y, y: spot.x }) },
+      Glimpse.simulate(sky, truth, wide, Faults { missing: 1.0, specks: 80 }, edit rng),
+    ] {
+      solution = navigator.solve(view)
+      expect solution.fix is none and solution.lookups > 100
+    }
+  }
+}
+
+test "an orientation that never gets a quorum is still checked in the end" {
+  // With three neighbors, each clump of four stars is one pattern, so there are only two votes.
+  sky = Sky.parse("0 0\n4 1\n1 3\n2.5 -1\n20 20\n23 19\n21 17\n18 18.5\n")
+  var rng = random.new(1)
+  truth = Orientation.of(Angles { right_ascension: 10.0, declination: 10.0, roll: 30.0 })
+  view = Glimpse.simulate(sky, truth, wide, Faults { missing: 0.0, specks: 0 }, edit rng)
+  solution = Navigator.new(sky, Index.build(sky, 3)).solve(view)
+  expect solution.lookups == 2 and solution.fix is some(fix) and fix.pairs.size == 8
+}
+
+type Column = Int where 0 <= it <= 8
+
+test "spots that coincide or line up leave the craft lost" (
+  camera: Camera,
+  places: List<(Column, Column)>,
+) {
+  spots = places.map(((x, y)) => Spot { x: 128.0 * F64(x), y: 128.0 * F64(y) })
+  expect navigator_for(random_sky(12, 1)).solve(Glimpse { camera, spots }).fix is none
+}
