@@ -38,7 +38,7 @@ pub TooManyPatterns is Shown {
   }
 }
 
-pub table Refusal | reason: Str {
+pub table Refusal | reason: LogLine {
   not_an_index    | "it isn't a pattern index"
   other_version   | "it's in another version of the format"
   damaged         | "it's damaged"

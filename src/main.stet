@@ -6,17 +6,23 @@ import random
 import system
 import ./camera { Camera, FieldOfView, Jitter }
 import ./glimpse { Chance, Faults, Glimpse, SpeckCount }
-import ./index { Index }
+import ./index { Index, Refusal }
 import ./lines
+import ./navigator { Navigator }
 import ./orientation { Angles, Orientation }
 import ./quads { NeighborCount }
 import ./sky { Sky, StarCount }
+import ./trials { Scorecard }
 
 // Works out where a lost spacecraft is pointing, from one noisy view of an invented sky.
 type Command =
   | sky(SkyOptions)                         // invent a sky
   | index(sky: cli.File, IndexOptions)      // build and save a sky's pattern index
   | glimpse(sky: cli.File, GlimpseOptions)  // simulate one view of a sky
+  // find a glimpse's orientation
+  | solve(sky: cli.File, index: cli.File, glimpse: cli.FileOrDash, SolveOptions)
+  // solve many glimpses, and report the accuracy
+  | trials(sky: cli.File, index: cli.File, TrialsOptions)
 
 data SkyOptions {
   stars: StarCount = 10_000,  // how many stars
@@ -41,6 +47,19 @@ data GlimpseOptions {
   out: cli.File?,           // where to save it, instead of printing it
 }
 
+data SolveOptions {
+  pairs: Bool,  // also list which star each spot is, counting both from 1
+}
+
+data TrialsOptions {
+  count: Size = 1000,       // how many glimpses, each in a random orientation
+  fov: FieldOfView = 15.0,  // the field of view, in degrees
+  jitter: Jitter = 0.5,     // the standard deviation of a star's position, in pixels
+  missing: Chance = 0.1,    // the chance that a star isn't seen
+  specks: SpeckCount = 5,   // how many false spots to add
+  seed: Int = 1,            // the same seed gives the same glimpses
+}
+
 type Turn = F64 where 0.0 <= it <= 360.0, "has to be from 0 to 360 degrees"
 type Declination = F64 where -90.0 <= it <= 90.0, "has to be from -90 to 90 degrees"
 
@@ -48,8 +67,12 @@ Command is cli.Cli
 SkyOptions is cli.Cli { out as "-o --out FILE" }
 IndexOptions is cli.Cli { out as "-o --out FILE" }
 GlimpseOptions is cli.Cli { out as "-o --out FILE" }
+SolveOptions is cli.Cli
+TrialsOptions is cli.Cli
 
+const exit_lost: u8 = 1
 const exit_trouble: u8 = 2
+const exit_refused: u8 = 3
 
 fn invent_sky(options: SkyOptions) {
   io.save_or_print(options.out?.path(), write => sky.invent(options.stars, options.seed, write))
@@ -83,6 +106,54 @@ fn simulate_glimpse(sky_file: cli.File, options: GlimpseOptions) {
   io.save_or_print(options.out?.path(), write => write("# truth: {truth}\n{view.file_text()}"))
 }
 
+fn solve(navigator: Navigator, view: Glimpse, options: SolveOptions) -> u8 {
+  solution = navigator.solve(view)
+  spots = view.spots.size.with_noun("spot", "spots")
+  lookups = solution.lookups.with_noun("lookup", "lookups")
+  fix = solution.fix else {
+    Console.print("still lost: too few stars confirm any orientation ({spots}, {lookups})")
+    return exit_lost
+  }
+
+  Console.print("pointing at {fix.orientation.angles()}")
+  Console.print("confirmed by {fix.pairs.size.with_commas()} stars ({spots}, {lookups})")
+  if options.pairs {
+    for pair in fix.pairs {
+      Console.print("spot {pair.spot + 1} is star {Int(pair.star) + 1}")
+    }
+  }
+
+  0
+}
+
+fn run_trials(sky_file: cli.File, index_file: cli.File, options: TrialsOptions) {
+  sky = read_sky(sky_file)
+  navigator = read_navigator(sky, index_file)
+  camera = Camera { field_of_view: options.fov, jitter: options.jitter }
+  faults = Faults { missing: options.missing, specks: options.specks }
+
+  var rng = random.new(options.seed), scorecard = Scorecard.new()
+  for _ in 0..options.count {
+    truth = Orientation.tumbled(edit rng)
+    view = Glimpse.simulate(sky, truth, camera, faults, edit rng)
+    start = Clock.monotonic()
+    solution = navigator.solve(view)
+    scorecard.add(solution, truth, camera, Clock.monotonic() - start)
+  }
+
+  io.write_stdout(scorecard.report())
+}
+
+fn read_navigator(sky: Sky, index_file: cli.File) -> Navigator {
+  Navigator.new(sky, Index.decode(io.read(index_file.path()), sky))
+}
+
+fn read_glimpse(file: cli.FileOrDash) -> Glimpse {
+  bytes = io.reader_or_stdin(file.path()).read_all()
+  text = bytes.utf8() else fail bad_file(file.text(), "it isn't text")
+  Glimpse.parse(text) catch e { fail bad_file(file.text(), "{e}") }
+}
+
 fn read_sky(file: cli.File) -> Sky {
   Sky.parse(io.read_text(file.path())) catch lines.BadLine(e) { fail bad_file(file.text(), "{e}") }
 }
@@ -102,6 +173,11 @@ fn run(command: Command) -> u8 {
     :sky(options) => invent_sky(options)
     :index(sky_file, options) => build_index(sky_file, options)
     :glimpse(sky_file, options) => simulate_glimpse(sky_file, options)
+    :solve(sky_file, index_file, glimpse_file, options) => {
+      navigator = read_navigator(read_sky(sky_file), index_file)
+      return solve(navigator, read_glimpse(glimpse_file), options)
+    }
+    :trials(sky_file, index_file, options) => run_trials(sky_file, index_file, options)
   }
 
   0
@@ -109,5 +185,10 @@ fn run(command: Command) -> u8 {
 
 fn main() -> u8 {
   command = cli.read<Command>("starnav") catch e { return cli.report(e) }
-  run(command) catch e { io.report(exit_trouble, "starnav: {e}") }
+  run(command) catch e {
+    match e {
+      Refusal(refusal) => io.report(exit_refused, "starnav: the index is refused: {refusal.reason}")
+      else => io.report(exit_trouble, "starnav: {e}")
+    }
+  }
 }

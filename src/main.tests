@@ -84,3 +84,100 @@ test "whatever fails, an index or a glimpse is saved whole or not at all" with s
     check_all_or_nothing("{command} sky -o out")
   })
 }
+
+// Runs a test's commands on a machine that has a small sky, its index and a glimpse of it.
+fn with_glimpse(scene: fn()) {
+  with_tool(() => {
+    expect run_command("sky --stars 150 -o sky").exit_code == 0
+    expect run_command("index sky --neighbors 5 -o index").exit_code == 0
+    aim = "--ra 200 --dec -35 --roll 77"
+    expect run_command("glimpse sky {aim} --fov 90 --jitter 0 -o glimpse").exit_code == 0
+    scene()
+  })
+}
+
+test "solve says where the craft is pointing, from a file or from standard input" with scenarios {
+  with_glimpse(() => {
+    result = run_command("solve sky index glimpse")
+    expect result.exit_code == 0
+    expect result.stdout.starts_with(
+      "pointing at ra 200.0000 dec -35.0000 roll 77.0000\nconfirmed by"
+    )
+    expect run_command("solve sky index -", input: read_file("glimpse") else "") == result
+  })
+}
+
+test "solve can list which star each spot is" with scenarios {
+  with_tool(() => {
+    write_file("sky", "180 0\n0 0\n4 1\n1 3\n2.5 -1\n6 6\n357 2\n355 -4\n358 -6\n")
+    expect run_command("index sky -o index").exit_code == 0
+
+    // The ninth spot is a speck, and the others are the stars from the last to the second.
+    camera = Camera { field_of_view: 15.0, jitter: 0.5 }
+    stars = Sky.parse(read_file("sky") else "").stars
+    spots = stars.reversed().filter_map(star => camera.spot_of(star))
+    view = Glimpse { camera, spots }.file_text() + "5 5\n"
+
+    output = run_command("solve sky index - --pairs", input: view).stdout
+    expect output.starts_with(
+      "pointing at ra 0.0000 dec 0.0000 roll 0.0000\nconfirmed by 8 stars (9 spots"
+    )
+    expect output.lines()[2..].map(line => "{line}")
+      == List.filled_by(8, i => "spot {i + 1} is star {9 - i}")
+  })
+}
+
+test "solve says that it's still lost" with scenarios {
+  with_glimpse(() => {
+    expect run_command("solve sky index -", input: "fov 90\njitter 1\n5 5\n") == CommandResult {
+      exit_code: 1,
+      stdout: "still lost: too few stars confirm any orientation (1 spot, 0 lookups)\n",
+    }
+  })
+}
+
+test "solve names a glimpse that it can't read" with scenarios {
+  with_glimpse(() => {
+    write_file("bad", "fov 90\njitter 1\n5\n")
+    expect run_command("solve sky index bad") == CommandResult {
+      exit_code: 2,
+      stderr: "starnav: \"bad\": line 3: expected x and y, from 0 to 1024\n",
+    }
+
+    expect run_command("solve sky index index")
+      == CommandResult { exit_code: 2, stderr: "starnav: \"index\": it isn't text\n" }
+  })
+}
+
+fn refused(reason: Str) -> CommandResult {
+  CommandResult { exit_code: 3, stderr: "starnav: the index is refused: {reason}\n" }
+}
+
+test "solve refuses an index that's damaged or mismatched" with scenarios {
+  with_glimpse(() => {
+    expect run_command("solve sky sky glimpse") == refused("it isn't a pattern index")
+
+    write_file("other", sky_text(150, 2))
+    expect run_command("solve other index glimpse") == refused("it was built from a different sky")
+
+    var damaged = read_file_bytes("index") else panic("it was just built")
+    damaged[1000] ^= 4
+    write_file("index", damaged)
+    expect run_command("solve sky index glimpse") == refused("it's damaged")
+  })
+}
+
+test "trials counts what was solved and what stayed lost" with scenarios {
+  with_glimpse(() => {
+    clear = run_command("trials sky index --count 5 --fov 100")
+    expect clear.exit_code == 0
+      and clear.stdout.starts_with("5 trials: 5 solved, 0 still lost, 0 wrong\n")
+
+    blind = run_command("trials sky index --count 2 --fov 100 --missing 1")
+    expect blind.exit_code == 0
+      and blind.stdout.starts_with("2 trials: 0 solved, 2 still lost, 0 wrong\n")
+
+    write_file("other", sky_text(150, 2))
+    expect run_command("trials other index") == refused("it was built from a different sky")
+  })
+}

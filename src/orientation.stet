@@ -17,8 +17,14 @@ pub data Sighting { seen: Direction, star: Direction }
 
 pub Angles is Shown {
   fn text(self) -> Text {
-    "ra {@right_ascension.to_fixed(4)} dec {@declination.to_fixed(4)} roll {@roll.to_fixed(4)}"
+    "ra {angle_text(@right_ascension)} dec {angle_text(@declination)} roll {angle_text(@roll)}"
   }
+}
+
+// An angle that's a hair under 0 or 360 would otherwise print as -0.0000 or 360.0000.
+fn angle_text(degrees: F64) -> Text {
+  rounded = degrees.round_to(4)
+  (if rounded == 0.0 or rounded == 360.0 { 0.0 } else { rounded }).to_fixed(4)
 }
 
 pub fn Orientation.of(angles: Angles) -> Orientation {

@@ -1,0 +1,83 @@
+// Measures the navigator over many simulated glimpses, whose true orientations are known.
+
+import ./camera { Camera, Spot, sensor_pixels }
+import ./navigator { Solution }
+import ./orientation { Orientation }
+import ./sky { distance }
+
+pub type Scorecard {
+  lost: Size = 0,
+  wrong: Size = 0,
+
+  // These three have an entry for each trial that was solved. The errors are in arcseconds.
+  pointing_errors: List<F64> = [],
+  total_errors: List<F64> = [],
+  confirming_stars: List<F64> = [],
+
+  // These two have an entry for every trial.
+  lookups: List<F64> = [],
+  milliseconds: List<F64> = [],
+}
+
+pub fn Scorecard.new() -> Scorecard { Scorecard {} }
+
+pub fn Scorecard.add(
+  edit self,
+  solution: Solution,
+  truth: Orientation,
+  camera: Camera,
+  time: Duration,
+) {
+  @lookups.push(F64(solution.lookups))
+  @milliseconds.push(1000.0 * time.float_seconds())
+  match solution.fix {
+    none => @lost += 1
+    some(fix) if is_wrong(fix.orientation, truth, camera) => @wrong += 1
+    some(fix) => {
+      center = camera.direction_of(Spot { x: sensor_pixels / 2.0, y: sensor_pixels / 2.0 })
+      @pointing_errors.push(
+        arcseconds(distance(fix.orientation.to_sky(center), truth.to_sky(center)))
+      )
+      @total_errors.push(arcseconds(fix.orientation.angle_to(truth)))
+      @confirming_stars.push(F64(fix.pairs.size))
+    }
+  }
+}
+
+// An answer is wrong if it puts a corner of the view more than two match radii from where it was.
+fn is_wrong(answer: Orientation, truth: Orientation, camera: Camera) -> Bool {
+  edges = [0.0, sensor_pixels]
+  edges.any(x => edges.any(y => {
+    corner = camera.direction_of(Spot { x, y })
+    distance(answer.to_sky(corner), truth.to_sky(corner)) > 2.0 * camera.match_radius()
+  }))
+}
+
+fn arcseconds(radians: F64) -> F64 { 3600.0 * radians.to_degrees() }
+
+pub fn Scorecard.report(self) -> Text {
+  trials = @lookups.size.with_noun("trial", "trials")
+  solved = @total_errors.size.with_commas()
+  "{trials}: {solved} solved, {@lost.with_commas()} still lost, {@wrong.with_commas()} wrong\n"
+    + row("", ["median", "95%", "worst"])
+    + spread_row("pointing error (arcsec)", @pointing_errors, places: 1)
+    + spread_row("error with roll (arcsec)", @total_errors, places: 1)
+    + spread_row("confirming stars", @confirming_stars, places: 0, worst: :lowest)
+    + spread_row("lookups", @lookups, places: 0)
+    + spread_row("solve time (ms)", @milliseconds, places: 2)
+}
+
+type End = lowest | highest
+
+// Each column is the value that so many trials matched or beat.
+fn spread_row(label: Str, values: [F64], places: Int, worst: End = :highest) -> Text {
+  if values.is_empty() { return row(label, ["-", "-", "-"]) }
+  best_first = values.sorted_by(value => if worst is :highest { value } else { -value })
+  row(label, [50, 95, 100].map(percent => {
+    best_first[(values.size * percent).ceil_div(100) - 1].to_fixed(places)
+  }))
+}
+
+fn row(label: Str, cells: [Text]) -> Text {
+  "{label.pad_end(24)}{cells.map(cell => " {cell.pad_start(9)}").join("")}\n"
+}

@@ -1,0 +1,42 @@
+import ./confirm
+import ./kd_tree { KdTree }
+import ./orientation { Angles }
+import ./samples { random_sky }
+
+const default_camera = Camera { field_of_view: 15.0, jitter: 0.5 }
+
+fn pointed(right_ascension: F64, roll: F64) -> Orientation {
+  Orientation.of(Angles { right_ascension, declination: 0.0, roll })
+}
+
+// A solution that says the craft is at `pointed(0, 0)`, as confirmed by ten stars.
+fn solved() -> Solution {
+  stars = random_sky(10, 1).stars
+  Solution { fix: confirm.confirm(pointed(0.0, 0.0), stars, KdTree.new(stars), 1e-4), lookups: 3 }
+}
+
+test "a report, worked by hand" {
+  var card = Scorecard.new()
+  card.add(solved(), pointed(0.01, 0.0), default_camera, 1ms)
+  card.add(solved(), pointed(0.0, 0.02), default_camera, 2ms)
+  card.add(solved(), pointed(0.1, 0.0), default_camera, 3ms)
+  card.add(solved(), pointed(0.0, 1.0), default_camera, 4ms)
+  card.add(Solution { fix: none, lookups: 500 }, pointed(0.0, 0.0), default_camera, 20ms)
+  expect card.report() == """
+    5 trials: 2 solved, 1 still lost, 2 wrong
+                                median       95%     worst
+    pointing error (arcsec)        0.0      36.0      36.0
+    error with roll (arcsec)      36.0      72.0      72.0
+    confirming stars                10        10        10
+    lookups                          3       500       500
+    solve time (ms)               3.00     20.00     20.00
+
+    """
+}
+
+test "a row ranks its values from the best" {
+  values = List.filled_by(200, i => F64((i * 7) % 200 + 1))
+  expect spread_row("", values, 0).words().list() == ["100", "190", "200"]
+  expect spread_row("", values, 0, :lowest).words().list() == ["101", "11", "1"]
+  expect spread_row("", [], 0).words().list() == ["-", "-", "-"]
+}
