@@ -16,8 +16,8 @@ const max_luck = 1e-9
 // How crowded the sky is around a spot is measured out to this many match radii.
 const crowd_radii = 8.0
 
-// Each fit brings in spots further from the pattern. It seldom takes more than three to settle.
-const max_fits = 8
+// A right guess usually settles in two or three fits.
+const max_fits = 50
 
 // The number of a spot, and of the star that it turned out to be.
 pub data Pair { spot: Size, star: u32 }
@@ -27,15 +27,40 @@ pub type Fix { pub readonly orientation: Orientation, pub readonly pairs: List<P
 // `near_misses` counts the other stars around the spots.
 type Tally { pairs: List<Pair>, near_misses: Size }
 
+// Improves a guess that fits the seeds, by fitting it to the spots in wider and wider circles
+// around them. Far from the seeds, a rough guess only hits stars by luck, and those would hold it
+// back.
+pub fn spread(
+  guess: Orientation,
+  seeds: [Sighting],
+  spots: [Direction],
+  stars: KdTree,
+  radius: F64,
+) -> Orientation? {
+  center = (try seeds.first()).seen
+  var reach = try seeds.map(seed => distance(seed.seen, center)).max_by(x => x)
+  var orientation = try guess.refined(seeds)
+  loop {
+    reach = 2.0 * max(reach, radius)
+    near = spots.filter(spot => distance(spot, center) <= reach)
+    if near.size == spots.size { return orientation }
+    tally = pair_up(orientation, near, stars, radius)
+    orientation = try orientation.refined(tally.sightings(near, stars))
+  }
+}
+
 // Refines the guess, and returns it if enough of the spots then land within `radius` of a star.
 pub fn confirm(guess: Orientation, spots: [Direction], stars: KdTree, radius: F64) -> Fix? {
   var orientation = guess, tally = pair_up(guess, spots, stars, radius)
-  for _ in 0..max_fits {
-    sightings =
-      tally.pairs.map(pair => Sighting { seen: spots[pair.spot], star: stars.points[pair.star] })
-    orientation = try orientation.refined(sightings)
-    before = replace(edit tally, pair_up(orientation, spots, stars, radius))
-    if tally.pairs == before.pairs { break }
+
+  // A fit has settled when its pairs repeat. They may take turns, if a spot is right at the radius.
+  var earlier = List<List<Pair>>()
+  while not earlier.has(tally.pairs) {
+    // One that's still moving can have hundreds of stars on one side, and be wrong on the other.
+    if earlier.size == max_fits { return none }
+    earlier.push(tally.pairs)
+    orientation = try orientation.refined(tally.sightings(spots, stars))
+    tally = pair_up(orientation, spots, stars, radius)
   }
 
   // In a cluster, a wrong guess hits far more stars than the sky's average would suggest.
@@ -73,6 +98,10 @@ fn pair_up(orientation: Orientation, spots: [Direction], stars: KdTree, radius: 
   }
 
   Tally { pairs, near_misses }
+}
+
+fn Tally.sightings(self, spots: [Direction], stars: KdTree) -> List<Sighting> {
+  @pairs.map(pair => Sighting { seen: spots[pair.spot], star: stars.points[pair.star] })
 }
 
 // How many spots a wrong guess puts on stars, on average. A star's circle is r²/4 of the sphere.

@@ -76,3 +76,19 @@ fn chance_of_at_least(hits: Int, mean: F64) -> F64 {
 
   total
 }
+
+// The view is so crowded that a spot which misses its own star hits another one time in ten.
+test "in a crowded view, a guess with the wrong roll is corrected or dropped, and never reported" {
+  stars = patch(2500, 8.0, 1)
+  (spots, tree) = (as_seen(stars), KdTree.new(stars))
+  fix = confirm(rolled(each(1.0, 2.0, 3.0, 5.0)), spots, tree, radius) else return
+  expect fix.orientation.angle_to(rolled(0.0)) < 1e-3
+}
+
+test "spreading from a pattern corrects its roll, even in a crowded view" {
+  clump = patch(4, 0.4, 2)
+  stars = clump + patch(2500, 8.0, 1)
+  seeds = clump.map(star => Sighting { seen: rolled(3.0).to_camera(star), star })
+  expect spread(rolled(3.0), seeds, as_seen(stars), KdTree.new(stars), radius) is some(better)
+    and better.angle_to(rolled(0.0)) < 1e-3
+}

@@ -88,5 +88,6 @@ fn Ballot.add_vote(edit self, voter: Match) -> Bool {
 }
 
 fn Navigator.check(self, ballot: Ballot, spots: [Direction], radius: F64) -> Fix? {
-  confirm.confirm(try ballot.guess.refined(ballot.sightings), spots, @stars, radius)
+  guess = try confirm.spread(ballot.guess, ballot.sightings, spots, @stars, radius)
+  confirm.confirm(guess, spots, @stars, radius)
 }
