@@ -67,6 +67,11 @@ pub fn PatternTable.lookup(self, target: Shape, tolerance: u16) -> List<Int> {
     return found
   }
 
+  // Nearly every probe misses the cache, so start them all before waiting for any.
+  for cell in cells {
+    @patterns.prefetch(@starts[bucket_of(cell, @starts.size - 1)])
+  }
+
   for cell in cells {
     bucket = bucket_of(cell, @starts.size - 1)
     for at in Int(@starts[bucket])..Int(@starts[bucket + 1]) {
