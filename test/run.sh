@@ -2,5 +2,58 @@
 # Runs the built program, $PROGRAM, at the size that SPEC.md speaks of. It starts in an empty folder.
 set -eu
 
-"$PROGRAM" sky -o sky.txt
-[ "$(grep -cv '^#' sky.txt)" = 10000 ]
+fail() {
+  echo "$1"
+  cat out err
+  exit 1
+}
+
+# Runs the program, saves what it prints in the files out and err, and checks its exit code.
+expect_exit() {
+  expected=$1
+  shift
+  code=0
+  "$PROGRAM" "$@" > out 2> err || code=$?
+  [ "$code" = "$expected" ] || fail "$*: expected exit code $expected, but got $code"
+}
+
+expect_text() {
+  grep -qF -- "$2" "$1" || fail "expected '$2' in $1"
+}
+
+# Ten thousand stars make about a million patterns, in seconds at most.
+expect_exit 0 sky -o sky.txt
+started=$(date +%s)
+expect_exit 0 index sky.txt -o sky.idx
+[ $(($(date +%s) - started)) -le 10 ] || fail "indexing took over 10 seconds"
+expect_text err "indexed 1,139,835 patterns of 10,000 stars"
+
+# A glimpse is solved to within a fiftieth of a degree.
+"$PROGRAM" glimpse sky.txt --ra 83 --dec -5 --roll 30 | expect_exit 0 solve sky.txt sky.idx -
+awk 'NR == 1 { exit !(($4 - 83)^2 + ($6 + 5)^2 + ($8 - 30)^2 < 0.02^2) }' out || fail "it's off"
+
+# A typical solve takes milliseconds at most, and worse conditions don't make it wrong.
+expect_exit 0 trials sky.txt sky.idx
+expect_text out "1,000 trials: 1,000 solved"
+awk '/^solve time/ { is_quick = $4 < 5 } END { exit !is_quick }' out || fail "solving is slow"
+for conditions in "--jitter 4" "--missing 0.4 --specks 30" "--fov 60" "--fov 120"; do
+  expect_exit 0 trials sky.txt sky.idx --count 200 $conditions
+  expect_text out "200 trials: 200 solved"
+done
+
+# Neither specks nor another sky ever get an orientation.
+expect_exit 0 trials sky.txt sky.idx --count 200 --missing 1 --specks 60
+expect_text out "0 solved, 200 still lost, 0 wrong"
+expect_exit 0 sky --seed 2 -o other.txt
+for seed in 1 2 3 4 5 6 7 8 9 10; do
+  "$PROGRAM" glimpse other.txt --seed $seed | expect_exit 1 solve sky.txt sky.idx -
+  expect_text out "still lost"
+done
+
+# An index is refused if it's for another sky, or has one changed byte.
+expect_exit 0 glimpse sky.txt -o glimpse.txt
+expect_exit 3 solve other.txt sky.idx glimpse.txt
+expect_text err "different sky"
+printf '\377' | dd of=sky.idx bs=1 seek=26000049 conv=notrunc 2> err
+expect_exit 3 solve sky.txt sky.idx glimpse.txt
+expect_text err "damaged"
