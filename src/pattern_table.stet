@@ -6,7 +6,7 @@
 
 import parallel
 import ./quads { Quad }
-import ./shape { Shape, whole }
+import ./shape { Shape, are_close, whole }
 
 pub data Pattern { shape: Shape, stars: Quad }
 
@@ -43,6 +43,13 @@ pub fn PatternTable.from_ordered(take patterns: List<Pattern>) -> PatternTable? 
   bucket_count = bucket_count_for(patterns.size)
   var starts = List<u32>()
   for at, pattern in patterns {
+    invariant starts.size <= bucket_count
+    invariant every start in starts { start <= at }
+    invariant every i in 0..at {
+      home = bucket_of(cell_of(patterns[i].shape), bucket_count)
+      home < starts.size and starts[home] <= i and (home + 1 == starts.size or i < starts[home + 1])
+    }
+
     bucket = bucket_of(cell_of(pattern.shape), bucket_count)
     if bucket + 1 < starts.size { return none }
     starts.grow_to(bucket + 1, u32(at))
@@ -54,13 +61,31 @@ pub fn PatternTable.from_ordered(take patterns: List<Pattern>) -> PatternTable? 
 
 // Returns the positions of the patterns that are within tolerance of the target, in no set order.
 pub fn PatternTable.lookup(self, target: Shape, tolerance: u16) -> List<Int> {
-  tested claim result.sorted()
-    == range_list(0, @patterns.size).filter(at => @patterns[at].shape.is_within(tolerance, target))
+  // It finds every pattern that a full scan would, no others, and none twice.
+  claim every at, pattern in @patterns {
+    if are_close(pattern.shape, target, tolerance) { result.has(at) }
+  }
+
+  claim every at in result {
+    0 <= at < @patterns.size and are_close(@patterns[at].shape, target, tolerance)
+  }
+
+  claim has_no_repeats(result)
 
   var found = List<Int>()
   cells = cells_near(target, tolerance, at_most: @patterns.size) else {
     // With more cells to probe than there are patterns, a scan is quicker.
     for at, pattern in @patterns {
+      invariant every i in 0..at {
+        if are_close(@patterns[i].shape, target, tolerance) { found.has(i) }
+      }
+
+      invariant every i in found {
+        0 <= i < at and are_close(@patterns[i].shape, target, tolerance)
+      }
+
+      invariant has_no_repeats(found)
+
       if pattern.shape.is_within(tolerance, target) { found.push(at) }
     }
 
@@ -72,9 +97,35 @@ pub fn PatternTable.lookup(self, target: Shape, tolerance: u16) -> List<Int> {
     @patterns.prefetch(@starts[bucket_of(cell, @starts.size - 1)])
   }
 
-  for cell in cells {
+  for done, cell in cells {
+    invariant has_no_repeats(found)
+    invariant every i in found {
+      @is_hit(i, target, tolerance) and cells[..done].has(cell_of(@patterns[i].shape))
+    }
+
+    invariant every i in 0..@patterns.size {
+      if @is_hit(i, target, tolerance) and cells[..done].has(cell_of(@patterns[i].shape)) {
+        found.has(i)
+      }
+    }
+
     bucket = bucket_of(cell, @starts.size - 1)
     for at in Int(@starts[bucket])..Int(@starts[bucket + 1]) {
+      invariant has_no_repeats(found)
+      invariant every i in found {
+        @is_hit(i, target, tolerance)
+          and (cells[..done].has(cell_of(@patterns[i].shape))
+            or (cell_of(@patterns[i].shape) == cell and i < at))
+      }
+
+      invariant every i in 0..@patterns.size {
+        if @is_hit(i, target, tolerance)
+            and (cells[..done].has(cell_of(@patterns[i].shape))
+              or (cell_of(@patterns[i].shape) == cell and i < at)) {
+          found.has(i)
+        }
+      }
+
       // Two of the cells may share a bucket, so a pattern only counts when its own is probed.
       shape = @patterns[at].shape
       if shape.is_within(tolerance, target) and cell_of(shape) == cell { found.push(at) }
@@ -84,29 +135,113 @@ pub fn PatternTable.lookup(self, target: Shape, tolerance: u16) -> List<Int> {
   found
 }
 
+spec fn PatternTable.is_hit(self, at: Int, target: Shape, tolerance: Int) -> Bool {
+  0 <= at < @patterns.size and are_close(@patterns[at].shape, target, tolerance)
+}
+
+spec fn has_no_repeats(xs: [Int]) -> Bool {
+  every j in 0..xs.size {
+    every i in 0..j { xs[i] != xs[j] }
+  }
+}
+
+spec fn is_rising(xs: [Int]) -> Bool {
+  every j in 0..xs.size {
+    every i in 0..j { xs[i] < xs[j] }
+  }
+}
+
+spec fn first_digits(shape: Shape, count: Int) -> Int {
+  if count <= 0 or count > 5 {
+    0
+  } else {
+    first_digits(shape, count - 1) * cells_per_axis + Int(shape.ratios[count - 1]) / cell_width
+  }
+}
+
 // Returns every cell that holds a shape within tolerance, or none if there are too many.
 fn cells_near(target: Shape, tolerance: u16, at_most: Size) -> List<Int>? {
+  claim if result is some(cells) { is_rising(cells) }
+  claim if result is some(cells) {
+    every shape: Shape {
+      if are_close(shape, target, tolerance) { cells.has(cell_of(shape)) }
+    }
+  }
+
   var cells: List<Int> = [0]
-  for ratio in target.ratios {
+  for axis, ratio in target.ratios {
+    invariant is_rising(cells)
+    invariant every shape: Shape {
+      if are_close(shape, target, tolerance) { cells.has(first_digits(shape, axis)) }
+    }
+
     first = max(Int(ratio) - tolerance, 0) / cell_width
     last = min(Int(ratio) + tolerance, whole) / cell_width
     if cells.size * (last - first + 1) > at_most { return none }
-
-    var longer = List<Int>()
-    for cell in cells {
-      for step in first..last + 1 { longer.push(cell * cells_per_axis + step) }
-    }
-
-    cells = longer
+    cells = with_next_digit(cells, first, last)
   }
 
   cells
 }
 
+// Returns each of the numbers followed by each digit from first to last.
+fn with_next_digit(numbers: [Int], first: Int, last: Int) -> List<Int> {
+  require 0 <= first <= last < cells_per_axis
+  claim if is_rising(numbers) { is_rising(result) }
+  claim every n: Int {
+    if numbers.has(n.floor_div(cells_per_axis)) and first <= n.floor_mod(cells_per_axis) <= last {
+      result.has(n)
+    }
+  }
+
+  var longer = List<Int>()
+  for done, number in numbers {
+    invariant if is_rising(numbers) {
+      is_rising(longer)
+        and every n in longer { done > 0 and n < (numbers[done - 1] + 1) * cells_per_axis }
+    }
+
+    invariant every n: Int {
+      if numbers[..done].has(n.floor_div(cells_per_axis))
+          and first <= n.floor_mod(cells_per_axis) <= last {
+        longer.has(n)
+      }
+    }
+
+    for digit in first..last + 1 {
+      invariant if is_rising(numbers) {
+        is_rising(longer) and every n in longer { n < number * cells_per_axis + digit }
+      }
+
+      invariant every n: Int {
+        if numbers[..done].has(n.floor_div(cells_per_axis))
+            and first <= n.floor_mod(cells_per_axis) <= last {
+          longer.has(n)
+        }
+      }
+
+      invariant every n: Int {
+        if number * cells_per_axis + first <= n < number * cells_per_axis + digit { longer.has(n) }
+      }
+
+      longer.push(number * cells_per_axis + digit)
+    }
+  }
+
+  longer
+}
+
 // A cell's number has a digit for each ratio.
 inline fn cell_of(shape: Shape) -> Int {
+  claim result == first_digits(shape, 5)
+
   var cell = 0
-  for ratio in shape.ratios { cell = cell * cells_per_axis + Int(ratio) / cell_width }
+  for axis, ratio in shape.ratios {
+    invariant cell == first_digits(shape, axis)
+
+    cell = cell * cells_per_axis + Int(ratio) / cell_width
+  }
+
   cell
 }
 
@@ -114,5 +249,8 @@ fn bucket_count_for(pattern_count: Size) -> Int { pattern_count / 2 + 1 }
 
 // Fibonacci hashing, scaled to the number of buckets by a multiplication instead of a division.
 inline fn bucket_of(cell: Int, bucket_count: Int) -> Int {
+  require bucket_count > 0
+  claim 0 <= result < bucket_count
+
   Int((u64(cell) *% 0x9e37_79b9_7f4a_7c15).mul_high(u64(bucket_count)))
 }

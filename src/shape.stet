@@ -33,8 +33,16 @@ pub fn Shape.of(corners: [Direction; 4]) -> Shape? {
   Shape { ratios }
 }
 
-// Whether no ratio differs by more than the tolerance.
+// What "within tolerance" means.
+pub spec fn are_close(a: Shape, b: Shape, tolerance: Int) -> Bool {
+  every i in 0..5 {
+    -tolerance <= Int(a.ratios[i]) - Int(b.ratios[i]) <= tolerance
+  }
+}
+
 pub inline fn Shape.is_within(self, tolerance: u16, other: Shape) -> Bool {
+  claim result == are_close(self, other, tolerance)
+
   var worst = 0
   for i in 0..5 {
     worst = max(worst, (Int(@ratios[i]) - Int(other.ratios[i])).abs())
