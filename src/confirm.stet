@@ -5,7 +5,7 @@ import ./kd_tree { KdTree, Nearby }
 import ./orientation { Orientation, Sighting }
 import ./sky { Direction, distance }
 
-pub const fewest_stars = 8
+const fewest_stars = 8
 
 // A guess comes from a pattern, so four stars line up whether it's right or wrong.
 const pattern_stars = 4
@@ -23,9 +23,26 @@ const max_fits = 50
 pub data Pair { spot: Size, star: u32 }
 
 pub type Fix { pub readonly orientation: Orientation, pub readonly pairs: List<Pair> }
+  claim @pairs.size >= 8
 
 // `near_misses` counts the other stars around the spots.
 type Tally { pairs: List<Pair>, near_misses: Size }
+
+// Each pair's spot lands on its star, and no spot or star is used twice.
+pub spec fn line_up(
+  pairs: [Pair],
+  orientation: Orientation,
+  spots: [Direction],
+  stars: [Direction],
+  radius: F64,
+) -> Bool {
+  every j, pair in pairs {
+    pair.spot < spots.size
+      and pair.star < stars.size
+      and distance(orientation.to_sky(spots[pair.spot]), stars[pair.star]) <= radius
+      and every i in 0..j { pairs[i].spot != pair.spot and pairs[i].star != pair.star }
+  }
+}
 
 // Improves a guess that fits the seeds, by fitting it to the spots in wider and wider circles
 // around them. Far from the seeds, a rough guess only hits stars by luck, and those would hold it
@@ -51,11 +68,17 @@ pub fn spread(
 
 // Refines the guess, and returns it if enough of the spots then land within `radius` of a star.
 pub fn confirm(guess: Orientation, spots: [Direction], stars: KdTree, radius: F64) -> Fix? {
+  claim if result is some(fix) {
+    line_up(fix.pairs, fix.orientation, spots, stars.points, radius)
+  }
+
   var orientation = guess, tally = pair_up(guess, spots, stars, radius)
 
   // A fit has settled when its pairs repeat. They may take turns, if a spot is right at the radius.
   var earlier = List<List<Pair>>()
   while not earlier.has(tally.pairs) {
+    invariant line_up(tally.pairs, orientation, spots, stars.points, radius)
+
     // One that's still moving can have hundreds of stars on one side, and be wrong on the other.
     if earlier.size == max_fits { return none }
     earlier.push(tally.pairs)
@@ -78,9 +101,14 @@ pub fn is_possible(spot_count: Size, star_count: Size, radius: F64) -> Bool {
 
 // Pairs each spot with the nearest star, if that's within the radius and not yet spoken for.
 fn pair_up(orientation: Orientation, spots: [Direction], stars: KdTree, radius: F64) -> Tally {
+  claim line_up(result.pairs, orientation, spots, stars.points, radius)
+
   var pairs = List<Pair>(), near_misses: Size = 0
   var spoken_for = Set<u32>(), crowd = List<Nearby>()
   for spot, seen in spots {
+    invariant line_up(pairs, orientation, spots, stars.points, radius)
+    invariant every pair in pairs { pair.spot < spot and spoken_for.has(pair.star) }
+
     at = orientation.to_sky(seen)
     stars.within(at, crowd_radii * radius, edit crowd)
     star = crowd.min_by(near => near.distance_squared)?.number else continue

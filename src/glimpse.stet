@@ -8,7 +8,7 @@ import random
 import ./camera { Camera, FieldOfView, Jitter, Spot, sensor_pixels }
 import ./lines { Line }
 import ./orientation { Orientation }
-import ./sky { Sky }
+import ./sky { Direction, Sky }
 
 pub data Glimpse { camera: Camera, spots: List<Spot> }
 
@@ -46,6 +46,11 @@ pub fn Glimpse.simulate(
   // The order mustn't give away which spots are real.
   rng.shuffle(edit spots)
   Glimpse { camera, spots }
+}
+
+// Where each spot's light came from, in the camera's axes.
+pub fn Glimpse.directions(self) -> List<Direction> {
+  @spots.map(spot => @camera.direction_of(spot))
 }
 
 pub fn Glimpse.file_text(self) -> Text {

@@ -74,6 +74,17 @@ pub fn Index.encode(self) -> List<u8> {
 }
 
 pub fn Index.decode(file: [u8], sky: Sky) -> Index fails Refusal {
+  claim if succeeds { has_right_checksum(file) }
+  claim if succeeds {
+    file.load_le64(8) == sky.fingerprint and result.sky_fingerprint == sky.fingerprint
+  }
+
+  claim if succeeds {
+    every pattern in result.table.patterns {
+      every star in pattern.stars { star < sky.stars.size }
+    }
+  }
+
   if not file.starts_with(magic) { fail :not_an_index }
   if file.size < header_size + checksum_size { fail :damaged }
   if file[magic.size] != version { fail :other_version }
@@ -91,6 +102,25 @@ pub fn Index.decode(file: [u8], sky: Sky) -> Index fails Refusal {
   if patterns.any(pattern => pattern.stars.any(star => star >= sky.stars.size)) { fail :damaged }
   table = PatternTable.from_ordered(patterns) else fail :damaged
   Index { sky_fingerprint, neighbors, table }
+}
+
+pub spec fn has_right_checksum(file: [u8]) -> Bool {
+  end = file.size - 4
+  end >= 0 and file.le32(end) == crc.crc32_of(0, file[..end])
+}
+
+// If a file is accepted, then it's refused with any one byte changed.
+pub proof fn a_changed_byte_is_noticed(file: [u8], at: Int, byte: u8) {
+  require has_right_checksum(file), 0 <= at < file.size, byte != file[at]
+  claim not has_right_checksum(file.with_item_at(at, byte))
+
+  end = file.size - 4
+  if at < end {
+    crc.crc32_shows_change(0, file[..end], at, byte)
+    prove file.with_item_at(at, byte)[..end] == file[..end].with_item_at(at, byte)
+  } else {
+    prove file.with_item_at(at, byte)[..end] == file[..end]
+  }
 }
 
 inline fn pattern_at(file: [u8], offset: Int) -> Pattern {

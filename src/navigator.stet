@@ -35,12 +35,24 @@ type Ballot {
 
 pub fn Navigator.new(sky: Sky, take index: Index) -> Navigator {
   require index.sky_fingerprint == sky.fingerprint
+  claim identical(result.stars.points, sky.stars)
 
   Navigator { stars: KdTree.new(sky.stars), index }
 }
 
 pub fn Navigator.solve(self, glimpse: Glimpse) -> Solution {
-  spots = glimpse.spots.map(spot => glimpse.camera.direction_of(spot))
+  // A fix has at least 8 pairs, so at least 8 different stars confirm any that's reported.
+  claim if result.fix is some(fix) {
+    confirm.line_up(
+      fix.pairs,
+      fix.orientation,
+      glimpse.directions(),
+      @stars.points,
+      glimpse.camera.match_radius(),
+    )
+  }
+
+  spots = glimpse.directions()
   radius = glimpse.camera.match_radius()
   var lookups: Size = 0
   if not confirm.is_possible(spots.size, @stars.points.size, radius) {
