@@ -77,8 +77,6 @@ pub fn confirm(guess: Orientation, spots: [Direction], stars: KdTree, radius: F6
   // A fit has settled when its pairs repeat. They may take turns, if a spot is right at the radius.
   var earlier = List<List<Pair>>()
   while not earlier.has(tally.pairs) {
-    invariant line_up(tally.pairs, orientation, spots, stars.points, radius)
-
     // One that's still moving can have hundreds of stars on one side, and be wrong on the other.
     if earlier.size == max_fits { return none }
     earlier.push(tally.pairs)
@@ -106,7 +104,6 @@ fn pair_up(orientation: Orientation, spots: [Direction], stars: KdTree, radius: 
   var pairs = List<Pair>(), near_misses: Size = 0
   var spoken_for = Set<u32>(), crowd = List<Nearby>()
   for spot, seen in spots {
-    invariant line_up(pairs, orientation, spots, stars.points, radius)
     invariant every pair in pairs { pair.spot < spot and spoken_for.has(pair.star) }
 
     at = orientation.to_sky(seen)

@@ -115,12 +115,7 @@ pub proof fn a_changed_byte_is_noticed(file: [u8], at: Int, byte: u8) {
   claim not has_right_checksum(file.with_item_at(at, byte))
 
   end = file.size - 4
-  if at < end {
-    crc.crc32_shows_change(0, file[..end], at, byte)
-    prove file.with_item_at(at, byte)[..end] == file[..end].with_item_at(at, byte)
-  } else {
-    prove file.with_item_at(at, byte)[..end] == file[..end]
-  }
+  if at < end { crc.crc32_shows_change(0, file[..end], at, byte) }
 }
 
 inline fn pattern_at(file: [u8], offset: Int) -> Pattern {

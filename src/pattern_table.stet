@@ -13,8 +13,7 @@ pub data Pattern { shape: Shape, stars: Quad }
 // A bucket's start is kept in 32 bits.
 pub const max_patterns = 0xffff_ffff
 
-// The patterns are in the order of their buckets, and bucket b's are from starts[b] to starts[b +
-// 1].
+// The patterns are in their buckets' order. Each bucket runs from its start to the next one's.
 pub type PatternTable { pub readonly patterns: List<Pattern>, starts: List<u32> }
   claim @starts.size == bucket_count_for(@patterns.size) + 1
   claim every start in @starts { start <= @patterns.size }
@@ -76,15 +75,7 @@ pub fn PatternTable.lookup(self, target: Shape, tolerance: u16) -> List<Int> {
   cells = cells_near(target, tolerance, at_most: @patterns.size) else {
     // With more cells to probe than there are patterns, a scan is quicker.
     for at, pattern in @patterns {
-      invariant every i in 0..at {
-        if are_close(@patterns[i].shape, target, tolerance) { found.has(i) }
-      }
-
-      invariant every i in found {
-        0 <= i < at and are_close(@patterns[i].shape, target, tolerance)
-      }
-
-      invariant has_no_repeats(found)
+      invariant every i in found { i < at and @is_hit(i, target, tolerance) }
 
       if pattern.shape.is_within(tolerance, target) { found.push(at) }
     }
@@ -99,31 +90,15 @@ pub fn PatternTable.lookup(self, target: Shape, tolerance: u16) -> List<Int> {
 
   for done, cell in cells {
     invariant has_no_repeats(found)
-    invariant every i in found {
-      @is_hit(i, target, tolerance) and cells[..done].has(cell_of(@patterns[i].shape))
-    }
-
-    invariant every i in 0..@patterns.size {
-      if @is_hit(i, target, tolerance) and cells[..done].has(cell_of(@patterns[i].shape)) {
-        found.has(i)
-      }
-    }
 
     bucket = bucket_of(cell, @starts.size - 1)
     for at in Int(@starts[bucket])..Int(@starts[bucket + 1]) {
-      invariant has_no_repeats(found)
-      invariant every i in found {
-        @is_hit(i, target, tolerance)
-          and (cells[..done].has(cell_of(@patterns[i].shape))
-            or (cell_of(@patterns[i].shape) == cell and i < at))
-      }
-
-      invariant every i in 0..@patterns.size {
-        if @is_hit(i, target, tolerance)
+      // What's been found is the hits in the earlier cells, and those so far in this one.
+      invariant every i: Int {
+        found.has(i)
+          == (@is_hit(i, target, tolerance)
             and (cells[..done].has(cell_of(@patterns[i].shape))
-              or (cell_of(@patterns[i].shape) == cell and i < at)) {
-          found.has(i)
-        }
+              or (cell_of(@patterns[i].shape) == cell and i < at)))
       }
 
       // Two of the cells may share a bucket, so a pattern only counts when its own is probed.
@@ -151,6 +126,7 @@ spec fn is_rising(xs: [Int]) -> Bool {
   }
 }
 
+// The first `count` digits of the number of the shape's cell.
 spec fn first_digits(shape: Shape, count: Int) -> Int {
   if count <= 0 or count > 5 {
     0
@@ -170,7 +146,6 @@ fn cells_near(target: Shape, tolerance: u16, at_most: Size) -> List<Int>? {
 
   var cells: List<Int> = [0]
   for axis, ratio in target.ratios {
-    invariant is_rising(cells)
     invariant every shape: Shape {
       if are_close(shape, target, tolerance) { cells.has(first_digits(shape, axis)) }
     }
@@ -201,31 +176,7 @@ fn with_next_digit(numbers: [Int], first: Int, last: Int) -> List<Int> {
         and every n in longer { done > 0 and n < (numbers[done - 1] + 1) * cells_per_axis }
     }
 
-    invariant every n: Int {
-      if numbers[..done].has(n.floor_div(cells_per_axis))
-          and first <= n.floor_mod(cells_per_axis) <= last {
-        longer.has(n)
-      }
-    }
-
-    for digit in first..last + 1 {
-      invariant if is_rising(numbers) {
-        is_rising(longer) and every n in longer { n < number * cells_per_axis + digit }
-      }
-
-      invariant every n: Int {
-        if numbers[..done].has(n.floor_div(cells_per_axis))
-            and first <= n.floor_mod(cells_per_axis) <= last {
-          longer.has(n)
-        }
-      }
-
-      invariant every n: Int {
-        if number * cells_per_axis + first <= n < number * cells_per_axis + digit { longer.has(n) }
-      }
-
-      longer.push(number * cells_per_axis + digit)
-    }
+    for digit in first..last + 1 { longer.push(number * cells_per_axis + digit) }
   }
 
   longer
@@ -236,11 +187,7 @@ inline fn cell_of(shape: Shape) -> Int {
   claim result == first_digits(shape, 5)
 
   var cell = 0
-  for axis, ratio in shape.ratios {
-    invariant cell == first_digits(shape, axis)
-
-    cell = cell * cells_per_axis + Int(ratio) / cell_width
-  }
+  for ratio in shape.ratios { cell = cell * cells_per_axis + Int(ratio) / cell_width }
 
   cell
 }
