@@ -76,3 +76,9 @@ test "a right checksum doesn't excuse impossible contents" {
   out_of_order = forged((edit file) => file[header_size..].rotate_left(pattern_size))
   expect Index.decode(out_of_order, sky) fails :damaged
 }
+
+// If this fails, people's saved indexes would be misread or called damaged. Raise `version`.
+test "the format, and the order of the patterns in it, haven't changed" {
+  file = small_file()
+  expect file.starts_with("STARNAV\u{1}") and file.load_le32(file.size - 4) == 1_325_604_230
+}

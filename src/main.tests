@@ -1,6 +1,7 @@
 // These tests run the real main on a simulated machine.
 import server/scenarios {
-  CommandResult, check_all_or_nothing, read_file, read_file_bytes, run_command, write_file,
+  CommandResult, check_all_or_nothing, check_concurrent, read_file, read_file_bytes, run_command,
+  write_file,
 }
 import ./samples { sky_text }
 
@@ -179,5 +180,14 @@ test "trials counts what was solved and what stayed lost" with scenarios {
 
     write_file("other", sky_text(150, 2))
     expect run_command("trials other index") == refused("it was built from a different sky")
+  })
+}
+
+test "an index can be rebuilt while another run reads or rebuilds it" with scenarios {
+  other = each("trials sky index --count 0", "index sky --neighbors 3 -o index")
+  with_tool(() => {
+    write_file("sky", sky_text(6, 1))
+    expect run_command("index sky -o index").exit_code == 0
+    check_concurrent("index sky --neighbors 4 -o index", other)
   })
 }
