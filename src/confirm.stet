@@ -46,7 +46,7 @@ pub spec fn line_up(
 
 // Improves a guess that fits the seeds, by fitting it to the spots in wider and wider circles
 // around them. Far from the seeds, a rough guess only hits stars by luck, and those would hold it
-// back.
+// back. Returns none as soon as the guess is plainly wrong.
 pub fn spread(
   guess: Orientation,
   seeds: [Sighting],
@@ -62,6 +62,10 @@ pub fn spread(
     near = spots.filter(spot => distance(spot, center) <= reach)
     if near.size == spots.size { return orientation }
     tally = pair_up(orientation, near, stars, radius)
+    if is_hopeless(tally.pairs.size, average_luck(near.size, stars.points.size, radius)) {
+      return none
+    }
+
     orientation = try orientation.refined(tally.sightings(near, stars))
   }
 }
@@ -73,12 +77,14 @@ pub fn confirm(guess: Orientation, spots: [Direction], stars: KdTree, radius: F6
   }
 
   var orientation = guess, tally = pair_up(guess, spots, stars, radius)
+  usual_luck = average_luck(spots.size, stars.points.size, radius)
 
   // A fit has settled when its pairs repeat. They may take turns, if a spot is right at the radius.
   var earlier = List<List<Pair>>()
   while not earlier.has(tally.pairs) {
     // One that's still moving can have hundreds of stars on one side, and be wrong on the other.
     if earlier.size == max_fits { return none }
+    if is_hopeless(tally.pairs.size, usual_luck) { return none }
     earlier.push(tally.pairs)
     orientation = try orientation.refined(tally.sightings(spots, stars))
     tally = pair_up(orientation, spots, stars, radius)
@@ -86,7 +92,7 @@ pub fn confirm(guess: Orientation, spots: [Direction], stars: KdTree, radius: F6
 
   // In a cluster, a wrong guess hits far more stars than the sky's average would suggest.
   local_luck = F64(tally.near_misses) / (crowd_radii * crowd_radii)
-  lucky_hits = max(average_luck(spots.size, stars.points.size, radius), local_luck)
+  lucky_hits = max(usual_luck, local_luck)
   if not is_enough(tally.pairs.size, lucky_hits) { return none }
   Fix { orientation, pairs: tally.pairs }
 }
@@ -141,4 +147,10 @@ fn is_enough(stars: Size, lucky_hits: F64) -> Bool {
   // This is the Chernoff bound on the chance of so many hits.
   hits = F64(stars - pattern_stars)
   hits > lucky_hits and hits - lucky_hits + hits * (lucky_hits / hits).ln() < max_luck.ln()
+}
+
+// Whether a guess is within two standard deviations of luck, on a sample that's large enough to
+// tell. A crowded view gives thousands of wrong guesses, too many to check against every spot.
+fn is_hopeless(stars: Size, lucky_hits: F64) -> Bool {
+  lucky_hits >= 2.0 and F64(stars - pattern_stars) < lucky_hits + 2.0 * lucky_hits.sqrt()
 }

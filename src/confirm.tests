@@ -1,5 +1,6 @@
 import random
 import ./orientation { Angles }
+import ./samples { random_sky }
 import ./sky { Sky }
 
 const radius = 0.0005
@@ -91,4 +92,12 @@ test "spreading from a pattern corrects its roll, even in a crowded view" {
   seeds = clump.map(star => Sighting { seen: rolled(3.0).to_camera(star), star })
   expect spread(rolled(3.0), seeds, as_seen(stars), KdTree.new(stars), radius) is some(better)
     and better.angle_to(rolled(0.0)) < 1e-3
+}
+
+test "spreading gives up on a pattern that the stars around it don't bear out" {
+  clump = patch(4, 0.4, 2)
+  seeds = clump.map(star => Sighting { seen: rolled(0.0).to_camera(star), star })
+  tree = KdTree.new(clump + random_sky(10_000, 1).stars)
+  spots = as_seen(clump + patch(600, 50.0, 3))
+  expect spread(rolled(0.0), seeds, spots, tree, 10.0 * radius) is none
 }

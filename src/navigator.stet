@@ -25,13 +25,9 @@ pub type Navigator { stars: KdTree, index: Index }
 // `fix` is none if the craft is still lost.
 pub data Solution { fix: Fix?, lookups: Size }
 
-// The votes for one orientation: the first match's guess, and every voter's four sightings.
-type Ballot {
-  guess: Orientation,
-  sightings: List<Sighting> = [],
-  votes: Size = 0,
-  next_check: Size = quorum,
-}
+// The votes for one orientation. A check starts from the latest voter alone, since the others may
+// only have landed in its cell by luck.
+type Ballot { latest: Match, votes: Size = 0, next_check: Size = quorum }
 
 pub fn Navigator.new(sky: Sky, take index: Index) -> Navigator {
   require index.sky_fingerprint == sky.fingerprint
@@ -73,7 +69,7 @@ pub fn Navigator.solve(self, glimpse: Glimpse) -> Solution {
         @stars.points,
       ) {
         cell = found.orientation.cell(ballot_width)
-        edit ballot = ballots.get_or_insert(cell, Ballot { guess: found.orientation })
+        edit ballot = ballots.get_or_insert(cell, Ballot { latest: found })
         is_due = ballot.add_vote(found)
         if is_due and @check(ballot, spots, radius) is some(fix) {
           return Solution { fix, lookups }
@@ -92,7 +88,7 @@ pub fn Navigator.solve(self, glimpse: Glimpse) -> Solution {
 
 // Returns true if it's time to check the ballot.
 fn Ballot.add_vote(edit self, voter: Match) -> Bool {
-  @sightings.extend(voter.sightings)
+  @latest = voter
   @votes += 1
   if @votes < @next_check { return false }
   @next_check *= 2
@@ -100,6 +96,7 @@ fn Ballot.add_vote(edit self, voter: Match) -> Bool {
 }
 
 fn Navigator.check(self, ballot: Ballot, spots: [Direction], radius: F64) -> Fix? {
-  guess = try confirm.spread(ballot.guess, ballot.sightings, spots, @stars, radius)
+  voter = ballot.latest
+  guess = try confirm.spread(voter.orientation, voter.sightings, spots, @stars, radius)
   confirm.confirm(guess, spots, @stars, radius)
 }
