@@ -2,7 +2,6 @@
 // pattern that it offers is then laid over the spots, which rules out one of the wrong size and a
 // mirror image, and shows which star is which.
 
-import arrays
 import ./orientation { Orientation, Sighting }
 import ./pattern_table { PatternTable }
 import ./quads
@@ -60,7 +59,13 @@ fn overlay(spots: [Direction; 4], span: F64, stars: [Direction; 4], radius: F64)
   for [a, b, c, d] in pairings {
     if (distance(stars[a], stars[b]) - span).abs() > radius { continue }
     for order in [[a, b, c, d], [a, b, d, c], [b, a, c, d], [b, a, d, c]] {
-      sightings = arrays.map([0, 1, 2, 3], i => Sighting { seen: spots[i], star: stars[order[i]] })
+      sightings = [
+        Sighting { seen: spots[0], star: stars[order[0]] },
+        Sighting { seen: spots[1], star: stars[order[1]] },
+        Sighting { seen: spots[2], star: stars[order[2]] },
+        Sighting { seen: spots[3], star: stars[order[3]] },
+      ]
+
       orientation = Orientation.through(sightings[0], sightings[1]) else continue
       if sightings[2..].all(each => distance(orientation.to_sky(each.seen), each.star) <= radius) {
         return Match { orientation, sightings }

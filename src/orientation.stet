@@ -1,6 +1,5 @@
 // Which way the craft is pointing, and how to work that out from stars that it has recognized.
 
-import arrays
 import random
 import vectors { Vec3, vec3 }
 import extra/space { Mat3, Quat }
@@ -102,7 +101,9 @@ pub fn Orientation.angle_to(self, other: Orientation) -> F64 {
 // Returns this orientation's place in a grid whose cells are about `width` radians across.
 pub fn Orientation.cell(self, width: F64) -> [Int; 3] {
   turn = @rotation.to_rotation_vector()
-  arrays.map([turn.x, turn.y, turn.z], angle => {
-    (angle / width).floor().to_int() else panic("a turn is at most pi")
-  })
+  [steps(turn.x, width), steps(turn.y, width), steps(turn.z, width)]
+}
+
+fn steps(angle: F64, width: F64) -> Int {
+  (angle / width).floor().to_int() else panic("a turn is at most pi")
 }
