@@ -8,7 +8,7 @@ import ./camera { Camera, FieldOfView, Jitter }
 import ./glimpse { Chance, Faults, Glimpse, SpeckCount }
 import ./index { Index, Refusal }
 import ./lines
-import ./navigator { Navigator }
+import ./navigator { Navigator, Solution }
 import ./orientation { Angles, Orientation }
 import ./quads { NeighborCount }
 import ./sky { Sky, StarCount }
@@ -108,22 +108,25 @@ fn simulate_glimpse(sky_file: cli.File, options: GlimpseOptions) {
 
 fn solve(navigator: Navigator, view: Glimpse, options: SolveOptions) -> u8 {
   solution = navigator.solve(view)
-  spots = view.spots.size.with_noun("spot", "spots")
-  lookups = solution.lookups.with_noun("lookup", "lookups")
-  fix = solution.fix else {
-    Console.print("still lost: too few stars confirm any orientation ({spots}, {lookups})")
-    return exit_lost
-  }
+  io.write_stdout(solution_text(solution, view.spots.size, options))
+  if solution.fix is none { exit_lost } else { 0 }
+}
 
-  Console.print("pointing at {fix.orientation.angles()}")
-  Console.print("confirmed by {fix.pairs.size.with_commas()} stars ({spots}, {lookups})")
+fn solution_text(solution: Solution, spot_count: Size, options: SolveOptions) -> Text {
+  spots = spot_count.with_noun("spot", "spots")
+  lookups = solution.lookups.with_noun("lookup", "lookups")
+  fix = solution.fix
+    else return "still lost: too few stars confirm any orientation ({spots}, {lookups})\n"
+
+  var text = "pointing at {fix.orientation.angles()}\n"
+  text.add("confirmed by {fix.pairs.size.with_commas()} stars ({spots}, {lookups})\n")
   if options.pairs {
     for pair in fix.pairs {
-      Console.print("spot {pair.spot + 1} is star {Int(pair.star) + 1}")
+      text.add("spot {pair.spot + 1} is star {Int(pair.star) + 1}\n")
     }
   }
 
-  0
+  text
 }
 
 fn run_trials(sky_file: cli.File, index_file: cli.File, options: TrialsOptions) {

@@ -50,8 +50,15 @@ for seed in 1 2 3 4 5 6 7 8 9 10; do
   expect_text out "still lost"
 done
 
-# An index is refused if it's for another sky, or has one changed byte.
+# An answer that can't be written is reported like any other trouble.
 expect_exit 0 glimpse sky.txt -o glimpse.txt
+if [ -w /dev/full ]; then
+  code=0
+  "$PROGRAM" solve sky.txt sky.idx glimpse.txt > /dev/full 2> err || code=$?
+  [ "$code" = 2 ] || fail "lost output gave exit code $code"
+fi
+
+# An index is refused if it's for another sky, or has one changed byte.
 expect_exit 3 solve other.txt sky.idx glimpse.txt
 expect_text err "different sky"
 printf '\377' | dd of=sky.idx bs=1 seek=26000049 conv=notrunc 2> err
