@@ -3,6 +3,7 @@
 ## Open questions
 - SPEC.md doesn't say how many stars are "enough". We ask for at least 8, and for more when the view is so crowded or blurred that 8 could line up by luck.
 - SPEC.md doesn't say what an index has to match. We take it to be the sky that it was built from. An index doesn't depend on the camera.
+- SPEC.md doesn't say what to do if two orientations both fit. That can happen in a hand-written sky that repeats itself, such as a grid or a ring. We report the first that's confirmed, and our estimate of luck assumes that stars are scattered or clustered, and not lined up.
 
 ## Rules that must always hold
 1. A lookup finds every stored pattern that a full scan would find within tolerance, once each, and no others.
@@ -12,3 +13,14 @@
 5. Turning the craft doesn't change how four stars are described.
 6. With ten thousand stars and about a million patterns, indexing takes seconds at most and a typical solve milliseconds, despite jitter, missing stars and false specks.
 7. A failed or interrupted command never leaves me half a file, and never overwrites the sky that it reads.
+
+## Other rules
+- A spot confirms a star if it's within the match radius, which is 3.5 times the glimpse's stated jitter plus 0.2 pixels, as measured at the center of the view.
+- Beyond the four stars of a pattern, there have to be so many that a wrong orientation would hit them less than once in a billion tries.
+- Stars that are within two match radii of a confirming spot count as one.
+- If no orientation with three votes is confirmed, the 16 with the most votes are checked before the navigator gives up.
+- The solver widens a lookup to at most 0.02 in each ratio, and skips four spots that span less than four match radii.
+- In `trials`, an answer is wrong if it puts a corner of the view more than two match radii from where it was. Wrong and lost trials don't change the exit code. The times leave out loading and simulating.
+- A sky's fingerprint depends on its stars' positions and order, and not on comments or spacing.
+- A star that jitter pushes off the sensor isn't seen.
+- The field of view is from 0.1 to 120 degrees, jitter is at most the sensor's width, and a star is grouped with 3 to 32 neighbors. An index holds fewer than 2^32 stars and patterns.

@@ -1,3 +1,62 @@
 # starnav
 
-Works out where a tumbling toy spacecraft is pointing, from one noisy view of an invented sky.
+A toy spacecraft wakes up tumbling, with one noisy camera glimpse and no idea where it's pointing. starnav invents a sky, indexes its four-star patterns, simulates glimpses and solves them.
+
+    stet build && cp tmp/main tmp/starnav && cd tmp
+
+    ./starnav sky -o sky.txt
+    ./starnav index sky.txt -o sky.idx
+    ./starnav glimpse sky.txt --ra 83 --dec -5 --roll 30 -o glimpse.txt
+    ./starnav solve sky.txt sky.idx glimpse.txt
+
+That prints:
+
+    pointing at ra 82.9996 dec -5.0005 roll 29.9875
+    confirmed by 42 stars (47 spots, 3 lookups)
+
+Leave out the angles for a random tumble. A glimpse of nothing but specks leaves the craft lost:
+
+    ./starnav glimpse sky.txt --missing 1 --specks 60 | ./starnav solve sky.txt sky.idx -
+
+`./starnav trials sky.txt sky.idx` solves many glimpses, and compares the answers with the truth:
+
+    1,000 trials: 1,000 solved, 0 still lost, 0 wrong
+                                median       95%     worst
+    pointing error (arcsec)        4.5       9.4      15.0
+    error with roll (arcsec)      25.6      70.7     141.1
+    confirming stars                49        38        28
+    lookups                          4       122       319
+    solve time (ms)               0.07      0.24      0.65
+
+`glimpse` and `trials` take `--fov` (15 degrees by default), `--jitter` (0.5 pixels), `--missing` (0.1) and `--specks` (5). Each command's `--help` has the rest. The exit code is 1 if `solve` is still lost, 3 if the index is refused, and 2 for any other trouble.
+
+## How it works
+1. **Patterns** (src/quads.stet, src/shape.stet). Each star is grouped with every three of its 11 nearest neighbors. A group's shape is its five shorter distances divided by its longest.
+2. **Buckets** (src/pattern_table.stet). Each ratio is quantised to 64 steps, and the resulting cell is hashed to a bucket. A lookup probes every cell that the camera's jitter could have moved the shape into.
+3. **Votes** (src/matching.stet, src/navigator.stet). The glimpse's spots are grouped by the same rule. A stored pattern that can be laid over four of them votes for an orientation.
+4. **Confirming** (src/confirm.stet). An orientation with three votes is refined by least squares and checked against every spot. It takes at least 8 stars, and more where that many could line up by luck.
+
+The camera is a pinhole with a sensor of 1024 by 1024 pixels. It doesn't measure brightness. At roll 0, north is up and east is to the left, and a positive roll turns the camera clockwise.
+
+Skies and glimpses are text, so you can write your own. A sky has a line for each star, with its right ascension and declination in degrees. A glimpse has the lines `fov 15` and `jitter 0.5`, and then each spot's x and y from the top left corner. Lines that start with # are ignored, which is where `glimpse` puts the true orientation. The index's format is at the top of src/index.stet.
+
+## Speed
+These were measured on four cores.
+
+| Stars | Patterns | Index file | Indexing | Loading | A typical solve |
+|-|-|-|-|-|-|
+| 10,000 | 1.1 million | 30 MB | 0.12 s | 40 ms | 0.07 ms |
+| 1,000,000, with `--fov 1.5` | 114 million | 3 GB | 16 s, in 8.4 GB of memory | 3 s | 0.3 ms |
+
+To say that it's still lost, the solver has to try every group of spots. That takes about 10 ms for 60 spots, 2 s for 650, and 20 s for the 2,400 in a 120-degree view.
+
+## What's proved
+- A lookup returns every stored pattern whose five ratios are each within the tolerance, no others, and none twice.
+- An orientation is only reported with at least 8 different stars, each paired with its own spot, which that orientation puts within the match radius of it. That rule is checked on every solve. The geometry that it uses, the radius and the higher bar for crowded views are only tested.
+- An index is only accepted if its checksum is right, it has the fingerprint of the sky that it's used with, and every star that it names is in that sky. If a file is accepted, then changing any one byte of it gets it refused.
+
+## What's only tested
+- That glimpses do get solved, accurately and quickly, and that specks, a mirror image or another sky leave the craft lost.
+- That shapes survive rotation, and that the groups and the searches for neighbors agree with plain versions.
+- That a saved index reads back, that one which is cut short or out of order is refused, and that different skies get different fingerprints.
+- That a kill, a power loss or a failing disk never leaves half a file, and that `--out` never replaces the sky that's being read.
