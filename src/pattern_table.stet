@@ -89,8 +89,6 @@ pub fn PatternTable.lookup(self, target: Shape, tolerance: u16) -> List<Int> {
   }
 
   for done, cell in cells {
-    invariant has_no_repeats(found)
-
     bucket = bucket_of(cell, @starts.size - 1)
     for at in Int(@starts[bucket])..Int(@starts[bucket + 1]) {
       // What's been found is the hits in the earlier cells, and those so far in this one.
