@@ -1,5 +1,6 @@
 // The starnav command. Only this module touches files, the terminal or the clock.
 import cli
+import cores
 import error
 import io
 import random
@@ -12,7 +13,7 @@ import ./navigator { Navigator, Solution }
 import ./orientation { Angles, Orientation }
 import ./quads { NeighborCount }
 import ./sky { Sky, StarCount }
-import ./trials { Scorecard }
+import ./trials { Scorecard, Series, Trial }
 
 // Works out where a lost spacecraft is pointing, from one noisy view of an invented sky.
 type Command =
@@ -135,16 +136,27 @@ fn run_trials(sky_file: cli.File, index_file: cli.File, options: TrialsOptions) 
   camera = Camera { field_of_view: options.fov, jitter: options.jitter }
   faults = Faults { missing: options.missing, specks: options.specks }
 
-  var rng = random.new(options.seed), scorecard = Scorecard.new()
-  for _ in 0..options.count {
-    truth = Orientation.tumbled(edit rng)
-    view = Glimpse.simulate(sky, truth, camera, faults, edit rng)
-    start = Clock.monotonic()
-    solution = navigator.solve(view)
-    scorecard.add(solution, truth, camera, Clock.monotonic() - start)
-  }
+  (scorecard, _) = cores.fold_stream(
+    Series { camera, faults, left: options.count, rng: random.new(options.seed) },
+    (edit series) => series.next_batch(sky),
+    :any_order,
+    Scorecard.new(),
+    (take batch) => score(navigator, batch),
+    (edit total, take part) => total.merge(part),
+  )
 
   io.write_stdout(scorecard.report())
+}
+
+fn score(navigator: Navigator, batch: [Trial]) -> Scorecard {
+  var scorecard = Scorecard.new()
+  for trial in batch {
+    start = Clock.monotonic()
+    solution = navigator.solve(trial.view)
+    scorecard.add(solution, trial.truth, trial.view.camera, Clock.monotonic() - start)
+  }
+
+  scorecard
 }
 
 fn read_navigator(sky: Sky, index_file: cli.File) -> Navigator {

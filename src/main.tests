@@ -183,6 +183,24 @@ test "trials counts what was solved and what stayed lost" with scenarios {
   })
 }
 
+test "trials that are shared among cores score what one loop would" with scenarios {
+  with_glimpse(() => {
+    sky = Sky.parse(sky_text(150, 1))
+    navigator = Navigator.new(sky, Index.build(sky, 5))
+    camera = Camera { field_of_view: 90.0, jitter: 0.5 }
+    var rng = random.new(1), scorecard = Scorecard.new()
+    for _ in 0..100 {
+      truth = Orientation.tumbled(edit rng)
+      view = Glimpse.simulate(sky, truth, camera, Faults { missing: 0.1, specks: 5 }, edit rng)
+      scorecard.add(navigator.solve(view), truth, camera, 0ms)
+    }
+
+    // The last row is the times.
+    report = run_command("trials sky index --count 100 --fov 90").stdout
+    expect report.lines()[..6] == scorecard.report().lines()[..6]
+  })
+}
+
 test "an index can be rebuilt while another run reads or rebuilds it" with scenarios {
   other = each("trials sky index --count 0", "index sky --neighbors 3 -o index")
   with_tool(() => {

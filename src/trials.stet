@@ -1,9 +1,36 @@
 // Measures the navigator over many simulated glimpses, whose true orientations are known.
 
+import random
+import sorted/numbers
 import ./camera { Camera, Spot, sensor_pixels }
+import ./glimpse { Faults, Glimpse }
 import ./navigator { Solution }
 import ./orientation { Orientation }
-import ./sky { distance }
+import ./sky { Sky, distance }
+
+// A batch of this many spots is far more work than it takes to hand it to a core.
+const batch_spots = 1024
+
+pub data Trial { truth: Orientation, view: Glimpse }
+
+// The trials that are still to come. One generator makes them all, in order, so a seed gives the
+// same ones on any number of cores.
+pub data Series { camera: Camera, faults: Faults, left: Size, rng: random.Rng }
+
+pub fn Series.next_batch(edit self, sky: Sky) -> List<Trial>? {
+  if @left == 0 { return none }
+
+  var batch = List<Trial>(), work = 0
+  while @left > 0 and work < batch_spots {
+    truth = Orientation.tumbled(edit @rng)
+    view = Glimpse.simulate(sky, truth, @camera, @faults, edit @rng)
+    work += view.spots.size + 1
+    @left -= 1
+    batch.push(Trial { truth, view })
+  }
+
+  batch
+}
 
 pub type Scorecard {
   lost: Size = 0,
@@ -44,6 +71,16 @@ pub fn Scorecard.add(
   }
 }
 
+pub fn Scorecard.merge(edit self, other: Scorecard) {
+  @lost += other.lost
+  @wrong += other.wrong
+  @pointing_errors.extend(other.pointing_errors)
+  @total_errors.extend(other.total_errors)
+  @confirming_stars.extend(other.confirming_stars)
+  @lookups.extend(other.lookups)
+  @milliseconds.extend(other.milliseconds)
+}
+
 // An answer is wrong if it puts a corner of the view more than two match radii from where it was.
 fn is_wrong(answer: Orientation, truth: Orientation, camera: Camera) -> Bool {
   edges = [0.0, sensor_pixels]
@@ -72,7 +109,9 @@ type End = lowest | highest
 // Each column is the value that so many trials matched or beat.
 fn spread_row(label: Str, values: [F64], places: Int, worst: End = :highest) -> Text {
   if values.is_empty() { return row(label, ["-", "-", "-"]) }
-  best_first = values.sorted_by(value => if worst is :highest { value } else { -value })
+  var best_first = copy values
+  numbers.sort_floats(edit best_first)
+  if worst is :lowest { best_first.reverse() }
   row(label, [50, 95, 100].map(percent => {
     best_first[(values.size * percent).ceil_div(100) - 1].to_fixed(places)
   }))
