@@ -28,31 +28,36 @@ pub fn Camera.pixel_angle(self) -> F64 {
 // 3.5 standard deviations. The fifth of a pixel is for the rounding in files.
 pub fn Camera.match_radius(self) -> F64 { (3.5 * @jitter + 0.2) * @pixel_angle() }
 
+// What it takes to turn directions into spots and back. It's worked out once for a view's spots.
+pub type Lens { pixel_angle: F64 }
+
+pub fn Camera.lens(self) -> Lens { Lens { pixel_angle: @pixel_angle() } }
+
 // Returns where light from this direction lands, which may be off the sensor, or none if it comes
 // from behind.
-pub fn Camera.spot_of(self, seen: Direction) -> Spot? {
+pub inline fn Lens.spot_of(self, seen: Direction) -> Spot? {
   if seen.x <= 0.0 { return none }
-  pixel = seen.x * @pixel_angle()
+  pixel = seen.x * @pixel_angle
   Spot { x: sensor_pixels / 2.0 - seen.y / pixel, y: sensor_pixels / 2.0 - seen.z / pixel }
 }
 
-pub fn Camera.direction_of(self, spot: Spot) -> Direction {
-  pixel = @pixel_angle()
+pub inline fn Lens.direction_of(self, spot: Spot) -> Direction {
+  pixel = @pixel_angle
   ray = vec3(1.0, (sensor_pixels / 2.0 - spot.x) * pixel, (sensor_pixels / 2.0 - spot.y) * pixel)
   ray.scale(1.0 / ray.length())
 }
 
 test "the field of view reaches from edge to edge, with y to the left and z at the top" {
-  camera = Camera { field_of_view: 90.0, jitter: 0.0 }
+  lens = Camera { field_of_view: 90.0, jitter: 0.0 }.lens()
   half = 0.5.sqrt()
-  expect sky.distance(camera.direction_of(Spot { x: 0.0, y: 512.0 }), vec3(half, half, 0.0)) < 1e-12
-  expect sky.distance(camera.direction_of(Spot { x: 512.0, y: 0.0 }), vec3(half, 0.0, half)) < 1e-12
-  expect camera.spot_of(vec3(-1.0, 0.0, 0.0)) is none
+  expect sky.distance(lens.direction_of(Spot { x: 0.0, y: 512.0 }), vec3(half, half, 0.0)) < 1e-12
+  expect sky.distance(lens.direction_of(Spot { x: 512.0, y: 0.0 }), vec3(half, 0.0, half)) < 1e-12
+  expect lens.spot_of(vec3(-1.0, 0.0, 0.0)) is none
 }
 
 test "a spot's direction leads back to it" (camera: Camera, x: u8, y: u8) {
   spot = Spot { x: 4.0 * F64(x), y: 4.0 * F64(y) }
-  expect camera.spot_of(camera.direction_of(spot)) is some(back)
+  expect camera.lens().spot_of(camera.lens().direction_of(spot)) is some(back)
     and back.x.is_near(spot.x, 1e-6)
     and back.y.is_near(spot.y, 1e-6)
 }

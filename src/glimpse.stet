@@ -5,10 +5,13 @@
 //     512.25 100.75
 
 import random
+import vectors { vec3 }
+import sorted/numbers
 import ./camera { Camera, FieldOfView, Jitter, Spot, sensor_pixels }
+import ./grid { Grid }
 import ./lines { Line }
 import ./orientation { Orientation }
-import ./sky { Direction, Sky }
+import ./sky { Direction }
 
 pub data Glimpse { camera: Camera, spots: List<Spot> }
 
@@ -20,16 +23,20 @@ pub type SpeckCount = sky.StarCount
 // What goes wrong with a view, besides the camera's jitter.
 pub data Faults { missing: Chance, specks: SpeckCount }
 
+// The stars have to be in the sky's order. Leaving out any that aren't in view changes nothing.
 pub fn Glimpse.simulate(
-  sky: Sky,
+  stars: [Direction],
   orientation: Orientation,
   camera: Camera,
   faults: Faults,
   edit rng: random.Rng,
 ) -> Glimpse {
+  lens = camera.lens()
+  frame = Frame.new(orientation, camera)
   var spots = List<Spot>()
-  for star in sky.stars {
-    exact = camera.spot_of(orientation.to_camera(star)) else continue
+  for star in stars {
+    if not frame.may_hold(star) { continue }
+    exact = lens.spot_of(orientation.to_camera(star)) else continue
     if not exact.is_on_sensor() or rng.chance(faults.missing) { continue }
     spot = Spot {
       x: exact.x + camera.jitter * rng.normal(),
@@ -48,9 +55,52 @@ pub fn Glimpse.simulate(
   Glimpse { camera, spots }
 }
 
+// Returns the stars that are in view, and any that are a hair outside it, in the sky's order.
+pub fn stars_in_view(stars: Grid, orientation: Orientation, camera: Camera) -> List<Direction> {
+  frame = Frame.new(orientation, camera)
+  corner = camera.lens().direction_of(Spot { x: 0.0, y: 0.0 })
+  var found = List<u32>()
+  stars.each_row_near(frame.forward, sky.distance(corner, forward) + hair, (row, _) => {
+    var size = found.size
+    found.grow_by(row.size, 0)
+    for number in row {
+      found[size] = number
+      size += Int(frame.may_hold(stars.points[number]))
+    }
+
+    found.truncate(size)
+  })
+
+  numbers.sort_u32s(edit found)
+  found.map(number => stars.points[number])
+}
+
+const forward: Direction = vec3(1.0, 0.0, 0.0)
+
+// This is far more than rounding can move a star.
+const hair = 1e-9
+
+// The camera's axes in the sky, and how far to the side it sees for each unit forward.
+type Frame { forward: Direction, left: Direction, up: Direction, slope: F64 }
+
+fn Frame.new(orientation: Orientation, camera: Camera) -> Frame {
+  Frame {
+    forward: orientation.to_sky(forward),
+    left: orientation.to_sky(vec3(0.0, 1.0, 0.0)),
+    up: orientation.to_sky(vec3(0.0, 0.0, 1.0)),
+    slope: camera.pixel_angle() * sensor_pixels / 2.0,
+  }
+}
+
+inline fn Frame.may_hold(self, star: Direction) -> Bool {
+  edge = @slope * @forward.dot(star) + hair
+  (@left.dot(star).abs() <= edge) & (@up.dot(star).abs() <= edge)
+}
+
 // Where each spot's light came from, in the camera's axes.
 pub fn Glimpse.directions(self) -> List<Direction> {
-  @spots.map(spot => @camera.direction_of(spot))
+  lens = @camera.lens()
+  @spots.map(spot => lens.direction_of(spot))
 }
 
 pub fn Glimpse.file_text(self) -> Text {

@@ -1,12 +1,13 @@
 import ./orientation { Angles }
 import ./samples { random_sky }
+import ./sky { Sky }
 
 const no_faults = Faults { missing: 0.0, specks: 0 }
 
 fn view(sky: Sky, jitter: Jitter, faults: Faults) -> List<Spot> {
   var rng = random.new(1)
   ahead = Orientation.of(Angles { right_ascension: 0.0, declination: 0.0, roll: 0.0 })
-  Glimpse.simulate(sky, ahead, Camera { field_of_view: 90.0, jitter }, faults, edit rng).spots
+  Glimpse.simulate(sky.stars, ahead, Camera { field_of_view: 90.0, jitter }, faults, edit rng).spots
 }
 
 test "east is to the left and north is up, and what's outside the view isn't seen" {
@@ -36,7 +37,7 @@ test "any simulated glimpse can be read back" (camera: Camera, specks: u8, seed:
   var rng = random.new(seed)
   truth = Orientation.tumbled(edit rng)
   faults = Faults { missing: 0.0, specks }
-  written = Glimpse.simulate(random_sky(50, seed), truth, camera, faults, edit rng)
+  written = Glimpse.simulate(random_sky(50, seed).stars, truth, camera, faults, edit rng)
 
   back = Glimpse.parse(written.file_text())
   expect back.camera == camera and back.spots.size == written.spots.size
@@ -54,4 +55,21 @@ test "a bad line is refused, with its number" {
 
   spot = each("1", "1 2 3", "-1 5", "5 1025", "nan 1")
   expect Glimpse.parse("fov 15\njitter 1\n{spot}\n") fails lines.BadLine { number: 3, .. }
+}
+
+test "the stars in view give the same glimpse as the whole sky" (camera: Camera, seed: Int) {
+  stars = random_sky(300, seed).stars
+  var rng = random.new(seed)
+  truth = Orientation.tumbled(edit rng)
+  faults = Faults { missing: 0.2, specks: 2 }
+  for seen in [camera, Camera { field_of_view: 40.0, jitter: 1.0 }] {
+    var twin = copy rng
+    expect Glimpse.simulate(
+      stars_in_view(Grid.new(stars), truth, seen),
+      truth,
+      seen,
+      faults,
+      edit rng,
+    ) == Glimpse.simulate(stars, truth, seen, faults, edit twin)
+  }
 }

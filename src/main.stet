@@ -7,6 +7,7 @@ import random
 import system
 import ./camera { Camera, FieldOfView, Jitter }
 import ./glimpse { Chance, Faults, Glimpse, SpeckCount }
+import ./grid { Grid }
 import ./index { Index, Refusal }
 import ./lines
 import ./navigator { Navigator, Solution }
@@ -101,7 +102,8 @@ fn simulate_glimpse(sky_file: cli.File, options: GlimpseOptions) {
 
   camera = Camera { field_of_view: options.fov, jitter: options.jitter }
   faults = Faults { missing: options.missing, specks: options.specks }
-  view = Glimpse.simulate(read_sky(sky_file), Orientation.of(truth), camera, faults, edit rng)
+  sky = read_sky(sky_file)
+  view = Glimpse.simulate(sky.stars, Orientation.of(truth), camera, faults, edit rng)
 
   // The truth is only a comment, so the solver never sees it.
   io.save_or_print(options.out?.path(), write => write("# truth: {truth}\n{view.file_text()}"))
@@ -133,12 +135,13 @@ fn solution_text(solution: Solution, spot_count: Size, options: SolveOptions) ->
 fn run_trials(sky_file: cli.File, index_file: cli.File, options: TrialsOptions) {
   sky = read_sky(sky_file)
   navigator = read_navigator(sky, index_file)
+  stars = Grid.new(sky.stars)
   camera = Camera { field_of_view: options.fov, jitter: options.jitter }
   faults = Faults { missing: options.missing, specks: options.specks }
 
   (scorecard, _) = cores.fold_stream(
     Series { camera, faults, left: options.count, rng: random.new(options.seed) },
-    (edit series) => series.next_batch(sky),
+    (edit series) => series.next_batch(stars),
     :any_order,
     Scorecard.new(),
     (take batch) => score(navigator, batch),

@@ -116,7 +116,7 @@ test "solve can list which star each spot is" with scenarios {
     // The ninth spot is a speck, and the others are the stars from the last to the second.
     camera = Camera { field_of_view: 15.0, jitter: 0.5 }
     stars = Sky.parse(read_file("sky") else "").stars
-    spots = stars.reversed().filter_map(star => camera.spot_of(star))
+    spots = stars.reversed().filter_map(star => camera.lens().spot_of(star))
     view = Glimpse { camera, spots }.file_text() + "5 5\n"
 
     output = run_command("solve sky index - --pairs", input: view).stdout
@@ -191,7 +191,8 @@ test "trials that are shared among cores score what one loop would" with scenari
     var rng = random.new(1), scorecard = Scorecard.new()
     for _ in 0..100 {
       truth = Orientation.tumbled(edit rng)
-      view = Glimpse.simulate(sky, truth, camera, Faults { missing: 0.1, specks: 5 }, edit rng)
+      view =
+        Glimpse.simulate(sky.stars, truth, camera, Faults { missing: 0.1, specks: 5 }, edit rng)
       scorecard.add(navigator.solve(view), truth, camera, 0ms)
     }
 

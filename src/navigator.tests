@@ -16,7 +16,7 @@ fn navigator_for(sky: Sky) -> Navigator {
 fn expect_confirmed(fix: Fix, sky: Sky, view: Glimpse) {
   var confirming = Set<Int>()
   for number, star in sky.stars {
-    at = view.camera.spot_of(fix.orientation.to_camera(star)) else continue
+    at = view.camera.lens().spot_of(fix.orientation.to_camera(star)) else continue
     if view.spots.any(spot => (spot.x - at.x).hypot(spot.y - at.y) < 4.0) { confirming.add(number) }
   }
 
@@ -30,7 +30,7 @@ test "glimpses are solved, despite jitter, missing stars and specks" {
   var rng = random.new(1)
   for _ in 0..10 {
     truth = Orientation.tumbled(edit rng)
-    view = Glimpse.simulate(sky, truth, wide, faults, edit rng)
+    view = Glimpse.simulate(sky.stars, truth, wide, faults, edit rng)
     fix = navigator.solve(view).fix else panic("it's still lost")
     expect fix.orientation.angle_to(truth).to_degrees() < 0.1
     expect_confirmed(fix, sky, view)
@@ -44,7 +44,7 @@ test "a perfect camera is solved exactly, at the poles and at a half turn" {
   var rng = random.new(1)
   for (right_ascension, declination) in [(0.0, 0.0), (180.0, 0.0), (10.0, 90.0), (10.0, -90.0)] {
     truth = Orientation.of(Angles { right_ascension, declination, roll: 0.0 })
-    view = Glimpse.simulate(sky, truth, Camera { ..wide, jitter: 0.0 }, usual, edit rng)
+    view = Glimpse.simulate(sky.stars, truth, Camera { ..wide, jitter: 0.0 }, usual, edit rng)
     expect navigator.solve(view).fix is some(fix) and fix.orientation.angle_to(truth) < 1e-9
   }
 }
@@ -55,11 +55,11 @@ test "another sky, a mirror image or a cloud of specks leaves the craft lost" {
   var rng = random.new(1)
   for _ in 0..5 {
     truth = Orientation.tumbled(edit rng)
-    real = Glimpse.simulate(sky, truth, wide, usual, edit rng)
+    real = Glimpse.simulate(sky.stars, truth, wide, usual, edit rng)
     for view in [
-      Glimpse.simulate(other, truth, wide, usual, edit rng),
+      Glimpse.simulate(other.stars, truth, wide, usual, edit rng),
       Glimpse { camera: wide, spots: real.spots.map(spot => Spot { x: spot.y, y: spot.x }) },
-      Glimpse.simulate(sky, truth, wide, Faults { missing: 1.0, specks: 80 }, edit rng),
+      Glimpse.simulate(sky.stars, truth, wide, Faults { missing: 1.0, specks: 80 }, edit rng),
     ] {
       solution = navigator.solve(view)
       expect solution.fix is none and solution.lookups > 100
@@ -72,7 +72,7 @@ test "an orientation that never gets a quorum is still checked in the end" {
   sky = Sky.parse("0 0\n4 1\n1 3\n2.5 -1\n20 20\n23 19\n21 17\n18 18.5\n")
   var rng = random.new(1)
   truth = Orientation.of(Angles { right_ascension: 10.0, declination: 10.0, roll: 30.0 })
-  view = Glimpse.simulate(sky, truth, wide, Faults { missing: 0.0, specks: 0 }, edit rng)
+  view = Glimpse.simulate(sky.stars, truth, wide, Faults { missing: 0.0, specks: 0 }, edit rng)
   solution = Navigator.new(sky, Index.build(sky, 3)).solve(view)
   expect solution.lookups == 2 and solution.fix is some(fix) and fix.pairs.size == 8
 }

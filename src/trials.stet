@@ -4,9 +4,10 @@ import random
 import sorted/numbers
 import ./camera { Camera, Spot, sensor_pixels }
 import ./glimpse { Faults, Glimpse }
+import ./grid { Grid }
 import ./navigator { Solution }
 import ./orientation { Orientation }
-import ./sky { Sky, distance }
+import ./sky { distance }
 
 // A batch of this many spots is far more work than it takes to hand it to a core.
 const batch_spots = 1024
@@ -17,13 +18,14 @@ pub data Trial { truth: Orientation, view: Glimpse }
 // same ones on any number of cores.
 pub data Series { camera: Camera, faults: Faults, left: Size, rng: random.Rng }
 
-pub fn Series.next_batch(edit self, sky: Sky) -> List<Trial>? {
+pub fn Series.next_batch(edit self, stars: Grid) -> List<Trial>? {
   if @left == 0 { return none }
 
   var batch = List<Trial>(), work = 0
   while @left > 0 and work < batch_spots {
     truth = Orientation.tumbled(edit @rng)
-    view = Glimpse.simulate(sky, truth, @camera, @faults, edit @rng)
+    in_view = glimpse.stars_in_view(stars, truth, @camera)
+    view = Glimpse.simulate(in_view, truth, @camera, @faults, edit @rng)
     work += view.spots.size + 1
     @left -= 1
     batch.push(Trial { truth, view })
@@ -61,7 +63,7 @@ pub fn Scorecard.add(
     none => @lost += 1
     some(fix) if is_wrong(fix.orientation, truth, camera) => @wrong += 1
     some(fix) => {
-      center = camera.direction_of(Spot { x: sensor_pixels / 2.0, y: sensor_pixels / 2.0 })
+      center = camera.lens().direction_of(Spot { x: sensor_pixels / 2.0, y: sensor_pixels / 2.0 })
       @pointing_errors.push(
         arcseconds(distance(fix.orientation.to_sky(center), truth.to_sky(center)))
       )
@@ -83,10 +85,11 @@ pub fn Scorecard.merge(edit self, other: Scorecard) {
 
 // An answer is wrong if it puts a corner of the view more than two match radii from where it was.
 fn is_wrong(answer: Orientation, truth: Orientation, camera: Camera) -> Bool {
+  (lens, limit) = (camera.lens(), 2.0 * camera.match_radius())
   edges = [0.0, sensor_pixels]
   edges.any(x => edges.any(y => {
-    corner = camera.direction_of(Spot { x, y })
-    distance(answer.to_sky(corner), truth.to_sky(corner)) > 2.0 * camera.match_radius()
+    corner = lens.direction_of(Spot { x, y })
+    distance(answer.to_sky(corner), truth.to_sky(corner)) > limit
   }))
 }
 

@@ -1,0 +1,94 @@
+// Files a sky's stars in square cells, so that those near a direction are found without a search.
+//
+// The sphere is cut into six faces, like a cube's. A star belongs to the face of its largest
+// coordinate, and its other two coordinates are its place on that face. Two stars' coordinates
+// never differ by more than their distance, so a square of cells holds all that's within a radius.
+
+import masks
+import ./sky { Direction }
+
+// No coordinate but the largest can be beyond the square root of a half.
+const half_width = 0.7072
+
+// This is far more than rounding can add to a distance.
+const slack = 1e-12
+
+type Side = Int where 1 <= it <= 1 << 16
+
+// A face has `side` rows of `side` cells. `numbers` lists the stars cell by cell, and each cell
+// runs from its start to the next one's.
+pub type Grid {
+  pub readonly points: [Direction],
+  side: Side,
+  starts: List<u32>,
+  numbers: List<u32>,
+}
+
+pub fn Grid.new(points: [Direction]) -> Grid {
+  claim identical(result.points, points)
+
+  side = Side((points.size / 6).isqrt() + 1)
+  cells = cells_of(points, side)
+
+  // Each start is first its cell's end, and moves back as the cell is filled.
+  var starts = List.filled(6 * side * side + 1, u32(0)), end = u32(0)
+  for cell in cells { starts[cell] += 1 }
+  for edit start in starts {
+    end += start
+    start = end
+  }
+
+  var numbers = List.filled(points.size, u32(0))
+  for number, cell in cells {
+    starts[cell] -= 1
+    numbers[starts[cell]] = u32(number)
+  }
+
+  Grid { points, side, starts, numbers }
+}
+
+simd fn cells_of(points: [Direction], side: Side) -> List<Int> {
+  points.map(point => {
+    (x, y, z) = (point.x.abs(), point.y.abs(), point.z.abs())
+    is_x = (x >= y) & (x >= z)
+    is_z = (z > x) & (z > y)
+    largest = if is_x { point.x } else if is_z { point.z } else { point.y }
+    across = if is_x { point.y } else { point.x }
+    up = if is_z { point.y } else { point.z }
+    face = 2 * (1 - Int(is_x) + Int(is_z)) + Int(largest < 0.0)
+    (face * side + step_of(up, side)) * side + step_of(across, side)
+  })
+}
+
+inline fn step_of(coordinate: F64, side: Side) -> Int {
+  ((coordinate + half_width) * (F64(side) * (0.5 / half_width))).to_int_clamped(0, side - 1)
+}
+
+// Passes `visit` the numbers of all the stars within `radius` of the center, among others, and none
+// twice. They come a row of cells at a time, with the count of those cells.
+pub inline fn Grid.each_row_near(self, center: Direction, radius: F64, visit: fn([u32], Int)) {
+  reach = radius + slack
+  var faces = faces_near(center, reach)
+  while faces != 0 {
+    face = masks.first_set_bit(faces)
+    faces = masks.clear_first_set_bit(faces)
+    across = if face < 2 { center.y } else { center.x }
+    up = if face < 4 { center.z } else { center.y }
+    (left, right) = (step_of(across - reach, @side), step_of(across + reach, @side) + 1)
+    for row in step_of(up - reach, @side)..step_of(up + reach, @side) + 1 {
+      first = (face * @side + row) * @side
+      visit(@numbers[@starts[first + left]..@starts[first + right]], right - left)
+    }
+  }
+}
+
+// Returns a bit for each face whose coordinate could be the largest somewhere within reach.
+inline fn faces_near(center: Direction, reach: F64) -> u64 {
+  least = max(max(center.x.abs(), center.y.abs()), center.z.abs()) - 2.0 * reach
+  var faces = u64(0)
+  for face, height in [center.x, -center.x, center.y, -center.y, center.z, -center.z] {
+    faces |= u64(Int(height >= least)) << face
+  }
+
+  faces
+}
