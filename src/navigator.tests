@@ -2,7 +2,9 @@ import random
 import ./camera { Camera, Spot }
 import ./glimpse { Faults }
 import ./orientation { Angles }
-import ./samples { random_sky }
+import ./plain_index { PlainIndex }
+import ./plain_solver { Answer }
+import ./samples { Oddity, odd_sky, random_sky }
 
 // A small sky and a wide camera see about as many stars at once as the defaults do.
 const wide = Camera { field_of_view: 60.0, jitter: 0.5 }
@@ -85,4 +87,57 @@ test "spots that coincide or line up leave the craft lost" (
 ) {
   spots = places.map(((x, y)) => Spot { x: 128.0 * F64(x), y: 128.0 * F64(y) })
   expect navigator_for(random_sky(12, 1)).solve(Glimpse { camera, spots }).fix is none
+}
+
+// Expects the same answers as the plain solver's, down to the last bit of the orientation.
+fn compare_with_plain(sky: Sky, neighbors: quads.NeighborCount, views: [Glimpse]) {
+  navigator = Navigator.new(sky, Index.build(sky, neighbors) catch _ { panic("it's small") })
+  plain = PlainIndex.new(sky, neighbors)
+  for view in views {
+    solution = navigator.solve(view)
+    fix = solution.fix.map(fix => (fix.orientation, fix.pairs))
+    expect Answer { fix, lookups: solution.lookups } == plain_solver.solve(plain, view)
+  }
+}
+
+test "a random sky is solved just as the plain solver does it" {
+  (jitter, faults) = each(
+    (0.5, usual),
+    (4.0, usual),
+    (0.5, Faults { missing: 0.4, specks: 100 }),
+    (2.0, Faults { missing: 1.0, specks: 40 }),
+  )
+
+  sky = random_sky(600, 1)
+  var rng = random.new(1)
+  compare_with_plain(sky, 6, List.filled_by(4, _ => {
+    truth = Orientation.tumbled(edit rng)
+    Glimpse.simulate(sky.stars, truth, Camera { ..wide, jitter }, faults, edit rng)
+  }))
+}
+
+fn compare_on_odd_sky(oddity: Oddity, stars: Size, neighbors: quads.NeighborCount, seed: Int) {
+  sky = odd_sky(oddity, stars, seed)
+  var rng = random.new(seed)
+  compare_with_plain(sky, neighbors, [0.0, 0.1, 3.0].map(jitter => {
+    truth = Orientation.of(Angles { right_ascension: 0.0, declination: 0.0, roll: 300.0 * jitter })
+    faults = Faults { missing: jitter / 10.0, specks: rng.below(4) }
+    Glimpse.simulate(sky.stars, truth, Camera { ..wide, jitter }, faults, edit rng)
+  }))
+}
+
+test "an odd sky is solved just as the plain solver does it" {
+  compare_on_odd_sky(each(Oddity.all), each(12, 70), 5, 1)
+}
+
+type FewStars = Int where 0 <= it <= 30
+type FewNeighbors = Int where 3 <= it <= 6
+
+test "any small sky is solved just as the plain solver does it" (
+  oddity: Oddity,
+  stars: FewStars,
+  neighbors: FewNeighbors,
+  seed: Int,
+) {
+  compare_on_odd_sky(oddity, stars, neighbors, seed)
 }

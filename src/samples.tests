@@ -1,4 +1,6 @@
 // Sample data that several modules' tests share.
+import math
+import random
 import ./sky { Sky }
 
 pub fn sky_text(count: sky.StarCount, seed: Int) -> Text {
@@ -9,4 +11,28 @@ pub fn sky_text(count: sky.StarCount, seed: Int) -> Text {
 
 pub fn random_sky(count: sky.StarCount, seed: Int) -> Sky {
   Sky.parse(sky_text(count, seed)) catch e { panic("an invented sky can be read, but {e}") }
+}
+
+// Skies that the fast code finds awkward: their stars tie, coincide, crowd together or repeat.
+pub type Oddity = scattered | doubled | clustered | lattice | ring
+
+// Returns about this many stars, around right ascension 0 and declination 0.
+pub fn odd_sky(oddity: Oddity, count: Size, seed: Int) -> Sky {
+  var rng = random.new(seed), text = ""
+  side = count.isqrt() + 1
+  for i in 0..count {
+    (x, y) = (40.0 * rng.float() - 20.0, 40.0 * rng.float() - 20.0)
+    turn = math.tau * F64(i) / F64(count)
+    (right_ascension, declination) = match oddity {
+      :scattered | :doubled => (x, y)
+      :clustered => if i % 4 == 0 { (x, y) } else { (3.0 + x / 20.0, y / 20.0) }
+      :lattice => (F64(3 * (i % side - side / 2)), F64(3 * (i / side - side / 2)))
+      :ring => (10.0 * turn.cos(), 10.0 * turn.sin())
+    }
+
+    line = "{right_ascension.floor_mod(360.0)} {declination}\n"
+    text.add(if oddity is :doubled and i % 3 == 0 { line + line } else { line })
+  }
+
+  Sky.parse(text) catch e { panic("the angles are in range, but {e}") }
 }

@@ -1,0 +1,152 @@
+// The plain solver, which the fast one is compared with. It does one thing at a time, with none of
+// the filters, grids or batches.
+import ./confirm { Pair }
+import ./glimpse { Glimpse }
+import ./kd_tree { KdTree, Nearby }
+import ./orientation { Orientation, Sighting }
+import ./plain_index { PlainIndex, corners }
+import ./shape { Shape }
+import ./sky { Direction, distance }
+
+pub data Answer { fix: (Orientation, List<Pair>)?, lookups: Int }
+
+type Match { orientation: Orientation, sightings: List<Sighting> }
+type Ballot { latest: Match, votes: Int = 0, next_check: Int = 3 }
+type Scene { spots: List<Direction>, stars: read KdTree, radius: F64 }
+
+pub fn solve(index: PlainIndex, glimpse: Glimpse) -> Answer {
+  stars = KdTree.new(index.sky.stars)
+  spots = glimpse.directions()
+  scene = Scene { spots, stars, radius: glimpse.camera.match_radius() }
+  var lookups = 0, ballots = Map<[Int; 3], Ballot>()
+  if not is_enough(min(spots.size, stars.points.size), scene.luck(spots.size)) {
+    return Answer { fix: none, lookups }
+  }
+
+  rows = plain_index.rows_of(spots, index.neighbors)
+  for anchor in spots.sorted_indexes((a, b) => a.x > b.x) {
+    for quad in plain_index.quads_at(rows, u32(anchor)) {
+      lookups += 1
+      for found in matches(corners(quad, spots), scene.radius, index) {
+        edit ballot = ballots.get_or_insert(found.orientation.cell(0.035), Ballot { latest: found })
+        ballot.latest = found
+        ballot.votes += 1
+        if ballot.votes < ballot.next_check { continue }
+        ballot.next_check *= 2
+        if scene.check(found) is some(fix) { return Answer { fix, lookups } }
+      }
+    }
+  }
+
+  for ballot in ballots.values().sorted_by(ballot => -ballot.votes).first_items(16) {
+    if scene.check(ballot.latest) is some(fix) { return Answer { fix, lookups } }
+  }
+
+  Answer { fix: none, lookups }
+}
+
+const pairings: [[Int; 4]; 6] = [
+  [0, 1, 2, 3],
+  [0, 2, 1, 3],
+  [0, 3, 1, 2],
+  [1, 2, 0, 3],
+  [1, 3, 0, 2],
+  [2, 3, 0, 1],
+]
+
+fn matches(points: [Direction; 4], radius: F64, index: PlainIndex) -> List<Match> {
+  widest =
+    pairings.max_by(([a, b, _, _]) => distance(points[a], points[b])) else panic("it has six")
+  spots = widest.map(at => points[at])
+  span = distance(spots[0], spots[1])
+  if span < 4.0 * radius { return [] }
+  shape = Shape.of(points) else return []
+  tolerance = (min(radius / span, 0.02) * 65_535.0).ceil().to_int() else panic("it's small")
+  index.lookup(shape, u16(tolerance)).filter_map(pattern => {
+    overlay(spots, span, corners(pattern.stars, index.sky.stars), radius)
+  })
+}
+
+fn overlay(spots: [Direction], span: F64, stars: [Direction; 4], radius: F64) -> Match? {
+  for [a, b, c, d] in pairings {
+    if (distance(stars[a], stars[b]) - span).abs() > radius { continue }
+    for order in [[a, b, c, d], [a, b, d, c], [b, a, c, d], [b, a, d, c]] {
+      sightings = List.filled_by(4, i => Sighting { seen: spots[i], star: stars[order[i]] })
+      orientation = Orientation.through(sightings[0], sightings[1]) else continue
+      if sightings[2..].all(each => distance(orientation.to_sky(each.seen), each.star) <= radius) {
+        return Match { orientation, sightings }
+      }
+    }
+  }
+
+  none
+}
+
+fn Scene.check(self, voter: Match) -> (Orientation, List<Pair>)? {
+  var orientation = try @spread(voter), earlier = List<List<Pair>>()
+  loop {
+    (pairs, near_misses) = @pair_up(orientation, @spots)
+    if earlier.has(pairs) {
+      luck = max(@luck(@spots.size), F64(near_misses) / 64.0)
+      return if is_enough(pairs.size, luck) { (orientation, pairs) } else { none }
+    }
+
+    if earlier.size == 50 or is_hopeless(pairs.size, @luck(@spots.size)) { return none }
+    earlier.push(pairs)
+    orientation = try @refit(orientation, pairs, @spots)
+  }
+}
+
+fn Scene.spread(self, voter: Match) -> Orientation? {
+  center = voter.sightings[0].seen
+  var reach = try voter.sightings.map(seed => distance(seed.seen, center)).max_by(x => x)
+  var orientation = try voter.orientation.refined(voter.sightings)
+  loop {
+    reach = 2.0 * max(reach, @radius)
+    near = @spots.filter(spot => distance(spot, center) <= reach)
+    if near.size == @spots.size { return orientation }
+    (pairs, _) = @pair_up(orientation, near)
+    if is_hopeless(pairs.size, @luck(near.size)) { return none }
+    orientation = try @refit(orientation, pairs, near)
+  }
+}
+
+fn Scene.refit(self, start: Orientation, pairs: [Pair], spots: [Direction]) -> Orientation? {
+  start.refined(pairs.map(pair => Sighting {
+    seen: spots[pair.spot],
+    star: @stars.points[pair.star],
+  }))
+}
+
+fn Scene.pair_up(self, orientation: Orientation, spots: [Direction]) -> (List<Pair>, Int) {
+  var pairs = List<Pair>(), near_misses = 0, spoken_for = Set<u32>(), crowd = List<Nearby>()
+  for spot, seen in spots {
+    at = orientation.to_sky(seen)
+    @stars.within(at, 8.0 * @radius, edit crowd)
+    star = crowd.min_by(near => near.distance_squared)?.number else continue
+    is_hit = distance(at, @stars.points[star]) <= @radius
+    near_misses += crowd.size - Int(is_hit)
+    if not is_hit or spoken_for.has(star) { continue }
+
+    pairs.push(Pair { spot, star })
+    spoken_for.add(star)
+    for near in crowd {
+      if near.distance_squared <= 4.0 * @radius * @radius { spoken_for.add(near.number) }
+    }
+  }
+
+  (pairs, near_misses)
+}
+
+fn Scene.luck(self, spots: Int) -> F64 {
+  F64(spots) * F64(@stars.points.size) * @radius * @radius / 4.0
+}
+
+fn is_enough(stars: Int, luck: F64) -> Bool {
+  hits = F64(stars - 4)
+  stars >= 8 and hits > luck and hits - luck + hits * (luck / hits).ln() < 1e-9.ln()
+}
+
+fn is_hopeless(stars: Int, luck: F64) -> Bool {
+  luck >= 2.0 and F64(stars - 4) < luck + 2.0 * luck.sqrt()
+}
