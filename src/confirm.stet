@@ -1,6 +1,7 @@
 // Decides whether a guessed orientation is right, by checking it against every spot in view. A Fix
 // can only come from here, so however a guess was made, it's never reported without this check.
 
+import ./grid { Grid }
 import ./kd_tree { KdTree, Nearby }
 import ./orientation { Orientation, Sighting }
 import ./sky { Direction, distance }
@@ -28,6 +29,21 @@ pub type Fix { pub readonly orientation: Orientation, pub readonly pairs: List<P
 // `near_misses` counts the other stars around the spots.
 type Tally { pairs: List<Pair>, near_misses: Size }
 
+// Checks guesses against one sky. It keeps its working space from one check to the next.
+pub type Checker {
+  pub readonly stars: read Grid,
+  // This is only built if the grid can't answer, which is rare in a random sky.
+  tree: KdTree? = none,
+  crowd: List<Nearby> = [],
+  // A flag for each star, and a list of those that are set.
+  is_spoken_for: List<Bool>,
+  spoken_for: List<u32> = [],
+}
+
+pub fn Checker.new(stars: Grid) -> Checker {
+  Checker { stars, is_spoken_for: List.filled(stars.points.size, false) }
+}
+
 // Each pair's spot lands on its star, and no spot or star is used twice.
 pub spec fn line_up(
   pairs: [Pair],
@@ -47,11 +63,11 @@ pub spec fn line_up(
 // Improves a guess that fits the seeds, by fitting it to the spots in wider and wider circles
 // around them. Far from the seeds, a rough guess only hits stars by luck, and those would hold it
 // back. Returns none as soon as the guess is plainly wrong.
-pub fn spread(
+pub fn Checker.spread(
+  edit self,
   guess: Orientation,
   seeds: [Sighting],
   spots: [Direction],
-  stars: KdTree,
   radius: F64,
 ) -> Orientation? {
   center = (try seeds.first()).seen
@@ -61,23 +77,23 @@ pub fn spread(
     reach = 2.0 * max(reach, radius)
     near = spots.filter(spot => distance(spot, center) <= reach)
     if near.size == spots.size { return orientation }
-    tally = pair_up(orientation, near, stars, radius)
-    if is_hopeless(tally.pairs.size, average_luck(near.size, stars.points.size, radius)) {
+    tally = @pair_up(orientation, near, radius)
+    if is_hopeless(tally.pairs.size, average_luck(near.size, @stars.points.size, radius)) {
       return none
     }
 
-    orientation = try orientation.refined(tally.sightings(near, stars))
+    orientation = try orientation.refined(tally.sightings(near, @stars.points))
   }
 }
 
 // Refines the guess, and returns it if enough of the spots then land within `radius` of a star.
-pub fn confirm(guess: Orientation, spots: [Direction], stars: KdTree, radius: F64) -> Fix? {
-  claim if result is some(fix) {
-    line_up(fix.pairs, fix.orientation, spots, stars.points, radius)
+pub fn Checker.confirm(edit self, guess: Orientation, spots: [Direction], radius: F64) -> Fix? {
+  tested claim if result is some(fix) {
+    line_up(fix.pairs, fix.orientation, spots, @stars.points, radius)
   }
 
-  var orientation = guess, tally = pair_up(guess, spots, stars, radius)
-  usual_luck = average_luck(spots.size, stars.points.size, radius)
+  var orientation = guess, tally = @pair_up(guess, spots, radius)
+  usual_luck = average_luck(spots.size, @stars.points.size, radius)
 
   // A fit has settled when its pairs repeat. They may take turns, if a spot is right at the radius.
   var earlier = List<List<Pair>>()
@@ -86,8 +102,8 @@ pub fn confirm(guess: Orientation, spots: [Direction], stars: KdTree, radius: F6
     if earlier.size == max_fits { return none }
     if is_hopeless(tally.pairs.size, usual_luck) { return none }
     earlier.push(tally.pairs)
-    orientation = try orientation.refined(tally.sightings(spots, stars))
-    tally = pair_up(orientation, spots, stars, radius)
+    orientation = try orientation.refined(tally.sightings(spots, @stars.points))
+    tally = @pair_up(orientation, spots, radius)
   }
 
   // In a cluster, a wrong guess hits far more stars than the sky's average would suggest.
@@ -104,35 +120,59 @@ pub fn is_possible(spot_count: Size, star_count: Size, radius: F64) -> Bool {
 }
 
 // Pairs each spot with the nearest star, if that's within the radius and not yet spoken for.
-fn pair_up(orientation: Orientation, spots: [Direction], stars: KdTree, radius: F64) -> Tally {
-  claim line_up(result.pairs, orientation, spots, stars.points, radius)
+fn Checker.pair_up(edit self, orientation: Orientation, spots: [Direction], radius: F64) -> Tally {
+  tested claim line_up(result.pairs, orientation, spots, @stars.points, radius)
+
+  for star in @spoken_for { @is_spoken_for[star] = false }
+  @spoken_for.clear()
 
   var pairs = List<Pair>(), near_misses: Size = 0
-  var spoken_for = Set<u32>(), crowd = List<Nearby>()
+  pairs.reserve(spots.size)
   for spot, seen in spots {
-    invariant every pair in pairs { pair.spot < spot and spoken_for.has(pair.star) }
-
     at = orientation.to_sky(seen)
-    stars.within(at, crowd_radii * radius, edit crowd)
-    star = crowd.min_by(near => near.distance_squared)?.number else continue
-    is_hit = distance(at, stars.points[star]) <= radius
-    near_misses += crowd.size - Int(is_hit)
-    if not is_hit or spoken_for.has(star) { continue }
+    star = @find_crowd(at, crowd_radii * radius) else continue
+    is_hit = distance(at, @stars.points[star]) <= radius
+    near_misses += @crowd.size - Int(is_hit)
+    if not is_hit or @is_spoken_for[star] { continue }
 
     pairs.push(Pair { spot, star })
-    spoken_for.add(star)
+    @is_spoken_for[star] = true
+    @spoken_for.push(star)
 
     // Stars that blur together line up together, so they're only one piece of evidence.
-    for near in crowd {
-      if near.distance_squared <= 4.0 * radius * radius { spoken_for.add(near.number) }
+    for near in @crowd {
+      if near.number != star and near.distance_squared <= 4.0 * radius * radius {
+        @is_spoken_for[near.number] = true
+        @spoken_for.push(near.number)
+      }
     }
   }
 
   Tally { pairs, near_misses }
 }
 
-fn Tally.sightings(self, spots: [Direction], stars: KdTree) -> List<Sighting> {
-  @pairs.map(pair => Sighting { seen: spots[pair.spot], star: stars.points[pair.star] })
+// Replaces the crowd with the stars that are within reach, and returns the nearest of them.
+inline fn Checker.find_crowd(edit self, at: Direction, reach: F64) -> u32? {
+  if @stars.within(at, reach, edit @crowd) {
+    nearest = try @crowd.min_by(near => near.distance_squared)
+    if @crowd.count(near => near.distance_squared == nearest.distance_squared) == 1 {
+      return nearest.number
+    }
+  }
+
+  @find_crowd_by_tree(at, reach)
+}
+
+// Of stars that tie, the nearest is the first that the tree finds.
+fn Checker.find_crowd_by_tree(edit self, at: Direction, reach: F64) -> u32? {
+  if @tree is none { @tree = KdTree.new(@stars.points) }
+  tree = @tree else panic("it was just built")
+  tree.within(at, reach, edit @crowd)
+  @crowd.min_by(near => near.distance_squared)?.number
+}
+
+fn Tally.sightings(self, spots: [Direction], stars: [Direction]) -> List<Sighting> {
+  @pairs.map(pair => Sighting { seen: spots[pair.spot], star: stars[pair.star] })
 }
 
 // How many spots a wrong guess puts on stars, on average. A star's circle is r²/4 of the sphere.

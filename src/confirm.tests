@@ -21,42 +21,53 @@ fn patch(count: Size, width: F64, seed: Int) -> List<Direction> {
 
 fn as_seen(stars: [Direction]) -> List<Direction> { stars.map(star => rolled(0.0).to_camera(star)) }
 
+fn confirm(guess: Orientation, spots: [Direction], stars: [Direction]) -> Fix? {
+  grid = Grid.new(stars)
+  var checker = Checker.new(grid)
+  checker.confirm(guess, spots, radius)
+}
+
+fn pair_up(guess: Orientation, spots: [Direction], stars: [Direction]) -> Tally {
+  grid = Grid.new(stars)
+  var checker = Checker.new(grid)
+  checker.pair_up(guess, spots, radius)
+}
+
 test "eight stars confirm an orientation, and seven don't" {
   stars = patch(20, 15.0, 1)
-  tree = KdTree.new(stars)
-  expect confirm(rolled(0.0), as_seen(stars[..8]), tree, radius) is some(fix)
+  expect confirm(rolled(0.0), as_seen(stars[..8]), stars) is some(fix)
     and fix.pairs == List.filled_by(8, i => Pair { spot: i, star: u32(i) })
-  expect confirm(rolled(0.0), as_seen(stars[..7]), tree, radius) is none
+  expect confirm(rolled(0.0), as_seen(stars[..7]), stars) is none
   expect is_possible(8, 20, radius) and not is_possible(7, 20, radius)
 }
 
 test "a rough guess is refined until it takes in the distant stars too" {
   stars = patch(4, 2.0, 1) + patch(40, 15.0, 2)
   spots = as_seen(stars + patch(10, 15.0, 3))
-  expect pair_up(rolled(1.0), spots, KdTree.new(stars), radius).pairs.size < 10
-  expect confirm(rolled(1.0), spots, KdTree.new(stars), radius) is some(fix)
+  expect pair_up(rolled(1.0), spots, stars).pairs.size < 10
+  expect confirm(rolled(1.0), spots, stars) is some(fix)
     and fix.pairs.size == 44
     and fix.orientation.angle_to(rolled(0.0)) < 1e-9
 }
 
 test "a star counts once, however many spots are on it" {
   stars = patch(7, 15.0, 1)
-  expect confirm(rolled(0.0), as_seen(stars.repeat(5)), KdTree.new(stars), radius) is none
+  expect confirm(rolled(0.0), as_seen(stars.repeat(5)), stars) is none
 }
 
 test "a double star counts once" {
   singles = patch(7, 15.0, 1)
   doubles = singles + singles.map(star => rolled(0.1).to_sky(rolled(0.0).to_camera(star)))
-  expect confirm(rolled(0.0), as_seen(doubles), KdTree.new(doubles), radius) is none
+  expect confirm(rolled(0.0), as_seen(doubles), doubles) is none
 }
 
 test "in a dense cluster, a wrong roll isn't confirmed by the stars that it happens to hit" {
   stars = patch(300, 2.0, 1)
-  (spots, tree) = (as_seen(stars), KdTree.new(stars))
+  spots = as_seen(stars)
   wrong = rolled(each(40.0, 90.0, 180.0))
-  expect pair_up(wrong, spots, tree, radius).pairs.size > 25
-  expect confirm(wrong, spots, tree, radius) is none
-  expect confirm(rolled(0.0), spots, tree, radius) is not none
+  expect pair_up(wrong, spots, stars).pairs.size > 25
+  expect confirm(wrong, spots, stars) is none
+  expect confirm(rolled(0.0), spots, stars) is not none
 }
 
 // This adds up the Poisson distribution's tail, which the code only bounds.
@@ -81,8 +92,8 @@ fn chance_of_at_least(hits: Int, mean: F64) -> F64 {
 // The view is so crowded that a spot which misses its own star hits another one time in ten.
 test "in a crowded view, a guess with the wrong roll is corrected or dropped, and never reported" {
   stars = patch(2500, 8.0, 1)
-  (spots, tree) = (as_seen(stars), KdTree.new(stars))
-  fix = confirm(rolled(each(1.0, 2.0, 3.0, 5.0)), spots, tree, radius) else return
+  spots = as_seen(stars)
+  fix = confirm(rolled(each(1.0, 2.0, 3.0, 5.0)), spots, stars) else return
   expect fix.orientation.angle_to(rolled(0.0)) < 1e-3
 }
 
@@ -90,14 +101,18 @@ test "spreading from a pattern corrects its roll, even in a crowded view" {
   clump = patch(4, 0.4, 2)
   stars = clump + patch(2500, 8.0, 1)
   seeds = clump.map(star => Sighting { seen: rolled(3.0).to_camera(star), star })
-  expect spread(rolled(3.0), seeds, as_seen(stars), KdTree.new(stars), radius) is some(better)
+  grid = Grid.new(stars)
+  var checker = Checker.new(grid)
+  expect checker.spread(rolled(3.0), seeds, as_seen(stars), radius) is some(better)
     and better.angle_to(rolled(0.0)) < 1e-3
 }
 
 test "spreading gives up on a pattern that the stars around it don't bear out" {
   clump = patch(4, 0.4, 2)
   seeds = clump.map(star => Sighting { seen: rolled(0.0).to_camera(star), star })
-  tree = KdTree.new(clump + random_sky(10_000, 1).stars)
+  stars = clump + random_sky(10_000, 1).stars
+  grid = Grid.new(stars)
+  var checker = Checker.new(grid)
   spots = as_seen(clump + patch(600, 50.0, 3))
-  expect spread(rolled(0.0), seeds, spots, tree, 10.0 * radius) is none
+  expect checker.spread(rolled(0.0), seeds, spots, 10.0 * radius) is none
 }

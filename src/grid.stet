@@ -5,6 +5,7 @@
 // never differ by more than their distance, so a square of cells holds all that's within a radius.
 
 import masks
+import ./kd_tree { Nearby }
 import ./sky { Direction }
 
 // No coordinate but the largest can be beyond the square root of a half.
@@ -12,6 +13,9 @@ const half_width = 0.7072
 
 // This is far more than rounding can add to a distance.
 const slack = 1e-12
+
+// Cells hold about one star each in an even sky. Where they hold this many, a tree is quicker.
+const crowded_cell = 32
 
 type Side = Int where 1 <= it <= 1 << 16
 
@@ -80,6 +84,26 @@ pub inline fn Grid.each_row_near(self, center: Direction, radius: F64, visit: fn
       visit(@numbers[@starts[first + left]..@starts[first + right]], right - left)
     }
   }
+}
+
+// Replaces `found` with the stars that are less than `radius` from the center, in no set order.
+// Gives up and returns false where the sky is crowded.
+pub inline fn Grid.within(self, center: Direction, radius: F64, edit found: List<Nearby>) -> Bool {
+  found.clear()
+  var is_crowded = false
+  @each_row_near(center, radius, (row, cells) => {
+    if row.size > crowded_cell * cells {
+      is_crowded = true
+      return
+    }
+
+    for number in row {
+      distance_squared = (@points[number] - center).length_squared()
+      if distance_squared < radius * radius { found.push(Nearby { number, distance_squared }) }
+    }
+  })
+
+  not is_crowded
 }
 
 // Returns a bit for each face whose coordinate could be the largest somewhere within reach.

@@ -7,6 +7,14 @@ fn check_against_a_scan(grid: Grid, center: Direction, radius: F64) {
     for number in row { visits[number] += 1 }
   })
 
+  var found = List<Nearby>()
+  if grid.within(center, radius, edit found) {
+    expect found.map(near => Int(near.number)).sorted()
+      == List
+        .filled_by(visits.size, i => i)
+        .filter(i => (grid.points[i] - center).length_squared() < radius * radius)
+  }
+
   for number, point in grid.points {
     expect Int(sky.distance(point, center) <= radius) <= visits[number] <= 1
   }

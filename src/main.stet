@@ -109,7 +109,17 @@ fn simulate_glimpse(sky_file: cli.File, options: GlimpseOptions) {
   io.save_or_print(options.out?.path(), write => write("# truth: {truth}\n{view.file_text()}"))
 }
 
-fn solve(navigator: Navigator, view: Glimpse, options: SolveOptions) -> u8 {
+fn solve(
+  sky_file: cli.File,
+  index_file: cli.File,
+  glimpse_file: cli.FileOrDash,
+  options: SolveOptions,
+) -> u8 {
+  sky = read_sky(sky_file)
+  index = read_index(sky, index_file)
+  view = read_glimpse(glimpse_file)
+  stars = Grid.new(sky.stars)
+  var navigator = Navigator.new(sky, stars, index)
   solution = navigator.solve(view)
   io.write_stdout(solution_text(solution, view.spots.size, options))
   if solution.fix is none { exit_lost } else { 0 }
@@ -134,7 +144,7 @@ fn solution_text(solution: Solution, spot_count: Size, options: SolveOptions) ->
 
 fn run_trials(sky_file: cli.File, index_file: cli.File, options: TrialsOptions) {
   sky = read_sky(sky_file)
-  navigator = read_navigator(sky, index_file)
+  index = read_index(sky, index_file)
   stars = Grid.new(sky.stars)
   camera = Camera { field_of_view: options.fov, jitter: options.jitter }
   faults = Faults { missing: options.missing, specks: options.specks }
@@ -144,14 +154,14 @@ fn run_trials(sky_file: cli.File, index_file: cli.File, options: TrialsOptions) 
     (edit series) => series.next_batch(stars),
     :any_order,
     Scorecard.new(),
-    (take batch) => score(navigator, batch),
+    (take batch) => score(Navigator.new(sky, stars, index), batch),
     (edit total, take part) => total.merge(part),
   )
 
   io.write_stdout(scorecard.report())
 }
 
-fn score(navigator: Navigator, batch: [Trial]) -> Scorecard {
+fn score(take navigator: Navigator, batch: [Trial]) -> Scorecard {
   var scorecard = Scorecard.new()
   for trial in batch {
     start = Clock.monotonic()
@@ -162,9 +172,7 @@ fn score(navigator: Navigator, batch: [Trial]) -> Scorecard {
   scorecard
 }
 
-fn read_navigator(sky: Sky, index_file: cli.File) -> Navigator {
-  Navigator.new(sky, Index.decode(io.read(index_file.path()), sky))
-}
+fn read_index(sky: Sky, file: cli.File) -> Index { Index.decode(io.read(file.path()), sky) }
 
 fn read_glimpse(file: cli.FileOrDash) -> Glimpse {
   bytes = io.reader_or_stdin(file.path()).read_all()
@@ -192,8 +200,7 @@ fn run(command: Command) -> u8 {
     :index(sky_file, options) => build_index(sky_file, options)
     :glimpse(sky_file, options) => simulate_glimpse(sky_file, options)
     :solve(sky_file, index_file, glimpse_file, options) => {
-      navigator = read_navigator(read_sky(sky_file), index_file)
-      return solve(navigator, read_glimpse(glimpse_file), options)
+      return solve(sky_file, index_file, glimpse_file, options)
     }
     :trials(sky_file, index_file, options) => run_trials(sky_file, index_file, options)
   }

@@ -186,7 +186,8 @@ test "trials counts what was solved and what stayed lost" with scenarios {
 test "trials that are shared among cores score what one loop would" with scenarios {
   with_glimpse(() => {
     sky = Sky.parse(sky_text(150, 1))
-    navigator = Navigator.new(sky, Index.build(sky, 5))
+    (stars, index) = (Grid.new(sky.stars), Index.build(sky, 5))
+    var navigator = Navigator.new(sky, stars, index)
     camera = Camera { field_of_view: 90.0, jitter: 0.5 }
     var rng = random.new(1), scorecard = Scorecard.new()
     for _ in 0..100 {

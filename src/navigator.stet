@@ -1,8 +1,9 @@
 // Solves a glimpse. Each pattern that matches four spots votes for an orientation. As soon as a few
 // agree, that orientation is checked, so a typical solve only looks up a handful of patterns.
 
-import ./confirm { Fix }
+import ./confirm { Checker, Fix }
 import ./glimpse { Glimpse }
+import ./grid { Grid }
 import ./index { Index }
 import ./kd_tree { KdTree }
 import ./matching { Match }
@@ -20,7 +21,8 @@ const quorum = 3
 // If no orientation with a quorum is confirmed, this many of the leading ones get a last check.
 const runners_up = 16
 
-pub type Navigator { stars: KdTree, index: Index }
+// Each core needs its own, but they can share the stars and the index.
+pub type Navigator { index: read Index, checker: Checker }
 
 // `fix` is none if the craft is still lost.
 pub data Solution { fix: Fix?, lookups: Size }
@@ -29,21 +31,20 @@ pub data Solution { fix: Fix?, lookups: Size }
 // only have landed in its cell by luck.
 type Ballot { latest: Match, votes: Size = 0, next_check: Size = quorum }
 
-pub fn Navigator.new(sky: Sky, take index: Index) -> Navigator {
+pub fn Navigator.new(sky: Sky, stars: Grid, index: Index) -> Navigator {
   require index.sky_fingerprint == sky.fingerprint
-  claim identical(result.stars.points, sky.stars)
 
-  Navigator { stars: KdTree.new(sky.stars), index }
+  Navigator { index, checker: Checker.new(stars) }
 }
 
-pub fn Navigator.solve(self, glimpse: Glimpse) -> Solution {
+pub fn Navigator.solve(edit self, glimpse: Glimpse) -> Solution {
   // A fix has at least 8 pairs, so at least 8 different stars confirm any that's reported.
-  claim if result.fix is some(fix) {
+  tested claim if result.fix is some(fix) {
     confirm.line_up(
       fix.pairs,
       fix.orientation,
       glimpse.directions(),
-      @stars.points,
+      @checker.stars.points,
       glimpse.camera.match_radius(),
     )
   }
@@ -51,7 +52,7 @@ pub fn Navigator.solve(self, glimpse: Glimpse) -> Solution {
   spots = glimpse.directions()
   radius = glimpse.camera.match_radius()
   var lookups: Size = 0
-  if not confirm.is_possible(spots.size, @stars.points.size, radius) {
+  if not confirm.is_possible(spots.size, @checker.stars.points.size, radius) {
     return Solution { fix: none, lookups }
   }
 
@@ -66,7 +67,7 @@ pub fn Navigator.solve(self, glimpse: Glimpse) -> Solution {
         quads.corners(quad, spots),
         radius,
         @index.table,
-        @stars.points,
+        @checker.stars.points,
       ) {
         cell = found.orientation.cell(ballot_width)
         edit ballot = ballots.get_or_insert(cell, Ballot { latest: found })
@@ -95,8 +96,8 @@ fn Ballot.add_vote(edit self, voter: Match) -> Bool {
   true
 }
 
-fn Navigator.check(self, ballot: Ballot, spots: [Direction], radius: F64) -> Fix? {
+fn Navigator.check(edit self, ballot: Ballot, spots: [Direction], radius: F64) -> Fix? {
   voter = ballot.latest
-  guess = try confirm.spread(voter.orientation, voter.sightings, spots, @stars, radius)
-  confirm.confirm(guess, spots, @stars, radius)
+  guess = try @checker.spread(voter.orientation, voter.sightings, spots, radius)
+  @checker.confirm(guess, spots, radius)
 }

@@ -10,8 +10,16 @@ import ./samples { Oddity, odd_sky, random_sky }
 const wide = Camera { field_of_view: 60.0, jitter: 0.5 }
 const usual = Faults { missing: 0.1, specks: 5 }
 
-fn navigator_for(sky: Sky) -> Navigator {
-  Navigator.new(sky, Index.build(sky, 7) catch _ { panic("a small index fits") })
+type Craft { sky: Sky, index: Index }
+
+fn craft_in(sky: Sky, neighbors: quads.NeighborCount = 7) -> Craft {
+  Craft { sky, index: Index.build(sky, neighbors) catch _ { panic("a small index fits") } }
+}
+
+fn Craft.solve(self, view: Glimpse) -> Solution {
+  stars = Grid.new(@sky.stars)
+  var navigator = Navigator.new(@sky, stars, @index)
+  navigator.solve(view)
 }
 
 // Checks a fix by the rule in NOTES.md, with none of the solver's own bookkeeping.
@@ -28,12 +36,12 @@ fn expect_confirmed(fix: Fix, sky: Sky, view: Glimpse) {
 test "glimpses are solved, despite jitter, missing stars and specks" {
   faults = each(Faults { missing: 0.0, specks: 0 }, usual, Faults { missing: 0.3, specks: 25 })
   sky = random_sky(600, 1)
-  navigator = navigator_for(sky)
+  craft = craft_in(sky)
   var rng = random.new(1)
   for _ in 0..10 {
     truth = Orientation.tumbled(edit rng)
     view = Glimpse.simulate(sky.stars, truth, wide, faults, edit rng)
-    fix = navigator.solve(view).fix else panic("it's still lost")
+    fix = craft.solve(view).fix else panic("it's still lost")
     expect fix.orientation.angle_to(truth).to_degrees() < 0.1
     expect_confirmed(fix, sky, view)
   }
@@ -42,18 +50,18 @@ test "glimpses are solved, despite jitter, missing stars and specks" {
 // At a half turn, tiny errors send the votes to opposite sides of the grid.
 test "a perfect camera is solved exactly, at the poles and at a half turn" {
   sky = random_sky(600, 1)
-  navigator = navigator_for(sky)
+  craft = craft_in(sky)
   var rng = random.new(1)
   for (right_ascension, declination) in [(0.0, 0.0), (180.0, 0.0), (10.0, 90.0), (10.0, -90.0)] {
     truth = Orientation.of(Angles { right_ascension, declination, roll: 0.0 })
     view = Glimpse.simulate(sky.stars, truth, Camera { ..wide, jitter: 0.0 }, usual, edit rng)
-    expect navigator.solve(view).fix is some(fix) and fix.orientation.angle_to(truth) < 1e-9
+    expect craft.solve(view).fix is some(fix) and fix.orientation.angle_to(truth) < 1e-9
   }
 }
 
 test "another sky, a mirror image or a cloud of specks leaves the craft lost" {
   (sky, other) = (random_sky(600, 1), random_sky(600, 2))
-  navigator = navigator_for(sky)
+  craft = craft_in(sky)
   var rng = random.new(1)
   for _ in 0..5 {
     truth = Orientation.tumbled(edit rng)
@@ -63,7 +71,7 @@ test "another sky, a mirror image or a cloud of specks leaves the craft lost" {
       Glimpse { camera: wide, spots: real.spots.map(spot => Spot { x: spot.y, y: spot.x }) },
       Glimpse.simulate(sky.stars, truth, wide, Faults { missing: 1.0, specks: 80 }, edit rng),
     ] {
-      solution = navigator.solve(view)
+      solution = craft.solve(view)
       expect solution.fix is none and solution.lookups > 100
     }
   }
@@ -75,7 +83,7 @@ test "an orientation that never gets a quorum is still checked in the end" {
   var rng = random.new(1)
   truth = Orientation.of(Angles { right_ascension: 10.0, declination: 10.0, roll: 30.0 })
   view = Glimpse.simulate(sky.stars, truth, wide, Faults { missing: 0.0, specks: 0 }, edit rng)
-  solution = Navigator.new(sky, Index.build(sky, 3)).solve(view)
+  solution = craft_in(sky, 3).solve(view)
   expect solution.lookups == 2 and solution.fix is some(fix) and fix.pairs.size == 8
 }
 
@@ -86,12 +94,13 @@ test "spots that coincide or line up leave the craft lost" (
   places: List<(Column, Column)>,
 ) {
   spots = places.map(((x, y)) => Spot { x: 128.0 * F64(x), y: 128.0 * F64(y) })
-  expect navigator_for(random_sky(12, 1)).solve(Glimpse { camera, spots }).fix is none
+  expect craft_in(random_sky(12, 1)).solve(Glimpse { camera, spots }).fix is none
 }
 
 // Expects the same answers as the plain solver's, down to the last bit of the orientation.
 fn compare_with_plain(sky: Sky, neighbors: quads.NeighborCount, views: [Glimpse]) {
-  navigator = Navigator.new(sky, Index.build(sky, neighbors) catch _ { panic("it's small") })
+  (craft, stars) = (craft_in(sky, neighbors), Grid.new(sky.stars))
+  var navigator = Navigator.new(sky, stars, craft.index)
   plain = PlainIndex.new(sky, neighbors)
   for view in views {
     solution = navigator.solve(view)

@@ -1,5 +1,4 @@
-import ./confirm
-import ./kd_tree { KdTree }
+import ./confirm { Checker }
 import ./orientation { Angles }
 import ./samples { random_sky }
 
@@ -12,7 +11,9 @@ fn pointed(right_ascension: F64, roll: F64) -> Orientation {
 // A solution that says the craft is at `pointed(0, 0)`, as confirmed by ten stars.
 fn solved() -> Solution {
   stars = random_sky(10, 1).stars
-  Solution { fix: confirm.confirm(pointed(0.0, 0.0), stars, KdTree.new(stars), 1e-4), lookups: 3 }
+  grid = Grid.new(stars)
+  var checker = Checker.new(grid)
+  Solution { fix: checker.confirm(pointed(0.0, 0.0), stars, 1e-4), lookups: 3 }
 }
 
 test "a report, worked by hand" {
