@@ -86,10 +86,14 @@ pub inline fn Grid.each_row_near(self, center: Direction, radius: F64, visit: fn
   }
 }
 
-// Replaces `found` with the stars that are less than `radius` from the center, in no set order.
-// Gives up and returns false where the sky is crowded.
-pub inline fn Grid.within(self, center: Direction, radius: F64, edit found: List<Nearby>) -> Bool {
-  found.clear()
+// Passes `visit` the number and squared distance of each star that's within `radius` of the center,
+// among others. Gives up and returns false where the sky is crowded.
+pub inline fn Grid.each_star_near(
+  self,
+  center: Direction,
+  radius: F64,
+  visit: fn(u32, F64),
+) -> Bool {
   var is_crowded = false
   @each_row_near(center, radius, (row, cells) => {
     if row.size > crowded_cell * cells {
@@ -97,13 +101,19 @@ pub inline fn Grid.within(self, center: Direction, radius: F64, edit found: List
       return
     }
 
-    for number in row {
-      distance_squared = (@points[number] - center).length_squared()
-      if distance_squared < radius * radius { found.push(Nearby { number, distance_squared }) }
-    }
+    for number in row { visit(number, (@points[number] - center).length_squared()) }
   })
 
   not is_crowded
+}
+
+// Replaces `found` with the stars that are less than `radius` from the center, in no set order.
+// Gives up and returns false where the sky is crowded.
+pub inline fn Grid.within(self, center: Direction, radius: F64, edit found: List<Nearby>) -> Bool {
+  found.clear()
+  @each_star_near(center, radius, (number, distance_squared) => {
+    if distance_squared < radius * radius { found.push(Nearby { number, distance_squared }) }
+  })
 }
 
 // Returns a bit for each face whose coordinate could be the largest somewhere within reach.

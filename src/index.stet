@@ -12,7 +12,7 @@
 
 import crc
 import parallel
-import ./kd_tree { KdTree }
+import ./grid { Grid }
 import ./pattern_table { Pattern, PatternTable, max_patterns }
 import ./quads { NeighborCount, Neighborhoods }
 import ./shape { Shape }
@@ -46,7 +46,7 @@ pub table Refusal | reason: LogLine {
 }
 
 pub fn Index.build(sky: Sky, neighbors: NeighborCount) -> Index {
-  neighborhoods = Neighborhoods.new(KdTree.new(sky.stars), neighbors)
+  neighborhoods = Neighborhoods.of_stars(Grid.new(sky.stars), neighbors)
   by_star = parallel.filled_by(sky.stars.size, star => {
     neighborhoods.quads_at(u32(star)).filter_map(stars => {
       Pattern { shape: try Shape.of(quads.corners(stars, sky.stars)), stars }

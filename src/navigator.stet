@@ -5,10 +5,9 @@ import ./confirm { Checker, Fix }
 import ./glimpse { Glimpse }
 import ./grid { Grid }
 import ./index { Index }
-import ./kd_tree { KdTree }
 import ./matching { Match }
 import ./orientation { Orientation, Sighting }
-import ./quads { Neighborhoods }
+import ./quads { SpotNeighborhoods }
 import ./sky { Direction, Sky }
 
 // Orientations in the same cell, about 2 degrees wide, count as the same vote. One that's on a
@@ -56,12 +55,13 @@ pub fn Navigator.solve(edit self, glimpse: Glimpse) -> Solution {
     return Solution { fix: none, lookups }
   }
 
-  neighborhoods = Neighborhoods.new(KdTree.new(spots), @index.neighbors)
+  var neighborhoods = SpotNeighborhoods.new(spots, @index.neighbors)
   var ballots = Map<[Int; 3], Ballot>()
 
   // A spot near the edge has neighbors that are out of view, so start in the middle.
   for anchor in spots.sorted_indexes((a, b) => a.x > b.x) {
-    for quad in neighborhoods.quads_at(u32(anchor)) {
+    neighborhoods.prepare(spots, u32(anchor))
+    for quad in neighborhoods.known.quads_at(u32(anchor)) {
       lookups += 1
       for found in matching.matches(
         quads.corners(quad, spots),

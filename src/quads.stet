@@ -2,7 +2,12 @@
 // same rule is applied to a sky's stars and a glimpse's spots, so the two pick many of the same
 // groups, even where some stars are missing and some spots are false.
 
-import ./kd_tree { KdTree, Nearby }
+import masks
+import math
+import parallel
+import ./grid { Grid }
+import ./kd_tree { KdTree }
+import ./nearest { Shortlist }
 import ./sky { Direction }
 
 // The numbers of four different stars, or of four different spots.
@@ -10,61 +15,211 @@ pub type Quad = [u32; 4]
 
 // A set of a point's neighbors is a 32-bit mask.
 pub type NeighborCount = Int where 3 <= it <= 32, "has to be from 3 to 32"
+pub type Width = Int where 0 <= it <= 32
+
+// Three places in a row of neighbors, by their position in `trios`.
+pub type Trio = u16
+
+// Every three places in a row, tightest first. So a row of any width has the first so many.
+pub const trios: List<[u8; 3]> = list_trios()
+
+// For each 64 trios and each place, a bit for each of those trios that has the place.
+const trios_with: List<[u64; 32]> = mask_trios()
+
+// A core finds this many stars' neighbors at a time.
+const batch_stars = 256
+
+// Beyond this many spots, a tree finds their neighbors sooner than a scan does.
+const max_scanned_spots = 1024
+
+pub fn width_for(point_count: Size, count: NeighborCount) -> Width {
+  min(count, max(point_count - 1, 0))
+}
+
+pub fn trio_count(width: Width) -> Size { width * (width - 1) * (width - 2) / 6 }
 
 // Each point has a row of `width` neighbors, nearest first.
-pub type Neighborhoods { width: Int, rows: List<u32> } where 0 <= width <= 32
+pub data Neighborhoods { width: Width, rows: List<u32> }
 
-pub fn Neighborhoods.new(tree: KdTree, count: NeighborCount) -> Neighborhoods {
-  width = min(count, max(tree.points.size - 1, 0))
-  var rows = List<u32>(), found = List<Nearby>()
-  for number, point in tree.points {
-    // The point itself is usually first, but needn't be there at all if others coincide with it.
-    tree.nearest(point, width + 1, edit found)
-    found.retain(near => near.number != number)
-    for near in found[..width] { rows.push(near.number) }
+pub fn Neighborhoods.of_stars(stars: Grid, count: NeighborCount) -> Neighborhoods {
+  points = stars.points
+  width = width_for(points.size, count)
+  var rows = List.filled(points.size * width, u32(0))
+  if width == 0 { return Neighborhoods { width, rows } }
+
+  var is_done = List.filled(points.size, false)
+  parallel.each_index(points.size.ceil_div(batch_stars), batch => {
+    edit batch_rows = rows.chunk_up_to(batch, batch_stars * width)
+    edit batch_done = is_done.chunk_up_to(batch, batch_stars)
+    fill_rows_by_grid(stars, batch * batch_stars, width, edit batch_rows, edit batch_done)
+  })
+
+  if is_done.has(false) {
+    tree = KdTree.new(points)
+    parallel.each_index(points.size, star => {
+      if not is_done[star] {
+        nearest.fill_row_by_tree(tree, u32(star), edit rows.chunk(star, width))
+      }
+    })
   }
 
   Neighborhoods { width, rows }
 }
 
-fn Neighborhoods.row(self, point: u32) -> [u32] { @rows.chunk(point, @width) }
+fn fill_rows_by_grid(
+  stars: Grid,
+  first: Int,
+  width: Width,
+  edit rows: [u32],
+  edit is_done: [Bool],
+) {
+  // A circle of radius r is r²/4 of the sphere.
+  guess = 4.0 * nearest.margin * F64(width + 1) / F64(stars.points.size)
+  var shortlist = Shortlist.new()
+  for at in 0..is_done.size {
+    center = stars.points[first + at]
+    is_done[at] = shortlist.fill_row(edit rows.chunk(at, width), guess, (edit found, reach) => {
+      stars.each_star_near(
+        center,
+        reach.sqrt(),
+        (number, square) => found.offer(number, square, reach),
+      )
+    })
+  }
+}
 
-// Returns the anchor's quads, tightest first. A quad that several of its points could anchor is
-// only given to the lowest-numbered of them, so none is listed twice.
-pub fn Neighborhoods.quads_at(self, anchor: u32) -> List<Quad> {
-  row = @row(anchor)
-  var covered = [u32(0); 32]
-  for at, neighbor in row { covered[at] = @covered_by(neighbor, anchor) }
+// The neighborhoods of a glimpse's spots. Most solves only need a few, so each is found on demand.
+pub type SpotNeighborhoods {
+  pub readonly known: Neighborhoods,
+  is_known: List<Bool>,
+  guess_squared: F64,
+  tree: KdTree? = none,
+}
 
-  var quads = List<Quad>()
-  for k in 2..row.size {
-    for j in 1..k {
-      for i in 0..j {
-        trio = (u32(1) << i) | (u32(1) << j) | (u32(1) << k)
-        is_taken =
-          covered[i] & trio == trio or covered[j] & trio == trio or covered[k] & trio == trio
-        if not is_taken { quads.push([anchor, row[i], row[j], row[k]]) }
+pub fn SpotNeighborhoods.new(spots: [Direction], count: NeighborCount) -> SpotNeighborhoods {
+  width = width_for(spots.size, count)
+  var half_view = 0.0
+  for spot in spots { half_view = max(half_view, spot.y.abs() + spot.z.abs()) }
+  area_each = 1.3 * half_view * half_view / F64(max(spots.size, 1))
+  SpotNeighborhoods {
+    known: Neighborhoods { width, rows: List.filled(spots.size * width, u32(0)) },
+    is_known: List.filled(spots.size, false),
+    guess_squared: nearest.margin * F64(width + 1) * area_each / math.pi,
+  }
+}
+
+// Finds the rows that it takes to list this anchor's trios.
+pub fn SpotNeighborhoods.prepare(edit self, spots: [Direction], anchor: u32) {
+  var shortlist = Shortlist.new()
+  @find_row(spots, anchor, edit shortlist)
+  for place in 0..@known.width {
+    rival = @known.row(anchor)[place]
+    if rival < anchor { @find_row(spots, rival, edit shortlist) }
+  }
+}
+
+fn SpotNeighborhoods.find_row(edit self, spots: [Direction], spot: u32, edit shortlist: Shortlist) {
+  if @is_known[spot] { return }
+  @is_known[spot] = true
+
+  center = spots[spot]
+  edit row = @known.rows.chunk(spot, @known.width)
+  is_filled = spots.size <= max_scanned_spots
+    and shortlist.fill_row(edit row, @guess_squared, (edit found, reach) => {
+      for number, other in spots {
+        found.offer(u32(number), (other - center).length_squared(), reach)
       }
+
+      true
+    })
+
+  if is_filled { return }
+  if @tree is none { @tree = KdTree.new(spots) }
+  nearest.fill_row_by_tree(@tree else panic("it was just built"), spot, edit row)
+}
+
+pub inline fn Neighborhoods.row(self, point: u32) -> [u32] { @rows.chunk(point, @width) }
+
+pub inline fn quad_of(anchor: u32, row: [u32], trio: Trio) -> Quad {
+  [i, j, k] = trios[trio]
+  [anchor, row[i], row[j], row[k]]
+}
+
+// Replaces `found` with the trios that make quads with the anchor, tightest first. A quad that
+// several of its points could anchor is only given to the lowest-numbered, so none is listed twice.
+pub simd fn Neighborhoods.list_trios(self, anchor: u32, edit found: List<Trio>) {
+  row = @row(anchor)
+  var places = [anchor; 32]
+  places[..row.size].copy_from(row)
+
+  // For each rival, its own place, and the places of the points that it can't put in a quad.
+  var rivals = [(0, u32(0)); 32], rival_count = 0
+  var lower = masks.bitmask_x32(k => places[k] < anchor)
+  while lower != 0 {
+    place = lower.trailing_zeros()
+    lower &= lower - 1
+    var shared = u32(1) << place, has_anchor = false
+    for point in @row(row[place]) {
+      shared |= masks.bitmask_x32(k => places[k] == point)
+      has_anchor |= point == anchor
+    }
+
+    rivals[rival_count] = (place, ~shared)
+    rival_count += Int(has_anchor)
+  }
+
+  count = trio_count(@width)
+  found.clear()
+  found.grow_to(count, 0)
+  var size = 0
+  for word in 0..count.ceil_div(64) {
+    var free = ~u64(0) >> max(64 * (word + 1) - count, 0)
+    with_place = trios_with[word]
+    for (place, missing) in rivals[..rival_count] {
+      var out_of_reach = u64(0)
+      for other in 0..@width {
+        out_of_reach |= if (missing >> other) & 1 == 1 { with_place[other] } else { 0 }
+      }
+
+      free &= ~with_place[place] | out_of_reach
+    }
+
+    while free != 0 {
+      found[size] = u16(64 * word + masks.first_set_bit(free))
+      size += 1
+      free = masks.clear_first_set_bit(free)
     }
   }
 
-  quads
+  found.truncate(size)
 }
 
-// Returns a mask of the places in the anchor's row whose points `rival` can put in a quad with the
-// anchor. It's empty unless the rival has the better claim to such a quad.
-fn Neighborhoods.covered_by(self, rival: u32, anchor: u32) -> u32 {
-  rival_row = @row(rival)
-  if rival > anchor or not rival_row.has(anchor) { return 0 }
+pub fn Neighborhoods.quads_at(self, anchor: u32) -> List<Quad> {
+  var found = List<Trio>()
+  @list_trios(anchor, edit found)
+  found.map(trio => quad_of(anchor, @row(anchor), trio))
+}
 
-  var mask = u32(0)
-  for at, point in @row(anchor) {
-    if point == rival or rival_row.has(point) { mask |= u32(1) << at }
+pub inline fn corners(quad: Quad, points: [Direction]) -> [Direction; 4] {
+  [points[quad[0]], points[quad[1]], points[quad[2]], points[quad[3]]]
+}
+
+fn list_trios() -> List<[u8; 3]> {
+  var all = List<[u8; 3]>()
+  for k in 2..32 {
+    for j in 1..k {
+      for i in 0..j { all.push([u8(i), u8(j), u8(k)]) }
+    }
   }
 
-  mask
+  all
 }
 
-pub fn corners(quad: Quad, points: [Direction]) -> [Direction; 4] {
-  [points[quad[0]], points[quad[1]], points[quad[2]], points[quad[3]]]
+fn mask_trios() -> List<[u64; 32]> {
+  var words = List.filled(trios.size.ceil_div(64), [u64(0); 32])
+  for number, trio in trios {
+    for place in trio { words[number / 64][place] |= u64(1) << (number % 64) }
+  }
+
+  words
 }
