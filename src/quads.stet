@@ -17,11 +17,13 @@ pub type Quad = [u32; 4]
 pub type NeighborCount = Int where 3 <= it <= 32, "has to be from 3 to 32"
 pub type Width = Int where 0 <= it <= 32
 
+pub type Place = u8 where it < 32
+
 // Three places in a row of neighbors, by their position in `trios`.
 pub type Trio = u16
 
 // Every three places in a row, tightest first. So a row of any width has the first so many.
-pub const trios: List<[u8; 3]> = list_trios()
+pub const trios: List<[Place; 3]> = list_trios()
 
 // For each 64 trios and each place, a bit for each of those trios that has the place.
 const trios_with: List<[u64; 32]> = mask_trios()
@@ -204,8 +206,8 @@ pub inline fn corners(quad: Quad, points: [Direction]) -> [Direction; 4] {
   [points[quad[0]], points[quad[1]], points[quad[2]], points[quad[3]]]
 }
 
-fn list_trios() -> List<[u8; 3]> {
-  var all = List<[u8; 3]>()
+fn list_trios() -> List<[Place; 3]> {
+  var all = List<[Place; 3]>()
   for k in 2..32 {
     for j in 1..k {
       for i in 0..j { all.push([u8(i), u8(j), u8(k)]) }

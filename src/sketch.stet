@@ -1,0 +1,185 @@
+// Coarse descriptions of quads, which are what the index is keyed by. They're worked out eight at a
+// time in single precision, with margins that cover the difference from an exact Shape.
+
+import ./quads { Trio, trios }
+import ./sky { Direction }
+
+// A looser lookup would return thousands of wrong patterns. A very noisy quad may be missed
+// because of this, but each star is in about a hundred others.
+pub const max_tolerance = 0.02
+
+// Four spots that span fewer match radii than this are too blurred to have a shape.
+pub const min_span_radii = 4.0
+
+// Each of the five ratios is quantised to 192 steps, which make 24 cells of 8. A cell is wider than
+// the widest window, so a window reaches into at most two along each axis.
+const last_step: F32 = 191.0
+
+// This covers the rounding of two Shapes and of a tolerance, and the errors of single precision.
+const ratio_margin: F32 = 4e-5
+const size_margin: F32 = 1e-5
+
+// A quad that's wider than this is so curved that its longest edge could be anything up to 2.
+pub const max_flat_span = 1.7
+
+const lanes = 8
+type Row = [F32; lanes]
+
+// `cell` and `steps` have six bits for each ratio: its cell, and its step within that. `size` goes
+// up by 128 each time that the longest edge doubles.
+pub data Sketch { cell: u32, steps: u32, size: u32 }
+
+// The sketches whose ratios and size are each between these two's.
+pub data Window { low: Sketch, high: Sketch }
+
+// No sketch is smaller than this, and a window that ends here is empty.
+pub const no_size: u32 = 0
+
+// The distances among an anchor and its row of neighbors.
+pub type Spacing { to_anchor: [F32; 32] = [0.0; 32], between: [F32; 32 * 32] = [0.0; 32 * 32] }
+
+pub fn Spacing.new() -> Spacing { Spacing {} }
+
+pub simd fn Spacing.measure(edit self, points: [Direction], anchor: u32, row: [u32]) {
+  require row.size <= 32
+
+  // Offsets from the anchor lose no precision that matters to a quad which has it.
+  var xs = [F32(0); 32], ys = [F32(0); 32], zs = [F32(0); 32]
+  for place, point in row {
+    offset = points[point] - points[anchor]
+    (xs[place], ys[place], zs[place]) = (F32(offset.x), F32(offset.y), F32(offset.z))
+  }
+
+  for block in 0..row.size.ceil_div(lanes) {
+    first = block * lanes
+    var x = [F32(0); lanes], y = [F32(0); lanes], z = [F32(0); lanes]
+    for k in 0..lanes {
+      (x[k], y[k], z[k]) = (xs[first + k], ys[first + k], zs[first + k])
+    }
+
+    for k in 0..lanes { @to_anchor[first + k] = length(x[k], y[k], z[k]) }
+    for place in first + 1..row.size {
+      for k in 0..lanes {
+        @between[32 * place + first + k] =
+          length(x[k] - xs[place], y[k] - ys[place], z[k] - zs[place])
+      }
+    }
+  }
+}
+
+inline fn length(x: F32, y: F32, z: F32) -> F32 { (x * x + y * y + z * z).sqrt() }
+
+// Adds a sketch of each trio's quad. One that's too small to measure gets `no_size`.
+pub simd fn Spacing.add_sketches(self, chosen: [Trio], edit sketches: List<Sketch>) {
+  start = sketches.size
+  sketches.grow_by(chosen.size.round_up(lanes), Sketch { cell: 0, steps: 0, size: 0 })
+  for first in 0..chosen.size by lanes {
+    edges = @sorted_edges(chosen[first..])
+    var sizes = [F32(0); lanes]
+    for k in 0..lanes {
+      sizes[k] = if edges[5][k] > 1e-9 { edges[5][k] } else { 0.0 }
+    }
+
+    block = quantised(edges, [F32(0); lanes], sizes)
+    edit out = sketches[start + first..start + first + lanes]
+    for k in 0..lanes { out[k] = block.sketch(k) }
+  }
+
+  sketches.truncate(start + chosen.size)
+}
+
+// Adds a window for each trio's quad of spots. It holds the sketch of any pattern that's within
+// tolerance of their shape, and that can be laid over them to within `radius`.
+pub simd fn Spacing.add_windows(self, chosen: [Trio], radius: F64, edit windows: List<Window>) {
+  start = windows.size
+  nothing = Sketch { cell: 0, steps: 0, size: 0 }
+  windows.grow_by(chosen.size.round_up(lanes), Window { low: nothing, high: nothing })
+  slip = F32(radius)
+  for first in 0..chosen.size by lanes {
+    edges = @sorted_edges(chosen[first..])
+    var below = [F32(0); lanes], above = [F32(0); lanes]
+    var shortest = [F32(0); lanes], longest = [F32(0); lanes]
+    for k in 0..lanes {
+      span = edges[5][k]
+      above[k] = lesser(slip / span, F32(max_tolerance)) + ratio_margin
+      below[k] = -above[k]
+
+      // The widest pair may be out by one radius, and any other edge by one at each end.
+      most = greater(span + slip, edges[4][k] + 2.0 * slip) * (1.0 + size_margin)
+      limit = if span + slip > F32(max_flat_span) { F32(2.01) } else { most }
+      is_blurred = span * (1.0 + size_margin) < F32(min_span_radii) * slip
+      shortest[k] = if is_blurred { 0.0 } else { (span - slip) * (1.0 - size_margin) }
+      longest[k] = if is_blurred { 0.0 } else { limit }
+    }
+
+    (low, high) = (quantised(edges, below, shortest), quantised(edges, above, longest))
+    edit out = windows[start + first..start + first + lanes]
+    for k in 0..lanes { out[k] = Window { low: low.sketch(k), high: high.sketch(k) } }
+  }
+
+  windows.truncate(start + chosen.size)
+}
+
+// Returns the six edges of each of the first eight quads, shortest first.
+inline fn Spacing.sorted_edges(self, chosen: [Trio]) -> [Row; 6] {
+  require chosen.size > 0
+
+  var edges = [[F32(0); lanes]; 6]
+  for lane in 0..lanes {
+    [i, j, k] = trios[chosen[min(lane, chosen.size - 1)]]
+    edges[0][lane] = @to_anchor[i]
+    edges[1][lane] = @to_anchor[j]
+    edges[2][lane] = @to_anchor[k]
+    edges[3][lane] = @between[32 * Int(j) + i]
+    edges[4][lane] = @between[32 * Int(k) + i]
+    edges[5][lane] = @between[32 * Int(k) + j]
+  }
+
+  // The first three are in order already, so it only takes sorting the others and merging.
+  for (i, j) in [(3, 4), (4, 5), (3, 4), (0, 3), (1, 4), (2, 5), (2, 3), (1, 2), (3, 4)] {
+    for k in 0..lanes {
+      (a, b) = (edges[i][k], edges[j][k])
+      (edges[i][k], edges[j][k]) = (lesser(a, b), greater(a, b))
+    }
+  }
+
+  edges
+}
+
+// Unlike min and max, these are one instruction each. They return `b` if `a` isn't a number.
+inline fn lesser(a: F32, b: F32) -> F32 {
+  if a < b { a } else { b }
+}
+
+inline fn greater(a: F32, b: F32) -> F32 {
+  if a > b { a } else { b }
+}
+
+type Block { cells: [u32; lanes], steps: [u32; lanes], sizes: [u32; lanes] }
+
+inline fn Block.sketch(self, lane: Int) -> Sketch {
+  require 0 <= lane < lanes
+
+  Sketch { cell: @cells[lane], steps: @steps[lane], size: @sizes[lane] }
+}
+
+// Moves each ratio by its lane's shift before it's quantised.
+inline fn quantised(edges: [Row; 6], shifts: Row, sizes: Row) -> Block {
+  var block = Block { cells: [0; lanes], steps: [0; lanes], sizes: [0; lanes] }
+  for k in 0..lanes { block.sizes[k] = sizes[k].bits() >> 16 }
+
+  var scales = [F32(0); lanes]
+  for k in 0..lanes { scales[k] = 1.0 / edges[5][k] }
+  for axis in 0..5 {
+    for k in 0..lanes {
+      ratio = lesser(greater(edges[axis][k] * scales[k] + shifts[k], 0.0), 1.0)
+
+      // Adding 2^23 leaves the nearest whole number in the low bits.
+      step = (ratio * last_step + 8_388_608.0).bits() & 255
+      block.cells[k] |= (step >> 3) << (6 * axis)
+      block.steps[k] |= (step & 7) << (6 * axis)
+    }
+  }
+
+  block
+}
