@@ -1,0 +1,338 @@
+// Patterns in contiguous hash buckets, at five or six bytes each.
+//
+// A sketch's cell is hashed to a shard, and to a bucket in that shard. Its size then moves it along
+// from there, so a range of sizes is a run of buckets. Noise can push a shape over a cell's edge,
+// so a lookup probes every cell that its window reaches into.
+//
+// A shard is the same bytes in memory as in a file. Its numbers are little-endian:
+//
+//   4 each    where each bucket starts, and where the last one ends
+//   2 each    each pattern's tag, which is its five steps within its cell
+//   1 to 6    each pattern's reference, which is its id, and low bits of its size if there's room
+//   64 bytes  zeros, so that a vector can be loaded from any tag
+
+import masks
+import ./sketch { Sketch, Window }
+
+// A shard of about this many ids is sorted and checked within a core's own cache.
+const shard_ids = 65_536
+const max_shards = 1024
+
+// There are only so many likely cells and sizes, so more buckets than this would stay empty.
+const max_buckets = 1 << 19
+const ids_per_bucket = 6
+
+// A bucket spans four sizes, which is about 2%.
+const size_shift = 2
+
+const padding = 64
+
+// A batch's ids are kept in 16 bits.
+pub const max_batch_ids = 65_536
+
+pub type IdCount = Int where 0 <= it <= 1 << 45
+
+// A pattern's id is any number below `id_count`. The rest follows from that.
+pub type Layout {
+  pub readonly id_count: IdCount,
+  pub readonly shard_count: Int where 1 <= it <= max_shards,
+  bucket_bits: Int where 6 <= it <= 13,
+  reference_bytes: Int where 1 <= it <= 6,
+  size_bits: Int where 0 <= it <= 3,
+}
+
+pub fn Layout.new(id_count: IdCount) -> Layout {
+  shard_count = min(id_count / shard_ids + 1, max_shards)
+  buckets = min(id_count / ids_per_bucket, max_buckets) / shard_count
+  id_bits = u64(id_count).bit_width()
+  reference_bytes = max(id_bits.ceil_div(8), 1)
+  Layout {
+    id_count,
+    shard_count,
+    bucket_bits: (u64(buckets).bit_width() - 1).clamp(6, 13),
+    reference_bytes,
+    size_bits: min(8 * reference_bytes - id_bits, 3),
+  }
+}
+
+inline fn Layout.bucket_count(self) -> Int { 1 << @bucket_bits }
+inline fn Layout.tags_at(self) -> Int { 4 * (@bucket_count() + 1) }
+
+// The size in bytes of a shard with this many patterns.
+pub fn Layout.shard_size(self, count: u32) -> Size {
+  @tags_at() + (2 + @reference_bytes) * Int(count) + padding
+}
+
+// The high half of a hash picks the shard, and the low half the bucket.
+inline fn hash_of(cell: u32) -> u32 {
+  mixed = cell *% 0x9e37_79b1
+  (mixed ^ (mixed >> 15)) *% 0x85eb_ca6b
+}
+
+inline fn Layout.shard_of(self, hash: u32) -> u16 { u16(((hash >> 16) *% u32(@shard_count)) >> 16) }
+
+inline fn Layout.bucket_of(self, hash: u32, size: u32) -> u32 {
+  ((hash >> 3) +% (size >> size_shift)) & u32(@bucket_count() - 1)
+}
+
+// Patterns on their way into shards, in the order of those shards. A key is a pattern's tag, three
+// bits of its size and its bucket. Its offset is its id less `first_id`.
+pub type Batch { first_id: Int, starts: List<u32>, keys: List<u32>, offsets: List<u16> }
+
+pub simd fn Batch.new(layout: Layout, first_id: Int, offsets: [u16], sketches: [Sketch]) -> Batch {
+  require offsets.size == sketches.size
+
+  var shards = List.filled(sketches.size, u16(0)), keys = List.filled(sketches.size, u32(0))
+  for at, sketch in sketches {
+    hash = hash_of(sketch.cell)
+    tag = (sketch.steps | (sketch.steps >> 15)) & 0x7fff
+    shards[at] = layout.shard_of(hash)
+    keys[at] = (tag << 16) | ((sketch.size & 7) << 13) | layout.bucket_of(hash, sketch.size)
+  }
+
+  var next = [u32(0); max_shards + 1]
+  for shard in shards { next[Int(shard) + 1] += 1 }
+  for shard in 0..layout.shard_count { next[shard + 1] += next[shard] }
+
+  starts = copy next[..layout.shard_count + 1]
+  var sorted_keys = List.filled(keys.size, u32(0)), sorted_offsets = List.filled(keys.size, u16(0))
+  for at, shard in shards {
+    to = next[shard]
+    next[shard] = to + 1
+    sorted_keys[to] = keys[at]
+    sorted_offsets[to] = offsets[at]
+  }
+
+  Batch { first_id, starts, keys: sorted_keys, offsets: sorted_offsets }
+}
+
+pub fn count_in(batches: [Batch], shard: Int) -> Int {
+  batches.sum(batch => Int(batch.starts[shard + 1] - batch.starts[shard]))
+}
+
+// Returns one shard's bytes, followed by `spare` zeros for the caller to use.
+pub fn Layout.build_shard(self, batches: [Batch], shard: Int, spare: Size) -> List<u8> {
+  var next = List.filled(@bucket_count(), u32(0))
+  for number, batch in batches {
+    if batches.get(number + 2) is some(later) { later.prefetch(shard) }
+    for key in batch.keys[batch.starts[shard]..batch.starts[shard + 1]] { next[key & 0x1fff] += 1 }
+  }
+
+  count = u32(count_in(batches, shard))
+  var bytes = List.filled(@shard_size(count) + spare, u8(0)), end = u32(0)
+  for bucket in 0..next.size {
+    (next[bucket], end) = (end, end + next[bucket])
+    bytes.store_le32(4 * bucket + 4, end)
+  }
+
+  // The usual width gets a loop of its own, in which it's a constant.
+  if @reference_bytes == 3 {
+    @place(batches, shard, 3, edit next, edit bytes)
+  } else {
+    @place(batches, shard, @reference_bytes, edit next, edit bytes)
+  }
+
+  bytes
+}
+
+inline fn Batch.prefetch(self, shard: Int) {
+  (first, end) = (Int(@starts[shard]), Int(@starts[shard + 1]))
+  for at in first..end by 16 { @keys.prefetch(at) }
+  for at in first..end by 32 { @offsets.prefetch(at) }
+}
+
+inline fn Layout.place(
+  self,
+  batches: [Batch],
+  shard: Int,
+  width: Int,
+  edit next: [u32],
+  edit bytes: [u8],
+) {
+  references_at = @references_at(bytes)
+  size_mask = (u64(1) << @size_bits) - 1
+  for batch in batches {
+    for at in Int(batch.starts[shard])..Int(batch.starts[shard + 1]) {
+      key = batch.keys[at]
+      to = Int(next[key & 0x1fff])
+      next[key & 0x1fff] += 1
+      bytes.store_le16(@tags_at() + 2 * to, u16(key >> 16))
+
+      id = u64(batch.first_id + batch.offsets[at])
+      reference = (id <<% @size_bits) | (u64(key >> 13) & size_mask)
+      edit slot = bytes[references_at + width * to..][..width]
+      for k in 0..width { slot[k] = u8.wrap(reference >> (8 * k)) }
+    }
+  }
+}
+
+inline fn Layout.references_at(self, shard: [u8]) -> Int {
+  @tags_at() + 2 * Int(shard.load_le32(@tags_at() - 4))
+}
+
+// Whether these bytes are safe to search as a shard of `count` patterns: its buckets are in order,
+// and every id is in range.
+pub simd fn Layout.is_sound(self, shard: [u8], count: u32) -> Bool {
+  if shard.size < @shard_size(count) { return false }
+
+  starts = shard[..@tags_at()]
+  var is_rising = starts.load_le32(0) == 0 and starts.load_le32(starts.size - 4) == count
+  for bucket in 0..@bucket_count() {
+    is_rising &= starts.load_le32(4 * bucket) <= starts.load_le32(4 * bucket + 4)
+  }
+
+  if not is_rising or count == 0 { return is_rising }
+
+  references = shard[@references_at(shard)..]
+  var highest = u64(0)
+  if @reference_bytes == 3 {
+    highest = highest_of_three_bytes(references, count)
+  } else {
+    for at in 0..Int(count) { highest = max(highest, @reference_at(references, at)) }
+  }
+
+  highest >> @size_bits < @id_count
+}
+
+inline fn highest_of_three_bytes(bytes: [u8], count: Size) -> u32 {
+  require 3 * count <= bytes.size
+
+  var highest = u32(0)
+  for at in 0..count {
+    number = u32(bytes[3 * at]) | (u32(bytes[3 * at + 1]) << 8) | (u32(bytes[3 * at + 2]) << 16)
+    highest = max(highest, number)
+  }
+
+  highest
+}
+
+inline fn Layout.reference_at(self, references: [u8], at: Int) -> u64 {
+  references.load_le64(@reference_bytes * at) & ((u64(1) << (8 * @reference_bytes)) - 1)
+}
+
+// One cell of one window: a run of buckets, and the lowest and highest steps to accept in them.
+pub type Probe {
+  window: u32,
+  pub readonly shard: u16,
+  first_bucket: u16,
+  end_bucket: u16,
+  low: u32,
+  high: u32,
+}
+
+// A pattern that may be in the window at this position. It may be listed twice.
+pub data Hit { window: u32, id: Int }
+
+pub fn Layout.probes_for(self, windows: [Window]) -> List<Probe> {
+  var probes = List<Probe>()
+  probes.reserve(8 * windows.size)
+  for number, window in windows {
+    if window.high.size == sketch.no_size { continue }
+    run = Int((window.high.size >> size_shift) - (window.low.size >> size_shift)) + 1
+
+    // `crossed` has a bit for each axis that has two cells, and `upper` takes each subset of it.
+    crossed = window.high.cell - window.low.cell
+    var upper = u32(0)
+    loop {
+      hash = hash_of(window.low.cell +% upper)
+      first = Int(@bucket_of(hash, window.low.size))
+      probe = Probe {
+        window: u32(number),
+        shard: @shard_of(hash),
+        first_bucket: u16(first),
+        end_bucket: u16(min(first + run, @bucket_count())),
+        low: window.low.steps & ~(upper *% 7),
+        high: window.high.steps | ((crossed ^ upper) *% 7),
+      }
+
+      probes.push(probe)
+      if first + run > @bucket_count() {
+        probes.push(Probe {
+          ..probe,
+          first_bucket: 0,
+          end_bucket: u16(first + run - @bucket_count()),
+        })
+      }
+
+      if upper == crossed { break }
+      upper = (upper -% crossed) & crossed
+    }
+  }
+
+  probes
+}
+
+// Which of 32 tags a probe accepts, starting from the pattern at `first`.
+type Accepted { probe: u32, first: u32, mask: u32 }
+
+// Adds the hits of these probes, in their order. `shards` starts with the one that has this number.
+// Each stage starts all the loads that the next one needs, since most of them miss the cache.
+pub simd fn Layout.search(
+  self,
+  shards: [List<u8>],
+  first_shard: Int,
+  windows: [Window],
+  probes: [Probe],
+  edit hits: List<Hit>,
+) {
+  tags_at = @tags_at()
+  var runs = List.filled(probes.size, (u32(0), u32(0)))
+  for at, probe in probes {
+    shard = shards[probe.shard - first_shard]
+    first = shard.load_le32(4 * Int(probe.first_bucket))
+    runs[at] = (first, shard.load_le32(4 * Int(probe.end_bucket)))
+    shard.prefetch(tags_at + 2 * Int(first))
+    shard.prefetch(tags_at + 2 * Int(first) + 63)
+  }
+
+  var accepted = List.filled(probes.size + 1, Accepted { probe: 0, first: 0, mask: 0 }), count = 0
+  for at, probe in probes {
+    shard = shards[probe.shard - first_shard]
+    var first = Int(runs[at].0)
+    loop {
+      left = Int(runs[at].1) - first
+      mask = probe.accepts(shard[tags_at + 2 * first..]) & u32.wrap((u64(1) << min(left, 32)) - 1)
+      if count == accepted.size { accepted.grow_by(count, accepted[0]) }
+      accepted[count] = Accepted { probe: u32(at), first: u32(first), mask }
+      count += Int(mask != 0)
+      if left <= 32 { break }
+      first += 32
+    }
+  }
+
+  for each in accepted[..count] {
+    shard = shards[probes[each.probe].shard - first_shard]
+    at = Int(each.first) + each.mask.trailing_zeros()
+    shard.prefetch(@references_at(shard) + @reference_bytes * at)
+  }
+
+  size_mask = (u32(1) << @size_bits) - 1
+  for each in accepted[..count] {
+    probe = probes[each.probe]
+    shard = shards[probe.shard - first_shard]
+    window = windows[probe.window]
+    var mask = each.mask
+    while mask != 0 {
+      reference = @reference_at(shard[@references_at(shard)..], each.first + mask.trailing_zeros())
+      mask &= mask - 1
+      if (u32.wrap(reference) -% window.low.size) & size_mask
+          <= window.high.size - window.low.size {
+        hits.push(Hit { window: probe.window, id: Int(reference >> @size_bits) })
+      }
+    }
+  }
+}
+
+// Compares three steps at once, in the gaps between which a bit stays set unless it's borrowed.
+inline fn Probe.accepts(self, tags: [u8]) -> u32 {
+  require tags.size >= 64
+
+  (fields, flags) = (u16(0x71c7), u16(0x8208))
+  (even_low, even_high) = (flags -% u16.wrap(@low), flags +% u16.wrap(@high))
+  (odd_low, odd_high) = (flags -% u16(@low >> 18), flags +% u16(@high >> 18))
+  masks.bitmask_x32(k => {
+    tag = tags.load_le16(2 * k)
+    (even, odd) = (tag & fields, (tag >> 3) & 0x01c7)
+    (even +% even_low) & (even_high -% even) & (odd +% odd_low) & (odd_high -% odd) & flags == flags
+  })
+}
