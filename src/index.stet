@@ -1,34 +1,41 @@
-// The patterns of one sky, and the file that they're saved in. Its numbers are little-endian:
+// The patterns of one sky, and the file that they're saved in. It's in sections that each have
+// their own checksum, so that all cores can read and check it. Its numbers are little-endian.
+//
+// The header:
 //
 //   7 bytes   "STARNAV"
 //   1 byte    the format's version
 //   8 bytes   the sky's fingerprint
 //   4 bytes   how many neighbors each star was grouped with
-//   4 bytes   how many patterns there are
-//   26 each   the patterns, in the order of their buckets: five 16-bit ratios, four 32-bit stars
+//   4 bytes   how many stars there are
+//   4 each    how many patterns each shard has
 //   4 bytes   the CRC-32 of all the above
 //
-// Where each bucket starts isn't stored. It's worked out again while the order is checked.
+// A section follows for each shard (see shards.stet), and then one for each 2,048 stars, with the
+// 32-bit numbers of their neighbors. Each ends with its CRC-32, which starts from the header's plus
+// the section's number, so that it's no good in another place or another file.
+//
+// A pattern's id is its anchor's number times the trios in a row, plus its trio's number. That and
+// the anchor's row give its stars, and those give its exact shape.
 
 import crc
 import parallel
+import ./first_version
 import ./grid { Grid }
-import ./pattern_table { Pattern, PatternTable, max_patterns }
-import ./quads { NeighborCount, Neighborhoods }
+import ./quads { NeighborCount, Neighborhoods, Quad, Trio, Width }
 import ./shape { Shape }
-import ./sky { Sky }
+import ./shards { Batch, Hit, Layout }
+import ./sketch { Sketch, Spacing, Window }
+import ./sky { Direction, Sky, StarCount }
 
 const magic = "STARNAV"
-const version: u8 = 1
-const header_size = 24
-const pattern_size = 26
+const version: u8 = 2
+const counts_at = 24
 const checksum_size = 4
+const section_stars = 2048
+const max_patterns = 0xffff_ffff
 
-pub type Index {
-  pub readonly sky_fingerprint: u64,
-  pub readonly neighbors: NeighborCount,
-  pub readonly table: PatternTable,
-}
+pub const max_header_size = counts_at + 4 * shards.max_shards + checksum_size
 
 pub data TooManyPatterns {}
 
@@ -45,84 +52,304 @@ pub table Refusal | reason: LogLine {
   other_sky       | "it was built from a different sky"
 }
 
-pub fn Index.build(sky: Sky, neighbors: NeighborCount) -> Index {
-  neighborhoods = Neighborhoods.of_stars(Grid.new(sky.stars), neighbors)
-  by_star = parallel.filled_by(sky.stars.size, star => {
-    neighborhoods.quads_at(u32(star)).filter_map(stars => {
-      Pattern { shape: try Shape.of(quads.corners(stars, sky.stars)), stars }
-    })
-  })
-
-  patterns = by_star.flatten()
-  if patterns.size > max_patterns { fail TooManyPatterns {} }
-  Index { sky_fingerprint: sky.fingerprint, neighbors, table: PatternTable.new(patterns) }
+pub type Header {
+  pub readonly sky_fingerprint: u64,
+  pub readonly neighbors: NeighborCount,
+  pub readonly star_count: StarCount,
+  pub readonly pattern_count: Size,
+  pub readonly layout: Layout,
+  counts: List<u32>,
+  checksum: u32,
+  // Where each section starts, and where the last one ends.
+  starts: List<Int>,
 }
 
-pub fn Index.encode(self) -> List<u8> {
-  var file = copy magic.bytes
-  file.push(version)
-  file.put_le64(@sky_fingerprint)
-  file.put_le32(u32(@neighbors))
-  file.put_le32(u32(@table.patterns.size))
-  for pattern in @table.patterns {
-    for ratio in pattern.shape.ratios { file.put_le16(ratio) }
-    for star in pattern.stars { file.put_le32(star) }
+fn layout_for(star_count: StarCount, neighbors: NeighborCount) -> Layout {
+  Layout.new(star_count * quads.trio_count(quads.width_for(star_count, neighbors)))
+}
+
+fn Header.new(
+  sky_fingerprint: u64,
+  neighbors: NeighborCount,
+  star_count: StarCount,
+  take counts: List<u32>,
+) -> Header {
+  layout = layout_for(star_count, neighbors)
+  var at = counts_at + 4 * counts.size + checksum_size
+  var starts: List<Int> = [at]
+  for count in counts {
+    at += layout.shard_size(count) + checksum_size
+    starts.push(at)
   }
 
-  file.put_le32(crc.crc32(0, file))
-  file
+  for first in 0..star_count by section_stars {
+    at += 4 * min(star_count - first, section_stars) * quads.width_for(star_count, neighbors)
+      + checksum_size
+    starts.push(at)
+  }
+
+  pattern_count = counts.sum(count => Int(count))
+  var header = Header {
+    sky_fingerprint,
+    neighbors,
+    star_count,
+    pattern_count,
+    layout,
+    counts,
+    checksum: 0,
+    starts,
+  }
+
+  header.checksum = crc.crc32(0, header.fields())
+  header
+}
+
+fn Header.fields(self) -> List<u8> {
+  var bytes = copy magic.bytes
+  bytes.push(version)
+  bytes.put_le64(@sky_fingerprint)
+  bytes.put_le32(u32(@neighbors))
+  bytes.put_le32(u32(@star_count))
+  for count in @counts { bytes.put_le32(count) }
+  bytes
+}
+
+pub fn Header.encode(self) -> List<u8> { @fields() + @checksum.le_bytes() }
+
+pub fn is_first_version(file: [u8]) -> Bool {
+  file.starts_with(magic) and file.get(magic.size) == 1
+}
+
+// `start` is the file's first `max_header_size` bytes, or more, or else all of it.
+pub fn Header.decode(start: [u8], file_size: Size) -> Header fails Refusal {
+  tested claim if succeeds {
+    has_right_checksum(0, start[..28 + 4 * result.layout.shard_count])
+      and result.sky_fingerprint == start.load_le64(8)
+  }
+
+  if not start.starts_with(magic) { fail :not_an_index }
+  if start.size < counts_at + checksum_size { fail :damaged }
+  if start[magic.size] != version { fail :other_version }
+
+  neighbors = NeighborCount.of(start.load_le32(16)) else fail :damaged
+  star_count = Int(start.load_le32(20))
+  end = counts_at + 4 * layout_for(star_count, neighbors).shard_count
+  if start.size < end + checksum_size { fail :damaged }
+  if start.load_le32(end) != crc.crc32(0, start[..end]) { fail :damaged }
+
+  // Anyone can write a right checksum, so all that the solver relies on is checked too.
+  if star_count / section_stars > file_size { fail :damaged }
+  header =
+    Header.new(start.load_le64(8), neighbors, star_count, start[counts_at..end].load_le32s(n => n))
+  if header.starts.last() != file_size { fail :damaged }
+  header
+}
+
+pub fn Header.section_count(self) -> Size { @starts.size - 1 }
+
+// Returns where a section starts in the file, and its size.
+pub fn Header.place_of(self, section: Int) -> (Int, Int) {
+  (@starts[section], @starts[section + 1] - @starts[section])
+}
+
+inline fn Header.width(self) -> Width { quads.width_for(@star_count, @neighbors) }
+
+pub fn Header.seed_of(self, section: Int) -> u32 { @checksum +% u32.wrap(section) }
+
+pub fn Header.check_section(self, section: Int, bytes: [u8]) fails Refusal {
+  tested claim if succeeds { has_right_checksum(@seed_of(section), bytes) }
+
+  end = bytes.size - checksum_size
+  if end < 0 or bytes.size != @place_of(section).1 { fail :damaged }
+  if bytes.load_le32(end) != crc.crc32(@seed_of(section), bytes[..end]) { fail :damaged }
+
+  is_sound = if section < @counts.size {
+    @layout.is_sound(bytes, @counts[section])
+  } else {
+    end == 0 or highest_number(bytes[..end]) < @star_count
+  }
+
+  if not is_sound { fail :damaged }
+}
+
+simd fn highest_number(bytes: [u8]) -> u32 {
+  var highest = u32(0)
+  for at in 0..bytes.size / 4 { highest = max(highest, bytes.load_le32(4 * at)) }
+  highest
+}
+
+pub fn Header.check_sky(self, sky: Sky) fails Refusal {
+  claim succeeds == (@sky_fingerprint == sky.fingerprint and @star_count == sky.stars.size)
+
+  if @sky_fingerprint != sky.fingerprint { fail :other_sky }
+  if @star_count != sky.stars.size { fail :damaged }
+}
+
+pub spec fn has_right_checksum(seed: u32, bytes: [u8]) -> Bool {
+  end = bytes.size - 4
+  end >= 0 and bytes.le32(end) == crc.crc32_of(seed, bytes[..end])
+}
+
+// If a header or a section is accepted, then it's refused with any one byte changed.
+pub proof fn a_changed_byte_is_noticed(seed: u32, bytes: [u8], at: Int, byte: u8) {
+  require has_right_checksum(seed, bytes), 0 <= at < bytes.size, byte != bytes[at]
+  claim not has_right_checksum(seed, bytes.with_item_at(at, byte))
+
+  end = bytes.size - 4
+  if at < end { crc.crc32_shows_change(seed, bytes[..end], at, byte) }
+}
+
+// An index whose patterns have been found. Its sections can then be made a few at a time.
+pub type Draft { pub readonly header: Header, neighborhoods: Neighborhoods, batches: List<Batch> }
+
+pub fn Draft.new(sky: Sky, neighbors: NeighborCount) -> Draft {
+  stars = sky.stars
+  neighborhoods = Neighborhoods.of_stars(Grid.new(stars), neighbors)
+  layout = layout_for(stars.size, neighbors)
+  anchors_each = shards.max_batch_ids / max(quads.trio_count(neighborhoods.width), 1)
+  batches = parallel.filled_by(stars.size.ceil_div(anchors_each), batch => {
+    first = batch * anchors_each
+    batch_of(layout, neighborhoods, stars, first, min(first + anchors_each, stars.size))
+  })
+
+  counts = parallel.filled_by(layout.shard_count, shard => shards.count_in(batches, shard))
+  if counts.sum() > max_patterns { fail TooManyPatterns {} }
+  header = Header.new(sky.fingerprint, neighbors, stars.size, counts.map(count => u32(count)))
+  Draft { header, neighborhoods, batches }
+}
+
+// Returns the patterns of the anchors from `first` up to `end`.
+fn batch_of(
+  layout: Layout,
+  neighborhoods: Neighborhoods,
+  stars: [Direction],
+  first: Int,
+  end: Int,
+) -> Batch {
+  trio_count = quads.trio_count(neighborhoods.width)
+  var spacing = Spacing.new(), trios = List<Trio>()
+  var offsets = List<u16>(), sketches = List<Sketch>()
+  offsets.reserve((end - first) * trio_count)
+  sketches.reserve((end - first) * trio_count + 8)
+  for anchor in first..end {
+    if anchor + 1 < end {
+      for star in neighborhoods.row(u32(anchor + 1)) {
+        stars.prefetch(star)
+        neighborhoods.rows.prefetch(star * neighborhoods.width)
+      }
+    }
+
+    row = neighborhoods.row(u32(anchor))
+    neighborhoods.list_trios(u32(anchor), edit trios)
+
+    // Four stars that are all in one place have no shape, and then so is the third nearest.
+    if row.size >= 3 and sky.distance(stars[anchor], stars[row[2]]) == 0.0 {
+      trios.retain(trio => {
+        Shape.of(quads.corners(quads.quad_of(u32(anchor), row, trio), stars)) is not none
+      })
+    }
+
+    spacing.measure(stars, u32(anchor), row)
+    spacing.add_sketches(trios, edit sketches)
+    offset = u16((anchor - first) * trio_count)
+    for trio in trios { offsets.push(offset +% trio) }
+  }
+
+  Batch.new(layout, first * trio_count, offsets, sketches)
+}
+
+pub fn Draft.section(self, section: Int) -> List<u8> {
+  layout = @header.layout
+  var bytes = if section < layout.shard_count {
+    layout.build_shard(@batches, section, checksum_size)
+  } else {
+    @rows_section(section - layout.shard_count)
+  }
+
+  end = bytes.size - checksum_size
+  bytes.store_le32(end, crc.crc32(@header.seed_of(section), bytes[..end]))
+  bytes
+}
+
+fn Draft.rows_section(self, number: Int) -> List<u8> {
+  size = section_stars * @neighborhoods.width
+  rows = @neighborhoods.rows[number * size..].first_items(size)
+  var bytes = List.filled(4 * rows.size + checksum_size, u8(0))
+  for at, star in rows { bytes.store_le32(4 * at, star) }
+  bytes
+}
+
+// A whole index in memory.
+pub type Index { pub readonly header: Header, sections: List<List<u8>> }
+
+// A section that has been checked.
+pub type Section { number: Int, bytes: List<u8> }
+
+pub fn Section.new(header: Header, number: Int, take bytes: List<u8>) -> Section fails Refusal {
+  header.check_section(number, bytes)
+  Section { number, bytes }
+}
+
+pub fn Index.new(take header: Header, take sections: List<Section>, sky: Sky) -> Index
+    fails Refusal {
+  require sections.size == header.section_count()
+  require every at, section in sections { section.number == at }
+  claim if succeeds { result.header.sky_fingerprint == sky.fingerprint }
+
+  header.check_sky(sky)
+  var all = List<List<u8>>()
+  for section in take sections { all.push(take section.bytes) }
+  Index { header, sections: all }
+}
+
+pub fn Index.build(sky: Sky, neighbors: NeighborCount) -> Index {
+  draft = Draft.new(sky, neighbors)
+  sections = parallel.filled_by(draft.header.section_count(), section => draft.section(section))
+  Index { header: draft.header, sections }
 }
 
 pub fn Index.decode(file: [u8], sky: Sky) -> Index fails Refusal {
-  claim if succeeds { has_right_checksum(file) }
-  claim if succeeds {
-    file.load_le64(8) == sky.fingerprint and result.sky_fingerprint == sky.fingerprint
+  if is_first_version(file) {
+    neighbors = first_version.check(file, sky)
+    return Index.build(sky, neighbors) catch _ { fail :damaged }
   }
 
-  claim if succeeds {
-    every pattern in result.table.patterns {
-      every star in pattern.stars { star < sky.stars.size }
-    }
-  }
+  header = Header.decode(file, file.size)
+  sections = parallel.filled_by(header.section_count(), section => {
+    (at, size) = header.place_of(section)
+    Section.new(header, section, file[at..at + size])
+  })
 
-  if not file.starts_with(magic) { fail :not_an_index }
-  if file.size < header_size + checksum_size { fail :damaged }
-  if file[magic.size] != version { fail :other_version }
-
-  end = file.size - checksum_size
-  if file.load_le32(end) != crc.crc32(0, file[..end]) { fail :damaged }
-  sky_fingerprint = file.load_le64(8)
-  if sky_fingerprint != sky.fingerprint { fail :other_sky }
-
-  // Anyone can write a right checksum, so all that the solver relies on is checked too.
-  neighbors = NeighborCount.of(file.load_le32(16)) else fail :damaged
-  count = Int(file.load_le32(20))
-  if end - header_size != count * pattern_size { fail :damaged }
-  patterns = List.filled_by(count, i => pattern_at(file, header_size + i * pattern_size))
-  if patterns.any(pattern => pattern.stars.any(star => star >= sky.stars.size)) { fail :damaged }
-  table = PatternTable.from_ordered(patterns) else fail :damaged
-  Index { sky_fingerprint, neighbors, table }
+  Index.new(header, sections, sky)
 }
 
-pub spec fn has_right_checksum(file: [u8]) -> Bool {
-  end = file.size - 4
-  end >= 0 and file.le32(end) == crc.crc32_of(0, file[..end])
+// A pattern that may be in the window at this position. It may be listed twice.
+pub data Candidate { window: u32, id: Int, stars: Quad }
+
+// Returns every pattern that's in one of the windows, and a few others, in the windows' order.
+pub fn Index.lookup(self, windows: [Window]) -> List<Candidate> {
+  layout = @header.layout
+  var hits = List<Hit>()
+  layout.search(@sections, 0, windows, layout.probes_for(windows), edit hits)
+  hits.map(hit => @header.candidate(hit, @sections[@header.rows_section_of(hit)]))
 }
 
-// If a file is accepted, then it's refused with any one byte changed.
-pub proof fn a_changed_byte_is_noticed(file: [u8], at: Int, byte: u8) {
-  require has_right_checksum(file), 0 <= at < file.size, byte != file[at]
-  claim not has_right_checksum(file.with_item_at(at, byte))
+inline fn Header.anchor_of(self, hit: Hit) -> Int { hit.id / quads.trio_count(@width()) }
 
-  end = file.size - 4
-  if at < end { crc.crc32_shows_change(0, file[..end], at, byte) }
+// The number of the section that has the row of a hit's anchor.
+pub inline fn Header.rows_section_of(self, hit: Hit) -> Int {
+  @layout.shard_count + @anchor_of(hit) / section_stars
 }
 
-inline fn pattern_at(file: [u8], offset: Int) -> Pattern {
-  require 0 <= offset <= file.size - pattern_size
-
-  var ratios = [u16(0); 5], stars = [u32(0); 4]
-  for i in 0..5 { ratios[i] = file.load_le16(offset + 2 * i) }
-  for i in 0..4 { stars[i] = file.load_le32(offset + 10 + 4 * i) }
-  Pattern { shape: Shape { ratios }, stars }
+pub inline fn Header.candidate(self, hit: Hit, rows: [u8]) -> Candidate {
+  anchor = @anchor_of(hit)
+  row = rows[4 * @width() * (anchor % section_stars)..]
+  [i, j, k] = quads.trios[hit.id - anchor * quads.trio_count(@width())]
+  stars = [
+    u32(anchor),
+    row.load_le32(4 * Int(i)),
+    row.load_le32(4 * Int(j)),
+    row.load_le32(4 * Int(k)),
+  ]
+  Candidate { window: hit.window, id: hit.id, stars }
 }

@@ -1,35 +1,66 @@
-import ./samples { random_sky }
+import xxh
+import ./plain_index { PlainIndex }
+import ./samples { Oddity, index_bytes, odd_sky, random_sky }
 
 type FewStars = Int where 0 <= it <= 20
 type FewNeighbors = Int where 3 <= it <= 6
 
 fn small_sky() -> Sky { random_sky(6, 1) }
-fn small_file() -> List<u8> { Index.build(small_sky(), 4).encode() }
+fn small_file() -> List<u8> { index_bytes(small_sky(), 4) }
 
-// Changes a file, and then gives it the right checksum.
+// The small file's header is followed by one shard, and one section of rows.
+const shard_at = 32
+const rows_size = 6 * 4 * 4 + checksum_size
+
+// Changes a file, and then gives it the right checksums.
 fn forged(change: fn(edit List<u8>)) -> List<u8> {
   var file = small_file()
-  file.truncate(file.size - checksum_size)
+  rows_at = file.size - rows_size
   change(edit file)
-  file.put_le32(crc.crc32(0, file))
+  seed = crc.crc32(0, file[..shard_at - 4])
+  file.store_le32(shard_at - 4, seed)
+  file.store_le32(rows_at - 4, crc.crc32(seed, file[shard_at..rows_at - 4]))
+  file.store_le32(file.size - 4, crc.crc32(seed +% 1, file[rows_at..file.size - 4]))
   file
 }
 
 test "an index reads back as it was saved" (stars: FewStars, neighbors: FewNeighbors, seed: Int) {
   sky = random_sky(stars, seed)
-  index = Index.build(sky, neighbors)
-  expect Index.decode(index.encode(), sky) == index
+  expect Index.decode(index_bytes(sky, neighbors), sky) == Index.build(sky, neighbors)
 }
 
-test "each pattern is stored with the shape of its stars" {
-  sky = random_sky(30, 1)
-  patterns = Index.build(sky, 5).table.patterns
-  expect patterns.size > 150
-  expect patterns.all(pattern => Shape.of(quads.corners(pattern.stars, sky.stars)) == pattern.shape)
+// Expects as many patterns as the plain index has, and that each is found by its own shape.
+fn compare_with_plain(sky: Sky, neighbors: NeighborCount) {
+  index = Index.decode(index_bytes(sky, neighbors), sky) catch _ { panic("it was just built") }
+  patterns = PlainIndex.new(sky, neighbors).patterns
+  expect index.header.pattern_count == patterns.size
+
+  var spacing = Spacing.new()
+  for at in 0..patterns.size by patterns.size / 500 + 1 {
+    stars = patterns[at].stars
+    var windows = List<Window>()
+    spacing.measure(sky.stars, stars[0], stars[1..])
+    spacing.add_windows([0], 1e-7, edit windows)
+    expect index.lookup(windows).any(candidate => candidate.stars == stars)
+  }
+}
+
+test "each pattern is stored with the shape of its stars" (
+  oddity: Oddity,
+  stars: FewStars,
+  neighbors: FewNeighbors,
+  seed: Int,
+) {
+  compare_with_plain(odd_sky(oddity, stars, seed), neighbors)
+}
+
+test "so it is in an index of several batches, shards and sections of rows" {
+  (stars, neighbors) = each((2100, 3), (410, 11))
+  compare_with_plain(random_sky(stars, 1), neighbors)
 }
 
 test "stars that are all in one place make no patterns" {
-  expect Index.build(Sky.parse("1 2\n".repeat(9)), 5).table.patterns.is_empty()
+  expect Index.build(Sky.parse("1 2\n".repeat(9)), 5).header.pattern_count == 0
 }
 
 test "an index is refused if any one bit is flipped" {
@@ -63,22 +94,33 @@ test "an index is refused for any other sky" {
 
 test "a right checksum doesn't excuse impossible contents" {
   sky = small_sky()
-  expect Index.decode(forged((edit _) => {}), sky).neighbors == 4
+  expect Index.decode(forged((edit _) => {}), sky).header.neighbors == 4
 
-  expect Index.decode(forged((edit file) => file.store_le32(16, 2)), sky) fails :damaged
-  expect Index.decode(forged((edit file) => file.store_le32(16, 33)), sky) fails :damaged
-  expect Index.decode(forged((edit file) => file.store_le32(20, 0xffff_ffff)), sky) fails :damaged
+  // These are the counts of neighbors, stars and patterns, and the second bucket's start.
+  for (at, number) in [(16, 2), (16, 33), (20, 5), (20, 0xffff_ffff), (24, 0xffff_ffff), (36, 99)] {
+    expect Index.decode(forged((edit file) => file.store_le32(at, u32(number))), sky) fails :damaged
+  }
+
   expect Index.decode(forged((edit file) => file.push(0)), sky) fails :damaged
 
-  no_such_star = forged((edit file) => file.store_le32(file.size - 4, 6))
+  no_such_star = forged((edit file) => file.store_le32(file.size - 8, 6))
   expect Index.decode(no_such_star, sky) fails :damaged
 
-  out_of_order = forged((edit file) => file[header_size..].rotate_left(pattern_size))
-  expect Index.decode(out_of_order, sky) fails :damaged
+  no_such_pattern = forged((edit file) => { file[file.size - rows_size - 69] = 255 })
+  expect Index.decode(no_such_pattern, sky) fails :damaged
+}
+
+test "an index is refused if two of its sections change places" {
+  sky = random_sky(2 * section_stars, 1)
+  var file = index_bytes(sky, 3)
+  size = 4 * 3 * section_stars + checksum_size
+  file[file.size - 2 * size..].rotate_left(size)
+  expect Index.decode(file, sky) fails :damaged
 }
 
 // If this fails, people's saved indexes would be misread or called damaged. Raise `version`.
 test "the format, and the order of the patterns in it, haven't changed" {
-  file = small_file()
-  expect file.starts_with("STARNAV\u{1}") and file.load_le32(file.size - 4) == 1_325_604_230
+  expect small_file().starts_with("STARNAV\u{2}")
+  expect xxh.xxh32(small_file()) == 3_423_753_273
+  expect xxh.xxh32(index_bytes(random_sky(410, 1), 11)) == 2_305_451_875
 }

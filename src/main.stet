@@ -1,4 +1,4 @@
-// The starnav command. Only this module touches files, the terminal or the clock.
+// The starnav command. Only this module and index_file touch files, the terminal or the clock.
 import cli
 import cores
 import error
@@ -8,7 +8,8 @@ import system
 import ./camera { Camera, FieldOfView, Jitter }
 import ./glimpse { Chance, Faults, Glimpse, SpeckCount }
 import ./grid { Grid }
-import ./index { Index, Refusal }
+import ./index { Draft, Refusal }
+import ./index_file
 import ./lines
 import ./navigator { Navigator, Solution }
 import ./orientation { Angles, Orientation }
@@ -83,10 +84,10 @@ fn invent_sky(options: SkyOptions) {
 fn build_index(sky_file: cli.File, options: IndexOptions) {
   refuse_to_overwrite(sky_file, options.out)
   sky = read_sky(sky_file)
-  index = Index.build(sky, options.neighbors)
-  io.save_or_print(options.out.path(), write => write(index.encode()))
+  draft = Draft.new(sky, options.neighbors)
+  index_file.save(draft, options.out.path())
 
-  patterns = index.table.patterns.size.with_noun("pattern", "patterns")
+  patterns = draft.header.pattern_count.with_noun("pattern", "patterns")
   io.print_error("indexed {patterns} of {sky.stars.size.with_noun("star", "stars")}")
 }
 
@@ -111,12 +112,12 @@ fn simulate_glimpse(sky_file: cli.File, options: GlimpseOptions) {
 
 fn solve(
   sky_file: cli.File,
-  index_file: cli.File,
+  saved: cli.File,
   glimpse_file: cli.FileOrDash,
   options: SolveOptions,
 ) -> u8 {
   sky = read_sky(sky_file)
-  index = read_index(sky, index_file)
+  index = index_file.load(saved.path(), sky)
   view = read_glimpse(glimpse_file)
   stars = Grid.new(sky.stars)
   var navigator = Navigator.new(sky, stars, index)
@@ -142,9 +143,9 @@ fn solution_text(solution: Solution, spot_count: Size, options: SolveOptions) ->
   text
 }
 
-fn run_trials(sky_file: cli.File, index_file: cli.File, options: TrialsOptions) {
+fn run_trials(sky_file: cli.File, saved: cli.File, options: TrialsOptions) {
   sky = read_sky(sky_file)
-  index = read_index(sky, index_file)
+  index = index_file.load(saved.path(), sky)
   stars = Grid.new(sky.stars)
   camera = Camera { field_of_view: options.fov, jitter: options.jitter }
   faults = Faults { missing: options.missing, specks: options.specks }
@@ -172,8 +173,6 @@ fn score(take navigator: Navigator, batch: [Trial]) -> Scorecard {
   scorecard
 }
 
-fn read_index(sky: Sky, file: cli.File) -> Index { Index.decode(io.read(file.path()), sky) }
-
 fn read_glimpse(file: cli.FileOrDash) -> Glimpse {
   bytes = io.reader_or_stdin(file.path()).read_all()
   text = bytes.utf8() else fail bad_file(file.text(), "it isn't text")
@@ -199,10 +198,10 @@ fn run(command: Command) -> u8 {
     :sky(options) => invent_sky(options)
     :index(sky_file, options) => build_index(sky_file, options)
     :glimpse(sky_file, options) => simulate_glimpse(sky_file, options)
-    :solve(sky_file, index_file, glimpse_file, options) => {
-      return solve(sky_file, index_file, glimpse_file, options)
+    :solve(sky_file, saved, glimpse_file, options) => {
+      return solve(sky_file, saved, glimpse_file, options)
     }
-    :trials(sky_file, index_file, options) => run_trials(sky_file, index_file, options)
+    :trials(sky_file, saved, options) => run_trials(sky_file, saved, options)
   }
 
   0

@@ -3,7 +3,9 @@ import server/scenarios {
   CommandResult, check_all_or_nothing, check_concurrent, read_file, read_file_bytes, run_command,
   write_file,
 }
-import ./samples { sky_text }
+import ./index { Index }
+import ./plain_index { PlainIndex }
+import ./samples { index_bytes, sky_text }
 
 fn with_tool(scene: fn()) { scenarios.run(main, autostart: false, scene) }
 
@@ -73,7 +75,7 @@ test "index saves a sky's patterns" with scenarios {
     write_file("sky", sky_text(5, 1))
     expect run_command("index sky -o index")
       == CommandResult { stderr: "indexed 5 patterns of 5 stars\n" }
-    expect read_file_bytes("index") == Index.build(Sky.parse(sky_text(5, 1)), 11).encode()
+    expect read_file_bytes("index") == index_bytes(Sky.parse(sky_text(5, 1)), 11)
   })
 }
 
@@ -105,6 +107,13 @@ test "solve says where the craft is pointing, from a file or from standard input
       "pointing at ra 200.0000 dec -35.0000 roll 77.0000\nconfirmed by"
     )
     expect run_command("solve sky index -", input: read_file("glimpse") else "") == result
+  })
+}
+
+test "an index of version 1 still opens" with scenarios {
+  with_glimpse(() => {
+    write_file("older", PlainIndex.new(Sky.parse(sky_text(150, 1)), 5).first_version_file())
+    expect run_command("solve sky older glimpse") == run_command("solve sky index glimpse")
   })
 }
 

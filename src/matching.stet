@@ -1,44 +1,65 @@
-// Finds the orientations that would explain four spots. The index only knows shapes, so each
-// pattern that it offers is then laid over the spots, which rules out one of the wrong size and a
-// mirror image, and shows which star is which.
+// Finds the orientations that would explain four spots. The index only offers candidates, so each
+// is laid over the spots, which rules out a mirror image and shows which star is which, and its
+// exact shape is compared with theirs.
 
+import ./first_version
+import ./index { Candidate }
 import ./orientation { Orientation, Sighting }
-import ./pattern_table { PatternTable }
-import ./quads
+import ./quads { Quad }
 import ./shape { Shape, whole }
+import ./sketch { max_flat_span, max_tolerance, min_span_radii }
 import ./sky { Direction, distance }
 
-// A looser lookup would return thousands of wrong patterns. A very noisy quad may be missed
-// because of this, but each star is in about a hundred others.
-const max_tolerance = 0.02
-
-// Four spots that span fewer match radii than this are too blurred to have a shape.
-const min_span_radii = 4.0
-
-pub data Match { orientation: Orientation, sightings: [Sighting; 4] }
+// Each of the spots is the star in the same place.
+pub data Match { orientation: Orientation, spots: Quad, stars: Quad }
 
 // A spot may be up to `radius` from its star.
-pub fn matches(
-  corners: [Direction; 4],
-  radius: F64,
-  table: PatternTable,
-  stars: [Direction],
-) -> List<Match> {
-  spots = widest_pair_first(corners)
-  span = distance(spots[0], spots[1])
-  if span < min_span_radii * radius { return [] }
-  shape = Shape.of(spots) else return []
+pub data Scene { spots: [Direction], stars: [Direction], radius: F64, pattern_count: Size }
+
+pub fn Scene.sightings(self, found: Match) -> [Sighting; 4] {
+  (seen, stars) = (quads.corners(found.spots, @spots), quads.corners(found.stars, @stars))
+  [
+    Sighting { seen: seen[0], star: stars[0] },
+    Sighting { seen: seen[1], star: stars[1] },
+    Sighting { seen: seen[2], star: stars[2] },
+    Sighting { seen: seen[3], star: stars[3] },
+  ]
+}
+
+// Returns a match for each of the candidates that's within tolerance of the quad and fits over it.
+pub simd fn Scene.matches(self, quad: Quad, candidates: [Candidate]) -> List<Match> {
+  target = @target_of(quad)
+  if target.span < min_span_radii * @radius { return [] }
+
+  var fits = List<(Candidate, Match)>()
+  for candidate in candidates {
+    if @overlay(target, candidate.stars) is some(found) { fits.push((candidate, found)) }
+  }
+
+  if fits.is_empty() { [] } else { @within_tolerance(target, fits) }
+}
+
+// Returns the matches whose shape is close enough, once each, in the order that they vote.
+fn Scene.within_tolerance(self, target: Target, fits: [(Candidate, Match)]) -> List<Match> {
+  wanted = Shape.of(quads.corners(target.spots, @spots)) else return []
 
   // This comes to about two standard deviations of a ratio.
-  tolerance = min(radius / span, max_tolerance) * F64(whole)
+  tolerance = min(@radius / target.span, max_tolerance) * F64(whole)
   units = u16(tolerance.ceil().to_int() else panic("the tolerance is small"))
-  table.lookup(shape, units).filter_map(at => {
-    overlay(spots, span, quads.corners(table.patterns[at].stars, stars), radius)
-  })
+  var order = List<(Int, Int, Int)>()
+  for at, (candidate, _) in fits {
+    shape = Shape.of(quads.corners(candidate.stars, @stars)) else continue
+    if not shape.is_within(units, wanted) { continue }
+    order.push((first_version.voting_rank(shape, wanted, units, @pattern_count), candidate.id, at))
+  }
+
+  order.sort()
+  order.dedup_by(((_, id, _)) => id)
+  order.map(((_, _, at)) => fits[at].1)
 }
 
 // Each of the six pairs among four things, followed by the other two.
-const pairings: [[Int; 4]; 6] = [
+const pairings: [[u8; 4]; 6] = [
   [0, 1, 2, 3],
   [0, 2, 1, 3],
   [0, 3, 1, 2],
@@ -47,31 +68,99 @@ const pairings: [[Int; 4]; 6] = [
   [2, 3, 0, 1],
 ]
 
-fn widest_pair_first(points: [Direction; 4]) -> [Direction; 4] {
-  widest =
-    pairings.max_by(([a, b, _, _]) => distance(points[a], points[b])) else panic("there are six")
-  [points[widest[0]], points[widest[1]], points[widest[2]], points[widest[3]]]
+// The first two spots are the widest pair, `span` apart, and `others` is where the other two are.
+type Target { spots: Quad, span: F64, others: [Offset; 2] }
+
+// How far a point is from the middle of a pair, along it and across it.
+type Offset { along: F64, across: F64 }
+
+inline fn Offset.is_beyond(self, limit: F64, other: Offset, sign: F64) -> Bool {
+  (along, across) = (sign * @along - other.along, sign * @across - other.across)
+  along * along + across * across > limit * limit
 }
 
-// The first two spots are `span` apart. Where edges nearly tie, noise can change which is longest,
-// so every pair of stars that's about that far apart is tried, both ways round.
-fn overlay(spots: [Direction; 4], span: F64, stars: [Direction; 4], radius: F64) -> Match? {
-  for [a, b, c, d] in pairings {
-    if (distance(stars[a], stars[b]) - span).abs() > radius { continue }
-    for order in [[a, b, c, d], [a, b, d, c], [b, a, c, d], [b, a, d, c]] {
-      sightings = [
-        Sighting { seen: spots[0], star: stars[order[0]] },
-        Sighting { seen: spots[1], star: stars[order[1]] },
-        Sighting { seen: spots[2], star: stars[order[2]] },
-        Sighting { seen: spots[3], star: stars[order[3]] },
-      ]
+// The lengths of the six pairings.
+inline fn edges_of(points: [Direction; 4]) -> [F64; 6] {
+  var edges = [0.0; 6]
+  for at, [a, b, _, _] in pairings { edges[at] = distance(points[a], points[b]) }
+  edges
+}
 
-      orientation = Orientation.through(sightings[0], sightings[1]) else continue
-      if sightings[2..].all(each => distance(orientation.to_sky(each.seen), each.star) <= radius) {
-        return Match { orientation, sightings }
+inline fn offsets_of(points: [Direction; 4], pairing: [u8; 4], span: F64) -> [Offset; 2] {
+  (a, b, c, d) = (points[pairing[0]], points[pairing[1]], points[pairing[2]], points[pairing[3]])
+  (along, across) = (a - b, a.cross(b))
+  (along_scale, across_scale) = (1.0 / span, 1.0 / across.length())
+  [
+    Offset { along: along.dot(c) * along_scale, across: across.dot(c) * across_scale },
+    Offset { along: along.dot(d) * along_scale, across: across.dot(d) * across_scale },
+  ]
+}
+
+inline fn Scene.target_of(self, quad: Quad) -> Target {
+  points = quads.corners(quad, @spots)
+  var span = -1.0, widest = 0
+  for at, edge in edges_of(points) {
+    widest = if edge > span { at } else { widest }
+    span = if edge > span { edge } else { span }
+  }
+
+  [a, b, c, d] = pairings[widest]
+  Target {
+    spots: [quad[a], quad[b], quad[c], quad[d]],
+    span,
+    others: offsets_of(points, pairings[widest], span),
+  }
+}
+
+// Where edges nearly tie, noise can change which is longest, so every pair of stars that's about as
+// far apart as the target's is tried, both ways round. Offsets rule out nearly all the wrong ways
+// before an orientation is worked out.
+inline fn Scene.overlay(self, target: Target, stars: Quad) -> Match? {
+  points = quads.corners(stars, @stars)
+  edges = edges_of(points)
+  var pairs = u32(0)
+  for at, edge in edges {
+    pairs |= u32(Int((edge - target.span).abs() <= @radius)) << at
+  }
+
+  // The hundredth is for rounding, which would swamp the offsets from a pair that's nearly
+  // opposite.
+  limit = if target.span + @radius > max_flat_span { F64.infinity() } else { 1.01 * @radius }
+  while pairs != 0 {
+    at = pairs.trailing_zeros()
+    pairs &= pairs - 1
+    others = offsets_of(points, pairings[at], edges[at])
+    var ways = u32(0)
+    for way, (sign, third) in [(1.0, 0), (1.0, 1), (-1.0, 0), (-1.0, 1)] {
+      is_out = others[third].is_beyond(limit, target.others[0], sign)
+        | others[1 - third].is_beyond(limit, target.others[1], sign)
+      ways |= u32(Int(not is_out)) << way
+    }
+
+    if ways == 0 { continue }
+    [a, b, c, d] = pairings[at]
+    for way, [w, x, y, z] in [[a, b, c, d], [a, b, d, c], [b, a, c, d], [b, a, d, c]] {
+      if (ways >> way) & 1 == 0 { continue }
+      if @fit(target.spots, [stars[w], stars[x], stars[y], stars[z]]) is some(found) {
+        return found
       }
     }
   }
 
   none
+}
+
+// Lines up the first two spots with their stars, and returns the match if the others then fit too.
+fn Scene.fit(self, spots: Quad, stars: Quad) -> Match? {
+  (seen, at) = (quads.corners(spots, @spots), quads.corners(stars, @stars))
+  orientation = try Orientation.through(
+    Sighting { seen: seen[0], star: at[0] },
+    Sighting { seen: seen[1], star: at[1] },
+  )
+
+  if [2, 3].all(i => distance(orientation.to_sky(seen[i]), at[i]) <= @radius) {
+    Match { orientation, spots, stars }
+  } else {
+    none
+  }
 }

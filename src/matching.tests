@@ -2,13 +2,21 @@ import random
 import vectors { vec3 }
 import ./index { Index }
 import ./sky { Sky }
+import ./survey { Survey }
 
 const radius = 0.0005
 const lopsided = "10 0\n14 1\n11 3\n12.5 -1\n"
 
+fn scene_of(sky: Sky, spots: [Direction]) -> Scene {
+  Scene { spots, stars: sky.stars, radius, pattern_count: 1 }
+}
+
+// Looks up the one quad that four spots make.
 fn matches_in(sky: Sky, spots: [Direction]) -> List<Match> {
-  table = (Index.build(sky, 3) catch _ { panic("it has one pattern") }).table
-  matches([spots[0], spots[1], spots[2], spots[3]], radius, table, sky.stars)
+  index = Index.build(sky, 3) catch _ { panic("it has one pattern") }
+  var survey = Survey.new(spots, radius, 3)
+  expect survey.next_batch(8) and survey.quads.size == 1
+  scene_of(sky, spots).matches(survey.quads[0], index.lookup(survey.windows))
 }
 
 test "four jittered spots, in any order, are matched to their own stars" (seed: Int) {
@@ -22,7 +30,9 @@ test "four jittered spots, in any order, are matched to their own stars" (seed: 
   rng.shuffle(edit spots)
   [found] = matches_in(sky, spots) else panic("there should be one match")
   expect found.orientation.angle_to(truth) < 0.01
-  expect found.sightings.all(each => distance(truth.to_sky(each.seen), each.star) < radius)
+  expect scene_of(sky, spots)
+    .sightings(found)
+    .all(each => distance(truth.to_sky(each.seen), each.star) < radius)
 }
 
 test "a pattern is matched even if noise changes which edge is longest" {

@@ -5,10 +5,9 @@ import ./confirm { Checker, Fix }
 import ./glimpse { Glimpse }
 import ./grid { Grid }
 import ./index { Index }
-import ./matching { Match }
-import ./orientation { Orientation, Sighting }
-import ./quads { SpotNeighborhoods }
-import ./sky { Direction, Sky }
+import ./matching { Match, Scene }
+import ./sky { Sky }
+import ./survey { Survey }
 
 // Orientations in the same cell, about 2 degrees wide, count as the same vote. One that's on a
 // cell's edge has its votes split, which only delays it a little.
@@ -19,6 +18,10 @@ const quorum = 3
 
 // If no orientation with a quorum is confirmed, this many of the leading ones get a last check.
 const runners_up = 16
+
+// Quads are looked up in batches, which start small, since the first few are usually enough.
+const first_batch = 8
+const max_batch = 128
 
 // Each core needs its own, but they can share the stars and the index.
 pub type Navigator { index: read Index, checker: Checker }
@@ -31,7 +34,7 @@ pub data Solution { fix: Fix?, lookups: Size }
 type Ballot { latest: Match, votes: Size = 0, next_check: Size = quorum }
 
 pub fn Navigator.new(sky: Sky, stars: Grid, index: Index) -> Navigator {
-  require index.sky_fingerprint == sky.fingerprint
+  require index.header.sky_fingerprint == sky.fingerprint
 
   Navigator { index, checker: Checker.new(stars) }
 }
@@ -55,33 +58,29 @@ pub fn Navigator.solve(edit self, glimpse: Glimpse) -> Solution {
     return Solution { fix: none, lookups }
   }
 
-  var neighborhoods = SpotNeighborhoods.new(spots, @index.neighbors)
-  var ballots = Map<[Int; 3], Ballot>()
-
-  // A spot near the edge has neighbors that are out of view, so start in the middle.
-  for anchor in spots.sorted_indexes((a, b) => a.x > b.x) {
-    neighborhoods.prepare(spots, u32(anchor))
-    for quad in neighborhoods.known.quads_at(u32(anchor)) {
-      lookups += 1
-      for found in matching.matches(
-        quads.corners(quad, spots),
-        radius,
-        @index.table,
-        @checker.stars.points,
-      ) {
+  header = @index.header
+  scene = Scene { spots, stars: @checker.stars.points, radius, pattern_count: header.pattern_count }
+  var survey = Survey.new(spots, radius, header.neighbors), ballots = Map<[Int; 3], Ballot>()
+  while survey.next_batch((lookups / 2).round_up(first_batch).clamp(first_batch, max_batch)) {
+    candidates = @index.lookup(survey.windows)
+    for group in candidates.chunks_by(candidate => candidate.window) {
+      window = Int(group[0].window)
+      for found in scene.matches(survey.quads[window], group) {
         cell = found.orientation.cell(ballot_width)
         edit ballot = ballots.get_or_insert(cell, Ballot { latest: found })
         is_due = ballot.add_vote(found)
-        if is_due and @check(ballot, spots, radius) is some(fix) {
-          return Solution { fix, lookups }
+        if is_due and @check(found, scene) is some(fix) {
+          return Solution { fix, lookups: lookups + window + 1 }
         }
       }
     }
+
+    lookups += survey.quads.size
   }
 
   leaders = ballots.values().sorted_by(ballot => -ballot.votes)
   for ballot in leaders.first_items(runners_up) {
-    if @check(ballot, spots, radius) is some(fix) { return Solution { fix, lookups } }
+    if @check(ballot.latest, scene) is some(fix) { return Solution { fix, lookups } }
   }
 
   Solution { fix: none, lookups }
@@ -96,8 +95,7 @@ fn Ballot.add_vote(edit self, voter: Match) -> Bool {
   true
 }
 
-fn Navigator.check(edit self, ballot: Ballot, spots: [Direction], radius: F64) -> Fix? {
-  voter = ballot.latest
-  guess = try @checker.spread(voter.orientation, voter.sightings, spots, radius)
-  @checker.confirm(guess, spots, radius)
+fn Navigator.check(edit self, voter: Match, scene: Scene) -> Fix? {
+  guess = try @checker.spread(voter.orientation, scene.sightings(voter), scene.spots, scene.radius)
+  @checker.confirm(guess, scene.spots, scene.radius)
 }

@@ -1,7 +1,8 @@
 import random
 import ./camera { Camera, Spot }
 import ./glimpse { Faults }
-import ./orientation { Angles }
+import ./orientation { Angles, Orientation }
+import ./quads
 import ./plain_index { PlainIndex }
 import ./plain_solver { Answer }
 import ./samples { Oddity, odd_sky, random_sky }

@@ -196,12 +196,6 @@ pub simd fn Neighborhoods.list_trios(self, anchor: u32, edit found: List<Trio>) 
   found.truncate(size)
 }
 
-pub fn Neighborhoods.quads_at(self, anchor: u32) -> List<Quad> {
-  var found = List<Trio>()
-  @list_trios(anchor, edit found)
-  found.map(trio => quad_of(anchor, @row(anchor), trio))
-}
-
 pub inline fn corners(quad: Quad, points: [Direction]) -> [Direction; 4] {
   [points[quad[0]], points[quad[1]], points[quad[2]], points[quad[3]]]
 }

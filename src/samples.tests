@@ -1,6 +1,8 @@
 // Sample data that several modules' tests share.
 import math
 import random
+import ./index { Draft }
+import ./quads { NeighborCount }
 import ./sky { Sky }
 
 pub fn sky_text(count: sky.StarCount, seed: Int) -> Text {
@@ -11,6 +13,13 @@ pub fn sky_text(count: sky.StarCount, seed: Int) -> Text {
 
 pub fn random_sky(count: sky.StarCount, seed: Int) -> Sky {
   Sky.parse(sky_text(count, seed)) catch e { panic("an invented sky can be read, but {e}") }
+}
+
+pub fn index_bytes(sky: Sky, neighbors: NeighborCount) -> List<u8> {
+  draft = Draft.new(sky, neighbors) catch _ { panic("a small index fits") }
+  var file = draft.header.encode()
+  for section in 0..draft.header.section_count() { file.append(draft.section(section)) }
+  file
 }
 
 // Skies that the fast code finds awkward: their stars tie, coincide, crowd together or repeat.

@@ -16,7 +16,7 @@ import ./sketch { Sketch, Window }
 
 // A shard of about this many ids is sorted and checked within a core's own cache.
 const shard_ids = 65_536
-const max_shards = 1024
+pub const max_shards = 1024
 
 // There are only so many likely cells and sizes, so more buckets than this would stay empty.
 const max_buckets = 1 << 19

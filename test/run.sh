@@ -61,6 +61,6 @@ fi
 # An index is refused if it's for another sky, or has one changed byte.
 expect_exit 3 solve other.txt sky.idx glimpse.txt
 expect_text err "different sky"
-printf '\377' | dd of=sky.idx bs=1 seek=26000049 conv=notrunc 2> err
+printf '\377' | dd of=sky.idx bs=1 seek=6000049 conv=notrunc 2> err
 expect_exit 3 solve sky.txt sky.idx glimpse.txt
 expect_text err "damaged"

@@ -1,0 +1,69 @@
+// Goes through the quads of a glimpse's spots, a batch at a time.
+
+import ./quads { NeighborCount, Quad, SpotNeighborhoods, Trio }
+import ./sketch { Spacing, Window }
+import ./sky { Direction }
+
+pub type Survey {
+  // The latest batch: each quad, and the window in which to look for its pattern.
+  pub readonly quads: List<Quad> = [],
+  pub readonly windows: List<Window> = [],
+  spots: [Direction],
+  radius: F64,
+  neighborhoods: SpotNeighborhoods,
+  // The anchors that are still to come, from the last to the next. Most solves end at the first
+  // anchor, so the others aren't sorted until it's done.
+  waiting: List<Int>? = none,
+  anchor: u32 = 0,
+  spacing: Spacing = Spacing.new(),
+  trios: List<Trio> = [],
+  trios_done: Size = 0,
+}
+
+pub fn Survey.new(spots: [Direction], radius: F64, neighbors: NeighborCount) -> Survey {
+  var survey = Survey { spots, radius, neighborhoods: SpotNeighborhoods.new(spots, neighbors) }
+
+  // A spot near the edge has neighbors that are out of view, so start in the middle.
+  if spots.find_min_by(spot => -spot.x) is some(middle) { survey.start_on(u32(middle)) }
+  survey
+}
+
+// Replaces the batch with the next `count` quads, or all that are left. Returns false if none were.
+pub fn Survey.next_batch(edit self, count: Size) -> Bool {
+  @quads.clear()
+  @windows.clear()
+  while @quads.size < count {
+    if @trios_done == @trios.size {
+      @start_on(u32(@next_anchor() else break))
+      continue
+    }
+
+    chosen = @trios[@trios_done..].first_items(count - @quads.size)
+    row = @neighborhoods.known.row(@anchor)
+    for trio in chosen { @quads.push(quads.quad_of(@anchor, row, trio)) }
+    @spacing.add_windows(chosen, @radius, edit @windows)
+    @trios_done += chosen.size
+  }
+
+  not @quads.is_empty()
+}
+
+fn Survey.next_anchor(edit self) -> Int? {
+  if @waiting is none {
+    var anchors = @spots.sorted_indexes((a, b) => a.x > b.x)
+    anchors.reverse()
+    _ = anchors.pop()
+    @waiting = anchors
+  }
+
+  edit waiting = @waiting else panic("they were just sorted")
+  waiting.pop()
+}
+
+fn Survey.start_on(edit self, anchor: u32) {
+  @anchor = anchor
+  @neighborhoods.prepare(@spots, anchor)
+  @neighborhoods.known.list_trios(anchor, edit @trios)
+  @trios_done = 0
+  @spacing.measure(@spots, anchor, @neighborhoods.known.row(anchor))
+}
