@@ -1,6 +1,7 @@
 // A sky is a list of stars. In a file, each is a line with its right ascension and declination in
 // degrees. A star's number is its position in the list.
 
+import parallel
 import random
 import vectors { Vec3, vec3 }
 import xxh
@@ -11,6 +12,10 @@ pub type Direction = Vec3<F64>
 
 // An index stores a star's number in 32 bits.
 pub type StarCount = Int where 0 <= it <= 0xffff_ffff
+
+// A core reads this much of a sky at a time. A smaller one isn't worth starting threads for.
+const piece_bytes = 256 * 1024
+const piece_stars = 12_500
 
 pub type Sky {
   pub readonly stars: List<Direction>,
@@ -29,21 +34,74 @@ pub fn invent<E>(count: StarCount, seed: Int, write: fn([u8]) fails E) {
   }
 }
 
-pub fn Sky.parse(text: Str) -> Sky {
-  expected = "a right ascension from 0 to 360 and a declination from -90 to 90"
-  var stars = List<Direction>(), positions = List<u8>()
-  for line in lines.entries(text) {
-    (right_ascension, declination) = line.number_pair() else fail line.is_not(expected)
-    if not (0.0 <= right_ascension <= 360.0 and -90.0 <= declination <= 90.0) {
-      fail line.is_not(expected)
-    }
+pub fn Sky.parse(text: Str) -> Sky { Sky.parse_in_pieces(text, piece_bytes) }
 
-    stars.push(direction(right_ascension.to_radians(), declination.to_radians()))
-    positions.put_le64(right_ascension.bits())
-    positions.put_le64(declination.bits())
+fn Sky.parse_in_pieces(text: Str, piece_size: Size) -> Sky {
+  // Each line gets a place in the list, which holds its angles until they're all known.
+  pieces = lines.pieces(text, piece_size)
+  var bounds: List<Int> = [0]
+  for at, piece in pieces { bounds.push(bounds[at] + lines.count(piece)) }
+  var stars = List.filled(bounds[pieces.size], vec3(0.0, 0.0, 0.0))
+  counts = parallel.map_parts(edit stars, bounds, (at, edit places) => {
+    read_angles(pieces[at], bounds[at], edit places)
+  })
+
+  var size = 0
+  for at, count in counts {
+    stars.copy_items(bounds[at], size, count)
+    size += count
   }
 
-  Sky { stars, fingerprint: xxh.xxh64(positions) }
+  stars.truncate(size)
+  fingerprint = fingerprint_of(stars)
+  stars.parallel_chunks(piece_stars, (_, edit places) => {
+    for edit place in places {
+      place = direction(place.x.to_radians(), place.y.to_radians())
+    }
+  })
+
+  Sky { stars, fingerprint }
+}
+
+// Puts each star's right ascension and declination in the x and y of a place, and returns how many
+// there were.
+simd fn read_angles(text: Str, lines_before: Int, edit places: [Vec3<F64>]) -> Size {
+  expected = "a right ascension from 0 to 360 and a declination from -90 to 90"
+  var at = 0, number = lines_before, count = 0
+  while at < text.size {
+    number += 1
+    (angles, size) = lines.plain_pair(text.bytes[at..]) else {
+      line = text[at..].cut('\n').0
+      at += line.size + 1
+      entry = lines.entry(number, line) else continue
+      (entry.number_pair() else fail entry.is_not(expected), 0)
+    }
+
+    at += size
+    (right_ascension, declination) = angles
+    if not (0.0 <= right_ascension <= 360.0 and -90.0 <= declination <= 90.0) {
+      fail lines.BadLine { number, expected }
+    }
+
+    places[count] = vec3(right_ascension, declination, 0.0)
+    count += 1
+  }
+
+  count
+}
+
+fn fingerprint_of(angles: [Vec3<F64>]) -> u64 {
+  var hash = xxh.Xxh64.new(), bytes = [u8(0); 16 * 256]
+  for chunk in angles.chunks(256) {
+    for at, star in chunk {
+      bytes.store_le64(16 * at, star.x.bits())
+      bytes.store_le64(16 * at + 8, star.y.bits())
+    }
+
+    hash.add(bytes[..16 * chunk.size])
+  }
+
+  hash.digest()
 }
 
 fn direction(right_ascension: F64, declination: F64) -> Direction {

@@ -33,3 +33,54 @@ test "the fingerprint follows the stars, and not how they're written" {
   other = each("30 40\n10 20\n", "10 20\n", "10 20\n30 40.000001\n", "10 20\n30 40\n1 1\n")
   expect Sky.parse(other).fingerprint != fingerprint
 }
+
+// The plain way to read a sky, a line at a time.
+fn plain_parse(text: Str) -> Sky {
+  expected = "a right ascension from 0 to 360 and a declination from -90 to 90"
+  var stars = List<Direction>(), positions = List<u8>()
+  for line in lines.entries(text) {
+    (right_ascension, declination) = line.number_pair() else fail line.is_not(expected)
+    if not (0.0 <= right_ascension <= 360.0 and -90.0 <= declination <= 90.0) {
+      fail line.is_not(expected)
+    }
+
+    stars.push(direction(right_ascension.to_radians(), declination.to_radians()))
+    positions.put_le64(right_ascension.bits())
+    positions.put_le64(declination.bits())
+  }
+
+  Sky { stars, fingerprint: xxh.xxh64(positions) }
+}
+
+fn compare_with_plain(text: Str, piece_size: Size) {
+  expected = plain_parse(text) catch e {
+    expect Sky.parse_in_pieces(text, piece_size) fails e
+    return
+  }
+
+  expect Sky.parse_in_pieces(text, piece_size) == expected
+}
+
+test "an invented sky is read just as the plain version does it, in pieces of any size" {
+  compare_with_plain(sky_text(600, 1), each(0, 100, piece_bytes))
+}
+
+test "so are numbers of any length, and lines with one odd byte" (seed: Int) {
+  var rng = random.new(seed)
+  for _ in 0..20 {
+    numbers = [360.0 * rng.float(), 180.0 * rng.float() - 90.0, -0.0].map(
+      angle => (angle / F64(10.pow(rng.below(3)))).to_fixed(rng.below(18))
+    )
+    var line = copy "{numbers[0]} {numbers[rng.between(1, 2)]}\n".bytes
+    if rng.chance(0.5) {
+      line[rng.below(line.size)] = rng.choice(" .-+e#/:0\r\n\t".bytes) else 0
+    }
+
+    text = sky_text(3, 1) + line.utf8_lossy() + sky_text(3, 2).trim()
+    compare_with_plain(text, rng.below(400))
+  }
+}
+
+test "a zero keeps its sign, which the fingerprint depends on" {
+  compare_with_plain("0.0 -0.000\n0.0 0.0\n" + sky_text(1, 1), piece_bytes)
+}
