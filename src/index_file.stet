@@ -3,11 +3,17 @@
 import cores
 import io
 import parallel
-import ./index { Draft, Header, Index, Refusal, Section }
+import ./index { Candidate, Draft, Header, Index, Refusal, Section }
+import ./shards { Hit, Probe }
+import ./sketch { Window }
 import ./sky { Sky }
 
 // Sections are made this many at a time, so that the whole file is never in memory.
 const sections_at_once = 16
+
+// A core checks about this much of a file at a time. A smaller one isn't worth starting threads
+// for.
+const part_bytes = 2_000_000
 
 pub fn save(draft: Draft, path: Path) {
   io.save_or_print(path, write => {
@@ -24,12 +30,95 @@ pub fn save(draft: Draft, path: Path) {
 pub fn load(path: Path, sky: Sky) -> Index {
   file = io.open(path)
   header = read_header(file) else return Index.decode(file.read_all(), sky)
+  load_sections(file, header, sky)
+}
+
+fn load_sections(file: io.File, header: Header, sky: Sky) -> Index {
   sections = cores.map(List.filled_by(header.section_count(), i => i), section => {
     (at, size) = header.place_of(section)
     Section.new(header, section, file.read_exact(at, size) else fail Refusal.damaged)
   })
 
   Index.new(header, sections, sky)
+}
+
+// An index for one solve. All of its file has to be checked, but few solves need more than one
+// batch of lookups. So the first is done as the sections go by, and only a second one loads them.
+pub type SavedIndex {
+  pub readonly header: Header,
+  file: io.File,
+  is_checked: Bool = false,
+  loaded: Index? = none,
+}
+
+pub fn SavedIndex.open(path: Path, sky: Sky) -> SavedIndex {
+  file = io.open(path)
+  header = read_header(file) else {
+    loaded = Index.decode(file.read_all(), sky)
+    return SavedIndex { header: loaded.header, file, is_checked: true, loaded }
+  }
+
+  // An index that's both damaged and for another sky is called damaged.
+  header.check_sky(sky) catch e {
+    _ = scan(file, header, [])
+    fail e
+  }
+
+  SavedIndex { header, file }
+}
+
+pub fn SavedIndex.lookup(edit self, sky: Sky, windows: [Window]) -> List<Candidate> {
+  if not @is_checked {
+    candidates = scan(@file, @header, windows)
+    @is_checked = true
+    return candidates
+  }
+
+  if @loaded is none { @loaded = load_sections(@file, @header, sky) }
+  (@loaded else panic("it was just loaded")).lookup(windows)
+}
+
+// Checks the whole file, unless a lookup has done so.
+pub fn SavedIndex.check(self) {
+  if not @is_checked { _ = scan(@file, @header, []) }
+}
+
+// Checks every section, and returns what `Index.lookup` would, though not in the same order for any
+// one window.
+fn scan(file: io.File, header: Header, windows: [Window]) -> List<Candidate> {
+  layout = header.layout
+  var probes = List.filled(layout.shard_count, List<Probe>())
+  for probe in layout.probes_for(windows) { probes[probe.shard].push(probe) }
+
+  part_count = min(header.place_of(layout.shard_count - 1).0 / part_bytes + 1, layout.shard_count)
+  parts = cores.map(List.filled_by(part_count, i => i), part => {
+    var hits = List<Hit>(), buffer = [List<u8>()]
+    for shard in part..layout.shard_count by part_count {
+      read_section(file, header, shard, edit buffer[0])
+      layout.search(buffer, shard, windows, probes[shard], edit hits)
+    }
+
+    hits
+  })
+
+  var by_section = List.filled(header.section_count(), List<Hit>())
+  for hit in parts.flatten() { by_section[header.rows_section_of(hit)].push(hit) }
+
+  var candidates = List<Candidate>(), rows = List<u8>()
+  for section in layout.shard_count..header.section_count() {
+    read_section(file, header, section, edit rows)
+    for hit in by_section[section] { candidates.push(header.candidate(hit, rows)) }
+  }
+
+  candidates.sort_by_int(candidate => candidate.window)
+  candidates
+}
+
+fn read_section(file: io.File, header: Header, section: Int, edit bytes: List<u8>) {
+  (at, size) = header.place_of(section)
+  bytes.grow_to(size, 0)
+  bytes.truncate(file.read_at(at, edit bytes[..size]))
+  header.check_section(section, bytes)
 }
 
 // Returns none if the file has to be read whole, as a pipe or one of version 1 does.

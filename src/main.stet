@@ -8,8 +8,8 @@ import system
 import ./camera { Camera, FieldOfView, Jitter }
 import ./glimpse { Chance, Faults, Glimpse, SpeckCount }
 import ./grid { Grid }
-import ./index { Draft, Refusal }
-import ./index_file
+import ./index { Draft, Index, Refusal }
+import ./index_file { SavedIndex }
 import ./lines
 import ./navigator { Navigator, Solution }
 import ./orientation { Angles, Orientation }
@@ -77,6 +77,9 @@ const exit_lost: u8 = 1
 const exit_trouble: u8 = 2
 const exit_refused: u8 = 3
 
+// How many lookups `solve` does while it checks the index. At the usual noise, that's all it needs.
+const scanned_lookups = 512
+
 fn invent_sky(options: SkyOptions) {
   io.save_or_print(options.out?.path(), write => sky.invent(options.stars, options.seed, write))
 }
@@ -117,11 +120,16 @@ fn solve(
   options: SolveOptions,
 ) -> u8 {
   sky = read_sky(sky_file)
-  index = index_file.load(saved.path(), sky)
-  view = read_glimpse(glimpse_file)
-  stars = Grid.new(sky.stars)
-  var navigator = Navigator.new(sky, stars, index)
-  solution = navigator.solve(view)
+  var index = SavedIndex.open(saved.path(), sky)
+  view = read_glimpse(glimpse_file) catch e {
+    index.check()
+    fail e
+  }
+
+  (stars, header) = (Grid.new(sky.stars), copy index.header)
+  var navigator = Navigator.new(sky, stars, header)
+  solution = navigator.solve_with(view, scanned_lookups, windows => index.lookup(sky, windows))
+  index.check()
   io.write_stdout(solution_text(solution, view.spots.size, options))
   if solution.fix is none { exit_lost } else { 0 }
 }
@@ -155,18 +163,18 @@ fn run_trials(sky_file: cli.File, saved: cli.File, options: TrialsOptions) {
     (edit series) => series.next_batch(stars),
     :any_order,
     Scorecard.new(),
-    (take batch) => score(Navigator.new(sky, stars, index), batch),
+    (take batch) => score(Navigator.new(sky, stars, index.header), index, batch),
     (edit total, take part) => total.merge(part),
   )
 
   io.write_stdout(scorecard.report())
 }
 
-fn score(take navigator: Navigator, batch: [Trial]) -> Scorecard {
+fn score(take navigator: Navigator, index: Index, batch: [Trial]) -> Scorecard {
   var scorecard = Scorecard.new()
   for trial in batch {
     start = Clock.monotonic()
-    solution = navigator.solve(trial.view)
+    solution = navigator.solve(trial.view, index)
     scorecard.add(solution, trial.truth, trial.view.camera, Clock.monotonic() - start)
   }
 

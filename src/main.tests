@@ -3,7 +3,6 @@ import server/scenarios {
   CommandResult, check_all_or_nothing, check_concurrent, read_file, read_file_bytes, run_command,
   write_file,
 }
-import ./index { Index }
 import ./plain_index { PlainIndex }
 import ./samples { index_bytes, sky_text }
 
@@ -177,6 +176,38 @@ test "solve refuses an index that's damaged or mismatched" with scenarios {
   })
 }
 
+test "solve refuses a damaged index, however little of it the glimpse needs" with scenarios {
+  glimpse = each("fov 90\njitter 1\n5 5\n", "not a glimpse")
+  with_glimpse(() => {
+    var damaged = read_file_bytes("index") else panic("it was just built")
+    damaged[damaged.size - 10] ^= 1
+    write_file("index", damaged)
+    write_file("other", sky_text(150, 2))
+    for sky in ["sky", "other"] {
+      expect run_command("solve {sky} index glimpse") == refused("it's damaged")
+      expect run_command("solve {sky} index -", input: glimpse) == refused("it's damaged")
+    }
+  })
+}
+
+// With so many specks, it takes more lookups than are done while the file is checked.
+test "solve gives the same answer from a file as from an index in memory" with scenarios {
+  faults = each("--specks 5", "--specks 200 --seed 2", "--specks 100 --missing 1")
+  with_tool(() => {
+    sky = Sky.parse(sky_text(410, 1))
+    write_file("sky", sky_text(410, 1))
+    write_file("index", index_bytes(sky, 11))
+    glimpse = run_command("glimpse sky --fov 70 {faults}").stdout
+
+    (view, stars, index) = (Glimpse.parse(glimpse), Grid.new(sky.stars), Index.build(sky, 11))
+    var navigator = Navigator.new(sky, stars, index.header)
+    solution = navigator.solve(view, index)
+    expect (solution.lookups <= scanned_lookups) == (faults == "--specks 5")
+    expect run_command("solve sky index - --pairs", input: glimpse).stdout
+      == solution_text(solution, view.spots.size, SolveOptions { pairs: true })
+  })
+}
+
 test "trials counts what was solved and what stayed lost" with scenarios {
   with_glimpse(() => {
     clear = run_command("trials sky index --count 5 --fov 100")
@@ -196,14 +227,14 @@ test "trials that are shared among cores score what one loop would" with scenari
   with_glimpse(() => {
     sky = Sky.parse(sky_text(150, 1))
     (stars, index) = (Grid.new(sky.stars), Index.build(sky, 5))
-    var navigator = Navigator.new(sky, stars, index)
+    var navigator = Navigator.new(sky, stars, index.header)
     camera = Camera { field_of_view: 90.0, jitter: 0.5 }
     var rng = random.new(1), scorecard = Scorecard.new()
     for _ in 0..100 {
       truth = Orientation.tumbled(edit rng)
       view =
         Glimpse.simulate(sky.stars, truth, camera, Faults { missing: 0.1, specks: 5 }, edit rng)
-      scorecard.add(navigator.solve(view), truth, camera, 0ms)
+      scorecard.add(navigator.solve(view, index), truth, camera, 0ms)
     }
 
     // The last row is the times.

@@ -4,8 +4,9 @@
 import ./confirm { Checker, Fix }
 import ./glimpse { Glimpse }
 import ./grid { Grid }
-import ./index { Index }
+import ./index { Candidate, Header, Index }
 import ./matching { Match, Scene }
+import ./sketch { Window }
 import ./sky { Sky }
 import ./survey { Survey }
 
@@ -19,12 +20,13 @@ const quorum = 3
 // If no orientation with a quorum is confirmed, this many of the leading ones get a last check.
 const runners_up = 16
 
-// Quads are looked up in batches, which start small, since the first few are usually enough.
-const first_batch = 8
+// Quads are looked up in batches. Each is half as large as all those before it, within these
+// limits, since the first few quads are usually enough.
+const min_batch = 8
 const max_batch = 128
 
 // Each core needs its own, but they can share the stars and the index.
-pub type Navigator { index: read Index, checker: Checker }
+pub type Navigator { header: read Header, checker: Checker }
 
 // `fix` is none if the craft is still lost.
 pub data Solution { fix: Fix?, lookups: Size }
@@ -33,15 +35,27 @@ pub data Solution { fix: Fix?, lookups: Size }
 // only have landed in its cell by luck.
 type Ballot { latest: Match, votes: Size = 0, next_check: Size = quorum }
 
-pub fn Navigator.new(sky: Sky, stars: Grid, index: Index) -> Navigator {
-  require index.header.sky_fingerprint == sky.fingerprint
+pub fn Navigator.new(sky: Sky, stars: Grid, header: Header) -> Navigator {
+  require header.sky_fingerprint == sky.fingerprint
 
-  Navigator { index, checker: Checker.new(stars) }
+  Navigator { header, checker: Checker.new(stars) }
 }
 
-pub fn Navigator.solve(edit self, glimpse: Glimpse) -> Solution {
+pub fn Navigator.solve(edit self, glimpse: Glimpse, index: Index) -> Solution {
+  require index.header.sky_fingerprint == @header.sky_fingerprint
+
+  @solve_with(glimpse, min_batch, windows => index.lookup(windows))
+}
+
+// `lookup` is as `Index.lookup`. The size of the first batch makes no difference to the solution.
+pub fn Navigator.solve_with<E>(
+  edit self,
+  glimpse: Glimpse,
+  first_batch: Size,
+  lookup: fn([Window]) -> List<Candidate> fails E,
+) -> Solution fails E {
   // A fix has at least 8 pairs, so at least 8 different stars confirm any that's reported.
-  tested claim if result.fix is some(fix) {
+  tested claim if succeeds and result.fix is some(fix) {
     confirm.line_up(
       fix.pairs,
       fix.orientation,
@@ -58,11 +72,17 @@ pub fn Navigator.solve(edit self, glimpse: Glimpse) -> Solution {
     return Solution { fix: none, lookups }
   }
 
-  header = @index.header
-  scene = Scene { spots, stars: @checker.stars.points, radius, pattern_count: header.pattern_count }
-  var survey = Survey.new(spots, radius, header.neighbors), ballots = Map<[Int; 3], Ballot>()
-  while survey.next_batch((lookups / 2).round_up(first_batch).clamp(first_batch, max_batch)) {
-    candidates = @index.lookup(survey.windows)
+  scene = Scene {
+    spots,
+    stars: @checker.stars.points,
+    radius,
+    pattern_count: @header.pattern_count,
+  }
+
+  var survey = Survey.new(spots, radius, @header.neighbors), ballots = Map<[Int; 3], Ballot>()
+  var batch = first_batch
+  while survey.next_batch(batch) {
+    candidates = lookup(survey.windows)
     for group in candidates.chunks_by(candidate => candidate.window) {
       window = Int(group[0].window)
       for found in scene.matches(survey.quads[window], group) {
@@ -76,6 +96,7 @@ pub fn Navigator.solve(edit self, glimpse: Glimpse) -> Solution {
     }
 
     lookups += survey.quads.size
+    batch = (lookups / 2).round_up(min_batch).clamp(min_batch, max_batch)
   }
 
   leaders = ballots.values().sorted_by(ballot => -ballot.votes)

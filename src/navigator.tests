@@ -19,8 +19,8 @@ fn craft_in(sky: Sky, neighbors: quads.NeighborCount = 7) -> Craft {
 
 fn Craft.solve(self, view: Glimpse) -> Solution {
   stars = Grid.new(@sky.stars)
-  var navigator = Navigator.new(@sky, stars, @index)
-  navigator.solve(view)
+  var navigator = Navigator.new(@sky, stars, @index.header)
+  navigator.solve(view, @index)
 }
 
 // Checks a fix by the rule in NOTES.md, with none of the solver's own bookkeeping.
@@ -101,10 +101,10 @@ test "spots that coincide or line up leave the craft lost" (
 // Expects the same answers as the plain solver's, down to the last bit of the orientation.
 fn compare_with_plain(sky: Sky, neighbors: quads.NeighborCount, views: [Glimpse]) {
   (craft, stars) = (craft_in(sky, neighbors), Grid.new(sky.stars))
-  var navigator = Navigator.new(sky, stars, craft.index)
+  var navigator = Navigator.new(sky, stars, craft.index.header)
   plain = PlainIndex.new(sky, neighbors)
   for view in views {
-    solution = navigator.solve(view)
+    solution = navigator.solve(view, craft.index)
     fix = solution.fix.map(fix => (fix.orientation, fix.pairs))
     expect Answer { fix, lookups: solution.lookups } == plain_solver.solve(plain, view)
   }
