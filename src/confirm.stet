@@ -5,6 +5,7 @@ import ./grid { Grid }
 import ./kd_tree { KdTree, Nearby }
 import ./orientation { Orientation, Sighting }
 import ./sky { Direction, distance }
+import ./surroundings { Surroundings }
 
 const fewest_stars = 8
 
@@ -32,9 +33,10 @@ type Tally { pairs: List<Pair>, near_misses: Size }
 // Checks guesses against one sky. It keeps its working space from one check to the next.
 pub type Checker {
   pub readonly stars: read Grid,
+  surroundings: Surroundings = Surroundings.new(),
   // This is only built if the grid can't answer, which is rare in a random sky.
   tree: KdTree? = none,
-  crowd: List<Nearby> = [],
+  listed: List<Nearby> = [],
   // A flag for each star, and a list of those that are set.
   is_spoken_for: List<Bool>,
   spoken_for: List<u32> = [],
@@ -70,20 +72,33 @@ pub fn Checker.spread(
   spots: [Direction],
   radius: F64,
 ) -> Orientation? {
+  @surroundings.forget()
   center = (try seeds.first()).seen
+  gaps = spots.map(spot => distance(spot, center))
   var reach = try seeds.map(seed => distance(seed.seen, center)).max_by(x => x)
   var orientation = try guess.refined(seeds)
   loop {
     reach = 2.0 * max(reach, radius)
-    near = spots.filter(spot => distance(spot, center) <= reach)
+    near = positions_within(gaps, reach)
     if near.size == spots.size { return orientation }
-    tally = @pair_up(orientation, near, radius)
+    tally = @pair_up(orientation, spots, near, radius)
     if is_hopeless(tally.pairs.size, average_luck(near.size, @stars.points.size, radius)) {
       return none
     }
 
-    orientation = try orientation.refined(tally.sightings(near, @stars.points))
+    orientation = try orientation.refined(tally.sightings(spots, @stars.points))
   }
+}
+
+fn positions_within(gaps: [F64], reach: F64) -> List<Size> {
+  var positions = List<Size>.filled(gaps.size, 0), size = 0
+  for at, gap in gaps {
+    positions[size] = at
+    size += Int(gap <= reach)
+  }
+
+  positions.truncate(size)
+  positions
 }
 
 // Refines the guess, and returns it if enough of the spots then land within `radius` of a star.
@@ -92,7 +107,8 @@ pub fn Checker.confirm(edit self, guess: Orientation, spots: [Direction], radius
     line_up(fix.pairs, fix.orientation, spots, @stars.points, radius)
   }
 
-  var orientation = guess, tally = @pair_up(guess, spots, radius)
+  all = List<Size>.filled_by(spots.size, spot => spot)
+  var orientation = guess, tally = @pair_up(guess, spots, all, radius)
   usual_luck = average_luck(spots.size, @stars.points.size, radius)
 
   // A fit has settled when its pairs repeat. They may take turns, if a spot is right at the radius.
@@ -103,7 +119,7 @@ pub fn Checker.confirm(edit self, guess: Orientation, spots: [Direction], radius
     if is_hopeless(tally.pairs.size, usual_luck) { return none }
     earlier.push(tally.pairs)
     orientation = try orientation.refined(tally.sightings(spots, @stars.points))
-    tally = @pair_up(orientation, spots, radius)
+    tally = @pair_up(orientation, spots, all, radius)
   }
 
   // In a cluster, a wrong guess hits far more stars than the sky's average would suggest.
@@ -119,31 +135,40 @@ pub fn is_possible(spot_count: Size, star_count: Size, radius: F64) -> Bool {
   is_enough(min(spot_count, star_count), average_luck(spot_count, star_count, radius))
 }
 
-// Pairs each spot with the nearest star, if that's within the radius and not yet spoken for.
-fn Checker.pair_up(edit self, orientation: Orientation, spots: [Direction], radius: F64) -> Tally {
+// Pairs each of the chosen spots, which are in order, with the nearest star, if that's within the
+// radius and not yet spoken for.
+fn Checker.pair_up(
+  edit self,
+  orientation: Orientation,
+  spots: [Direction],
+  chosen: [Size],
+  radius: F64,
+) -> Tally {
   tested claim line_up(result.pairs, orientation, spots, @stars.points, radius)
 
   for star in @spoken_for { @is_spoken_for[star] = false }
   @spoken_for.clear()
 
+  places = orientation.all_to_sky(spots)
+  @surroundings.update(@stars, chosen, places, crowd_radii * radius)
+
   var pairs = List<Pair>(), near_misses: Size = 0
-  pairs.reserve(spots.size)
-  for spot, seen in spots {
-    at = orientation.to_sky(seen)
-    star = @find_crowd(at, crowd_radii * radius) else continue
-    is_hit = distance(at, @stars.points[star]) <= radius
-    near_misses += @crowd.size - Int(is_hit)
+  pairs.reserve(chosen.size)
+  for spot in chosen {
+    crowd = @crowd_around(spot, places[spot], radius)
+    if crowd.size == 0 { continue }
+    star = crowd.nearest
+    is_hit = distance(places[spot], @stars.points[star]) <= radius
+    near_misses += crowd.size - Int(is_hit)
     if not is_hit or @is_spoken_for[star] { continue }
 
     pairs.push(Pair { spot, star })
-    @is_spoken_for[star] = true
-    @spoken_for.push(star)
+    @speak_for(star)
 
     // Stars that blur together line up together, so they're only one piece of evidence.
-    for near in @crowd {
-      if near.number != star and near.distance_squared <= 4.0 * radius * radius {
-        @is_spoken_for[near.number] = true
-        @spoken_for.push(near.number)
+    if crowd.is_blurred {
+      for near in replace(edit @listed, []) {
+        if near.distance_squared <= 4.0 * radius * radius { @speak_for(near.number) }
       }
     }
   }
@@ -151,24 +176,45 @@ fn Checker.pair_up(edit self, orientation: Orientation, spots: [Direction], radi
   Tally { pairs, near_misses }
 }
 
-// Replaces the crowd with the stars that are within reach, and returns the nearest of them.
-inline fn Checker.find_crowd(edit self, at: Direction, reach: F64) -> u32? {
-  if @stars.within(at, reach, edit @crowd) {
-    nearest = try @crowd.min_by(near => near.distance_squared)
-    if @crowd.count(near => near.distance_squared == nearest.distance_squared) == 1 {
-      return nearest.number
-    }
+inline fn Checker.speak_for(edit self, star: u32) {
+  @is_spoken_for[star] = true
+  @spoken_for.push(star)
+}
+
+// The stars around a spot. If more than one may be within two radii, the checker has them listed.
+type Crowd { size: Size, nearest: u32, is_blurred: Bool }
+
+inline fn Checker.crowd_around(edit self, spot: Size, at: Direction, radius: F64) -> Crowd {
+  reach = crowd_radii * radius
+  stars = @surroundings.of_spot(spot) else return @crowd_by_tree(at, reach)
+  var size: Size = 0, nearest = u32(0), best = F64.infinity(), second = F64.infinity()
+  for star in stars {
+    square = (@stars.points[star] - at).length_squared()
+    size += Int(square < reach * reach)
+    nearest = if square < best { star } else { nearest }
+    worse = if square < best { best } else { square }
+    second = if worse < second { worse } else { second }
+    best = if square < best { square } else { best }
   }
 
-  @find_crowd_by_tree(at, reach)
+  if size > 1 and second == best { return @crowd_by_tree(at, reach) }
+  is_blurred = second <= 4.0 * radius * radius
+  if is_blurred {
+    @listed = stars.map(number => {
+      Nearby { number, distance_squared: (@stars.points[number] - at).length_squared() }
+    })
+  }
+
+  Crowd { size, nearest, is_blurred }
 }
 
 // Of stars that tie, the nearest is the first that the tree finds.
-fn Checker.find_crowd_by_tree(edit self, at: Direction, reach: F64) -> u32? {
+fn Checker.crowd_by_tree(edit self, at: Direction, reach: F64) -> Crowd {
   if @tree is none { @tree = KdTree.new(@stars.points) }
   tree = @tree else panic("it was just built")
-  tree.within(at, reach, edit @crowd)
-  @crowd.min_by(near => near.distance_squared)?.number
+  tree.within(at, reach, edit @listed)
+  nearest = @listed.min_by(near => near.distance_squared)?.number else 0
+  Crowd { size: @listed.size, nearest, is_blurred: true }
 }
 
 fn Tally.sightings(self, spots: [Direction], stars: [Direction]) -> List<Sighting> {

@@ -30,7 +30,7 @@ fn confirm(guess: Orientation, spots: [Direction], stars: [Direction]) -> Fix? {
 fn pair_up(guess: Orientation, spots: [Direction], stars: [Direction]) -> Tally {
   grid = Grid.new(stars)
   var checker = Checker.new(grid)
-  checker.pair_up(guess, spots, radius)
+  checker.pair_up(guess, spots, List<Size>.filled_by(spots.size, spot => spot), radius)
 }
 
 test "eight stars confirm an orientation, and seven don't" {

@@ -8,7 +8,7 @@ import random
 import vectors { vec3 }
 import sorted/numbers
 import ./camera { Camera, FieldOfView, Jitter, Spot, sensor_pixels }
-import ./grid { Grid }
+import ./grid { Gathered, Grid }
 import ./lines { Line }
 import ./orientation { Orientation }
 import ./sky { Direction }
@@ -56,21 +56,23 @@ pub fn Glimpse.simulate(
 }
 
 // Returns the stars that are in view, and any that are a hair outside it, in the sky's order.
-pub fn stars_in_view(stars: Grid, orientation: Orientation, camera: Camera) -> List<Direction> {
+pub simd fn stars_in_view(
+  stars: Grid,
+  orientation: Orientation,
+  camera: Camera,
+) -> List<Direction> {
   frame = Frame.new(orientation, camera)
   corner = camera.lens().direction_of(Spot { x: 0.0, y: 0.0 })
-  var found = List<u32>()
-  stars.each_row_near(frame.forward, sky.distance(corner, forward) + hair, (row, _) => {
-    var size = found.size
-    found.grow_by(row.size, 0)
-    for number in row {
-      found[size] = number
-      size += Int(frame.may_hold(stars.points[number]))
-    }
+  var near = Gathered.new()
+  _ = stars.gather(frame.forward, sky.distance(corner, forward) + hair, edit near, u32.max_value())
 
-    found.truncate(size)
-  })
+  var found = List.filled(near.size, u32(0)), size = 0
+  for number in near.numbers() {
+    found[size] = number
+    size += Int(frame.may_hold(stars.points[number]))
+  }
 
+  found.truncate(size)
   numbers.sort_u32s(edit found)
   found.map(number => stars.points[number])
 }

@@ -5,7 +5,6 @@
 // never differ by more than their distance, so a square of cells holds all that's within a radius.
 
 import masks
-import ./kd_tree { Nearby }
 import ./sky { Direction }
 
 // No coordinate but the largest can be beyond the square root of a half.
@@ -15,7 +14,10 @@ const half_width = 0.7072
 const slack = 1e-12
 
 // Cells hold about one star each in an even sky. Where they hold this many, a tree is quicker.
-const crowded_cell = 32
+const crowded_cell: u32 = 32
+
+// This many numbers are always copied from a row of cells, so the last is followed by padding.
+const short_row = 16
 
 type Side = Int where 1 <= it <= 1 << 16
 
@@ -42,7 +44,7 @@ pub fn Grid.new(points: [Direction]) -> Grid {
     start = end
   }
 
-  var numbers = List.filled(points.size, u32(0))
+  var numbers = List.filled(points.size + short_row, u32(0))
   for number, cell in cells {
     starts[cell] -= 1
     numbers[starts[cell]] = u32(number)
@@ -68,9 +70,22 @@ inline fn step_of(coordinate: F64, side: Side) -> Int {
   ((coordinate + half_width) * (F64(side) * (0.5 / half_width))).to_int_clamped(0, side - 1)
 }
 
-// Passes `visit` the numbers of all the stars within `radius` of the center, among others, and none
-// twice. They come a row of cells at a time, with the count of those cells.
-pub inline fn Grid.each_row_near(self, center: Direction, radius: F64, visit: fn([u32], Int)) {
+// Stars' numbers. There's spare room after them, so a short row of cells is added without a loop.
+pub type Gathered { room: List<u32> = [], pub readonly size: Size = 0 }
+
+pub fn Gathered.new() -> Gathered { Gathered {} }
+pub inline fn Gathered.numbers(self) -> [u32] { @room[..@size] }
+pub inline fn Gathered.clear(edit self) { @size = 0 }
+
+// Adds all the stars within `radius` of the center, among others, and none twice. Gives up and
+// returns false if the cells of a row hold more than `max_crowd` each.
+pub inline fn Grid.gather(
+  self,
+  center: Direction,
+  radius: F64,
+  edit found: Gathered,
+  max_crowd: u32 = crowded_cell,
+) -> Bool {
   reach = radius + slack
   var faces = faces_near(center, reach)
   while faces != 0 {
@@ -80,40 +95,21 @@ pub inline fn Grid.each_row_near(self, center: Direction, radius: F64, visit: fn
     up = if face < 4 { center.z } else { center.y }
     (left, right) = (step_of(across - reach, @side), step_of(across + reach, @side) + 1)
     for row in step_of(up - reach, @side)..step_of(up + reach, @side) + 1 {
-      first = (face * @side + row) * @side
-      visit(@numbers[@starts[first + left]..@starts[first + right]], right - left)
+      cell = (face * @side + row) * @side
+      (first, at) = (Int(@starts[cell + left]), found.size)
+      count = @starts[cell + right] - first
+      if count > Int(max_crowd) * (right - left) { return false }
+      if found.room.size < at + count + short_row { found.room.grow_by(at + count + 256, 0) }
+      found.room[at..at + short_row].copy_from(@numbers[first..first + short_row])
+      if count > short_row {
+        found.room[at..at + count].copy_from(@numbers[first..first + count])
+      }
+
+      found.size = at + count
     }
   }
-}
 
-// Passes `visit` the number and squared distance of each star that's within `radius` of the center,
-// among others. Gives up and returns false where the sky is crowded.
-pub inline fn Grid.each_star_near(
-  self,
-  center: Direction,
-  radius: F64,
-  visit: fn(u32, F64),
-) -> Bool {
-  var is_crowded = false
-  @each_row_near(center, radius, (row, cells) => {
-    if row.size > crowded_cell * cells {
-      is_crowded = true
-      return
-    }
-
-    for number in row { visit(number, (@points[number] - center).length_squared()) }
-  })
-
-  not is_crowded
-}
-
-// Replaces `found` with the stars that are less than `radius` from the center, in no set order.
-// Gives up and returns false where the sky is crowded.
-pub inline fn Grid.within(self, center: Direction, radius: F64, edit found: List<Nearby>) -> Bool {
-  found.clear()
-  @each_star_near(center, radius, (number, distance_squared) => {
-    if distance_squared < radius * radius { found.push(Nearby { number, distance_squared }) }
-  })
+  true
 }
 
 // Returns a bit for each face whose coordinate could be the largest somewhere within reach.

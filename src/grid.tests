@@ -3,18 +3,9 @@ import ./samples { random_sky }
 
 fn check_against_a_scan(grid: Grid, center: Direction, radius: F64) {
   var visits = List.filled(grid.points.size, 0)
-  grid.each_row_near(center, radius, (row, _) => {
-    for number in row { visits[number] += 1 }
-  })
-
-  var found = List<Nearby>()
-  if grid.within(center, radius, edit found) {
-    expect found.map(near => Int(near.number)).sorted()
-      == List
-        .filled_by(visits.size, i => i)
-        .filter(i => (grid.points[i] - center).length_squared() < radius * radius)
-  }
-
+  var found = Gathered.new()
+  expect grid.gather(center, radius, edit found, u32.max_value())
+  for number in found.numbers() { visits[number] += 1 }
   for number, point in grid.points {
     expect Int(sky.distance(point, center) <= radius) <= visits[number] <= 1
   }
@@ -37,4 +28,11 @@ test "stars on the edges and corners of the faces are found" {
   for center in points {
     for radius in [0.0, 0.001, 0.8] { check_against_a_scan(grid, center, radius) }
   }
+}
+
+test "a crowd is only gathered on request" {
+  points = List.filled(100, vec3(1.0, 0.0, 0.0))
+  var found = Gathered.new()
+  expect not Grid.new(points).gather(points[0], 0.01, edit found)
+  check_against_a_scan(Grid.new(points), points[0], 0.01)
 }

@@ -52,6 +52,10 @@ pub fn Orientation.tumbled(edit rng: random.Rng) -> Orientation {
 
 pub fn Orientation.to_sky(self, seen: Direction) -> Direction { @rotation.rotate(seen) }
 
+pub simd fn Orientation.all_to_sky(self, seen: [Direction]) -> List<Direction> {
+  seen.map(each => @to_sky(each))
+}
+
 pub fn Orientation.to_camera(self, star: Direction) -> Direction {
   @rotation.inverse().rotate(star)
 }

@@ -5,7 +5,7 @@
 import masks
 import math
 import parallel
-import ./grid { Grid }
+import ./grid { Gathered, Grid }
 import ./kd_tree { KdTree }
 import ./nearest { Shortlist }
 import ./sky { Direction }
@@ -68,7 +68,7 @@ pub fn Neighborhoods.of_stars(stars: Grid, count: NeighborCount) -> Neighborhood
   Neighborhoods { width, rows }
 }
 
-fn fill_rows_by_grid(
+simd fn fill_rows_by_grid(
   stars: Grid,
   first: Int,
   width: Width,
@@ -77,15 +77,17 @@ fn fill_rows_by_grid(
 ) {
   // A circle of radius r is r²/4 of the sphere.
   guess = 4.0 * nearest.margin * F64(width + 1) / F64(stars.points.size)
-  var shortlist = Shortlist.new()
+  var shortlist = Shortlist.new(), near = Gathered.new()
   for at in 0..is_done.size {
     center = stars.points[first + at]
     is_done[at] = shortlist.fill_row(edit rows.chunk(at, width), guess, (edit found, reach) => {
-      stars.each_star_near(
-        center,
-        reach.sqrt(),
-        (number, square) => found.offer(number, square, reach),
-      )
+      near.clear()
+      if not stars.gather(center, reach.sqrt(), edit near) { return false }
+      for number in near.numbers() {
+        found.offer(number, (stars.points[number] - center).length_squared(), reach)
+      }
+
+      true
     })
   }
 }
