@@ -19,6 +19,9 @@ const crowded_cell: u32 = 32
 // This many numbers are always copied from a row of cells, so the last is followed by padding.
 const short_row = 16
 
+// A core takes this many stars at a time.
+const chunk_stars = 12_500
+
 type Side = Int where 1 <= it <= 1 << 16
 
 // A face has `side` rows of `side` cells. `numbers` lists the stars cell by cell, and each cell
@@ -33,8 +36,12 @@ pub type Grid {
 pub fn Grid.new(points: [Direction]) -> Grid {
   claim identical(result.points, points)
 
-  side = Side((points.size / 6).isqrt() + 1)
-  cells = cells_of(points, side)
+  side = Side(max((points.size / 6).isqrt(), 1))
+  var cells = List.filled(points.size, u32(0))
+  cells.parallel_chunks(
+    chunk_stars,
+    (first, edit chunk) => find_cells(points[first..], side, edit chunk),
+  )
 
   // Each start is first its cell's end, and moves back as the cell is filled.
   var starts = List.filled(6 * side * side + 1, u32(0)), end = u32(0)
@@ -53,8 +60,8 @@ pub fn Grid.new(points: [Direction]) -> Grid {
   Grid { points, side, starts, numbers }
 }
 
-simd fn cells_of(points: [Direction], side: Side) -> List<Int> {
-  points.map(point => {
+simd fn find_cells(points: [Direction], side: Side, edit cells: [u32]) {
+  for at, point in points[..cells.size] {
     (x, y, z) = (point.x.abs(), point.y.abs(), point.z.abs())
     is_x = (x >= y) & (x >= z)
     is_z = (z > x) & (z > y)
@@ -62,8 +69,8 @@ simd fn cells_of(points: [Direction], side: Side) -> List<Int> {
     across = if is_x { point.y } else { point.x }
     up = if is_z { point.y } else { point.z }
     face = 2 * (1 - Int(is_x) + Int(is_z)) + Int(largest < 0.0)
-    (face * side + step_of(up, side)) * side + step_of(across, side)
-  })
+    cells[at] = u32((face * side + step_of(up, side)) * side + step_of(across, side))
+  }
 }
 
 inline fn step_of(coordinate: F64, side: Side) -> Int {
@@ -114,11 +121,17 @@ pub inline fn Grid.gather(
 
 // Returns a bit for each face whose coordinate could be the largest somewhere within reach.
 inline fn faces_near(center: Direction, reach: F64) -> u64 {
-  least = max(max(center.x.abs(), center.y.abs()), center.z.abs()) - 2.0 * reach
-  var faces = u64(0)
-  for face, height in [center.x, -center.x, center.y, -center.y, center.z, -center.z] {
-    faces |= u64(Int(height >= least)) << face
-  }
+  least = larger(larger(center.x.abs(), center.y.abs()), center.z.abs()) - 2.0 * reach
+  sides_near(center.x, least)
+    | (sides_near(center.y, least) << 2)
+    | (sides_near(center.z, least) << 4)
+}
 
-  faces
+inline fn sides_near(coordinate: F64, least: F64) -> u64 {
+  u64(Int(coordinate >= least) + 2 * Int(-coordinate >= least))
+}
+
+// Unlike max, this is one instruction.
+inline fn larger(a: F64, b: F64) -> F64 {
+  if a > b { a } else { b }
 }

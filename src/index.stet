@@ -58,6 +58,8 @@ pub type Header {
   pub readonly star_count: StarCount,
   pub readonly pattern_count: Size,
   pub readonly layout: Layout,
+  width: Width,
+  trio_count: Size,
   counts: List<u32>,
   checksum: u32,
   // Where each section starts, and where the last one ends.
@@ -75,6 +77,7 @@ fn Header.new(
   take counts: List<u32>,
 ) -> Header {
   layout = layout_for(star_count, neighbors)
+  width = quads.width_for(star_count, neighbors)
   var at = counts_at + 4 * counts.size + checksum_size
   var starts: List<Int> = [at]
   for count in counts {
@@ -83,8 +86,7 @@ fn Header.new(
   }
 
   for first in 0..star_count by section_stars {
-    at += 4 * min(star_count - first, section_stars) * quads.width_for(star_count, neighbors)
-      + checksum_size
+    at += 4 * min(star_count - first, section_stars) * width + checksum_size
     starts.push(at)
   }
 
@@ -95,6 +97,8 @@ fn Header.new(
     star_count,
     pattern_count,
     layout,
+    width,
+    trio_count: quads.trio_count(width),
     counts,
     checksum: 0,
     starts,
@@ -151,8 +155,6 @@ pub fn Header.section_count(self) -> Size { @starts.size - 1 }
 pub fn Header.place_of(self, section: Int) -> (Int, Int) {
   (@starts[section], @starts[section + 1] - @starts[section])
 }
-
-inline fn Header.width(self) -> Width { quads.width_for(@star_count, @neighbors) }
 
 pub fn Header.seed_of(self, section: Int) -> u32 { @checksum +% u32.wrap(section) }
 
@@ -334,7 +336,7 @@ pub fn Index.lookup(self, windows: [Window]) -> List<Candidate> {
   hits.map(hit => @header.candidate(hit, @sections[@header.rows_section_of(hit)]))
 }
 
-inline fn Header.anchor_of(self, hit: Hit) -> Int { hit.id / quads.trio_count(@width()) }
+inline fn Header.anchor_of(self, hit: Hit) -> Int { hit.id / @trio_count }
 
 // The number of the section that has the row of a hit's anchor.
 pub inline fn Header.rows_section_of(self, hit: Hit) -> Int {
@@ -343,8 +345,8 @@ pub inline fn Header.rows_section_of(self, hit: Hit) -> Int {
 
 pub inline fn Header.candidate(self, hit: Hit, rows: [u8]) -> Candidate {
   anchor = @anchor_of(hit)
-  row = rows[4 * @width() * (anchor % section_stars)..]
-  [i, j, k] = quads.trios[hit.id - anchor * quads.trio_count(@width())]
+  row = rows[4 * @width * (anchor % section_stars)..]
+  [i, j, k] = quads.trios[hit.id - anchor * @trio_count]
   stars = [
     u32(anchor),
     row.load_le32(4 * Int(i)),

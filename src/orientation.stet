@@ -86,11 +86,19 @@ pub fn Orientation.refined(self, sightings: [Sighting]) -> Orientation? {
 // One Gauss-Newton step. Think of a spring from each sighting to its star: the step is the turn
 // that balances them.
 fn Orientation.stepped_toward(self, sightings: [Sighting]) -> Orientation? {
-  var torque = Vec3<F64>.zero(), stiffness = Mat3<F64>.from_scale(Vec3.zero())
+  var torque = Vec3<F64>.zero(), diagonal = Vec3<F64>.zero(), beside = Vec3<F64>.zero()
   for sighting in sightings {
     at = @to_sky(sighting.seen)
     torque += at.cross(sighting.star)
-    stiffness += Mat3.identity() - Mat3 { x: at.scale(at.x), y: at.scale(at.y), z: at.scale(at.z) }
+    diagonal += vec3(1.0 - at.x * at.x, 1.0 - at.y * at.y, 1.0 - at.z * at.z)
+    beside -= vec3(at.y * at.z, at.x * at.z, at.x * at.y)
+  }
+
+  // Each spring adds the identity less `at` times its transpose, which is symmetric.
+  stiffness = Mat3 {
+    x: vec3(diagonal.x, beside.z, beside.y),
+    y: vec3(beside.z, diagonal.y, beside.x),
+    z: vec3(beside.y, beside.x, diagonal.z),
   }
 
   turn = Quat.from_rotation_vector((try stiffness.inverse()).apply(torque))

@@ -77,3 +77,22 @@ fn turned(start: Orientation, turn: Vec3<F64>) -> Orientation {
 fn misfit(guess: Orientation, sightings: [Sighting]) -> F64 {
   sightings.sum(sighting => distance(guess.to_sky(sighting.seen), sighting.star).powi(2))
 }
+
+fn plain_step(start: Orientation, sightings: [Sighting]) -> Orientation? {
+  var torque = Vec3<F64>.zero(), stiffness = Mat3<F64>.from_scale(Vec3.zero())
+  for sighting in sightings {
+    at = start.to_sky(sighting.seen)
+    torque += at.cross(sighting.star)
+    stiffness += Mat3.identity() - Mat3 { x: at.scale(at.x), y: at.scale(at.y), z: at.scale(at.z) }
+  }
+
+  turn = Quat.from_rotation_vector((try stiffness.inverse()).apply(torque))
+  Orientation { rotation: try turn.times(start.rotation).normalize() }
+}
+
+test "a step is exactly the plain version's" (seed: Int, count: u8) {
+  var rng = random.new(seed)
+  truth = Orientation.tumbled(edit rng)
+  sightings = sightings_from(truth, count, 1e-3, edit rng)
+  expect truth.stepped_toward(sightings) == plain_step(truth, sightings)
+}

@@ -27,6 +27,9 @@ const size_shift = 2
 
 const padding = 64
 
+// Tags are fetched this many probes ahead.
+const lead = 16
+
 // A batch's ids are kept in 16 bits.
 pub const max_batch_ids = 65_536
 
@@ -279,14 +282,20 @@ pub simd fn Layout.search(
   var runs = List.filled(probes.size, (u32(0), u32(0)))
   for at, probe in probes {
     shard = shards[probe.shard - first_shard]
-    first = shard.load_le32(4 * Int(probe.first_bucket))
-    runs[at] = (first, shard.load_le32(4 * Int(probe.end_bucket)))
-    shard.prefetch(tags_at + 2 * Int(first))
-    shard.prefetch(tags_at + 2 * Int(first) + 63)
+    runs[at] =
+      (shard.load_le32(4 * Int(probe.first_bucket)), shard.load_le32(4 * Int(probe.end_bucket)))
+  }
+
+  for at in 0..min(lead, probes.size) {
+    prefetch_tags(shards[probes[at].shard - first_shard], tags_at, runs[at])
   }
 
   var accepted = List.filled(probes.size + 1, Accepted { probe: 0, first: 0, mask: 0 }), count = 0
   for at, probe in probes {
+    if at + lead < probes.size {
+      prefetch_tags(shards[probes[at + lead].shard - first_shard], tags_at, runs[at + lead])
+    }
+
     shard = shards[probe.shard - first_shard]
     var first = Int(runs[at].0)
     loop {
@@ -321,6 +330,11 @@ pub simd fn Layout.search(
       }
     }
   }
+}
+
+inline fn prefetch_tags(shard: [u8], tags_at: Int, run: (u32, u32)) {
+  shard.prefetch(tags_at + 2 * Int(run.0))
+  shard.prefetch(tags_at + 2 * Int(run.0) + 63)
 }
 
 // Compares three steps at once, in the gaps between which a bit stays set unless it's borrowed.
