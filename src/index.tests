@@ -122,5 +122,5 @@ test "an index is refused if two of its sections change places" {
 test "the format, and the order of the patterns in it, haven't changed" {
   expect small_file().starts_with("STARNAV\u{2}")
   expect xxh.xxh32(small_file()) == 3_423_753_273
-  expect xxh.xxh32(index_bytes(random_sky(410, 1), 11)) == 2_305_451_875
+  expect xxh.xxh32(index_bytes(random_sky(410, 1), 11)) == 804_146_666
 }

@@ -216,6 +216,7 @@ fn run(command: Command) -> u8 {
 }
 
 fn main() -> u8 {
+  cores.use_huge_pages()
   command = cli.read<Command>("starnav") catch e { return cli.report(e) }
   run(command) catch e {
     match e {

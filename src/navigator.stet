@@ -23,7 +23,7 @@ const runners_up = 16
 // Quads are looked up in batches. Each is half as large as all those before it, within these
 // limits, since the first few quads are usually enough.
 const min_batch = 8
-const max_batch = 128
+const max_batch = 64
 
 // Each core needs its own, but they can share the stars and the index.
 pub type Navigator { header: read Header, checker: Checker }

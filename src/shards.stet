@@ -15,12 +15,12 @@ import masks
 import ./sketch { Sketch, Window }
 
 // A shard of about this many ids is sorted and checked within a core's own cache.
-const shard_ids = 65_536
+const shard_ids = 32_768
 pub const max_shards = 1024
 
 // There are only so many likely cells and sizes, so more buckets than this would stay empty.
 const max_buckets = 1 << 19
-const ids_per_bucket = 6
+const ids_per_bucket = 3
 
 // A bucket spans four sizes, which is about 2%.
 const size_shift = 2
