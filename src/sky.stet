@@ -13,8 +13,10 @@ pub type Direction = Vec3<F64>
 // An index stores a star's number in 32 bits.
 pub type StarCount = Int where 0 <= it <= 0xffff_ffff
 
-// A core reads this much of a sky at a time. A smaller one isn't worth starting threads for.
-const piece_bytes = 256 * 1024
+// A core takes this much of a sky at a time, unless it's too small to be worth starting threads
+// for.
+const piece_bytes = 64 * 1024
+const small_sky_bytes = 256 * 1024
 const piece_stars = 12_500
 
 pub type Sky {
@@ -34,7 +36,9 @@ pub fn invent<E>(count: StarCount, seed: Int, write: fn([u8]) fails E) {
   }
 }
 
-pub fn Sky.parse(text: Str) -> Sky { Sky.parse_in_pieces(text, piece_bytes) }
+pub fn Sky.parse(text: Str) -> Sky {
+  Sky.parse_in_pieces(text, if text.size < small_sky_bytes { text.size } else { piece_bytes })
+}
 
 fn Sky.parse_in_pieces(text: Str, piece_size: Size) -> Sky {
   // Each line gets a place in the list, which holds its angles until they're all known.
@@ -54,12 +58,7 @@ fn Sky.parse_in_pieces(text: Str, piece_size: Size) -> Sky {
 
   stars.truncate(size)
   fingerprint = fingerprint_of(stars)
-  stars.parallel_chunks(piece_stars, (_, edit places) => {
-    for edit place in places {
-      place = direction(place.x.to_radians(), place.y.to_radians())
-    }
-  })
-
+  stars.parallel_chunks(piece_stars, (_, edit places) => turn_into_directions(edit places))
   Sky { stars, fingerprint }
 }
 
@@ -104,9 +103,24 @@ fn fingerprint_of(angles: [Vec3<F64>]) -> u64 {
   hash.digest()
 }
 
-fn direction(right_ascension: F64, declination: F64) -> Direction {
-  across = declination.cos()
-  vec3(across * right_ascension.cos(), across * right_ascension.sin(), declination.sin())
+// Each step is a loop over a list of numbers, so that it's done in vectors.
+simd fn turn_into_directions(edit places: [Vec3<F64>]) {
+  var angles = [0.0; 512], sines = [0.0; 512], cosines = [0.0; 512]
+  for first in 0..places.size by 256 {
+    edit some_places = places[first..min(first + 256, places.size)]
+    for at, place in some_places {
+      (angles[2 * at], angles[2 * at + 1]) = (place.x.to_radians(), place.y.to_radians())
+    }
+
+    for at in 0..512 {
+      (sines[at], cosines[at]) = (angles[at].sin(), angles[at].cos())
+    }
+
+    for at, edit place in some_places {
+      across = cosines[2 * at + 1]
+      place = vec3(across * cosines[2 * at], across * sines[2 * at], sines[2 * at + 1])
+    }
+  }
 }
 
 // The straight distance between two directions. For nearby ones, it's almost the angle in radians.

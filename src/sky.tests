@@ -34,6 +34,11 @@ test "the fingerprint follows the stars, and not how they're written" {
   expect Sky.parse(other).fingerprint != fingerprint
 }
 
+fn direction(right_ascension: F64, declination: F64) -> Direction {
+  across = declination.cos()
+  vec3(across * right_ascension.cos(), across * right_ascension.sin(), declination.sin())
+}
+
 // The plain way to read a sky, a line at a time.
 fn plain_parse(text: Str) -> Sky {
   expected = "a right ascension from 0 to 360 and a declination from -90 to 90"
