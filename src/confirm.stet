@@ -103,7 +103,7 @@ fn positions_within(gaps: [F64], reach: F64) -> List<Size> {
 
 // Refines the guess, and returns it if enough of the spots then land within `radius` of a star.
 pub fn Checker.confirm(edit self, guess: Orientation, spots: [Direction], radius: F64) -> Fix? {
-  tested claim if result is some(fix) {
+  claim if result is some(fix) {
     line_up(fix.pairs, fix.orientation, spots, @stars.points, radius)
   }
 
@@ -135,6 +135,12 @@ pub fn is_possible(spot_count: Size, star_count: Size, radius: F64) -> Bool {
   is_enough(min(spot_count, star_count), average_luck(spot_count, star_count, radius))
 }
 
+spec fn is_rising(xs: [Size]) -> Bool {
+  every j in 0..xs.size {
+    every i in 0..j { xs[i] < xs[j] }
+  }
+}
+
 // Pairs each of the chosen spots, which are in order, with the nearest star, if that's within the
 // radius and not yet spoken for.
 fn Checker.pair_up(
@@ -144,7 +150,9 @@ fn Checker.pair_up(
   chosen: [Size],
   radius: F64,
 ) -> Tally {
-  tested claim line_up(result.pairs, orientation, spots, @stars.points, radius)
+  claim if is_rising(chosen) {
+    line_up(result.pairs, orientation, spots, @stars.points, radius)
+  }
 
   for star in @spoken_for { @is_spoken_for[star] = false }
   @spoken_for.clear()
@@ -154,7 +162,16 @@ fn Checker.pair_up(
 
   var pairs = List<Pair>(), near_misses: Size = 0
   pairs.reserve(chosen.size)
-  for spot in chosen {
+  for done, spot in chosen {
+    invariant every pair in pairs {
+      pair.star < @is_spoken_for.size and @is_spoken_for[pair.star]
+    }
+
+    invariant if is_rising(chosen) {
+      line_up(pairs, orientation, spots, @stars.points, radius)
+        and every pair in pairs { done > 0 and pair.spot <= chosen[done - 1] }
+    }
+
     crowd = @crowd_around(spot, places[spot], radius)
     if crowd.size == 0 { continue }
     star = crowd.nearest
@@ -168,6 +185,10 @@ fn Checker.pair_up(
     // Stars that blur together line up together, so they're only one piece of evidence.
     if crowd.is_blurred {
       for near in replace(edit @listed, []) {
+        invariant every pair in pairs {
+          pair.star < @is_spoken_for.size and @is_spoken_for[pair.star]
+        }
+
         if near.distance_squared <= 4.0 * radius * radius { @speak_for(near.number) }
       }
     }

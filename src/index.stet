@@ -126,7 +126,7 @@ pub fn is_first_version(file: [u8]) -> Bool {
 
 // `start` is the file's first `max_header_size` bytes, or more, or else all of it.
 pub fn Header.decode(start: [u8], file_size: Size) -> Header fails Refusal {
-  tested claim if succeeds {
+  claim if succeeds {
     has_right_checksum(0, start[..28 + 4 * result.layout.shard_count])
       and result.sky_fingerprint == start.load_le64(8)
   }
@@ -159,7 +159,7 @@ pub fn Header.place_of(self, section: Int) -> (Int, Int) {
 pub fn Header.seed_of(self, section: Int) -> u32 { @checksum +% u32.wrap(section) }
 
 pub fn Header.check_section(self, section: Int, bytes: [u8]) fails Refusal {
-  tested claim if succeeds { has_right_checksum(@seed_of(section), bytes) }
+  claim if succeeds { has_right_checksum(@seed_of(section), bytes) }
 
   end = bytes.size - checksum_size
   if end < 0 or bytes.size != @place_of(section).1 { fail :damaged }
@@ -311,6 +311,8 @@ pub fn Index.build(sky: Sky, neighbors: NeighborCount) -> Index {
 }
 
 pub fn Index.decode(file: [u8], sky: Sky) -> Index fails Refusal {
+  claim if succeeds { result.header.sky_fingerprint == sky.fingerprint }
+
   if is_first_version(file) {
     neighbors = first_version.check(file, sky)
     return Index.build(sky, neighbors) catch _ { fail :damaged }

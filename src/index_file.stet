@@ -28,6 +28,8 @@ pub fn save(draft: Draft, path: Path) {
 }
 
 pub fn load(path: Path, sky: Sky) -> Index {
+  claim if succeeds { result.header.sky_fingerprint == sky.fingerprint }
+
   file = io.open(path)
   header = read_header(file) else return Index.decode(file.read_all(), sky)
   load_sections(file, header, sky)
@@ -52,6 +54,8 @@ pub type SavedIndex {
 }
 
 pub fn SavedIndex.open(path: Path, sky: Sky) -> SavedIndex {
+  claim if succeeds { result.header.sky_fingerprint == sky.fingerprint }
+
   file = io.open(path)
   header = read_header(file) else {
     loaded = Index.decode(file.read_all(), sky)

@@ -37,12 +37,26 @@ type Ballot { latest: Match, votes: Size = 0, next_check: Size = quorum }
 
 pub fn Navigator.new(sky: Sky, stars: Grid, header: Header) -> Navigator {
   require header.sky_fingerprint == sky.fingerprint
+  proved require identical(stars.points, sky.stars[..])
+  claim identical(result.checker.stars.points, sky.stars[..])
 
   Navigator { header, checker: Checker.new(stars) }
 }
 
+// A fix has at least 8 pairs, so at least 8 different stars confirm any that's reported.
+spec fn Navigator.is_borne_out(self, fix: Fix, glimpse: Glimpse) -> Bool {
+  confirm.line_up(
+    fix.pairs,
+    fix.orientation,
+    glimpse.directions(),
+    @checker.stars.points,
+    glimpse.camera.match_radius(),
+  )
+}
+
 pub fn Navigator.solve(edit self, glimpse: Glimpse, index: Index) -> Solution {
   require index.header.sky_fingerprint == @header.sky_fingerprint
+  claim if result.fix is some(fix) { @is_borne_out(fix, glimpse) }
 
   @solve_with(glimpse, min_batch, windows => index.lookup(windows))
 }
@@ -54,16 +68,7 @@ pub fn Navigator.solve_with<E>(
   first_batch: Size,
   lookup: fn([Window]) -> List<Candidate> fails E,
 ) -> Solution fails E {
-  // A fix has at least 8 pairs, so at least 8 different stars confirm any that's reported.
-  tested claim if succeeds and result.fix is some(fix) {
-    confirm.line_up(
-      fix.pairs,
-      fix.orientation,
-      glimpse.directions(),
-      @checker.stars.points,
-      glimpse.camera.match_radius(),
-    )
-  }
+  claim if succeeds and result.fix is some(fix) { @is_borne_out(fix, glimpse) }
 
   spots = glimpse.directions()
   radius = glimpse.camera.match_radius()

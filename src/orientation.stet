@@ -53,6 +53,9 @@ pub fn Orientation.tumbled(edit rng: random.Rng) -> Orientation {
 pub fn Orientation.to_sky(self, seen: Direction) -> Direction { @rotation.rotate(seen) }
 
 pub simd fn Orientation.all_to_sky(self, seen: [Direction]) -> List<Direction> {
+  claim result.size == seen.size
+  claim every at, each in seen { identical(result[at], @to_sky(each)) }
+
   seen.map(each => @to_sky(each))
 }
 
