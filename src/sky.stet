@@ -19,6 +19,9 @@ const piece_bytes = 64 * 1024
 const small_sky_bytes = 256 * 1024
 const piece_stars = 12_500
 
+// Some editors start a file with this.
+const byte_order_mark = "\u{feff}"
+
 pub type Sky {
   pub readonly stars: List<Direction>,
   // A hash of the stars' positions, in order, by which an index names the sky that it's for.
@@ -42,7 +45,7 @@ pub fn Sky.parse(text: Str) -> Sky {
 
 fn Sky.parse_in_pieces(text: Str, piece_size: Size) -> Sky {
   // Each line gets a place in the list, which holds its angles until they're all known.
-  pieces = lines.pieces(text, piece_size)
+  pieces = lines.pieces(text.trim_prefix(byte_order_mark), piece_size)
   var bounds: List<Int> = [0]
   for at, piece in pieces { bounds.push(bounds[at] + lines.count(piece)) }
   var stars = List.filled(bounds[pieces.size], vec3(0.0, 0.0, 0.0))

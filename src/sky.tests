@@ -89,3 +89,8 @@ test "so are numbers of any length, and lines with one odd byte" (seed: Int) {
 test "a zero keeps its sign, which the fingerprint depends on" {
   compare_with_plain("0.0 -0.000\n0.0 0.0\n" + sky_text(1, 1), piece_bytes)
 }
+
+test "a byte-order mark is only skipped at the very start" {
+  text = each("\u{feff}1 2\n", "\u{feff}", "\u{feff}\u{feff}1 2\n", "1 2\n\u{feff}3 4\n")
+  compare_with_plain(text, each(0, piece_bytes))
+}
