@@ -15,6 +15,10 @@ const sections_at_once = 16
 // for.
 const part_bytes = 2_000_000
 
+// Following up one hit takes about as long as loading this many patterns. A few more cost nothing.
+const patterns_per_hit = 64
+const spare_hits = 4096
+
 pub fn save(draft: Draft, path: Path) {
   io.save_or_print(path, write => {
     write(draft.header.encode())
@@ -71,15 +75,25 @@ pub fn SavedIndex.open(path: Path, sky: Sky) -> SavedIndex {
   SavedIndex { header, file }
 }
 
-pub fn SavedIndex.lookup(edit self, sky: Sky, windows: [Window]) -> List<Candidate> {
-  if not @is_checked {
-    candidates = scan(@file, @header, windows)
-    @is_checked = true
-    return candidates
-  }
+// In a sky that repeats itself, a large batch has so many candidates that it's quicker to load the
+// index and start with a small one.
+pub data TooManyCandidates {}
 
+pub fn SavedIndex.lookup(edit self, sky: Sky, windows: [Window]) -> List<Candidate> {
+  if @is_checked { return @load(sky).lookup(windows) }
+
+  candidates = scan(@file, @header, windows)
+  @is_checked = true
+  candidates else fail TooManyCandidates {}
+}
+
+pub fn SavedIndex.is_loaded(self) -> Bool { @loaded is not none }
+
+pub fn SavedIndex.load(edit self, sky: Sky) -> edit Index fails Refusal | io.Error {
   if @loaded is none { @loaded = load_sections(@file, @header, sky) }
-  (@loaded else panic("it was just loaded")).lookup(windows)
+  @is_checked = true
+  edit loaded = @loaded else panic("it was just loaded")
+  loaded
 }
 
 // Checks the whole file, unless a lookup has done so.
@@ -88,25 +102,31 @@ pub fn SavedIndex.check(self) {
 }
 
 // Checks every section, and returns what `Index.lookup` would, though not in the same order for any
-// one window.
-fn scan(file: io.File, header: Header, windows: [Window]) -> List<Candidate> {
+// one window. Returns none if that's too many.
+fn scan(file: io.File, header: Header, windows: [Window]) -> List<Candidate>? {
   layout = header.layout
   var probes = List.filled(layout.shard_count, List<Probe>())
   for probe in layout.probes_for(windows) { probes[probe.shard].push(probe) }
 
   part_count = min(header.place_of(layout.shard_count - 1).0 / part_bytes + 1, layout.shard_count)
+  max_hits = header.pattern_count / patterns_per_hit / part_count + spare_hits
   parts = cores.map(List.filled_by(part_count, i => i), part => {
     var hits = List<Hit>(), buffer = [List<u8>()]
     for shard in part..layout.shard_count by part_count {
       read_section(file, header, shard, edit buffer[0])
-      layout.search(buffer, shard, windows, probes[shard], edit hits)
+      for few in probes[shard].chunks(16) {
+        if hits.size <= max_hits { layout.search(buffer, shard, windows, few, edit hits) }
+      }
     }
 
     hits
   })
 
   var by_section = List.filled(header.section_count(), List<Hit>())
-  for hit in parts.flatten() { by_section[header.rows_section_of(hit)].push(hit) }
+  is_complete = parts.all(hits => hits.size <= max_hits)
+  if is_complete {
+    for hit in parts.flatten() { by_section[header.rows_section_of(hit)].push(hit) }
+  }
 
   var candidates = List<Candidate>(), rows = List<u8>()
   for section in layout.shard_count..header.section_count() {
@@ -115,7 +135,7 @@ fn scan(file: io.File, header: Header, windows: [Window]) -> List<Candidate> {
   }
 
   candidates.sort_by_int(candidate => candidate.window)
-  candidates
+  if is_complete { candidates } else { none }
 }
 
 fn read_section(file: io.File, header: Header, section: Int, edit bytes: List<u8>) {

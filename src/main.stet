@@ -9,7 +9,7 @@ import ./camera { Camera, FieldOfView, Jitter }
 import ./glimpse { Chance, Faults, Glimpse, SpeckCount }
 import ./grid { Grid }
 import ./index { Draft, Index, Refusal }
-import ./index_file { SavedIndex }
+import ./index_file { SavedIndex, TooManyCandidates }
 import ./lines
 import ./navigator { Navigator, Solution }
 import ./orientation { Angles, Orientation }
@@ -128,10 +128,29 @@ fn solve(
 
   (stars, header) = (Grid.new(sky.stars), copy index.header)
   var navigator = Navigator.new(sky, stars, header)
-  solution = navigator.solve_with(view, scanned_lookups, windows => index.lookup(sky, windows))
-  index.check()
+  solution = solve_saved(edit navigator, view, edit index, sky)
   io.write_stdout(solution_text(solution, view.spots.size, options))
   if solution.fix is none { exit_lost } else { 0 }
+}
+
+fn solve_saved(
+  edit navigator: Navigator,
+  view: Glimpse,
+  edit index: SavedIndex,
+  sky: Sky,
+) -> Solution {
+  if index.is_loaded() { return navigator.solve(view, index.load(sky)) }
+
+  solution = navigator.solve_with(
+    view,
+    scanned_lookups,
+    windows => index.lookup(sky, windows),
+  ) catch TooManyCandidates(_) {
+    return navigator.solve(view, index.load(sky))
+  }
+
+  index.check()
+  solution
 }
 
 fn solution_text(solution: Solution, spot_count: Size, options: SolveOptions) -> Text {

@@ -5,6 +5,7 @@ import server/scenarios {
 }
 import ./plain_index { PlainIndex }
 import ./samples { index_bytes, sky_text }
+import ./survey { Survey }
 
 fn with_tool(scene: fn()) { scenarios.run(main, autostart: false, scene) }
 
@@ -205,6 +206,24 @@ test "solve gives the same answer from a file as from an index in memory" with s
     expect (solution.lookups <= scanned_lookups) == (faults == "--specks 5")
     expect run_command("solve sky index - --pairs", input: glimpse).stdout
       == solution_text(solution, view.spots.size, SolveOptions { pairs: true })
+  })
+}
+
+test "so it does in a lattice, where the first lookups find too much to keep" with scenarios {
+  with_tool(() => {
+    text = List.filled_by(225, i => "{i % 15} {i / 15 - 7}\n").join("")
+    sky = Sky.parse(text)
+    write_file("sky", text)
+    write_file("index", index_bytes(sky, 7))
+    glimpse = run_command("glimpse sky --ra 7 --dec 0 --fov 10").stdout
+
+    (view, stars, index) = (Glimpse.parse(glimpse), Grid.new(sky.stars), Index.build(sky, 7))
+    var survey = Survey.new(view.directions(), view.camera.match_radius(), 7)
+    expect survey.next_batch(scanned_lookups) and index.lookup(survey.windows).size > 10_000
+
+    var navigator = Navigator.new(sky, stars, index.header)
+    expect run_command("solve sky index - --pairs", input: glimpse).stdout
+      == solution_text(navigator.solve(view, index), view.spots.size, SolveOptions { pairs: true })
   })
 }
 
