@@ -4,9 +4,10 @@
 - SPEC.md doesn't say how many stars are "enough". We ask for at least 8, and for more when the view is so crowded or blurred that 8 could line up by luck.
 - SPEC.md doesn't say what an index has to match. We take it to be the sky that it was built from. An index doesn't depend on the camera.
 - SPEC.md doesn't say what to do if two orientations both fit. That can happen in a hand-written sky that repeats itself, such as a grid or a ring. We report the first that's confirmed, and our estimate of luck assumes that stars are scattered or clustered, and not lined up.
+- SPEC.md doesn't say what "within tolerance" covers. We take it to be the five ratios and the size, so a lookup leaves out a pattern of the right shape that's too large or small to be laid over the spots.
 
 ## Rules that must always hold
-1. A lookup finds every stored pattern that a full scan would find within tolerance, once each, and no others.
+1. A lookup finds every stored pattern that a full scan would find within tolerance. Each votes at most once, and no others vote.
 2. I'm told an orientation only when enough different stars confirm it. Otherwise I'm told that the craft is still lost.
 3. A view of some other sky, or of nothing but specks, never gets an orientation.
 4. A damaged index, or one that was built from another sky, is refused.
@@ -20,7 +21,9 @@
 - Stars that are within two match radii of a confirming spot count as one.
 - If no orientation with three votes is confirmed, the 16 with the most votes are checked before the navigator gives up.
 - The solver widens a lookup to at most 0.02 in each ratio, and skips four spots that span less than four match radii.
-- In `trials`, an answer is wrong if it puts a corner of the view more than two match radii from where it was. Wrong and lost trials don't change the exit code. The times leave out loading and simulating.
+- In `trials`, an answer is wrong if it puts a corner of the view more than two match radii from where it was. Wrong and lost trials don't change the exit code. The times leave out loading and simulating. The rest of the report is the same on any number of cores.
+- An index of version 1 is checked, and its patterns are then worked out again from the sky. New ones are version 2.
+- An index that's both damaged and from another sky is called damaged, and a refused index is reported before a bad glimpse.
 - A sky's fingerprint depends on its stars' positions and order, and not on comments or spacing.
 - A star that jitter pushes off the sensor isn't seen.
 - The field of view is from 0.1 to 120 degrees, jitter is at most the sensor's width, and a star is grouped with 3 to 32 neighbors. An index holds fewer than 2^32 stars and patterns.

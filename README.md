@@ -26,37 +26,44 @@ Leave out the angles for a random tumble. A glimpse of nothing but specks leaves
     error with roll (arcsec)      25.6      70.7     141.1
     confirming stars                49        38        28
     lookups                          4       122       319
-    solve time (ms)               0.07      0.24      0.65
+    solve time (ms)               0.03      0.08      0.15
 
 `glimpse` and `trials` take `--fov` (15 degrees by default), `--jitter` (0.5 pixels), `--missing` (0.1) and `--specks` (5). Each command's `--help` has the rest. The exit code is 1 if `solve` is still lost, 3 if the index is refused, and 2 for any other trouble.
 
 ## How it works
 1. **Patterns** (src/quads.stet, src/shape.stet). Each star is grouped with every three of its 11 nearest neighbors. A group's shape is its five shorter distances divided by its longest.
-2. **Buckets** (src/pattern_table.stet). Each ratio is quantised to 64 steps, and the resulting cell is hashed to a bucket. A lookup probes every cell that the camera's jitter could have moved the shape into.
-3. **Votes** (src/matching.stet, src/navigator.stet). The glimpse's spots are grouped by the same rule. A stored pattern that can be laid over four of them votes for an orientation.
+2. **Buckets** (src/sketch.stet, src/shards.stet). Each ratio is quantised to 24 cells of 8 steps. The five cells are hashed to a bucket, and the group's size moves it along from there. A lookup probes every cell and size that the camera's jitter could have moved the group into. A bucket only holds each pattern's steps and a number that leads to its stars, so the exact shape is worked out for the few that are close.
+3. **Votes** (src/survey.stet, src/matching.stet, src/navigator.stet). The glimpse's spots are grouped by the same rule. A stored pattern that's within tolerance of four of them, and can be laid over them, votes for an orientation.
 4. **Confirming** (src/confirm.stet). An orientation with three votes is refined by least squares and checked against every spot. It takes at least 8 stars, and more where that many could line up by luck.
 
 The camera is a pinhole with a sensor of 1024 by 1024 pixels. It doesn't measure brightness. At roll 0, north is up and east is to the left, and a positive roll turns the camera clockwise.
 
-Skies and glimpses are text, so you can write your own. A sky has a line for each star, with its right ascension and declination in degrees. A glimpse has the lines `fov 15` and `jitter 0.5`, and then each spot's x and y from the top left corner. Lines that start with # are ignored, which is where `glimpse` puts the true orientation. The index's format is at the top of src/index.stet.
+Skies and glimpses are text, so you can write your own. A sky has a line for each star, with its right ascension and declination in degrees. A glimpse has the lines `fov 15` and `jitter 0.5`, and then each spot's x and y from the top left corner. Lines that start with # are ignored, which is where `glimpse` puts the true orientation. The index's format is at the top of src/index.stet. An index in the earlier, larger format still opens, but takes about ten times as long, so build it again.
 
 ## Speed
-These were measured on four cores.
+These were measured on four cores of a shared machine, whose times vary by half.
 
-| Stars | Patterns | Index file | Indexing | Loading | A typical solve |
+| Stars | Patterns | Index file | `index` | `solve`, from start to finish | A typical solve in `trials` |
 |-|-|-|-|-|-|
-| 10,000 | 1.1 million | 30 MB | 0.12 s | 40 ms | 0.07 ms |
-| 1,000,000, with `--fov 1.5` | 114 million | 3 GB | 16 s, in 8.4 GB of memory | 3 s | 0.3 ms |
+| 10,000 | 1.1 million | 7.8 MB | 30 ms, in 18 MB of memory | 4 ms, in 4 MB | 0.03 ms |
+| 100,000, with `--fov 5` | 11 million | 63 MB | 0.2 s, in 100 MB | 13 ms, in 12 MB | 0.04 ms |
+| 1,000,000, with `--fov 1.5` | 114 million | 0.7 GB | 2.4 s, in 0.9 GB | 0.13 s, in 56 MB | 0.07 ms |
 
-To say that it's still lost, the solver has to try every group of spots. That takes about 10 ms for 60 spots, 2 s for 650, and 20 s for the 2,400 in a 120-degree view.
+`solve` checks the whole index, but only loads it if the first 512 lookups aren't enough. `trials` loads it, and runs on all cores.
+
+To say that it's still lost, the solver has to try every group of spots. That takes about 1 ms for 60 spots, 0.2 s for 650, and 7 s for the 2,400 in a 120-degree view. A view of a dense cluster can take minutes, since many wrong guesses have to be checked.
+
+slow/study.sh times a study of the first two skies.
 
 ## What's proved
-- A lookup returns every stored pattern whose five ratios are each within the tolerance, no others, and none twice.
 - An orientation is only reported with at least 8 different stars, each paired with its own spot, which that orientation puts within the match radius of it. That rule is checked on every solve. The geometry that it uses, the radius and the higher bar for crowded views are only tested.
-- An index is only accepted if its checksum is right, it has the fingerprint of the sky that it's used with, and every star that it names is in that sky. If a file is accepted, then changing any one byte of it gets it refused.
+- An index is only opened if it has the fingerprint of the sky that it's used with.
+- An index's header, and each of its sections, only passes its check if its checksum is right. Changing any one byte then makes that checksum wrong. That every section is checked before an answer is given is only tested.
 
 ## What's only tested
+- That a lookup finds every pattern that a full scan would.
+- That the solver's answers are, to the last bit, those of the plain version in src/plain_index.tests and src/plain_solver.tests, even in skies whose stars tie, coincide or crowd together.
 - That glimpses do get solved, accurately and quickly, and that specks, a mirror image or another sky leave the craft lost.
-- That shapes survive rotation, and that the groups and the searches for neighbors agree with plain versions.
-- That a saved index reads back, that one which is cut short or out of order is refused, and that different skies get different fingerprints.
+- That shapes survive rotation, and that reading a sky, the groups and the searches for neighbors agree with plain versions.
+- That a saved index reads back, that one in the earlier format does too, that one which is cut short, out of order or names a star that isn't in the sky is refused, and that different skies get different fingerprints.
 - That a kill, a power loss or a failing disk never leaves half a file, and that `--out` never replaces the sky that's being read.

@@ -142,6 +142,7 @@ pub fn Header.decode(start: [u8], file_size: Size) -> Header fails Refusal {
   if start.load_le32(end) != crc.crc32(0, start[..end]) { fail :damaged }
 
   // Anyone can write a right checksum, so all that the solver relies on is checked too.
+  // Each section takes some bytes, so a short file can't ask for a long list of them.
   if star_count / section_stars > file_size { fail :damaged }
   header =
     Header.new(start.load_le64(8), neighbors, star_count, start[counts_at..end].load_le32s(n => n))

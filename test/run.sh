@@ -58,6 +58,21 @@ if [ -w /dev/full ]; then
   [ "$code" = 2 ] || fail "lost output gave exit code $code"
 fi
 
+# An index can come through a pipe.
+expect_exit 0 solve sky.txt sky.idx glimpse.txt
+mv out expected
+cat sky.idx | expect_exit 0 solve sky.txt /dev/stdin glimpse.txt
+cmp out expected || fail "a piped index gave another answer"
+
+# A larger sky is read and indexed on all cores. These are the answers that the plain code gave.
+expect_exit 0 sky --stars 100000 -o large.txt
+expect_exit 0 index large.txt -o large.idx
+expect_text err "indexed 11,369,221 patterns of 100,000 stars"
+expect_exit 0 trials large.txt large.idx --count 2000 --fov 5
+expect_text out "2,000 trials: 2,000 solved"
+expect_text out "lookups                          3       101       307"
+"$PROGRAM" glimpse large.txt --fov 5 | expect_exit 0 solve large.txt large.idx -
+
 # An index is refused if it's for another sky, or has one changed byte.
 expect_exit 3 solve other.txt sky.idx glimpse.txt
 expect_text err "different sky"
