@@ -185,6 +185,7 @@ fn Checker.pair_up(
     // Stars that blur together line up together, so they're only one piece of evidence.
     if crowd.is_blurred {
       for near in replace(edit @listed, []) {
+        // Flags are only ever set here, so no paired star comes free to be used twice.
         invariant every pair in pairs {
           pair.star < @is_spoken_for.size and @is_spoken_for[pair.star]
         }
