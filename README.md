@@ -38,7 +38,7 @@ Leave out the angles for a random tumble. A glimpse of nothing but specks leaves
 
 The camera is a pinhole with a sensor of 1024 by 1024 pixels. It doesn't measure brightness. At roll 0, north is up and east is to the left, and a positive roll turns the camera clockwise.
 
-Skies and glimpses are text, so you can write your own. A sky has a line for each star, with its right ascension and declination in degrees. A glimpse has the lines `fov 15` and `jitter 0.5`, and then each spot's x and y from the top left corner. Lines that start with # are ignored, which is where `glimpse` puts the true orientation. The index's format is at the top of src/index.stet. An index in the earlier, larger format still opens, but takes about ten times as long, so build it again.
+Skies and glimpses are text, so you can write your own. A sky has a line for each star, with its right ascension and declination in degrees. A glimpse has the lines `fov 15` and `jitter 0.5`, and then each spot's x and y from the top left corner. Lines that start with # are ignored, which is where `glimpse` puts the true orientation. The index's format is at the top of src/index.stet. An index in the earlier, larger format still opens, but `solve` then takes ten to thirty times as long, so build it again.
 
 ## Speed
 These were measured on four cores of a shared machine, whose times vary by half.
