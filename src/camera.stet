@@ -55,6 +55,12 @@ test "the field of view reaches from edge to edge, with y to the left and z at t
   expect lens.spot_of(vec3(-1.0, 0.0, 0.0)) is none
 }
 
+// At 90 degrees, a pixel at the center covers 1/512 of a radian.
+test "the match radius is 3.5 jitters plus 0.2 pixels, at the center of the view" {
+  (jitter, pixels) = each((0.0, 0.2), (0.5, 1.95), (4.0, 14.2))
+  expect Camera { field_of_view: 90.0, jitter }.match_radius().is_near(pixels / 512.0, 1e-15)
+}
+
 test "a spot's direction leads back to it" (camera: Camera, x: u8, y: u8) {
   spot = Spot { x: 4.0 * F64(x), y: 4.0 * F64(y) }
   expect camera.lens().spot_of(camera.lens().direction_of(spot)) is some(back)

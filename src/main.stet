@@ -11,7 +11,7 @@ import ./grid { Grid }
 import ./index { Draft, Index, Refusal }
 import ./index_file { SavedIndex, TooManyCandidates }
 import ./lines
-import ./navigator { Navigator, Solution }
+import ./navigator { Navigator, Solution, is_borne_out }
 import ./orientation { Angles, Orientation }
 import ./quads { NeighborCount }
 import ./sky { Sky, StarCount }
@@ -119,6 +119,15 @@ fn solve(
   glimpse_file: cli.FileOrDash,
   options: SolveOptions,
 ) -> u8 {
+  // The answer is about the sky and the glimpse that were read.
+  claim before solution_text(solution, _, _) {
+    any read_sky(_) returned known {
+      any read_glimpse(_) returned seen {
+        if solution.fix is some(fix) { is_borne_out(fix, seen, known.stars) }
+      }
+    }
+  }
+
   sky = read_sky(sky_file)
   var index = SavedIndex.open(saved.path(), sky)
   view = read_glimpse(glimpse_file) catch e {
@@ -139,6 +148,9 @@ fn solve_saved(
   edit index: SavedIndex,
   sky: Sky,
 ) -> Solution {
+  proved require identical(navigator.stars(), sky.stars[..])
+  claim if succeeds and result.fix is some(fix) { is_borne_out(fix, view, sky.stars) }
+
   if index.is_loaded() { return navigator.solve(view, index.load(sky)) }
 
   solution = navigator.solve_with(

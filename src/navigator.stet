@@ -7,7 +7,7 @@ import ./grid { Grid }
 import ./index { Candidate, Header, Index }
 import ./matching { Match, Scene }
 import ./sketch { Window }
-import ./sky { Sky }
+import ./sky { Direction, Sky }
 import ./survey { Survey }
 
 // Orientations in the same cell, about 2 degrees wide, count as the same vote. One that's on a
@@ -38,25 +38,26 @@ type Ballot { latest: Match, votes: Size = 0, next_check: Size = quorum }
 pub fn Navigator.new(sky: Sky, stars: Grid, header: Header) -> Navigator {
   require header.sky_fingerprint == sky.fingerprint
   proved require identical(stars.points, sky.stars[..])
-  claim identical(result.checker.stars.points, sky.stars[..])
+  claim identical(result.stars(), sky.stars[..])
 
   Navigator { header, checker: Checker.new(stars) }
 }
 
-// A fix has at least 8 pairs, so at least 8 different stars confirm any that's reported.
-spec fn Navigator.is_borne_out(self, fix: Fix, glimpse: Glimpse) -> Bool {
-  confirm.line_up(
-    fix.pairs,
-    fix.orientation,
-    glimpse.directions(),
-    @checker.stars.points,
-    glimpse.camera.match_radius(),
-  )
+// A fix has at least 8 pairs, so at least 8 different stars confirm any that's reported. The radius
+// is written out from NOTES.md, so that a slip in `match_radius` can't change this too.
+pub spec fn is_borne_out(fix: Fix, glimpse: Glimpse, stars: [Direction]) -> Bool {
+  camera = glimpse.camera
+  pixel = 2.0 * (camera.field_of_view.to_radians() / 2.0).tan() / 1024.0
+  radius = (3.5 * camera.jitter + 0.2) * pixel
+  confirm.line_up(fix.pairs, fix.orientation, glimpse.directions(), stars, radius)
 }
+
+pub spec fn Navigator.stars(self) -> [Direction] { @checker.stars.points }
 
 pub fn Navigator.solve(edit self, glimpse: Glimpse, index: Index) -> Solution {
   require index.header.sky_fingerprint == @header.sky_fingerprint
-  claim if result.fix is some(fix) { @is_borne_out(fix, glimpse) }
+  claim if result.fix is some(fix) { is_borne_out(fix, glimpse, @stars()) }
+  claim identical(@stars(), (old self).stars())
 
   @solve_with(glimpse, min_batch, windows => index.lookup(windows))
 }
@@ -68,7 +69,8 @@ pub fn Navigator.solve_with<E>(
   first_batch: Size,
   lookup: fn([Window]) -> List<Candidate> fails E,
 ) -> Solution fails E {
-  claim if succeeds and result.fix is some(fix) { @is_borne_out(fix, glimpse) }
+  claim if succeeds and result.fix is some(fix) { is_borne_out(fix, glimpse, @stars()) }
+  claim identical(@stars(), (old self).stars())
 
   spots = glimpse.directions()
   radius = glimpse.camera.match_radius()

@@ -88,6 +88,19 @@ test "an orientation that never gets a quorum is still checked in the end" {
   expect solution.lookups == 2 and solution.fix is some(fix) and fix.pairs.size == 8
 }
 
+// The fit leans a little toward the odd spot, so it's a twentieth inside or outside the radius.
+test "a spot confirms its star within the match radius, and not beyond it" {
+  (jitter, pixels) = each((0.0, 0.2), (0.5, 1.95))
+  share = each(0.95, 1.05)
+  camera = Camera { ..wide, jitter }
+  sky = Sky.parse("0 0\n" + samples.sky_text(600, 1))
+  var spots = sky.stars.filter_map(star => camera.lens().spot_of(star))
+  spots.retain(spot => spot.is_on_sensor())
+  spots[0].x += share * pixels
+  fix = craft_in(sky).solve(Glimpse { camera, spots }).fix else panic("it's still lost")
+  expect fix.pairs.any(pair => pair.spot == 0) == (share < 1.0)
+}
+
 type Column = Int where 0 <= it <= 8
 
 test "spots that coincide or line up leave the craft lost" (

@@ -17,7 +17,8 @@ type Scene { spots: List<Direction>, stars: read KdTree, radius: F64 }
 pub fn solve(index: PlainIndex, glimpse: Glimpse) -> Answer {
   stars = KdTree.new(index.sky.stars)
   spots = glimpse.directions()
-  scene = Scene { spots, stars, radius: glimpse.camera.match_radius() }
+  pixel = 2.0 * (glimpse.camera.field_of_view.to_radians() / 2.0).tan() / 1024.0
+  scene = Scene { spots, stars, radius: (3.5 * glimpse.camera.jitter + 0.2) * pixel }
   var lookups = 0, ballots = Map<[Int; 3], Ballot>()
   if not is_enough(min(spots.size, stars.points.size), scene.luck(spots.size)) {
     return Answer { fix: none, lookups }
