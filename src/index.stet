@@ -24,7 +24,7 @@ import ./first_version
 import ./grid { Grid }
 import ./quads { NeighborCount, Neighborhoods, Quad, Trio, Width }
 import ./shape { Shape }
-import ./shards { Batch, Hit, Layout }
+import ./shards { Batch, Hit, Layout, Slot }
 import ./sketch { Sketch, Spacing, Window }
 import ./sky { Direction, Sky, StarCount }
 
@@ -188,6 +188,14 @@ pub fn Header.check_sky(self, sky: Sky) fails Refusal {
   if @star_count != sky.stars.size { fail :damaged }
 }
 
+// Anyone can put a checksum right, so a sample of the patterns is worked out again from the sky.
+// `rows` is the section that has the row of the slot's anchor.
+pub fn Header.check_slot(self, slot: Slot, rows: [u8], sky: Sky) fails Refusal {
+  // An index of another sky is refused for that.
+  if @sky_fingerprint != sky.fingerprint or @star_count != sky.stars.size { return }
+  if not @layout.belongs_in(slot, Sketch.of(@stars_of(slot.id, rows), sky.stars)) { fail :damaged }
+}
+
 pub spec fn has_right_checksum(seed: u32, bytes: [u8]) -> Bool {
   end = bytes.size - 4
   end >= 0 and bytes.le32(end) == crc.crc32_of(seed, bytes[..end])
@@ -302,6 +310,12 @@ pub fn Index.new(take header: Header, take sections: List<Section>, sky: Sky) ->
   header.check_sky(sky)
   var all = List<List<u8>>()
   for section in take sections { all.push(take section.bytes) }
+  for shard in 0..header.layout.shard_count {
+    for slot in header.layout.sample(all[shard], shard) {
+      header.check_slot(slot, all[header.rows_section_of(slot.id)], sky)
+    }
+  }
+
   Index { header, sections: all }
 }
 
@@ -336,25 +350,23 @@ pub fn Index.lookup(self, windows: [Window]) -> List<Candidate> {
   layout = @header.layout
   var hits = List<Hit>()
   layout.search(@sections, 0, windows, layout.probes_for(windows), edit hits)
-  hits.map(hit => @header.candidate(hit, @sections[@header.rows_section_of(hit)]))
+  hits.map(hit => @header.candidate(hit, @sections[@header.rows_section_of(hit.id)]))
 }
 
-inline fn Header.anchor_of(self, hit: Hit) -> Int { hit.id / @trio_count }
+inline fn Header.anchor_of(self, id: Int) -> Int { id / @trio_count }
 
-// The number of the section that has the row of a hit's anchor.
-pub inline fn Header.rows_section_of(self, hit: Hit) -> Int {
-  @layout.shard_count + @anchor_of(hit) / section_stars
+// The number of the section that has the row of a pattern's anchor.
+pub inline fn Header.rows_section_of(self, id: Int) -> Int {
+  @layout.shard_count + @anchor_of(id) / section_stars
+}
+
+inline fn Header.stars_of(self, id: Int, rows: [u8]) -> Quad {
+  anchor = @anchor_of(id)
+  row = rows[4 * @width * (anchor % section_stars)..]
+  [i, j, k] = quads.trios[id - anchor * @trio_count]
+  [u32(anchor), row.load_le32(4 * Int(i)), row.load_le32(4 * Int(j)), row.load_le32(4 * Int(k))]
 }
 
 pub inline fn Header.candidate(self, hit: Hit, rows: [u8]) -> Candidate {
-  anchor = @anchor_of(hit)
-  row = rows[4 * @width * (anchor % section_stars)..]
-  [i, j, k] = quads.trios[hit.id - anchor * @trio_count]
-  stars = [
-    u32(anchor),
-    row.load_le32(4 * Int(i)),
-    row.load_le32(4 * Int(j)),
-    row.load_le32(4 * Int(k)),
-  ]
-  Candidate { window: hit.window, id: hit.id, stars }
+  Candidate { window: hit.window, id: hit.id, stars: @stars_of(hit.id, rows) }
 }

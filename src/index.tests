@@ -1,6 +1,6 @@
 import xxh
 import ./plain_index { PlainIndex }
-import ./samples { Oddity, index_bytes, odd_sky, random_sky }
+import ./samples { Oddity, index_bytes, odd_sky, random_sky, with_forged_shards }
 
 type FewStars = Int where 0 <= it <= 20
 type FewNeighbors = Int where 3 <= it <= 6
@@ -108,6 +108,22 @@ test "a right checksum doesn't excuse impossible contents" {
 
   no_such_pattern = forged((edit file) => { file[file.size - rows_size - 69] = 255 })
   expect Index.decode(no_such_pattern, sky) fails :damaged
+}
+
+test "nor does it excuse patterns that are where no lookup would find them" {
+  sky = random_sky(410, 1)
+  file = index_bytes(sky, 11)
+  expect Index.decode(with_forged_shards(file, (_, edit _) => {}), sky) succeeds
+  expect Index.decode(with_forged_shards(file, samples.heap_up), sky) fails :damaged
+
+  wrong_tag =
+    with_forged_shards(file, (layout, edit shard) => { shard[samples.buckets_size(layout)] ^= 1 })
+
+  expect Index.decode(wrong_tag, sky) fails :damaged
+
+  // The first star is given as its own nearest neighbor.
+  wrong_row = forged((edit small) => small.store_le32(small.size - rows_size, 0))
+  expect Index.decode(wrong_row, small_sky()) fails :damaged
 }
 
 test "an index is refused if two of its sections change places" {

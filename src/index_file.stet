@@ -4,7 +4,7 @@ import cores
 import io
 import parallel
 import ./index { Candidate, Draft, Header, Index, Refusal, Section }
-import ./shards { Hit, Probe }
+import ./shards { Hit, Probe, Slot }
 import ./sketch { Window }
 import ./sky { Sky }
 
@@ -68,7 +68,7 @@ pub fn SavedIndex.open(path: Path, sky: Sky) -> SavedIndex {
 
   // An index that's both damaged and for another sky is called damaged.
   header.check_sky(sky) catch e {
-    _ = scan(file, header, [])
+    _ = scan(file, header, sky, [])
     fail e
   }
 
@@ -82,7 +82,7 @@ pub data TooManyCandidates {}
 pub fn SavedIndex.lookup(edit self, sky: Sky, windows: [Window]) -> List<Candidate> {
   if @is_checked { return @load(sky).lookup(windows) }
 
-  candidates = scan(@file, @header, windows)
+  candidates = scan(@file, @header, sky, windows)
   @is_checked = true
   candidates else fail TooManyCandidates {}
 }
@@ -97,13 +97,16 @@ pub fn SavedIndex.load(edit self, sky: Sky) -> edit Index fails Refusal | io.Err
 }
 
 // Checks the whole file, unless a lookup has done so.
-pub fn SavedIndex.check(self) {
-  if not @is_checked { _ = scan(@file, @header, []) }
+pub fn SavedIndex.check(self, sky: Sky) {
+  if not @is_checked { _ = scan(@file, @header, sky, []) }
 }
+
+// What's kept of some shards until the rows go by, which give each pattern's stars.
+type Findings { hits: List<Hit> = [], slots: List<Slot> = [] }
 
 // Checks every section, and returns what `Index.lookup` would, though not in the same order for any
 // one window. Returns none if that's too many.
-fn scan(file: io.File, header: Header, windows: [Window]) -> List<Candidate>? {
+fn scan(file: io.File, header: Header, sky: Sky, windows: [Window]) -> List<Candidate>? {
   layout = header.layout
   var probes = List.filled(layout.shard_count, List<Probe>())
   for probe in layout.probes_for(windows) { probes[probe.shard].push(probe) }
@@ -111,27 +114,31 @@ fn scan(file: io.File, header: Header, windows: [Window]) -> List<Candidate>? {
   part_count = min(header.place_of(layout.shard_count - 1).0 / part_bytes + 1, layout.shard_count)
   max_hits = header.pattern_count / patterns_per_hit / part_count + spare_hits
   parts = cores.map(List.filled_by(part_count, i => i), part => {
-    var hits = List<Hit>(), buffer = [List<u8>()]
+    var hits = List<Hit>(), slots = List<Slot>(), buffer = [List<u8>()]
     for shard in part..layout.shard_count by part_count {
       read_section(file, header, shard, edit buffer[0])
+      slots.append(layout.sample(buffer[0], shard))
       for few in probes[shard].chunks(16) {
         if hits.size <= max_hits { layout.search(buffer, shard, windows, few, edit hits) }
       }
     }
 
-    hits
+    Findings { hits, slots }
   })
 
-  var by_section = List.filled(header.section_count(), List<Hit>())
-  is_complete = parts.all(hits => hits.size <= max_hits)
-  if is_complete {
-    for hit in parts.flatten() { by_section[header.rows_section_of(hit)].push(hit) }
+  is_complete = parts.all(part => part.hits.size <= max_hits)
+  var by_section = List.filled(header.section_count(), Findings {})
+  for part in parts {
+    for slot in part.slots { by_section[header.rows_section_of(slot.id)].slots.push(slot) }
+    if not is_complete { continue }
+    for hit in part.hits { by_section[header.rows_section_of(hit.id)].hits.push(hit) }
   }
 
   var candidates = List<Candidate>(), rows = List<u8>()
   for section in layout.shard_count..header.section_count() {
     read_section(file, header, section, edit rows)
-    for hit in by_section[section] { candidates.push(header.candidate(hit, rows)) }
+    for slot in by_section[section].slots { header.check_slot(slot, rows, sky) }
+    for hit in by_section[section].hits { candidates.push(header.candidate(hit, rows)) }
   }
 
   candidates.sort_by_int(candidate => candidate.window)

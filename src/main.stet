@@ -131,7 +131,7 @@ fn solve(
   sky = read_sky(sky_file)
   var index = SavedIndex.open(saved.path(), sky)
   view = read_glimpse(glimpse_file) catch e {
-    index.check()
+    index.check(sky)
     fail e
   }
 
@@ -161,7 +161,7 @@ fn solve_saved(
     return navigator.solve(view, index.load(sky))
   }
 
-  index.check()
+  index.check(sky)
   solution
 }
 

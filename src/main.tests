@@ -4,7 +4,7 @@ import server/scenarios {
   write_file,
 }
 import ./plain_index { PlainIndex }
-import ./samples { index_bytes, sky_text }
+import ./samples { index_bytes, sky_text, with_forged_shards }
 import ./survey { Survey }
 
 fn with_tool(scene: fn()) { scenarios.run(main, autostart: false, scene) }
@@ -188,6 +188,16 @@ test "solve refuses a damaged index, however little of it the glimpse needs" wit
       expect run_command("solve {sky} index glimpse") == refused("it's damaged")
       expect run_command("solve {sky} index -", input: glimpse) == refused("it's damaged")
     }
+  })
+}
+
+test "an index is refused if its patterns are moved, even with its checksums put right"
+    with scenarios {
+  command = each("solve sky index glimpse", "solve sky index -", "trials sky index --count 0")
+  with_glimpse(() => {
+    file = read_file_bytes("index") else panic("it was just built")
+    write_file("index", with_forged_shards(file, samples.heap_up))
+    expect run_command(command, input: "fov 90\njitter 1\n5 5\n") == refused("it's damaged")
   })
 }
 

@@ -1,8 +1,10 @@
 // Sample data that several modules' tests share.
+import crc
 import math
 import random
-import ./index { Draft }
+import ./index { Draft, Header }
 import ./quads { NeighborCount }
+import ./shards { Layout }
 import ./sky { Sky }
 
 pub fn sky_text(count: sky.StarCount, seed: Int) -> Text {
@@ -45,3 +47,23 @@ pub fn odd_sky(oddity: Oddity, count: Size, seed: Int) -> Sky {
 
   Sky.parse(text) catch e { panic("the angles are in range, but {e}") }
 }
+
+// Changes each shard of an index's file, and then gives it the right checksum.
+pub fn with_forged_shards(file: [u8], change: fn(Layout, edit [u8])) -> List<u8> {
+  header = Header.decode(file, file.size) catch _ { panic("it's a real index") }
+  var forged = copy file
+  for shard in 0..header.layout.shard_count {
+    (at, size) = header.place_of(shard)
+    end = at + size - 4
+    change(header.layout, edit forged[at..end])
+    forged.store_le32(end, crc.crc32(header.seed_of(shard), forged[at..end]))
+  }
+
+  forged
+}
+
+// Moves all of a shard's patterns into its last bucket.
+pub fn heap_up(layout: Layout, edit shard: [u8]) { shard[..buckets_size(layout) - 4].fill(0) }
+
+// The size of a shard's list of where its buckets start.
+pub fn buckets_size(layout: Layout) -> Int { layout.shard_size(0) - 64 }

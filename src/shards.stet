@@ -30,6 +30,9 @@ const padding = 64
 // Tags are fetched this many probes ahead.
 const lead = 16
 
+// This many of each shard's patterns are checked against the sky whenever it's read.
+const sampled_slots = 8
+
 // A batch's ids are kept in 16 bits.
 pub const max_batch_ids = 65_536
 
@@ -60,6 +63,7 @@ pub fn Layout.new(id_count: IdCount) -> Layout {
 
 inline fn Layout.bucket_count(self) -> Int { 1 << @bucket_bits }
 inline fn Layout.tags_at(self) -> Int { 4 * (@bucket_count() + 1) }
+inline fn Layout.size_mask(self) -> u32 { (u32(1) << @size_bits) - 1 }
 
 // The size in bytes of a shard with this many patterns.
 pub fn Layout.shard_size(self, count: u32) -> Size {
@@ -78,6 +82,8 @@ inline fn Layout.bucket_of(self, hash: u32, size: u32) -> u32 {
   ((hash >> 3) +% (size >> size_shift)) & u32(@bucket_count() - 1)
 }
 
+inline fn tag_of(sketch: Sketch) -> u32 { (sketch.steps | (sketch.steps >> 15)) & 0x7fff }
+
 // Patterns on their way into shards, in the order of those shards. A key is a pattern's tag, three
 // bits of its size and its bucket. Its offset is its id less `first_id`.
 pub type Batch { first_id: Int, starts: List<u32>, keys: List<u32>, offsets: List<u16> }
@@ -88,9 +94,9 @@ pub simd fn Batch.new(layout: Layout, first_id: Int, offsets: [u16], sketches: [
   var shards = List.filled(sketches.size, u16(0)), keys = List.filled(sketches.size, u32(0))
   for at, sketch in sketches {
     hash = hash_of(sketch.cell)
-    tag = (sketch.steps | (sketch.steps >> 15)) & 0x7fff
     shards[at] = layout.shard_of(hash)
-    keys[at] = (tag << 16) | ((sketch.size & 7) << 13) | layout.bucket_of(hash, sketch.size)
+    keys[at] =
+      (tag_of(sketch) << 16) | ((sketch.size & 7) << 13) | layout.bucket_of(hash, sketch.size)
   }
 
   var next = [u32(0); max_shards + 1]
@@ -213,6 +219,39 @@ inline fn Layout.reference_at(self, references: [u8], at: Int) -> u64 {
   references.load_le64(@reference_bytes * at) & ((u64(1) << (8 * @reference_bytes)) - 1)
 }
 
+// Where a pattern is stored, and what's stored of it.
+pub type Slot { pub readonly id: Int, shard: Int, bucket: Int, tag: u16, size: u32 }
+
+// Returns a few of a sound shard's slots, evenly spaced from its first to its last.
+pub fn Layout.sample(self, shard: [u8], number: Int) -> List<Slot> {
+  count = Int(shard.load_le32(@tags_at() - 4))
+  List.filled_by(if count == 0 { 0 } else { sampled_slots }, step => {
+    at = step * (count - 1) / (sampled_slots - 1)
+    var bucket = 0
+    for bit in reverse 0..@bucket_bits {
+      if shard.load_le32(4 * (bucket + (1 << bit))) <= at { bucket += 1 << bit }
+    }
+
+    reference = @reference_at(shard[@references_at(shard)..], at)
+    Slot {
+      id: Int(reference >> @size_bits),
+      shard: number,
+      bucket,
+      tag: shard.load_le16(@tags_at() + 2 * at),
+      size: u32.wrap(reference) & @size_mask(),
+    }
+  })
+}
+
+// Whether a pattern with this sketch belongs in the slot.
+pub fn Layout.belongs_in(self, slot: Slot, sketch: Sketch) -> Bool {
+  hash = hash_of(sketch.cell)
+  slot.shard == @shard_of(hash)
+    and slot.bucket == @bucket_of(hash, sketch.size)
+    and slot.tag == tag_of(sketch)
+    and slot.size == sketch.size & @size_mask()
+}
+
 // One cell of one window: a run of buckets, and the lowest and highest steps to accept in them.
 pub type Probe {
   window: u32,
@@ -315,7 +354,7 @@ pub simd fn Layout.search(
     shard.prefetch(@references_at(shard) + @reference_bytes * at)
   }
 
-  size_mask = (u32(1) << @size_bits) - 1
+  size_mask = @size_mask()
   for each in accepted[..count] {
     probe = probes[each.probe]
     shard = shards[probe.shard - first_shard]

@@ -1,7 +1,7 @@
 // Coarse descriptions of quads, which are what the index is keyed by. They're worked out eight at a
 // time in single precision, with margins that cover the difference from an exact Shape.
 
-import ./quads { Trio, trios }
+import ./quads { Quad, Trio, trios }
 import ./sky { Direction }
 
 // A looser lookup would return thousands of wrong patterns. A very noisy quad may be missed
@@ -86,6 +86,14 @@ pub simd fn Spacing.add_sketches(self, chosen: [Trio], edit sketches: List<Sketc
   }
 
   sketches.truncate(start + chosen.size)
+}
+
+// Returns the sketch of one quad, as `add_sketches` would if its first point were the anchor.
+pub fn Sketch.of(quad: Quad, points: [Direction]) -> Sketch {
+  var spacing = Spacing.new(), sketches = List<Sketch>()
+  spacing.measure(points, quad[0], quad[1..])
+  spacing.add_sketches([0], edit sketches)
+  sketches[0]
 }
 
 // Adds a window for each trio's quad of spots. It holds the sketch of any pattern that's within
