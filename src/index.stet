@@ -342,6 +342,16 @@ pub fn Index.decode(file: [u8], sky: Sky) -> Index fails Refusal {
   Index.new(header, sections, sky)
 }
 
+// Refuses the index unless it's exactly the one that the sky gives. That takes about as long as
+// building it, so it's only done before a craft is called lost. A pattern that's out of place can't
+// do any other harm, since a fix is confirmed against the sky itself.
+pub fn Index.audit(self, sky: Sky) fails Refusal {
+  draft = Draft.new(sky, @header.neighbors) catch _ { fail :damaged }
+  if draft.header != @header { fail :damaged }
+  are_same = parallel.filled_by(@sections.size, at => draft.section(at) == @sections[at])
+  if are_same.has(false) { fail :damaged }
+}
+
 // A pattern that may be in the window at this position. It may be listed twice.
 pub data Candidate { window: u32, id: Int, stars: Quad }
 

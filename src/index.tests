@@ -126,6 +126,22 @@ test "nor does it excuse patterns that are where no lookup would find them" {
   expect Index.decode(wrong_row, small_sky()) fails :damaged
 }
 
+test "an audit refuses any change at all that has the right checksums" {
+  sky = small_sky()
+  expect Index.decode(small_file(), sky).audit(sky) succeeds
+
+  var accepted = 0
+  for at in shard_at..small_file().size - checksum_size {
+    file = forged((edit small) => { small[at] ^= 1 })
+    index = Index.decode(file, sky) catch _ { continue }
+    if file == small_file() { continue }
+    expect index.audit(sky) fails :damaged
+    accepted += 1
+  }
+
+  expect accepted > 64
+}
+
 test "an index is refused if two of its sections change places" {
   sky = random_sky(2 * section_stars, 1)
   var file = index_bytes(sky, 3)

@@ -138,6 +138,7 @@ fn solve(
   (stars, header) = (Grid.new(sky.stars), copy index.header)
   var navigator = Navigator.new(sky, stars, header)
   solution = solve_saved(edit navigator, view, edit index, sky)
+  if solution.may_have_missed() { index.load(sky).audit(sky) }
   io.write_stdout(solution_text(solution, view.spots.size, options))
   if solution.fix is none { exit_lost } else { 0 }
 }
@@ -198,6 +199,7 @@ fn run_trials(sky_file: cli.File, saved: cli.File, options: TrialsOptions) {
     (edit total, take part) => total.merge(part),
   )
 
+  if scorecard.may_have_missed { index.audit(sky) }
   io.write_stdout(scorecard.report())
 }
 

@@ -201,6 +201,29 @@ test "an index is refused if its patterns are moved, even with its checksums put
   })
 }
 
+test "a craft is never called lost on an index that has even one pattern out of place"
+    with scenarios {
+  (command, code) = each(
+    ("solve sky index specks", 1),
+    ("trials sky index --count 2 --fov 90 --missing 1 --specks 30", 0),
+  )
+
+  with_glimpse(() => {
+    expect run_command("glimpse sky --fov 90 --missing 1 --specks 30 -o specks").exit_code == 0
+    expect run_command(command).exit_code == code
+
+    // The second pattern isn't in the sample, so a fix is still given.
+    answer = run_command("solve sky index glimpse")
+    file = read_file_bytes("index") else panic("it was just built")
+    write_file("index", with_forged_shards(file, (layout, edit shard) => {
+      shard[samples.buckets_size(layout) + 2] ^= 4
+    }))
+
+    expect run_command("solve sky index glimpse") == answer
+    expect run_command(command) == refused("it's damaged")
+  })
+}
+
 // With so many specks, it takes more lookups than are done while the file is checked.
 test "solve gives the same answer from a file as from an index in memory" with scenarios {
   faults = each("--specks 5", "--specks 200 --seed 2", "--specks 100 --missing 1")

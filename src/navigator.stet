@@ -31,6 +31,9 @@ pub type Navigator { header: read Header, checker: Checker }
 // `fix` is none if the craft is still lost.
 pub data Solution { fix: Fix?, lookups: Size }
 
+// Whether a pattern that's missing from the index, or out of place, could be why it's still lost.
+pub fn Solution.may_have_missed(self) -> Bool { @fix is none and @lookups > 0 }
+
 // The votes for one orientation. A check starts from the latest voter alone, since the others may
 // only have landed in its cell by luck.
 type Ballot { latest: Match, votes: Size = 0, next_check: Size = quorum }

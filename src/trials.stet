@@ -37,6 +37,7 @@ pub fn Series.next_batch(edit self, stars: Grid) -> List<Trial>? {
 pub type Scorecard {
   lost: Size = 0,
   wrong: Size = 0,
+  pub readonly may_have_missed: Bool = false,
 
   // These three have an entry for each trial that was solved. The errors are in arcseconds.
   pointing_errors: List<F64> = [],
@@ -59,6 +60,7 @@ pub fn Scorecard.add(
 ) {
   @lookups.push(F64(solution.lookups))
   @milliseconds.push(1000.0 * time.float_seconds())
+  @may_have_missed |= solution.may_have_missed()
   match solution.fix {
     none => @lost += 1
     some(fix) if is_wrong(fix.orientation, truth, camera) => @wrong += 1
@@ -76,6 +78,7 @@ pub fn Scorecard.add(
 pub fn Scorecard.merge(edit self, other: Scorecard) {
   @lost += other.lost
   @wrong += other.wrong
+  @may_have_missed |= other.may_have_missed
   @pointing_errors.extend(other.pointing_errors)
   @total_errors.extend(other.total_errors)
   @confirming_stars.extend(other.confirming_stars)
