@@ -30,8 +30,9 @@ const padding = 64
 // Tags are fetched this many probes ahead.
 const lead = 16
 
-// This many of each shard's patterns are checked against the sky whenever it's read.
-const sampled_slots = 8
+// About this many patterns are checked against the sky whenever an index is read, at a microsecond
+// each. That's from two to eight of each shard.
+const sampled_slots = 512
 
 // A batch's ids are kept in 16 bits.
 pub const max_batch_ids = 65_536
@@ -225,8 +226,9 @@ pub type Slot { pub readonly id: Int, shard: Int, bucket: Int, tag: u16, size: u
 // Returns a few of a sound shard's slots, evenly spaced from its first to its last.
 pub fn Layout.sample(self, shard: [u8], number: Int) -> List<Slot> {
   count = Int(shard.load_le32(@tags_at() - 4))
-  List.filled_by(if count == 0 { 0 } else { sampled_slots }, step => {
-    at = step * (count - 1) / (sampled_slots - 1)
+  steps = if count == 0 { 0 } else { (sampled_slots / @shard_count).clamp(2, 8) }
+  List.filled_by(steps, step => {
+    at = step * (count - 1) / (steps - 1)
     var bucket = 0
     for bit in reverse 0..@bucket_bits {
       if shard.load_le32(4 * (bucket + (1 << bit))) <= at { bucket += 1 << bit }
