@@ -11,6 +11,8 @@
 //   1 to 6    each pattern's reference, which is its id, and low bits of its size if there's room
 //   64 bytes  zeros, so that a vector can be loaded from any tag
 
+part proofs/shards
+
 import masks
 import ./sketch { Sketch, Window }
 
@@ -84,6 +86,56 @@ inline fn Layout.bucket_of(self, hash: u32, size: u32) -> u32 {
 }
 
 inline fn tag_of(sketch: Sketch) -> u32 { (sketch.steps | (sketch.steps >> 15)) & 0x7fff }
+
+pub data Pattern { id: Int, sketch: Sketch }
+
+// The rest of this module is proved against these, which say what a shard's bytes mean.
+spec fn start_of(shard: [u8], bucket: Int) -> Int { shard.le32(4 * bucket) else 0 }
+pub spec fn Layout.count_of(self, shard: [u8]) -> Int { start_of(shard, @bucket_count()) }
+spec fn Layout.tag_in(self, shard: [u8], at: Int) -> u16 { shard.le16(@tags_at() + 2 * at) else 0 }
+
+spec fn Layout.reference_in(self, shard: [u8], at: Int) -> u64 {
+  opaque
+
+  offset = @tags_at() + 2 * @count_of(shard) + @reference_bytes * at
+  (shard.le64(offset) else 0) & ((u64(1) << (8 * @reference_bytes)) - 1)
+}
+
+spec fn Layout.id_in(self, shard: [u8], at: Int) -> Int { @reference_in(shard, at) >> @size_bits }
+
+pub spec fn Layout.shard_for(self, sketch: Sketch) -> Int { @shard_of(hash_of(sketch.cell)) }
+
+spec fn Layout.bucket_for(self, sketch: Sketch) -> Int {
+  @bucket_of(hash_of(sketch.cell), sketch.size)
+}
+
+// Whether a shard has the pattern in the bucket that its sketch leads to.
+pub spec fn Layout.holds(self, shard: [u8], pattern: Pattern) -> Bool {
+  opaque
+
+  bucket = @bucket_for(pattern.sketch)
+  any at in start_of(shard, bucket)..start_of(shard, bucket + 1) { @is_at(shard, at, pattern) }
+}
+
+spec fn Layout.is_at(self, shard: [u8], at: Int, pattern: Pattern) -> Bool {
+  opaque
+
+  @tag_in(shard, at) == tag_of(pattern.sketch)
+    and @id_in(shard, at) == pattern.id
+    and u32.wrap(@reference_in(shard, at)) & @size_mask() == pattern.sketch.size & @size_mask()
+}
+
+// Whether a shard's buckets are in order, and every id in it is in range.
+pub spec fn Layout.is_shard(self, shard: [u8]) -> Bool {
+  opaque
+
+  shard.size >= @tags_at() + (2 + @reference_bytes) * @count_of(shard) + padding
+    and start_of(shard, 0) == 0
+    and (every bucket in 0..@bucket_count() {
+      start_of(shard, bucket) <= start_of(shard, bucket + 1)
+    })
+    and (every at in 0..@count_of(shard) { @id_in(shard, at) < @id_count })
+}
 
 // Patterns on their way into shards, in the order of those shards. A key is a pattern's tag, three
 // bits of its size and its bucket. Its offset is its id less `first_id`.
@@ -180,44 +232,94 @@ inline fn Layout.references_at(self, shard: [u8]) -> Int {
   @tags_at() + 2 * Int(shard.load_le32(@tags_at() - 4))
 }
 
-// Whether these bytes are safe to search as a shard of `count` patterns: its buckets are in order,
-// and every id is in range.
+// Whether these bytes are safe to search as a shard of `count` patterns.
 pub simd fn Layout.is_sound(self, shard: [u8], count: u32) -> Bool {
+  claim result == (@is_shard(shard) and @count_of(shard) == count)
+
+  proof unfold @is_shard(shard)
   if shard.size < @shard_size(count) { return false }
 
   starts = shard[..@tags_at()]
-  var is_rising = starts.load_le32(0) == 0 and starts.load_le32(starts.size - 4) == count
-  for bucket in 0..@bucket_count() {
+  if starts.load_le32(0) != 0 or starts.load_le32(starts.size - 4) != count { return false }
+  if not are_rising(starts, @bucket_count()) { return false }
+  prove every bucket in 0..@bucket_count() + 1 {
+    start_of(starts, bucket) == start_of(shard, bucket)
+  }
+
+  count == 0 or @highest_reference(shard, count) >> @size_bits < @id_count
+}
+
+inline fn are_rising(starts: [u8], buckets: Size) -> Bool {
+  require starts.size == 4 * buckets + 4
+  claim result
+    == every bucket in 0..buckets { start_of(starts, bucket) <= start_of(starts, bucket + 1) }
+
+  var is_rising = true
+  for bucket in 0..buckets {
+    invariant is_rising == every b in 0..bucket { start_of(starts, b) <= start_of(starts, b + 1) }
+
     is_rising &= starts.load_le32(4 * bucket) <= starts.load_le32(4 * bucket + 4)
   }
 
-  if not is_rising or count == 0 { return is_rising }
+  is_rising
+}
+
+inline fn Layout.highest_reference(self, shard: [u8], count: u32) -> u64 {
+  proved require count == @count_of(shard), shard.size >= @shard_size(count)
+  claim every at in 0..Int(count) { @reference_in(shard, at) <= result }
+  claim count == 0 or any at in 0..Int(count) { @reference_in(shard, at) == result }
 
   references = shard[@references_at(shard)..]
-  var highest = u64(0)
   if @reference_bytes == 3 {
-    highest = highest_of_three_bytes(references, count)
-  } else {
-    for at in 0..Int(count) { highest = max(highest, @reference_at(references, at)) }
+    prove every at in 0..Int(count) { @reference_in(shard, at) == three_bytes(references, at) } by {
+      three_byte_reference(self, shard, at)
+    }
+
+    return highest_of_three_bytes(references, count)
   }
 
-  highest >> @size_bits < @id_count
+  var highest = u64(0)
+  for at in 0..Int(count) {
+    invariant every i in 0..at { @reference_in(shard, i) <= highest }
+    invariant if at == 0 {
+      highest == 0
+    } else {
+      any i in 0..at { @reference_in(shard, i) == highest }
+    }
+
+    highest = max(highest, @reference_at(shard, at))
+  }
+
+  highest
 }
 
 inline fn highest_of_three_bytes(bytes: [u8], count: Size) -> u32 {
   require 3 * count <= bytes.size
+  claim every at in 0..count { three_bytes(bytes, at) <= result }
+  claim count == 0 or any at in 0..count { three_bytes(bytes, at) == result }
 
   var highest = u32(0)
   for at in 0..count {
+    invariant every i in 0..at { three_bytes(bytes, i) <= highest }
+    invariant if at == 0 {
+      highest == 0
+    } else {
+      any i in 0..at { three_bytes(bytes, i) == highest }
+    }
+
     number = u32(bytes[3 * at]) | (u32(bytes[3 * at + 1]) << 8) | (u32(bytes[3 * at + 2]) << 16)
+    prove number == three_bytes(bytes, at)
     highest = max(highest, number)
   }
 
   highest
 }
 
-inline fn Layout.reference_at(self, references: [u8], at: Int) -> u64 {
-  references.load_le64(@reference_bytes * at) & ((u64(1) << (8 * @reference_bytes)) - 1)
+inline fn Layout.reference_at(self, shard: [u8], at: Int) -> u64 {
+  claim result == @reference_in(shard, at)
+
+  bits = shard.load_le64(@references_at(shard) + @reference_bytes * at)
+  bits & ((u64(1) << (8 * @reference_bytes)) - 1)
 }
 
 // Where a pattern is stored, and what's stored of it.
@@ -234,7 +336,7 @@ pub fn Layout.sample(self, shard: [u8], number: Int) -> List<Slot> {
       if shard.load_le32(4 * (bucket + (1 << bit))) <= at { bucket += 1 << bit }
     }
 
-    reference = @reference_at(shard[@references_at(shard)..], at)
+    reference = @reference_at(shard, at)
     Slot {
       id: Int(reference >> @size_bits),
       shard: number,
@@ -363,7 +465,7 @@ pub simd fn Layout.search(
     window = windows[probe.window]
     var mask = each.mask
     while mask != 0 {
-      reference = @reference_at(shard[@references_at(shard)..], each.first + mask.trailing_zeros())
+      reference = @reference_at(shard, each.first + mask.trailing_zeros())
       mask &= mask - 1
       if (u32.wrap(reference) -% window.low.size) & size_mask
           <= window.high.size - window.low.size {

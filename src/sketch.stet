@@ -29,8 +29,35 @@ type Row = [F32; lanes]
 // up by 128 each time that the longest edge doubles.
 pub data Sketch { cell: u32, steps: u32, size: u32 }
 
-// The sketches whose ratios and size are each between these two's.
+// These are the bits that a cell and its steps may have.
+const cell_bits: u32 = 0x1f7d_f7df
+const step_bits: u32 = 0x071c_71c7
+
+// The lowest bit of each ratio.
+pub const axis_bits: u32 = 0x0104_1041
+
+pub inline fn Sketch.is_valid(self) -> Bool { (@cell & ~cell_bits) | (@steps & ~step_bits) == 0 }
+
+// One of the five ratios, in steps.
+pub spec fn Sketch.ratio(self, axis: Int) -> Int {
+  require 0 <= axis < 5
+
+  8 * Int((@cell >> (6 * axis)) & 63) + Int((@steps >> (6 * axis)) & 63)
+}
+
+// A window reaches into at most two cells along each axis.
 pub data Window { low: Sketch, high: Sketch }
+  where low.is_valid() and high.is_valid() and (high.cell -% low.cell) & ~axis_bits == 0
+
+// Whether the sketch's ratios and size are each between those of the window's ends.
+pub spec fn Window.has(self, sketch: Sketch) -> Bool {
+  opaque
+
+  sketch.is_valid()
+    and @high.size != no_size
+    and @low.size <= sketch.size <= @high.size
+    and every axis in 0..5 { @low.ratio(axis) <= sketch.ratio(axis) <= @high.ratio(axis) }
+}
 
 // No sketch is smaller than this, and a window that ends here is empty.
 pub const no_size: u32 = 0
