@@ -358,7 +358,7 @@ pub fn Layout.belongs_in(self, slot: Slot, sketch: Sketch) -> Bool {
 
 // One cell of one window: a run of buckets, and the lowest and highest steps to accept in them.
 pub type Probe {
-  window: u32,
+  pub readonly window: u32,
   pub readonly shard: u16,
   first_bucket: u16,
   end_bucket: u16,
@@ -369,47 +369,162 @@ pub type Probe {
 // A pattern that may be in the window at this position. It may be listed twice.
 pub data Hit { window: u32, id: Int }
 
+// Whether a probe leads to the patterns that have this sketch.
+pub spec fn Layout.covers(self, probe: Probe, sketch: Sketch) -> Bool {
+  opaque
+
+  probe.shard == @shard_for(sketch)
+    and probe.first_bucket <= @bucket_for(sketch) < probe.end_bucket <= @bucket_count()
+    and probe.allows(u16(tag_of(sketch)))
+}
+
+pub spec fn Layout.has_probe_for(self, probes: [Probe], window: Int, sketch: Sketch) -> Bool {
+  any probe in probes { probe.window == window and @covers(probe, sketch) }
+}
+
+pub spec fn Layout.can_follow(self, probe: Probe, windows: [Window]) -> Bool {
+  probe.window < windows.size and probe.shard < @shard_count and probe.end_bucket <= @bucket_count()
+}
+
+pub spec fn are_in_order(probes: [Probe]) -> Bool {
+  every j, probe in probes {
+    every i in 0..j { probes[i].window <= probe.window }
+  }
+}
+
 pub fn Layout.probes_for(self, windows: [Window]) -> List<Probe> {
+  claim are_in_order(result) and every probe in result { @can_follow(probe, windows) }
+  claim every number, window in windows {
+    every sketch: Sketch {
+      if window.has(sketch) { @has_probe_for(result, number, sketch) }
+    }
+  }
+
   var probes = List<Probe>()
   probes.reserve(8 * windows.size)
   for number, window in windows {
-    if window.high.size == sketch.no_size { continue }
-    run = Int((window.high.size >> size_shift) - (window.low.size >> size_shift)) + 1
-
-    // `crossed` has a bit for each axis that has two cells, and `upper` takes each subset of it.
-    crossed = window.high.cell - window.low.cell
-    var upper = u32(0)
-    loop {
-      hash = hash_of(window.low.cell +% upper)
-      first = Int(@bucket_of(hash, window.low.size))
-      probe = Probe {
-        window: u32(number),
-        shard: @shard_of(hash),
-        first_bucket: u16(first),
-        end_bucket: u16(min(first + run, @bucket_count())),
-        low: window.low.steps & ~(upper *% 7),
-        high: window.high.steps | ((crossed ^ upper) *% 7),
+    invariant every done in 0..number {
+      every sketch: Sketch {
+        if windows[done].has(sketch) { @has_probe_for(probes, done, sketch) }
       }
-
-      probes.push(probe)
-      if first + run > @bucket_count() {
-        probes.push(Probe {
-          ..probe,
-          first_bucket: 0,
-          end_bucket: u16(first + run - @bucket_count()),
-        })
-      }
-
-      if upper == crossed { break }
-      upper = (upper -% crossed) & crossed
     }
+
+    invariant every probe in probes { probe.window < number and @can_follow(probe, windows) }
+    invariant are_in_order(probes)
+
+    @add_probes(u32(number), window, edit probes)
   }
 
   probes
 }
 
-// Which of 32 tags a probe accepts, starting from the pattern at `first`.
-type Accepted { probe: u32, first: u32, mask: u32 }
+inline fn Layout.add_probes(self, number: u32, window: Window, edit probes: List<Probe>) {
+  claim (old probes).is_prefix_of(probes)
+  claim every at in (old probes).size..probes.size { @is_probe_of(probes[at], number) }
+  claim every sketch: Sketch {
+    if window.has(sketch) { @has_probe_for(probes, number, sketch) }
+  }
+
+  if window.high.size == sketch.no_size { return }
+
+  // `crossed` has a bit for each axis that has two cells, and `upper` takes each subset of it.
+  crossed = window.high.cell -% window.low.cell
+  var upper = u32(0)
+  loop {
+    invariant (old probes).is_prefix_of(probes)
+    invariant every at in (old probes).size..probes.size { @is_probe_of(probes[at], number) }
+    invariant upper & ~crossed == 0
+    invariant every sketch: Sketch {
+      if window.has(sketch) and sketch.cell -% window.low.cell < upper {
+        @has_probe_for(probes, number, sketch)
+      }
+    }
+
+    @add_cell(number, window, upper, edit probes)
+    next = (upper -% crossed) & crossed
+    prove every sketch: Sketch {
+      if window.has(sketch) and sketch.cell -% window.low.cell > upper {
+        upper != crossed and sketch.cell -% window.low.cell >= next
+      }
+    } by {
+      cell_is_crossed_into(window, sketch)
+      no_subset_is_skipped(crossed, upper, sketch.cell -% window.low.cell)
+    }
+
+    if upper == crossed { break }
+    upper = next
+  }
+}
+
+// Adds a probe for one of a window's cells, or two if its run goes past the last bucket.
+inline fn Layout.add_cell(self, number: u32, window: Window, upper: u32, edit probes: List<Probe>) {
+  claim (old probes).is_prefix_of(probes)
+  claim every at in (old probes).size..probes.size { @is_probe_of(probes[at], number) }
+  claim every sketch: Sketch {
+    if window.has(sketch) and sketch.cell -% window.low.cell == upper {
+      @has_probe_for(probes, number, sketch)
+    }
+  }
+
+  hash = hash_of(window.low.cell +% upper)
+  first = Int(@bucket_of(hash, window.low.size))
+  end = first + @run_of(window)
+  probe = Probe {
+    window: number,
+    shard: @shard_of(hash),
+    first_bucket: u16(first),
+    end_bucket: u16(min(end, @bucket_count())),
+    low: lowest_steps(window, upper),
+    high: highest_steps(window, upper),
+  }
+
+  spec wrapped = Probe { ..probe, first_bucket: 0, end_bucket: u16(max(end - @bucket_count(), 0)) }
+  prove every sketch: Sketch {
+    if window.has(sketch) and sketch.cell -% window.low.cell == upper {
+      @covers(probe, sketch) or @covers(wrapped, sketch) and end > @bucket_count()
+    }
+  } by {
+    prove sketch.cell == window.low.cell +% upper
+    tag_is_allowed(window, sketch, probe)
+    tag_is_allowed(window, sketch, wrapped)
+    bucket_is_in_run(self, hash, window, sketch)
+    unfold @covers(probe, sketch)
+    unfold @covers(wrapped, sketch)
+  }
+
+  probes.push(probe)
+  if end > @bucket_count() {
+    probes.push(Probe { ..probe, first_bucket: 0, end_bucket: u16(end - @bucket_count()) })
+  }
+}
+
+// How many buckets a window's sizes reach into.
+inline fn Layout.run_of(self, window: Window) -> Int {
+  min(Int((window.high.size >> size_shift) - (window.low.size >> size_shift)) + 1, @bucket_count())
+}
+
+// Along an axis that has two cells, a window runs to the lower one's end, from the upper one's
+// start.
+inline fn lowest_steps(window: Window, upper: u32) -> u32 { window.low.steps & ~(upper *% 7) }
+
+inline fn highest_steps(window: Window, upper: u32) -> u32 {
+  window.high.steps | (((window.high.cell -% window.low.cell) ^ upper) *% 7)
+}
+
+// Whether the hits have each pattern that's in the shard, in the window, and where the probe looks.
+pub spec fn Layout.is_answered(
+  self,
+  probe: Probe,
+  window: Window,
+  shard: [u8],
+  hits: [Hit],
+) -> Bool {
+  every pattern: Pattern {
+    if @holds(shard, pattern) and window.has(pattern.sketch) and @covers(probe, pattern.sketch) {
+      hits.has(Hit { window: probe.window, id: pattern.id })
+    }
+  }
+}
 
 // Adds the hits of these probes, in their order. `shards` starts with the one that has this number.
 // Each stage starts all the loads that the next one needs, since most of them miss the cache.
@@ -421,75 +536,256 @@ pub simd fn Layout.search(
   probes: [Probe],
   edit hits: List<Hit>,
 ) {
-  tags_at = @tags_at()
-  var runs = List.filled(probes.size, (u32(0), u32(0)))
-  for at, probe in probes {
-    shard = shards[probe.shard - first_shard]
-    runs[at] =
-      (shard.load_le32(4 * Int(probe.first_bucket)), shard.load_le32(4 * Int(probe.end_bucket)))
+  proved require every probe in probes {
+    0 <= probe.shard - first_shard < shards.size
+      and @is_shard(shards[probe.shard - first_shard])
+      and @can_follow(probe, windows)
   }
 
+  claim (old hits).is_prefix_of(hits)
+  claim every probe in probes {
+    @is_answered(probe, windows[probe.window], shards[probe.shard - first_shard], hits)
+  }
+
+  claim every at in (old hits).size..hits.size { 0 <= hits[at].id < @id_count }
+  claim if (old hits).is_empty() and are_in_order(probes) {
+    every j, hit in hits {
+      every i in 0..j { hits[i].window <= hit.window }
+    }
+  }
+
+  var runs = List.filled(probes.size, Run { first: 0, end: 0 })
+  for at, probe in probes {
+    invariant runs.size == probes.size
+    invariant every i in 0..at {
+      runs[i].is_for(probes[i], shards[probes[i].shard - first_shard])
+    }
+
+    shard = shards[probe.shard - first_shard]
+    runs[at] = Run {
+      first: shard.load_le32(4 * Int(probe.first_bucket)),
+      end: shard.load_le32(4 * Int(probe.end_bucket)),
+    }
+  }
+
+  accepted = @check_tags(shards, first_shard, probes, runs)
+  for each in accepted {
+    shard = shards[probes[each.probe].shard - first_shard]
+    at = Int(each.first) + each.mask.trailing_zeros()
+    shard.prefetch(@references_at(shard) + @reference_bytes * at)
+  }
+
+  for done, each in accepted {
+    invariant (old hits).is_prefix_of(hits)
+    invariant every i in 0..done {
+      @has_hits_of(accepted[i], probes[accepted[i].probe], shards, first_shard, windows, hits)
+    }
+
+    invariant every at in (old hits).size..hits.size { 0 <= hits[at].id < @id_count }
+    invariant if (old hits).is_empty() and are_in_order(probes) {
+      (every j, hit in hits {
+        every i in 0..j { hits[i].window <= hit.window }
+      })
+        and every hit in hits {
+          done > 0 and hit.window <= probes[accepted[done - 1].probe].window
+        }
+    }
+
+    probe = probes[each.probe]
+    shard = shards[probe.shard - first_shard]
+    proof ids_are_in_range(self, shard, probe.end_bucket)
+    @add_hits(each, shard, probe.window, windows[probe.window], edit hits)
+  }
+
+  prove every number, probe in probes {
+    @is_answered(probe, windows[probe.window], shards[probe.shard - first_shard], hits)
+  } by {
+    shard = shards[probe.shard - first_shard]
+    prove every at in Int(runs[number].first)..Int(runs[number].end) {
+      if probe.allows(@tag_in(shard, at)) {
+        @has_hit_at(at, shard, probe.window, windows[probe.window], hits)
+      }
+    }
+
+    probe_is_answered(self, probe, windows[probe.window], shard, hits)
+  }
+}
+
+// The positions in a shard of the patterns that are in a probe's buckets.
+type Run { first: u32, end: u32 }
+
+// Which of 32 tags a probe accepts, starting from the pattern at `first`.
+type Accepted { probe: u32, first: u32, mask: u32 }
+
+inline fn Layout.check_tags(
+  self,
+  shards: [List<u8>],
+  first_shard: Int,
+  probes: [Probe],
+  runs: [Run],
+) -> List<Accepted> {
+  proved require runs.size == probes.size
+  proved require every probe in probes { 0 <= probe.shard - first_shard < shards.size }
+  claim every number, probe in probes {
+    @are_marked(
+      result,
+      number,
+      probe,
+      shards[probe.shard - first_shard],
+      runs[number].first,
+      runs[number].end,
+    )
+  }
+
+  claim are_within(result, runs, runs.size)
+
+  tags_at = @tags_at()
   for at in 0..min(lead, probes.size) {
     prefetch_tags(shards[probes[at].shard - first_shard], tags_at, runs[at])
   }
 
   var accepted = List.filled(probes.size + 1, Accepted { probe: 0, first: 0, mask: 0 }), count = 0
   for at, probe in probes {
+    invariant 0 <= count <= accepted.size and are_within(accepted[..count], runs, at)
+    invariant every i in 0..at {
+      @are_marked(
+        accepted[..count],
+        i,
+        probes[i],
+        shards[probes[i].shard - first_shard],
+        runs[i].first,
+        runs[i].end,
+      )
+    }
+
     if at + lead < probes.size {
       prefetch_tags(shards[probes[at + lead].shard - first_shard], tags_at, runs[at + lead])
     }
 
     shard = shards[probe.shard - first_shard]
-    var first = Int(runs[at].0)
+    spec earlier = accepted[..count]
+    var first = Int(runs[at].first)
     loop {
-      left = Int(runs[at].1) - first
-      mask = probe.accepts(shard[tags_at + 2 * first..]) & u32.wrap((u64(1) << min(left, 32)) - 1)
+      invariant 0 <= count <= accepted.size and earlier.is_prefix_of(accepted[..count])
+      invariant are_within(accepted[..count], runs, at + 1)
+      invariant @are_marked(accepted[..count], at, probe, shard, runs[at].first, first)
+
+      left = Int(runs[at].end) - first
+      mask = @accepted_from(first, left, probe, shard)
+      spec before = accepted[..count]
       if count == accepted.size { accepted.grow_by(count, accepted[0]) }
       accepted[count] = Accepted { probe: u32(at), first: u32(first), mask }
       count += Int(mask != 0)
+      prove accepted[..count]
+        == if mask == 0 {
+          before
+        } else {
+          before + [Accepted { probe: u32(at), first: u32(first), mask }]
+        }
+
+      proof marks_are_kept(before, accepted[..count])
+      prove @are_marked(accepted[..count], at, probe, shard, runs[at].first, first + min(left, 32))
       if left <= 32 { break }
       first += 32
     }
+
+    proof marks_are_kept(earlier, accepted[..count])
   }
 
-  for each in accepted[..count] {
-    shard = shards[probes[each.probe].shard - first_shard]
-    at = Int(each.first) + each.mask.trailing_zeros()
-    shard.prefetch(@references_at(shard) + @reference_bytes * at)
+  accepted.truncate(count)
+  accepted
+}
+
+// Returns a bit for each of the `left` tags from `first` on, up to 32, that the probe allows.
+inline fn Layout.accepted_from(self, first: Int, left: Int, probe: Probe, shard: [u8]) -> u32 {
+  proved require first >= 0
+  claim every k in 0..32 {
+    has_bit(result, k) == (k < left and probe.allows(@tag_in(shard, first + k)))
   }
 
-  size_mask = @size_mask()
-  for each in accepted[..count] {
-    probe = probes[each.probe]
-    shard = shards[probe.shard - first_shard]
-    window = windows[probe.window]
-    var mask = each.mask
-    while mask != 0 {
-      reference = @reference_at(shard, each.first + mask.trailing_zeros())
-      mask &= mask - 1
-      if (u32.wrap(reference) -% window.low.size) & size_mask
-          <= window.high.size - window.low.size {
-        hits.push(Hit { window: probe.window, id: Int(reference >> @size_bits) })
+  allowed = probe.accepts(shard[@tags_at() + 2 * first..])
+  prove every k in 0..32 {
+    has_bit(allowed, k) == probe.allows(@tag_in(shard, first + k))
+  }
+
+  lowest_bits(allowed, min(left, 32))
+}
+
+inline fn lowest_bits(mask: u32, count: Int) -> u32 {
+  require 0 <= count <= 32
+  claim every k in 0..32 { has_bit(result, k) == (k < count and has_bit(mask, k)) }
+
+  mask & u32.wrap((u64(1) << count) - 1)
+}
+
+// Adds a hit for each accepted pattern whose bits of size could be in the window.
+inline fn Layout.add_hits(
+  self,
+  accepted: Accepted,
+  shard: [u8],
+  number: u32,
+  window: Window,
+  edit hits: List<Hit>,
+) {
+  proved require every k in 0..32 {
+    if has_bit(accepted.mask, k) { 0 <= @id_in(shard, accepted.first + k) < @id_count }
+  }
+
+  claim (old hits).is_prefix_of(hits)
+  claim every at in (old hits).size..hits.size {
+    hits[at].window == number and 0 <= hits[at].id < @id_count
+  }
+
+  claim every k in 0..32 {
+    if has_bit(accepted.mask, k) { @has_hit_at(accepted.first + k, shard, number, window, hits) }
+  }
+
+  var mask = u64(accepted.mask)
+  while mask != 0 {
+    invariant (old hits).is_prefix_of(hits)
+    invariant every at in (old hits).size..hits.size {
+      hits[at].window == number and 0 <= hits[at].id < @id_count
+    }
+
+    invariant every k in 0..64 {
+      if has_bit(mask, k) { k < 32 and has_bit(accepted.mask, k) }
+    }
+
+    invariant every k in 0..32 {
+      if has_bit(accepted.mask, k) and not has_bit(mask, k) {
+        @has_hit_at(accepted.first + k, shard, number, window, hits)
       }
+    }
+
+    reference = @reference_at(shard, accepted.first + masks.first_set_bit(mask))
+    mask = masks.clear_first_set_bit(mask)
+    if @may_be_sized_for(reference, window) {
+      hits.push(Hit { window: number, id: Int(reference >> @size_bits) })
     }
   }
 }
 
-inline fn prefetch_tags(shard: [u8], tags_at: Int, run: (u32, u32)) {
-  shard.prefetch(tags_at + 2 * Int(run.0))
-  shard.prefetch(tags_at + 2 * Int(run.0) + 63)
+inline fn Layout.may_be_sized_for(self, reference: u64, window: Window) -> Bool {
+  (u32.wrap(reference) -% window.low.size) & @size_mask() <= window.high.size -% window.low.size
+}
+
+inline fn prefetch_tags(shard: [u8], tags_at: Int, run: Run) {
+  shard.prefetch(tags_at + 2 * Int(run.first))
+  shard.prefetch(tags_at + 2 * Int(run.first) + 63)
+}
+
+inline fn Probe.accepts(self, tags: [u8]) -> u32 {
+  require tags.size >= 64
+  claim every k in 0..32 { has_bit(result, k) == @allows(tags.load_le16(2 * k)) }
+
+  masks.bitmask_x32(k => @allows(tags.load_le16(2 * k)))
 }
 
 // Compares three steps at once, in the gaps between which a bit stays set unless it's borrowed.
-inline fn Probe.accepts(self, tags: [u8]) -> u32 {
-  require tags.size >= 64
-
+inline fn Probe.allows(self, tag: u16) -> Bool {
   (fields, flags) = (u16(0x71c7), u16(0x8208))
   (even_low, even_high) = (flags -% u16.wrap(@low), flags +% u16.wrap(@high))
   (odd_low, odd_high) = (flags -% u16(@low >> 18), flags +% u16(@high >> 18))
-  masks.bitmask_x32(k => {
-    tag = tags.load_le16(2 * k)
-    (even, odd) = (tag & fields, (tag >> 3) & 0x01c7)
-    (even +% even_low) & (even_high -% even) & (odd +% odd_low) & (odd_high -% odd) & flags == flags
-  })
+  (even, odd) = (tag & fields, (tag >> 3) & 0x01c7)
+  (even +% even_low) & (even_high -% even) & (odd +% odd_low) & (odd_high -% odd) & flags == flags
 }
