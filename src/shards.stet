@@ -11,7 +11,7 @@
 //   1 to 6    each pattern's reference, which is its id, and low bits of its size if there's room
 //   64 bytes  zeros, so that a vector can be loaded from any tag
 
-part proofs/shards
+part proofs/filling, proofs/shards
 
 import masks
 import ./sketch { Sketch, Window }
@@ -49,6 +49,8 @@ pub type Layout {
   reference_bytes: Int where 1 <= it <= 6,
   size_bits: Int where 0 <= it <= 3,
 }
+  // A reference has room for any id.
+  claim @id_count << @size_bits <= 1 << (8 * @reference_bytes)
 
 pub fn Layout.new(id_count: IdCount) -> Layout {
   shard_count = min(id_count / shard_ids + 1, max_shards)
@@ -92,6 +94,11 @@ pub data Pattern { id: Int, sketch: Sketch }
 // The rest of this module is proved against these, which say what a shard's bytes mean.
 spec fn start_of(shard: [u8], bucket: Int) -> Int { shard.le32(4 * bucket) else 0 }
 pub spec fn Layout.count_of(self, shard: [u8]) -> Int { start_of(shard, @bucket_count()) }
+
+pub spec fn Layout.size_for(self, count: Int) -> Int {
+  @tags_at() + (2 + @reference_bytes) * count + padding
+}
+
 spec fn Layout.tag_in(self, shard: [u8], at: Int) -> u16 { shard.le16(@tags_at() + 2 * at) else 0 }
 
 spec fn Layout.reference_in(self, shard: [u8], at: Int) -> u64 {
@@ -129,7 +136,7 @@ spec fn Layout.is_at(self, shard: [u8], at: Int, pattern: Pattern) -> Bool {
 pub spec fn Layout.is_shard(self, shard: [u8]) -> Bool {
   opaque
 
-  shard.size >= @tags_at() + (2 + @reference_bytes) * @count_of(shard) + padding
+  shard.size >= @size_for(@count_of(shard))
     and start_of(shard, 0) == 0
     and (every bucket in 0..@bucket_count() {
       start_of(shard, bucket) <= start_of(shard, bucket + 1)
@@ -140,52 +147,164 @@ pub spec fn Layout.is_shard(self, shard: [u8]) -> Bool {
 // Patterns on their way into shards, in the order of those shards. A key is a pattern's tag, three
 // bits of its size and its bucket. Its offset is its id less `first_id`.
 pub type Batch { first_id: Int, starts: List<u32>, keys: List<u32>, offsets: List<u16> }
+  claim @keys.size == @offsets.size
+
+inline fn Layout.key_of(self, sketch: Sketch) -> u32 {
+  (tag_of(sketch) << 16) | ((sketch.size & 7) << 13) | @bucket_of(hash_of(sketch.cell), sketch.size)
+}
+
+// Whether the pattern is among those that the batch has for its shard.
+pub spec fn Batch.has(self, layout: Layout, pattern: Pattern) -> Bool {
+  opaque
+
+  shard = layout.shard_for(pattern.sketch)
+  shard + 1 < @starts.size and any at in Int(@starts[shard])..Int(@starts[shard + 1]) {
+    at < @keys.size
+      and at < @offsets.size
+      and @keys[at] == layout.key_of(pattern.sketch)
+      and @first_id + @offsets[at] == pattern.id
+  }
+}
+
+pub spec fn Batch.has_ids_below(self, end: Int) -> Bool {
+  every offset in @offsets { 0 <= @first_id + offset < end }
+}
 
 pub simd fn Batch.new(layout: Layout, first_id: Int, offsets: [u16], sketches: [Sketch]) -> Batch {
   require offsets.size == sketches.size
+  proved require first_id >= 0, every offset in offsets { first_id + offset < layout.id_count }
+  claim result.has_ids_below(layout.id_count)
+  claim every at, sketch in sketches {
+    result.has(layout, Pattern { id: first_id + offsets[at], sketch })
+  }
 
   var shards = List.filled(sketches.size, u16(0)), keys = List.filled(sketches.size, u32(0))
   for at, sketch in sketches {
-    hash = hash_of(sketch.cell)
-    shards[at] = layout.shard_of(hash)
-    keys[at] =
-      (tag_of(sketch) << 16) | ((sketch.size & 7) << 13) | layout.bucket_of(hash, sketch.size)
+    invariant shards.size == sketches.size and keys.size == sketches.size
+    invariant every i in 0..at {
+      shards[i] == layout.shard_for(sketches[i])
+        and shards[i] < layout.shard_count
+        and keys[i] == layout.key_of(sketches[i])
+    }
+
+    proof shard_is_in_range(layout, sketch)
+    shards[at] = layout.shard_of(hash_of(sketch.cell))
+    keys[at] = layout.key_of(sketch)
   }
 
-  var next = [u32(0); max_shards + 1]
-  for shard in shards { next[Int(shard) + 1] += 1 }
-  for shard in 0..layout.shard_count { next[shard + 1] += next[shard] }
-
+  var next = starts_for(shards, layout.shard_count)
   starts = copy next[..layout.shard_count + 1]
   var sorted_keys = List.filled(keys.size, u32(0)), sorted_offsets = List.filled(keys.size, u16(0))
+  spec var places = List<Int>()
   for at, shard in shards {
+    invariant places.size == at
+      and sorted_keys.size == keys.size
+      and sorted_offsets.size == keys.size
+    invariant every offset in sorted_offsets { first_id + offset < layout.id_count }
+    invariant every s in 0..layout.shard_count {
+      starts[s] <= next[s] and next[s] + shards[at..].count(each => each == s) == starts[s + 1]
+    }
+
+    invariant every i, place in places {
+      starts[shards[i]] <= place < next[shards[i]]
+        and place < keys.size
+        and sorted_keys[place] == keys[i]
+        and sorted_offsets[place] == offsets[i]
+    }
+
     to = next[shard]
+    prove to < starts[Int(shard) + 1]
+    prove every place in places { place != to }
     next[shard] = to + 1
     sorted_keys[to] = keys[at]
     sorted_offsets[to] = offsets[at]
+    spec places = places + [Int(to)]
   }
 
-  Batch { first_id, starts, keys: sorted_keys, offsets: sorted_offsets }
+  batch = Batch { first_id, starts, keys: sorted_keys, offsets: sorted_offsets }
+  prove every at, sketch in sketches {
+    batch.has(layout, Pattern { id: first_id + offsets[at], sketch })
+  } by {
+    prove batch.starts[shards[at]] <= places[at] < batch.starts[Int(shards[at]) + 1]
+    unfold batch.has(layout, Pattern { id: first_id + offsets[at], sketch })
+  }
+
+  batch
+}
+
+// Returns where each shard's items would start, if they were sorted by shard.
+inline fn starts_for(shards: [u16], shard_count: Int) -> [u32; max_shards + 1] {
+  require 0 <= shard_count <= max_shards
+  claim every s in 0..shard_count { result[s] + shards.count(each => each == s) == result[s + 1] }
+  claim every j in 0..shard_count + 1 {
+    every i in 0..j { result[i] <= result[j] }
+  }
+
+  var starts = [u32(0); max_shards + 1]
+  for at, shard in shards {
+    invariant every s in 0..max_shards { starts[s + 1] == shards[..at].count(each => each == s) }
+
+    starts[Int(shard) + 1] += 1
+  }
+
+  for shard in 0..shard_count {
+    invariant every s in 0..shard { starts[s] + shards.count(each => each == s) == starts[s + 1] }
+    invariant every s in shard..max_shards { starts[s + 1] == shards.count(each => each == s) }
+    invariant every j in 0..shard + 1 {
+      every i in 0..j { starts[i] <= starts[j] }
+    }
+
+    starts[shard + 1] += starts[shard]
+  }
+
+  starts
+}
+
+// How many patterns the batches have for one shard.
+pub spec fn total_for(batches: [Batch], shard: Int) -> Int {
+  batches.sum(batch => batch.keys_for(shard).size)
 }
 
 pub fn count_in(batches: [Batch], shard: Int) -> Int {
-  batches.sum(batch => Int(batch.starts[shard + 1] - batch.starts[shard]))
+  claim result == total_for(batches, shard)
+
+  var count = 0
+  for done, batch in batches {
+    invariant count == total_for(batches[..done], shard)
+
+    count += batch.keys_in(shard).size
+  }
+
+  count
+}
+
+inline fn Batch.keys_in(self, shard: Int) -> [u32] {
+  claim result == @keys_for(shard)
+
+  @keys[@starts[shard]..@starts[shard + 1]]
 }
 
 // Returns one shard's bytes, followed by `spare` zeros for the caller to use.
 pub fn Layout.build_shard(self, batches: [Batch], shard: Int, spare: Size) -> List<u8> {
-  var next = List.filled(@bucket_count(), u32(0))
-  for number, batch in batches {
-    if batches.get(number + 2) is some(later) { later.prefetch(shard) }
-    for key in batch.keys[batch.starts[shard]..batch.starts[shard + 1]] { next[key & 0x1fff] += 1 }
+  proved require every batch in batches { batch.has_ids_below(@id_count) }
+  claim @is_shard(result) and @count_of(result) == total_for(batches, shard)
+  claim result.size == @size_for(@count_of(result)) + spare
+
+  // It holds every pattern that it was given.
+  claim every batch in batches {
+    every pattern: Pattern {
+      if batch.has(self, pattern) and @shard_for(pattern.sketch) == shard {
+        @holds(result, pattern)
+      }
+    }
   }
 
+  var next = @bucket_sizes(batches, shard)
   count = u32(count_in(batches, shard))
-  var bytes = List.filled(@shard_size(count) + spare, u8(0)), end = u32(0)
-  for bucket in 0..next.size {
-    (next[bucket], end) = (end, end + next[bucket])
-    bytes.store_le32(4 * bucket + 4, end)
-  }
+  var bytes = List.filled(@shard_size(count) + spare, u8(0))
+  write_starts(edit next, edit bytes)
+  prove @id_count > 0 or every batch in batches { batch.keys_for(shard).size == 0 }
+  proof blank_shard(self, bytes)
 
   // The usual width gets a loop of its own, in which it's a constant.
   if @reference_bytes == 3 {
@@ -194,7 +313,73 @@ pub fn Layout.build_shard(self, batches: [Batch], shard: Int, spare: Size) -> Li
     @place(batches, shard, @reference_bytes, edit next, edit bytes)
   }
 
+  prove every batch in batches {
+    every pattern: Pattern {
+      if batch.has(self, pattern) and @shard_for(pattern.sketch) == shard { @holds(bytes, pattern) }
+    }
+  } by {
+    placed_pattern_is_held(self, batch, shard, next, bytes)
+  }
+
   bytes
+}
+
+inline fn Layout.bucket_sizes(self, batches: [Batch], shard: Int) -> List<u32> {
+  claim result.size == @bucket_count() and result.sum() == total_for(batches, shard)
+  claim every bucket, size in result { size == tally(batches, shard, bucket) }
+
+  var sizes = List.filled(@bucket_count(), u32(0))
+  for number, batch in batches {
+    invariant sizes.size == @bucket_count() and sizes.sum() == total_for(batches[..number], shard)
+    invariant every bucket, size in sizes { size == tally(batches[..number], shard, bucket) }
+
+    if batches.get(number + 2) is some(later) { later.prefetch(shard) }
+    count_keys(batch.keys_in(shard), edit sizes)
+  }
+
+  sizes
+}
+
+inline fn count_keys(keys: [u32], edit sizes: [u32]) {
+  claim sizes.sum() == (old sizes).sum() + keys.size
+  claim every bucket, size in sizes { size == (old sizes)[bucket] + keys_in_bucket(keys, bucket) }
+
+  for at, key in keys {
+    invariant sizes.sum() == (old sizes).sum() + at
+    invariant every bucket, size in sizes {
+      size == (old sizes)[bucket] + keys_in_bucket(keys[..at], bucket)
+    }
+
+    sizes[key & 0x1fff] += 1
+  }
+}
+
+// Turns the buckets' sizes into their starts, and writes those at the top of a blank shard.
+inline fn write_starts(edit next: [u32], edit bytes: [u8]) {
+  proved require bytes.size >= 4 * next.size + 4, every byte in bytes { byte == 0 }
+  claim start_of(bytes, 0) == 0 and start_of(bytes, next.size) == (old next).sum()
+  claim every bucket, start in next {
+    start == start_of(bytes, bucket) and start + (old next)[bucket] == start_of(bytes, bucket + 1)
+  }
+
+  claim every at in 4 * next.size + 4..bytes.size { bytes[at] == 0 }
+
+  var end = u32(0)
+  for bucket in 0..next.size {
+    invariant start_of(bytes, 0) == 0 and start_of(bytes, bucket) == end
+    invariant end == (old next)[..bucket].sum()
+    invariant every b in bucket..next.size { next[b] == (old next)[b] }
+    invariant every b in 0..bucket {
+      next[b] == start_of(bytes, b) and next[b] + (old next)[b] == start_of(bytes, b + 1)
+    }
+
+    invariant every at in 4 * next.size + 4..bytes.size { bytes[at] == 0 }
+
+    (next[bucket], end) = (end, end + next[bucket])
+    spec before = bytes
+    bytes.store_le32(4 * bucket + 4, end)
+    prove every b in 0..bucket + 1 { start_of(bytes, b) == start_of(before, b) }
+  }
 }
 
 inline fn Batch.prefetch(self, shard: Int) {
@@ -203,6 +388,7 @@ inline fn Batch.prefetch(self, shard: Int) {
   for at in first..end by 32 { @offsets.prefetch(at) }
 }
 
+// Puts each pattern in the next place in its bucket.
 inline fn Layout.place(
   self,
   batches: [Batch],
@@ -211,21 +397,135 @@ inline fn Layout.place(
   edit next: [u32],
   edit bytes: [u8],
 ) {
-  references_at = @references_at(bytes)
-  size_mask = (u64(1) << @size_bits) - 1
-  for batch in batches {
-    for at in Int(batch.starts[shard])..Int(batch.starts[shard + 1]) {
-      key = batch.keys[at]
-      to = Int(next[key & 0x1fff])
-      next[key & 0x1fff] += 1
-      bytes.store_le16(@tags_at() + 2 * to, u16(key >> 16))
+  proved require width == @reference_bytes, next.size == @bucket_count(), @is_filling(next, bytes)
+  proved require every batch in batches { batch.has_ids_below(@id_count) }
+  proved require every bucket, at in next {
+    at + tally(batches, shard, bucket) == start_of(bytes, bucket + 1)
+  }
 
-      id = u64(batch.first_id + batch.offsets[at])
-      reference = (id <<% @size_bits) | (u64(key >> 13) & size_mask)
-      edit slot = bytes[references_at + width * to..][..width]
-      for k in 0..width { slot[k] = u8.wrap(reference >> (8 * k)) }
+  claim @is_filling(next, bytes) and @count_of(bytes) == @count_of(old bytes)
+  claim every batch in batches { @is_placed(batch, shard, next, bytes) }
+
+  references_at = @references_at(bytes)
+  for number, batch in batches {
+    invariant @is_filling(next, bytes) and @has_same_starts(bytes, old bytes)
+    invariant every bucket, at in next {
+      at + tally(batches[number..], shard, bucket) == start_of(bytes, bucket + 1)
+    }
+
+    invariant every done in 0..number { @is_placed(batches[done], shard, next, bytes) }
+
+    prove every bucket in 0..next.size {
+      tally(batches[number..], shard, bucket)
+        == keys_in_bucket(batch.keys_for(shard), bucket)
+          + tally(batches[number + 1..], shard, bucket)
+    }
+
+    spec (next_before, bytes_before) = (next, bytes)
+    @place_batch(batch, shard, references_at, width, edit next, edit bytes)
+    prove every done in 0..number { @is_placed(batches[done], shard, next, bytes) } by {
+      unfold @is_placed(batches[done], shard, next, bytes)
+      unfold @is_placed(batches[done], shard, next_before, bytes_before)
     }
   }
+}
+
+inline fn Layout.place_batch(
+  self,
+  batch: Batch,
+  shard: Int,
+  references_at: Int,
+  width: Int,
+  edit next: [u32],
+  edit bytes: [u8],
+) {
+  proved require width == @reference_bytes, next.size == @bucket_count(), @is_filling(next, bytes)
+  proved require references_at == @tags_at() + 2 * @count_of(bytes), batch.has_ids_below(@id_count)
+  proved require every bucket, at in next {
+    at + keys_in_bucket(batch.keys_for(shard), bucket) <= start_of(bytes, bucket + 1)
+  }
+
+  claim @is_filling(next, bytes) and @has_same_starts(bytes, old bytes)
+  claim every bucket, at in next {
+    at == (old next)[bucket] + keys_in_bucket(batch.keys_for(shard), bucket)
+  }
+
+  claim @keeps_entries(old next, old bytes, next, bytes)
+  claim @is_placed(batch, shard, next, bytes)
+
+  keys = batch.keys_in(shard)
+  offsets = batch.offsets[batch.starts[shard]..][..keys.size]
+  for at, key in keys {
+    invariant @is_filling(next, bytes) and @has_same_starts(bytes, old bytes)
+    invariant every bucket, to in next {
+      to == (old next)[bucket] + keys_in_bucket(keys[..at], bucket)
+    }
+
+    invariant @keeps_entries(old next, old bytes, next, bytes)
+    invariant every i in 0..at {
+      @has_entry(keys[i], batch.first_id + offsets[i], next, bytes)
+    }
+
+    proof key_is_counted(keys, at)
+    @place_entry(key, batch.first_id + offsets[at], references_at, width, edit next, edit bytes)
+  }
+
+  proof unfold @is_placed(batch, shard, next, bytes)
+}
+
+inline fn Layout.place_entry(
+  self,
+  key: u32,
+  id: Int,
+  references_at: Int,
+  width: Int,
+  edit next: [u32],
+  edit bytes: [u8],
+) {
+  spec bucket = Int(key & 0x1fff)
+  proved require width == @reference_bytes, next.size == @bucket_count(), @is_filling(next, bytes)
+  proved require references_at == @tags_at() + 2 * @count_of(bytes), 0 <= id < @id_count
+  proved require if bucket < next.size { next[bucket] < start_of(bytes, bucket + 1) }
+  claim @is_filling(next, bytes) and @has_same_starts(bytes, old bytes)
+  claim every b, to in next { to == (old next)[b] + Int(b == bucket) }
+  claim @keeps_entries(old next, old bytes, next, bytes)
+  claim @has_entry(key, id, next, bytes)
+
+  to = Int(next[key & 0x1fff])
+  next[key & 0x1fff] += 1
+  reference = @reference_for(key, id)
+  proof place_is_inside(self, old next, bytes, bucket)
+  @store(to, u16(key >> 16), reference, references_at, width, edit bytes)
+  proof entry_is_added(self, key, id, old next, old bytes, next, bytes)
+}
+
+inline fn Layout.reference_for(self, key: u32, id: Int) -> u64 {
+  (u64.wrap(id) <<% @size_bits) | u64((key >> 13) & @size_mask())
+}
+
+inline fn Layout.store(
+  self,
+  at: Int,
+  tag: u16,
+  reference: u64,
+  references_at: Int,
+  width: Int,
+  edit bytes: [u8],
+) {
+  proved require width == @reference_bytes, references_at == @tags_at() + 2 * @count_of(bytes)
+  proved require 0 <= at < @count_of(bytes), bytes.size >= @size_for(@count_of(bytes))
+  claim @is_stored(at, tag, reference, old bytes, bytes)
+
+  bytes.store_le16(@tags_at() + 2 * at, tag)
+  store_low_bytes(reference, edit bytes[references_at + width * at..][..width])
+  proof bytes_are_stored(self, at, tag, reference, old bytes, bytes)
+}
+
+inline fn store_low_bytes(number: u64, edit bytes: [u8]) {
+  require bytes.size <= 8
+  claim every k, byte in bytes { byte == u8.wrap(number >> (8 * k)) }
+
+  for k in 0..bytes.size { bytes[k] = u8.wrap(number >> (8 * k)) }
 }
 
 inline fn Layout.references_at(self, shard: [u8]) -> Int {
@@ -781,11 +1081,16 @@ inline fn Probe.accepts(self, tags: [u8]) -> u32 {
   masks.bitmask_x32(k => @allows(tags.load_le16(2 * k)))
 }
 
-// Compares three steps at once, in the gaps between which a bit stays set unless it's borrowed.
+// A tag's steps are compared in two sets, since there has to be a gap after each.
 inline fn Probe.allows(self, tag: u16) -> Bool {
-  (fields, flags) = (u16(0x71c7), u16(0x8208))
-  (even_low, even_high) = (flags -% u16.wrap(@low), flags +% u16.wrap(@high))
-  (odd_low, odd_high) = (flags -% u16(@low >> 18), flags +% u16(@high >> 18))
-  (even, odd) = (tag & fields, (tag >> 3) & 0x01c7)
-  (even +% even_low) & (even_high -% even) & (odd +% odd_low) & (odd_high -% odd) & flags == flags
+  even = compare_steps(u16.wrap(@low), tag & 0x71c7, u16.wrap(@high))
+  odd = compare_steps(u16(@low >> 18), (tag >> 3) & 0x01c7, u16(@high >> 18))
+  even & odd & gap_bits == gap_bits
+}
+
+const gap_bits: u16 = 0x8208
+
+// Compares three steps at once, in the gaps between which a bit stays set unless it's borrowed.
+inline fn compare_steps(low: u16, steps: u16, high: u16) -> u16 {
+  (steps +% (gap_bits -% low)) & ((gap_bits +% high) -% steps)
 }

@@ -130,19 +130,38 @@ proof fn steps_are_allowed(probe: Probe, sketch: Sketch) {
   require is_step_between(probe.low, sketch.steps, probe.high, 24)
   claim probe.allows(u16(tag_of(sketch)))
 
-  tag = u16(tag_of(sketch))
-  prove tag & 0x71c7 == u16.wrap(sketch.steps) by bits
-  prove (tag >> 3) & 0x01c7 == u16(sketch.steps >> 18) by bits
-  prove none_is_borrowed(u16.wrap(probe.low), u16.wrap(sketch.steps), u16.wrap(probe.high)) by bits
-  prove none_is_borrowed(
-    u16(probe.low >> 18),
-    u16(sketch.steps >> 18),
-    u16(probe.high >> 18),
-  ) by bits
+  tag_has_the_steps(sketch)
+  even_steps_pass(probe.low, sketch.steps, probe.high)
+  odd_steps_pass(probe.low, sketch.steps, probe.high)
+  both_pass(
+    compare_steps(u16.wrap(probe.low), u16.wrap(sketch.steps), u16.wrap(probe.high)),
+    compare_steps(u16(probe.low >> 18), u16(sketch.steps >> 18), u16(probe.high >> 18)),
+  )
 }
 
-spec fn none_is_borrowed(low: u16, steps: u16, high: u16) -> Bool {
-  (steps +% (0x8208 -% low)) & ((0x8208 +% high) -% steps) & 0x8208 == 0x8208
+proof fn tag_has_the_steps(sketch: Sketch) {
+  require sketch.steps & ~0x071c_71c7 == 0
+  claim u16(tag_of(sketch)) & 0x71c7 == u16.wrap(sketch.steps) by bits
+  claim (u16(tag_of(sketch)) >> 3) & 0x01c7 == u16(sketch.steps >> 18) by bits
+}
+
+proof fn even_steps_pass(low: u32, steps: u32, high: u32) {
+  require low & ~0x071c_71c7 == 0, steps & ~0x071c_71c7 == 0, high & ~0x071c_71c7 == 0
+  require is_step_between(low, steps, high, 0), is_step_between(low, steps, high, 6)
+  require is_step_between(low, steps, high, 12)
+  claim compare_steps(u16.wrap(low), u16.wrap(steps), u16.wrap(high)) & gap_bits == gap_bits by bits
+}
+
+proof fn odd_steps_pass(low: u32, steps: u32, high: u32) {
+  require low & ~0x071c_71c7 == 0, steps & ~0x071c_71c7 == 0, high & ~0x071c_71c7 == 0
+  require is_step_between(low, steps, high, 18), is_step_between(low, steps, high, 24)
+  claim compare_steps(u16(low >> 18), u16(steps >> 18), u16(high >> 18)) & gap_bits
+    == gap_bits by bits
+}
+
+proof fn both_pass(even: u16, odd: u16) {
+  require even & gap_bits == gap_bits, odd & gap_bits == gap_bits
+  claim even & odd & gap_bits == gap_bits by bits
 }
 
 proof fn bucket_is_in_run(layout: Layout, hash: u32, window: Window, sketch: Sketch) {
