@@ -18,6 +18,8 @@
 // A pattern's id is its anchor's number times the trios in a row, plus its trio's number. That and
 // the anchor's row give its stars, and those give its exact shape.
 
+part proofs/index
+
 import crc
 import parallel
 import ./first_version
@@ -53,6 +55,8 @@ pub table Refusal | reason: LogLine {
 }
 
 pub type Header {
+  // All the rest is worked out from these.
+  pub readonly bytes: List<u8>,
   pub readonly sky_fingerprint: u64,
   pub readonly neighbors: NeighborCount,
   pub readonly star_count: StarCount,
@@ -60,75 +64,158 @@ pub type Header {
   pub readonly layout: Layout,
   width: Width,
   trio_count: Size,
-  counts: List<u32>,
-  checksum: u32,
   // Where each section starts, and where the last one ends.
   starts: List<Int>,
 }
+  claim is_header(@bytes)
+  claim @sky_fingerprint == @bytes.load_le64(8)
+  claim @neighbors == @bytes.load_le32(16) and @star_count == @bytes.load_le32(20)
+  claim @layout == layout_for(@star_count, @neighbors)
+  claim @width == quads.width_for(@star_count, @neighbors)
+    and @trio_count == quads.trio_count(@width)
+  claim @pattern_count == range_list(0, @layout.shard_count).sum(shard => count_in(@bytes, shard))
+
+  // The sections come one after another, straight after the header.
+  claim @starts.size == @layout.shard_count + @star_count.ceil_div(section_stars) + 1
+  claim @starts[0] == @bytes.size
+  claim every section in 0..@starts.size - 1 {
+    @starts[section + 1] == @starts[section] + section_size(@bytes, @layout, @width, section)
+  }
+
+spec fn is_header(bytes: [u8]) -> Bool {
+  bytes.size >= 28
+    and bytes.starts_with(magic)
+    and bytes[7] == version
+    and 3 <= bytes.load_le32(16) <= 32
+    and bytes.size == 28 + 4 * layout_for(bytes.load_le32(20), bytes.load_le32(16)).shard_count
+    and has_right_checksum(0, bytes)
+}
+
+// How many patterns a header gives for a shard.
+spec fn count_in(header: [u8], shard: Int) -> Int { header.le32(counts_at + 4 * shard) else 0 }
+
+spec fn section_size(header: [u8], layout: Layout, width: Int, section: Int) -> Int {
+  stars =
+    min(Int(header.le32(20) else 0) - (section - layout.shard_count) * section_stars, section_stars)
+  checksum_size
+    + if section < layout.shard_count {
+      layout.size_for(count_in(header, section))
+    } else {
+      4 * stars * width
+    }
+}
 
 fn layout_for(star_count: StarCount, neighbors: NeighborCount) -> Layout {
+  claim never panics
+  claim result.id_count == star_count * quads.trio_count(quads.width_for(star_count, neighbors))
+
   Layout.new(star_count * quads.trio_count(quads.width_for(star_count, neighbors)))
 }
 
-fn Header.new(
-  sky_fingerprint: u64,
-  neighbors: NeighborCount,
-  star_count: StarCount,
-  take counts: List<u32>,
-) -> Header {
+fn Header.of(take bytes: List<u8>) -> Header {
+  proved require is_header(bytes)
+  claim result.bytes == bytes
+
+  (neighbors, star_count) = (NeighborCount(bytes.load_le32(16)), Int(bytes.load_le32(20)))
   layout = layout_for(star_count, neighbors)
   width = quads.width_for(star_count, neighbors)
-  var at = counts_at + 4 * counts.size + checksum_size
-  var starts: List<Int> = [at]
-  for count in counts {
-    at += layout.shard_size(count) + checksum_size
-    starts.push(at)
+  var starts: List<Int> = [bytes.size], pattern_count = 0
+  for section in 0..layout.shard_count + star_count.ceil_div(section_stars) {
+    invariant starts.size == section + 1 and starts[0] == bytes.size
+    invariant every i in 0..section {
+      starts[i + 1] == starts[i] + section_size(bytes, layout, width, i)
+    }
+
+    invariant pattern_count
+      == range_list(0, min(section, layout.shard_count)).sum(shard => count_in(bytes, shard))
+
+    var size = 0
+    if section < layout.shard_count {
+      count = bytes.load_le32(counts_at + 4 * section)
+      pattern_count += count
+      size = layout.shard_size(count)
+    } else {
+      size =
+        4 * min(star_count - (section - layout.shard_count) * section_stars, section_stars) * width
+    }
+
+    starts.push(starts[section] + size + checksum_size)
   }
 
-  for first in 0..star_count by section_stars {
-    at += 4 * min(star_count - first, section_stars) * width + checksum_size
-    starts.push(at)
-  }
-
-  pattern_count = counts.sum(count => Int(count))
-  var header = Header {
-    sky_fingerprint,
+  Header {
+    sky_fingerprint: bytes.load_le64(8),
+    bytes,
     neighbors,
     star_count,
     pattern_count,
     layout,
     width,
     trio_count: quads.trio_count(width),
-    counts,
-    checksum: 0,
     starts,
   }
-
-  header.checksum = crc.crc32(0, header.fields())
-  header
 }
 
-fn Header.fields(self) -> List<u8> {
-  var bytes = copy magic.bytes
-  bytes.push(version)
-  bytes.put_le64(@sky_fingerprint)
-  bytes.put_le32(u32(@neighbors))
-  bytes.put_le32(u32(@star_count))
-  for count in @counts { bytes.put_le32(count) }
-  bytes
+fn Header.new(sky: Sky, neighbors: NeighborCount, counts: [u32]) -> Header {
+  proved require sky.stars.size <= 0xffff_ffff
+  proved require counts.size == layout_for(sky.stars.size, neighbors).shard_count
+  claim result.is_for(sky) and result.neighbors == neighbors
+  claim every shard, count in counts { count_in(result.bytes, shard) == count }
+
+  end = counts_at + 4 * counts.size
+  var bytes = List.filled(end + checksum_size, u8(0))
+  for shard, count in counts {
+    invariant bytes.size == end + checksum_size
+      and every i in 0..shard { count_in(bytes, i) == counts[i] }
+
+    bytes.store_le32(counts_at + 4 * shard, count)
+  }
+
+  spec counted = bytes
+  bytes[..magic.size].copy_from(magic)
+  bytes[magic.size] = version
+  bytes.store_le64(8, sky.fingerprint)
+  bytes.store_le32(16, u32(neighbors))
+  bytes.store_le32(20, u32(sky.stars.size))
+  seal(0, edit bytes)
+  prove every shard in 0..counts.size { count_in(bytes, shard) == count_in(counted, shard) }
+  Header.of(bytes)
 }
 
-pub fn Header.encode(self) -> List<u8> { @fields() + @checksum.le_bytes() }
+// Writes the checksum at the end of a header or a section.
+fn seal(seed: u32, edit bytes: [u8]) {
+  require bytes.size >= checksum_size
+  claim has_right_checksum(seed, bytes)
+  claim every at in 0..bytes.size - checksum_size { bytes[at] == (old bytes)[at] }
+
+  end = bytes.size - checksum_size
+  bytes.store_le32(end, crc.crc32(seed, bytes[..end]))
+  prove bytes[..end] == (old bytes)[..end]
+}
 
 pub fn is_first_version(file: [u8]) -> Bool {
   file.starts_with(magic) and file.get(magic.size) == 1
 }
 
+pub spec fn Header.file_size(self) -> Int { @starts[@starts.size - 1] }
+
 // `start` is the file's first `max_header_size` bytes, or more, or else all of it.
 pub fn Header.decode(start: [u8], file_size: Size) -> Header fails Refusal {
   claim if succeeds {
-    has_right_checksum(0, start[..28 + 4 * result.layout.shard_count])
-      and result.sky_fingerprint == start.load_le64(8)
+    result.bytes.is_prefix_of(start) and result.file_size() == file_size
+  }
+
+  claim every saved: Header {
+    if saved.bytes.is_prefix_of(start) and saved.file_size() == file_size {
+      succeeds and result == saved
+    }
+  }
+
+  prove every saved: Header {
+    if saved.bytes.is_prefix_of(start) and saved.file_size() == file_size {
+      is_readable(start, file_size, saved.bytes.size)
+    }
+  } by {
+    header_is_readable(saved, start)
   }
 
   if not start.starts_with(magic) { fail :not_an_index }
@@ -139,13 +226,19 @@ pub fn Header.decode(start: [u8], file_size: Size) -> Header fails Refusal {
   star_count = Int(start.load_le32(20))
   end = counts_at + 4 * layout_for(star_count, neighbors).shard_count
   if start.size < end + checksum_size { fail :damaged }
+  prove start[..end + checksum_size][..end] == start[..end]
   if start.load_le32(end) != crc.crc32(0, start[..end]) { fail :damaged }
 
   // Anyone can write a right checksum, so all that the solver relies on is checked too.
   // Each section takes some bytes, so a short file can't ask for a long list of them.
   if star_count / section_stars > file_size { fail :damaged }
-  header =
-    Header.new(start.load_le64(8), neighbors, star_count, start[counts_at..end].load_le32s(n => n))
+  header = Header.of(start[..end + checksum_size])
+  prove every saved: Header {
+    if saved.bytes.is_prefix_of(start) and saved.file_size() == file_size { saved == header }
+  } by {
+    bytes_give_the_header(saved, header)
+  }
+
   if header.starts.last() != file_size { fail :damaged }
   header
 }
@@ -157,28 +250,60 @@ pub fn Header.place_of(self, section: Int) -> (Int, Int) {
   (@starts[section], @starts[section + 1] - @starts[section])
 }
 
-pub fn Header.seed_of(self, section: Int) -> u32 { @checksum +% u32.wrap(section) }
+pub fn Header.seed_of(self, section: Int) -> u32 {
+  @bytes.load_le32(@bytes.size - checksum_size) +% u32.wrap(section)
+}
+
+// Whether these bytes have the right size and checksum for a section, and only name patterns or
+// stars that there are.
+pub spec fn Header.is_section(self, section: Int, bytes: [u8]) -> Bool {
+  opaque
+
+  0 <= section < @starts.size - 1
+    and bytes.size == @starts[section + 1] - @starts[section]
+    and has_right_checksum(@seed_of(section), bytes)
+    and if section < @layout.shard_count {
+      @layout.is_shard(bytes) and @layout.count_of(bytes) == count_in(@bytes, section)
+    } else {
+      every at in 0..bytes.size / 4 - 1 { bytes.load_le32(4 * at) < @star_count }
+    }
+}
 
 pub fn Header.check_section(self, section: Int, bytes: [u8]) fails Refusal {
-  claim if succeeds { has_right_checksum(@seed_of(section), bytes) }
+  claim succeeds == @is_section(section, bytes)
 
+  proof unfold @is_section(section, bytes)
   end = bytes.size - checksum_size
   if end < 0 or bytes.size != @place_of(section).1 { fail :damaged }
   if bytes.load_le32(end) != crc.crc32(@seed_of(section), bytes[..end]) { fail :damaged }
 
-  is_sound = if section < @counts.size {
-    @layout.is_sound(bytes, @counts[section])
+  is_sound = if section < @layout.shard_count {
+    @layout.is_sound(bytes, @bytes.load_le32(counts_at + 4 * section))
   } else {
-    end == 0 or highest_number(bytes[..end]) < @star_count
+    are_below(bytes, bytes.size / 4 - 1, @star_count)
   }
 
   if not is_sound { fail :damaged }
 }
 
-simd fn highest_number(bytes: [u8]) -> u32 {
+// Whether the first so many 32-bit numbers are all below the limit.
+simd fn are_below(bytes: [u8], count: Size, limit: Int) -> Bool {
+  require 4 * count <= bytes.size
+  claim result == every at in 0..count { bytes.load_le32(4 * at) < limit }
+
   var highest = u32(0)
-  for at in 0..bytes.size / 4 { highest = max(highest, bytes.load_le32(4 * at)) }
-  highest
+  for at in 0..count {
+    invariant (at == 0 or highest < limit) == every i in 0..at { bytes.load_le32(4 * i) < limit }
+    invariant at > 0 or highest == 0
+
+    highest = max(highest, bytes.load_le32(4 * at))
+  }
+
+  count == 0 or highest < limit
+}
+
+pub fn Header.is_for(self, sky: Sky) -> Bool {
+  @sky_fingerprint == sky.fingerprint and @star_count == sky.stars.size
 }
 
 pub fn Header.check_sky(self, sky: Sky) fails Refusal {
@@ -192,7 +317,7 @@ pub fn Header.check_sky(self, sky: Sky) fails Refusal {
 // `rows` is the section that has the row of the slot's anchor.
 pub fn Header.check_slot(self, slot: Slot, rows: [u8], sky: Sky) fails Refusal {
   // An index of another sky is refused for that.
-  if @sky_fingerprint != sky.fingerprint or @star_count != sky.stars.size { return }
+  if not @is_for(sky) { return }
   if not @layout.belongs_in(slot, Sketch.of(@stars_of(slot.id, rows), sky.stars)) { fail :damaged }
 }
 
@@ -225,7 +350,7 @@ pub fn Draft.new(sky: Sky, neighbors: NeighborCount) -> Draft {
 
   counts = parallel.filled_by(layout.shard_count, shard => shards.count_in(batches, shard))
   if counts.sum() > max_patterns { fail TooManyPatterns {} }
-  header = Header.new(sky.fingerprint, neighbors, stars.size, counts.map(count => u32(count)))
+  header = Header.new(sky, neighbors, counts.map(count => u32(count)))
   Draft { header, neighborhoods, batches }
 }
 
@@ -277,8 +402,7 @@ pub fn Draft.section(self, section: Int) -> List<u8> {
     @rows_section(section - layout.shard_count)
   }
 
-  end = bytes.size - checksum_size
-  bytes.store_le32(end, crc.crc32(@header.seed_of(section), bytes[..end]))
+  seal(@header.seed_of(section), edit bytes)
   bytes
 }
 

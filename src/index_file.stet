@@ -21,7 +21,7 @@ const spare_hits = 4096
 
 pub fn save(draft: Draft, path: Path) {
   io.save_or_print(path, write => {
-    write(draft.header.encode())
+    write(draft.header.bytes)
     count = draft.header.section_count()
     for first in 0..count by sections_at_once {
       sections =

@@ -19,7 +19,7 @@ pub fn random_sky(count: sky.StarCount, seed: Int) -> Sky {
 
 pub fn index_bytes(sky: Sky, neighbors: NeighborCount) -> List<u8> {
   draft = Draft.new(sky, neighbors) catch _ { panic("a small index fits") }
-  var file = draft.header.encode()
+  var file = copy draft.header.bytes
   for section in 0..draft.header.section_count() { file.append(draft.section(section)) }
   file
 }

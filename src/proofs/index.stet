@@ -1,0 +1,43 @@
+// The lemmas behind the claims in index.stet.
+part of index
+
+// Whether a file of this size, which starts with these bytes, passes the checks on its header's.
+spec fn is_readable(start: [u8], file_size: Int, header_size: Int) -> Bool {
+  28 <= header_size <= start.size
+    and start.starts_with(magic)
+    and start[7] == version
+    and 3 <= start.load_le32(16) <= 32
+    and header_size == 28 + 4 * layout_for(start.load_le32(20), start.load_le32(16)).shard_count
+    and start.load_le32(header_size - 4) == crc.crc32_of(0, start[..header_size - 4])
+    and Int(start.load_le32(20)) / section_stars <= file_size
+}
+
+proof fn header_is_readable(header: Header, start: [u8]) {
+  require header.bytes.is_prefix_of(start)
+  claim is_readable(start, header.file_size(), header.bytes.size)
+
+  end = header.bytes.size - 4
+  prove start[..end] == header.bytes[..end]
+  prove start.load_le32(16) == header.bytes.load_le32(16)
+  prove start.load_le32(20) == header.bytes.load_le32(20)
+  starts_rise(header, 0, header.starts.size - 1)
+}
+
+proof fn starts_rise(header: Header, first: Int, last: Int) {
+  require 0 <= first <= last < header.starts.size
+  claim header.starts[first] + 4 * (last - first) <= header.starts[last]
+  decreases last - first
+
+  if first < last {
+    starts_rise(header, first, last - 1)
+    prove section_size(header.bytes, header.layout, header.width, last - 1) >= 4
+  }
+}
+
+proof fn bytes_give_the_header(a: Header, b: Header) {
+  require a.bytes == b.bytes
+  claim a == b
+
+  prove a.layout == b.layout and a.width == b.width and a.starts.size == b.starts.size
+  prove every section in 0..a.starts.size { a.starts[section] == b.starts[section] }
+}
