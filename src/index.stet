@@ -26,7 +26,7 @@ import ./first_version
 import ./grid { Grid }
 import ./quads { NeighborCount, Neighborhoods, Quad, Trio, Width }
 import ./shape { Shape }
-import ./shards { Batch, Hit, Layout, Slot }
+import ./shards { Batch, Hit, Layout, Pattern, Slot }
 import ./sketch { Sketch, Spacing, Window }
 import ./sky { Direction, Sky, StarCount }
 
@@ -73,6 +73,7 @@ pub type Header {
   claim @layout == layout_for(@star_count, @neighbors)
   claim @width == quads.width_for(@star_count, @neighbors)
     and @trio_count == quads.trio_count(@width)
+  claim @layout.id_count == @star_count * @trio_count
   claim @pattern_count == range_list(0, @layout.shard_count).sum(shard => count_in(@bytes, shard))
 
   // The sections come one after another, straight after the header.
@@ -337,11 +338,23 @@ pub proof fn a_changed_byte_is_noticed(seed: u32, bytes: [u8], at: Int, byte: u8
 
 // An index whose patterns have been found. Its sections can then be made a few at a time.
 pub type Draft { pub readonly header: Header, neighborhoods: Neighborhoods, batches: List<Batch> }
+  claim @neighborhoods.rows.size == @header.star_count * @header.width
+  claim every star in @neighborhoods.rows { star < @header.star_count }
+  claim every batch in @batches { batch.has_ids_below(@header.layout.id_count) }
+  claim every shard in 0..@header.layout.shard_count {
+    count_in(@header.bytes, shard) == shards.total_for(@batches, shard)
+  }
 
 pub fn Draft.new(sky: Sky, neighbors: NeighborCount) -> Draft {
+  claim if succeeds {
+    result.header.is_for(sky) and result.header.neighbors == neighbors
+  }
+
   stars = sky.stars
-  neighborhoods = Neighborhoods.of_stars(Grid.new(stars), neighbors)
   layout = layout_for(stars.size, neighbors)
+  neighborhoods = Neighborhoods.of_stars(Grid.new(stars), neighbors)
+  if neighborhoods.rows.any(star => star >= stars.size) { panic("a neighbor is one of the stars") }
+
   anchors_each = shards.max_batch_ids / max(quads.trio_count(neighborhoods.width), 1)
   batches = parallel.filled_by(stars.size.ceil_div(anchors_each), batch => {
     first = batch * anchors_each
@@ -362,12 +375,17 @@ fn batch_of(
   first: Int,
   end: Int,
 ) -> Batch {
+  require 0 <= first <= end <= stars.size
+  require layout.id_count == stars.size * quads.trio_count(neighborhoods.width)
+  claim result.has_ids_below(layout.id_count)
+
   trio_count = quads.trio_count(neighborhoods.width)
-  var spacing = Spacing.new(), trios = List<Trio>()
-  var offsets = List<u16>(), sketches = List<Sketch>()
+  var spacing = Spacing.new(), offsets = List<u16>(), sketches = List<Sketch>()
   offsets.reserve((end - first) * trio_count)
   sketches.reserve((end - first) * trio_count + 8)
   for anchor in first..end {
+    invariant every offset in offsets { first * trio_count + offset < layout.id_count }
+
     if anchor + 1 < end {
       for star in neighborhoods.row(u32(anchor + 1)) {
         stars.prefetch(star)
@@ -375,82 +393,163 @@ fn batch_of(
       }
     }
 
-    row = neighborhoods.row(u32(anchor))
-    neighborhoods.list_trios(u32(anchor), edit trios)
-
-    // Four stars that are all in one place have no shape, and then so is the third nearest.
-    if row.size >= 3 and sky.distance(stars[anchor], stars[row[2]]) == 0.0 {
-      trios.retain(trio => {
-        Shape.of(quads.corners(quads.quad_of(u32(anchor), row, trio), stars)) is not none
-      })
-    }
-
-    spacing.measure(stars, u32(anchor), row)
+    trios = trios_of(u32(anchor), neighborhoods, stars)
+    spacing.measure(stars, u32(anchor), neighborhoods.row(u32(anchor)))
     spacing.add_sketches(trios, edit sketches)
     offset = u16((anchor - first) * trio_count)
-    for trio in trios { offsets.push(offset +% trio) }
+    prove (anchor + 1) * trio_count <= layout.id_count
+    for trio in trios {
+      invariant every each in offsets { first * trio_count + each < layout.id_count }
+
+      offsets.push(offset +% trio)
+    }
   }
 
   Batch.new(layout, first * trio_count, offsets, sketches)
 }
 
-pub fn Draft.section(self, section: Int) -> List<u8> {
-  layout = @header.layout
-  var bytes = if section < layout.shard_count {
-    layout.build_shard(@batches, section, checksum_size)
-  } else {
-    @rows_section(section - layout.shard_count)
+// Chooses the patterns that a star anchors.
+fn trios_of(anchor: u32, neighborhoods: Neighborhoods, stars: [Direction]) -> List<Trio> {
+  claim every trio in result { trio < quads.trio_count(neighborhoods.width) }
+
+  var trios = List<Trio>()
+  neighborhoods.list_trios(anchor, edit trios)
+
+  // Four stars that are all in one place have no shape, and then so is the third nearest.
+  row = neighborhoods.row(anchor)
+  if row.size >= 3 and sky.distance(stars[anchor], stars[row[2]]) == 0.0 {
+    trios.retain(
+      trio => Shape.of(quads.corners(quads.quad_of(anchor, row, trio), stars)) is not none
+    )
   }
 
-  seal(@header.seed_of(section), edit bytes)
+  trios
+}
+
+pub fn Draft.section(self, section: Int) -> List<u8> {
+  require 0 <= section < @header.section_count()
+  claim @header.is_section(section, result)
+
+  if section < @header.layout.shard_count {
+    @shard_section(section)
+  } else {
+    @rows_section(section)
+  }
+}
+
+fn Draft.shard_section(self, shard: Int) -> List<u8> {
+  require 0 <= shard < @header.layout.shard_count
+  claim @header.is_section(shard, result)
+
+  var bytes = @header.layout.build_shard(@batches, shard, checksum_size)
+  spec unsealed = bytes
+  seal(@header.seed_of(shard), edit bytes)
+  proof shards.spare_bytes_are_ignored(@header.layout, unsealed, bytes)
+  proof unfold @header.is_section(shard, bytes)
   bytes
 }
 
-fn Draft.rows_section(self, number: Int) -> List<u8> {
-  size = section_stars * @neighborhoods.width
-  rows = @neighborhoods.rows[number * size..].first_items(size)
-  var bytes = List.filled(4 * rows.size + checksum_size, u8(0))
-  for at, star in rows { bytes.store_le32(4 * at, star) }
+fn Draft.rows_section(self, section: Int) -> List<u8> {
+  require @header.layout.shard_count <= section < @header.section_count()
+  claim @header.is_section(section, result)
+
+  first = (section - @header.layout.shard_count) * section_stars
+  size = min(@header.star_count - first, section_stars) * @header.width
+  rows = @neighborhoods.rows[first * @header.width..][..size]
+  var bytes = List.filled(4 * size + checksum_size, u8(0))
+  for at, star in rows {
+    invariant bytes.size == 4 * size + checksum_size
+    invariant every i in 0..at { bytes.load_le32(4 * i) == rows[i] }
+
+    bytes.store_le32(4 * at, star)
+  }
+
+  spec unsealed = bytes
+  seal(@header.seed_of(section), edit bytes)
+  prove every i in 0..size { bytes.load_le32(4 * i) == unsealed.load_le32(4 * i) }
+  proof unfold @header.is_section(section, bytes)
   bytes
 }
 
 // A whole index in memory.
-pub type Index { pub readonly header: Header, sections: List<List<u8>> }
+pub type Index { pub readonly header: Header, pub readonly sections: List<List<u8>> }
+  claim @header.are_sections(@sections)
 
-// A section that has been checked.
-pub type Section { number: Int, bytes: List<u8> }
-
-pub fn Section.new(header: Header, number: Int, take bytes: List<u8>) -> Section fails Refusal {
-  header.check_section(number, bytes)
-  Section { number, bytes }
+pub spec fn Header.are_sections(self, sections: [List<u8>]) -> Bool {
+  sections.size == @starts.size - 1
+    and every number, section in sections { @is_section(number, section) }
 }
 
-pub fn Index.new(take header: Header, take sections: List<Section>, sky: Sky) -> Index
+// A file's sections, wherever the header says that they are.
+pub spec fn Header.sections_in(self, file: [u8]) -> [List<u8>] {
+  claim result.size == @starts.size - 1
+  claim every number, section in result { section == @section_in(file, number) }
+
+  range_list(0, @starts.size - 1).map(number => @section_in(file, number))
+}
+
+pub spec fn Header.section_in(self, file: [u8], number: Int) -> [u8] {
+  if 0 <= number < @starts.size - 1 {
+    file.slice(@starts[number], @starts[number + 1]) else []
+  } else {
+    []
+  }
+}
+
+// Whether the file is this header, then sections that pass their checks, and nothing more.
+pub spec fn Header.is_file(self, file: [u8]) -> Bool {
+  @bytes.is_prefix_of(file)
+    and file.size == @file_size()
+    and every number in 0..@starts.size - 1 { @is_section(number, @section_in(file, number)) }
+}
+
+// Each byte of an accepted file is in its header or in a section, whose checksum is right.
+pub proof fn every_byte_is_checked(header: Header, file: [u8], at: Int) {
+  require header.is_file(file), 0 <= at < file.size
+  claim at < header.bytes.size and has_right_checksum(0, file[..header.bytes.size])
+    or any section in 0..header.starts.size - 1 {
+      0 <= header.starts[section] <= at < header.starts[section + 1] <= file.size
+        and has_right_checksum(
+          header.seed_of(section),
+          file[header.starts[section]..header.starts[section + 1]],
+        )
+    }
+
+  if at >= header.bytes.size {
+    section = section_at(header, at, header.starts.size - 2)
+    starts_rise(header, section + 1, header.starts.size - 1)
+    starts_rise(header, 0, section)
+    unfold header.is_section(section, header.section_in(file, section))
+  }
+}
+
+pub fn Index.new(take header: Header, take sections: List<List<u8>>, sky: Sky) -> Index
     fails Refusal {
-  require sections.size == header.section_count()
-  require every at, section in sections { section.number == at }
-  claim if succeeds { result.header.sky_fingerprint == sky.fingerprint }
+  proved require header.are_sections(sections)
+  claim if succeeds {
+    result.header == header and result.sections == sections and header.is_for(sky)
+  }
 
   header.check_sky(sky)
-  var all = List<List<u8>>()
-  for section in take sections { all.push(take section.bytes) }
   for shard in 0..header.layout.shard_count {
-    for slot in header.layout.sample(all[shard], shard) {
-      header.check_slot(slot, all[header.rows_section_of(slot.id)], sky)
+    for slot in header.layout.sample(sections[shard], shard) {
+      header.check_slot(slot, sections[header.rows_section_of(slot.id)], sky)
     }
   }
 
-  Index { header, sections: all }
+  Index { header, sections }
 }
 
 pub fn Index.build(sky: Sky, neighbors: NeighborCount) -> Index {
+  claim if succeeds { result.header.is_for(sky) }
+
   draft = Draft.new(sky, neighbors)
   sections = parallel.filled_by(draft.header.section_count(), section => draft.section(section))
   Index { header: draft.header, sections }
 }
 
 pub fn Index.decode(file: [u8], sky: Sky) -> Index fails Refusal {
-  claim if succeeds { result.header.sky_fingerprint == sky.fingerprint }
+  claim if succeeds { result.header.is_for(sky) and result.is_read_from(file) }
 
   if is_first_version(file) {
     neighbors = first_version.check(file, sky)
@@ -458,12 +557,37 @@ pub fn Index.decode(file: [u8], sky: Sky) -> Index fails Refusal {
   }
 
   header = Header.decode(file, file.size)
-  sections = parallel.filled_by(header.section_count(), section => {
-    (at, size) = header.place_of(section)
-    Section.new(header, section, file[at..at + size])
-  })
+  copies = parallel.filled_by(header.section_count(), section => header.copy_section(file, section))
+  var sections = List<List<u8>>()
+  for number, section in take copies {
+    invariant sections.size == number
+    invariant every at, done in sections {
+      done == header.section_in(file, at) and header.is_section(at, done)
+    }
+
+    sections.push(section else fail :damaged)
+  }
 
   Index.new(header, sections, sky)
+}
+
+// A file of version 1 has a single checksum, and nothing is kept of its patterns.
+pub spec fn Index.is_read_from(self, file: [u8]) -> Bool {
+  if is_first_version(file) {
+    has_right_checksum(0, file)
+  } else {
+    @header.is_file(file) and @sections == @header.sections_in(file)
+  }
+}
+
+// Returns none if the section is damaged.
+fn Header.copy_section(self, file: [u8], section: Int) -> List<u8>? {
+  claim (result is not none) == @is_section(section, @section_in(file, section))
+  claim if result is some(bytes) { bytes == @section_in(file, section) }
+
+  (at, size) = @place_of(section)
+  @check_section(section, file[at..at + size]) catch _ { return none }
+  copy file[at..at + size]
 }
 
 // Refuses the index unless it's exactly the one that the sky gives. That takes about as long as
@@ -479,28 +603,148 @@ pub fn Index.audit(self, sky: Sky) fails Refusal {
 // A pattern that may be in the window at this position. It may be listed twice.
 pub data Candidate { window: u32, id: Int, stars: Quad }
 
+// The stars of the pattern that has this id, as the top of this file describes.
+pub spec fn Header.quad_in(self, rows: [u8], id: Int) -> Quad {
+  opaque
+
+  if not 0 <= id < @layout.id_count { return [0; 4] }
+  (anchor, trio) = (id / @trio_count, id % @trio_count)
+  row = 4 * @width * (anchor % section_stars)
+  [i, j, k] = quads.trios.places[trio]
+  [
+    u32(anchor),
+    rows.le32(row + 4 * i) else 0,
+    rows.le32(row + 4 * j) else 0,
+    rows.le32(row + 4 * k) else 0,
+  ]
+}
+
+pub spec fn Header.rows_section_for(self, id: Int) -> Int {
+  claim if 0 <= id < @layout.id_count { @layout.shard_count <= result < @starts.size - 1 }
+
+  @layout.shard_count + id / max(@trio_count, 1) / section_stars
+}
+
+// Whether the pattern is stored in these sections, in the shard and bucket that its sketch leads
+// to.
+pub spec fn Header.holds(self, sections: [List<u8>], pattern: Pattern) -> Bool {
+  shard = @layout.shard_for(pattern.sketch)
+  shard < sections.size and @layout.holds(sections[shard], pattern)
+}
+
+// What a lookup in these sections has to return.
+pub spec fn Header.is_lookup(
+  self,
+  sections: [List<u8>],
+  windows: [Window],
+  candidates: [Candidate],
+) -> Bool {
+  // It has every pattern that a full scan would find in a window.
+  is_complete = every number, window in windows {
+    every pattern: Pattern {
+      if @holds(sections, pattern) and window.has(pattern.sketch) {
+        any candidate in candidates { candidate.window == number and candidate.id == pattern.id }
+      }
+    }
+  }
+
+  // Each comes with its own stars, which are in the sky, and each window's come together.
+  is_complete
+    and (every candidate in candidates { @is_genuine(sections, candidate) })
+    and every j, candidate in candidates {
+      every i in 0..j { candidates[i].window <= candidate.window }
+    }
+}
+
+pub spec fn Header.is_genuine(self, sections: [List<u8>], candidate: Candidate) -> Bool {
+  section = @rows_section_for(candidate.id)
+  0 <= candidate.id < @layout.id_count
+    and 0 <= section < sections.size
+    and candidate.stars == @quad_in(sections[section], candidate.id)
+    and every star in candidate.stars { star < @star_count }
+}
+
 // Returns every pattern that's in one of the windows, and a few others, in the windows' order.
 pub fn Index.lookup(self, windows: [Window]) -> List<Candidate> {
+  claim @header.is_lookup(@sections, windows, result)
+
   layout = @header.layout
+  probes = layout.probes_for(windows)
   var hits = List<Hit>()
-  layout.search(@sections, 0, windows, layout.probes_for(windows), edit hits)
-  hits.map(hit => @header.candidate(hit, @sections[@header.rows_section_of(hit.id)]))
+  prove every shard in 0..layout.shard_count { layout.is_shard(@sections[shard]) } by {
+    unfold @header.is_section(shard, @sections[shard])
+  }
+
+  layout.search(@sections, 0, windows, probes, edit hits)
+  prove every number, window in windows {
+    every pattern: Pattern {
+      if @header.holds(@sections, pattern) and window.has(pattern.sketch) {
+        hits.has(Hit { window: u32.wrap(number), id: pattern.id }) and number <= 0xffff_ffff
+      }
+    }
+  } by {
+    prove every probe in probes {
+      if layout.covers(probe, pattern.sketch) { probe.shard == layout.shard_for(pattern.sketch) }
+    } by {
+      unfold layout.covers(probe, pattern.sketch)
+    }
+  }
+
+  var candidates = List<Candidate>()
+  candidates.reserve(hits.size)
+  for at, hit in hits {
+    invariant candidates.size == at
+    invariant every i, candidate in candidates {
+      candidate.window == hits[i].window
+        and candidate.id == hits[i].id
+        and @header.is_genuine(@sections, candidate)
+    }
+
+    candidates.push(@header.candidate(hit, @sections[@header.rows_section_of(hit.id)]))
+  }
+
+  candidates
 }
 
 inline fn Header.anchor_of(self, id: Int) -> Int { id / @trio_count }
 
 // The number of the section that has the row of a pattern's anchor.
 pub inline fn Header.rows_section_of(self, id: Int) -> Int {
+  claim result == @rows_section_for(id)
+
   @layout.shard_count + @anchor_of(id) / section_stars
 }
 
 inline fn Header.stars_of(self, id: Int, rows: [u8]) -> Quad {
+  claim if 0 <= id < @layout.id_count { result == @quad_in(rows, id) }
+
+  proof unfold @quad_in(rows, id)
   anchor = @anchor_of(id)
   row = rows[4 * @width * (anchor % section_stars)..]
-  [i, j, k] = quads.trios[id - anchor * @trio_count]
+  [i, j, k] = quads.trios.places[id - anchor * @trio_count]
   [u32(anchor), row.load_le32(4 * Int(i)), row.load_le32(4 * Int(j)), row.load_le32(4 * Int(k))]
 }
 
 pub inline fn Header.candidate(self, hit: Hit, rows: [u8]) -> Candidate {
+  proved require 0 <= hit.id < @layout.id_count, @is_section(@rows_section_for(hit.id), rows)
+  claim result.window == hit.window and result.id == hit.id
+  claim result.stars == @quad_in(rows, hit.id) and every star in result.stars { star < @star_count }
+
+  proof names_only_stars_in_the_sky(self, rows, hit.id)
   Candidate { window: hit.window, id: hit.id, stars: @stars_of(hit.id, rows) }
+}
+
+// An accepted shard only has ids below `id_count`, and each of those leads to stars that there are.
+pub proof fn names_only_stars_in_the_sky(header: Header, rows: [u8], id: Int) {
+  require 0 <= id < header.layout.id_count, header.is_section(header.rows_section_for(id), rows)
+  claim every star in header.quad_in(rows, id) { star < header.star_count }
+
+  id_has_its_parts(header, id)
+  (anchor, trio) = (id / header.trio_count, id % header.trio_count)
+  quads.trio_is_in_row(trio, header.width)
+  [i, j, k] = quads.trios.places[trio]
+  neighbor_is_in_the_sky(header, rows, anchor, i)
+  neighbor_is_in_the_sky(header, rows, anchor, j)
+  neighbor_is_in_the_sky(header, rows, anchor, k)
+  unfold header.quad_in(rows, id)
 }

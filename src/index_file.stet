@@ -3,7 +3,7 @@
 import cores
 import io
 import parallel
-import ./index { Candidate, Draft, Header, Index, Refusal, Section }
+import ./index { Candidate, Draft, Header, Index, Refusal }
 import ./shards { Hit, Probe, Slot }
 import ./sketch { Window }
 import ./sky { Sky }
@@ -42,7 +42,9 @@ pub fn load(path: Path, sky: Sky) -> Index {
 fn load_sections(file: io.File, header: Header, sky: Sky) -> Index {
   sections = cores.map(List.filled_by(header.section_count(), i => i), section => {
     (at, size) = header.place_of(section)
-    Section.new(header, section, file.read_exact(at, size) else fail Refusal.damaged)
+    bytes = file.read_exact(at, size) else fail Refusal.damaged
+    header.check_section(section, bytes)
+    bytes
   })
 
   Index.new(header, sections, sky)

@@ -23,7 +23,15 @@ pub type Place = u8 where it < 32
 pub type Trio = u16
 
 // Every three places in a row, tightest first. So a row of any width has the first so many.
-pub const trios: List<[Place; 3]> = list_trios()
+pub type TrioTable { pub readonly places: List<[Place; 3]> }
+  claim @places.size == trio_count(32)
+  claim every number, trio in @places { is_in_place(trio, number) }
+
+spec fn is_in_place(trio: [Place; 3], number: Int) -> Bool {
+  trio[0] < trio[1] < trio[2] and trio_count(trio[2]) <= number
+}
+
+pub const trios: TrioTable = list_trios()
 
 // For each 64 trios and each place, a bit for each of those trios that has the place.
 const trios_with: List<[u64; 32]> = mask_trios()
@@ -40,10 +48,27 @@ pub fn width_for(point_count: Size, count: NeighborCount) -> Width {
 
 pub fn trio_count(width: Width) -> Size { width * (width - 1) * (width - 2) / 6 }
 
+// The trios of a row only have places that are in it.
+pub proof fn trio_is_in_row(trio: Int, width: Width) {
+  require 0 <= trio < trio_count(width)
+  claim trio < trios.places.size and every place in trios.places[trio] { place < width }
+
+  counts_rise(width, 32)
+  if trios.places[trio][2] >= width { counts_rise(width, trios.places[trio][2]) }
+}
+
+proof fn counts_rise(narrow: Width, wide: Width) {
+  require narrow <= wide
+  claim trio_count(narrow) <= trio_count(wide) by { cases narrow, wide }
+}
+
 // Each point has a row of `width` neighbors, nearest first.
 pub data Neighborhoods { width: Width, rows: List<u32> }
 
 pub fn Neighborhoods.of_stars(stars: Grid, count: NeighborCount) -> Neighborhoods {
+  claim result.width == width_for(stars.points.size, count)
+  claim result.rows.size == stars.points.size * result.width
+
   points = stars.points
   width = width_for(points.size, count)
   var rows = List.filled(points.size * width, u32(0))
@@ -145,13 +170,15 @@ fn SpotNeighborhoods.find_row(edit self, spots: [Direction], spot: u32, edit sho
 pub inline fn Neighborhoods.row(self, point: u32) -> [u32] { @rows.chunk(point, @width) }
 
 pub inline fn quad_of(anchor: u32, row: [u32], trio: Trio) -> Quad {
-  [i, j, k] = trios[trio]
+  [i, j, k] = trios.places[trio]
   [anchor, row[i], row[j], row[k]]
 }
 
 // Replaces `found` with the trios that make quads with the anchor, tightest first. A quad that
 // several of its points could anchor is only given to the lowest-numbered, so none is listed twice.
 pub simd fn Neighborhoods.list_trios(self, anchor: u32, edit found: List<Trio>) {
+  claim every trio in found { trio < trio_count(@width) }
+
   row = @row(anchor)
   var places = [anchor; 32]
   places[..row.size].copy_from(row)
@@ -177,9 +204,21 @@ pub simd fn Neighborhoods.list_trios(self, anchor: u32, edit found: List<Trio>) 
   found.grow_to(count, 0)
   var size = 0
   for word in 0..count.ceil_div(64) {
+    invariant every trio in found { trio < count }
+
     var free = ~u64(0) >> max(64 * (word + 1) - count, 0)
+    prove every k in 0..64 {
+      if has_bit(free, k) { 64 * word + k < count }
+    } by {
+      top_bits_are_clear(max(64 * (word + 1) - count, 0), k)
+    }
+
     with_place = trios_with[word]
     for (place, missing) in rivals[..rival_count] {
+      invariant every k in 0..64 {
+        if has_bit(free, k) { 64 * word + k < count }
+      }
+
       var out_of_reach = u64(0)
       for other in 0..@width {
         out_of_reach |= if (missing >> other) & 1 == 1 { with_place[other] } else { 0 }
@@ -189,6 +228,12 @@ pub simd fn Neighborhoods.list_trios(self, anchor: u32, edit found: List<Trio>) 
     }
 
     while free != 0 {
+      invariant every k in 0..64 {
+        if has_bit(free, k) { 64 * word + k < count }
+      }
+
+      invariant every trio in found { trio < count }
+
       found[size] = u16(64 * word + masks.first_set_bit(free))
       size += 1
       free = masks.clear_first_set_bit(free)
@@ -198,24 +243,40 @@ pub simd fn Neighborhoods.list_trios(self, anchor: u32, edit found: List<Trio>) 
   found.truncate(size)
 }
 
+proof fn top_bits_are_clear(count: Int, bit: Int) {
+  require 0 <= count < 64, 0 <= bit < 64, has_bit(~u64(0) >> count, bit)
+  claim bit < 64 - count by bits
+}
+
 pub inline fn corners(quad: Quad, points: [Direction]) -> [Direction; 4] {
   [points[quad[0]], points[quad[1]], points[quad[2]], points[quad[3]]]
 }
 
-fn list_trios() -> List<[Place; 3]> {
-  var all = List<[Place; 3]>()
+fn list_trios() -> TrioTable {
+  var places = List<[Place; 3]>()
   for k in 2..32 {
+    invariant 6 * places.size == k * (k - 1) * (k - 2)
+    invariant every number, trio in places { is_in_place(trio, number) }
+
     for j in 1..k {
-      for i in 0..j { all.push([u8(i), u8(j), u8(k)]) }
+      invariant 6 * places.size == k * (k - 1) * (k - 2) + 3 * j * (j - 1)
+      invariant every number, trio in places { is_in_place(trio, number) }
+
+      for i in 0..j {
+        invariant 6 * places.size == k * (k - 1) * (k - 2) + 3 * j * (j - 1) + 6 * i
+        invariant every number, trio in places { is_in_place(trio, number) }
+
+        places.push([u8(i), u8(j), u8(k)])
+      }
     }
   }
 
-  all
+  TrioTable { places }
 }
 
 fn mask_trios() -> List<[u64; 32]> {
-  var words = List.filled(trios.size.ceil_div(64), [u64(0); 32])
-  for number, trio in trios {
+  var words = List.filled(trios.places.size.ceil_div(64), [u64(0); 32])
+  for number, trio in trios.places {
     for place in trio { words[number / 64][place] |= u64(1) << (number % 64) }
   }
 

@@ -161,7 +161,7 @@ inline fn Spacing.sorted_edges(self, chosen: [Trio]) -> [Row; 6] {
 
   var edges = [[F32(0); lanes]; 6]
   for lane in 0..lanes {
-    [i, j, k] = trios[chosen[min(lane, chosen.size - 1)]]
+    [i, j, k] = trios.places[chosen[min(lane, chosen.size - 1)]]
     edges[0][lane] = @to_anchor[i]
     edges[1][lane] = @to_anchor[j]
     edges[2][lane] = @to_anchor[k]

@@ -345,3 +345,47 @@ proof fn placed_pattern_is_held(
     unfold layout.holds(bytes, pattern)
   }
 }
+
+pub proof fn spare_bytes_are_ignored(layout: Layout, before: [u8], after: [u8]) {
+  require layout.is_shard(before), after.size == before.size
+  require every at in 0..layout.size_for(layout.count_of(before)) {
+    after.get(at) == before.get(at)
+  }
+
+  claim layout.is_shard(after) and layout.count_of(after) == layout.count_of(before)
+  claim every pattern: Pattern {
+    if layout.holds(before, pattern) { layout.holds(after, pattern) }
+  }
+
+  unfold layout.is_shard(before)
+  prove every at in 0..layout.size_for(layout.count_of(before)) { after[at] == before[at] }
+  prove layout.has_same_starts(after, before)
+  prove layout.count_of(after) == layout.count_of(before)
+  prove every at in 0..layout.count_of(before) {
+    layout.tag_in(after, at) == layout.tag_in(before, at)
+  }
+
+  prove every at in 0..layout.count_of(before) {
+    layout.reference_in(after, at) == layout.reference_in(before, at)
+  } by {
+    cases layout.reference_bytes
+    reference_is_kept(layout, before, after, at)
+  }
+
+  unfold layout.is_shard(after)
+  prove every pattern: Pattern {
+    if layout.holds(before, pattern) { layout.holds(after, pattern) }
+  } by {
+    bucket = layout.bucket_for(pattern.sketch)
+    prove bucket < layout.bucket_count() by { cases layout.bucket_bits }
+    starts_rise(layout, before, bucket + 1, layout.bucket_count())
+    unfold layout.holds(before, pattern)
+    unfold layout.holds(after, pattern)
+    prove every at in 0..layout.count_of(before) {
+      if layout.is_at(before, at, pattern) { layout.is_at(after, at, pattern) }
+    } by {
+      unfold layout.is_at(before, at, pattern)
+      unfold layout.is_at(after, at, pattern)
+    }
+  }
+}

@@ -41,3 +41,36 @@ proof fn bytes_give_the_header(a: Header, b: Header) {
   prove a.layout == b.layout and a.width == b.width and a.starts.size == b.starts.size
   prove every section in 0..a.starts.size { a.starts[section] == b.starts[section] }
 }
+
+// The section that has a byte, which is this one or an earlier one.
+spec fn section_at(header: Header, at: Int, section: Int) -> Int {
+  require 0 <= section < header.starts.size - 1, header.starts[0] <= at < header.starts[section + 1]
+  claim 0 <= result <= section and header.starts[result] <= at < header.starts[result + 1]
+  decreases section
+
+  if header.starts[section] <= at { section } else { section_at(header, at, section - 1) }
+}
+
+proof fn id_has_its_parts(header: Header, id: Int) {
+  require 0 <= id < header.layout.id_count
+  claim header.trio_count > 0 and 0 <= id / header.trio_count < header.star_count
+}
+
+proof fn neighbor_is_in_the_sky(header: Header, rows: [u8], anchor: Int, place: Int) {
+  spec section = header.layout.shard_count + anchor / section_stars
+
+  require 0 <= anchor < header.star_count,
+    0 <= place < header.width,
+    header.is_section(section, rows)
+
+  claim rows.le32(4 * header.width * (anchor % section_stars) + 4 * place) is some(star)
+    and star < header.star_count
+
+  unfold header.is_section(section, rows)
+  stars = min(header.star_count - anchor / section_stars * section_stars, section_stars)
+  prove rows.size == 4 * stars * header.width + 4
+  at = header.width * (anchor % section_stars) + place
+  prove anchor % section_stars + 1 <= stars
+  prove 0 <= at < stars * header.width
+  prove rows.load_le32(4 * at) < header.star_count
+}
