@@ -248,6 +248,16 @@ pub fn Header.section_count(self) -> Size { @starts.size - 1 }
 
 // Returns where a section starts in the file, and its size.
 pub fn Header.place_of(self, section: Int) -> (Int, Int) {
+  claim 0 <= section < @starts.size - 1
+  claim result.0 == @starts[section] and result.0 + result.1 == @starts[section + 1]
+  claim result.0 >= 0 and result.1 >= 4 and result.0 + result.1 <= @file_size()
+
+  proof if 0 <= section < @starts.size - 1 {
+    starts_rise(self, 0, section)
+    starts_rise(self, section, section + 1)
+    starts_rise(self, section + 1, @starts.size - 1)
+  }
+
   (@starts[section], @starts[section + 1] - @starts[section])
 }
 
@@ -496,10 +506,20 @@ pub spec fn Header.section_in(self, file: [u8], number: Int) -> [u8] {
   }
 }
 
+// Whether the file starts with this header, and has the size that it gives.
+pub spec fn Header.is_top_of(self, file: [u8]) -> Bool {
+  @bytes.is_prefix_of(file) and file.size == @file_size()
+}
+
+// Whether every byte of the file is under a checksum that's right.
+pub spec fn is_intact(file: [u8]) -> Bool {
+  is_first_version(file) and has_right_checksum(0, file)
+    or any header: Header { header.is_file(file) }
+}
+
 // Whether the file is this header, then sections that pass their checks, and nothing more.
 pub spec fn Header.is_file(self, file: [u8]) -> Bool {
-  @bytes.is_prefix_of(file)
-    and file.size == @file_size()
+  @is_top_of(file)
     and every number in 0..@starts.size - 1 { @is_section(number, @section_in(file, number)) }
 }
 

@@ -138,7 +138,11 @@ fn solve(
   (stars, header) = (Grid.new(sky.stars), copy index.header)
   var navigator = Navigator.new(sky, stars, header)
   solution = solve_saved(edit navigator, view, edit index, sky)
-  if solution.may_have_missed() { index.load(sky).audit(sky) }
+  if solution.may_have_missed() {
+    index.load(sky)
+    index.index().audit(sky)
+  }
+
   io.write_stdout(solution_text(solution, view.spots.size, options))
   if solution.fix is none { exit_lost } else { 0 }
 }
@@ -152,14 +156,15 @@ fn solve_saved(
   proved require identical(navigator.stars(), sky.stars[..])
   claim if succeeds and result.fix is some(fix) { is_borne_out(fix, view, sky.stars) }
 
-  if index.is_loaded() { return navigator.solve(view, index.load(sky)) }
+  if index.is_loaded() { return navigator.solve(view, index.index()) }
 
   solution = navigator.solve_with(
     view,
     scanned_lookups,
     windows => index.lookup(sky, windows),
   ) catch TooManyCandidates(_) {
-    return navigator.solve(view, index.load(sky))
+    index.load(sky)
+    return navigator.solve(view, index.index())
   }
 
   index.check(sky)

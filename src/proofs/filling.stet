@@ -2,7 +2,7 @@
 // so none is written over.
 part of shards
 
-proof fn shard_is_in_range(layout: Layout, sketch: Sketch) {
+pub proof fn shard_is_in_range(layout: Layout, sketch: Sketch) {
   claim layout.shard_for(sketch) < layout.shard_count
 }
 
