@@ -141,17 +141,17 @@ pub fn SavedIndex.open(path: Path, sky: Sky) -> SavedIndex {
   SavedIndex { header, file }
 }
 
-// In a sky that repeats itself, a large batch has so many candidates that it's quicker to load the
-// index and start with a small one.
-pub data TooManyCandidates {}
-
-pub fn SavedIndex.lookup(edit self, sky: Sky, windows: [Window]) -> List<Candidate> {
+// Returns none if the first batch has too many candidates. That happens in a sky that repeats
+// itself, where it's quicker to load the index and start with a small batch.
+pub fn SavedIndex.lookup(edit self, sky: Sky, windows: [Window]) -> List<Candidate>? {
   claim never uses files except [files.read]
   claim @header == old @header and @file.name == old @file.name
   claim every contents: List<u8> {
     if io.holds(@file.name, contents) and (old self).is_true_to(contents) {
       @is_true_to(contents)
-        and if succeeds { @header.is_lookup(@sections(contents), windows, result) }
+        and if succeeds and result is some(found) {
+          @header.is_lookup(@sections(contents), windows, found)
+        }
     }
   }
 
@@ -162,7 +162,7 @@ pub fn SavedIndex.lookup(edit self, sky: Sky, windows: [Window]) -> List<Candida
 
   candidates = scan(@file, @header, sky, windows)
   @is_checked = true
-  candidates else fail TooManyCandidates {}
+  candidates
 }
 
 pub fn SavedIndex.is_loaded(self) -> Bool { @loaded is not none }

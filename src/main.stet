@@ -6,12 +6,13 @@ import io
 import random
 import system
 import ./camera { Camera, FieldOfView, Jitter }
+import ./confirm
 import ./glimpse { Chance, Faults, Glimpse, SpeckCount }
 import ./grid { Grid }
-import ./index { Draft, Index, Refusal }
-import ./index_file { SavedIndex, TooManyCandidates }
+import ./index { Draft, Index, Refusal, is_intact }
+import ./index_file { SavedIndex }
 import ./lines
-import ./navigator { Navigator, Solution, is_borne_out }
+import ./navigator { Navigator, Poll, Solution, is_borne_out }
 import ./orientation { Angles, Orientation }
 import ./quads { NeighborCount }
 import ./sky { Sky, StarCount }
@@ -128,6 +129,13 @@ fn solve(
     }
   }
 
+  // No answer is given until every byte of the index has passed a checksum.
+  claim before io.write_stdout(_) {
+    every contents: List<u8> {
+      if io.holds(saved.path().display(), contents) { is_intact(contents) }
+    }
+  }
+
   sky = read_sky(sky_file)
   var index = SavedIndex.open(saved.path(), sky)
   view = read_glimpse(glimpse_file) catch e {
@@ -156,19 +164,62 @@ fn solve_saved(
   proved require identical(navigator.stars(), sky.stars[..])
   claim if succeeds and result.fix is some(fix) { is_borne_out(fix, view, sky.stars) }
 
-  if index.is_loaded() { return navigator.solve(view, index.index()) }
-
-  solution = navigator.solve_with(
-    view,
-    scanned_lookups,
-    windows => index.lookup(sky, windows),
-  ) catch TooManyCandidates(_) {
-    index.load(sky)
-    return navigator.solve(view, index.index())
+  claim index.file.name == old index.file.name
+  claim every contents: List<u8> {
+    if succeeds and io.holds(index.file.name, contents) and (old index).is_true_to(contents) {
+      is_intact(contents) and index.is_true_to(contents)
+    }
   }
 
-  index.check(sky)
-  solution
+  if not index.is_loaded() {
+    spots = view.directions()
+    var poll = navigator.open_poll(spots, view.camera.match_radius(), scanned_lookups)
+    if poll_saved(edit navigator, edit poll, edit index, sky) is some(solution) {
+      index.check(sky)
+      return solution
+    }
+
+    index.load(sky)
+  }
+
+  navigator.solve(view, index.index())
+}
+
+// Returns none if the first batch has too many candidates.
+fn poll_saved(
+  edit navigator: Navigator,
+  edit poll: Poll,
+  edit index: SavedIndex,
+  sky: Sky,
+) -> Solution? {
+  from constants
+  claim identical(navigator.stars(), (old navigator).stars())
+  claim if succeeds and result is some(solution) and solution.fix is some(fix) {
+    confirm.line_up(fix.pairs, fix.orientation, old poll.spots, navigator.stars(), old poll.radius)
+  }
+
+  claim index.file.name == old index.file.name
+  claim every contents: List<u8> {
+    if succeeds and io.holds(index.file.name, contents) and (old index).is_true_to(contents) {
+      index.is_true_to(contents)
+    }
+  }
+
+  while poll.next_batch() {
+    invariant identical(navigator.stars(), (old navigator).stars())
+    invariant identical(poll.spots, old poll.spots) and identical(poll.radius, old poll.radius)
+    invariant index.file.name == old index.file.name
+    invariant every contents: List<u8> {
+      if io.holds(index.file.name, contents) and (old index).is_true_to(contents) {
+        index.is_true_to(contents)
+      }
+    }
+
+    candidates = try index.lookup(sky, poll.windows())
+    if navigator.vote(edit poll, candidates) is some(solution) { return solution }
+  }
+
+  navigator.close(poll)
 }
 
 fn solution_text(solution: Solution, spot_count: Size, options: SolveOptions) -> Text {
@@ -189,6 +240,12 @@ fn solution_text(solution: Solution, spot_count: Size, options: SolveOptions) ->
 }
 
 fn run_trials(sky_file: cli.File, saved: cli.File, options: TrialsOptions) {
+  claim before io.write_stdout(_) {
+    every contents: List<u8> {
+      if io.holds(saved.path().display(), contents) { is_intact(contents) }
+    }
+  }
+
   sky = read_sky(sky_file)
   index = index_file.load(saved.path(), sky)
   stars = Grid.new(sky.stars)

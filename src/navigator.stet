@@ -62,26 +62,55 @@ pub fn Navigator.solve(edit self, glimpse: Glimpse, index: Index) -> Solution {
   claim if result.fix is some(fix) { is_borne_out(fix, glimpse, @stars()) }
   claim identical(@stars(), (old self).stars())
 
-  @solve_with(glimpse, min_batch, windows => index.lookup(windows))
-}
-
-// `lookup` is as `Index.lookup`. The size of the first batch makes no difference to the solution.
-pub fn Navigator.solve_with<E>(
-  edit self,
-  glimpse: Glimpse,
-  first_batch: Size,
-  lookup: fn([Window]) -> List<Candidate> fails E,
-) -> Solution fails E {
-  claim if succeeds and result.fix is some(fix) { is_borne_out(fix, glimpse, @stars()) }
-  claim identical(@stars(), (old self).stars())
-
   spots = glimpse.directions()
-  radius = glimpse.camera.match_radius()
-  var lookups: Size = 0
-  if not confirm.is_possible(spots.size, @checker.stars.points.size, radius) {
-    return Solution { fix: none, lookups }
+  var poll = @open_poll(spots, glimpse.camera.match_radius(), min_batch)
+  while poll.next_batch() {
+    if @vote(edit poll, index.lookup(poll.windows())) is some(solution) { return solution }
   }
 
+  @close(poll)
+}
+
+// One solve that's under way. Whoever has the index looks up each batch, and passes that to `vote`.
+pub type Poll {
+  pub readonly spots: [Direction],
+  pub readonly radius: F64,
+  // This is none if too few spots could match for there to be any use in searching.
+  survey: Survey?,
+  batch: Size,
+  lookups: Size = 0,
+  ballots: Map<[Int; 3], Ballot> = Map(),
+}
+
+// The size of the first batch makes no difference to the solution.
+pub fn Navigator.open_poll(self, spots: [Direction], radius: F64, first_batch: Size) -> Poll {
+  from spots
+  claim identical(result.spots, spots) and identical(result.radius, radius)
+
+  is_possible = confirm.is_possible(spots.size, @checker.stars.points.size, radius)
+  survey = if is_possible { Survey.new(spots, radius, @header.neighbors) } else { none }
+  Poll { spots, radius, survey, batch: first_batch }
+}
+
+// Returns false if there are no more quads to look up.
+pub fn Poll.next_batch(edit self) -> Bool {
+  edit survey = @survey else return false
+  survey.next_batch(@batch)
+}
+
+pub fn Poll.windows(self) -> [Window] { (@survey else return []).windows }
+
+// Counts the votes of a batch's candidates, and returns the solution if one is confirmed.
+pub fn Navigator.vote(edit self, edit poll: Poll, candidates: [Candidate]) -> Solution? {
+  from constants
+  claim identical(@stars(), (old self).stars())
+  claim identical(poll.spots, old poll.spots) and identical(poll.radius, old poll.radius)
+  claim if result is some(solution) and solution.fix is some(fix) {
+    confirm.line_up(fix.pairs, fix.orientation, poll.spots, @stars(), poll.radius)
+  }
+
+  survey = try poll.survey
+  (spots, radius) = (poll.spots, poll.radius)
   scene = Scene {
     spots,
     stars: @checker.stars.points,
@@ -89,32 +118,44 @@ pub fn Navigator.solve_with<E>(
     pattern_count: @header.pattern_count,
   }
 
-  var survey = Survey.new(spots, radius, @header.neighbors), ballots = Map<[Int; 3], Ballot>()
-  var batch = first_batch
-  while survey.next_batch(batch) {
-    candidates = lookup(survey.windows)
-    for group in candidates.chunks_by(candidate => candidate.window) {
-      window = Int(group[0].window)
-      for found in scene.matches(survey.quads[window], group) {
-        cell = found.orientation.cell(ballot_width)
-        edit ballot = ballots.get_or_insert(cell, Ballot { latest: found })
-        is_due = ballot.add_vote(found)
-        if is_due and @check(found, scene) is some(fix) {
-          return Solution { fix, lookups: lookups + window + 1 }
-        }
+  for group in candidates.chunks_by(candidate => candidate.window) {
+    window = Int(group[0].window)
+    for found in scene.matches(survey.quads[window], group) {
+      cell = found.orientation.cell(ballot_width)
+      edit ballot = poll.ballots.get_or_insert(cell, Ballot { latest: found })
+      is_due = ballot.add_vote(found)
+      if is_due and @check(found, scene) is some(fix) {
+        return Solution { fix, lookups: poll.lookups + window + 1 }
       }
     }
-
-    lookups += survey.quads.size
-    batch = (lookups / 2).round_up(min_batch).clamp(min_batch, max_batch)
   }
 
-  leaders = ballots.values().sorted_by(ballot => -ballot.votes)
+  poll.lookups += survey.quads.size
+  poll.batch = (poll.lookups / 2).round_up(min_batch).clamp(min_batch, max_batch)
+  none
+}
+
+// Gives the leading orientations a last check, once every quad has been looked up.
+pub fn Navigator.close(edit self, poll: Poll) -> Solution {
+  claim identical(@stars(), (old self).stars())
+  claim if result.fix is some(fix) {
+    confirm.line_up(fix.pairs, fix.orientation, poll.spots, @stars(), poll.radius)
+  }
+
+  (spots, radius) = (poll.spots, poll.radius)
+  scene = Scene {
+    spots,
+    stars: @checker.stars.points,
+    radius,
+    pattern_count: @header.pattern_count,
+  }
+
+  leaders = poll.ballots.values().sorted_by(ballot => -ballot.votes)
   for ballot in leaders.first_items(runners_up) {
-    if @check(ballot.latest, scene) is some(fix) { return Solution { fix, lookups } }
+    if @check(ballot.latest, scene) is some(fix) { return Solution { fix, lookups: poll.lookups } }
   }
 
-  Solution { fix: none, lookups }
+  Solution { fix: none, lookups: poll.lookups }
 }
 
 // Returns true if it's time to check the ballot.
