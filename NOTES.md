@@ -5,12 +5,13 @@
 - SPEC.md doesn't say what an index has to match. We take it to be the sky that it was built from. An index doesn't depend on the camera.
 - SPEC.md doesn't say what to do if two orientations both fit. That can happen in a hand-written sky that repeats itself, such as a grid or a ring. We report the first that's confirmed, and our estimate of luck assumes that stars are scattered or clustered, and not lined up.
 - SPEC.md doesn't say what "within tolerance" covers. We take it to be the five ratios and the size, so a lookup leaves out a pattern of the right shape that's too large or small to be laid over the spots.
+- SPEC.md doesn't say whether an index is "damaged" if its patterns were moved and its checksums put right. We say that it is, but finding one such pattern would make every solve several times slower. So a sample is checked whenever an index is read, and all of it before a craft is called lost.
 
 ## Rules that must always hold
 1. A lookup finds every stored pattern that a full scan would find within tolerance. Each votes at most once, and no others vote.
 2. I'm told an orientation only when enough different stars confirm it. Otherwise I'm told that the craft is still lost.
 3. A view of some other sky, or of nothing but specks, never gets an orientation.
-4. A damaged index, or one that was built from another sky, is refused.
+4. A damaged index, or one that was built from another sky, is refused. I'm never told that the craft is lost because a pattern is missing from the index or out of place.
 5. Turning the craft doesn't change how four stars are described.
 6. With ten thousand stars and about a million patterns, indexing takes seconds at most and a typical solve milliseconds, despite jitter, missing stars and false specks.
 7. A failed or interrupted command never leaves me half a file, and never overwrites the sky that it reads.

@@ -51,19 +51,34 @@ These were measured on four cores of a shared machine, whose times vary by half.
 
 `solve` checks the whole index, but only loads it if the first 512 lookups aren't enough. `trials` loads it, and runs on all cores.
 
-To say that it's still lost, the solver has to try every group of spots. That takes about 1 ms for 60 spots, 0.2 s for 650, and 7 s for the 2,400 in a 120-degree view. A view of a dense cluster can take minutes, since many wrong guesses have to be checked.
+To say that it's still lost, the solver has to try every group of spots. That takes about 1 ms for 60 spots, 0.2 s for 650, and 7 s for the 2,400 in a 120-degree view. Checking the whole index against the sky then adds about 20 ms for 10,000 stars, and 0.2 s for 100,000. A view of a dense cluster can take minutes, since many wrong guesses have to be checked.
 
 slow/study.sh times a study of the first two skies.
 
 ## What's proved
-- An orientation is only reported with at least 8 different stars, each paired with its own spot, which that orientation puts within the match radius of it. That rule is checked on every solve. The geometry that it uses, the radius and the higher bar for crowded views are only tested.
-- An index is only opened if it has the fingerprint of the sky that it's used with.
-- An index's header, and each of its sections, only passes its check if its checksum is right. Changing any one byte then makes that checksum wrong. That every section is checked before an answer is given is only tested.
+**Lookups.** A *sketch* is a pattern's quantised ratios and size, and a *window* is the range of sketches that a lookup asks for.
+- A lookup returns every stored pattern whose sketch is in the window, with that pattern's own stars. That holds in a loaded index, and while `solve` reads the file. "Stored" means in the bucket that its sketch leads to.
+- The proof stops at the window. That a pattern within tolerance has its sketch in the window is floating-point work, and only tested. So is the last step, which drops the extra candidates and lets each of the others vote once.
+
+**Building.**
+- A batch keeps every pattern that it's given, a shard holds every pattern of its batches in the right bucket, and writing its checksum disturbs none. These are three claims, and the code that joins them, chooses the patterns and sketches them is only tested.
+- Every section that's built passes the check that's made when it's read, and a header reads back as itself. Writing them out in order, and passing the sample below, are only tested. That neighbors are stars of the sky is checked on every build.
+
+**Accepting an index.** The claims about a file suppose that nothing changes it while it's read.
+- `solve` and `trials` print no answer until every byte of the index is under a checksum that's right. Changing any one byte of a header or a section makes its checksum wrong.
+- An index is only opened if it has the sky's fingerprint and number of stars, and an accepted one names only stars in that sky.
+
+**Fixes.**
+- `solve` only reports an orientation with at least 8 different stars of the sky that it read, each paired with its own spot, which that orientation puts within the match radius of it. The claim spells out that radius by itself. The rule is checked on every solve. The geometry that it uses, the printing of the answer and the higher bar for crowded views are only tested.
+
+## What's checked as it runs
+Anyone can put a checksum right, and checking that every pattern is in its place takes as long as indexing. So there are two checks, which are tested and not proved.
+- Whenever an index is read, two to eight patterns of each shard are worked out again from the sky. That refuses one whose patterns have been moved wholesale.
+- Before `solve` or `trials` calls a craft lost after any lookup, the whole index is compared with the one that the sky gives. An index with a few patterns out of place can still give a fix, which is confirmed against the sky itself.
 
 ## What's only tested
-- That a lookup finds every pattern that a full scan would.
 - That the solver's answers are, to the last bit, those of the plain version in src/plain_index.tests and src/plain_solver.tests, even in skies whose stars tie, coincide or crowd together.
 - That glimpses do get solved, accurately and quickly, and that specks, a mirror image or another sky leave the craft lost.
 - That shapes survive rotation, and that reading a sky, the groups and the searches for neighbors agree with plain versions.
-- That a saved index reads back, that one in the earlier format does too, that one which is cut short, out of order or names a star that isn't in the sky is refused, and that different skies get different fingerprints.
+- That a whole saved index reads back, that one in the earlier format does too, and that different skies get different fingerprints.
 - That a kill, a power loss or a failing disk never leaves half a file, and that `--out` never replaces the sky that's being read.
