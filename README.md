@@ -58,10 +58,11 @@ slow/study.sh times a study of the first two skies.
 ## What's proved
 **Lookups.** A *sketch* is a pattern's quantised ratios and size, and a *window* is the range of sketches that a lookup asks for.
 - A lookup returns every stored pattern whose sketch is in the window, with that pattern's own stars. That holds in a loaded index, and while `solve` reads the file. "Stored" means in the bucket that its sketch leads to.
-- The proof stops at the window. That a pattern within tolerance has its sketch in the window is floating-point work, and only tested. So is the last step, which drops the extra candidates and lets each of the others vote once.
+- The proof stops at the window. That a pattern within tolerance has its sketch in the window is floating-point work, and only tested.
+- Of a window's candidates that fit over the spots, each that's within tolerance is chosen to vote, once, and no other is. Laying them over the spots and counting the votes are only tested.
 
 **Building.**
-- A batch keeps every pattern that it's given, a shard holds every pattern of its batches in the right bucket, and writing its checksum disturbs none. These are three claims, and the code that joins them, chooses the patterns and sketches them is only tested.
+- A batch keeps every pattern that it's given, and an index holds every pattern of its batches, in the right shard and bucket. Choosing the patterns and sketching them are only tested.
 - Every section that's built passes the check that's made when it's read, and a header reads back as itself. Writing them out in order, and passing the sample below, are only tested. That neighbors are stars of the sky is checked on every build.
 
 **Accepting an index.** The claims about a file suppose that nothing changes it while it's read.

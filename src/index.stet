@@ -436,9 +436,25 @@ fn trios_of(anchor: u32, neighborhoods: Neighborhoods, stars: [Direction]) -> Li
   trios
 }
 
+// Whether the pattern was given to one of the draft's batches.
+pub spec fn Draft.has(self, pattern: Pattern) -> Bool {
+  any batch in @batches { batch.has(@header.layout, pattern) }
+}
+
+// Whether these bytes hold each of the draft's patterns that belongs in this section.
+pub spec fn Draft.is_held_by(self, section: Int, bytes: [u8]) -> Bool {
+  layout = @header.layout
+  every pattern: Pattern {
+    if @has(pattern) and layout.shard_for(pattern.sketch) == section {
+      layout.holds(bytes, pattern)
+    }
+  }
+}
+
 pub fn Draft.section(self, section: Int) -> List<u8> {
   require 0 <= section < @header.section_count()
   claim @header.is_section(section, result)
+  claim if section < @header.layout.shard_count { @is_held_by(section, result) }
 
   if section < @header.layout.shard_count {
     @shard_section(section)
@@ -449,7 +465,7 @@ pub fn Draft.section(self, section: Int) -> List<u8> {
 
 fn Draft.shard_section(self, shard: Int) -> List<u8> {
   require 0 <= shard < @header.layout.shard_count
-  claim @header.is_section(shard, result)
+  claim @header.is_section(shard, result) and @is_held_by(shard, result)
 
   var bytes = @header.layout.build_shard(@batches, shard, checksum_size)
   spec unsealed = bytes
@@ -564,8 +580,26 @@ pub fn Index.build(sky: Sky, neighbors: NeighborCount) -> Index {
   claim if succeeds { result.header.is_for(sky) }
 
   draft = Draft.new(sky, neighbors)
-  sections = parallel.filled_by(draft.header.section_count(), section => draft.section(section))
-  Index { header: draft.header, sections }
+  draft.index()
+}
+
+fn Draft.index(self) -> Index {
+  claim result.header == @header
+
+  // An index holds every pattern that it was given.
+  claim every pattern: Pattern {
+    if @has(pattern) { @header.holds(result.sections, pattern) }
+  }
+
+  sections = parallel.filled_by(@header.section_count(), section => @section(section))
+  prove every shard in 0..@header.layout.shard_count { @is_held_by(shard, sections[shard]) }
+  prove every pattern: Pattern {
+    if @has(pattern) { @header.holds(sections, pattern) }
+  } by {
+    shards.shard_is_in_range(@header.layout, pattern.sketch)
+  }
+
+  Index { header: @header, sections }
 }
 
 pub fn Index.decode(file: [u8], sky: Sky) -> Index fails Refusal {

@@ -6,7 +6,7 @@ import ./first_version
 import ./index { Candidate }
 import ./orientation { Orientation, Sighting }
 import ./quads { Quad }
-import ./shape { Shape, whole }
+import ./shape { Shape, are_close, whole }
 import ./sketch { max_flat_span, max_tolerance, min_span_radii }
 import ./sky { Direction, distance }
 
@@ -46,16 +46,71 @@ fn Scene.within_tolerance(self, target: Target, fits: [(Candidate, Match)]) -> L
   // This comes to about two standard deviations of a ratio.
   tolerance = min(@radius / target.span, max_tolerance) * F64(whole)
   units = u16(tolerance.ceil().to_int() else panic("the tolerance is small"))
-  var order = List<(Int, Int, Int)>()
-  for at, (candidate, _) in fits {
-    shape = Shape.of(quads.corners(candidate.stars, @stars)) else continue
-    if not shape.is_within(units, wanted) { continue }
-    order.push((first_version.voting_rank(shape, wanted, units, @pattern_count), candidate.id, at))
+  @voters(fits, wanted, units).map(voter => fits[voter.at].1)
+}
+
+// A pattern that votes. `at` is its position among those that fit.
+type Voter { rank: Int, id: Int, at: Size }
+
+spec fn Scene.is_close(self, candidate: Candidate, wanted: Shape, tolerance: u16) -> Bool {
+  @shape_of(candidate) is some(stored) and are_close(stored, wanted, tolerance)
+}
+
+fn Scene.shape_of(self, candidate: Candidate) -> Shape? {
+  Shape.of(quads.corners(candidate.stars, @stars))
+}
+
+fn Scene.voters(self, fits: [(Candidate, Match)], wanted: Shape, tolerance: u16) -> List<Voter> {
+  // Each pattern that's within tolerance votes, no other does, and none votes twice.
+  claim every fit in fits {
+    if @is_close(fit.0, wanted, tolerance) {
+      any voter in result { voter.id == fit.0.id }
+    }
   }
 
-  order.sort()
-  order.dedup_by(((_, id, _)) => id)
-  order.map(((_, _, at)) => fits[at].1)
+  claim every voter in result { @is_voter(voter, fits, wanted, tolerance) }
+  claim are_different(result)
+
+  var voters = List<Voter>(), ids = Set<Int>()
+  for at, fit in fits {
+    invariant every i in 0..at {
+      if @is_close(fits[i].0, wanted, tolerance) { ids.has(fits[i].0.id) }
+    }
+
+    invariant every id: Int {
+      ids.has(id) == any voter in voters { voter.id == id }
+    }
+
+    invariant every voter in voters { @is_voter(voter, fits, wanted, tolerance) }
+    invariant are_different(voters)
+
+    stored = @shape_of(fit.0) else continue
+    if not stored.is_within(tolerance, wanted) or ids.has(fit.0.id) { continue }
+    ids.add(fit.0.id)
+    rank = first_version.voting_rank(stored, wanted, tolerance, @pattern_count)
+    voters.push(Voter { rank, id: fit.0.id, at })
+  }
+
+  voters.sort_by(voter => (voter.rank, voter.id))
+  voters
+}
+
+spec fn Scene.is_voter(
+  self,
+  voter: Voter,
+  fits: [(Candidate, Match)],
+  wanted: Shape,
+  tolerance: u16,
+) -> Bool {
+  voter.at < fits.size
+    and fits[voter.at].0.id == voter.id
+    and @is_close(fits[voter.at].0, wanted, tolerance)
+}
+
+spec fn are_different(voters: [Voter]) -> Bool {
+  every j, voter in voters {
+    every i in 0..j { voters[i].id != voter.id }
+  }
 }
 
 // Each of the six pairs among four things, followed by the other two.
