@@ -9,6 +9,7 @@ import ./samples { Oddity, odd_sky, random_sky }
 
 // A small sky and a wide camera see about as many stars at once as the defaults do.
 const wide = Camera { field_of_view: 60.0, jitter: 0.5 }
+const narrow = Camera { field_of_view: 15.0, jitter: 0.5 }
 const usual = Faults { missing: 0.1, specks: 5 }
 
 type Craft { sky: Sky, index: Index }
@@ -75,6 +76,21 @@ test "another sky, a mirror image or a cloud of specks leaves the craft lost" {
       solution = craft.solve(view)
       expect solution.fix is none and solution.lookups > 100
     }
+  }
+}
+
+fn equator_sky(seed: Int) -> Sky {
+  var rng = random.new(seed)
+  Sky.parse(List.filled_by(1000, _ => "{360.0 * rng.float()} 0\n").join(""))
+}
+
+test "another sky leaves the craft lost, though both have all their stars on the equator" {
+  (craft, other) = (craft_in(equator_sky(1)), equator_sky(2))
+  var rng = random.new(1)
+  for step in 0..12 {
+    truth =
+      Orientation.of(Angles { right_ascension: 30.0 * F64(step), declination: 0.0, roll: 40.0 })
+    expect craft.solve(Glimpse.simulate(other.stars, truth, narrow, usual, edit rng)).fix is none
   }
 }
 
