@@ -5,7 +5,7 @@ import ./orientation { Angles, Orientation }
 import ./quads
 import ./plain_index { PlainIndex }
 import ./plain_solver { Answer }
-import ./samples { Oddity, odd_sky, random_sky }
+import ./samples { Feature, Oddity, odd_sky, random_sky, sky_with }
 
 // A small sky and a wide camera see about as many stars at once as the defaults do.
 const wide = Camera { field_of_view: 60.0, jitter: 0.5 }
@@ -92,6 +92,32 @@ test "another sky leaves the craft lost, though both have all their stars on the
       Orientation.of(Angles { right_ascension: 30.0 * F64(step), declination: 0.0, roll: 40.0 })
     expect craft.solve(Glimpse.simulate(other.stars, truth, narrow, usual, edit rng)).fix is none
   }
+}
+
+// Two skies with the same features look alike from afar, so many wrong guesses hit some stars.
+fn expect_no_false_fix(features: [Feature], declination: F64) {
+  (craft, other) = (craft_in(sky_with(features, 1)), sky_with(features, 2))
+  var rng = random.new(1)
+  for _ in 0..8 {
+    (right_ascension, roll) = (360.0 * rng.float(), 360.0 * rng.float())
+    truth = Orientation.of(Angles { right_ascension, declination, roll })
+    expect craft.solve(Glimpse.simulate(other.stars, truth, narrow, usual, edit rng)).fix is none
+
+    own = Glimpse.simulate(craft.sky.stars, truth, narrow, usual, edit rng)
+    fix = craft.solve(own).fix else continue
+    expect fix.orientation.angle_to(truth).to_degrees() < 0.2
+  }
+}
+
+test "a belt of stars gives no false fix, whether it's straight, curved, thin or among others" {
+  declination = each(0.0, 45.0, 80.0)
+  belt = Feature.belt(each(500, 1200), declination, each(0.0, 0.02))
+  expect_no_false_fix([belt, :field(each(0, 3000))], declination)
+}
+
+test "clusters give no false fix, whatever their size" {
+  (count, stars_each) = each((300, 3), (100, 10), (50, 30))
+  expect_no_false_fix([:clusters(count, stars_each, each(0.02, 0.1, 0.5))], 0.0)
 }
 
 test "an orientation that never gets a quorum is still checked in the end" {

@@ -48,6 +48,31 @@ pub fn odd_sky(oddity: Oddity, count: Size, seed: Int) -> Sky {
   Sky.parse(text) catch e { panic("the angles are in range, but {e}") }
 }
 
+// A way to spread stars at random. Sizes are in degrees, and a spread is a standard deviation.
+pub type Feature =
+  | field(stars: Size)
+  | belt(stars: Size, declination: F64, spread: F64)
+  | clusters(count: Size, stars_each: Size, spread: F64)
+
+// Clusters are evenly spaced around the equator, from right ascension 0.
+pub fn sky_with(features: [Feature], seed: Int) -> Sky {
+  var rng = random.new(seed), text = ""
+  for feature in features {
+    match feature {
+      :field(stars) => text.add(sky_text(stars, rng.below(1 << 30)))
+      :belt(stars, declination, spread) => for _ in 0..stars {
+        text.add("{360.0 * rng.float()} {declination + spread * rng.normal()}\n")
+      }
+      :clusters(count, stars_each, spread) => for i in 0..count * stars_each {
+        right_ascension = 360.0 * F64(i % count) / F64(count) + spread * rng.normal()
+        text.add("{right_ascension.floor_mod(360.0)} {spread * rng.normal()}\n")
+      }
+    }
+  }
+
+  Sky.parse(text) catch e { panic("the angles are in range, but {e}") }
+}
+
 // Changes each shard of an index's file, and then gives it the right checksum.
 pub fn with_forged_shards(file: [u8], change: fn(Layout, edit [u8])) -> List<u8> {
   header = Header.decode(file, file.size) catch _ { panic("it's a real index") }
