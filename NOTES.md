@@ -3,7 +3,7 @@
 ## Open questions
 - SPEC.md doesn't say how many stars are "enough". We ask for at least 8, and for more when the view is so crowded or blurred that 8 could line up by luck.
 - SPEC.md doesn't say what an index has to match. We take it to be the sky that it was built from. An index doesn't depend on the camera.
-- SPEC.md doesn't say what to do if two orientations both fit. That can happen in a hand-written sky that repeats itself, such as a grid or a ring. We report the first that's confirmed, and our estimate of luck assumes that stars are scattered or clustered, and not lined up.
+- SPEC.md doesn't say what to do if two orientations both fit. That can happen in a hand-written sky that repeats itself, such as a grid or a ring. We report the first that's confirmed, even if another would fit more of the spots. In a grid, that's usually far from the truth. The alternative is to search on, and to say that the craft is lost if there's a rival, which would make every solve as slow as a lost one.
 - SPEC.md doesn't say what "within tolerance" covers. We take it to be the five ratios and the size, so a lookup leaves out a pattern of the right shape that's too large or small to be laid over the spots.
 - SPEC.md doesn't say whether an index is "damaged" if its patterns were moved and its checksums put right. We say that it is, but finding one such pattern would make every solve several times slower. So a sample is checked whenever an index is read, and all of it before a craft is called lost.
 
@@ -18,7 +18,7 @@
 
 ## Other rules
 - A spot confirms a star if it's within the match radius, which is 3.5 times the glimpse's stated jitter plus 0.2 pixels, as measured at the center of the view.
-- Beyond the four stars of a pattern, there have to be so many that a wrong orientation would hit them less than once in a billion tries.
+- Beyond the four stars of a pattern, there have to be so many that a wrong orientation would hit them less than once in a billion tries. That's an estimate, from how crowded the sky is on average, around the spots, and along any line of stars through them.
 - Stars that are within two match radii of a confirming spot count as one.
 - If no orientation with three votes is confirmed, the 16 with the most votes are checked before the navigator gives up.
 - The solver widens a lookup to at most 0.02 in each ratio, and skips four spots that span less than four match radii.

@@ -79,7 +79,7 @@ Anyone can put a checksum right, and checking that every pattern is in its place
 
 ## What's only tested
 - That the solver's answers are, to the last bit, those of the plain version in src/plain_index.tests and src/plain_solver.tests, even in skies whose stars tie, coincide or crowd together.
-- That glimpses do get solved, accurately and quickly, and that specks, a mirror image or another sky leave the craft lost.
+- That glimpses do get solved, accurately and quickly, and that specks, a mirror image or another sky leave the craft lost. Another sky is also tried with its stars in belts and clusters.
 - That shapes survive rotation, and that reading a sky, the groups and the searches for neighbors agree with plain versions.
 - That a whole saved index reads back, that one in the earlier format does too, and that different skies get different fingerprints.
 - That a kill, a power loss or a failing disk never leaves half a file, and that `--out` never replaces the sky that's being read.

@@ -1,7 +1,8 @@
 // Decides whether a guessed orientation is right, by checking it against every spot in view. A Fix
 // can only come from here, so however a guess was made, it's never reported without this check.
 
-import ./grid { Grid }
+import vectors { Vec3 }
+import ./grid { Gathered, Grid }
 import ./kd_tree { KdTree, Nearby }
 import ./orientation { Orientation, Sighting }
 import ./sky { Direction, distance }
@@ -17,6 +18,9 @@ const max_luck = 1e-9
 
 // How crowded the sky is around a spot is measured out to this many match radii.
 const crowd_radii = 8.0
+
+// A line of stars through a spot is looked for among this many of the nearest.
+const line_sample = 9
 
 // A right guess usually settles in two or three fits.
 const max_fits = 50
@@ -126,7 +130,58 @@ pub fn Checker.confirm(edit self, guess: Orientation, spots: [Direction], radius
   local_luck = F64(tally.near_misses) / (crowd_radii * crowd_radii)
   lucky_hits = max(usual_luck, local_luck)
   if not is_enough(tally.pairs.size, lucky_hits) { return none }
+  if not @beats_lines(tally, orientation, spots, radius) { return none }
   Fix { orientation, pairs: tally.pairs }
+}
+
+// A wrong guess that lays a line of spots along a line of stars hits more of them still.
+fn Checker.beats_lines(
+  edit self,
+  tally: Tally,
+  orientation: Orientation,
+  spots: [Direction],
+  radius: F64,
+) -> Bool {
+  // A line gives a hit for every `crowd_radii` near misses. Most fixes beat that with room to
+  // spare.
+  if is_enough(tally.pairs.size, 2.0 * (F64(tally.near_misses) / crowd_radii + 1.0)) { return true }
+
+  var lucky_hits = 0.0
+  for at in orientation.all_to_sky(spots) {
+    lucky_hits += luck_on_a_line(@offsets_around(at), radius)
+  }
+
+  is_enough(tally.pairs.size, lucky_hits)
+}
+
+// Returns the way from a place to each of its `line_sample` nearest stars, nearest first.
+fn Checker.offsets_around(edit self, at: Direction) -> List<Vec3<F64>> {
+  // In an even sky, this reaches four times as many as are needed.
+  reach = 4.0 * (F64(line_sample) / F64(@stars.points.size)).sqrt()
+  var near = Gathered.new()
+  if @stars.gather(at, reach, edit near) {
+    var offsets = near.numbers().map(star => @stars.points[star] - at)
+    offsets.retain(offset => offset.length_squared() < reach * reach)
+    offsets.sort_by(offset => offset.length_squared())
+    if offsets.size >= line_sample { return offsets[..line_sample] }
+  }
+
+  @build_tree()
+  (@tree else panic("it was just built")).nearest(at, line_sample, edit @listed)
+  @listed.map(each => @stars.points[each.number] - at)
+}
+
+// The chance that a spot hits a star, if it's anywhere along the line that passes the most of the
+// stars at these offsets. Two can be in line with it by accident, so they don't count.
+fn luck_on_a_line(offsets: [Vec3<F64>], radius: F64) -> F64 {
+  others = offsets.filter(offset => offset.length() > 2.0 * radius)
+  farthest = others.last() else return 0.0
+  var most = 2
+  for along in others {
+    most = max(most, others.count(other => along.cross(other).length() <= radius * along.length()))
+  }
+
+  F64(most - 2) * radius / farthest.length()
 }
 
 // Returns false if there's no use in searching, since it wouldn't be enough for every spot to
@@ -232,11 +287,15 @@ inline fn Checker.crowd_around(edit self, spot: Size, at: Direction, radius: F64
 
 // Of stars that tie, the nearest is the first that the tree finds.
 fn Checker.crowd_by_tree(edit self, at: Direction, reach: F64) -> Crowd {
-  if @tree is none { @tree = KdTree.new(@stars.points) }
+  @build_tree()
   tree = @tree else panic("it was just built")
   tree.within(at, reach, edit @listed)
   nearest = @listed.min_by(near => near.distance_squared)?.number else 0
   Crowd { size: @listed.size, nearest, is_blurred: true }
+}
+
+fn Checker.build_tree(edit self) {
+  if @tree is none { @tree = KdTree.new(@stars.points) }
 }
 
 fn Tally.sightings(self, spots: [Direction], stars: [Direction]) -> List<Sighting> {

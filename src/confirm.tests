@@ -1,6 +1,7 @@
+import math
 import random
 import ./orientation { Angles }
-import ./samples { random_sky }
+import ./samples { Feature, random_sky, sky_with }
 import ./sky { Sky }
 
 const radius = 0.0005
@@ -68,6 +69,20 @@ test "in a dense cluster, a wrong roll isn't confirmed by the stars that it happ
   expect pair_up(wrong, spots, stars).pairs.size > 25
   expect confirm(wrong, spots, stars) is none
   expect confirm(rolled(0.0), spots, stars) is not none
+}
+
+// A spot on the equator hits any star that's within a radius on either side of it.
+test "luck along a line is about what the line gives, and next to none among scattered stars" {
+  chance = 1.0 - (1.0 - 2.0 * radius / math.tau).powi(1000)
+  (feature, expected) = each((Feature.belt(1000, 0.0, 0.0), chance), (Feature.field(1000), 0.0))
+  stars = sky_with([feature], 1).stars
+  grid = Grid.new(stars)
+  var checker = Checker.new(grid), total = 0.0
+  for at in sky_with([:belt(500, 0.0, 0.0)], 2).stars {
+    total += luck_on_a_line(checker.offsets_around(at), radius)
+  }
+
+  expect (total / 500.0).is_near(expected, 0.2 * expected + 1e-5)
 }
 
 // This adds up the Poisson distribution's tail, which the code only bounds.

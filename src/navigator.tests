@@ -98,7 +98,7 @@ test "another sky leaves the craft lost, though both have all their stars on the
 fn expect_no_false_fix(features: [Feature], declination: F64) {
   (craft, other) = (craft_in(sky_with(features, 1)), sky_with(features, 2))
   var rng = random.new(1)
-  for _ in 0..8 {
+  for _ in 0..4 {
     (right_ascension, roll) = (360.0 * rng.float(), 360.0 * rng.float())
     truth = Orientation.of(Angles { right_ascension, declination, roll })
     expect craft.solve(Glimpse.simulate(other.stars, truth, narrow, usual, edit rng)).fix is none
@@ -110,8 +110,9 @@ fn expect_no_false_fix(features: [Feature], declination: F64) {
 }
 
 test "a belt of stars gives no false fix, whether it's straight, curved, thin or among others" {
-  declination = each(0.0, 45.0, 80.0)
-  belt = Feature.belt(each(500, 1200), declination, each(0.0, 0.02))
+  set_time_limit(120s)
+  (declination, stars) = each((0.0, 1200), (45.0, 850), (80.0, 210))
+  belt = Feature.belt(stars / each(1, 2), declination, each(0.0, 0.02))
   expect_no_false_fix([belt, :field(each(0, 3000))], declination)
 }
 

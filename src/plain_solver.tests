@@ -89,7 +89,8 @@ fn Scene.check(self, voter: Match) -> (Orientation, List<Pair>)? {
     (pairs, near_misses) = @pair_up(orientation, @spots)
     if earlier.has(pairs) {
       luck = max(@luck(@spots.size), F64(near_misses) / 64.0)
-      return if is_enough(pairs.size, luck) { (orientation, pairs) } else { none }
+      line_luck = min(F64(near_misses) / 4.0 + 2.0, @line_luck(orientation))
+      return if is_enough(pairs.size, max(luck, line_luck)) { (orientation, pairs) } else { none }
     }
 
     if earlier.size == 50 or is_hopeless(pairs.size, @luck(@spots.size)) { return none }
@@ -141,6 +142,24 @@ fn Scene.pair_up(self, orientation: Orientation, spots: [Direction]) -> (List<Pa
 
 fn Scene.luck(self, spots: Int) -> F64 {
   F64(spots) * F64(@stars.points.size) * @radius * @radius / 4.0
+}
+
+fn Scene.line_luck(self, orientation: Orientation) -> F64 {
+  var luck = 0.0, nearest = List<Nearby>()
+  for seen in @spots {
+    at = orientation.to_sky(seen)
+    @stars.nearest(at, 9, edit nearest)
+    ways = nearest
+      .map(near => @stars.points[near.number] - at)
+      .filter(way => way.length() > 2.0 * @radius)
+    in_line =
+      ways.map(a => ways.count(b => a.cross(b).length() <= @radius * a.length())).max() else 0
+    if in_line > 2 {
+      luck += F64(in_line - 2) * @radius / ways[ways.size - 1].length()
+    }
+  }
+
+  luck
 }
 
 fn is_enough(stars: Int, luck: F64) -> Bool {

@@ -54,7 +54,7 @@ pub type Feature =
   | belt(stars: Size, declination: F64, spread: F64)
   | clusters(count: Size, stars_each: Size, spread: F64)
 
-// Clusters are evenly spaced around the equator, from right ascension 0.
+// Clusters are on the equator. The first is at right ascension 0, and the rest are anywhere.
 pub fn sky_with(features: [Feature], seed: Int) -> Sky {
   var rng = random.new(seed), text = ""
   for feature in features {
@@ -63,9 +63,11 @@ pub fn sky_with(features: [Feature], seed: Int) -> Sky {
       :belt(stars, declination, spread) => for _ in 0..stars {
         text.add("{360.0 * rng.float()} {declination + spread * rng.normal()}\n")
       }
-      :clusters(count, stars_each, spread) => for i in 0..count * stars_each {
-        right_ascension = 360.0 * F64(i % count) / F64(count) + spread * rng.normal()
-        text.add("{right_ascension.floor_mod(360.0)} {spread * rng.normal()}\n")
+      :clusters(count, stars_each, spread) => for i in 0..count {
+        center = if i == 0 { 0.0 } else { 360.0 * rng.float() }
+        for _ in 0..stars_each {
+          text.add("{(center + spread * rng.normal()).floor_mod(360.0)} {spread * rng.normal()}\n")
+        }
       }
     }
   }

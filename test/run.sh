@@ -50,6 +50,13 @@ for seed in 1 2 3 4 5 6 7 8 9 10; do
   expect_text out "still lost"
 done
 
+# Nor does another ring of stars, though it's so dense that any turn along it hits most of them.
+for seed in 1 2; do
+  "$PROGRAM" sky --stars 1200 --seed $seed | awk '!/^#/ { print $1, 80 }' > ring$seed.txt
+done
+expect_exit 0 index ring1.txt --neighbors 7 -o ring.idx
+"$PROGRAM" glimpse ring2.txt --dec 80 | expect_exit 1 solve ring1.txt ring.idx -
+
 # An answer that can't be written is reported like any other trouble.
 expect_exit 0 glimpse sky.txt -o glimpse.txt
 if [ -w /dev/full ]; then
