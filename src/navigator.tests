@@ -121,6 +121,15 @@ test "clusters give no false fix, whatever their size" {
   expect_no_false_fix([:clusters(count, stars_each, each(0.02, 0.1, 0.5))], 0.0)
 }
 
+test "a tight cluster doesn't outweigh the stars around it" {
+  sky = sky_with([:field(600), :clusters(1, 60, 0.2)], 1)
+  var rng = random.new(1)
+  truth = Orientation.of(Angles { right_ascension: 0.0, declination: 0.0, roll: 30.0 })
+  view = Glimpse.simulate(sky.stars, truth, wide, usual, edit rng)
+  expect craft_in(sky).solve(view).fix is some(fix)
+    and fix.orientation.angle_to(truth).to_degrees() < 0.1
+}
+
 test "an orientation that never gets a quorum is still checked in the end" {
   // With three neighbors, each clump of four stars is one pattern, so there are only two votes.
   sky = Sky.parse("0 0\n4 1\n1 3\n2.5 -1\n20 20\n23 19\n21 17\n18 18.5\n")
