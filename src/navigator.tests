@@ -130,6 +130,20 @@ test "a tight cluster doesn't outweigh the stars around it" {
     and fix.orientation.angle_to(truth).to_degrees() < 0.1
 }
 
+test "a clear view is still solved with any cluster in it, whether of stars or of specks" {
+  cluster = Feature.clusters(1, each(8, 30, 100, 400), each(0.0, 0.2, 1.0, 4.0))
+  seen = sky_with([:field(600), cluster], 1)
+  craft = craft_in(each(seen, sky_with([:field(600)], 1)))
+  var rng = random.new(1)
+  for right_ascension in [0.0, 20.0] {
+    truth = Orientation.of(Angles { right_ascension, declination: 0.0, roll: 30.0 })
+    view = Glimpse.simulate(seen.stars, truth, wide, usual, edit rng)
+    fix = craft.solve(view).fix else panic("it's still lost")
+    expect fix.orientation.angle_to(truth).to_degrees() < 0.1
+    expect_confirmed(fix, craft.sky, view)
+  }
+}
+
 test "an orientation that never gets a quorum is still checked in the end" {
   // With three neighbors, each clump of four stars is one pattern, so there are only two votes.
   sky = Sky.parse("0 0\n4 1\n1 3\n2.5 -1\n20 20\n23 19\n21 17\n18 18.5\n")
