@@ -20,6 +20,7 @@
 - A spot confirms a star if it's within the match radius, which is 3.5 times the glimpse's stated jitter plus 0.2 pixels, as measured at the center of the view.
 - Beyond the four stars of a pattern, there have to be so many that a wrong orientation would hit them less than once in a billion tries. That's an estimate, from how crowded the sky is on average, around the spots, and along any line of stars through them.
 - Stars that are within two match radii of a confirming spot count as one.
+- A spot is in a cluster if the spots within 8 match radii of it number more than 8, plus three times what an even sky would put there. Clustered spots are searched last, and they're only counted or listed if the other spots aren't enough.
 - If no orientation with three votes is confirmed, the 16 with the most votes are checked before the navigator gives up.
 - The solver widens a lookup to at most 0.02 in each ratio, and skips four spots that span less than four match radii.
 - In `trials`, an answer is wrong if it puts a corner of the view more than two match radii from where it was. Wrong and lost trials don't change the exit code. The times leave out loading and simulating. The rest of the report is the same on any number of cores.

@@ -34,7 +34,7 @@ Leave out the angles for a random tumble. A glimpse of nothing but specks leaves
 1. **Patterns** (src/quads.stet, src/shape.stet). Each star is grouped with every three of its 11 nearest neighbors. A group's shape is its five shorter distances divided by its longest.
 2. **Buckets** (src/sketch.stet, src/shards.stet). Each ratio is quantised to 24 cells of 8 steps. The five cells are hashed to a bucket, and the group's size moves it along from there. A lookup probes every cell and size that the camera's jitter could have moved the group into. A bucket only holds each pattern's steps and a number that leads to its stars, so the exact shape is worked out for the few that are close.
 3. **Votes** (src/survey.stet, src/matching.stet, src/navigator.stet). The glimpse's spots are grouped by the same rule. A stored pattern that's within tolerance of four of them, and can be laid over them, votes for an orientation.
-4. **Confirming** (src/confirm.stet). An orientation with three votes is refined by least squares and checked against every spot. It takes at least 8 stars, and more where that many could line up by luck.
+4. **Confirming** (src/confirm.stet). An orientation with three votes is refined by least squares and checked against the spots, leaving out those in tight clusters (src/clusters.stet) unless they're needed. It takes at least 8 stars, and more where that many could line up by luck.
 
 The camera is a pinhole with a sensor of 1024 by 1024 pixels. It doesn't measure brightness. At roll 0, north is up and east is to the left, and a positive roll turns the camera clockwise.
 

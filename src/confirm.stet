@@ -75,16 +75,18 @@ pub fn Checker.spread(
   seeds: [Sighting],
   spots: [Direction],
   radius: F64,
+  left_out: [Size] = [],
 ) -> Orientation? {
   @surroundings.forget()
   center = (try seeds.first()).seen
-  gaps = spots.map(spot => distance(spot, center))
+  var gaps = spots.map(spot => distance(spot, center))
+  for spot in left_out { gaps[spot] = F64.infinity() }
   var reach = try seeds.map(seed => distance(seed.seen, center)).max_by(x => x)
   var orientation = try guess.refined(seeds)
   loop {
     reach = 2.0 * max(reach, radius)
     near = positions_within(gaps, reach)
-    if near.size == spots.size { return orientation }
+    if near.size + left_out.size >= spots.size { return orientation }
     tally = @pair_up(orientation, spots, near, radius)
     if is_hopeless(tally.pairs.size, average_luck(near.size, @stars.points.size, radius)) {
       return none
@@ -106,14 +108,20 @@ fn positions_within(gaps: [F64], reach: F64) -> List<Size> {
 }
 
 // Refines the guess, and returns it if enough of the spots then land within `radius` of a star.
-pub fn Checker.confirm(edit self, guess: Orientation, spots: [Direction], radius: F64) -> Fix? {
+pub fn Checker.confirm(
+  edit self,
+  guess: Orientation,
+  spots: [Direction],
+  radius: F64,
+  left_out: [Size] = [],
+) -> Fix? {
   claim if result is some(fix) {
     line_up(fix.pairs, fix.orientation, spots, @stars.points, radius)
   }
 
-  all = List<Size>.filled_by(spots.size, spot => spot)
-  var orientation = guess, tally = @pair_up(guess, spots, all, radius)
-  usual_luck = average_luck(spots.size, @stars.points.size, radius)
+  chosen = all_but(left_out, spots.size)
+  var orientation = guess, tally = @pair_up(guess, spots, chosen, radius)
+  usual_luck = average_luck(chosen.size, @stars.points.size, radius)
 
   // A fit has settled when its pairs repeat. They may take turns, if a spot is right at the radius.
   var earlier = List<List<Pair>>()
@@ -123,14 +131,14 @@ pub fn Checker.confirm(edit self, guess: Orientation, spots: [Direction], radius
     if is_hopeless(tally.pairs.size, usual_luck) { return none }
     earlier.push(tally.pairs)
     orientation = try orientation.refined(tally.sightings(spots, @stars.points))
-    tally = @pair_up(orientation, spots, all, radius)
+    tally = @pair_up(orientation, spots, chosen, radius)
   }
 
   // In a cluster, a wrong guess hits far more stars than the sky's average would suggest.
   local_luck = F64(tally.near_misses) / (crowd_radii * crowd_radii)
   lucky_hits = max(usual_luck, local_luck)
   if not is_enough(tally.pairs.size, lucky_hits) { return none }
-  if not @beats_lines(tally, orientation, spots, radius) { return none }
+  if not @beats_lines(tally, orientation, chosen.map(spot => spots[spot]), radius) { return none }
   Fix { orientation, pairs: tally.pairs }
 }
 
@@ -194,6 +202,21 @@ spec fn is_rising(xs: [Size]) -> Bool {
   every j in 0..xs.size {
     every i in 0..j { xs[i] < xs[j] }
   }
+}
+
+// Returns the numbers below `count` that aren't in `left_out`, which is in order.
+fn all_but(left_out: [Size], count: Size) -> List<Size> {
+  claim is_rising(result)
+
+  var kept = List<Size>(), skipped = 0
+  kept.reserve(count)
+  for number in 0..count {
+    invariant is_rising(kept) and every each in kept { each < number }
+
+    if left_out.get(skipped) == number { skipped += 1 } else { kept.push(number) }
+  }
+
+  kept
 }
 
 // Pairs each of the chosen spots, which are in order, with the nearest star, if that's within the

@@ -85,11 +85,12 @@ test "luck along a line is about what the line gives, and next to none among sca
   expect (total / 500.0).is_near(expected, 0.2 * expected + 1e-5)
 }
 
-// This adds up the Poisson distribution's tail, which the code only bounds.
+// This adds up the Poisson distribution's tail, which the code only bounds. A guess may get two
+// chances, with and without the clustered spots.
 test "enough stars are too many for luck, and not many more are asked for" {
   for lucky_hits in [0.001, 0.03, 0.5, 3.0, 40.0] {
     needed = List.filled_by(200, n => is_enough(n, lucky_hits)).find(true) else panic("200 will do")
-    expect chance_of_at_least(needed - 4, lucky_hits) < 1e-9
+    expect 2.0 * chance_of_at_least(needed - 4, lucky_hits) < 1e-9
     expect needed == 8 or chance_of_at_least(needed - 4 - 5, lucky_hits) > 1e-9
   }
 }

@@ -1,6 +1,7 @@
 // Solves a glimpse. Each pattern that matches four spots votes for an orientation. As soon as a few
 // agree, that orientation is checked, so a typical solve only looks up a handful of patterns.
 
+import ./clusters
 import ./confirm { Checker, Fix }
 import ./glimpse { Glimpse }
 import ./grid { Grid }
@@ -75,6 +76,7 @@ pub fn Navigator.solve(edit self, glimpse: Glimpse, index: Index) -> Solution {
 pub type Poll {
   pub readonly spots: [Direction],
   pub readonly radius: F64,
+  clustered: List<Size>,
   // This is none if too few spots could match for there to be any use in searching.
   survey: Survey?,
   batch: Size,
@@ -87,9 +89,14 @@ pub fn Navigator.open_poll(self, spots: [Direction], radius: F64, first_batch: S
   from spots
   claim identical(result.spots, spots) and identical(result.radius, radius)
 
-  is_possible = confirm.is_possible(spots.size, @checker.stars.points.size, radius)
-  survey = if is_possible { Survey.new(spots, radius, @header.neighbors) } else { none }
-  Poll { spots, radius, survey, batch: first_batch }
+  star_count = @checker.stars.points.size
+  if not confirm.is_possible(spots.size, star_count, radius) {
+    return Poll { spots, radius, clustered: [], survey: none, batch: first_batch }
+  }
+
+  clustered = clusters.clustered_spots(spots, radius, star_count)
+  survey = Survey.new(spots, radius, @header.neighbors, clustered)
+  Poll { spots, radius, clustered, survey, batch: first_batch }
 }
 
 // Returns false if there are no more quads to look up.
@@ -124,7 +131,7 @@ pub fn Navigator.vote(edit self, edit poll: Poll, candidates: [Candidate]) -> So
       cell = found.orientation.cell(ballot_width)
       edit ballot = poll.ballots.get_or_insert(cell, Ballot { latest: found })
       is_due = ballot.add_vote(found)
-      if is_due and @check(found, scene) is some(fix) {
+      if is_due and @check(found, scene, poll.clustered) is some(fix) {
         return Solution { fix, lookups: poll.lookups + window + 1 }
       }
     }
@@ -152,7 +159,9 @@ pub fn Navigator.close(edit self, poll: Poll) -> Solution {
 
   leaders = poll.ballots.values().sorted_by(ballot => -ballot.votes)
   for ballot in leaders.first_items(runners_up) {
-    if @check(ballot.latest, scene) is some(fix) { return Solution { fix, lookups: poll.lookups } }
+    if @check(ballot.latest, scene, poll.clustered) is some(fix) {
+      return Solution { fix, lookups: poll.lookups }
+    }
   }
 
   Solution { fix: none, lookups: poll.lookups }
@@ -167,7 +176,14 @@ fn Ballot.add_vote(edit self, voter: Match) -> Bool {
   true
 }
 
-fn Navigator.check(edit self, voter: Match, scene: Scene) -> Fix? {
-  guess = try @checker.spread(voter.orientation, scene.sightings(voter), scene.spots, scene.radius)
-  @checker.confirm(guess, scene.spots, scene.radius)
+// Clustered spots are only taken into account if the others aren't enough.
+fn Navigator.check(edit self, voter: Match, scene: Scene, clustered: [Size]) -> Fix? {
+  if @check_without(clustered, voter, scene) is some(fix) { return fix }
+  if clustered.is_empty() { none } else { @check_without([], voter, scene) }
+}
+
+fn Navigator.check_without(edit self, left_out: [Size], voter: Match, scene: Scene) -> Fix? {
+  (spots, radius) = (scene.spots, scene.radius)
+  guess = try @checker.spread(voter.orientation, scene.sightings(voter), spots, radius, left_out)
+  @checker.confirm(guess, spots, radius, left_out)
 }

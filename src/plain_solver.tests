@@ -12,20 +12,28 @@ pub data Answer { fix: (Orientation, List<Pair>)?, lookups: Int }
 
 type Match { orientation: Orientation, sightings: List<Sighting> }
 type Ballot { latest: Match, votes: Int = 0, next_check: Int = 3 }
-type Scene { spots: List<Direction>, stars: read KdTree, radius: F64 }
+
+// `clear` has the numbers of the spots that aren't in clusters.
+type Scene { spots: List<Direction>, clear: List<Int>, stars: read KdTree, radius: F64 }
 
 pub fn solve(index: PlainIndex, glimpse: Glimpse) -> Answer {
   stars = KdTree.new(index.sky.stars)
   spots = glimpse.directions()
   pixel = 2.0 * (glimpse.camera.field_of_view.to_radians() / 2.0).tan() / 1024.0
-  scene = Scene { spots, stars, radius: (3.5 * glimpse.camera.jitter + 0.2) * pixel }
+  radius = (3.5 * glimpse.camera.jitter + 0.2) * pixel
+  clear = List.filled_by(spots.size, spot => spot).filter(spot => {
+    company = spots.count(other => distance(other, spots[spot]) < 8.0 * radius)
+    F64(company) <= 8.0 + 48.0 * F64(stars.points.size) * radius * radius
+  })
+
+  scene = Scene { spots, clear, stars, radius }
   var lookups = 0, ballots = Map<[Int; 3], Ballot>()
   if not is_enough(min(spots.size, stars.points.size), scene.luck(spots.size)) {
     return Answer { fix: none, lookups }
   }
 
   rows = plain_index.rows_of(spots, index.neighbors)
-  for anchor in spots.sorted_indexes((a, b) => a.x > b.x) {
+  for anchor in spots.sorted_indexes((a, b) => a.x > b.x).sorted_by(spot => not clear.has(spot)) {
     for quad in plain_index.quads_at(rows, u32(anchor)) {
       lookups += 1
       for found in matches(corners(quad, spots), scene.radius, index) {
@@ -84,46 +92,50 @@ fn overlay(spots: [Direction], span: F64, stars: [Direction; 4], radius: F64) ->
 }
 
 fn Scene.check(self, voter: Match) -> (Orientation, List<Pair>)? {
-  var orientation = try @spread(voter), earlier = List<List<Pair>>()
+  @check_with(@clear, voter) else @check_with(List.filled_by(@spots.size, spot => spot), voter)
+}
+
+fn Scene.check_with(self, chosen: [Int], voter: Match) -> (Orientation, List<Pair>)? {
+  var orientation = try @spread(chosen, voter), earlier = List<List<Pair>>()
   loop {
-    (pairs, near_misses) = @pair_up(orientation, @spots)
+    (pairs, near_misses) = @pair_up(orientation, chosen)
     if earlier.has(pairs) {
-      luck = max(@luck(@spots.size), F64(near_misses) / 64.0)
-      line_luck = min(F64(near_misses) / 4.0 + 2.0, @line_luck(orientation))
+      luck = max(@luck(chosen.size), F64(near_misses) / 64.0)
+      line_luck = min(F64(near_misses) / 4.0 + 2.0, @line_luck(orientation, chosen))
       return if is_enough(pairs.size, max(luck, line_luck)) { (orientation, pairs) } else { none }
     }
 
-    if earlier.size == 50 or is_hopeless(pairs.size, @luck(@spots.size)) { return none }
+    if earlier.size == 50 or is_hopeless(pairs.size, @luck(chosen.size)) { return none }
     earlier.push(pairs)
-    orientation = try @refit(orientation, pairs, @spots)
+    orientation = try @refit(orientation, pairs)
   }
 }
 
-fn Scene.spread(self, voter: Match) -> Orientation? {
+fn Scene.spread(self, chosen: [Int], voter: Match) -> Orientation? {
   center = voter.sightings[0].seen
   var reach = try voter.sightings.map(seed => distance(seed.seen, center)).max_by(x => x)
   var orientation = try voter.orientation.refined(voter.sightings)
   loop {
     reach = 2.0 * max(reach, @radius)
-    near = @spots.filter(spot => distance(spot, center) <= reach)
-    if near.size == @spots.size { return orientation }
+    near = chosen.filter(spot => distance(@spots[spot], center) <= reach)
+    if near.size == chosen.size { return orientation }
     (pairs, _) = @pair_up(orientation, near)
     if is_hopeless(pairs.size, @luck(near.size)) { return none }
-    orientation = try @refit(orientation, pairs, near)
+    orientation = try @refit(orientation, pairs)
   }
 }
 
-fn Scene.refit(self, start: Orientation, pairs: [Pair], spots: [Direction]) -> Orientation? {
+fn Scene.refit(self, start: Orientation, pairs: [Pair]) -> Orientation? {
   start.refined(pairs.map(pair => Sighting {
-    seen: spots[pair.spot],
+    seen: @spots[pair.spot],
     star: @stars.points[pair.star],
   }))
 }
 
-fn Scene.pair_up(self, orientation: Orientation, spots: [Direction]) -> (List<Pair>, Int) {
+fn Scene.pair_up(self, orientation: Orientation, chosen: [Int]) -> (List<Pair>, Int) {
   var pairs = List<Pair>(), near_misses = 0, spoken_for = Set<u32>(), crowd = List<Nearby>()
-  for spot, seen in spots {
-    at = orientation.to_sky(seen)
+  for spot in chosen {
+    at = orientation.to_sky(@spots[spot])
     @stars.within(at, 8.0 * @radius, edit crowd)
     star = crowd.min_by(near => near.distance_squared)?.number else continue
     is_hit = distance(at, @stars.points[star]) <= @radius
@@ -144,10 +156,10 @@ fn Scene.luck(self, spots: Int) -> F64 {
   F64(spots) * F64(@stars.points.size) * @radius * @radius / 4.0
 }
 
-fn Scene.line_luck(self, orientation: Orientation) -> F64 {
+fn Scene.line_luck(self, orientation: Orientation, chosen: [Int]) -> F64 {
   var luck = 0.0, nearest = List<Nearby>()
-  for seen in @spots {
-    at = orientation.to_sky(seen)
+  for spot in chosen {
+    at = orientation.to_sky(@spots[spot])
     @stars.nearest(at, 9, edit nearest)
     ways = nearest
       .map(near => @stars.points[near.number] - at)

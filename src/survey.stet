@@ -11,6 +11,8 @@ pub type Survey {
   spots: [Direction],
   radius: F64,
   neighborhoods: SpotNeighborhoods,
+  // Spots are taken as anchors from the lowest rank up.
+  ranks: List<F64>,
   // The anchors that are still to come, from the last to the next. Most solves end at the first
   // anchor, so the others aren't sorted until it's done.
   waiting: List<Int>? = none,
@@ -20,11 +22,28 @@ pub type Survey {
   trios_done: Size = 0,
 }
 
-pub fn Survey.new(spots: [Direction], radius: F64, neighbors: NeighborCount) -> Survey {
-  var survey = Survey { spots, radius, neighborhoods: SpotNeighborhoods.new(spots, neighbors) }
+pub fn Survey.new(
+  spots: [Direction],
+  radius: F64,
+  neighbors: NeighborCount,
+  clustered: [Size] = [],
+) -> Survey {
+  from spots
 
-  // A spot near the edge has neighbors that are out of view, so start in the middle.
-  if spots.find_min_by(spot => -spot.x) is some(middle) { survey.start_on(u32(middle)) }
+  // A spot near the edge has neighbors that are out of view, so start in the middle, where x is
+  // highest. Clusters come last.
+  var ranks = spots.map(spot => -spot.x)
+  for spot in clustered { ranks[spot] += 1.0 }
+  first = ranks.find_min_by(rank => rank)
+
+  var survey = Survey {
+    spots,
+    radius,
+    neighborhoods: SpotNeighborhoods.new(spots, neighbors),
+    ranks,
+  }
+
+  if first is some(anchor) { survey.start_on(u32(anchor)) }
   survey
 }
 
@@ -50,7 +69,7 @@ pub fn Survey.next_batch(edit self, count: Size) -> Bool {
 
 fn Survey.next_anchor(edit self) -> Int? {
   if @waiting is none {
-    var anchors = @spots.sorted_indexes((a, b) => a.x > b.x)
+    var anchors = @ranks.sorted_indexes((a, b) => a < b)
     anchors.reverse()
     _ = anchors.pop()
     @waiting = anchors
