@@ -57,6 +57,22 @@ done
 expect_exit 0 index ring1.txt --neighbors 7 -o ring.idx
 "$PROGRAM" glimpse ring2.txt --dec 80 | expect_exit 1 solve ring1.txt ring.idx -
 
+# Takes the number of stars in a cluster and its width in degrees, and looks at another sky's.
+expect_lost_soon() {
+  for seed in 1 2; do
+    "$PROGRAM" sky --seed $seed | awk -v stars="$1" -v width="$2" '
+      NR > 1 && NR <= stars + 1 { print 83 + width * $1 / 360, width * $2 / 180; next }
+      { print }' > cluster$seed.txt
+  done
+  expect_exit 0 index cluster1.txt -o cluster.idx
+  started=$(date +%s)
+  "$PROGRAM" glimpse cluster2.txt --ra 83 --dec 0 | expect_exit 1 solve cluster1.txt cluster.idx -
+  [ $(($(date +%s) - started)) -le 30 ] || fail "$1 stars, $2 degrees wide, took over 30 seconds"
+}
+
+# A dense cluster gives thousands of wrong guesses, but they don't take minutes to rule out.
+expect_lost_soon 1000 1.5
+
 # An answer that can't be written is reported like any other trouble.
 expect_exit 0 glimpse sky.txt -o glimpse.txt
 if [ -w /dev/full ]; then
