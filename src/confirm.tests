@@ -132,3 +132,15 @@ test "spreading gives up on a pattern that the stars around it don't bear out" {
   spots = as_seen(clump + patch(600, 50.0, 3))
   expect checker.spread(rolled(0.0), seeds, spots, 10.0 * radius) is none
 }
+
+// What gets past spreading is fitted to every spot up to 50 times, and there are thousands of
+// guesses.
+test "spreading gives up on a wrong guess in a cluster of any density" {
+  (count, width) = each((300, 1.0), (1000, 1.5), (1000, 4.0), (2500, 8.0))
+  clump = patch(4, 0.2, each(3..8))
+  seeds = clump.map(star => Sighting { seen: rolled(0.0).to_camera(star), star })
+  stars = clump + patch(count, width, 1)
+  grid = Grid.new(stars)
+  var checker = Checker.new(grid)
+  expect checker.spread(rolled(0.0), seeds, as_seen(clump + patch(count, width, 2)), radius) is none
+}
