@@ -51,7 +51,7 @@ These were measured on four cores of a shared machine, whose times vary by half.
 
 `solve` checks the whole index, but only loads it if the first 512 lookups aren't enough. `trials` loads it, and runs on all cores.
 
-To say that it's still lost, the solver has to try every group of spots. That takes about 1 ms for 60 spots, 0.2 s for 650, and 7 s for the 2,400 in a 120-degree view. Checking the whole index against the sky then adds about 20 ms for 10,000 stars, and 0.2 s for 100,000. A view of a dense cluster can take minutes, since many wrong guesses have to be checked.
+To say that it's still lost, the solver has to try every group of spots. That takes about 1 ms for 60 spots, 0.2 s for 650, and 7 s for the 2,400 in a 120-degree view. Checking the whole index against the sky then adds about 20 ms for 10,000 stars, and 0.2 s for 100,000. Dense clusters and lines give many wrong guesses: it takes about 3 s for a cluster of 1,000 stars, and 12 s for 300 spots along a line.
 
 slow/study.sh times a study of the first two skies.
 

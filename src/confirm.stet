@@ -31,8 +31,9 @@ pub data Pair { spot: Size, star: u32 }
 pub type Fix { pub readonly orientation: Orientation, pub readonly pairs: List<Pair> }
   claim @pairs.size >= 8
 
-// `near_misses` counts the other stars around the spots.
-type Tally { pairs: List<Pair>, near_misses: Size }
+// `near_misses` counts the other stars around the spots, and `lucky_hits` is how many stars a wrong
+// guess would hit there.
+type Tally { pairs: List<Pair>, near_misses: Size, lucky_hits: F64 }
 
 // Checks guesses against one sky. It keeps its working space from one check to the next.
 pub type Checker {
@@ -88,10 +89,7 @@ pub fn Checker.spread(
     near = positions_within(gaps, reach)
     if near.size + left_out.size >= spots.size { return orientation }
     tally = @pair_up(orientation, spots, near, radius)
-    if is_hopeless(tally.pairs.size, average_luck(near.size, @stars.points.size, radius)) {
-      return none
-    }
-
+    if is_hopeless(tally.pairs.size, tally.lucky_hits) { return none }
     orientation = try orientation.refined(tally.sightings(spots, @stars.points))
   }
 }
@@ -121,23 +119,19 @@ pub fn Checker.confirm(
 
   chosen = all_but(left_out, spots.size)
   var orientation = guess, tally = @pair_up(guess, spots, chosen, radius)
-  usual_luck = average_luck(chosen.size, @stars.points.size, radius)
 
   // A fit has settled when its pairs repeat. They may take turns, if a spot is right at the radius.
   var earlier = List<List<Pair>>()
   while not earlier.has(tally.pairs) {
     // One that's still moving can have hundreds of stars on one side, and be wrong on the other.
     if earlier.size == max_fits { return none }
-    if is_hopeless(tally.pairs.size, usual_luck) { return none }
+    if is_hopeless(tally.pairs.size, tally.lucky_hits) { return none }
     earlier.push(tally.pairs)
     orientation = try orientation.refined(tally.sightings(spots, @stars.points))
     tally = @pair_up(orientation, spots, chosen, radius)
   }
 
-  // In a cluster, a wrong guess hits far more stars than the sky's average would suggest.
-  local_luck = F64(tally.near_misses) / (crowd_radii * crowd_radii)
-  lucky_hits = max(usual_luck, local_luck)
-  if not is_enough(tally.pairs.size, lucky_hits) { return none }
+  if not is_enough(tally.pairs.size, tally.lucky_hits) { return none }
   if not @beats_lines(tally, orientation, chosen.map(spot => spots[spot]), radius) { return none }
   Fix { orientation, pairs: tally.pairs }
 }
@@ -273,7 +267,10 @@ fn Checker.pair_up(
     }
   }
 
-  Tally { pairs, near_misses }
+  // In a cluster, a wrong guess hits far more stars than the sky's average would suggest.
+  local_luck = F64(near_misses) / (crowd_radii * crowd_radii)
+  lucky_hits = max(average_luck(chosen.size, @stars.points.size, radius), local_luck)
+  Tally { pairs, near_misses, lucky_hits }
 }
 
 inline fn Checker.speak_for(edit self, star: u32) {

@@ -99,13 +99,13 @@ fn Scene.check_with(self, chosen: [Int], voter: Match) -> (Orientation, List<Pai
   var orientation = try @spread(chosen, voter), earlier = List<List<Pair>>()
   loop {
     (pairs, near_misses) = @pair_up(orientation, chosen)
+    luck = max(@luck(chosen.size), F64(near_misses) / 64.0)
     if earlier.has(pairs) {
-      luck = max(@luck(chosen.size), F64(near_misses) / 64.0)
       line_luck = min(F64(near_misses) / 4.0 + 2.0, @line_luck(orientation, chosen))
       return if is_enough(pairs.size, max(luck, line_luck)) { (orientation, pairs) } else { none }
     }
 
-    if earlier.size == 50 or is_hopeless(pairs.size, @luck(chosen.size)) { return none }
+    if earlier.size == 50 or is_hopeless(pairs.size, luck) { return none }
     earlier.push(pairs)
     orientation = try @refit(orientation, pairs)
   }
@@ -119,8 +119,8 @@ fn Scene.spread(self, chosen: [Int], voter: Match) -> Orientation? {
     reach = 2.0 * max(reach, @radius)
     near = chosen.filter(spot => distance(@spots[spot], center) <= reach)
     if near.size == chosen.size { return orientation }
-    (pairs, _) = @pair_up(orientation, near)
-    if is_hopeless(pairs.size, @luck(near.size)) { return none }
+    (pairs, near_misses) = @pair_up(orientation, near)
+    if is_hopeless(pairs.size, max(@luck(near.size), F64(near_misses) / 64.0)) { return none }
     orientation = try @refit(orientation, pairs)
   }
 }
