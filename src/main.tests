@@ -110,6 +110,25 @@ test "solve says where the craft is pointing, from a file or from standard input
   })
 }
 
+// Aims a perfect camera at a sky that just fills its view. Returns the glimpse and what solve
+// prints.
+fn solve_patch(fov: F64, aim: Str) -> (Text, Text) {
+  var rng = random.new(1)
+  stars =
+    List.filled_by(40, _ => "{83.0 + fov * (rng.float() - 0.5)} {fov * (rng.float() - 0.5)}\n")
+  write_file("sky", stars.join(""))
+  expect run_command("index sky --neighbors 5 -o index").exit_code == 0
+  glimpse = run_command("glimpse sky {aim} --fov {fov} --jitter 0").stdout
+  (glimpse, run_command("solve sky index - --pairs", input: glimpse).stdout)
+}
+
+test "the narrowest camera's answer isn't rounded off its stars" with scenarios {
+  with_tool(() => {
+    (_, answer) = solve_patch(0.1, "--ra 83.00004 --dec 0.00004")
+    expect answer.starts_with("pointing at ra 83.000040 dec 0.000040 roll")
+  })
+}
+
 test "an index of version 1 still opens" with scenarios {
   with_glimpse(() => {
     write_file("older", PlainIndex.new(Sky.parse(sky_text(150, 1)), 5).first_version_file())
