@@ -129,6 +129,30 @@ test "the narrowest camera's answer isn't rounded off its stars" with scenarios 
   })
 }
 
+// Both an answer and a glimpse's truth have two words before their angles.
+fn orientation_in(text: Str) -> Orientation {
+  words = text.words().list()
+  [right_ascension, declination, roll] =
+    [3, 5, 7].filter_map(at => words[at].to_float()) else panic("it has three angles")
+  Orientation.of(Angles { right_ascension, declination, roll })
+}
+
+test "with any camera, the angles as printed put each listed spot on its star" with scenarios {
+  fov = each(0.1, 0.3, 0.5, 2.0, 5.0, 90.0)
+  with_tool(() => {
+    (glimpse, answer) = solve_patch(fov, "--ra 83.0000444 --dec 0.0000444")
+    (view, stars) = (Glimpse.parse(glimpse), Sky.parse(read_file("sky") else "").stars)
+    expect answer.lines().size >= 2 + 8
+    for line in answer.lines()[2..] {
+      [spot, star] = line.words().filter_map(word => word.to_int()) else panic("it's a pair")
+      for printed in [orientation_in(answer), orientation_in(glimpse)] {
+        miss = sky.distance(printed.to_sky(view.directions()[spot - 1]), stars[star - 1])
+        expect miss < 0.1 * view.camera.match_radius()
+      }
+    }
+  })
+}
+
 test "an index of version 1 still opens" with scenarios {
   with_glimpse(() => {
     write_file("older", PlainIndex.new(Sky.parse(sky_text(150, 1)), 5).first_version_file())
