@@ -23,6 +23,7 @@
 - A spot is in a cluster if the spots within 8 match radii of it number more than 8, plus three times what an even sky would put there. Clustered spots are searched last, and they're only counted or listed if the other spots aren't enough.
 - If no orientation with three votes is confirmed, the 16 with the most votes are checked before the navigator gives up.
 - The solver widens a lookup to at most 0.02 in each ratio, and skips four spots that span less than four match radii.
+- Angles have 4 decimals, or 5 for a field of view under 5 degrees, and 6 under half a degree.
 - In `trials`, an answer is wrong if it puts a corner of the view more than two match radii from where it was. Wrong and lost trials don't change the exit code. The times leave out loading and simulating. The rest of the report is the same on any number of cores.
 - An index of version 1 is checked, and its patterns are then worked out again from the sky. New ones are version 2.
 - An index that's both damaged and from another sky is called damaged, and a refused index is reported before a bad glimpse.

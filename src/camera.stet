@@ -28,6 +28,12 @@ pub fn Camera.pixel_angle(self) -> F64 {
 // 3.5 standard deviations. The fifth of a pixel is for the rounding in files.
 pub fn Camera.match_radius(self) -> F64 { (3.5 * @jitter + 0.2) * @pixel_angle() }
 
+// With this many decimals, rounding an orientation moves a spot by under a tenth of any match
+// radius.
+pub fn Camera.angle_places(self) -> Int {
+  if @field_of_view >= 5.0 { 4 } else if @field_of_view >= 0.5 { 5 } else { 6 }
+}
+
 // What it takes to turn directions into spots and back. It's worked out once for a view's spots.
 pub type Lens { pixel_angle: F64 }
 

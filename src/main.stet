@@ -111,7 +111,8 @@ fn simulate_glimpse(sky_file: cli.File, options: GlimpseOptions) {
   view = Glimpse.simulate(sky.stars, Orientation.of(truth), camera, faults, edit rng)
 
   // The truth is only a comment, so the solver never sees it.
-  io.save_or_print(options.out?.path(), write => write("# truth: {truth}\n{view.file_text()}"))
+  angles = truth.to_fixed(camera.angle_places())
+  io.save_or_print(options.out?.path(), write => write("# truth: {angles}\n{view.file_text()}"))
 }
 
 fn solve(
@@ -151,7 +152,7 @@ fn solve(
     index.index().audit(sky)
   }
 
-  io.write_stdout(solution_text(solution, view.spots.size, options))
+  io.write_stdout(solution_text(solution, view, options))
   if solution.fix is none { exit_lost } else { 0 }
 }
 
@@ -222,13 +223,13 @@ fn poll_saved(
   navigator.close(poll)
 }
 
-fn solution_text(solution: Solution, spot_count: Size, options: SolveOptions) -> Text {
-  spots = spot_count.with_noun("spot", "spots")
+fn solution_text(solution: Solution, view: Glimpse, options: SolveOptions) -> Text {
+  spots = view.spots.size.with_noun("spot", "spots")
   lookups = solution.lookups.with_noun("lookup", "lookups")
   fix = solution.fix
     else return "still lost: too few stars confirm any orientation ({spots}, {lookups})\n"
 
-  var text = "pointing at {fix.orientation.angles()}\n"
+  var text = "pointing at {fix.orientation.angles().to_fixed(view.camera.angle_places())}\n"
   text.add("confirmed by {fix.pairs.size.with_commas()} stars ({spots}, {lookups})\n")
   if options.pairs {
     for pair in fix.pairs {

@@ -281,7 +281,7 @@ test "solve gives the same answer from a file as from an index in memory" with s
     solution = navigator.solve(view, index)
     expect (solution.lookups <= scanned_lookups) == (faults == "--specks 5")
     expect run_command("solve sky index - --pairs", input: glimpse).stdout
-      == solution_text(solution, view.spots.size, SolveOptions { pairs: true })
+      == solution_text(solution, view, SolveOptions { pairs: true })
   })
 }
 
@@ -299,7 +299,7 @@ test "so it does in a lattice, where the first lookups find too much to keep" wi
 
     var navigator = Navigator.new(sky, stars, index.header)
     expect run_command("solve sky index - --pairs", input: glimpse).stdout
-      == solution_text(navigator.solve(view, index), view.spots.size, SolveOptions { pairs: true })
+      == solution_text(navigator.solve(view, index), view, SolveOptions { pairs: true })
   })
 }
 

@@ -14,16 +14,15 @@ pub data Angles { right_ascension: F64, declination: F64, roll: F64 }
 // Where the camera saw a star, and where that star is in the sky.
 pub data Sighting { seen: Direction, star: Direction }
 
-pub Angles is Shown {
-  fn text(self) -> Text {
-    "ra {angle_text(@right_ascension)} dec {angle_text(@declination)} roll {angle_text(@roll)}"
-  }
+pub fn Angles.to_fixed(self, places: Int) -> Text {
+  "ra {angle_text(@right_ascension, places)} dec {angle_text(@declination, places)}"
+    + " roll {angle_text(@roll, places)}"
 }
 
 // An angle that's a hair under 0 or 360 would otherwise print as -0.0000 or 360.0000.
-fn angle_text(degrees: F64) -> Text {
-  rounded = degrees.round_to(4)
-  (if rounded == 0.0 or rounded == 360.0 { 0.0 } else { rounded }).to_fixed(4)
+fn angle_text(degrees: F64, places: Int) -> Text {
+  rounded = degrees.round_to(places)
+  (if rounded == 0.0 or rounded == 360.0 { 0.0 } else { rounded }).to_fixed(places)
 }
 
 pub fn Orientation.of(angles: Angles) -> Orientation {

@@ -33,8 +33,9 @@ test "north is up, until a clockwise roll brings it to the left" {
 }
 
 test "angles read back, even at a pole" (seed: Int) {
-  expect "{pointed(350.0, -20.5, 181.0).angles()}" == "ra 350.0000 dec -20.5000 roll 181.0000"
-  expect "{pointed(-1e-7, -1e-7, -1e-7).angles()}" == "ra 0.0000 dec 0.0000 roll 0.0000"
+  expect pointed(350.0, -20.5, 181.0).angles().to_fixed(4)
+    == "ra 350.0000 dec -20.5000 roll 181.0000"
+  expect pointed(-1e-7, -1e-7, -1e-7).angles().to_fixed(4) == "ra 0.0000 dec 0.0000 roll 0.0000"
 
   var rng = random.new(seed)
   for truth in [
