@@ -205,8 +205,6 @@ fn all_but(left_out: [Size], count: Size) -> List<Size> {
   var kept = List<Size>(), skipped = 0
   kept.reserve(count)
   for number in 0..count {
-    invariant is_rising(kept) and every each in kept { each < number }
-
     if left_out.get(skipped) == number { skipped += 1 } else { kept.push(number) }
   }
 

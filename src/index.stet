@@ -190,7 +190,6 @@ fn seal(seed: u32, edit bytes: [u8]) {
 
   end = bytes.size - checksum_size
   bytes.store_le32(end, crc.crc32(seed, bytes[..end]))
-  prove bytes[..end] == (old bytes)[..end]
 }
 
 pub fn is_first_version(file: [u8]) -> Bool {
@@ -227,7 +226,6 @@ pub fn Header.decode(start: [u8], file_size: Size) -> Header fails Refusal {
   star_count = Int(start.load_le32(20))
   end = counts_at + 4 * layout_for(star_count, neighbors).shard_count
   if start.size < end + checksum_size { fail :damaged }
-  prove start[..end + checksum_size][..end] == start[..end]
   if start.load_le32(end) != crc.crc32(0, start[..end]) { fail :damaged }
 
   // Anyone can write a right checksum, so all that the solver relies on is checked too.
@@ -254,7 +252,6 @@ pub fn Header.place_of(self, section: Int) -> (Int, Int) {
 
   proof if 0 <= section < @starts.size - 1 {
     starts_rise(self, 0, section)
-    starts_rise(self, section, section + 1)
     starts_rise(self, section + 1, @starts.size - 1)
   }
 
@@ -303,12 +300,7 @@ simd fn are_below(bytes: [u8], count: Size, limit: Int) -> Bool {
   claim result == every at in 0..count { bytes.load_le32(4 * at) < limit }
 
   var highest = u32(0)
-  for at in 0..count {
-    invariant (at == 0 or highest < limit) == every i in 0..at { bytes.load_le32(4 * i) < limit }
-    invariant at > 0 or highest == 0
-
-    highest = max(highest, bytes.load_le32(4 * at))
-  }
+  for at in 0..count { highest = max(highest, bytes.load_le32(4 * at)) }
 
   count == 0 or highest < limit
 }
@@ -407,12 +399,7 @@ fn batch_of(
     spacing.measure(stars, u32(anchor), neighborhoods.row(u32(anchor)))
     spacing.add_sketches(trios, edit sketches)
     offset = u16((anchor - first) * trio_count)
-    prove (anchor + 1) * trio_count <= layout.id_count
-    for trio in trios {
-      invariant every each in offsets { first * trio_count + each < layout.id_count }
-
-      offsets.push(offset +% trio)
-    }
+    for trio in trios { offsets.push(offset +% trio) }
   }
 
   Batch.new(layout, first * trio_count, offsets, sketches)
@@ -471,7 +458,6 @@ fn Draft.shard_section(self, shard: Int) -> List<u8> {
   spec unsealed = bytes
   seal(@header.seed_of(shard), edit bytes)
   proof shards.spare_bytes_are_ignored(@header.layout, unsealed, bytes)
-  proof unfold @header.is_section(shard, bytes)
   bytes
 }
 
@@ -553,8 +539,6 @@ pub proof fn every_byte_is_checked(header: Header, file: [u8], at: Int) {
 
   if at >= header.bytes.size {
     section = section_at(header, at, header.starts.size - 2)
-    starts_rise(header, section + 1, header.starts.size - 1)
-    starts_rise(header, 0, section)
     unfold header.is_section(section, header.section_in(file, section))
   }
 }
@@ -593,11 +577,6 @@ fn Draft.index(self) -> Index {
 
   sections = parallel.filled_by(@header.section_count(), section => @section(section))
   prove every shard in 0..@header.layout.shard_count { @is_held_by(shard, sections[shard]) }
-  prove every pattern: Pattern {
-    if @has(pattern) { @header.holds(sections, pattern) }
-  } by {
-    shards.shard_is_in_range(@header.layout, pattern.sketch)
-  }
 
   Index { header: @header, sections }
 }
@@ -725,9 +704,6 @@ pub fn Index.lookup(self, windows: [Window]) -> List<Candidate> {
   layout = @header.layout
   probes = layout.probes_for(windows)
   var hits = List<Hit>()
-  prove every shard in 0..layout.shard_count { layout.is_shard(@sections[shard]) } by {
-    unfold @header.is_section(shard, @sections[shard])
-  }
 
   layout.search(@sections, 0, windows, probes, edit hits)
   prove every number, window in windows {
@@ -739,8 +715,6 @@ pub fn Index.lookup(self, windows: [Window]) -> List<Candidate> {
   } by {
     prove every probe in probes {
       if layout.covers(probe, pattern.sketch) { probe.shard == layout.shard_for(pattern.sketch) }
-    } by {
-      unfold layout.covers(probe, pattern.sketch)
     }
   }
 
@@ -748,11 +722,6 @@ pub fn Index.lookup(self, windows: [Window]) -> List<Candidate> {
   candidates.reserve(hits.size)
   for at, hit in hits {
     invariant candidates.size == at
-    invariant every i, candidate in candidates {
-      candidate.window == hits[i].window
-        and candidate.id == hits[i].id
-        and @header.is_genuine(@sections, candidate)
-    }
 
     candidates.push(@header.candidate(hit, @sections[@header.rows_section_of(hit.id)]))
   }
@@ -793,12 +762,12 @@ pub proof fn names_only_stars_in_the_sky(header: Header, rows: [u8], id: Int) {
   require 0 <= id < header.layout.id_count, header.is_section(header.rows_section_for(id), rows)
   claim every star in header.quad_in(rows, id) { star < header.star_count }
 
-  id_has_its_parts(header, id)
   (anchor, trio) = (id / header.trio_count, id % header.trio_count)
   quads.trio_is_in_row(trio, header.width)
   [i, j, k] = quads.trios.places[trio]
+
+  // The same reasoning holds for each of the three neighbors.
   neighbor_is_in_the_sky(header, rows, anchor, i)
   neighbor_is_in_the_sky(header, rows, anchor, j)
   neighbor_is_in_the_sky(header, rows, anchor, k)
-  unfold header.quad_in(rows, id)
 }

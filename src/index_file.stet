@@ -230,10 +230,6 @@ fn scan(file: io.File, header: Header, sky: Sky, windows: [Window]) -> List<Cand
         }
     }
   } by {
-    prove every part in 0..part_count {
-      is_scanned(header, contents, part, part_count, windows, max_hits, parts[part].hits)
-    }
-
     scan_is_whole(header, contents, windows, max_hits, parts, by_section, unsorted, candidates)
   }
 
@@ -272,7 +268,6 @@ fn probes_by_shard(layout: Layout, windows: [Window]) -> List<List<Probe>> {
   all = layout.probes_for(windows)
   var probes = List.filled(layout.shard_count, List<Probe>())
   for at, probe in all {
-    invariant probes.size == layout.shard_count
     invariant every shard, list in probes {
       every each in list { each.shard == shard and layout.can_follow(each, windows) }
     }
@@ -292,12 +287,9 @@ fn probes_by_shard(layout: Layout, windows: [Window]) -> List<List<Probe>> {
   } by {
     prove every probe in all {
       if layout.covers(probe, sketch) { probe.shard == layout.shard_for(sketch) }
-    } by {
-      unfold layout.covers(probe, sketch)
     }
   }
 
-  proof unfold are_by_shard(layout, windows, probes)
   probes
 }
 
@@ -323,7 +315,6 @@ fn scan_shards(
 
   var hits = List<Hit>(), slots = List<Slot>(), buffer = [List<u8>()]
   for shard in 0..header.layout.shard_count {
-    invariant have_real_ids(header, hits)
     invariant every contents: List<u8> {
       if io.holds(file.name, contents) {
         every done in 0..shard {
@@ -370,16 +361,11 @@ fn search_shard(
   claim is_searched(header, shard, buffer[0], windows, max_hits, hits)
 
   layout = header.layout
-  proof {
-    unfold header.is_section(shard, buffer[0])
-    unfold are_by_shard(layout, windows, probes)
-  }
 
   mine = probes[shard][..]
   var done = 0
   while done < mine.size and hits.size <= max_hits {
-    invariant 0 <= done <= mine.size
-    invariant (old hits).is_prefix_of(hits) and have_real_ids(header, hits)
+    // Each probe so far has all its hits, so the search is whole unless it's cut short.
     invariant every i in 0..done {
       layout.is_answered(mine[i], windows[mine[i].window], buffer[0], hits)
     }
@@ -392,8 +378,6 @@ fn search_shard(
   prove if done == mine.size { has_all_hits(layout, shard, buffer[0], windows, hits) } by {
     probes_find_all(layout, shard, buffer[0], windows, probes, hits)
   }
-
-  proof unfold is_searched(header, shard, buffer[0], windows, max_hits, hits)
 }
 
 // Sorts what was found by the section that has its anchor's row.
@@ -409,16 +393,11 @@ fn by_rows_section(header: Header, parts: [Findings], with_hits: Bool) -> List<F
   for part in parts {
     invariant are_by_section(header, sorted)
 
-    for slot in part.slots {
-      invariant are_by_section(header, sorted)
-
-      sorted[header.rows_section_of(slot.id)].slots.push(slot)
-    }
+    for slot in part.slots { sorted[header.rows_section_of(slot.id)].slots.push(slot) }
   }
 
   if not with_hits { return sorted }
   for number, part in parts {
-    invariant are_by_section(header, sorted)
     invariant every i in 0..number { are_filed(header, parts[i].hits, sorted) }
 
     for at, hit in part.hits {
@@ -447,7 +426,6 @@ fn scan_rows(file: io.File, header: Header, sky: Sky, by_section: [Findings]) ->
 
   var candidates = List<Candidate>(), rows = List<u8>()
   for section in header.layout.shard_count..header.section_count() {
-    invariant have_candidates(by_section[header.layout.shard_count..section], candidates)
     invariant every contents: List<u8> {
       if io.holds(file.name, contents) { are_rows_read(header, contents, section, candidates) }
     }
@@ -475,15 +453,7 @@ fn add_candidates(
   claim (old found).is_prefix_of(found) and every hit in hits { has_candidate(found, hit) }
   claim every at in (old found).size..found.size { is_from_rows(header, section, rows, found[at]) }
 
-  for done, hit in hits {
-    invariant (old found).is_prefix_of(found)
-      and every i in 0..done { has_candidate(found, hits[i]) }
-    invariant every at in (old found).size..found.size {
-      is_from_rows(header, section, rows, found[at])
-    }
-
-    found.push(header.candidate(hit, rows))
-  }
+  for hit in hits { found.push(header.candidate(hit, rows)) }
 }
 
 fn in_window_order(take candidates: List<Candidate>) -> List<Candidate> {
@@ -507,7 +477,6 @@ fn read_section(file: io.File, header: Header, section: Int, edit bytes: List<u8
   bytes.grow_to(size, 0)
   bytes.truncate(file.read_at(at, edit bytes[..size]))
   header.check_section(section, bytes)
-  proof unfold header.is_section(section, bytes)
 }
 
 // Returns none if the file has to be read whole, as a pipe or one of version 1 does.

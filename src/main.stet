@@ -207,9 +207,6 @@ fn poll_saved(
   }
 
   while poll.next_batch() {
-    invariant identical(navigator.stars(), (old navigator).stars())
-    invariant identical(poll.spots, old poll.spots) and identical(poll.radius, old poll.radius)
-    invariant index.file.name == old index.file.name
     invariant every contents: List<u8> {
       if io.holds(index.file.name, contents) and (old index).is_true_to(contents) {
         index.is_true_to(contents)

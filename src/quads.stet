@@ -52,14 +52,6 @@ pub fn trio_count(width: Width) -> Size { width * (width - 1) * (width - 2) / 6 
 pub proof fn trio_is_in_row(trio: Int, width: Width) {
   require 0 <= trio < trio_count(width)
   claim trio < trios.places.size and every place in trios.places[trio] { place < width }
-
-  counts_rise(width, 32)
-  if trios.places[trio][2] >= width { counts_rise(width, trios.places[trio][2]) }
-}
-
-proof fn counts_rise(narrow: Width, wide: Width) {
-  require narrow <= wide
-  claim trio_count(narrow) <= trio_count(wide) by { cases narrow, wide }
 }
 
 // Each point has a row of `width` neighbors, nearest first.
@@ -204,14 +196,7 @@ pub simd fn Neighborhoods.list_trios(self, anchor: u32, edit found: List<Trio>) 
   found.grow_to(count, 0)
   var size = 0
   for word in 0..count.ceil_div(64) {
-    invariant every trio in found { trio < count }
-
     var free = ~u64(0) >> max(64 * (word + 1) - count, 0)
-    prove every k in 0..64 {
-      if has_bit(free, k) { 64 * word + k < count }
-    } by {
-      top_bits_are_clear(max(64 * (word + 1) - count, 0), k)
-    }
 
     with_place = trios_with[word]
     for (place, missing) in rivals[..rival_count] {
@@ -232,8 +217,6 @@ pub simd fn Neighborhoods.list_trios(self, anchor: u32, edit found: List<Trio>) 
         if has_bit(free, k) { 64 * word + k < count }
       }
 
-      invariant every trio in found { trio < count }
-
       found[size] = u16(64 * word + masks.first_set_bit(free))
       size += 1
       free = masks.clear_first_set_bit(free)
@@ -243,11 +226,6 @@ pub simd fn Neighborhoods.list_trios(self, anchor: u32, edit found: List<Trio>) 
   found.truncate(size)
 }
 
-proof fn top_bits_are_clear(count: Int, bit: Int) {
-  require 0 <= count < 64, 0 <= bit < 64, has_bit(~u64(0) >> count, bit)
-  claim bit < 64 - count by bits
-}
-
 pub inline fn corners(quad: Quad, points: [Direction]) -> [Direction; 4] {
   [points[quad[0]], points[quad[1]], points[quad[2]], points[quad[3]]]
 }
@@ -255,19 +233,10 @@ pub inline fn corners(quad: Quad, points: [Direction]) -> [Direction; 4] {
 fn list_trios() -> TrioTable {
   var places = List<[Place; 3]>()
   for k in 2..32 {
-    invariant 6 * places.size == k * (k - 1) * (k - 2)
-    invariant every number, trio in places { is_in_place(trio, number) }
-
     for j in 1..k {
       invariant 6 * places.size == k * (k - 1) * (k - 2) + 3 * j * (j - 1)
-      invariant every number, trio in places { is_in_place(trio, number) }
 
-      for i in 0..j {
-        invariant 6 * places.size == k * (k - 1) * (k - 2) + 3 * j * (j - 1) + 6 * i
-        invariant every number, trio in places { is_in_place(trio, number) }
-
-        places.push([u8(i), u8(j), u8(k)])
-      }
+      for i in 0..j { places.push([u8(i), u8(j), u8(k)]) }
     }
   }
 

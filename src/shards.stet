@@ -180,14 +180,12 @@ pub simd fn Batch.new(layout: Layout, first_id: Int, offsets: [u16], sketches: [
 
   var shards = List.filled(sketches.size, u16(0)), keys = List.filled(sketches.size, u32(0))
   for at, sketch in sketches {
-    invariant shards.size == sketches.size and keys.size == sketches.size
     invariant every i in 0..at {
       shards[i] == layout.shard_for(sketches[i])
         and shards[i] < layout.shard_count
         and keys[i] == layout.key_of(sketches[i])
     }
 
-    proof shard_is_in_range(layout, sketch)
     shards[at] = layout.shard_of(hash_of(sketch.cell))
     keys[at] = layout.key_of(sketch)
   }
@@ -200,7 +198,6 @@ pub simd fn Batch.new(layout: Layout, first_id: Int, offsets: [u16], sketches: [
     invariant places.size == at
       and sorted_keys.size == keys.size
       and sorted_offsets.size == keys.size
-    invariant every offset in sorted_offsets { first_id + offset < layout.id_count }
     invariant every s in 0..layout.shard_count {
       starts[s] <= next[s] and next[s] + shards[at..].count(each => each == s) == starts[s + 1]
     }
@@ -222,12 +219,6 @@ pub simd fn Batch.new(layout: Layout, first_id: Int, offsets: [u16], sketches: [
   }
 
   batch = Batch { first_id, starts, keys: sorted_keys, offsets: sorted_offsets }
-  prove every at, sketch in sketches {
-    batch.has(layout, Pattern { id: first_id + offsets[at], sketch })
-  } by {
-    prove batch.starts[shards[at]] <= places[at] < batch.starts[Int(shards[at]) + 1]
-    unfold batch.has(layout, Pattern { id: first_id + offsets[at], sketch })
-  }
 
   batch
 }
@@ -269,11 +260,7 @@ pub fn count_in(batches: [Batch], shard: Int) -> Int {
   claim result == total_for(batches, shard)
 
   var count = 0
-  for done, batch in batches {
-    invariant count == total_for(batches[..done], shard)
-
-    count += batch.keys_in(shard).size
-  }
+  for batch in batches { count += batch.keys_in(shard).size }
 
   count
 }
@@ -330,9 +317,6 @@ inline fn Layout.bucket_sizes(self, batches: [Batch], shard: Int) -> List<u32> {
 
   var sizes = List.filled(@bucket_count(), u32(0))
   for number, batch in batches {
-    invariant sizes.size == @bucket_count() and sizes.sum() == total_for(batches[..number], shard)
-    invariant every bucket, size in sizes { size == tally(batches[..number], shard, bucket) }
-
     if batches.get(number + 2) is some(later) { later.prefetch(shard) }
     count_keys(batch.keys_in(shard), edit sizes)
   }
@@ -344,14 +328,7 @@ inline fn count_keys(keys: [u32], edit sizes: [u32]) {
   claim sizes.sum() == (old sizes).sum() + keys.size
   claim every bucket, size in sizes { size == (old sizes)[bucket] + keys_in_bucket(keys, bucket) }
 
-  for at, key in keys {
-    invariant sizes.sum() == (old sizes).sum() + at
-    invariant every bucket, size in sizes {
-      size == (old sizes)[bucket] + keys_in_bucket(keys[..at], bucket)
-    }
-
-    sizes[key & 0x1fff] += 1
-  }
+  for key in keys { sizes[key & 0x1fff] += 1 }
 }
 
 // Turns the buckets' sizes into their starts, and writes those at the top of a blank shard.
@@ -367,18 +344,14 @@ inline fn write_starts(edit next: [u32], edit bytes: [u8]) {
   var end = u32(0)
   for bucket in 0..next.size {
     invariant start_of(bytes, 0) == 0 and start_of(bytes, bucket) == end
-    invariant end == (old next)[..bucket].sum()
-    invariant every b in bucket..next.size { next[b] == (old next)[b] }
+
+    // Each bucket so far has just the room that was counted for it.
     invariant every b in 0..bucket {
       next[b] == start_of(bytes, b) and next[b] + (old next)[b] == start_of(bytes, b + 1)
     }
 
-    invariant every at in 4 * next.size + 4..bytes.size { bytes[at] == 0 }
-
     (next[bucket], end) = (end, end + next[bucket])
-    spec before = bytes
     bytes.store_le32(4 * bucket + 4, end)
-    prove every b in 0..bucket + 1 { start_of(bytes, b) == start_of(before, b) }
   }
 }
 
@@ -413,20 +386,7 @@ inline fn Layout.place(
       at + tally(batches[number..], shard, bucket) == start_of(bytes, bucket + 1)
     }
 
-    invariant every done in 0..number { @is_placed(batches[done], shard, next, bytes) }
-
-    prove every bucket in 0..next.size {
-      tally(batches[number..], shard, bucket)
-        == keys_in_bucket(batch.keys_for(shard), bucket)
-          + tally(batches[number + 1..], shard, bucket)
-    }
-
-    spec (next_before, bytes_before) = (next, bytes)
     @place_batch(batch, shard, references_at, width, edit next, edit bytes)
-    prove every done in 0..number { @is_placed(batches[done], shard, next, bytes) } by {
-      unfold @is_placed(batches[done], shard, next, bytes)
-      unfold @is_placed(batches[done], shard, next_before, bytes_before)
-    }
   }
 }
 
@@ -461,16 +421,12 @@ inline fn Layout.place_batch(
       to == (old next)[bucket] + keys_in_bucket(keys[..at], bucket)
     }
 
-    invariant @keeps_entries(old next, old bytes, next, bytes)
     invariant every i in 0..at {
       @has_entry(keys[i], batch.first_id + offsets[i], next, bytes)
     }
 
-    proof key_is_counted(keys, at)
     @place_entry(key, batch.first_id + offsets[at], references_at, width, edit next, edit bytes)
   }
-
-  proof unfold @is_placed(batch, shard, next, bytes)
 }
 
 inline fn Layout.place_entry(
@@ -536,15 +492,11 @@ inline fn Layout.references_at(self, shard: [u8]) -> Int {
 pub simd fn Layout.is_sound(self, shard: [u8], count: u32) -> Bool {
   claim result == (@is_shard(shard) and @count_of(shard) == count)
 
-  proof unfold @is_shard(shard)
   if shard.size < @shard_size(count) { return false }
 
   starts = shard[..@tags_at()]
   if starts.load_le32(0) != 0 or starts.load_le32(starts.size - 4) != count { return false }
   if not are_rising(starts, @bucket_count()) { return false }
-  prove every bucket in 0..@bucket_count() + 1 {
-    start_of(starts, bucket) == start_of(shard, bucket)
-  }
 
   count == 0 or @highest_reference(shard, count) >> @size_bits < @id_count
 }
@@ -556,8 +508,6 @@ inline fn are_rising(starts: [u8], buckets: Size) -> Bool {
 
   var is_rising = true
   for bucket in 0..buckets {
-    invariant is_rising == every b in 0..bucket { start_of(starts, b) <= start_of(starts, b + 1) }
-
     is_rising &= starts.load_le32(4 * bucket) <= starts.load_le32(4 * bucket + 4)
   }
 
@@ -570,17 +520,10 @@ inline fn Layout.highest_reference(self, shard: [u8], count: u32) -> u64 {
   claim count == 0 or any at in 0..Int(count) { @reference_in(shard, at) == result }
 
   references = shard[@references_at(shard)..]
-  if @reference_bytes == 3 {
-    prove every at in 0..Int(count) { @reference_in(shard, at) == three_bytes(references, at) } by {
-      three_byte_reference(self, shard, at)
-    }
-
-    return highest_of_three_bytes(references, count)
-  }
+  if @reference_bytes == 3 { return highest_of_three_bytes(references, count) }
 
   var highest = u64(0)
   for at in 0..Int(count) {
-    invariant every i in 0..at { @reference_in(shard, i) <= highest }
     invariant if at == 0 {
       highest == 0
     } else {
@@ -600,7 +543,6 @@ inline fn highest_of_three_bytes(bytes: [u8], count: Size) -> u32 {
 
   var highest = u32(0)
   for at in 0..count {
-    invariant every i in 0..at { three_bytes(bytes, i) <= highest }
     invariant if at == 0 {
       highest == 0
     } else {
@@ -608,7 +550,6 @@ inline fn highest_of_three_bytes(bytes: [u8], count: Size) -> u32 {
     }
 
     number = u32(bytes[3 * at]) | (u32(bytes[3 * at + 1]) << 8) | (u32(bytes[3 * at + 2]) << 16)
-    prove number == three_bytes(bytes, at)
     highest = max(highest, number)
   }
 
@@ -702,18 +643,7 @@ pub fn Layout.probes_for(self, windows: [Window]) -> List<Probe> {
 
   var probes = List<Probe>()
   probes.reserve(8 * windows.size)
-  for number, window in windows {
-    invariant every done in 0..number {
-      every sketch: Sketch {
-        if windows[done].has(sketch) { @has_probe_for(probes, done, sketch) }
-      }
-    }
-
-    invariant every probe in probes { probe.window < number and @can_follow(probe, windows) }
-    invariant are_in_order(probes)
-
-    @add_probes(u32(number), window, edit probes)
-  }
+  for number, window in windows { @add_probes(u32(number), window, edit probes) }
 
   probes
 }
@@ -731,8 +661,6 @@ inline fn Layout.add_probes(self, number: u32, window: Window, edit probes: List
   crossed = window.high.cell -% window.low.cell
   var upper = u32(0)
   loop {
-    invariant (old probes).is_prefix_of(probes)
-    invariant every at in (old probes).size..probes.size { @is_probe_of(probes[at], number) }
     invariant upper & ~crossed == 0
     invariant every sketch: Sketch {
       if window.has(sketch) and sketch.cell -% window.low.cell < upper {
@@ -748,7 +676,6 @@ inline fn Layout.add_probes(self, number: u32, window: Window, edit probes: List
       }
     } by {
       cell_is_crossed_into(window, sketch)
-      no_subset_is_skipped(crossed, upper, sketch.cell -% window.low.cell)
     }
 
     if upper == crossed { break }
@@ -784,12 +711,8 @@ inline fn Layout.add_cell(self, number: u32, window: Window, upper: u32, edit pr
       @covers(probe, sketch) or @covers(wrapped, sketch) and end > @bucket_count()
     }
   } by {
-    prove sketch.cell == window.low.cell +% upper
     tag_is_allowed(window, sketch, probe)
-    tag_is_allowed(window, sketch, wrapped)
     bucket_is_in_run(self, hash, window, sketch)
-    unfold @covers(probe, sketch)
-    unfold @covers(wrapped, sketch)
   }
 
   probes.push(probe)
@@ -856,11 +779,6 @@ pub simd fn Layout.search(
 
   var runs = List.filled(probes.size, Run { first: 0, end: 0 })
   for at, probe in probes {
-    invariant runs.size == probes.size
-    invariant every i in 0..at {
-      runs[i].is_for(probes[i], shards[probes[i].shard - first_shard])
-    }
-
     shard = shards[probe.shard - first_shard]
     runs[at] = Run {
       first: shard.load_le32(4 * Int(probe.first_bucket)),
@@ -876,7 +794,6 @@ pub simd fn Layout.search(
   }
 
   for done, each in accepted {
-    invariant (old hits).is_prefix_of(hits)
     invariant every i in 0..done {
       @has_hits_of(accepted[i], probes[accepted[i].probe], shards, first_shard, windows, hits)
     }
@@ -947,16 +864,6 @@ inline fn Layout.check_tags(
   var accepted = List.filled(probes.size + 1, Accepted { probe: 0, first: 0, mask: 0 }), count = 0
   for at, probe in probes {
     invariant 0 <= count <= accepted.size and are_within(accepted[..count], runs, at)
-    invariant every i in 0..at {
-      @are_marked(
-        accepted[..count],
-        i,
-        probes[i],
-        shards[probes[i].shard - first_shard],
-        runs[i].first,
-        runs[i].end,
-      )
-    }
 
     if at + lead < probes.size {
       prefetch_tags(shards[probes[at + lead].shard - first_shard], tags_at, runs[at + lead])
@@ -966,25 +873,14 @@ inline fn Layout.check_tags(
     spec earlier = accepted[..count]
     var first = Int(runs[at].first)
     loop {
-      invariant 0 <= count <= accepted.size and earlier.is_prefix_of(accepted[..count])
-      invariant are_within(accepted[..count], runs, at + 1)
       invariant @are_marked(accepted[..count], at, probe, shard, runs[at].first, first)
 
       left = Int(runs[at].end) - first
       mask = @accepted_from(first, left, probe, shard)
-      spec before = accepted[..count]
       if count == accepted.size { accepted.grow_by(count, accepted[0]) }
       accepted[count] = Accepted { probe: u32(at), first: u32(first), mask }
       count += Int(mask != 0)
-      prove accepted[..count]
-        == if mask == 0 {
-          before
-        } else {
-          before + [Accepted { probe: u32(at), first: u32(first), mask }]
-        }
 
-      proof marks_are_kept(before, accepted[..count])
-      prove @are_marked(accepted[..count], at, probe, shard, runs[at].first, first + min(left, 32))
       if left <= 32 { break }
       first += 32
     }
@@ -1004,9 +900,6 @@ inline fn Layout.accepted_from(self, first: Int, left: Int, probe: Probe, shard:
   }
 
   allowed = probe.accepts(shard[@tags_at() + 2 * first..])
-  prove every k in 0..32 {
-    has_bit(allowed, k) == probe.allows(@tag_in(shard, first + k))
-  }
 
   lowest_bits(allowed, min(left, 32))
 }
@@ -1042,11 +935,6 @@ inline fn Layout.add_hits(
 
   var mask = u64(accepted.mask)
   while mask != 0 {
-    invariant (old hits).is_prefix_of(hits)
-    invariant every at in (old hits).size..hits.size {
-      hits[at].window == number and 0 <= hits[at].id < @id_count
-    }
-
     invariant every k in 0..64 {
       if has_bit(mask, k) { k < 32 and has_bit(accepted.mask, k) }
     }

@@ -21,13 +21,6 @@ spec fn tally(batches: [Batch], shard: Int, bucket: Int) -> Int {
   batches.sum(batch => keys_in_bucket(batch.keys_for(shard), bucket))
 }
 
-proof fn key_is_counted(keys: [u32], at: Int) {
-  require 0 <= at < keys.size
-  claim keys_in_bucket(keys[..at], keys[at] & 0x1fff) < keys_in_bucket(keys, keys[at] & 0x1fff)
-
-  count_join(keys[..at], keys[at..], key => key & 0x1fff == keys[at] & 0x1fff)
-}
-
 // A shard that's being filled is sound all along. Each bucket is full up to its number in `next`.
 spec fn Layout.is_filling(self, next: [u32], bytes: [u8]) -> Bool {
   @is_shard(bytes)
@@ -112,33 +105,13 @@ proof fn reference_is_its_bytes(layout: Layout, bytes: [u8], at: Int, number: u6
   require every k in 0..layout.reference_bytes { bytes[offset + k] == u8.wrap(number >> (8 * k)) }
 
   claim layout.reference_in(bytes, at) == number & ((u64(1) << (8 * layout.reference_bytes)) - 1)
-
-  unfold layout.reference_in(bytes, at)
-  load_is_its_bytes(bytes, offset)
-  low_bytes_agree(bytes.load_le64(offset), number, layout.reference_bytes)
 }
 
 proof fn load_is_its_bytes(bytes: [u8], offset: Int) {
   require 0 <= offset, offset + 8 <= bytes.size
   claim every k in 0..6 {
     bytes[offset + k] == u8.wrap(bytes.load_le64(offset) >> (8 * k))
-  } by {
-    cases k
   }
-}
-
-proof fn low_bytes_agree(a: u64, b: u64, width: Int) {
-  require 1 <= width <= 6, every k in 0..width { u8.wrap(a >> (8 * k)) == u8.wrap(b >> (8 * k)) }
-  claim a & ((u64(1) << (8 * width)) - 1) == b & ((u64(1) << (8 * width)) - 1)
-
-  prove u8.wrap(a >> (8 * 0)) == u8.wrap(b >> (8 * 0))
-  prove width <= 1 or u8.wrap(a >> 8) == u8.wrap(b >> 8)
-  prove width <= 2 or u8.wrap(a >> 16) == u8.wrap(b >> 16)
-  prove width <= 3 or u8.wrap(a >> 24) == u8.wrap(b >> 24)
-  prove width <= 4 or u8.wrap(a >> 32) == u8.wrap(b >> 32)
-  prove width <= 5 or u8.wrap(a >> 40) == u8.wrap(b >> 40)
-
-  cases width
 }
 
 proof fn reference_is_kept(layout: Layout, before: [u8], after: [u8], at: Int) {
@@ -151,8 +124,6 @@ proof fn reference_is_kept(layout: Layout, before: [u8], after: [u8], at: Int) {
   claim layout.reference_in(after, at) == layout.reference_in(before, at)
 
   load_is_its_bytes(before, offset)
-  reference_is_its_bytes(layout, after, at, before.load_le64(offset))
-  unfold layout.reference_in(before, at)
 }
 
 proof fn bytes_are_stored(
@@ -182,18 +153,13 @@ proof fn bytes_are_stored(
   claim layout.is_stored(at, tag, reference, before, after)
 
   prove layout.has_same_starts(after, before)
-  prove layout.count_of(after) == layout.count_of(before)
   reference_is_its_bytes(layout, after, at, reference)
-  prove every other in 0..layout.count_of(before) {
-    if other != at { layout.tag_in(after, other) == layout.tag_in(before, other) }
-  }
 
   prove every other in 0..layout.count_of(before) {
     if other != at {
       layout.reference_in(after, other) == layout.reference_in(before, other)
     }
   } by {
-    cases layout.reference_bytes
     reference_is_kept(layout, before, after, other)
   }
 }
@@ -204,7 +170,6 @@ proof fn place_is_inside(layout: Layout, next: [u32], bytes: [u8], bucket: Int) 
   claim bytes.size >= layout.size_for(layout.count_of(bytes))
 
   starts_rise(layout, bytes, bucket + 1, layout.bucket_count())
-  unfold layout.is_shard(bytes)
 }
 
 proof fn reference_has_its_parts(layout: Layout, key: u32, id: Int) {
@@ -215,8 +180,6 @@ proof fn reference_has_its_parts(layout: Layout, key: u32, id: Int) {
   claim reference >> layout.size_bits == id
   claim u32.wrap(reference) & layout.size_mask() == (key >> 13) & layout.size_mask()
   claim reference & ((u64(1) << (8 * layout.reference_bytes)) - 1) == reference
-
-  cases layout.size_bits, layout.reference_bytes
 }
 
 proof fn entry_is_added(
@@ -247,13 +210,8 @@ proof fn entry_is_added(
 
   reference_has_its_parts(layout, key, id)
   prove layout.count_of(later) == layout.count_of(bytes)
-  prove layout.is_shard(later) by {
-    unfold layout.is_shard(bytes)
-    unfold layout.is_shard(later)
-  }
+  prove layout.is_shard(later) by { unfold layout.is_shard(bytes) }
 
-  prove layout.is_entry_at(next[bucket], key, id, later)
-  unfold layout.has_entry(key, id, later_next, later)
   prove every other: u32 {
     every number: Int {
       if layout.has_entry(other, number, next, bytes) {
@@ -262,8 +220,6 @@ proof fn entry_is_added(
     }
   } by {
     home = Int(other & 0x1fff)
-    unfold layout.has_entry(other, number, next, bytes)
-    unfold layout.has_entry(other, number, later_next, later)
     place_is_inside(layout, next, bytes, home)
     if home < bucket { starts_rise(layout, bytes, home + 1, bucket) }
     if home > bucket { starts_rise(layout, bytes, bucket + 1, home) }
@@ -285,13 +241,6 @@ proof fn blank_shard(layout: Layout, bytes: [u8]) {
 
   require every at in layout.tags_at()..bytes.size { bytes[at] == 0 }
   claim layout.is_shard(bytes)
-
-  prove every at in 0..layout.count_of(bytes) { layout.reference_in(bytes, at) == 0 } by {
-    cases layout.reference_bytes
-    reference_is_its_bytes(layout, bytes, at, 0)
-  }
-
-  unfold layout.is_shard(bytes)
 }
 
 proof fn key_has_its_parts(layout: Layout, sketch: Sketch) {
@@ -299,10 +248,8 @@ proof fn key_has_its_parts(layout: Layout, sketch: Sketch) {
   claim key & 0x1fff == layout.bucket_for(sketch) and key >> 16 == tag_of(sketch)
   claim (key >> 13) & layout.size_mask() == sketch.size & layout.size_mask()
 
-  prove layout.bucket_for(sketch) < 0x2000 by { cases layout.bucket_bits }
   fields_are_apart(tag_of(sketch), sketch.size, u32(layout.bucket_for(sketch)))
   prove (key >> 13) & 7 == sketch.size & 7
-  cases layout.size_bits
 }
 
 proof fn fields_are_apart(tag: u32, size: u32, bucket: u32) {
@@ -329,20 +276,9 @@ proof fn placed_pattern_is_held(
     }
   } by {
     key = layout.key_of(pattern.sketch)
-    bucket = layout.bucket_for(pattern.sketch)
-    unfold batch.has(layout, pattern)
-    unfold layout.is_placed(batch, shard, next, bytes)
-    prove 0 <= pattern.id < layout.id_count and layout.has_entry(key, pattern.id, next, bytes)
     unfold layout.has_entry(key, pattern.id, next, bytes)
     key_has_its_parts(layout, pattern.sketch)
     reference_has_its_parts(layout, key, pattern.id)
-    prove every at in start_of(bytes, bucket)..Int(next[bucket]) {
-      if layout.is_entry_at(at, key, pattern.id, bytes) { layout.is_at(bytes, at, pattern) }
-    } by {
-      unfold layout.is_at(bytes, at, pattern)
-    }
-
-    unfold layout.holds(bytes, pattern)
   }
 }
 
@@ -357,35 +293,19 @@ pub proof fn spare_bytes_are_ignored(layout: Layout, before: [u8], after: [u8]) 
     if layout.holds(before, pattern) { layout.holds(after, pattern) }
   }
 
-  unfold layout.is_shard(before)
-  prove every at in 0..layout.size_for(layout.count_of(before)) { after[at] == before[at] }
   prove layout.has_same_starts(after, before)
-  prove layout.count_of(after) == layout.count_of(before)
   prove every at in 0..layout.count_of(before) {
     layout.tag_in(after, at) == layout.tag_in(before, at)
   }
 
   prove every at in 0..layout.count_of(before) {
     layout.reference_in(after, at) == layout.reference_in(before, at)
-  } by {
-    cases layout.reference_bytes
-    reference_is_kept(layout, before, after, at)
   }
 
-  unfold layout.is_shard(after)
   prove every pattern: Pattern {
     if layout.holds(before, pattern) { layout.holds(after, pattern) }
   } by {
     bucket = layout.bucket_for(pattern.sketch)
-    prove bucket < layout.bucket_count() by { cases layout.bucket_bits }
     starts_rise(layout, before, bucket + 1, layout.bucket_count())
-    unfold layout.holds(before, pattern)
-    unfold layout.holds(after, pattern)
-    prove every at in 0..layout.count_of(before) {
-      if layout.is_at(before, at, pattern) { layout.is_at(after, at, pattern) }
-    } by {
-      unfold layout.is_at(before, at, pattern)
-      unfold layout.is_at(after, at, pattern)
-    }
   }
 }

@@ -16,10 +16,8 @@ proof fn header_is_readable(header: Header, start: [u8]) {
   require header.bytes.is_prefix_of(start)
   claim is_readable(start, header.file_size(), header.bytes.size)
 
-  end = header.bytes.size - 4
-  prove start[..end] == header.bytes[..end]
-  prove start.load_le32(16) == header.bytes.load_le32(16)
   prove start.load_le32(20) == header.bytes.load_le32(20)
+
   starts_rise(header, 0, header.starts.size - 1)
 }
 
@@ -28,10 +26,7 @@ proof fn starts_rise(header: Header, first: Int, last: Int) {
   claim header.starts[first] + 4 * (last - first) <= header.starts[last]
   decreases last - first
 
-  if first < last {
-    starts_rise(header, first, last - 1)
-    prove section_size(header.bytes, header.layout, header.width, last - 1) >= 4
-  }
+  if first < last { starts_rise(header, first, last - 1) }
 }
 
 proof fn bytes_give_the_header(a: Header, b: Header) {
@@ -51,11 +46,6 @@ spec fn section_at(header: Header, at: Int, section: Int) -> Int {
   if header.starts[section] <= at { section } else { section_at(header, at, section - 1) }
 }
 
-proof fn id_has_its_parts(header: Header, id: Int) {
-  require 0 <= id < header.layout.id_count
-  claim header.trio_count > 0 and 0 <= id / header.trio_count < header.star_count
-}
-
 proof fn neighbor_is_in_the_sky(header: Header, rows: [u8], anchor: Int, place: Int) {
   spec section = header.layout.shard_count + anchor / section_stars
 
@@ -66,11 +56,6 @@ proof fn neighbor_is_in_the_sky(header: Header, rows: [u8], anchor: Int, place: 
   claim rows.le32(4 * header.width * (anchor % section_stars) + 4 * place) is some(star)
     and star < header.star_count
 
-  unfold header.is_section(section, rows)
   stars = min(header.star_count - anchor / section_stars * section_stars, section_stars)
   prove rows.size == 4 * stars * header.width + 4
-  at = header.width * (anchor % section_stars) + place
-  prove anchor % section_stars + 1 <= stars
-  prove 0 <= at < stars * header.width
-  prove rows.load_le32(4 * at) < header.star_count
 }

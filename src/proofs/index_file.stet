@@ -81,11 +81,6 @@ proof fn probes_find_all(
     }
   } by {
     prove layout.has_probe_for(probes[shard], number, pattern.sketch)
-    if probes[shard].first_where(
-      probe => probe.window == number and layout.covers(probe, pattern.sketch)
-    ) is some(probe) {
-      prove hits.has(Hit { window: probe.window, id: pattern.id })
-    }
   }
 }
 
@@ -215,18 +210,9 @@ proof fn scan_is_whole(
       max_hits,
       parts[shard % parts.size].hits,
     )
-    unfold is_searched(
-      header,
-      shard,
-      header.section_in(contents, shard),
-      windows,
-      max_hits,
-      parts[shard % parts.size].hits,
-    )
   }
 
   sections = header.sections_in(contents)
-  prove every candidate in candidates { header.is_genuine(sections, candidate) }
   if is_complete {
     prove every part in parts {
       every hit in part.hits { has_candidate(candidates, hit) }
@@ -247,7 +233,6 @@ proof fn scan_is_whole(
       shard = layout.shard_for(pattern.sketch)
       shards.shard_is_in_range(layout, pattern.sketch)
       hits = parts[shard % parts.size].hits
-      unfold is_scanned(header, contents, shard % parts.size, parts.size, windows, max_hits, hits)
       unfold is_searched(header, shard, header.section_in(contents, shard), windows, max_hits, hits)
       prove any hit in hits { hit.window == number and hit.id == pattern.id }
     }

@@ -7,24 +7,10 @@ spec fn three_bytes(bytes: [u8], at: Int) -> Int {
   bytes[3 * at] + 0x100 * Int(bytes[3 * at + 1]) + 0x1_0000 * Int(bytes[3 * at + 2])
 }
 
-proof fn three_byte_reference(layout: Layout, shard: [u8], at: Int) {
-  spec first = layout.tags_at() + 2 * layout.count_of(shard)
-
-  require layout.reference_bytes == 3, 0 <= at, first + 3 * at + 8 <= shard.size
-
-  claim layout.reference_in(shard, at) == three_bytes(shard[first..], at)
-
-  unfold layout.reference_in(shard, at)
-}
-
 // A sketch in a window is in the low end's cell, or the next one along some of the crossed axes.
 proof fn cell_is_crossed_into(window: Window, sketch: Sketch) {
   require window.has(sketch)
   claim (sketch.cell -% window.low.cell) & ~(window.high.cell -% window.low.cell) == 0
-
-  unfold window.has(sketch)
-  ratios_are_between(window, sketch)
-  prove (sketch.cell -% window.low.cell) & ~(window.high.cell -% window.low.cell) == 0 by bits
 }
 
 proof fn ratios_are_between(window: Window, sketch: Sketch) {
@@ -35,13 +21,6 @@ proof fn ratios_are_between(window: Window, sketch: Sketch) {
   claim window.low.ratio(2) <= sketch.ratio(2) <= window.high.ratio(2)
   claim window.low.ratio(3) <= sketch.ratio(3) <= window.high.ratio(3)
   claim window.low.ratio(4) <= sketch.ratio(4) <= window.high.ratio(4)
-
-  unfold window.has(sketch)
-}
-
-proof fn no_subset_is_skipped(set: u32, subset: u32, later: u32) {
-  require subset & ~set == 0, later & ~set == 0, later > subset
-  claim subset != set and later >= (subset -% set) & set by bits
 }
 
 proof fn tag_is_allowed(window: Window, sketch: Sketch, probe: Probe) {
@@ -51,7 +30,6 @@ proof fn tag_is_allowed(window: Window, sketch: Sketch, probe: Probe) {
   claim probe.allows(u16(tag_of(sketch)))
 
   ratios_are_between(window, sketch)
-  cell_is_crossed_into(window, sketch)
   ends_are_steps(
     window.low.steps,
     window.high.steps,
@@ -80,7 +58,7 @@ proof fn step_is_between(window: Window, sketch: Sketch, axis: Int) {
   )
 
   crossed = window.high.cell -% window.low.cell
-  prove (sketch.steps >> (6 * axis)) & 63 == (sketch.steps >> (6 * axis)) & 7 by { cases axis }
+  prove (sketch.steps >> (6 * axis)) & 63 == (sketch.steps >> (6 * axis)) & 7
   cells_differ(window.low.cell, sketch.cell, 6 * axis)
   cells_differ(window.low.cell, window.high.cell, 6 * axis)
   ends_are_opened(window.low.steps, window.high.steps, upper, crossed, 6 * axis)
@@ -90,9 +68,7 @@ spec fn is_shift(shift: Int) -> Bool { shift is 0 | 6 | 12 | 18 | 24 }
 
 proof fn cells_differ(low: u32, high: u32, shift: Int) {
   require is_shift(shift), (low | high) & ~0x1f7d_f7df == 0, (high -% low) & ~0x0104_1041 == 0
-  claim (high >> shift) & 63 == ((low >> shift) & 63) + (((high -% low) >> shift) & 1) by {
-    cases shift
-  }
+  claim (high >> shift) & 63 == ((low >> shift) & 63) + (((high -% low) >> shift) & 1)
 }
 
 proof fn ends_are_steps(low: u32, high: u32, upper: u32, crossed: u32) {
@@ -105,14 +81,10 @@ proof fn ends_are_opened(low: u32, high: u32, upper: u32, crossed: u32, shift: I
   require is_shift(shift), (low | high) & ~0x071c_71c7 == 0
   require upper & ~crossed == 0, crossed & ~0x0104_1041 == 0
   claim ((low & ~(upper *% 7)) >> shift) & 7
-      == if (upper >> shift) & 1 == 1 { 0 } else { (low >> shift) & 63 } by {
-    cases shift
-  }
+    == if (upper >> shift) & 1 == 1 { 0 } else { (low >> shift) & 63 }
 
   claim ((high | ((crossed ^ upper) *% 7)) >> shift) & 7
-      == if (upper >> shift) & 1 != (crossed >> shift) & 1 { 7 } else { (high >> shift) & 63 } by {
-    cases shift
-  }
+    == if (upper >> shift) & 1 != (crossed >> shift) & 1 { 7 } else { (high >> shift) & 63 }
 }
 
 spec fn is_step_between(low: u32, steps: u32, high: u32, shift: Int) -> Bool {
@@ -133,10 +105,6 @@ proof fn steps_are_allowed(probe: Probe, sketch: Sketch) {
   tag_has_the_steps(sketch)
   even_steps_pass(probe.low, sketch.steps, probe.high)
   odd_steps_pass(probe.low, sketch.steps, probe.high)
-  both_pass(
-    compare_steps(u16.wrap(probe.low), u16.wrap(sketch.steps), u16.wrap(probe.high)),
-    compare_steps(u16(probe.low >> 18), u16(sketch.steps >> 18), u16(probe.high >> 18)),
-  )
 }
 
 proof fn tag_has_the_steps(sketch: Sketch) {
@@ -159,11 +127,6 @@ proof fn odd_steps_pass(low: u32, steps: u32, high: u32) {
     == gap_bits by bits
 }
 
-proof fn both_pass(even: u16, odd: u16) {
-  require even & gap_bits == gap_bits, odd & gap_bits == gap_bits
-  claim even & odd & gap_bits == gap_bits by bits
-}
-
 proof fn bucket_is_in_run(layout: Layout, hash: u32, window: Window, sketch: Sketch) {
   spec first = Int(layout.bucket_of(hash, window.low.size))
   spec bucket = Int(layout.bucket_of(hash, sketch.size))
@@ -174,16 +137,11 @@ proof fn bucket_is_in_run(layout: Layout, hash: u32, window: Window, sketch: Ske
   claim first <= bucket < first + layout.run_of(window)
     or bucket + layout.bucket_count() < first + layout.run_of(window)
 
-  unfold window.has(sketch)
   cases layout.bucket_bits
 }
 
 spec fn Layout.is_probe_of(self, probe: Probe, window: u32) -> Bool {
   probe.window == window and probe.shard < @shard_count and probe.end_bucket <= @bucket_count()
-}
-
-spec fn Run.is_for(self, probe: Probe, shard: [u8]) -> Bool {
-  @first == start_of(shard, probe.first_bucket) and @end == start_of(shard, probe.end_bucket)
 }
 
 spec fn is_marked(accepted: [Accepted], probe: Int, at: Int) -> Bool {
@@ -270,7 +228,6 @@ proof fn starts_rise(layout: Layout, shard: [u8], first: Int, last: Int) {
   claim start_of(shard, first) <= start_of(shard, last)
   decreases last - first
 
-  unfold layout.is_shard(shard)
   if first < last { starts_rise(layout, shard, first, last - 1) }
 }
 
@@ -279,13 +236,12 @@ proof fn ids_are_in_range(layout: Layout, shard: [u8], bucket: Int) {
   claim every at in 0..start_of(shard, bucket) { 0 <= layout.id_in(shard, at) < layout.id_count }
 
   starts_rise(layout, shard, bucket, layout.bucket_count())
-  unfold layout.is_shard(shard)
 }
 
 proof fn size_is_allowed(layout: Layout, reference: u64, window: Window, size: u32) {
   require window.low.size <= size <= window.high.size
   require u32.wrap(reference) & layout.size_mask() == size & layout.size_mask()
-  claim layout.may_be_sized_for(reference, window) by { cases layout.size_bits }
+  claim layout.may_be_sized_for(reference, window)
 }
 
 proof fn probe_is_answered(layout: Layout, probe: Probe, window: Window, shard: [u8], hits: [Hit]) {
@@ -306,15 +262,12 @@ proof fn probe_is_answered(layout: Layout, probe: Probe, window: Window, shard: 
     }
   } by {
     bucket = layout.bucket_for(pattern.sketch)
-    unfold layout.holds(shard, pattern)
     unfold layout.covers(probe, pattern.sketch)
-    unfold window.has(pattern.sketch)
     starts_rise(layout, shard, probe.first_bucket, bucket)
     starts_rise(layout, shard, bucket + 1, probe.end_bucket)
     prove every at in start_of(shard, bucket)..start_of(shard, bucket + 1) {
       if layout.is_at(shard, at, pattern) { hits.has(Hit { window: probe.window, id: pattern.id }) }
     } by {
-      unfold layout.is_at(shard, at, pattern)
       size_is_allowed(layout, layout.reference_in(shard, at), window, pattern.sketch.size)
     }
   }
