@@ -4,6 +4,7 @@
 - SPEC.md doesn't say how many stars are "enough". We ask for at least 8, and for more when the view is so crowded or blurred that 8 could line up by luck.
 - SPEC.md doesn't say what an index has to match. We take it to be the sky that it was built from. An index doesn't depend on the camera.
 - SPEC.md doesn't say what to do if two orientations both fit. That can happen in a hand-written sky that repeats itself, such as a grid or a ring. We report the first that's confirmed, even if another would fit more of the spots. In a grid, that's usually far from the truth. The alternative is to search on, and to say that the craft is lost if there's a rival, which would make every solve as slow as a lost one.
+- SPEC.md doesn't say how accurate an orientation has to be. We report one even if its stars are too close together to fix the roll well. In a sky of nothing but clusters about a degree wide, `trials` calls one answer in eight wrong for that. The alternative is to say that the craft is lost, which would lose many right answers too.
 - SPEC.md doesn't say what "within tolerance" covers. We take it to be the five ratios and the size, so a lookup leaves out a pattern of the right shape that's too large or small to be laid over the spots.
 - SPEC.md doesn't say whether an index is "damaged" if its patterns were moved and its checksums put right. We say that it is, but finding one such pattern would make every solve several times slower. So a sample is checked whenever an index is read, and all of it before a craft is called lost.
 
@@ -27,6 +28,6 @@
 - In `trials`, an answer is wrong if it puts a corner of the view more than two match radii from where it was. Wrong and lost trials don't change the exit code. The times leave out loading and simulating. The rest of the report is the same on any number of cores.
 - An index of version 1 is checked, and its patterns are then worked out again from the sky. New ones are version 2.
 - An index that's both damaged and from another sky is called damaged, and a refused index is reported before a bad glimpse.
-- A sky's fingerprint depends on its stars' positions and order, and not on comments or spacing.
+- A sky's fingerprint depends on its stars' positions and order, and not on comments or spacing. But 0, -0 and 360 count as different angles.
 - A star that jitter pushes off the sensor isn't seen.
 - The field of view is from 0.1 to 120 degrees, jitter is at most the sensor's width, and a star is grouped with 3 to 32 neighbors. An index holds fewer than 2^32 stars and patterns.

@@ -40,6 +40,10 @@ The camera is a pinhole with a sensor of 1024 by 1024 pixels. It doesn't measure
 
 Skies and glimpses are text, so you can write your own. A sky has a line for each star, with its right ascension and declination in degrees. A glimpse has the lines `fov 15` and `jitter 0.5`, and then each spot's x and y from the top left corner. Lines that start with # are ignored, which is where `glimpse` puts the true orientation. The index's format is at the top of src/index.stet. An index in the earlier, larger format still opens, but `solve` then takes ten to thirty times as long, so build it again.
 
+## Where an answer can mislead
+- In a sky that repeats itself, such as a grid, several orientations fit. `solve` reports the first that it finds, which is often far from the truth.
+- If all the confirming stars are in one small cluster, the roll can be out by about half a degree. `trials` may count that as wrong, and `solve` gives no warning.
+
 ## Speed
 These were measured on four cores of a shared machine, whose times vary by half.
 
@@ -51,7 +55,7 @@ These were measured on four cores of a shared machine, whose times vary by half.
 
 `solve` checks the whole index, but only loads it if the first 512 lookups aren't enough. `trials` loads it, and runs on all cores.
 
-To say that it's still lost, the solver has to try every group of spots. That takes about 1 ms for 60 spots, 0.2 s for 650, and 7 s for the 2,400 in a 120-degree view. Checking the whole index against the sky then adds about 20 ms for 10,000 stars, and 0.2 s for 100,000. Dense clusters and lines give many wrong guesses: it takes about 3 s for a cluster of 1,000 stars, and 12 s for 300 spots along a line.
+To say that it's still lost, the solver has to try every group of spots. That takes about 1 ms for 60 spots, 0.2 s for 650, and 7 s for the 2,400 in a 120-degree view. Checking the whole index against the sky then adds about 20 ms for 10,000 stars, and 0.2 s for 100,000. Dense clusters and lines give many wrong guesses: it takes about 3 s for a cluster of 1,000 stars, and 5 to 25 s for a few hundred spots in lines.
 
 slow/study.sh times a study of the first two skies.
 
@@ -59,7 +63,7 @@ slow/study.sh times a study of the first two skies.
 **Lookups.** A *sketch* is a pattern's quantised ratios and size, and a *window* is the range of sketches that a lookup asks for.
 - A lookup returns every stored pattern whose sketch is in the window, with that pattern's own stars. That holds in a loaded index, and while `solve` reads the file. "Stored" means in the bucket that its sketch leads to.
 - The proof stops at the window. That a pattern within tolerance has its sketch in the window is floating-point work, and only tested.
-- Of a window's candidates that fit over the spots, each that's within tolerance is chosen to vote, once, and no other is. Laying them over the spots and counting the votes are only tested.
+- Of a window's candidates that fit over the spots, each that's within tolerance is chosen to vote, once, and no other is. Working out shapes and the tolerance, laying them over the spots and counting the votes are only tested.
 
 **Building.**
 - A batch keeps every pattern that it's given, and an index holds every pattern of its batches, in the right shard and bucket. Choosing the patterns and sketching them are only tested.
@@ -71,6 +75,7 @@ slow/study.sh times a study of the first two skies.
 
 **Fixes.**
 - `solve` only reports an orientation with at least 8 different stars of the sky that it read, each paired with its own spot, which that orientation puts within the match radius of it. The claim spells out that radius by itself. The rule is checked on every solve. The geometry that it uses, the printing of the answer and the higher bar for crowded views are only tested.
+- That doesn't prove that an orientation is found, or that it's the true one. Both are only tested.
 
 ## What's checked as it runs
 Anyone can put a checksum right, and checking that every pattern is in its place takes as long as indexing. So there are two checks, which are tested and not proved.
@@ -79,7 +84,7 @@ Anyone can put a checksum right, and checking that every pattern is in its place
 
 ## What's only tested
 - That the solver's answers are, to the last bit, those of the plain version in src/plain_index.tests and src/plain_solver.tests, even in skies whose stars tie, coincide or crowd together.
-- That glimpses do get solved, accurately and quickly, and that specks, a mirror image or another sky leave the craft lost. Another sky is also tried with its stars in belts and clusters.
+- That glimpses do get solved, accurately and quickly, even with a cluster among their stars, and that specks, a mirror image or another sky leave the craft lost. Another sky is also tried with its stars in belts and clusters.
 - That shapes survive rotation, and that reading a sky, the groups and the searches for neighbors agree with plain versions.
 - That a whole saved index reads back, that one in the earlier format does too, and that different skies get different fingerprints.
 - That a kill, a power loss or a failing disk never leaves half a file, and that `--out` never replaces the sky that's being read.
