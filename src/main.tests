@@ -189,6 +189,56 @@ test "solve says that it's still lost" with scenarios {
   })
 }
 
+// Six groups of ten stars. The second is a copy of the first, and the third is the same after a
+// half turn.
+const six_groups = """
+  5.658551 19.814098, 4.911699 17.551746, 8.644630 13.053273, 7.506024 16.052182
+  15.626489 21.507269, 13.924771 17.501665, 12.881727 25.412722
+  13.713568 22.150425, 7.692245 21.122223, 11.308900 17.926165
+  186.967210 -22.955445, 188.070028 -25.101218, 194.405356 -25.787522, 191.189421 -24.471616
+  192.661193 -15.150463, 194.637982 -19.029637, 187.937904 -14.301055
+  190.918928 -16.016811, 187.512962 -20.700568, 192.503462 -20.564636
+  75.500392 -31.972610, 71.110045 -24.166834, 63.657453 -28.283104, 69.278784 -28.524439
+  73.449438 -29.515487, 64.725459 -27.808051, 68.750945 -35.822688
+  76.544748 -31.403016, 70.742961 -31.471511, 66.519917 -30.393776
+  131.216524 24.176553, 130.112219 25.796283, 129.743661 23.629773, 129.131176 25.087230
+  129.666785 25.998259, 130.445307 25.758947, 129.812368 25.453904
+  130.199242 25.266449, 129.613666 25.186945, 130.075044 23.634766
+  251.590959 35.364476, 254.556321 41.950386, 250.868398 40.282253, 247.319234 37.394683
+  252.336385 38.914793, 247.811643 39.298300, 247.567879 37.946026
+  250.793903 38.600753, 255.915540 37.482610, 252.168873 43.144981
+  307.022112 -29.181176, 305.499105 -36.407717, 304.114598 -33.698653, 303.650681 -32.485451
+  308.722057 -32.861312, 302.253007 -32.828274, 304.760110 -29.847035
+  303.574448 -36.965424, 304.665238 -37.074394, 309.146939 -32.283107
+  """
+
+// Indexes a sky, and solves one view of it. A comma stands for the end of a line.
+fn solve_listed(stars: Str, spots: Str, options: Str = "", neighbors: Int = 11) -> CommandResult {
+  write_file("sky", stars.replace(", ", "\n"))
+  expect run_command("index sky --neighbors {neighbors} -o index").exit_code == 0
+  view = "fov 15, jitter 0.5, {spots}".replace(", ", "\n")
+  run_command("solve sky index - {options}", input: view)
+}
+
+fn ambiguous(spots: Int) -> CommandResult {
+  CommandResult {
+    exit_code: 1,
+    stdout: "still lost: more than one orientation fits ({spots} spots)\n",
+  }
+}
+
+test "solve is still lost if the stars have a twin, or fit another way round" with scenarios {
+  spots = each(
+    "757 381, 879 487, 827 877, 787 662, 149 596, 375 784, 173 280, 235 500, 600 372, 509 676",
+    "224 707, 375 133, 868 341, 537 406, 306 518, 800 317, 649 891, 156 683, 487 618, 718 506",
+  )
+
+  options = each("", "--pairs")
+  with_tool(() => {
+    expect solve_listed(six_groups, spots, options) == ambiguous(10)
+  })
+}
+
 test "solve names a glimpse that it can't read" with scenarios {
   with_glimpse(() => {
     write_file("bad", "fov 90\njitter 1\n5\n")

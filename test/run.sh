@@ -73,6 +73,15 @@ expect_lost_soon() {
 # A dense cluster gives thousands of wrong guesses, but they don't take minutes to rule out.
 expect_lost_soon 1000 1.5
 
+# A grid looks the same from many orientations.
+awk 'BEGIN { for (ra = 0; ra < 360; ra += 3) for (dec = -60; dec <= 60; dec += 3) print ra, dec }' \
+  > grid.txt
+expect_exit 0 index grid.txt -o grid.idx
+"$PROGRAM" glimpse grid.txt --ra 83 --dec -5 --roll 30 | expect_exit 1 solve grid.txt grid.idx -
+expect_text out "still lost: more than one orientation fits (27 spots)"
+expect_exit 0 trials grid.txt grid.idx --count 200
+expect_text out "0 solved, 200 still lost, 0 wrong"
+
 # An answer that can't be written is reported like any other trouble.
 expect_exit 0 glimpse sky.txt -o glimpse.txt
 if [ -w /dev/full ]; then
