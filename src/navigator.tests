@@ -1,3 +1,4 @@
+import math
 import random
 import ./camera { Camera, Spot }
 import ./glimpse { Faults }
@@ -152,6 +153,96 @@ test "an orientation that never gets a quorum is still checked in the end" {
   view = Glimpse.simulate(sky.stars, truth, wide, Faults { missing: 0.0, specks: 0 }, edit rng)
   solution = craft_in(sky, 3).solve(view)
   expect solution.lookups == 2 and solution.fix is some(fix) and fix.pairs.size == 8
+}
+
+// Returns pairs of spots on opposite sides of the center, from `reach` to twice that many pixels
+// away.
+fn opposite_spots(pairs: Size, reach: F64, edit rng: random.Rng) -> List<Spot> {
+  var spots = List<Spot>()
+  for i in 0..pairs {
+    (far, turn) = (reach * (1.0 + rng.float()), math.pi * (F64(i) + rng.float() / 2.0) / F64(pairs))
+    for way in [far, -far] {
+      spots.push(Spot { x: 512.0 + way * turn.cos(), y: 512.0 + way * turn.sin() })
+    }
+  }
+
+  spots
+}
+
+// Likewise, but with one spot of each pair.
+fn lopsided_spots(count: Size, reach: F64, edit rng: random.Rng) -> List<Spot> {
+  pairs = opposite_spots(count, reach, edit rng)
+  List.filled_by(count, i => pairs[2 * i + i % 2])
+}
+
+// Three unseen stars beside each spot keep it out of the others' patterns, in an index of 3
+// neighbors.
+fn companions(spots: [Spot]) -> List<Spot> {
+  spots.flat_map(spot => {
+    [(20.0, 3.0), (-7.0, 22.0), (-12.0, -19.0)].map(((x, y)) => Spot {
+      x: spot.x + x,
+      y: spot.y + y,
+    })
+  })
+}
+
+// The lines of a sky file that put a star behind each of the narrow camera's spots.
+fn stars_behind(spots: [Spot], orientation: Orientation) -> Text {
+  spots
+    .map(spot => {
+      star = orientation.to_sky(narrow.lens().direction_of(spot))
+      "{star.y.atan2(star.x).to_degrees().floor_mod(360.0)} {star.z.asin().to_degrees()}\n"
+    })
+    .join("")
+}
+
+fn anywhere_at(declination: F64, edit rng: random.Rng) -> Orientation {
+  Orientation.of(Angles {
+    right_ascension: 360.0 * rng.float(),
+    declination,
+    roll: 360.0 * rng.float(),
+  })
+}
+
+// With 3 neighbors, the four spots in the middle give the only vote, so it's checked in the end.
+test "a twin of the stars in view leaves the craft lost, unless it has too few to be confirmed" (
+  seed: Int,
+) {
+  var rng = random.new(seed)
+  for (neighbors, shared) in [(3, 7), (3, 8), (3, 12), (7, 7), (7, 12)] {
+    spots = lopsided_spots(4, 30.0, edit rng) + lopsided_spots(8, 250.0, edit rng)
+    (truth, twin) = (anywhere_at(30.0, edit rng), anywhere_at(-30.0, edit rng))
+    unseen: List<Spot> = if neighbors == 3 { companions(spots[4..]) } else { [] }
+    sky = Sky.parse(
+      stars_behind(spots + unseen, truth) + stars_behind(spots[..shared] + unseen, twin)
+    )
+    solution = craft_in(sky, neighbors).solve(Glimpse { camera: narrow, spots })
+    if shared >= 8 {
+      expect solution.fix is none
+    } else {
+      expect solution.fix is some(fix) and fix.orientation.angle_to(truth) < 1e-6
+    }
+  }
+}
+
+test "stars that fit after a half turn leave the craft lost, unless only a few of them do" (
+  seed: Int,
+) {
+  var rng = random.new(seed)
+  for (neighbors, pairs) in [(3, 2), (7, 1), (7, 4)] {
+    outer = opposite_spots(4, 250.0, edit rng)
+    var spots = opposite_spots(2, 30.0, edit rng) + outer[..2 * pairs]
+    for i in pairs..4 { spots.push(outer[2 * i]) }
+    truth = Orientation.tumbled(edit rng)
+    unseen: List<Spot> = if neighbors == 3 { companions(spots[4..]) } else { [] }
+    sky = Sky.parse(stars_behind(spots + unseen, truth))
+    solution = craft_in(sky, neighbors).solve(Glimpse { camera: narrow, spots })
+    if pairs >= 2 {
+      expect solution.fix is none
+    } else {
+      expect solution.fix is some(fix) and fix.orientation.angle_to(truth) < 1e-6
+    }
+  }
 }
 
 // The fit leans a little toward the odd spot, so it's a twentieth inside or outside the radius.

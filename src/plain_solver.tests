@@ -8,7 +8,7 @@ import ./plain_index { PlainIndex, corners }
 import ./shape { Shape }
 import ./sky { Direction, distance }
 
-pub data Answer { fix: (Orientation, List<Pair>)?, lookups: Int }
+pub data Answer { fix: (Orientation, List<Pair>)?, lookups: Int, has_rival: Bool = false }
 
 type Match { orientation: Orientation, sightings: List<Sighting> }
 type Ballot { latest: Match, votes: Int = 0, next_check: Int = 3 }
@@ -36,22 +36,44 @@ pub fn solve(index: PlainIndex, glimpse: Glimpse) -> Answer {
   for anchor in spots.sorted_indexes((a, b) => a.x > b.x).sorted_by(spot => not clear.has(spot)) {
     for quad in plain_index.quads_at(rows, u32(anchor)) {
       lookups += 1
-      for found in matches(corners(quad, spots), scene.radius, index) {
+      for ways in matches(corners(quad, spots), scene.radius, index) {
+        found = ways.first() else continue
         edit ballot = ballots.get_or_insert(found.orientation.cell(0.035), Ballot { latest: found })
         ballot.latest = found
         ballot.votes += 1
         if ballot.votes < ballot.next_check { continue }
         ballot.next_check *= 2
-        if scene.check(found) is some(fix) { return Answer { fix, lookups } }
+        if scene.check(found) is some(fix) { return scene.answer(fix, found, index, lookups) }
       }
     }
   }
 
   for ballot in ballots.values().sorted_by(ballot => -ballot.votes).first_items(16) {
-    if scene.check(ballot.latest) is some(fix) { return Answer { fix, lookups } }
+    if scene.check(ballot.latest) is some(fix) {
+      return scene.answer(fix, ballot.latest, index, lookups)
+    }
   }
 
   Answer { fix: none, lookups }
+}
+
+fn Scene.answer(
+  self,
+  fix: (Orientation, List<Pair>),
+  voter: Match,
+  index: PlainIndex,
+  lookups: Int,
+) -> Answer {
+  four = corners([0, 1, 2, 3], voter.sightings.map(each => each.seen))
+  confirming = fix.1.map(pair => @spots[pair.spot])
+  for way in matches(four, @radius, index).flat_map(ways => ways) {
+    (other, _) = @check(way) else continue
+    if confirming.any(spot => distance(other.to_sky(spot), fix.0.to_sky(spot)) > 2.0 * @radius) {
+      return Answer { fix: none, lookups, has_rival: true }
+    }
+  }
+
+  Answer { fix, lookups }
 }
 
 const pairings: [[Int; 4]; 6] = [
@@ -63,7 +85,8 @@ const pairings: [[Int; 4]; 6] = [
   [2, 3, 0, 1],
 ]
 
-fn matches(points: [Direction; 4], radius: F64, index: PlainIndex) -> List<Match> {
+// For each pattern that's within tolerance, returns all the ways to lay it over the points.
+fn matches(points: [Direction; 4], radius: F64, index: PlainIndex) -> List<List<Match>> {
   widest =
     pairings.max_by(([a, b, _, _]) => distance(points[a], points[b])) else panic("it has six")
   spots = widest.map(at => points[at])
@@ -71,24 +94,25 @@ fn matches(points: [Direction; 4], radius: F64, index: PlainIndex) -> List<Match
   if span < 4.0 * radius { return [] }
   shape = Shape.of(points) else return []
   tolerance = (min(radius / span, 0.02) * 65_535.0).ceil().to_int() else panic("it's small")
-  index.lookup(shape, u16(tolerance)).filter_map(pattern => {
+  index.lookup(shape, u16(tolerance)).map(pattern => {
     overlay(spots, span, corners(pattern.stars, index.sky.stars), radius)
   })
 }
 
-fn overlay(spots: [Direction], span: F64, stars: [Direction; 4], radius: F64) -> Match? {
+fn overlay(spots: [Direction], span: F64, stars: [Direction; 4], radius: F64) -> List<Match> {
+  var ways = List<Match>()
   for [a, b, c, d] in pairings {
     if (distance(stars[a], stars[b]) - span).abs() > radius { continue }
     for order in [[a, b, c, d], [a, b, d, c], [b, a, c, d], [b, a, d, c]] {
       sightings = List.filled_by(4, i => Sighting { seen: spots[i], star: stars[order[i]] })
       orientation = Orientation.through(sightings[0], sightings[1]) else continue
       if sightings[2..].all(each => distance(orientation.to_sky(each.seen), each.star) <= radius) {
-        return Match { orientation, sightings }
+        ways.push(Match { orientation, sightings })
       }
     }
   }
 
-  none
+  ways
 }
 
 fn Scene.check(self, voter: Match) -> (Orientation, List<Pair>)? {
