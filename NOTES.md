@@ -3,7 +3,6 @@
 ## Open questions
 - SPEC.md doesn't say how many stars are "enough". We ask for at least 8, and for more when the view is so crowded or blurred that 8 could line up by luck.
 - SPEC.md doesn't say what an index has to match. We take it to be the sky that it was built from. An index doesn't depend on the camera.
-- SPEC.md doesn't say what to do if two orientations both fit. That can happen in a hand-written sky that repeats itself, such as a grid or a ring. We report the first that's confirmed, even if another would fit more of the spots. In a grid, that's usually far from the truth. The alternative is to search on, and to say that the craft is lost if there's a rival, which would make every solve as slow as a lost one.
 - SPEC.md doesn't say how accurate an orientation has to be. We report one even if its stars are too close together to fix the roll well. In a sky of nothing but clusters about a degree wide, `trials` calls one answer in eight wrong for that. The alternative is to say that the craft is lost, which would lose many right answers too.
 - SPEC.md doesn't say what "within tolerance" covers. We take it to be the five ratios and the size, so a lookup leaves out a pattern of the right shape that's too large or small to be laid over the spots.
 - SPEC.md doesn't say whether an index is "damaged" if its patterns were moved and its checksums put right. We say that it is, but finding one such pattern would make every solve several times slower. So a sample is checked whenever an index is read, and all of it before a craft is called lost.
@@ -16,6 +15,7 @@
 5. Turning the craft doesn't change how four stars are described.
 6. With ten thousand stars and about a million patterns, indexing takes seconds at most and a typical solve milliseconds, despite jitter, missing stars and false specks.
 7. A failed or interrupted command never leaves me half a file, and never overwrites the sky that it reads.
+8. I'm never told an orientation that has a rival, and I'm only told that more than one fits when two really are confirmed.
 
 ## Other rules
 - A spot confirms a star if it's within the match radius, which is 3.5 times the glimpse's stated jitter plus 0.2 pixels, as measured at the center of the view.
@@ -23,6 +23,7 @@
 - Stars that are within two match radii of a confirming spot count as one.
 - A spot is in a cluster if the spots within 8 match radii of it number more than 8, plus three times what an even sky would put there. Clustered spots are searched last, and they're only counted or listed if the other spots aren't enough.
 - If no orientation with three votes is confirmed, the 16 with the most votes are checked before the navigator gives up.
+- A rival comes from the four spots that led to the answer, laid over another stored pattern that's within tolerance, or over the same one another way round. It's confirmed by the usual rule, whether by more stars or fewer, and it puts one of the answer's confirming spots more than two match radii from where the answer does. It needs no votes, and adds no lookups.
 - The solver widens a lookup to at most 0.02 in each ratio, and skips four spots that span less than four match radii.
 - Angles have 4 decimals, or 5 for a field of view under 5 degrees, and 6 under half a degree.
 - In `trials`, an answer is wrong if it puts a corner of the view more than two match radii from where it was. Wrong and lost trials don't change the exit code. The times leave out loading and simulating. The rest of the report is the same on any number of cores.

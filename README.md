@@ -18,6 +18,10 @@ Leave out the angles for a random tumble. A glimpse of nothing but specks leaves
 
     ./starnav glimpse sky.txt --missing 1 --specks 60 | ./starnav solve sky.txt sky.idx -
 
+In a sky that repeats itself, such as a grid, an answer may have a rival (step 5 below). `solve` then prints only this, and `trials` counts it as still lost:
+
+    still lost: more than one orientation fits (27 spots)
+
 `./starnav trials sky.txt sky.idx` solves many glimpses, and compares the answers with the truth:
 
     1,000 trials: 1,000 solved, 0 still lost, 0 wrong
@@ -35,13 +39,14 @@ Leave out the angles for a random tumble. A glimpse of nothing but specks leaves
 2. **Buckets** (src/sketch.stet, src/shards.stet). Each ratio is quantised to 24 cells of 8 steps. The five cells are hashed to a bucket, and the group's size moves it along from there. A lookup probes every cell and size that the camera's jitter could have moved the group into. A bucket only holds each pattern's steps and a number that leads to its stars, so the exact shape is worked out for the few that are close.
 3. **Votes** (src/survey.stet, src/matching.stet, src/navigator.stet). The glimpse's spots are grouped by the same rule. A stored pattern that's within tolerance of four of them, and can be laid over them, votes for an orientation.
 4. **Confirming** (src/confirm.stet). An orientation with three votes is refined by least squares and checked against the spots, leaving out those in tight clusters (src/clusters.stet) unless they're needed. It takes at least 8 stars, and more where that many could line up by luck.
+5. **Rivals** (src/navigator.stet). The four spots that led to the answer are laid over every pattern that matched them, every way round. If one of those is confirmed too, and puts one of the answer's confirming spots more than two match radii from where the answer does, the craft is still lost.
 
 The camera is a pinhole with a sensor of 1024 by 1024 pixels. It doesn't measure brightness. At roll 0, north is up and east is to the left, and a positive roll turns the camera clockwise.
 
 Skies and glimpses are text, so you can write your own. A sky has a line for each star, with its right ascension and declination in degrees. A glimpse has the lines `fov 15` and `jitter 0.5`, and then each spot's x and y from the top left corner. Lines that start with # are ignored, which is where `glimpse` puts the true orientation. The index's format is at the top of src/index.stet. An index in the earlier, larger format still opens, but `solve` then takes ten to thirty times as long, so build it again.
 
 ## Where an answer can mislead
-- In a sky that repeats itself, such as a grid, several orientations fit. `solve` reports the first that it finds, which is often far from the truth.
+- Only the four spots that led to the answer are tried for a rival, so an answer may not be the only orientation that fits. Another is missed if it doesn't put those four on a stored pattern within tolerance, as when one of their stars is absent there or they weren't grouped together. In a sky that partly repeats itself, the answer can then be far from the truth.
 - If all the confirming stars are in one small cluster, the roll can be out by about half a degree. `trials` may count that as wrong, and `solve` gives no warning.
 
 ## Speed

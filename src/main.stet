@@ -6,13 +6,12 @@ import io
 import random
 import system
 import ./camera { Camera, FieldOfView, Jitter }
-import ./confirm
 import ./glimpse { Chance, Faults, Glimpse, SpeckCount }
 import ./grid { Grid }
 import ./index { Draft, Index, Refusal, is_intact }
 import ./index_file { SavedIndex }
 import ./lines
-import ./navigator { Navigator, Poll, Solution, is_borne_out }
+import ./navigator { Navigator, Poll, Solution, is_borne_out, is_sound }
 import ./orientation { Angles, Orientation }
 import ./quads { NeighborCount }
 import ./sky { Sky, StarCount }
@@ -124,9 +123,7 @@ fn solve(
   // The answer is about the sky and the glimpse that were read.
   claim before solution_text(solution, _, _) {
     any read_sky(_) returned known {
-      any read_glimpse(_) returned seen {
-        if solution.fix is some(fix) { is_borne_out(fix, seen, known.stars) }
-      }
+      any read_glimpse(_) returned seen { is_borne_out(solution.verdict, seen, known.stars) }
     }
   }
 
@@ -153,7 +150,7 @@ fn solve(
   }
 
   io.write_stdout(solution_text(solution, view, options))
-  if solution.fix is none { exit_lost } else { 0 }
+  if solution.verdict is :found(_) { 0 } else { exit_lost }
 }
 
 fn solve_saved(
@@ -163,7 +160,7 @@ fn solve_saved(
   sky: Sky,
 ) -> Solution {
   proved require identical(navigator.stars(), sky.stars[..])
-  claim if succeeds and result.fix is some(fix) { is_borne_out(fix, view, sky.stars) }
+  claim if succeeds { is_borne_out(result.verdict, view, sky.stars) }
 
   claim index.file.name == old index.file.name
   claim every contents: List<u8> {
@@ -195,8 +192,8 @@ fn poll_saved(
 ) -> Solution? {
   from constants
   claim identical(navigator.stars(), (old navigator).stars())
-  claim if succeeds and result is some(solution) and solution.fix is some(fix) {
-    confirm.line_up(fix.pairs, fix.orientation, old poll.spots, navigator.stars(), old poll.radius)
+  claim if succeeds and result is some(solution) {
+    is_sound(solution.verdict, old poll.spots, navigator.stars(), old poll.radius)
   }
 
   claim index.file.name == old index.file.name
@@ -223,8 +220,13 @@ fn poll_saved(
 fn solution_text(solution: Solution, view: Glimpse, options: SolveOptions) -> Text {
   spots = view.spots.size.with_noun("spot", "spots")
   lookups = solution.lookups.with_noun("lookup", "lookups")
-  fix = solution.fix
-    else return "still lost: too few stars confirm any orientation ({spots}, {lookups})\n"
+  fix = match solution.verdict {
+    :found(found) => found
+    :ambiguous(_, _) => return "still lost: more than one orientation fits ({spots})\n"
+    :too_few_stars => {
+      return "still lost: too few stars confirm any orientation ({spots}, {lookups})\n"
+    }
+  }
 
   var text = "pointing at {fix.orientation.angles().to_fixed(view.camera.angle_places())}\n"
   text.add("confirmed by {fix.pairs.size.with_commas()} stars ({spots}, {lookups})\n")

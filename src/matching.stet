@@ -10,7 +10,7 @@ import ./shape { Shape, are_close, whole }
 import ./sketch { max_flat_span, max_tolerance, min_span_radii }
 import ./sky { Direction, distance }
 
-// Each of the spots is the star in the same place.
+// Each of the spots is the star in the same place. The first two spots are the widest pair.
 pub data Match { orientation: Orientation, spots: Quad, stars: Quad }
 
 // A spot may be up to `radius` from its star.
@@ -37,6 +37,21 @@ pub simd fn Scene.matches(self, quad: Quad, candidates: [Candidate]) -> List<Mat
   }
 
   if fits.is_empty() { [] } else { @within_tolerance(target, fits) }
+}
+
+// Returns every way to lay a pattern over the spots of a match. One that's symmetric has several,
+// though it only votes with the first.
+pub fn Scene.ways_round(self, found: Match, stars: Quad) -> List<Match> {
+  span = distance(@spots[found.spots[0]], @spots[found.spots[1]])
+  var ways = List<Match>()
+  for at, edge in edges_of(quads.corners(stars, @stars)) {
+    if not @is_about(span, edge) { continue }
+    for order in orders_of(stars, pairings[at]) {
+      if @fit(found.spots, order) is some(way) { ways.push(way) }
+    }
+  }
+
+  ways
 }
 
 // Returns the matches whose shape is close enough, once each, in the order that they vote.
@@ -174,9 +189,7 @@ inline fn Scene.overlay(self, target: Target, stars: Quad) -> Match? {
   points = quads.corners(stars, @stars)
   edges = edges_of(points)
   var pairs = u32(0)
-  for at, edge in edges {
-    pairs |= u32(Int((edge - target.span).abs() <= @radius)) << at
-  }
+  for at, edge in edges { pairs |= u32(Int(@is_about(target.span, edge))) << at }
 
   // The hundredth is for rounding, which would swamp the offsets from a pair that's nearly
   // opposite.
@@ -193,16 +206,22 @@ inline fn Scene.overlay(self, target: Target, stars: Quad) -> Match? {
     }
 
     if ways == 0 { continue }
-    [a, b, c, d] = pairings[at]
-    for way, [w, x, y, z] in [[a, b, c, d], [a, b, d, c], [b, a, c, d], [b, a, d, c]] {
+    for way, order in orders_of(stars, pairings[at]) {
       if (ways >> way) & 1 == 0 { continue }
-      if @fit(target.spots, [stars[w], stars[x], stars[y], stars[z]]) is some(found) {
-        return found
-      }
+      if @fit(target.spots, order) is some(found) { return found }
     }
   }
 
   none
+}
+
+// Whether a pair of stars is about as far apart as the widest pair of spots.
+inline fn Scene.is_about(self, span: F64, edge: F64) -> Bool { (edge - span).abs() <= @radius }
+
+// The four orders of the stars that begin with the pairing's pair.
+inline fn orders_of(stars: Quad, pairing: [u8; 4]) -> [Quad; 4] {
+  (a, b, c, d) = (stars[pairing[0]], stars[pairing[1]], stars[pairing[2]], stars[pairing[3]])
+  [[a, b, c, d], [a, b, d, c], [b, a, c, d], [b, a, d, c]]
 }
 
 // Lines up the first two spots with their stars, and returns the match if the others then fit too.

@@ -40,6 +40,14 @@ test "a pattern is matched even if noise changes which edge is longest" {
   expect matches_in(sky, Sky.parse("10 0\n13.995 0\n11 -1\n11 3\n").stars).size == 1
 }
 
+test "a square fits four ways round, a rectangle two and a lopsided pattern one" {
+  (text, count) =
+    each(("9 1\n11 1\n11 -1\n9 -1\n", 4), ("8 1\n12 1\n12 -1\n8 -1\n", 2), (lopsided, 1))
+  sky = Sky.parse(text)
+  [found] = matches_in(sky, sky.stars) else panic("a pattern votes once")
+  expect scene_of(sky, sky.stars).ways_round(found, found.stars).size == count
+}
+
 test "the same shape doesn't match if it's mirrored, or of another size" {
   spots = Sky.parse(each("10 0\n14 -1\n11 -3\n12.5 1\n", "5 0\n7 0.5\n5.5 1.5\n6.25 -0.5\n")).stars
   sky = Sky.parse(lopsided)

@@ -7,8 +7,9 @@ import ./glimpse { Glimpse }
 import ./grid { Grid }
 import ./index { Candidate, Header, Index }
 import ./matching { Match, Scene }
+import ./quads { Quad }
 import ./sketch { Window }
-import ./sky { Direction, Sky }
+import ./sky { Direction, Sky, distance }
 import ./survey { Survey }
 
 // Orientations in the same cell, about 2 degrees wide, count as the same vote. One that's on a
@@ -29,15 +30,20 @@ const max_batch = 64
 // Each core needs its own, but they can share the stars and the index.
 pub type Navigator { header: read Header, checker: Checker }
 
-// `fix` is none if the craft is still lost.
-pub data Solution { fix: Fix?, lookups: Size }
+// The craft is still lost unless it's `found`.
+pub type Verdict = found(Fix) | ambiguous(first: Fix, rival: Fix) | too_few_stars
+
+pub data Solution { verdict: Verdict, lookups: Size }
 
 // Whether a pattern that's missing from the index, or out of place, could be why it's still lost.
-pub fn Solution.may_have_missed(self) -> Bool { @fix is none and @lookups > 0 }
+pub fn Solution.may_have_missed(self) -> Bool { @verdict is :too_few_stars and @lookups > 0 }
+
+// A match, and all the patterns that matched the same four spots, which is where rivals come from.
+type Lead { voter: Match, patterns: Frozen<List<Quad>> }
 
 // The votes for one orientation. A check starts from the latest voter alone, since the others may
 // only have landed in its cell by luck.
-type Ballot { latest: Match, votes: Size = 0, next_check: Size = quorum }
+type Ballot { latest: Lead, votes: Size = 0, next_check: Size = quorum }
 
 pub fn Navigator.new(sky: Sky, stars: Grid, header: Header) -> Navigator {
   require header.sky_fingerprint == sky.fingerprint
@@ -49,18 +55,39 @@ pub fn Navigator.new(sky: Sky, stars: Grid, header: Header) -> Navigator {
 
 // A fix has at least 8 pairs, so at least 8 different stars confirm any that's reported. The radius
 // is written out from NOTES.md, so that a slip in `match_radius` can't change this too.
-pub spec fn is_borne_out(fix: Fix, glimpse: Glimpse, stars: [Direction]) -> Bool {
+pub spec fn is_borne_out(verdict: Verdict, glimpse: Glimpse, stars: [Direction]) -> Bool {
   camera = glimpse.camera
   pixel = 2.0 * (camera.field_of_view.to_radians() / 2.0).tan() / 1024.0
   radius = (3.5 * camera.jitter + 0.2) * pixel
-  confirm.line_up(fix.pairs, fix.orientation, glimpse.directions(), stars, radius)
+  is_sound(verdict, glimpse.directions(), stars, radius)
+}
+
+// Each of the verdict's fixes lines up, and a rival really is another orientation.
+pub spec fn is_sound(
+  verdict: Verdict,
+  spots: [Direction],
+  stars: [Direction],
+  radius: F64,
+) -> Bool {
+  match verdict {
+    :found(fix) => confirm.line_up(fix.pairs, fix.orientation, spots, stars, radius)
+    :ambiguous(first, rival) => {
+      confirm.line_up(first.pairs, first.orientation, spots, stars, radius)
+        and confirm.line_up(rival.pairs, rival.orientation, spots, stars, radius)
+        and any pair in first.pairs {
+          spot = spots[pair.spot]
+          distance(rival.orientation.to_sky(spot), first.orientation.to_sky(spot)) > 2.0 * radius
+        }
+    }
+    :too_few_stars => true
+  }
 }
 
 pub spec fn Navigator.stars(self) -> [Direction] { @checker.stars.points }
 
 pub fn Navigator.solve(edit self, glimpse: Glimpse, index: Index) -> Solution {
   require index.header.sky_fingerprint == @header.sky_fingerprint
-  claim if result.fix is some(fix) { is_borne_out(fix, glimpse, @stars()) }
+  claim is_borne_out(result.verdict, glimpse, @stars())
   claim identical(@stars(), (old self).stars())
 
   spots = glimpse.directions()
@@ -112,8 +139,8 @@ pub fn Navigator.vote(edit self, edit poll: Poll, candidates: [Candidate]) -> So
   from constants
   claim identical(@stars(), (old self).stars())
   claim identical(poll.spots, old poll.spots) and identical(poll.radius, old poll.radius)
-  claim if result is some(solution) and solution.fix is some(fix) {
-    confirm.line_up(fix.pairs, fix.orientation, poll.spots, @stars(), poll.radius)
+  claim if result is some(solution) {
+    is_sound(solution.verdict, poll.spots, @stars(), poll.radius)
   }
 
   survey = try poll.survey
@@ -127,12 +154,16 @@ pub fn Navigator.vote(edit self, edit poll: Poll, candidates: [Candidate]) -> So
 
   for group in candidates.chunks_by(candidate => candidate.window) {
     window = Int(group[0].window)
-    for found in scene.matches(survey.quads[window], group) {
-      cell = found.orientation.cell(ballot_width)
-      edit ballot = poll.ballots.get_or_insert(cell, Ballot { latest: found })
-      is_due = ballot.add_vote(found)
-      if is_due and @check(found, scene, poll.clustered) is some(fix) {
-        return Solution { fix, lookups: poll.lookups + window + 1 }
+    voters = scene.matches(survey.quads[window], group)
+    if voters.is_empty() { continue }
+    patterns = Frozen.of(voters.map(voter => voter.stars))
+    for voter in voters {
+      lead = Lead { voter, patterns }
+      cell = voter.orientation.cell(ballot_width)
+      edit ballot = poll.ballots.get_or_insert(cell, Ballot { latest: lead })
+      is_due = ballot.add_vote(lead)
+      if is_due and @follow(lead, scene, poll.clustered) is some(verdict) {
+        return Solution { verdict, lookups: poll.lookups + window + 1 }
       }
     }
   }
@@ -145,9 +176,7 @@ pub fn Navigator.vote(edit self, edit poll: Poll, candidates: [Candidate]) -> So
 // Gives the leading orientations a last check, once every quad has been looked up.
 pub fn Navigator.close(edit self, poll: Poll) -> Solution {
   claim identical(@stars(), (old self).stars())
-  claim if result.fix is some(fix) {
-    confirm.line_up(fix.pairs, fix.orientation, poll.spots, @stars(), poll.radius)
-  }
+  claim is_sound(result.verdict, poll.spots, @stars(), poll.radius)
 
   (spots, radius) = (poll.spots, poll.radius)
   scene = Scene {
@@ -159,21 +188,44 @@ pub fn Navigator.close(edit self, poll: Poll) -> Solution {
 
   leaders = poll.ballots.values().sorted_by(ballot => -ballot.votes)
   for ballot in leaders.first_items(runners_up) {
-    if @check(ballot.latest, scene, poll.clustered) is some(fix) {
-      return Solution { fix, lookups: poll.lookups }
+    if @follow(ballot.latest, scene, poll.clustered) is some(verdict) {
+      return Solution { verdict, lookups: poll.lookups }
     }
   }
 
-  Solution { fix: none, lookups: poll.lookups }
+  Solution { verdict: :too_few_stars, lookups: poll.lookups }
 }
 
 // Returns true if it's time to check the ballot.
-fn Ballot.add_vote(edit self, voter: Match) -> Bool {
-  @latest = voter
+fn Ballot.add_vote(edit self, lead: Lead) -> Bool {
+  @latest = lead
   @votes += 1
   if @votes < @next_check { return false }
   @next_check *= 2
   true
+}
+
+// Checks a lead, and then its rivals. Returns none if the lead isn't confirmed.
+fn Navigator.follow(edit self, lead: Lead, scene: Scene, clustered: [Size]) -> Verdict? {
+  claim identical(@stars(), (old self).stars())
+  claim if result is some(verdict) { is_sound(verdict, scene.spots, @stars(), scene.radius) }
+
+  fix = try @check(lead.voter, scene, clustered)
+  for way in lead.patterns.value.flat_map(stars => scene.ways_round(lead.voter, stars)) {
+    if way.stars == lead.voter.stars { continue }
+    other = @check(way, scene, clustered) else continue
+    if is_rival(other, fix, scene) { return :ambiguous(fix, other) }
+  }
+
+  :found(fix)
+}
+
+// A double star gives several matches that all settle on one orientation, and those aren't rivals.
+fn is_rival(other: Fix, fix: Fix, scene: Scene) -> Bool {
+  fix.pairs.any(pair => {
+    spot = scene.spots[pair.spot]
+    distance(other.orientation.to_sky(spot), fix.orientation.to_sky(spot)) > 2.0 * scene.radius
+  })
 }
 
 // Clustered spots are only taken into account if the others aren't enough.

@@ -44,7 +44,7 @@ test "glimpses are solved, despite jitter, missing stars and specks" {
   for _ in 0..10 {
     truth = Orientation.tumbled(edit rng)
     view = Glimpse.simulate(sky.stars, truth, wide, faults, edit rng)
-    fix = craft.solve(view).fix else panic("it's still lost")
+    :found(fix) = craft.solve(view).verdict else panic("it's still lost")
     expect fix.orientation.angle_to(truth).to_degrees() < 0.1
     expect_confirmed(fix, sky, view)
   }
@@ -58,7 +58,7 @@ test "a perfect camera is solved exactly, at the poles and at a half turn" {
   for (right_ascension, declination) in [(0.0, 0.0), (180.0, 0.0), (10.0, 90.0), (10.0, -90.0)] {
     truth = Orientation.of(Angles { right_ascension, declination, roll: 0.0 })
     view = Glimpse.simulate(sky.stars, truth, Camera { ..wide, jitter: 0.0 }, usual, edit rng)
-    expect craft.solve(view).fix is some(fix) and fix.orientation.angle_to(truth) < 1e-9
+    expect craft.solve(view).verdict is :found(fix) and fix.orientation.angle_to(truth) < 1e-9
   }
 }
 
@@ -75,7 +75,7 @@ test "another sky, a mirror image or a cloud of specks leaves the craft lost" {
       Glimpse.simulate(sky.stars, truth, wide, Faults { missing: 1.0, specks: 80 }, edit rng),
     ] {
       solution = craft.solve(view)
-      expect solution.fix is none and solution.lookups > 100
+      expect solution.verdict is :too_few_stars and solution.lookups > 100
     }
   }
 }
@@ -91,7 +91,8 @@ test "another sky leaves the craft lost, though both have all their stars on the
   for step in 0..12 {
     truth =
       Orientation.of(Angles { right_ascension: 30.0 * F64(step), declination: 0.0, roll: 40.0 })
-    expect craft.solve(Glimpse.simulate(other.stars, truth, narrow, usual, edit rng)).fix is none
+    expect craft.solve(Glimpse.simulate(other.stars, truth, narrow, usual, edit rng)).verdict
+      is :too_few_stars
   }
 }
 
@@ -102,11 +103,13 @@ fn expect_no_false_fix(features: [Feature], declination: F64) {
   for _ in 0..4 {
     (right_ascension, roll) = (360.0 * rng.float(), 360.0 * rng.float())
     truth = Orientation.of(Angles { right_ascension, declination, roll })
-    expect craft.solve(Glimpse.simulate(other.stars, truth, narrow, usual, edit rng)).fix is none
+    expect craft.solve(Glimpse.simulate(other.stars, truth, narrow, usual, edit rng)).verdict
+      is :too_few_stars
 
     own = Glimpse.simulate(craft.sky.stars, truth, narrow, usual, edit rng)
-    fix = craft.solve(own).fix else continue
-    expect fix.orientation.angle_to(truth).to_degrees() < 0.2
+    verdict = craft.solve(own).verdict
+    if verdict is :too_few_stars { continue }
+    expect verdict is :found(fix) and fix.orientation.angle_to(truth).to_degrees() < 0.2
   }
 }
 
@@ -127,7 +130,7 @@ test "a tight cluster doesn't outweigh the stars around it" {
   var rng = random.new(1)
   truth = Orientation.of(Angles { right_ascension: 0.0, declination: 0.0, roll: 30.0 })
   view = Glimpse.simulate(sky.stars, truth, wide, usual, edit rng)
-  expect craft_in(sky).solve(view).fix is some(fix)
+  expect craft_in(sky).solve(view).verdict is :found(fix)
     and fix.orientation.angle_to(truth).to_degrees() < 0.1
 }
 
@@ -139,7 +142,7 @@ test "a clear view is still solved with any cluster in it, whether of stars or o
   for right_ascension in [0.0, 20.0] {
     truth = Orientation.of(Angles { right_ascension, declination: 0.0, roll: 30.0 })
     view = Glimpse.simulate(seen.stars, truth, wide, usual, edit rng)
-    fix = craft.solve(view).fix else panic("it's still lost")
+    :found(fix) = craft.solve(view).verdict else panic("it's still lost")
     expect fix.orientation.angle_to(truth).to_degrees() < 0.1
     expect_confirmed(fix, craft.sky, view)
   }
@@ -152,7 +155,7 @@ test "an orientation that never gets a quorum is still checked in the end" {
   truth = Orientation.of(Angles { right_ascension: 10.0, declination: 10.0, roll: 30.0 })
   view = Glimpse.simulate(sky.stars, truth, wide, Faults { missing: 0.0, specks: 0 }, edit rng)
   solution = craft_in(sky, 3).solve(view)
-  expect solution.lookups == 2 and solution.fix is some(fix) and fix.pairs.size == 8
+  expect solution.lookups == 2 and solution.verdict is :found(fix) and fix.pairs.size == 8
 }
 
 // Returns pairs of spots on opposite sides of the center, from `reach` to twice that many pixels
@@ -204,6 +207,27 @@ fn anywhere_at(declination: F64, edit rng: random.Rng) -> Orientation {
   })
 }
 
+// `other` puts `shared` of the spots on stars. Eight are only enough if none happen to be in line.
+fn expect_verdict(
+  craft: Craft,
+  spots: [Spot],
+  truth: Orientation,
+  other: Orientation,
+  shared: Int,
+) {
+  (view, stars) = (Glimpse { camera: narrow, spots }, Grid.new(craft.sky.stars))
+  var checker = Checker.new(stars)
+  is_confirmed = checker.confirm(other, view.directions(), narrow.match_radius()) is not none
+  expect shared == 8 or is_confirmed == (shared > 8)
+
+  verdict = craft.solve(view).verdict
+  if is_confirmed {
+    expect verdict is :ambiguous(_, _)
+  } else {
+    expect verdict is :found(fix) and fix.orientation.angle_to(truth) < 1e-6
+  }
+}
+
 // With 3 neighbors, the four spots in the middle give the only vote, so it's checked in the end.
 test "a twin of the stars in view leaves the craft lost, unless it has too few to be confirmed" (
   seed: Int,
@@ -216,12 +240,7 @@ test "a twin of the stars in view leaves the craft lost, unless it has too few t
     sky = Sky.parse(
       stars_behind(spots + unseen, truth) + stars_behind(spots[..shared] + unseen, twin)
     )
-    solution = craft_in(sky, neighbors).solve(Glimpse { camera: narrow, spots })
-    if shared >= 8 {
-      expect solution.fix is none
-    } else {
-      expect solution.fix is some(fix) and fix.orientation.angle_to(truth) < 1e-6
-    }
+    expect_verdict(craft_in(sky, neighbors), spots, truth, twin, shared)
   }
 }
 
@@ -229,20 +248,39 @@ test "stars that fit after a half turn leave the craft lost, unless only a few o
   seed: Int,
 ) {
   var rng = random.new(seed)
-  for (neighbors, pairs) in [(3, 2), (7, 1), (7, 4)] {
-    outer = opposite_spots(4, 250.0, edit rng)
+  for (neighbors, pairs) in [(3, 4), (7, 1), (7, 6)] {
+    outer = opposite_spots(6, 250.0, edit rng)
     var spots = opposite_spots(2, 30.0, edit rng) + outer[..2 * pairs]
-    for i in pairs..4 { spots.push(outer[2 * i]) }
+    for i in pairs..6 { spots.push(outer[2 * i]) }
     truth = Orientation.tumbled(edit rng)
     unseen: List<Spot> = if neighbors == 3 { companions(spots[4..]) } else { [] }
     sky = Sky.parse(stars_behind(spots + unseen, truth))
-    solution = craft_in(sky, neighbors).solve(Glimpse { camera: narrow, spots })
-    if pairs >= 2 {
-      expect solution.fix is none
-    } else {
-      expect solution.fix is some(fix) and fix.orientation.angle_to(truth) < 1e-6
-    }
+    turned = Orientation.of(Angles { ..truth.angles(), roll: truth.angles().roll + 180.0 })
+    expect_verdict(craft_in(sky, neighbors), spots, truth, turned, 4 + 2 * pairs)
   }
+}
+
+// Every star is double, and its two halves are a small roll apart. That moves the outer spots by
+// `radii` match radii, and the others by less.
+test "an orientation is a rival if it moves a confirming spot by over two match radii" {
+  radii = each(1.9, 2.1)
+  var rng = random.new(1)
+  inner = lopsided_spots(4, 30.0, edit rng).map(spot => Spot { ..spot, x: spot.x + 300.0 })
+  outer = [0.9, 1.7, 2.2, 3.0, 3.4, 4.3, 4.8, 5.4].map(turn => {
+    Spot { x: 512.0 + 480.0 * turn.cos(), y: 512.0 + 480.0 * turn.sin() }
+  })
+
+  sky = Sky.parse(
+    [0.0, radii * 1.95 / 480.0]
+      .map(roll => {
+        aim = Angles { right_ascension: 50.0, declination: 0.0, roll: roll.to_degrees() }
+        stars_behind(inner + outer, Orientation.of(aim))
+      })
+      .join("")
+  )
+
+  verdict = craft_in(sky).solve(Glimpse { camera: narrow, spots: inner + outer }).verdict
+  expect if radii > 2.0 { verdict is :ambiguous(_, _) } else { verdict is :found(_) }
 }
 
 // The fit leans a little toward the odd spot, so it's a twentieth inside or outside the radius.
@@ -254,7 +292,7 @@ test "a spot confirms its star within the match radius, and not beyond it" {
   var spots = sky.stars.filter_map(star => camera.lens().spot_of(star))
   spots.retain(spot => spot.is_on_sensor())
   spots[0].x += share * pixels
-  fix = craft_in(sky).solve(Glimpse { camera, spots }).fix else panic("it's still lost")
+  :found(fix) = craft_in(sky).solve(Glimpse { camera, spots }).verdict else panic("it's still lost")
   expect fix.pairs.any(pair => pair.spot == 0) == (share < 1.0)
 }
 
@@ -265,7 +303,7 @@ test "spots that coincide or line up leave the craft lost" (
   places: List<(Column, Column)>,
 ) {
   spots = places.map(((x, y)) => Spot { x: 128.0 * F64(x), y: 128.0 * F64(y) })
-  expect craft_in(random_sky(12, 1)).solve(Glimpse { camera, spots }).fix is none
+  expect craft_in(random_sky(12, 1)).solve(Glimpse { camera, spots }).verdict is :too_few_stars
 }
 
 // Expects the same answers as the plain solver's, down to the last bit of the orientation.
@@ -275,8 +313,14 @@ fn compare_with_plain(sky: Sky, neighbors: quads.NeighborCount, views: [Glimpse]
   plain = PlainIndex.new(sky, neighbors)
   for view in views {
     solution = navigator.solve(view, craft.index)
-    fix = solution.fix.map(fix => (fix.orientation, fix.pairs))
-    expect Answer { fix, lookups: solution.lookups } == plain_solver.solve(plain, view)
+    lookups = solution.lookups
+    answer = match solution.verdict {
+      :found(fix) => Answer { fix: (fix.orientation, fix.pairs), lookups }
+      :ambiguous(_, _) => Answer { fix: none, lookups, has_rival: true }
+      :too_few_stars => Answer { fix: none, lookups }
+    }
+
+    expect answer == plain_solver.solve(plain, view)
   }
 }
 

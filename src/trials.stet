@@ -61,10 +61,10 @@ pub fn Scorecard.add(
   @lookups.push(F64(solution.lookups))
   @milliseconds.push(1000.0 * time.float_seconds())
   @may_have_missed |= solution.may_have_missed()
-  match solution.fix {
-    none => @lost += 1
-    some(fix) if is_wrong(fix.orientation, truth, camera) => @wrong += 1
-    some(fix) => {
+  match solution.verdict {
+    :too_few_stars | :ambiguous(_, _) => @lost += 1
+    :found(fix) if is_wrong(fix.orientation, truth, camera) => @wrong += 1
+    :found(fix) => {
       center = camera.lens().direction_of(Spot { x: sensor_pixels / 2.0, y: sensor_pixels / 2.0 })
       @pointing_errors.push(
         arcseconds(distance(fix.orientation.to_sky(center), truth.to_sky(center)))

@@ -13,7 +13,8 @@ fn solved() -> Solution {
   stars = random_sky(10, 1).stars
   grid = Grid.new(stars)
   var checker = Checker.new(grid)
-  Solution { fix: checker.confirm(pointed(0.0, 0.0), stars, 1e-4), lookups: 3 }
+  fix = checker.confirm(pointed(0.0, 0.0), stars, 1e-4) else panic("they all line up")
+  Solution { verdict: :found(fix), lookups: 3 }
 }
 
 test "a report, worked by hand" {
@@ -22,7 +23,12 @@ test "a report, worked by hand" {
   card.add(solved(), pointed(0.0, 0.02), default_camera, 2ms)
   card.add(solved(), pointed(0.1, 0.0), default_camera, 3ms)
   card.add(solved(), pointed(0.0, 1.0), default_camera, 4ms)
-  card.add(Solution { fix: none, lookups: 500 }, pointed(0.0, 0.0), default_camera, 20ms)
+  card.add(
+    Solution { verdict: :too_few_stars, lookups: 500 },
+    pointed(0.0, 0.0),
+    default_camera,
+    20ms,
+  )
   expect card.report() == """
     5 trials: 2 solved, 1 still lost, 2 wrong
                                 median       95%     worst
@@ -33,6 +39,15 @@ test "a report, worked by hand" {
     solve time (ms)               3.00     20.00     20.00
 
     """
+}
+
+test "two orientations that fit count as still lost, and cast no doubt on the index" {
+  :found(fix) = solved().verdict else panic("it's solved")
+  var card = Scorecard.new()
+  solution = Solution { verdict: :ambiguous(fix, fix), lookups: 3 }
+  card.add(solution, pointed(0.0, 0.0), default_camera, 1ms)
+  expect card.report().starts_with("1 trial: 0 solved, 1 still lost, 0 wrong\n")
+  expect not card.may_have_missed
 }
 
 test "a row ranks its values from the best" {

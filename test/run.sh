@@ -47,7 +47,7 @@ expect_text out "0 solved, 200 still lost, 0 wrong"
 expect_exit 0 sky --seed 2 -o other.txt
 for seed in 1 2 3 4 5 6 7 8 9 10; do
   "$PROGRAM" glimpse other.txt --seed $seed | expect_exit 1 solve sky.txt sky.idx -
-  expect_text out "still lost"
+  expect_text out "still lost: too few stars"
 done
 
 # Nor does another ring of stars, though it's so dense that any turn along it hits most of them.
@@ -56,6 +56,7 @@ for seed in 1 2; do
 done
 expect_exit 0 index ring1.txt --neighbors 7 -o ring.idx
 "$PROGRAM" glimpse ring2.txt --dec 80 | expect_exit 1 solve ring1.txt ring.idx -
+expect_text out "still lost: too few stars"
 
 # Takes the number of stars in a cluster and its width in degrees, and looks at another sky's.
 expect_lost_soon() {
@@ -67,6 +68,7 @@ expect_lost_soon() {
   expect_exit 0 index cluster1.txt -o cluster.idx
   started=$(date +%s)
   "$PROGRAM" glimpse cluster2.txt --ra 83 --dec 0 | expect_exit 1 solve cluster1.txt cluster.idx -
+  expect_text out "still lost: too few stars"
   [ $(($(date +%s) - started)) -le 30 ] || fail "$1 stars, $2 degrees wide, took over 30 seconds"
 }
 
