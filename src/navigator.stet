@@ -41,6 +41,11 @@ pub fn Solution.may_have_missed(self) -> Bool { @verdict is :too_few_stars and @
 // A match, and all the patterns that matched the same four spots, which is where rivals come from.
 type Lead { voter: Match, patterns: Frozen<List<Quad>> }
 
+// Every way to lay one of the patterns over the four spots, including the voter's own.
+fn Lead.ways(self, scene: Scene) -> List<Match> {
+  @patterns.value.flat_map(stars => scene.ways_round(@voter, stars))
+}
+
 // The votes for one orientation. A check starts from the latest voter alone, since the others may
 // only have landed in its cell by luck.
 type Ballot { latest: Lead, votes: Size = 0, next_check: Size = quorum }
@@ -74,12 +79,17 @@ pub spec fn is_sound(
     :ambiguous(first, rival) => {
       confirm.line_up(first.pairs, first.orientation, spots, stars, radius)
         and confirm.line_up(rival.pairs, rival.orientation, spots, stars, radius)
-        and any pair in first.pairs {
-          spot = spots[pair.spot]
-          distance(rival.orientation.to_sky(spot), first.orientation.to_sky(spot)) > 2.0 * radius
-        }
+        and moves_a_spot(rival, first, spots, radius)
     }
     :too_few_stars => true
+  }
+}
+
+// Whether `other` puts one of the fix's confirming spots over two radii from where the fix does.
+pub spec fn moves_a_spot(other: Fix, fix: Fix, spots: [Direction], radius: F64) -> Bool {
+  any pair in fix.pairs {
+    spots.get(pair.spot) is some(spot)
+      and distance(other.orientation.to_sky(spot), fix.orientation.to_sky(spot)) > 2.0 * radius
   }
 }
 
@@ -143,6 +153,9 @@ pub fn Navigator.vote(edit self, edit poll: Poll, candidates: [Candidate]) -> So
     is_sound(solution.verdict, poll.spots, @stars(), poll.radius)
   }
 
+  // No answer skips the search for a rival.
+  claim if result is some(solution) { was_followed(solution.verdict) }
+
   survey = try poll.survey
   (spots, radius) = (poll.spots, poll.radius)
   scene = Scene {
@@ -177,6 +190,7 @@ pub fn Navigator.vote(edit self, edit poll: Poll, candidates: [Candidate]) -> So
 pub fn Navigator.close(edit self, poll: Poll) -> Solution {
   claim identical(@stars(), (old self).stars())
   claim is_sound(result.verdict, poll.spots, @stars(), poll.radius)
+  claim result.verdict is :too_few_stars or was_followed(result.verdict)
 
   (spots, radius) = (poll.spots, poll.radius)
   scene = Scene {
@@ -205,13 +219,29 @@ fn Ballot.add_vote(edit self, lead: Lead) -> Bool {
   true
 }
 
+spec fn was_followed(verdict: Verdict) -> Bool {
+  last Navigator.follow returned some(given) and identical(given, verdict)
+}
+
 // Checks a lead, and then its rivals. Returns none if the lead isn't confirmed.
 fn Navigator.follow(edit self, lead: Lead, scene: Scene, clustered: [Size]) -> Verdict? {
   claim identical(@stars(), (old self).stars())
   claim if result is some(verdict) { is_sound(verdict, scene.spots, @stars(), scene.radius) }
 
+  // An answer only stands if every other way was checked, and none of them gave a rival.
+  claim if result is some(:found(answer)) {
+    every way in lead.ways(scene) {
+      way.stars == lead.voter.stars
+        or any Navigator.check(_, tried, _, _) returned checked {
+          identical(tried, way)
+            and not (checked is some(other)
+              and moves_a_spot(other, answer, scene.spots, scene.radius))
+        }
+    }
+  }
+
   fix = try @check(lead.voter, scene, clustered)
-  for way in lead.patterns.value.flat_map(stars => scene.ways_round(lead.voter, stars)) {
+  for way in lead.ways(scene) {
     if way.stars == lead.voter.stars { continue }
     other = @check(way, scene, clustered) else continue
     if is_rival(other, fix, scene) { return :ambiguous(fix, other) }
