@@ -239,6 +239,37 @@ test "solve is still lost if the stars have a twin, or fit another way round" wi
   })
 }
 
+const roll_warning = "roll is uncertain: the confirming stars are too close together\n"
+
+test "solve warns of the roll before it lists a cluster's pairs, whatever specks there are"
+    with scenarios {
+  cluster =
+    "490 603, 472 475, 584 573, 549 473, 484 447, 458 490, 501 481, 491 506, 522 487, 568 586"
+  with_tool(() => {
+    expect solve_listed(six_groups, "{cluster}, 40 60, 980 90, 930 970", "--pairs")
+      == CommandResult {
+        stdout: "pointing at ra 130.0000 dec 25.0000 roll 40.0000\n"
+          + "confirmed by 10 stars (13 spots, 74 lookups)\n{roll_warning}"
+          + List.filled_by(10, i => "spot {i + 1} is star {i + 31}\n").join(""),
+      }
+  })
+}
+
+test "solve warns of stars that are just too close together, and not of those that just aren't"
+    with scenarios {
+  closer = "534 601, 212 953, 223 731, 297 469, 342 753, 200 559, 272 500, 321 671, 517 878, 83 885"
+  wider = "480 943, 246 501, 226 700, 224 787, 493 673, 140 787, 338 941, 134 495, 189 471, 529 702"
+  confirmed = "confirmed by 10 stars (10 spots, 3 lookups)\n"
+  with_tool(() => {
+    expect solve_listed(six_groups, closer) == CommandResult {
+      stdout: "pointing at ra 250.0000 dec 35.0000 roll 120.0000\n{confirmed}{roll_warning}",
+    }
+
+    expect solve_listed(six_groups, wider)
+      == CommandResult { stdout: "pointing at ra 310.0000 dec -35.0000 roll 200.0000\n{confirmed}" }
+  })
+}
+
 test "solve names a glimpse that it can't read" with scenarios {
   with_glimpse(() => {
     write_file("bad", "fov 90\njitter 1\n5\n")
