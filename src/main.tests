@@ -3,6 +3,7 @@ import server/scenarios {
   CommandResult, check_all_or_nothing, check_concurrent, read_file, read_file_bytes, run_command,
   write_file,
 }
+import ./camera { Spot }
 import ./plain_index { PlainIndex }
 import ./samples { index_bytes, sky_text, with_forged_shards }
 import ./survey { Survey }
@@ -270,6 +271,71 @@ test "solve warns of stars that are just too close together, and not of those th
   })
 }
 
+// The rule in NOTES.md. Lengths are multiplied by the number of spots, so that nothing is rounded.
+fn deserves_warning(pixels: [(Int, Int)]) -> Bool {
+  (n, x, y) = (pixels.size, pixels.sum(each => each.0), pixels.sum(each => each.1))
+  squares = pixels.sum(each => (n * each.0 - x).pow(2) + (n * each.1 - y).pow(2))
+  [(0, 0), (0, 1024), (1024, 0), (1024, 1024)].any(corner => {
+    4 * ((n * corner.0 - x).pow(2) + (n * corner.1 - y).pow(2)) > 9 * squares
+  })
+}
+
+// Solves a view of stars at these pixels, and three specks. Returns whether it was warned of.
+fn expect_right_warning(stars: [(Int, Int)]) -> Bool {
+  aim = Orientation.of(Angles { right_ascension: 50.0, declination: 20.0, roll: 70.0 })
+  sky = samples.stars_behind(stars.map(((x, y)) => Spot { x: F64(x), y: F64(y) }), aim)
+  var pixels: List<(Int, Int)> = [(3, 5), (1020, 9), (500, 1021)]
+  pixels.extend(stars)
+  result = solve_listed(sky, pixels.map(((x, y)) => "{x} {y}").join(", "), "--pairs", 5)
+  expect result.exit_code == 0
+
+  listed = result.stdout.lines().filter_map(line => {
+    pixels[(try (try line.strip_prefix("spot ")).cut(' ').0.to_int()) - 1]
+  })
+
+  is_warned = "{result.stdout.lines()[2]}\n" == roll_warning
+  expect is_warned == deserves_warning(listed)
+  expect result.stdout.lines().size == 2 + Int(is_warned) + listed.size
+  is_warned
+}
+
+test "solve warns exactly when the spots that it lists are too close together" with scenarios {
+  with_tool(() => {
+    var rng = random.new(1), warnings = 0
+    for _ in 0..100 {
+      (width, height) = (100 + rng.below(500), 100 + rng.below(500))
+      (left, top) = (rng.below(1025 - width), rng.below(1025 - height))
+      stars =
+        List.filled_by(16 + rng.below(10), _ => (left + rng.below(width), top + rng.below(height)))
+      warnings += Int(expect_right_warning(stars))
+    }
+
+    expect 20 <= warnings <= 80
+  })
+}
+
+test "a corner that's exactly 1.5 spreads away gets no warning, and one a pixel further does"
+    with scenarios {
+  // Their middle is at 540, 448, which is farthest from the bottom left corner.
+  stars = [
+    (348, 258),
+    (421, 442),
+    (438, 506),
+    (695, 560),
+    (541, 402),
+    (562, 425),
+    (421, 490),
+    (471, 491),
+    (692, 360),
+    (811, 546),
+  ]
+  with_tool(() => {
+    expect not expect_right_warning(stars)
+    expect expect_right_warning(stars.map(((x, y)) => (x + 1, y)))
+    expect expect_right_warning(stars.map(((x, y)) => (x, y - 1)))
+  })
+}
+
 test "solve names a glimpse that it can't read" with scenarios {
   with_glimpse(() => {
     write_file("bad", "fov 90\njitter 1\n5\n")
@@ -396,6 +462,48 @@ test "trials counts what was solved and what stayed lost" with scenarios {
 
     write_file("other", sky_text(150, 2))
     expect run_command("trials other index") == refused("it was built from a different sky")
+  })
+}
+
+test "trials counts the answers that solve would warn of, if there are any" with scenarios {
+  with_glimpse(() => {
+    expect not run_command("trials sky index --count 5 --fov 100").stdout.contains("uncertain")
+
+    var rng = random.new(1)
+    text = List
+      .filled_by(150, _ => {
+        cluster = List.filled_by(14, _ => Spot { x: 90.0 * rng.float(), y: 90.0 * rng.float() })
+        samples.stars_behind(cluster, Orientation.tumbled(edit rng))
+      })
+      .join("")
+
+    sky = Sky.parse(text)
+    (stars, index) = (Grid.new(sky.stars), Index.build(sky, 5))
+    var navigator = Navigator.new(sky, stars, index.header)
+    camera = Camera { field_of_view: 15.0, jitter: 0.5 }
+    corners =
+      [0.0, 1024.0].flat_map(x => [0.0, 1024.0].map(y => camera.lens().direction_of(Spot { x, y })))
+    var solved = 0, wrong = 0
+    rng = random.new(1)
+    for _ in 0..200 {
+      truth = Orientation.tumbled(edit rng)
+      view =
+        Glimpse.simulate(sky.stars, truth, camera, Faults { missing: 0.1, specks: 5 }, edit rng)
+      solution = navigator.solve(view, index)
+      :found(fix) = solution.verdict else continue
+      if not solution_text(solution, view, SolveOptions { pairs: false }).contains(roll_warning) {
+        continue
+      }
+
+      misses = corners.map(at => (fix.orientation.to_sky(at) - truth.to_sky(at)).length())
+      if misses.any(miss => miss > 2.0 * camera.match_radius()) { wrong += 1 } else { solved += 1 }
+    }
+
+    write_file("sky", text)
+    write_file("index", index_bytes(sky, 5))
+    expect solved > wrong > 0
+    expect run_command("trials sky index --count 200").stdout.lines()[1]
+      == "uncertain roll: {solved} solved, {wrong} wrong"
   })
 }
 

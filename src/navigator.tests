@@ -6,7 +6,7 @@ import ./orientation { Angles, Orientation }
 import ./quads
 import ./plain_index { PlainIndex }
 import ./plain_solver { Answer }
-import ./samples { Feature, Oddity, odd_sky, random_sky, sky_with }
+import ./samples { Feature, Oddity, odd_sky, random_sky, sky_with, stars_behind }
 
 // A small sky and a wide camera see about as many stars at once as the defaults do.
 const wide = Camera { field_of_view: 60.0, jitter: 0.5 }
@@ -187,16 +187,6 @@ fn companions(spots: [Spot]) -> List<Spot> {
       y: spot.y + y,
     })
   })
-}
-
-// The lines of a sky file that put a star behind each of the narrow camera's spots.
-fn stars_behind(spots: [Spot], orientation: Orientation) -> Text {
-  spots
-    .map(spot => {
-      star = orientation.to_sky(narrow.lens().direction_of(spot))
-      "{star.y.atan2(star.x).to_degrees().floor_mod(360.0)} {star.z.asin().to_degrees()}\n"
-    })
-    .join("")
 }
 
 fn anywhere_at(declination: F64, edit rng: random.Rng) -> Orientation {

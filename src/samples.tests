@@ -2,7 +2,9 @@
 import crc
 import math
 import random
+import ./camera { Camera, Spot }
 import ./index { Draft, Header }
+import ./orientation { Orientation }
 import ./quads { NeighborCount }
 import ./shards { Layout }
 import ./sky { Sky }
@@ -73,6 +75,17 @@ pub fn sky_with(features: [Feature], seed: Int) -> Sky {
   }
 
   Sky.parse(text) catch e { panic("the angles are in range, but {e}") }
+}
+
+// The lines of a sky file that put a star behind each of the spots of a 15-degree view.
+pub fn stars_behind(spots: [Spot], orientation: Orientation) -> Text {
+  lens = Camera { field_of_view: 15.0, jitter: 0.0 }.lens()
+  spots
+    .map(spot => {
+      star = orientation.to_sky(lens.direction_of(spot))
+      "{star.y.atan2(star.x).to_degrees().floor_mod(360.0)} {star.z.asin().to_degrees()}\n"
+    })
+    .join("")
 }
 
 // Changes each shard of an index's file, and then gives it the right checksum.
