@@ -3,7 +3,6 @@
 ## Open questions
 - SPEC.md doesn't say how many stars are "enough". We ask for at least 8, and for more when the view is so crowded or blurred that 8 could line up by luck.
 - SPEC.md doesn't say what an index has to match. We take it to be the sky that it was built from. An index doesn't depend on the camera.
-- SPEC.md doesn't say how accurate an orientation has to be. We report one even if its stars are too close together to fix the roll well. In a sky of nothing but clusters about a degree wide, `trials` calls one answer in eight wrong for that. The alternative is to say that the craft is lost, which would lose many right answers too.
 - SPEC.md doesn't say what "within tolerance" covers. We take it to be the five ratios and the size, so a lookup leaves out a pattern of the right shape that's too large or small to be laid over the spots.
 - SPEC.md doesn't say whether an index is "damaged" if its patterns were moved and its checksums put right. We say that it is, but finding one such pattern would make every solve several times slower. So a sample is checked whenever an index is read, and all of it before a craft is called lost.
 
@@ -16,6 +15,7 @@
 6. With ten thousand stars and about a million patterns, indexing takes seconds at most and a typical solve milliseconds, despite jitter, missing stars and false specks.
 7. A failed or interrupted command never leaves me half a file, and never overwrites the sky that it reads.
 8. I'm never told an orientation that has a rival, and I'm only told that more than one fits when two really are confirmed.
+9. I'm warned that the roll is uncertain exactly when the confirming stars are too close together, by the rule in README.md. I'm still given the answer.
 
 ## Other rules
 - A spot confirms a star if it's within the match radius, which is 3.5 times the glimpse's stated jitter plus 0.2 pixels, as measured at the center of the view.

@@ -22,6 +22,10 @@ In a sky that repeats itself, such as a grid, an answer may have a rival (step 5
 
     still lost: more than one orientation fits (27 spots)
 
+If the confirming stars fix the pointing but not the roll, `solve` still answers and exits with 0. It adds a third line, before any pairs:
+
+    roll is uncertain: the confirming stars are too close together
+
 `./starnav trials sky.txt sky.idx` solves many glimpses, and compares the answers with the truth:
 
     1,000 trials: 1,000 solved, 0 still lost, 0 wrong
@@ -31,6 +35,8 @@ In a sky that repeats itself, such as a grid, an answer may have a rival (step 5
     confirming stars                49        38        28
     lookups                          4       122       319
     solve time (ms)               0.03      0.08      0.15
+
+Answers with an uncertain roll count as solved or wrong like any others. If there are any, a second line says how many, such as `uncertain roll: 87 solved, 16 wrong`.
 
 `glimpse` and `trials` take `--fov` (15 degrees by default), `--jitter` (0.5 pixels), `--missing` (0.1) and `--specks` (5). Each command's `--help` has the rest. The exit code is 1 if `solve` is still lost, 3 if the index is refused, and 2 for any other trouble.
 
@@ -47,7 +53,7 @@ Skies and glimpses are text, so you can write your own. A sky has a line for eac
 
 ## Where an answer can mislead
 - Only the four spots that led to the answer are tried for a rival, so an answer may not be the only orientation that fits. Another is missed if it doesn't put those four on a stored pattern within tolerance, as when one of their stars is absent there or they weren't grouped together. In a sky that partly repeats itself, the answer can then be far from the truth.
-- If all the confirming stars are in one small cluster, the roll can be out by about half a degree. `trials` may count that as wrong, and `solve` gives no warning.
+- If all the confirming stars are in one small cluster, the roll can be out by about half a degree. `solve` warns of that when the sensor's farthest corner is more than 1.5 spreads from the middle of the spots that `--pairs` lists. Their *middle* is their mean position in pixels, and their *spread* is the square root of the sum of their squared distances from it.
 
 ## Speed
 These were measured on four cores of a shared machine, whose times vary by half.

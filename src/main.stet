@@ -14,6 +14,7 @@ import ./lines
 import ./navigator { Navigator, Poll, Solution, is_borne_out, is_sound }
 import ./orientation { Angles, Orientation }
 import ./quads { NeighborCount }
+import ./roll
 import ./sky { Sky, StarCount }
 import ./trials { Scorecard, Series, Trial }
 
@@ -230,6 +231,10 @@ fn solution_text(solution: Solution, view: Glimpse, options: SolveOptions) -> Te
 
   var text = "pointing at {fix.orientation.angles().to_fixed(view.camera.angle_places())}\n"
   text.add("confirmed by {fix.pairs.size.with_commas()} stars ({spots}, {lookups})\n")
+  if roll.is_uncertain(fix, view) {
+    text.add("roll is uncertain: the confirming stars are too close together\n")
+  }
+
   if options.pairs {
     for pair in fix.pairs {
       text.add("spot {pair.spot + 1} is star {Int(pair.star) + 1}\n")
@@ -270,7 +275,7 @@ fn score(take navigator: Navigator, index: Index, batch: [Trial]) -> Scorecard {
   for trial in batch {
     start = Clock.monotonic()
     solution = navigator.solve(trial.view, index)
-    scorecard.add(solution, trial.truth, trial.view.camera, Clock.monotonic() - start)
+    scorecard.add(solution, trial.truth, trial.view, Clock.monotonic() - start)
   }
 
   scorecard

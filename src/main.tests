@@ -518,12 +518,12 @@ test "trials that are shared among cores score what one loop would" with scenari
       truth = Orientation.tumbled(edit rng)
       view =
         Glimpse.simulate(sky.stars, truth, camera, Faults { missing: 0.1, specks: 5 }, edit rng)
-      scorecard.add(navigator.solve(view, index), truth, camera, 0ms)
+      scorecard.add(navigator.solve(view, index), truth, view, 0ms)
     }
 
     // The last row is the times.
     report = run_command("trials sky index --count 100 --fov 90").stdout
-    expect report.lines()[..6] == scorecard.report().lines()[..6]
+    expect report.cut_text("solve time").0 == scorecard.report().cut_text("solve time").0
   })
 }
 

@@ -7,6 +7,7 @@ import ./glimpse { Faults, Glimpse }
 import ./grid { Grid }
 import ./navigator { Solution }
 import ./orientation { Orientation }
+import ./roll
 import ./sky { distance }
 
 // A batch of this many spots is far more work than it takes to hand it to a core.
@@ -39,6 +40,10 @@ pub type Scorecard {
   wrong: Size = 0,
   pub readonly may_have_missed: Bool = false,
 
+  // How many of the solved trials, and of the wrong ones, have an uncertain roll.
+  uncertain_solved: Size = 0,
+  uncertain_wrong: Size = 0,
+
   // These three have an entry for each trial that was solved. The errors are in arcseconds.
   pointing_errors: List<F64> = [],
   total_errors: List<F64> = [],
@@ -55,16 +60,21 @@ pub fn Scorecard.add(
   edit self,
   solution: Solution,
   truth: Orientation,
-  camera: Camera,
+  view: Glimpse,
   time: Duration,
 ) {
+  camera = view.camera
   @lookups.push(F64(solution.lookups))
   @milliseconds.push(1000.0 * time.float_seconds())
   @may_have_missed |= solution.may_have_missed()
   match solution.verdict {
     :too_few_stars | :ambiguous(_, _) => @lost += 1
-    :found(fix) if is_wrong(fix.orientation, truth, camera) => @wrong += 1
+    :found(fix) if is_wrong(fix.orientation, truth, camera) => {
+      @wrong += 1
+      @uncertain_wrong += Int(roll.is_uncertain(fix, view))
+    }
     :found(fix) => {
+      @uncertain_solved += Int(roll.is_uncertain(fix, view))
       center = camera.lens().direction_of(Spot { x: sensor_pixels / 2.0, y: sensor_pixels / 2.0 })
       @pointing_errors.push(
         arcseconds(distance(fix.orientation.to_sky(center), truth.to_sky(center)))
@@ -79,6 +89,8 @@ pub fn Scorecard.merge(edit self, other: Scorecard) {
   @lost += other.lost
   @wrong += other.wrong
   @may_have_missed |= other.may_have_missed
+  @uncertain_solved += other.uncertain_solved
+  @uncertain_wrong += other.uncertain_wrong
   @pointing_errors.extend(other.pointing_errors)
   @total_errors.extend(other.total_errors)
   @confirming_stars.extend(other.confirming_stars)
@@ -102,12 +114,19 @@ pub fn Scorecard.report(self) -> Text {
   trials = @lookups.size.with_noun("trial", "trials")
   solved = @total_errors.size.with_commas()
   "{trials}: {solved} solved, {@lost.with_commas()} still lost, {@wrong.with_commas()} wrong\n"
+    + @uncertain_line()
     + row("", ["median", "95%", "worst"])
     + spread_row("pointing error (arcsec)", @pointing_errors, places: 1)
     + spread_row("error with roll (arcsec)", @total_errors, places: 1)
     + spread_row("confirming stars", @confirming_stars, places: 0, worst: :lowest)
     + spread_row("lookups", @lookups, places: 0)
     + spread_row("solve time (ms)", @milliseconds, places: 2)
+}
+
+fn Scorecard.uncertain_line(self) -> Text {
+  (solved, wrong) = (@uncertain_solved, @uncertain_wrong)
+  if solved + wrong == 0 { return "" }
+  "uncertain roll: {solved.with_commas()} solved, {wrong.with_commas()} wrong\n"
 }
 
 type End = lowest | highest

@@ -4,6 +4,12 @@ import ./samples { random_sky }
 
 const default_camera = Camera { field_of_view: 15.0, jitter: 0.5 }
 
+// Ten spots down the diagonal, this many pixels apart along each axis.
+fn view_of(step: F64) -> Glimpse {
+  spots = List.filled_by(10, i => Spot { x: step * F64(i), y: step * F64(i) })
+  Glimpse { camera: default_camera, spots }
+}
+
 fn pointed(right_ascension: F64, roll: F64) -> Orientation {
   Orientation.of(Angles { right_ascension, declination: 0.0, roll })
 }
@@ -19,14 +25,14 @@ fn solved() -> Solution {
 
 test "a report, worked by hand" {
   var card = Scorecard.new()
-  card.add(solved(), pointed(0.01, 0.0), default_camera, 1ms)
-  card.add(solved(), pointed(0.0, 0.02), default_camera, 2ms)
-  card.add(solved(), pointed(0.1, 0.0), default_camera, 3ms)
-  card.add(solved(), pointed(0.0, 1.0), default_camera, 4ms)
+  card.add(solved(), pointed(0.01, 0.0), view_of(100.0), 1ms)
+  card.add(solved(), pointed(0.0, 0.02), view_of(100.0), 2ms)
+  card.add(solved(), pointed(0.1, 0.0), view_of(100.0), 3ms)
+  card.add(solved(), pointed(0.0, 1.0), view_of(100.0), 4ms)
   card.add(
     Solution { verdict: :too_few_stars, lookups: 500 },
     pointed(0.0, 0.0),
-    default_camera,
+    view_of(100.0),
     20ms,
   )
   expect card.report() == """
@@ -45,9 +51,21 @@ test "two orientations that fit count as still lost, and cast no doubt on the in
   :found(fix) = solved().verdict else panic("it's solved")
   var card = Scorecard.new()
   solution = Solution { verdict: :ambiguous(fix, fix), lookups: 3 }
-  card.add(solution, pointed(0.0, 0.0), default_camera, 1ms)
+  card.add(solution, pointed(0.0, 0.0), view_of(100.0), 1ms)
   expect card.report().starts_with("1 trial: 0 solved, 1 still lost, 0 wrong\n")
   expect not card.may_have_missed
+}
+
+test "an uncertain roll gets a second line, whether it's solved or wrong" {
+  (truth, solved_count, wrong) = each((pointed(0.0, 0.0), 1, 0), (pointed(0.0, 1.0), 0, 1))
+  var card = Scorecard.new()
+  card.add(solved(), truth, view_of(5.0), 1ms)
+  card.add(solved(), truth, view_of(100.0), 1ms)
+  expect card.report().starts_with("""
+    2 trials: {2 * solved_count} solved, 0 still lost, {2 * wrong} wrong
+    uncertain roll: {solved_count} solved, {wrong} wrong
+
+    """)
 }
 
 test "a row ranks its values from the best" {
