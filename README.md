@@ -73,7 +73,7 @@ slow/study.sh times a study of the first two skies.
 ## What's proved
 **Lookups.** A *sketch* is a pattern's quantised ratios and size, and a *window* is the range of sketches that a lookup asks for.
 - A lookup returns every stored pattern whose sketch is in the window, with that pattern's own stars. That holds in a loaded index, and while `solve` reads the file. "Stored" means in the bucket that its sketch leads to.
-- The proof stops at the window. That a pattern within tolerance has its sketch in the window is floating-point work, and only tested.
+- The proof stops at the window. That a pattern within tolerance has its sketch in the window is floating-point work, and only tested. The tests go to each edge of a window, with patterns that are a hair from the next step of a ratio or of size.
 - Of a window's candidates that fit over the spots, each that's within tolerance is chosen to vote, once, and no other is. Working out shapes and the tolerance, laying them over the spots and counting the votes are only tested.
 
 **Building.**

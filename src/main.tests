@@ -336,6 +336,24 @@ test "a corner that's exactly 1.5 spreads away gets no warning, and one a pixel 
   })
 }
 
+test "solve finds its only pattern, a near square whose longer diagonal is seen as the shorter"
+    with scenarios {
+  stars = """
+    100.499372 15.572741, 99.503299 14.426177, 99.398094 15.485932, 100.599172 14.512494
+    99.558931 23.210036, 91.347360 14.458058, 100.099706 6.742329, 108.478179 15.080980
+    99.877599 22.476553, 98.284632 23.007535, 99.491516 24.572463, 91.002089 15.308301
+    91.509911 13.283372, 90.129252 14.388097, 99.109129 6.748530, 101.098690 6.632524
+    100.250323 5.978469, 109.405292 15.123343, 108.012764 16.081473, 107.615341 14.758809
+    """
+  spots = "462 512, 562 512, 512 462.1, 512 561.9, 100 130, 900 90, 940 880, 140 930"
+  with_tool(() => {
+    expect solve_listed(stars, spots, neighbors: 3) == CommandResult {
+      stdout: "pointing at ra 100.0000 dec 15.0000 roll 50.0000\n"
+        + "confirmed by 8 stars (8 spots, 5 lookups)\n",
+    }
+  })
+}
+
 test "solve names a glimpse that it can't read" with scenarios {
   with_glimpse(() => {
     write_file("bad", "fov 90\njitter 1\n5\n")

@@ -1,6 +1,9 @@
 import random
 import vectors { vec3 }
 import ./index { Index }
+import ./plain_index { PlainIndex }
+import ./plain_solver
+import ./sketch { Sketch }
 import ./sky { Sky }
 import ./survey { Survey }
 
@@ -60,4 +63,130 @@ test "the same shape doesn't match if it's mirrored, or of another size" {
 test "four spots that blur together match nothing" {
   sky = Sky.parse("10 0\n10.04 0.01\n10.01 0.03\n10.025 -0.01\n")
   expect matches_in(sky, sky.stars).is_empty()
+}
+
+// The rest of these tests go to the very edges of a window. Quantising hides a small slip there
+// nearly every time, so they leave nothing to chance. They put a pattern a hair from where its
+// sketch changes, and then pull its spots out of shape for as long as a full scan still finds it.
+
+// Returns two numbers from 0 to 1 that are a hair apart. `holds` is true of only the first.
+fn boundary(holds: fn(F64) -> Bool) -> [F64; 2] {
+  expect holds(0.0) and not holds(1.0)
+  var low = 0.0, high = 1.0
+  for _ in 0..32 {
+    middle = (low + high) / 2.0
+    if holds(middle) { low = middle } else { high = middle }
+  }
+
+  [low, high]
+}
+
+// Moves two points apart by this share of the distance between them, or together if it's negative.
+type Stretch { a: Int, b: Int, share: F64 }
+
+fn stretched(stars: [Direction], stretches: [Stretch], amount: F64) -> [Direction; 4] {
+  var spots = quads.corners([0, 1, 2, 3], stars)
+  for Stretch { a, b, share } in stretches {
+    step = (stars[a] - stars[b]).scale(amount * share / 2.0)
+    spots[a] = (spots[a] + step).normalize_or_zero()
+    spots[b] = (spots[b] - step).normalize_or_zero()
+  }
+
+  spots
+}
+
+// The sky has four stars. Each distortion is taken as far as it can go.
+fn expect_found_to_the_edge(sky: Sky, slip: F64, distortions: [List<Stretch>]) {
+  index = Index.build(sky, 3) catch _ { panic("it has one pattern") }
+  plain = PlainIndex.new(sky, 3)
+  for stretches in distortions {
+    [amount, _] = boundary(amount => {
+      ways = plain_solver.matches(stretched(sky.stars, stretches, amount), slip, plain)
+
+      // Stretching a very short edge never takes it out of tolerance.
+      amount < 1.0 and ways.any(each => not each.is_empty())
+    })
+
+    spots = stretched(sky.stars, stretches, amount)
+    var survey = Survey.new(spots, slip, 3)
+    expect survey.next_batch(1)
+    scene = Scene { ..scene_of(sky, spots), radius: slip }
+    expect scene.matches(survey.quads[0], index.lookup(survey.windows)).size == 1
+  }
+}
+
+// The five ratios of a sky's one pattern, in steps, and then its size.
+fn coordinates(sky: Sky) -> List<u32> {
+  [_, a, b, c] = [u32(0), 1, 2, 3].sorted_by(star => distance(sky.stars[star], sky.stars[0]))
+    else panic("there are four")
+  Sketch { cell, steps, size } = Sketch.of([0, a, b, c], sky.stars)
+  List.filled_by(5, axis => 8 * ((cell >> (6 * axis)) & 63) + ((steps >> (6 * axis)) & 63)) + [size]
+}
+
+// `sky_at` changes smoothly from 0 to 1. For each coordinate that differs between those, this
+// returns a sky on either side of a change in it.
+fn borderline_skies(sky_at: fn(F64) -> Sky) -> List<Sky> {
+  (first, last) = (coordinates(sky_at(0.0)), coordinates(sky_at(1.0)))
+  var skies = List<Sky>()
+  for axis in 0..6 {
+    if first[axis] == last[axis] { continue }
+    for side in boundary(at => coordinates(sky_at(at))[axis] == first[axis]) {
+      skies.push(sky_at(side))
+    }
+  }
+
+  skies
+}
+
+// The places are in degrees from a point on the equator.
+fn sky_of(places: [(F64, F64)]) -> Sky {
+  Sky.parse(places.map(((x, y)) => "{180.0 + x} {y}\n").join("")) catch e { panic("{e}") }
+}
+
+fn span_of(sky: Sky) -> F64 {
+  edges_of(quads.corners([0, 1, 2, 3], sky.stars)).max_by(edge => edge) else panic("it has six")
+}
+
+// The match radius is `blur` of the span. That's below the largest tolerance, above it, or so large
+// that the spots blur together as they shrink.
+test "a lookup finds a pattern that's at the edge of tolerance in any ratio, or in size" {
+  (width, blur) = (each(0.02, 5.0, 160.0), each(0.002, 0.012, 0.04, 0.21))
+  var rng = random.new(1), distortions = List<List<Stretch>>()
+  for share in [0.5, -0.5] {
+    edges = pairings.map(([a, b, _, _]) => Stretch { a, b, share })
+    for edge in edges { distortions.push([edge]) }
+    distortions.push(edges)
+  }
+
+  for _ in 0..10 {
+    places =
+      List.filled_by(4, _ => (width * (2.0 * rng.float() - 1.0), width * (rng.float() - 0.5)))
+    for sky in borderline_skies(at => sky_of(places.map(((x, y)) => (x * (1.0 - at / 4.0), y)))) {
+      expect_found_to_the_edge(sky, blur * (1.0 + rng.float() / 10.0) * span_of(sky), distortions)
+    }
+  }
+}
+
+// The longer diagonal is seen two radii short, which makes the other one the widest pair of spots.
+test "a lookup finds a near square that's as much larger than its spots as it can be" {
+  (width, blur) = (each(0.02, 0.3, 5.0, 40.0), each(0.002, 0.005, 0.012, 0.02))
+  skies = borderline_skies(at => {
+    long = width * (1.0 + at) / 2.0
+    short = long * (1.0 - blur / 2.0)
+    sky_of([(long, 0.0), (-long, 0.0), (0.0, short), (0.0, -short)])
+  })
+
+  expect not skies.is_empty()
+  for sky in skies {
+    diagonals: List<Stretch> = [
+      Stretch { a: 0, b: 1, share: -0.2 },
+      Stretch { a: 2, b: 3, share: -0.09 },
+    ]
+    expect_found_to_the_edge(sky, blur * span_of(sky), [diagonals])
+  }
+}
+
+test "a lookup finds the largest pattern that there can be, with two stars almost opposite" {
+  sky = sky_of([(-90.0, 0.0), (each(80.0, 89.0, 89.99), 0.0), (10.0, 40.0), (-20.0, -30.0)])
+  expect_found_to_the_edge(sky, radius, [[Stretch { a: 0, b: 2, share: -0.5 }]])
 }

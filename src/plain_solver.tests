@@ -86,7 +86,7 @@ const pairings: [[Int; 4]; 6] = [
 ]
 
 // For each pattern that's within tolerance, returns all the ways to lay it over the points.
-fn matches(points: [Direction; 4], radius: F64, index: PlainIndex) -> List<List<Match>> {
+pub fn matches(points: [Direction; 4], radius: F64, index: PlainIndex) -> List<List<Match>> {
   widest =
     pairings.max_by(([a, b, _, _]) => distance(points[a], points[b])) else panic("it has six")
   spots = widest.map(at => points[at])
