@@ -1,13 +1,10 @@
 # Notes
 
 ## Open questions
-- SPEC.md doesn't say how many stars are "enough". We ask for at least 8, and for more when the view is so crowded or blurred that 8 could line up by luck.
-- SPEC.md doesn't say what an index has to match. We take it to be the sky that it was built from. An index doesn't depend on the camera.
-- SPEC.md doesn't say what "within tolerance" covers. We take it to be the five ratios and the size, so a lookup leaves out a pattern of the right shape that's too large or small to be laid over the spots.
-- SPEC.md doesn't say whether an index is "damaged" if its patterns were moved and its checksums put right. We say that it is, but finding one such pattern would make every solve several times slower. So a sample is checked whenever an index is read, and all of it before a craft is called lost.
+- Can a rival come from a stored pattern that fits over the four spots, but isn't within tolerance of them? We say no, since a lookup doesn't find it. That only matters for a twin that's slightly out of shape. The alternative is a second, wider lookup for every answer.
 
 ## Rules that must always hold
-1. A lookup finds every stored pattern that a full scan would find within tolerance. Each votes at most once, and no others vote.
+1. A lookup finds every stored pattern that a full scan would find within tolerance, right up to the edge. Each votes at most once, and no others vote.
 2. I'm told an orientation only when enough different stars confirm it. Otherwise I'm told that the craft is still lost.
 3. A view of some other sky, or of nothing but specks, never gets an orientation.
 4. A damaged index, or one that was built from another sky, is refused. I'm never told that the craft is lost because a pattern is missing from the index or out of place.
@@ -18,15 +15,19 @@
 9. I'm warned that the roll is uncertain exactly when the confirming stars are too close together, by the rule in README.md. I'm still given the answer.
 
 ## Other rules
+- It takes at least 8 stars to confirm an orientation, and more when the view is so crowded or blurred that 8 could line up by luck.
 - A spot confirms a star if it's within the match radius, which is 3.5 times the glimpse's stated jitter plus 0.2 pixels, as measured at the center of the view.
 - Beyond the four stars of a pattern, there have to be so many that a wrong orientation would hit them less than once in a billion tries. That's an estimate, from how crowded the sky is on average, around the spots, and along any line of stars through them.
 - Stars that are within two match radii of a confirming spot count as one.
 - A spot is in a cluster if the spots within 8 match radii of it number more than 8, plus three times what an even sky would put there. Clustered spots are searched last, and they're only counted or listed if the other spots aren't enough.
 - If no orientation with three votes is confirmed, the 16 with the most votes are checked before the navigator gives up.
 - A rival comes from the four spots that led to the answer, laid over another stored pattern that's within tolerance, or over the same one another way round. It's confirmed by the usual rule, whether by more stars or fewer, and it puts one of the answer's confirming spots more than two match radii from where the answer does. It needs no votes, and adds no lookups.
+- "Within tolerance" covers the five ratios and the size, so a lookup leaves out a pattern of the right shape that's too large or small to be laid over the spots.
 - The solver widens a lookup to at most 0.02 in each ratio, and skips four spots that span less than four match radii.
 - Angles have 4 decimals, or 5 for a field of view under 5 degrees, and 6 under half a degree.
 - In `trials`, an answer is wrong if it puts a corner of the view more than two match radii from where it was. Wrong and lost trials don't change the exit code. The times leave out loading and simulating. The rest of the report is the same on any number of cores.
+- An index only has to match the sky that it was built from. It doesn't depend on the camera.
+- An index is damaged if its patterns were moved, even with its checksums put right. A sample is checked whenever it's read, and all of it before the craft is called lost for too few stars. It isn't checked whole when more than one orientation fits, since both are confirmed against the sky itself.
 - An index of version 1 is checked, and its patterns are then worked out again from the sky. New ones are version 2.
 - An index that's both damaged and from another sky is called damaged, and a refused index is reported before a bad glimpse.
 - A sky's fingerprint depends on its stars' positions and order, and not on comments or spacing. But 0, -0 and 360 count as different angles.

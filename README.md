@@ -53,7 +53,7 @@ Skies and glimpses are text, so you can write your own. A sky has a line for eac
 
 ## Where an answer can mislead
 - Only the four spots that led to the answer are tried for a rival, so an answer may not be the only orientation that fits. Another is missed if it doesn't put those four on a stored pattern within tolerance, as when one of their stars is absent there or they weren't grouped together. In a sky that partly repeats itself, the answer can then be far from the truth.
-- If all the confirming stars are in one small cluster, the roll can be out by about half a degree. `solve` warns of that when the sensor's farthest corner is more than 1.5 spreads from the middle of the spots that `--pairs` lists. Their *middle* is their mean position in pixels, and their *spread* is the square root of the sum of their squared distances from it.
+- If all the confirming stars are in one small cluster, the roll can be out by about half a degree. `solve` warns of that when the sensor's farthest corner is more than 1.5 spreads from the middle of the spots that `--pairs` lists. Their *middle* is their mean position in pixels, and their *spread* is the square root of the sum of their squared distances from it. A few poor rolls get past that rule: in one sky of lone clusters, 6 of 110 wrong answers had no warning.
 
 ## Speed
 These were measured on four cores of a shared machine, whose times vary by half.
@@ -66,7 +66,9 @@ These were measured on four cores of a shared machine, whose times vary by half.
 
 `solve` checks the whole index, but only loads it if the first 512 lookups aren't enough. `trials` loads it, and runs on all cores.
 
-To say that it's still lost, the solver has to try every group of spots. That takes about 1 ms for 60 spots, 0.2 s for 650, and 7 s for the 2,400 in a 120-degree view. Checking the whole index against the sky then adds about 20 ms for 10,000 stars, and 0.2 s for 100,000. Dense clusters and lines give many wrong guesses: it takes about 3 s for a cluster of 1,000 stars, and 5 to 25 s for a few hundred spots in lines.
+To say that too few stars confirm any orientation, the solver has to try every group of spots. That takes about 1 ms for 60 spots, 0.2 s for 650, and 7 s for the 2,400 in a 120-degree view. Checking the whole index against the sky then adds about 20 ms for 10,000 stars, 0.2 s for 100,000 and 2.5 s for a million. Dense clusters and lines give many wrong guesses: it takes about 3 s for a cluster of 1,000 stars, and 5 to 25 s for a few hundred spots in lines.
+
+Looking for a rival adds little in a random sky. Where every star is a close double, each of the extra matches has to be checked, and a solve takes about 1.3 ms.
 
 slow/study.sh times a study of the first two skies.
 
@@ -86,16 +88,19 @@ slow/study.sh times a study of the first two skies.
 
 **Fixes.**
 - `solve` only reports an orientation with at least 8 different stars of the sky that it read, each paired with its own spot, which that orientation puts within the match radius of it. The claim spells out that radius by itself. The rule is checked on every solve. The geometry that it uses, the printing of the answer and the higher bar for crowded views are only tested.
+- `solve` only says that more than one fits when it has two such orientations, and the second puts one of the first's confirming spots more than two match radii from where the first does.
+- An orientation is only reported after every other way that was listed for its four spots has been checked, and none gave a rival. Listing those ways, and that the check confirms each that it should, are only tested.
 - That doesn't prove that an orientation is found, or that it's the true one. Both are only tested.
 
 ## What's checked as it runs
 Anyone can put a checksum right, and checking that every pattern is in its place takes as long as indexing. So there are two checks, which are tested and not proved.
 - Whenever an index is read, two to eight patterns of each shard are worked out again from the sky. That refuses one whose patterns have been moved wholesale.
-- Before `solve` or `trials` calls a craft lost after any lookup, the whole index is compared with the one that the sky gives. An index with a few patterns out of place can still give a fix, which is confirmed against the sky itself.
+- Before `solve` or `trials` calls a craft lost for too few stars after any lookup, the whole index is compared with the one that the sky gives. With a million stars, that takes 1.7 GB of memory. An index with a few patterns out of place can still give a fix, which is confirmed against the sky itself, but a rival that's among those patterns is missed.
 
 ## What's only tested
 - That the solver's answers are, to the last bit, those of the plain version in src/plain_index.tests and src/plain_solver.tests, even in skies whose stars tie, coincide or crowd together.
 - That glimpses do get solved, accurately and quickly, even with a cluster among their stars, and that specks, a mirror image or another sky leave the craft lost. Another sky is also tried with its stars in belts and clusters.
+- That the warning about roll comes exactly when its rule says, and that `trials` counts it.
 - That shapes survive rotation, and that reading a sky, the groups and the searches for neighbors agree with plain versions.
 - That a whole saved index reads back, that one in the earlier format does too, and that different skies get different fingerprints.
 - That a kill, a power loss or a failing disk never leaves half a file, and that `--out` never replaces the sky that's being read.
