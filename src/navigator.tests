@@ -234,9 +234,7 @@ test "a twin of the stars in view leaves the craft lost, unless it has too few t
   }
 }
 
-test "stars that fit after a half turn leave the craft lost, unless only a few of them do" (
-  seed: Int,
-) {
+fn try_half_turns(seed: Int) {
   var rng = random.new(seed)
   for (neighbors, pairs) in [(3, 4), (7, 1), (7, 6)] {
     outer = opposite_spots(6, 250.0, edit rng)
@@ -246,8 +244,31 @@ test "stars that fit after a half turn leave the craft lost, unless only a few o
     unseen: List<Spot> = if neighbors == 3 { companions(spots[4..]) } else { [] }
     sky = Sky.parse(stars_behind(spots + unseen, truth))
     turned = Orientation.of(Angles { ..truth.angles(), roll: truth.angles().roll + 180.0 })
-    expect_verdict(craft_in(sky, neighbors), spots, truth, turned, 4 + 2 * pairs)
+    (craft, view) = (craft_in(sky, neighbors), Glimpse { camera: narrow, spots })
+    if neighbors == 3 and lone_vote(sky, view).angle_to(truth).is_near(math.pi / 2.0, 0.1) {
+      expect craft.solve(view).verdict is :too_few_stars
+    } else {
+      expect_verdict(craft, spots, truth, turned, 4 + 2 * pairs)
+    }
   }
+}
+
+// What the first four spots vote for, which is the first way round that their pattern fits.
+fn lone_vote(sky: Sky, view: Glimpse) -> Orientation {
+  four = quads.corners([0, 1, 2, 3], view.directions())
+  plain_solver.matches(four, view.camera.match_radius(), PlainIndex.new(sky, 3))
+    .flat_map(ways => ways)[0].orientation
+}
+
+test "stars that fit after a half turn leave the craft lost, unless only a few of them do" (
+  seed: Int,
+) {
+  try_half_turns(seed)
+}
+
+// This seed puts a near square in the middle.
+test "a lone pattern whose one vote is a quarter turn out leads to no answer, and so to no rival" {
+  try_half_turns(65_536_004)
 }
 
 // Every star is double, and its two halves are a small roll apart. That moves the outer spots by

@@ -10,7 +10,7 @@ import ./sky { Direction, distance }
 
 pub data Answer { fix: (Orientation, List<Pair>)?, lookups: Int, has_rival: Bool = false }
 
-type Match { orientation: Orientation, sightings: List<Sighting> }
+pub data Match { orientation: Orientation, sightings: List<Sighting> }
 type Ballot { latest: Match, votes: Int = 0, next_check: Int = 3 }
 
 // `clear` has the numbers of the spots that aren't in clusters.
