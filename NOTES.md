@@ -1,18 +1,19 @@
 # Notes
 
 ## Open questions
-- Can a rival come from a stored pattern that fits over the four spots, but isn't within tolerance of them? We say no, since a lookup doesn't find it. That only matters for a twin that's slightly out of shape. The alternative is a second, wider lookup for every answer.
+- How should a field of view be printed if its range has no number with the usual decimals, as in `fov 15.00001 to 15.00002`? We give it more decimals, so that rule 10 holds. The alternative is to keep the decimals, and print a number outside the range.
 
 ## Rules that must always hold
-1. A lookup finds every stored pattern that a full scan would find within tolerance, right up to the edge. Each votes at most once, and no others vote.
+1. A lookup finds every stored pattern that a full scan would find within tolerance, right up to the edge. With a range, that's at any field of view in it, ends included, for wide cameras too. Each votes at most once, and no others vote.
 2. I'm told an orientation only when enough different stars confirm it. Otherwise I'm told that the craft is still lost.
-3. A view of some other sky, or of nothing but specks, never gets an orientation.
+3. A view of some other sky, or of nothing but specks, never gets an orientation, however wide the range.
 4. A damaged index, or one that was built from another sky, is refused. I'm never told that the craft is lost because a pattern is missing from the index or out of place.
 5. Turning the craft doesn't change how four stars are described.
 6. With ten thousand stars and about a million patterns, indexing takes seconds at most and a typical solve milliseconds, despite jitter, missing stars and false specks.
 7. A failed or interrupted command never leaves me half a file, and never overwrites the sky that it reads.
 8. I'm never told an orientation that has a rival, and I'm only told that more than one fits when two really are confirmed.
-9. I'm warned that the roll is uncertain exactly when the confirming stars are too close together, by the rule in README.md. I'm still given the answer.
+9. I'm warned that the roll is uncertain exactly when the confirming stars are too close together, by the rule in README.md. With a range, the warning covers the field of view too. I'm still given the answer.
+10. The field of view that I'm told is within my range. With it and the orientation, at least 8 different stars each lie within the match radius of their own spot.
 
 ## Other rules
 - It takes at least 8 stars to confirm an orientation, and more when the view is so crowded or blurred that 8 could line up by luck.
@@ -22,11 +23,15 @@
 - A spot is in a cluster if the spots within 8 match radii of it number more than 8, plus three times what an even sky would put there. Clustered spots are searched last, and they're only counted or listed if the other spots aren't enough.
 - If no orientation with three votes is confirmed, the 16 with the most votes are checked before the navigator gives up.
 - A symmetric pattern only votes for the first way round that it fits. If it's the only pattern in view and that way is wrong, the craft is lost for too few stars.
-- A rival comes from the four spots that led to the answer, laid over another stored pattern that's within tolerance, or over the same one another way round. It's confirmed by the usual rule, whether by more stars or fewer, and it puts one of the answer's confirming spots more than two match radii from where the answer does. It needs no votes, and adds no lookups.
+- A rival comes from the four spots that led to the answer, laid over another stored pattern that's within tolerance, or over the same one another way round. It's confirmed by the usual rule, whether by more stars or fewer, and it puts one of the answer's confirming spots more than two match radii from where the answer does. It needs no votes, and adds no lookups. A pattern that fits over the spots but is out of tolerance gives no rival.
+- A rival may have any field of view in the range. It and the answer each place the spots by their own, and the two match radii are the answer's.
+- A range's ends are from 0.1 to 120 degrees, and the upper is more than the lower and at most twice it.
+- With a range, the answer is the orientation and field of view that together fit the confirming stars best, by least squares on the sky. If that's outside the range, the field of view is held at the nearer end. Stars confirm by the usual rules, at the field of view that's reported.
+- With a range, the spots are grouped and put in order as they'd be at its middle. Each group counts as one lookup, and a vote is for an orientation alone. There are no lookups if even the lower end leaves too much to luck.
 - "Within tolerance" covers the five ratios and the size, so a lookup leaves out a pattern of the right shape that's too large or small to be laid over the spots.
 - The solver widens a lookup to at most 0.02 in each ratio, and skips four spots that span less than four match radii.
-- Angles have 4 decimals, or 5 for a field of view under 5 degrees, and 6 under half a degree.
-- In `trials`, an answer is wrong if it puts a corner of the view more than two match radii from where it was. Wrong and lost trials don't change the exit code. The times leave out loading and simulating. The rest of the report is the same on any number of cores.
+- Angles have 4 decimals, or 5 for a field of view under 5 degrees, and 6 under half a degree. With a range, they and the field of view go by its lower end, and the field of view is rounded inward if it would otherwise leave the range.
+- In `trials`, an answer is wrong if it puts a corner of the view more than two match radii from where it was. With a range, the answer places the corner by its own field of view, and the radii are the true camera's. Wrong and lost trials don't change the exit code. The times leave out loading and simulating. The rest of the report is the same on any number of cores.
 - An index only has to match the sky that it was built from. It doesn't depend on the camera.
 - An index is damaged if its patterns were moved, even with its checksums put right. A sample is checked whenever it's read, and all of it before the craft is called lost for too few stars. It isn't checked whole when more than one orientation fits, since both are confirmed against the sky itself.
 - An index of version 1 is checked, and its patterns are then worked out again from the sky. New ones are version 2.
