@@ -9,6 +9,32 @@ pub const sensor_pixels = 1024.0
 // pinhole stretches the edges of a wider one too far.
 pub type FieldOfView = F64 where 0.1 <= it <= 120.0, "has to be from 0.1 to 120 degrees"
 
+pub const range_limits = "with both from 0.1 to 120, and HIGH more than LOW and at most twice it"
+
+// What's known of a field of view that's only roughly known. Both ends are included.
+pub data FieldRange { low: FieldOfView, high: FieldOfView } where low < high <= 2.0 * low
+
+pub FieldRange is Shown {
+  fn text(self) -> Text { "{@low}:{@high}" }
+}
+
+pub FieldRange is FromText {
+  misfit = "has to be LOW:HIGH, {range_limits}"
+
+  fn read(text: Str) -> FieldRange? {
+    (low, high) = text.cut(':')
+    FieldRange.parse(low, try high)
+  }
+}
+
+pub fn FieldRange.parse(low_text: Str, high_text: Str) -> FieldRange? {
+  low = try FieldOfView.of(try low_text.to_float())
+  high = try FieldOfView.of(try high_text.to_float())
+  if low < high <= 2.0 * low { FieldRange { low, high } } else { none }
+}
+
+pub fn FieldRange.middle(self) -> FieldOfView { (@low + @high) / 2.0 }
+
 // The standard deviation of a spot's position along each axis, in pixels.
 pub type Jitter = F64 where 0.0 <= it <= sensor_pixels, "has to be from 0 to 1024 pixels"
 

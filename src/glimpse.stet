@@ -3,17 +3,30 @@
 //     fov 15
 //     jitter 0.5
 //     512.25 100.75
+//
+// If the field of view is only roughly known, its line is like `fov 14 to 16`.
 
 import random
 import vectors { vec3 }
 import sorted/numbers
-import ./camera { Camera, FieldOfView, Jitter, Spot, sensor_pixels }
+import ./camera { Camera, FieldOfView, FieldRange, Jitter, Spot, range_limits, sensor_pixels }
 import ./grid { Gathered, Grid }
 import ./lines { Line }
 import ./orientation { Orientation }
 import ./sky { Direction }
 
-pub data Glimpse { camera: Camera, spots: List<Spot> }
+// With a range, the camera has the middle of it, which is the best guess until stars are matched.
+pub data Glimpse { camera: Camera, spots: List<Spot>, range: FieldRange? = none }
+
+// Returns the same spots, with nothing left of the field of view but the range, if there is one.
+pub fn Glimpse.stated_as(take self, range: FieldRange?) -> Glimpse {
+  stated = range else return self
+  Glimpse {
+    camera: Camera { ..@camera, field_of_view: stated.middle() },
+    spots: take @spots,
+    range,
+  }
+}
 
 pub type Chance = F64 where 0.0 <= it <= 1.0, "has to be from 0 to 1"
 
@@ -106,7 +119,13 @@ pub fn Glimpse.directions(self) -> List<Direction> {
 }
 
 pub fn Glimpse.file_text(self) -> Text {
-  var text = "fov {@camera.field_of_view}\njitter {@camera.jitter}\n"
+  fov = if @range is some(range) {
+    "{range.low} to {range.high}"
+  } else {
+    "{@camera.field_of_view}"
+  }
+
+  var text = "fov {fov}\njitter {@camera.jitter}\n"
   for spot in @spots { text.add("{spot.x.to_fixed(3)} {spot.y.to_fixed(3)}\n") }
   text
 }
@@ -118,11 +137,24 @@ pub fn Glimpse.parse(text: Str) -> Glimpse {
     expected: "a fov line and a jitter line",
   }
 
-  field_of_view = parse_field_of_view(first) else fail first.is_not("fov, from 0.1 to 120")
+  range = parse_range(first)
+  field_of_view =
+    range?.middle() else parse_field_of_view(first) else fail first.is_not("fov, from 0.1 to 120")
   jitter = parse_jitter(second) else fail second.is_not("jitter, from 0 to 1024")
   spots =
     entries[2..].map(line => parse_spot(line) else fail line.is_not("x and y, from 0 to 1024"))
-  Glimpse { camera: Camera { field_of_view, jitter }, spots }
+  Glimpse { camera: Camera { field_of_view, jitter }, spots, range }
+}
+
+// Returns none if the line isn't meant as a range.
+fn parse_range(line: Line) -> FieldRange? {
+  words = line.text.words().list()
+  if not words.has("to") { return none }
+  if words is ["fov", low, "to", high] and FieldRange.parse(low, high) is some(range) {
+    return range
+  }
+
+  fail line.is_not("fov LOW to HIGH, {range_limits}")
 }
 
 fn parse_field_of_view(line: Line) -> FieldOfView? { FieldOfView.of(try line.number_named("fov")) }

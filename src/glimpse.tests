@@ -57,6 +57,19 @@ test "a bad line is refused, with its number" {
   expect Glimpse.parse("fov 15\njitter 1\n{spot}\n") fails lines.BadLine { number: 3, .. }
 }
 
+test "a range reads back, and leaves no trace of the true field of view" (
+  range: FieldRange,
+  camera: Camera,
+) {
+  stated = Glimpse { camera, spots: [] }.stated_as(range)
+  expect stated.range == range and Glimpse.parse(stated.file_text()) == stated
+}
+
+test "a range may reach each of its limits" {
+  (low, high) = each((0.1, 0.2), (60.0, 120.0), (0.15, 0.3), (15.0, 15.000001))
+  expect Glimpse.parse("fov {low} to {high}\njitter 1\n").range == FieldRange { low, high }
+}
+
 test "the stars in view give the same glimpse as the whole sky" (camera: Camera, seed: Int) {
   stars = random_sky(300, seed).stars
   var rng = random.new(seed)

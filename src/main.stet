@@ -5,7 +5,7 @@ import error
 import io
 import random
 import system
-import ./camera { Camera, FieldOfView, Jitter }
+import ./camera { Camera, FieldOfView, FieldRange, Jitter }
 import ./glimpse { Chance, Faults, Glimpse, SpeckCount }
 import ./grid { Grid }
 import ./index { Draft, Index, Refusal, is_intact }
@@ -44,6 +44,7 @@ data GlimpseOptions {
   dec: Declination?,        // the declination, likewise
   roll: Turn?,              // the roll, likewise
   fov: FieldOfView = 15.0,  // the field of view, in degrees
+  fov_range: FieldRange?,   // state only this range for it, such as 14:16
   jitter: Jitter = 0.5,     // the standard deviation of a star's position, in pixels
   missing: Chance = 0.1,    // the chance that a star isn't seen
   specks: SpeckCount = 5,   // how many false spots to add
@@ -70,7 +71,7 @@ type Declination = F64 where -90.0 <= it <= 90.0, "has to be from -90 to 90 degr
 Command is cli.Cli
 SkyOptions is cli.Cli { out as "-o --out FILE" }
 IndexOptions is cli.Cli { out as "-o --out FILE" }
-GlimpseOptions is cli.Cli { out as "-o --out FILE" }
+GlimpseOptions is cli.Cli { fov_range as "--fov-range LOW:HIGH", out as "-o --out FILE" }
 SolveOptions is cli.Cli
 TrialsOptions is cli.Cli
 
@@ -109,10 +110,12 @@ fn simulate_glimpse(sky_file: cli.File, options: GlimpseOptions) {
   faults = Faults { missing: options.missing, specks: options.specks }
   sky = read_sky(sky_file)
   view = Glimpse.simulate(sky.stars, Orientation.of(truth), camera, faults, edit rng)
+    .stated_as(options.fov_range)
 
   // The truth is only a comment, so the solver never sees it.
-  angles = truth.to_fixed(camera.angle_places())
-  io.save_or_print(options.out?.path(), write => write("# truth: {angles}\n{view.file_text()}"))
+  var comments = "# truth: {truth.to_fixed(camera.angle_places())}\n"
+  if view.range is not none { comments.add("# true fov {options.fov}\n") }
+  io.save_or_print(options.out?.path(), write => write(comments + view.file_text()))
 }
 
 fn solve(

@@ -553,3 +553,86 @@ test "an index can be rebuilt while another run reads or rebuilds it" with scena
     check_concurrent("index sky --neighbors 4 -o index", other)
   })
 }
+
+// Four groups of twelve stars. The second is a larger copy of the first, and the third is tight.
+const four_groups = """
+  35.235714 23.252401, 43.081255 15.638219, 37.969605 24.368202, 46.954118 23.428689
+  40.075294 18.010753, 43.511207 19.668414, 35.415055 25.680608, 43.280759 30.028456
+  45.281129 25.846713, 36.694078 17.555238, 39.975048 26.754441, 40.896116 22.369699
+  357.483230 -34.431323, 349.409873 -26.718541, 0.618428 -30.176819, 358.557093 -27.926057
+  344.466877 -26.663103, 352.285370 -23.874339, 347.440581 -30.689890, 351.480210 -37.492728
+  347.409141 -36.545331, 357.058377 -30.898145, 352.437656 -31.255773, 357.795134 -39.601887
+  48.049218 -40.782223, 48.957620 -39.225255, 50.074511 -41.673781, 48.486118 -41.927838
+  50.289879 -41.183467, 50.255937 -40.277709, 48.320177 -39.382767, 48.018327 -40.173004
+  49.072140 -42.254544, 49.481630 -40.801569, 48.885878 -39.987612, 49.139407 -41.637987
+  202.457394 -23.725082, 215.779606 -16.385063, 183.479576 10.329036, 191.463979 -20.561220
+  233.424809 1.412963, 211.031313 34.746970, 190.173673 29.321214, 221.366275 16.690445
+  195.253527 15.399836, 172.421826 13.409327, 210.370849 6.365792, 194.425227 -7.982230
+  """
+
+fn with_four_groups(scene: fn()) {
+  with_tool(() => {
+    write_file("sky", four_groups.replace(", ", "\n"))
+    expect run_command("index sky -o index").exit_code == 0
+    scene()
+  })
+}
+
+test "glimpse states a range, and keeps the true field of view in a comment" with scenarios {
+  spots = [
+    (630, 939),
+    (900, 608),
+    (152, 624),
+    (156, 434),
+    (109, 134),
+    (656, 119),
+    (579, 279),
+    (504, 488),
+    (705, 702),
+    (391, 214),
+    (758, 245),
+    (464, 726),
+  ]
+  with_four_groups(() => {
+    aim = "--ra 41 --dec 22 --roll 33 --fov 15.37 --jitter 0 --missing 0 --specks 0"
+    expect run_command("glimpse sky {aim} --fov-range 14:16") == CommandResult {
+      stdout: "# truth: ra 41.0000 dec 22.0000 roll 33.0000\n# true fov 15.37\n"
+        + "fov 14 to 16\njitter 0\n"
+        + spots.map(((x, y)) => "{x}.000 {y}.000\n").join(""),
+    }
+  })
+}
+
+test "a range doesn't change a glimpse's spots, even if the truth is outside it" with scenarios {
+  with_tool(() => {
+    write_file("sky", sky_text(100, 1))
+    exact = run_command("glimpse sky --fov 90").stdout
+    expect run_command("glimpse sky --fov 90 --fov-range 0.1:0.2").stdout
+      == exact.replace("fov 90\n", "# true fov 90\nfov 0.1 to 0.2\n")
+  })
+}
+
+test "a range that's outside the limits is refused, with those limits" with scenarios {
+  range = each(
+    "16:14",
+    "15:15",
+    "10:20.001",
+    "0.09:0.15",
+    "100:120.1",
+    "-2:-1",
+    "14:",
+    ":16",
+    "14:15:16",
+    "nan:16",
+    "14:x",
+  )
+  with_four_groups(() => {
+    for result in [
+      run_command("solve sky index -", input: "fov {range.replace(":", " to ")}\njitter 1\n"),
+      run_command("glimpse sky --fov-range {range}"),
+    ] {
+      expect result.exit_code == 2 and result.stdout == ""
+      expect result.stderr.contains("from 0.1 to 120, and HIGH more than LOW and at most twice it")
+    }
+  })
+}
