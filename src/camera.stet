@@ -34,6 +34,7 @@ pub fn FieldRange.parse(low_text: Str, high_text: Str) -> FieldRange? {
 }
 
 pub fn FieldRange.middle(self) -> FieldOfView { (@low + @high) / 2.0 }
+pub fn FieldRange.nearest(self, degrees: F64) -> FieldOfView { degrees.clamp(@low, @high) }
 
 // The standard deviation of a spot's position along each axis, in pixels.
 pub type Jitter = F64 where 0.0 <= it <= sensor_pixels, "has to be from 0 to 1024 pixels"
@@ -48,6 +49,11 @@ pub fn Spot.is_on_sensor(self) -> Bool { 0.0 <= @x <= sensor_pixels and 0.0 <= @
 // The angle in radians that a pixel covers at the center of the view, where it covers the most.
 pub fn Camera.pixel_angle(self) -> F64 {
   2.0 * (@field_of_view.to_radians() / 2.0).tan() / sensor_pixels
+}
+
+// The field of view, in degrees, that has this pixel angle.
+pub fn field_for(pixel_angle: F64) -> F64 {
+  2.0 * (pixel_angle * sensor_pixels / 2.0).atan().to_degrees()
 }
 
 // How far from its star a spot may be, in radians. Jitter leaves about 1 real spot in 450 beyond
@@ -77,6 +83,12 @@ pub inline fn Lens.direction_of(self, spot: Spot) -> Direction {
   pixel = @pixel_angle
   ray = vec3(1.0, (sensor_pixels / 2.0 - spot.x) * pixel, (sensor_pixels / 2.0 - spot.y) * pixel)
   ray.scale(1.0 / ray.length())
+}
+
+// Where each spot's light came from, in the camera's axes.
+pub fn Camera.directions_of(self, spots: [Spot]) -> List<Direction> {
+  lens = @lens()
+  spots.map(spot => lens.direction_of(spot))
 }
 
 test "the field of view reaches from edge to edge, with y to the left and z at the top" {

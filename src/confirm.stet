@@ -5,6 +5,7 @@ import vectors { Vec3 }
 import ./grid { Gathered, Grid }
 import ./kd_tree { KdTree, Nearby }
 import ./orientation { Orientation, Sighting }
+import ./projection { Pair }
 import ./sky { Direction, distance }
 import ./surroundings { Surroundings }
 
@@ -24,9 +25,6 @@ const line_sample = 9
 
 // A right guess usually settles in two or three fits.
 const max_fits = 50
-
-// The number of a spot, and of the star that it turned out to be.
-pub data Pair { spot: Size, star: u32 }
 
 pub type Fix { pub readonly orientation: Orientation, pub readonly pairs: List<Pair> }
   claim @pairs.size >= 8

@@ -112,11 +112,7 @@ inline fn Frame.may_hold(self, star: Direction) -> Bool {
   (@left.dot(star).abs() <= edge) & (@up.dot(star).abs() <= edge)
 }
 
-// Where each spot's light came from, in the camera's axes.
-pub fn Glimpse.directions(self) -> List<Direction> {
-  lens = @camera.lens()
-  @spots.map(spot => lens.direction_of(spot))
-}
+pub fn Glimpse.directions(self) -> List<Direction> { @camera.directions_of(@spots) }
 
 pub fn Glimpse.file_text(self) -> Text {
   fov = if @range is some(range) {

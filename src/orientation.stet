@@ -88,6 +88,13 @@ pub fn Orientation.refined(self, sightings: [Sighting]) -> Orientation? {
 // One Gauss-Newton step. Think of a spring from each sighting to its star: the step is the turn
 // that balances them.
 fn Orientation.stepped_toward(self, sightings: [Sighting]) -> Orientation? {
+  (torque, stiffness) = @springs(sightings)
+  turn = Quat.from_rotation_vector((try stiffness.inverse()).apply(torque))
+  Orientation { rotation: try turn.times(@rotation).normalize() }
+}
+
+// Returns the springs' torque and stiffness.
+inline fn Orientation.springs(self, sightings: [Sighting]) -> (Vec3<F64>, Mat3<F64>) {
   var torque = Vec3<F64>.zero(), diagonal = Vec3<F64>.zero(), beside = Vec3<F64>.zero()
   for sighting in sightings {
     at = @to_sky(sighting.seen)
@@ -103,8 +110,26 @@ fn Orientation.stepped_toward(self, sightings: [Sighting]) -> Orientation? {
     z: vec3(beside.y, beside.x, diagonal.z),
   }
 
-  turn = Quat.from_rotation_vector((try stiffness.inverse()).apply(torque))
-  Orientation { rotation: try turn.times(@rotation).normalize() }
+  (torque, stiffness)
+}
+
+// One Gauss-Newton step in the logarithm of the camera's pixel angle, from an orientation that's
+// refined already. Returns none if the sightings don't settle it.
+pub fn Orientation.best_zoom(self, sightings: [Sighting]) -> F64? {
+  var pull = 0.0, resistance = 0.0, twist = Vec3<F64>.zero()
+  for Sighting { seen, star } in sightings {
+    // This is how fast a zoom moves the sighting, which is straight out from the view's center.
+    outward = vec3(-seen.y * seen.y - seen.z * seen.z, seen.x * seen.y, seen.x * seen.z)
+    (at, drift) = (@to_sky(seen), @to_sky(outward.scale(seen.x)))
+    pull += drift.dot(star - at)
+    resistance += drift.length_squared()
+    twist += at.cross(drift)
+  }
+
+  // Stars to one side of the view drift together, and the craft can turn to follow them.
+  (_, stiffness) = @springs(sightings)
+  resistance -= twist.dot((try stiffness.inverse()).apply(twist))
+  if resistance > 0.0 { pull / resistance } else { none }
 }
 
 // The size in radians of the one turn that takes this orientation to the other.

@@ -1,10 +1,10 @@
 // The plain solver, which the fast one is compared with. It does one thing at a time, with none of
 // the filters, grids or batches.
-import ./confirm { Pair }
 import ./glimpse { Glimpse }
 import ./kd_tree { KdTree, Nearby }
 import ./orientation { Orientation, Sighting }
 import ./plain_index { PlainIndex, corners }
+import ./projection { Pair }
 import ./shape { Shape }
 import ./sky { Direction, distance }
 

@@ -1,0 +1,71 @@
+// A glimpse's spots as directions, at one of the fields of view that it allows. With a range, a fit
+// to some stars moves the field of view, and the directions and the match radius move with it.
+
+import ./camera { Camera, FieldOfView, field_for }
+import ./glimpse { Glimpse }
+import ./orientation { Orientation, Sighting }
+import ./sky { Direction }
+
+// A fit has settled when its next zoom would be smaller than this, which is after a few steps.
+const least_zoom = 1e-10
+const max_zooms = 20
+
+// The number of a spot, and of the star that it turned out to be.
+pub data Pair { spot: Size, star: u32 }
+
+pub type Projection {
+  pub readonly glimpse: read Glimpse,
+  pub readonly camera: Camera,
+  // Each check has its own projection, and they share these unless they zoom.
+  pub readonly spots: Frozen<List<Direction>>,
+  pub readonly radius: F64,
+}
+
+pub fn Projection.new(glimpse: Glimpse) -> Projection {
+  camera = glimpse.camera
+  Projection {
+    glimpse,
+    camera,
+    spots: Frozen.of(glimpse.directions()),
+    radius: camera.match_radius(),
+  }
+}
+
+// Moves to the nearest field of view to this that the glimpse allows.
+pub fn Projection.move_to(edit self, degrees: F64) {
+  range = @glimpse.range else return
+  @camera.field_of_view = range.nearest(degrees)
+  @spots = Frozen.of(@camera.directions_of(@glimpse.spots))
+  @radius = @camera.match_radius()
+}
+
+// Returns the least-squares fit to the pairs, starting from a guess that's close. With a range, it
+// also moves to the field of view that fits best. Returns none if the pairs don't settle them.
+pub fn Projection.fit(
+  edit self,
+  guess: Orientation,
+  pairs: [Pair],
+  stars: [Direction],
+) -> Orientation? {
+  var sightings = pairs.map(pair => Sighting { seen: @spots[pair.spot], star: stars[pair.star] })
+  var orientation = try guess.refined(sightings)
+  range = @glimpse.range else return orientation
+
+  var camera = copy @camera
+  for _ in 0..max_zooms {
+    zoom = try orientation.best_zoom(sightings)
+    next = range.nearest(field_for(camera.pixel_angle() * zoom.exp()))
+    if next.is_near(camera.field_of_view, least_zoom * next) { break }
+
+    camera.field_of_view = next
+    lens = camera.lens()
+    for at, pair in pairs {
+      sightings[at].seen = lens.direction_of(@glimpse.spots[pair.spot])
+    }
+
+    orientation = try orientation.refined(sightings)
+  }
+
+  @move_to(camera.field_of_view)
+  orientation
+}
