@@ -2,10 +2,12 @@
 // can only come from here, so however a guess was made, it's never reported without this check.
 
 import vectors { Vec3 }
+import ./camera { Camera }
+import ./glimpse { Glimpse }
 import ./grid { Gathered, Grid }
 import ./kd_tree { KdTree, Nearby }
-import ./orientation { Orientation, Sighting }
-import ./projection { Pair }
+import ./orientation { Orientation }
+import ./projection { Pair, Projection }
 import ./sky { Direction, distance }
 import ./surroundings { Surroundings }
 
@@ -26,7 +28,12 @@ const line_sample = 9
 // A right guess usually settles in two or three fits.
 const max_fits = 50
 
-pub type Fix { pub readonly orientation: Orientation, pub readonly pairs: List<Pair> }
+// The camera has the field of view that was stated, or else the one that was found.
+pub type Fix {
+  pub readonly orientation: Orientation,
+  pub readonly camera: Camera,
+  pub readonly pairs: List<Pair>,
+}
   claim @pairs.size >= 8
 
 // `near_misses` counts the other stars around the spots, and `lucky_hits` is how many stars a wrong
@@ -65,30 +72,34 @@ pub spec fn line_up(
   }
 }
 
+pub spec fn Fix.lines_up(self, glimpse: Glimpse, stars: [Direction], radius: F64) -> Bool {
+  glimpse.allows(@camera)
+    and line_up(@pairs, @orientation, @camera.directions_of(glimpse.spots), stars, radius)
+}
+
 // Improves a guess that fits the seeds, by fitting it to the spots in wider and wider circles
 // around them. Far from the seeds, a rough guess only hits stars by luck, and those would hold it
 // back. Returns none as soon as the guess is plainly wrong.
 pub fn Checker.spread(
   edit self,
   guess: Orientation,
-  seeds: [Sighting],
-  spots: [Direction],
-  radius: F64,
+  seeds: [Pair],
+  edit seen: Projection,
   left_out: [Size] = [],
 ) -> Orientation? {
   @surroundings.forget()
-  center = (try seeds.first()).seen
-  var gaps = spots.map(spot => distance(spot, center))
+  center = seen.spots[(try seeds.first()).spot]
+  var gaps = seen.spots.map(spot => distance(spot, center))
   for spot in left_out { gaps[spot] = F64.infinity() }
-  var reach = try seeds.map(seed => distance(seed.seen, center)).max_by(x => x)
-  var orientation = try guess.refined(seeds)
+  var reach = try seeds.map(seed => distance(seen.spots[seed.spot], center)).max_by(x => x)
+  var orientation = try seen.fit(guess, seeds, @stars.points)
   loop {
-    reach = 2.0 * max(reach, radius)
+    reach = 2.0 * max(reach, seen.radius)
     near = positions_within(gaps, reach)
-    if near.size + left_out.size >= spots.size { return orientation }
-    tally = @pair_up(orientation, spots, near, radius)
+    if near.size + left_out.size >= gaps.size { return orientation }
+    tally = @pair_up(orientation, seen.spots, near, seen.radius)
     if is_hopeless(tally.pairs.size, tally.lucky_hits) { return none }
-    orientation = try orientation.refined(tally.sightings(spots, @stars.points))
+    orientation = try seen.fit(orientation, tally.pairs, @stars.points)
   }
 }
 
@@ -103,20 +114,20 @@ fn positions_within(gaps: [F64], reach: F64) -> List<Size> {
   positions
 }
 
-// Refines the guess, and returns it if enough of the spots then land within `radius` of a star.
+// Refines the guess, and returns it if enough of the spots then land within the match radius of a
+// star.
 pub fn Checker.confirm(
   edit self,
   guess: Orientation,
-  spots: [Direction],
-  radius: F64,
+  take seen: Projection,
   left_out: [Size] = [],
 ) -> Fix? {
   claim if result is some(fix) {
-    line_up(fix.pairs, fix.orientation, spots, @stars.points, radius)
+    fix.lines_up((old seen).glimpse, @stars.points, fix.camera.match_radius())
   }
 
-  chosen = all_but(left_out, spots.size)
-  var orientation = guess, tally = @pair_up(guess, spots, chosen, radius)
+  chosen = all_but(left_out, seen.spots.size)
+  var orientation = guess, tally = @pair_up(guess, seen.spots, chosen, seen.radius)
 
   // A fit has settled when its pairs repeat. They may take turns, if a spot is right at the radius.
   var earlier = List<List<Pair>>()
@@ -125,13 +136,16 @@ pub fn Checker.confirm(
     if earlier.size == max_fits { return none }
     if is_hopeless(tally.pairs.size, tally.lucky_hits) { return none }
     earlier.push(tally.pairs)
-    orientation = try orientation.refined(tally.sightings(spots, @stars.points))
-    tally = @pair_up(orientation, spots, chosen, radius)
+    orientation = try seen.fit(orientation, tally.pairs, @stars.points)
+    tally = @pair_up(orientation, seen.spots, chosen, seen.radius)
   }
 
   if not is_enough(tally.pairs.size, tally.lucky_hits) { return none }
-  if not @beats_lines(tally, orientation, chosen.map(spot => spots[spot]), radius) { return none }
-  Fix { orientation, pairs: tally.pairs }
+  if not @beats_lines(tally, orientation, chosen.map(spot => seen.spots[spot]), seen.radius) {
+    return none
+  }
+
+  Fix { orientation, camera: seen.camera, pairs: tally.pairs }
 }
 
 // A wrong guess that lays a line of spots along a line of stars hits more of them still.
@@ -312,10 +326,6 @@ fn Checker.crowd_by_tree(edit self, at: Direction, reach: F64) -> Crowd {
 
 fn Checker.build_tree(edit self) {
   if @tree is none { @tree = KdTree.new(@stars.points) }
-}
-
-fn Tally.sightings(self, spots: [Direction], stars: [Direction]) -> List<Sighting> {
-  @pairs.map(pair => Sighting { seen: spots[pair.spot], star: stars[pair.star] })
 }
 
 // How many spots a wrong guess puts on stars, on average. A star's circle is r²/4 of the sphere.

@@ -1,7 +1,8 @@
 import math
 import random
+import ./camera { FieldRange }
 import ./orientation { Angles }
-import ./samples { Feature, random_sky, sky_with }
+import ./samples { Feature, glimpse_of, random_sky, sky_with }
 import ./sky { Sky }
 
 const radius = 0.0005
@@ -25,7 +26,20 @@ fn as_seen(stars: [Direction]) -> List<Direction> { stars.map(star => rolled(0.0
 fn confirm(guess: Orientation, spots: [Direction], stars: [Direction]) -> Fix? {
   grid = Grid.new(stars)
   var checker = Checker.new(grid)
-  checker.confirm(guess, spots, radius)
+  view = glimpse_of(spots, radius)
+  checker.confirm(guess, Projection.new(view))
+}
+
+// The seeds are the first four spots, which are the first four stars.
+fn spread(
+  guess: Orientation,
+  spots: [Direction],
+  stars: [Direction],
+  reach: F64 = radius,
+) -> Orientation? {
+  (grid, view) = (Grid.new(stars), glimpse_of(spots, reach))
+  var checker = Checker.new(grid), seen = Projection.new(view)
+  checker.spread(guess, List.filled_by(4, i => Pair { spot: i, star: u32(i) }), edit seen)
 }
 
 fn pair_up(guess: Orientation, spots: [Direction], stars: [Direction]) -> Tally {
@@ -49,6 +63,17 @@ test "a rough guess is refined until it takes in the distant stars too" {
   expect confirm(rolled(1.0), spots, stars) is some(fix)
     and fix.pairs.size == 44
     and fix.orientation.angle_to(rolled(0.0)) < 1e-9
+}
+
+test "with a range, a guess at the wrong field of view is refined until it takes in every star" {
+  stars = patch(4, 2.0, 1) + patch(40, 15.0, 2)
+  view = glimpse_of(as_seen(stars), radius).stated_as(FieldRange { low: 14.0, high: 16.6 })
+  grid = Grid.new(stars)
+  var checker = Checker.new(grid)
+  expect pair_up(rolled(0.0), view.directions(), stars).pairs.size < 10
+  expect checker.confirm(rolled(0.0), Projection.new(view)) is some(fix)
+    and fix.pairs.size == 44
+    and fix.camera.field_of_view.is_near(15.0, 1e-8)
 }
 
 test "a star counts once, however many spots are on it" {
@@ -116,21 +141,15 @@ test "in a crowded view, a guess with the wrong roll is corrected or dropped, an
 test "spreading from a pattern corrects its roll, even in a crowded view" {
   clump = patch(4, 0.4, 2)
   stars = clump + patch(2500, 8.0, 1)
-  seeds = clump.map(star => Sighting { seen: rolled(3.0).to_camera(star), star })
-  grid = Grid.new(stars)
-  var checker = Checker.new(grid)
-  expect checker.spread(rolled(3.0), seeds, as_seen(stars), radius) is some(better)
-    and better.angle_to(rolled(0.0)) < 1e-3
+  spots = clump.map(star => rolled(3.0).to_camera(star)) + as_seen(stars[4..])
+  expect spread(rolled(3.0), spots, stars) is some(better) and better.angle_to(rolled(0.0)) < 1e-3
 }
 
 test "spreading gives up on a pattern that the stars around it don't bear out" {
   clump = patch(4, 0.4, 2)
-  seeds = clump.map(star => Sighting { seen: rolled(0.0).to_camera(star), star })
   stars = clump + random_sky(10_000, 1).stars
-  grid = Grid.new(stars)
-  var checker = Checker.new(grid)
   spots = as_seen(clump + patch(600, 50.0, 3))
-  expect checker.spread(rolled(0.0), seeds, spots, 10.0 * radius) is none
+  expect spread(rolled(0.0), spots, stars, 10.0 * radius) is none
 }
 
 // What gets past spreading is fitted to every spot up to 50 times, and there are thousands of
@@ -138,9 +157,6 @@ test "spreading gives up on a pattern that the stars around it don't bear out" {
 test "spreading gives up on a wrong guess in a cluster of any density" {
   (count, width) = each((300, 1.0), (1000, 1.5), (1000, 4.0), (2500, 8.0))
   clump = patch(4, 0.2, each(3..8))
-  seeds = clump.map(star => Sighting { seen: rolled(0.0).to_camera(star), star })
   stars = clump + patch(count, width, 1)
-  grid = Grid.new(stars)
-  var checker = Checker.new(grid)
-  expect checker.spread(rolled(0.0), seeds, as_seen(clump + patch(count, width, 2)), radius) is none
+  expect spread(rolled(0.0), as_seen(clump + patch(count, width, 2)), stars) is none
 }

@@ -17,6 +17,13 @@ import ./sky { Direction }
 
 // With a range, the camera has the middle of it, which is the best guess until stars are matched.
 pub data Glimpse { camera: Camera, spots: List<Spot>, range: FieldRange? = none }
+  where if range is some(stated) { stated.low <= camera.field_of_view <= stated.high }
+
+// Whether this could be the camera that took the glimpse.
+pub spec fn Glimpse.allows(self, camera: Camera) -> Bool {
+  range = @range else return identical(camera, @camera)
+  range.low <= camera.field_of_view <= range.high and identical(camera.jitter, @camera.jitter)
+}
 
 // Returns the same spots, with nothing left of the field of view but the range, if there is one.
 pub fn Glimpse.stated_as(take self, range: FieldRange?) -> Glimpse {

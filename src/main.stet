@@ -11,7 +11,7 @@ import ./grid { Grid }
 import ./index { Draft, Index, Refusal, is_intact }
 import ./index_file { SavedIndex }
 import ./lines
-import ./navigator { Navigator, Poll, Solution, is_borne_out, is_sound }
+import ./navigator { Navigator, Poll, Solution, is_borne_out }
 import ./orientation { Angles, Orientation }
 import ./quads { NeighborCount }
 import ./roll
@@ -174,8 +174,7 @@ fn solve_saved(
   }
 
   if not index.is_loaded() {
-    spots = view.directions()
-    var poll = navigator.open_poll(spots, view.camera.match_radius(), scanned_lookups)
+    var poll = navigator.open_poll(view, scanned_lookups)
     if poll_saved(edit navigator, edit poll, edit index, sky) is some(solution) {
       index.check(sky)
       return solution
@@ -194,10 +193,9 @@ fn poll_saved(
   edit index: SavedIndex,
   sky: Sky,
 ) -> Solution? {
-  from constants
   claim identical(navigator.stars(), (old navigator).stars())
   claim if succeeds and result is some(solution) {
-    is_sound(solution.verdict, old poll.spots, navigator.stars(), old poll.radius)
+    is_borne_out(solution.verdict, old poll.seen.glimpse, navigator.stars())
   }
 
   claim index.file.name == old index.file.name

@@ -2,9 +2,11 @@
 // is laid over the spots, which rules out a mirror image and shows which star is which, and its
 // exact shape is compared with theirs.
 
+import arrays
 import ./first_version
 import ./index { Candidate }
 import ./orientation { Orientation, Sighting }
+import ./projection { Pair }
 import ./quads { Quad }
 import ./shape { Shape, are_close, whole }
 import ./sketch { max_flat_span, max_tolerance, min_span_radii }
@@ -13,18 +15,12 @@ import ./sky { Direction, distance }
 // Each of the spots is the star in the same place. The first two spots are the widest pair.
 pub data Match { orientation: Orientation, spots: Quad, stars: Quad }
 
+pub fn Match.pairs(self) -> [Pair; 4] {
+  arrays.map([0, 1, 2, 3], i => Pair { spot: @spots[i], star: @stars[i] })
+}
+
 // A spot may be up to `radius` from its star.
 pub data Scene { spots: [Direction], stars: [Direction], radius: F64, pattern_count: Size }
-
-pub fn Scene.sightings(self, found: Match) -> [Sighting; 4] {
-  (seen, stars) = (quads.corners(found.spots, @spots), quads.corners(found.stars, @stars))
-  [
-    Sighting { seen: seen[0], star: stars[0] },
-    Sighting { seen: seen[1], star: stars[1] },
-    Sighting { seen: seen[2], star: stars[2] },
-    Sighting { seen: seen[3], star: stars[3] },
-  ]
-}
 
 // Returns a match for each of the candidates that's within tolerance of the quad and fits over it.
 pub simd fn Scene.matches(self, quad: Quad, candidates: [Candidate]) -> List<Match> {

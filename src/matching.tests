@@ -33,9 +33,8 @@ test "four jittered spots, in any order, are matched to their own stars" (seed: 
   rng.shuffle(edit spots)
   [found] = matches_in(sky, spots) else panic("there should be one match")
   expect found.orientation.angle_to(truth) < 0.01
-  expect scene_of(sky, spots)
-    .sightings(found)
-    .all(each => distance(truth.to_sky(each.seen), each.star) < radius)
+  expect found.pairs()
+    .all(pair => distance(truth.to_sky(spots[pair.spot]), sky.stars[pair.star]) < radius)
 }
 
 test "a pattern is matched even if noise changes which edge is longest" {

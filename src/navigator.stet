@@ -7,6 +7,7 @@ import ./glimpse { Glimpse }
 import ./grid { Grid }
 import ./index { Candidate, Header, Index }
 import ./matching { Match, Scene }
+import ./projection { Projection }
 import ./quads { Quad }
 import ./sketch { Window }
 import ./sky { Direction, Sky, distance }
@@ -58,38 +59,34 @@ pub fn Navigator.new(sky: Sky, stars: Grid, header: Header) -> Navigator {
   Navigator { header, checker: Checker.new(stars) }
 }
 
-// A fix has at least 8 pairs, so at least 8 different stars confirm any that's reported. The radius
-// is written out from NOTES.md, so that a slip in `match_radius` can't change this too.
+// Each of the verdict's fixes lines up, and a rival really is another orientation. A fix has at
+// least 8 pairs, so at least 8 different stars confirm any that's reported.
 pub spec fn is_borne_out(verdict: Verdict, glimpse: Glimpse, stars: [Direction]) -> Bool {
-  camera = glimpse.camera
-  pixel = 2.0 * (camera.field_of_view.to_radians() / 2.0).tan() / 1024.0
-  radius = (3.5 * camera.jitter + 0.2) * pixel
-  is_sound(verdict, glimpse.directions(), stars, radius)
-}
-
-// Each of the verdict's fixes lines up, and a rival really is another orientation.
-pub spec fn is_sound(
-  verdict: Verdict,
-  spots: [Direction],
-  stars: [Direction],
-  radius: F64,
-) -> Bool {
   match verdict {
-    :found(fix) => confirm.line_up(fix.pairs, fix.orientation, spots, stars, radius)
+    :found(fix) => fix.lines_up(glimpse, stars, radius_of(fix))
     :ambiguous(first, rival) => {
-      confirm.line_up(first.pairs, first.orientation, spots, stars, radius)
-        and confirm.line_up(rival.pairs, rival.orientation, spots, stars, radius)
-        and moves_a_spot(rival, first, spots, radius)
+      first.lines_up(glimpse, stars, radius_of(first))
+        and rival.lines_up(glimpse, stars, radius_of(rival))
+        and moves_a_spot(rival, first, glimpse)
     }
     :too_few_stars => true
   }
 }
 
+// This is written out from NOTES.md, so that a slip in `match_radius` can't change it too.
+spec fn radius_of(fix: Fix) -> F64 {
+  pixel = 2.0 * (fix.camera.field_of_view.to_radians() / 2.0).tan() / 1024.0
+  (3.5 * fix.camera.jitter + 0.2) * pixel
+}
+
 // Whether `other` puts one of the fix's confirming spots over two radii from where the fix does.
-pub spec fn moves_a_spot(other: Fix, fix: Fix, spots: [Direction], radius: F64) -> Bool {
+pub spec fn moves_a_spot(other: Fix, fix: Fix, glimpse: Glimpse) -> Bool {
   any pair in fix.pairs {
-    spots.get(pair.spot) is some(spot)
-      and distance(other.orientation.to_sky(spot), fix.orientation.to_sky(spot)) > 2.0 * radius
+    glimpse.spots.get(pair.spot) is some(spot)
+      and distance(
+        other.orientation.to_sky(other.camera.lens().direction_of(spot)),
+        fix.orientation.to_sky(fix.camera.lens().direction_of(spot)),
+      ) > 2.0 * radius_of(fix)
   }
 }
 
@@ -100,8 +97,7 @@ pub fn Navigator.solve(edit self, glimpse: Glimpse, index: Index) -> Solution {
   claim is_borne_out(result.verdict, glimpse, @stars())
   claim identical(@stars(), (old self).stars())
 
-  spots = glimpse.directions()
-  var poll = @open_poll(spots, glimpse.camera.match_radius(), min_batch)
+  var poll = @open_poll(glimpse, min_batch)
   while poll.next_batch() {
     if @vote(edit poll, index.lookup(poll.windows())) is some(solution) { return solution }
   }
@@ -111,8 +107,7 @@ pub fn Navigator.solve(edit self, glimpse: Glimpse, index: Index) -> Solution {
 
 // One solve that's under way. Whoever has the index looks up each batch, and passes that to `vote`.
 pub type Poll {
-  pub readonly spots: [Direction],
-  pub readonly radius: F64,
+  pub readonly seen: Projection,
   clustered: List<Size>,
   // This is none if too few spots could match for there to be any use in searching.
   survey: Survey?,
@@ -122,18 +117,19 @@ pub type Poll {
 }
 
 // The size of the first batch makes no difference to the solution.
-pub fn Navigator.open_poll(self, spots: [Direction], radius: F64, first_batch: Size) -> Poll {
-  from spots
-  claim identical(result.spots, spots) and identical(result.radius, radius)
+pub fn Navigator.open_poll(self, glimpse: Glimpse, first_batch: Size) -> Poll {
+  claim identical(result.seen.glimpse.value, glimpse)
 
+  seen = Projection.new(glimpse)
+  (spots, radius) = (seen.spots[..], seen.radius)
   star_count = @checker.stars.points.size
   if not confirm.is_possible(spots.size, star_count, radius) {
-    return Poll { spots, radius, clustered: [], survey: none, batch: first_batch }
+    return Poll { seen, clustered: [], survey: none, batch: first_batch }
   }
 
   clustered = clusters.clustered_spots(spots, radius, star_count)
   survey = Survey.new(spots, radius, @header.neighbors, clustered)
-  Poll { spots, radius, clustered, survey, batch: first_batch }
+  Poll { seen, clustered, survey, batch: first_batch }
 }
 
 // Returns false if there are no more quads to look up.
@@ -146,22 +142,19 @@ pub fn Poll.windows(self) -> [Window] { (@survey else return []).windows }
 
 // Counts the votes of a batch's candidates, and returns the solution if one is confirmed.
 pub fn Navigator.vote(edit self, edit poll: Poll, candidates: [Candidate]) -> Solution? {
-  from constants
   claim identical(@stars(), (old self).stars())
-  claim identical(poll.spots, old poll.spots) and identical(poll.radius, old poll.radius)
-  claim if result is some(solution) {
-    is_sound(solution.verdict, poll.spots, @stars(), poll.radius)
-  }
+  claim identical(poll.seen, old poll.seen)
+  claim if result is some(solution) { is_borne_out(solution.verdict, poll.seen.glimpse, @stars()) }
 
   // No answer skips the search for a rival.
   claim if result is some(solution) { was_followed(solution.verdict) }
 
   survey = try poll.survey
-  (spots, radius) = (poll.spots, poll.radius)
+  seen = poll.seen
   scene = Scene {
-    spots,
+    spots: seen.spots,
     stars: @checker.stars.points,
-    radius,
+    radius: seen.radius,
     pattern_count: @header.pattern_count,
   }
 
@@ -175,7 +168,7 @@ pub fn Navigator.vote(edit self, edit poll: Poll, candidates: [Candidate]) -> So
       cell = voter.orientation.cell(ballot_width)
       edit ballot = poll.ballots.get_or_insert(cell, Ballot { latest: lead })
       is_due = ballot.add_vote(lead)
-      if is_due and @follow(lead, scene, poll.clustered) is some(verdict) {
+      if is_due and @follow(lead, scene, seen, poll.clustered) is some(verdict) {
         return Solution { verdict, lookups: poll.lookups + window + 1 }
       }
     }
@@ -189,20 +182,20 @@ pub fn Navigator.vote(edit self, edit poll: Poll, candidates: [Candidate]) -> So
 // Gives the leading orientations a last check, once every quad has been looked up.
 pub fn Navigator.close(edit self, poll: Poll) -> Solution {
   claim identical(@stars(), (old self).stars())
-  claim is_sound(result.verdict, poll.spots, @stars(), poll.radius)
+  claim is_borne_out(result.verdict, poll.seen.glimpse, @stars())
   claim result.verdict is :too_few_stars or was_followed(result.verdict)
 
-  (spots, radius) = (poll.spots, poll.radius)
+  seen = poll.seen
   scene = Scene {
-    spots,
+    spots: seen.spots,
     stars: @checker.stars.points,
-    radius,
+    radius: seen.radius,
     pattern_count: @header.pattern_count,
   }
 
   leaders = poll.ballots.values().sorted_by(ballot => -ballot.votes)
   for ballot in leaders.first_items(runners_up) {
-    if @follow(ballot.latest, scene, poll.clustered) is some(verdict) {
+    if @follow(ballot.latest, scene, seen, poll.clustered) is some(verdict) {
       return Solution { verdict, lookups: poll.lookups }
     }
   }
@@ -224,9 +217,15 @@ spec fn was_followed(verdict: Verdict) -> Bool {
 }
 
 // Checks a lead, and then its rivals. Returns none if the lead isn't confirmed.
-fn Navigator.follow(edit self, lead: Lead, scene: Scene, clustered: [Size]) -> Verdict? {
+fn Navigator.follow(
+  edit self,
+  lead: Lead,
+  scene: Scene,
+  seen: Projection,
+  clustered: [Size],
+) -> Verdict? {
   claim identical(@stars(), (old self).stars())
-  claim if result is some(verdict) { is_sound(verdict, scene.spots, @stars(), scene.radius) }
+  claim if result is some(verdict) { is_borne_out(verdict, seen.glimpse, @stars()) }
 
   // An answer only stands if every other way was checked, and none of them gave a rival.
   claim if result is some(:found(answer)) {
@@ -234,38 +233,43 @@ fn Navigator.follow(edit self, lead: Lead, scene: Scene, clustered: [Size]) -> V
       way.stars == lead.voter.stars
         or any Navigator.check(_, tried, _, _) returned checked {
           identical(tried, way)
-            and not (checked is some(other)
-              and moves_a_spot(other, answer, scene.spots, scene.radius))
+            and not (checked is some(other) and moves_a_spot(other, answer, seen.glimpse))
         }
     }
   }
 
-  fix = try @check(lead.voter, scene, clustered)
+  fix = try @check(lead.voter, seen, clustered)
   for way in lead.ways(scene) {
     if way.stars == lead.voter.stars { continue }
-    other = @check(way, scene, clustered) else continue
-    if is_rival(other, fix, scene) { return :ambiguous(fix, other) }
+    other = @check(way, seen, clustered) else continue
+    if is_rival(other, fix, seen.glimpse) { return :ambiguous(fix, other) }
   }
 
   :found(fix)
 }
 
 // A double star gives several matches that all settle on one orientation, and those aren't rivals.
-fn is_rival(other: Fix, fix: Fix, scene: Scene) -> Bool {
+fn is_rival(other: Fix, fix: Fix, glimpse: Glimpse) -> Bool {
+  (other_lens, lens, radius) = (other.camera.lens(), fix.camera.lens(), fix.camera.match_radius())
   fix.pairs.any(pair => {
-    spot = scene.spots[pair.spot]
-    distance(other.orientation.to_sky(spot), fix.orientation.to_sky(spot)) > 2.0 * scene.radius
+    spot = glimpse.spots[pair.spot]
+    there = other.orientation.to_sky(other_lens.direction_of(spot))
+    distance(there, fix.orientation.to_sky(lens.direction_of(spot))) > 2.0 * radius
   })
 }
 
 // Clustered spots are only taken into account if the others aren't enough.
-fn Navigator.check(edit self, voter: Match, scene: Scene, clustered: [Size]) -> Fix? {
-  if @check_without(clustered, voter, scene) is some(fix) { return fix }
-  if clustered.is_empty() { none } else { @check_without([], voter, scene) }
+fn Navigator.check(edit self, voter: Match, seen: Projection, clustered: [Size]) -> Fix? {
+  if @check_without(clustered, voter, seen) is some(fix) { return fix }
+  if clustered.is_empty() { none } else { @check_without([], voter, seen) }
 }
 
-fn Navigator.check_without(edit self, left_out: [Size], voter: Match, scene: Scene) -> Fix? {
-  (spots, radius) = (scene.spots, scene.radius)
-  guess = try @checker.spread(voter.orientation, scene.sightings(voter), spots, radius, left_out)
-  @checker.confirm(guess, spots, radius, left_out)
+fn Navigator.check_without(
+  edit self,
+  left_out: [Size],
+  voter: Match,
+  take seen: Projection,
+) -> Fix? {
+  guess = try @checker.spread(voter.orientation, voter.pairs(), edit seen, left_out)
+  @checker.confirm(guess, seen, left_out)
 }

@@ -207,7 +207,7 @@ fn expect_verdict(
 ) {
   (view, stars) = (Glimpse { camera: narrow, spots }, Grid.new(craft.sky.stars))
   var checker = Checker.new(stars)
-  is_confirmed = checker.confirm(other, view.directions(), narrow.match_radius()) is not none
+  is_confirmed = checker.confirm(other, Projection.new(view)) is not none
   expect shared == 8 or is_confirmed == (shared > 8)
 
   verdict = craft.solve(view).verdict

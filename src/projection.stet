@@ -13,18 +13,21 @@ const max_zooms = 20
 // The number of a spot, and of the star that it turned out to be.
 pub data Pair { spot: Size, star: u32 }
 
+// Each check has its own copy, which is cheap, since the lists are shared.
 pub type Projection {
-  pub readonly glimpse: read Glimpse,
+  pub readonly glimpse: Frozen<Glimpse>,
   pub readonly camera: Camera,
-  // Each check has its own projection, and they share these unless they zoom.
   pub readonly spots: Frozen<List<Direction>>,
   pub readonly radius: F64,
 }
+  claim @glimpse.allows(@camera)
+  claim identical(@spots.value, @camera.directions_of(@glimpse.spots))
+  claim identical(@radius, @camera.match_radius())
 
 pub fn Projection.new(glimpse: Glimpse) -> Projection {
   camera = glimpse.camera
   Projection {
-    glimpse,
+    glimpse: Frozen.of(glimpse),
     camera,
     spots: Frozen.of(glimpse.directions()),
     radius: camera.match_radius(),

@@ -3,11 +3,12 @@ import crc
 import math
 import random
 import ./camera { Camera, Spot }
+import ./glimpse { Glimpse }
 import ./index { Draft, Header }
 import ./orientation { Orientation }
 import ./quads { NeighborCount }
 import ./shards { Layout }
-import ./sky { Sky }
+import ./sky { Direction, Sky }
 
 pub fn sky_text(count: sky.StarCount, seed: Int) -> Text {
   var bytes = List<u8>()
@@ -86,6 +87,15 @@ pub fn stars_behind(spots: [Spot], orientation: Orientation) -> Text {
       "{star.y.atan2(star.x).to_degrees().floor_mod(360.0)} {star.z.asin().to_degrees()}\n"
     })
     .join("")
+}
+
+// A glimpse whose spots have these directions and this match radius. They may be off its sensor.
+pub fn glimpse_of(directions: [Direction], radius: F64) -> Glimpse {
+  perfect = Camera { field_of_view: 15.0, jitter: 0.0 }
+  Glimpse {
+    camera: Camera { ..perfect, jitter: (radius / perfect.pixel_angle() - 0.2) / 3.5 },
+    spots: directions.map(each => perfect.lens().spot_of(each) else panic("it's in front")),
+  }
 }
 
 // Changes each shard of an index's file, and then gives it the right checksum.

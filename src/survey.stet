@@ -8,7 +8,7 @@ pub type Survey {
   // The latest batch: each quad, and the window in which to look for its pattern.
   pub readonly quads: List<Quad> = [],
   pub readonly windows: List<Window> = [],
-  spots: [Direction],
+  spots: List<Direction>,
   radius: F64,
   neighborhoods: SpotNeighborhoods,
   // Spots are taken as anchors from the lowest rank up.
@@ -28,8 +28,6 @@ pub fn Survey.new(
   neighbors: NeighborCount,
   clustered: [Size] = [],
 ) -> Survey {
-  from spots
-
   // A spot near the edge has neighbors that are out of view, so start in the middle, where x is
   // highest. Clusters come last.
   var ranks = spots.map(spot => -spot.x)

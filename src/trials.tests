@@ -1,6 +1,7 @@
 import ./confirm { Checker }
 import ./orientation { Angles }
-import ./samples { random_sky }
+import ./projection { Projection }
+import ./samples { glimpse_of, odd_sky }
 
 const default_camera = Camera { field_of_view: 15.0, jitter: 0.5 }
 
@@ -16,10 +17,11 @@ fn pointed(right_ascension: F64, roll: F64) -> Orientation {
 
 // A solution that says the craft is at `pointed(0, 0)`, as confirmed by ten stars.
 fn solved() -> Solution {
-  stars = random_sky(10, 1).stars
+  stars = odd_sky(:scattered, 10, 1).stars
+  view = Glimpse { ..glimpse_of(stars, 1e-4), camera: default_camera }
   grid = Grid.new(stars)
   var checker = Checker.new(grid)
-  fix = checker.confirm(pointed(0.0, 0.0), stars, 1e-4) else panic("they all line up")
+  fix = checker.confirm(pointed(0.0, 0.0), Projection.new(view)) else panic("they all line up")
   Solution { verdict: :found(fix), lookups: 3 }
 }
 
