@@ -58,7 +58,8 @@ pub fn field_for(pixel_angle: F64) -> F64 {
 
 // How far from its star a spot may be, in radians. Jitter leaves about 1 real spot in 450 beyond
 // 3.5 standard deviations. The fifth of a pixel is for the rounding in files.
-pub fn Camera.match_radius(self) -> F64 { (3.5 * @jitter + 0.2) * @pixel_angle() }
+pub fn Camera.match_radius(self) -> F64 { @match_pixels() * @pixel_angle() }
+pub fn Camera.match_pixels(self) -> F64 { 3.5 * @jitter + 0.2 }
 
 // With this many decimals, rounding an orientation moves a spot by under a tenth of any match
 // radius.
@@ -67,7 +68,7 @@ pub fn Camera.angle_places(self) -> Int {
 }
 
 // What it takes to turn directions into spots and back. It's worked out once for a view's spots.
-pub type Lens { pixel_angle: F64 }
+pub data Lens { pixel_angle: F64 }
 
 pub fn Camera.lens(self) -> Lens { Lens { pixel_angle: @pixel_angle() } }
 

@@ -125,7 +125,7 @@ spec fn are_different(voters: [Voter]) -> Bool {
 }
 
 // Each of the six pairs among four things, followed by the other two.
-const pairings: [[u8; 4]; 6] = [
+pub const pairings: [[u8; 4]; 6] = [
   [0, 1, 2, 3],
   [0, 2, 1, 3],
   [0, 3, 1, 2],
@@ -146,7 +146,7 @@ inline fn Offset.is_beyond(self, limit: F64, other: Offset, sign: F64) -> Bool {
 }
 
 // The lengths of the six pairings.
-inline fn edges_of(points: [Direction; 4]) -> [F64; 6] {
+pub inline fn edges_of(points: [Direction; 4]) -> [F64; 6] {
   var edges = [0.0; 6]
   for at, [a, b, _, _] in pairings { edges[at] = distance(points[a], points[b]) }
   edges

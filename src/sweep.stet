@@ -1,0 +1,164 @@
+// Follows four spots through a range of fields of view. Their size changes with it, and in a wide
+// camera so does their shape. A sweep has bounds on both over a part of the range, which close in
+// as that part gets shorter.
+//
+// Lengths here are divided by the pixel angle, so the match radius is the same at any field of
+// view, and the spots change only by the pinhole's distortion.
+
+import arrays
+import vectors { Vec3, vec3 }
+import ./camera { Camera, Lens, Spot, sensor_pixels }
+import ./glimpse { Glimpse }
+import ./matching { edges_of, pairings }
+import ./quads { Quad }
+import ./sketch { min_span_radii }
+import ./sky { Direction }
+
+// The range is cut up until no ratio changes by more than this in a sweep. More sweeps mean more
+// windows to probe, and fewer mean more wrong patterns in each.
+const max_drift = 0.01
+
+// Bounds are widened by this share, which is more than rounding can move them.
+const hair = 1e-7
+
+pub data Bounds { low: F64, high: F64 }
+
+// A glimpse that has a range. `pixel` has the pixel angles at its ends.
+pub type Sweeper { spots: List<Spot>, pixel: Bounds, radius: F64 }
+
+// Returns none if the glimpse has no range.
+pub fn Sweeper.of(glimpse: Glimpse) -> Sweeper? {
+  range = try glimpse.range
+  [low, high] =
+    arrays.map([range.low, range.high], end => Camera { ..glimpse.camera, field_of_view: end })
+  Sweeper {
+    spots: glimpse.spots,
+    pixel: Bounds { low: low.pixel_angle(), high: high.pixel_angle() },
+    radius: glimpse.camera.match_pixels(),
+  }
+}
+
+// Returns a sweep for each part of the range and each pair that may be the widest there, unless the
+// spots are too blurred to have a shape.
+pub fn Sweeper.sweeps(self, quad: Quad) -> List<Sweep> {
+  four = Four { spots: arrays.map(quad, spot => @spots[spot]), radius: @radius }
+  var sweeps = List<Sweep>()
+  four.add_sweeps(four.at(@pixel.low), four.at(@pixel.high), edit sweeps)
+  sweeps
+}
+
+type Four { spots: [Spot; 4], radius: F64 }
+
+// The four spots at one pixel angle. The edges are in radians.
+type Figure { pixel: F64, points: [Direction; 4], edges: [F64; 6] }
+
+inline fn Four.at(self, pixel: F64) -> Figure {
+  lens = Lens { pixel_angle: pixel }
+  points = arrays.map(@spots, spot => lens.direction_of(spot))
+  Figure { pixel, points, edges: edges_of(points) }
+}
+
+fn Four.add_sweeps(self, first: Figure, last: Figure, edit sweeps: List<Sweep>) {
+  start = sweeps.size
+  for widest in 0..6 {
+    sweep = @sweep(first, last, widest) else continue
+    if sweep.ratios.any(ratio => ratio.high - ratio.low > max_drift) {
+      sweeps.truncate(start)
+      middle = @at((first.pixel + last.pixel) / 2.0)
+      @add_sweeps(first, middle, edit sweeps)
+      @add_sweeps(middle, last, edit sweeps)
+      return
+    }
+
+    sweeps.push(sweep)
+  }
+}
+
+// These bounds hold at any of its pixel angles where `widest` is the widest of the pairings, and
+// the spots aren't blurred.
+pub type Sweep {
+  four: Four,
+  pub readonly widest: Int where 0 <= it < 6,
+  pub readonly pixel: Bounds,
+  span: Bounds,
+  // The other five edges, shortest first, each divided by the span.
+  ratios: [Bounds; 5],
+  // The corners of a box around each of the other two spots, as in a Frame.
+  lowest: [Vec3<F64>; 2],
+  highest: [Vec3<F64>; 2],
+}
+
+// Returns none if the pair can't be the widest between the two figures, or is too short.
+fn Four.sweep(self, first: Figure, last: Figure, widest: Int) -> Sweep? {
+  require 0 <= widest < 6
+
+  bend = @bend(first.pixel, last.pixel)
+  (first_span, last_span) = (first.edges[widest], last.edges[widest])
+  span = between(first_span / first.pixel, last_span / last.pixel, bend)
+  least_span = min_span_radii * @radius
+  if span.high < least_span { return none }
+
+  var lows = [0.0; 5], highs = [0.0; 5]
+  for i in 0..5 {
+    edge = i + Int(i >= widest)
+    ratio = between(first.edges[edge] / first_span, last.edges[edge] / last_span, bend)
+    if ratio.low > 1.0 { return none }
+    (lows[i], highs[i]) = (max(ratio.low, 0.0), min(ratio.high, 1.0))
+  }
+
+  // Bounds that are sorted separately still hold, whichever edges change places.
+  lows.sort()
+  highs.sort()
+
+  (a, b) = (try first.others(widest), try last.others(widest))
+  slack = vec3(1.0, 1.0, 1.0).scale(bend * span.high)
+  Sweep {
+    four: self,
+    widest,
+    pixel: Bounds { low: first.pixel, high: last.pixel },
+    span: Bounds { ..span, low: max(span.low, least_span) },
+    ratios: arrays.map([0, 1, 2, 3, 4], i => Bounds { low: lows[i], high: highs[i] }),
+    lowest: [a[0].min(b[0]) - slack, a[1].min(b[1]) - slack],
+    highest: [a[0].max(b[0]) + slack, a[1].max(b[1]) + slack],
+  }
+}
+
+// How far a length or a ratio can stray from its values at two pixel angles, as a share of the
+// larger. The most curved is a short radial edge at a distance r from the center, which goes as
+// 1/(1 + p²r²) for a pixel angle p. That strays by at most three quarters of this.
+inline fn Four.bend(self, low: F64, high: F64) -> F64 {
+  var farthest = 0.0
+  for spot in @spots {
+    (x, y) = (spot.x - sensor_pixels / 2.0, spot.y - sensor_pixels / 2.0)
+    farthest = max(farthest, x * x + y * y)
+  }
+
+  (high - low) * (high - low) * farthest / (1.0 + low * low * farthest) + hair
+}
+
+inline fn between(first: F64, last: F64, bend: F64) -> Bounds {
+  slack = bend * max(first, last)
+  Bounds { low: min(first, last) - slack, high: max(first, last) + slack }
+}
+
+inline fn Figure.others(self, widest: Int) -> [Vec3<F64>; 2]? {
+  frame = try Frame.of(@points, pairings[widest])
+  arrays.map(frame.others, other => other.scale(1.0 / @pixel))
+}
+
+// Four points as seen from the first two, which are `span` apart. The others are measured from the
+// middle of those, outward, along them and across them. To lay spots over stars is to line up these
+// axes.
+pub data Frame { span: F64, others: [Vec3<F64>; 2] }
+
+// Returns none if the pair is in one place, or opposite.
+pub inline fn Frame.of(points: [Direction; 4], order: [u8; 4]) -> Frame? {
+  [a, b, c, d] = arrays.map(order, at => points[at])
+  (middle, along) = (try (a + b).normalize(), try (a - b).normalize())
+  across = middle.cross(along)
+  others = arrays.map([c - middle, d - middle], way => {
+    vec3(way.dot(middle), way.dot(along), way.dot(across))
+  })
+
+  Frame { span: (a - b).length(), others }
+}
