@@ -158,9 +158,9 @@ pub fn Navigator.vote(edit self, edit poll: Poll, candidates: [Candidate]) -> So
     pattern_count: @header.pattern_count,
   }
 
-  for group in candidates.chunks_by(candidate => candidate.window) {
-    window = Int(group[0].window)
-    voters = scene.matches(survey.quads[window], group)
+  for group in candidates.chunks_by(candidate => survey.owner_of(candidate.window)) {
+    at = survey.owner_of(group[0].window)
+    voters = scene.matches(survey.quads[at], group)
     if voters.is_empty() { continue }
     patterns = Frozen.of(voters.map(voter => voter.stars))
     for voter in voters {
@@ -169,7 +169,7 @@ pub fn Navigator.vote(edit self, edit poll: Poll, candidates: [Candidate]) -> So
       edit ballot = poll.ballots.get_or_insert(cell, Ballot { latest: lead })
       is_due = ballot.add_vote(lead)
       if is_due and @follow(lead, scene, seen, poll.clustered) is some(verdict) {
-        return Solution { verdict, lookups: poll.lookups + window + 1 }
+        return Solution { verdict, lookups: poll.lookups + at + 1 }
       }
     }
   }

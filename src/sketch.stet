@@ -1,7 +1,9 @@
 // Coarse descriptions of quads, which are what the index is keyed by. They're worked out eight at a
 // time in single precision, with margins that cover the difference from an exact Shape.
 
+import arrays
 import ./quads { Quad, Trio, trios }
+import ./shape { Shape, whole }
 import ./sky { Direction }
 
 // A looser lookup would return thousands of wrong patterns. A very noisy quad may be missed
@@ -155,6 +157,48 @@ pub simd fn Spacing.add_windows(self, chosen: [Trio], radius: F64, edit windows:
   windows.truncate(start + chosen.size)
 }
 
+// Adds windows that between them hold the sketch of any pattern whose shape is from `lowest` to
+// `highest` in each ratio, and whose longest edge is from `shortest` to `longest`.
+pub fn add_windows_between(
+  lowest: Shape,
+  highest: Shape,
+  shortest: F64,
+  longest: F64,
+  edit windows: List<Window>,
+) {
+  add_box(
+    arrays.map(lowest.ratios, ratio => step_of(F32(ratio) / F32(whole) - ratio_margin)),
+    arrays.map(highest.ratios, ratio => step_of(F32(ratio) / F32(whole) + ratio_margin)),
+    (size_of(F32(shortest) * (1.0 - size_margin)), size_of(F32(longest) * (1.0 + size_margin))),
+    edit windows,
+  )
+}
+
+// A box of steps is cut up if it reaches into more than two cells along an axis.
+fn add_box(low: [u32; 5], high: [u32; 5], sizes: (u32, u32), edit windows: List<Window>) {
+  for axis in 0..5 {
+    third_cell = (low[axis] & ~7) + 16
+    if high[axis] < third_cell { continue }
+    var end = copy high, start = copy low
+    (end[axis], start[axis]) = (third_cell - 1, third_cell)
+    add_box(low, end, sizes, edit windows)
+    add_box(start, high, sizes, edit windows)
+    return
+  }
+
+  windows.push(Window { low: sketch_from(low, sizes.0), high: sketch_from(high, sizes.1) })
+}
+
+inline fn sketch_from(steps: [u32; 5], size: u32) -> Sketch {
+  var packed = Sketch { cell: 0, steps: 0, size }
+  for axis, step in steps {
+    packed.cell |= (step >> 3) << (6 * axis)
+    packed.steps |= (step & 7) << (6 * axis)
+  }
+
+  packed
+}
+
 // Returns the six edges of each of the first eight quads, shortest first.
 inline fn Spacing.sorted_edges(self, chosen: [Trio]) -> [Row; 6] {
   require chosen.size > 0
@@ -201,16 +245,13 @@ inline fn Block.sketch(self, lane: Int) -> Sketch {
 // Moves each ratio by its lane's shift before it's quantised.
 inline fn quantised(edges: [Row; 6], shifts: Row, sizes: Row) -> Block {
   var block = Block { cells: [0; lanes], steps: [0; lanes], sizes: [0; lanes] }
-  for k in 0..lanes { block.sizes[k] = sizes[k].bits() >> 16 }
+  for k in 0..lanes { block.sizes[k] = size_of(sizes[k]) }
 
   var scales = [F32(0); lanes]
   for k in 0..lanes { scales[k] = 1.0 / edges[5][k] }
   for axis in 0..5 {
     for k in 0..lanes {
-      ratio = lesser(greater(edges[axis][k] * scales[k] + shifts[k], 0.0), 1.0)
-
-      // Adding 2^23 leaves the nearest whole number in the low bits.
-      step = (ratio * last_step + 8_388_608.0).bits() & 255
+      step = step_of(edges[axis][k] * scales[k] + shifts[k])
       block.cells[k] |= (step >> 3) << (6 * axis)
       block.steps[k] |= (step & 7) << (6 * axis)
     }
@@ -218,3 +259,10 @@ inline fn quantised(edges: [Row; 6], shifts: Row, sizes: Row) -> Block {
 
   block
 }
+
+// Adding 2^23 leaves the nearest whole number in the low bits.
+inline fn step_of(ratio: F32) -> u32 {
+  (lesser(greater(ratio, 0.0), 1.0) * last_step + 8_388_608.0).bits() & 255
+}
+
+inline fn size_of(longest_edge: F32) -> u32 { longest_edge.bits() >> 16 }

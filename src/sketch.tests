@@ -1,6 +1,5 @@
 import random
 import vectors { vec3 }
-import ./shape { Shape, whole }
 import ./sky { distance }
 
 fn Sketch.step(self, axis: Int) -> Int {
@@ -70,4 +69,31 @@ test "a window holds nearby stars whose shape is within tolerance, and two cells
 test "four in one place have no size, and an empty window" {
   points = [vec3(1.0, 0.0, 0.0); 4]
   expect sketch_of(points).size == no_size and window_of(points, 1e-6).high.size == no_size
+}
+
+test "windows between two shapes hold each sketch that's between them once, however far apart" (
+  seed: Int,
+) {
+  var rng = random.new(seed)
+  for reach in [0, 300, 3000, 9000] {
+    points = List.filled_by(4, _ => nudged(vec3(0.6, 0.0, 0.8), 0.05, edit rng))
+    (exact, sketch) = (shape_of(points), sketch_of(points))
+    span = points.flat_map(a => points.map(b => distance(a, b))).max_by(x => x) else 0.0
+    [lowest, highest] = arrays.map([-1, 1], sign => Shape {
+      ratios: arrays.map(exact.ratios, ratio => {
+        u16((Int(ratio) + sign * rng.below(reach + 1)).clamp(0, whole))
+      }),
+    })
+
+    var windows = List<Window>()
+    add_windows_between(lowest, highest, span, span, edit windows)
+    holding = windows.count(window => {
+      window.low.size <= sketch.size <= window.high.size
+        and [0, 1, 2, 3, 4].all(
+          axis => window.low.step(axis) <= sketch.step(axis) <= window.high.step(axis)
+        )
+    })
+
+    expect holding == 1
+  }
 }

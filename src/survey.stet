@@ -3,11 +3,15 @@
 import ./quads { NeighborCount, Quad, SpotNeighborhoods, Trio }
 import ./sketch { Spacing, Window }
 import ./sky { Direction }
+import ./sweep { Sweeper }
 
 pub type Survey {
-  // The latest batch: each quad, and the window in which to look for its pattern.
+  // The latest batch: each quad, and the window in which to look for its pattern. With a range, a
+  // quad has any number of windows, and `owners` says whose each is.
   pub readonly quads: List<Quad> = [],
   pub readonly windows: List<Window> = [],
+  owners: List<Size> = [],
+  pub readonly sweeper: Sweeper?,
   spots: List<Direction>,
   radius: F64,
   neighborhoods: SpotNeighborhoods,
@@ -27,6 +31,7 @@ pub fn Survey.new(
   radius: F64,
   neighbors: NeighborCount,
   clustered: [Size] = [],
+  take sweeper: Sweeper? = none,
 ) -> Survey {
   // A spot near the edge has neighbors that are out of view, so start in the middle, where x is
   // highest. Clusters come last.
@@ -35,6 +40,7 @@ pub fn Survey.new(
   first = ranks.find_min_by(rank => rank)
 
   var survey = Survey {
+    sweeper,
     spots,
     radius,
     neighborhoods: SpotNeighborhoods.new(spots, neighbors),
@@ -58,11 +64,24 @@ pub fn Survey.next_batch(edit self, count: Size) -> Bool {
     chosen = @trios[@trios_done..].first_items(count - @quads.size)
     row = @neighborhoods.known.row(@anchor)
     for trio in chosen { @quads.push(quads.quad_of(@anchor, row, trio)) }
-    @spacing.add_windows(chosen, @radius, edit @windows)
+    if @sweeper is none { @spacing.add_windows(chosen, @radius, edit @windows) }
     @trios_done += chosen.size
   }
 
+  if @sweeper is some(sweeper) {
+    @owners.clear()
+    for at, quad in @quads {
+      for sweep in sweeper.sweeps(quad) { sweep.add_windows(edit @windows) }
+      @owners.grow_to(@windows.size, at)
+    }
+  }
+
   not @quads.is_empty()
+}
+
+// The position in the batch of the quad that has this window.
+pub inline fn Survey.owner_of(self, window: u32) -> Size {
+  if @sweeper is none { window } else { @owners[window] }
 }
 
 fn Survey.next_anchor(edit self) -> Int? {

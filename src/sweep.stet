@@ -11,7 +11,8 @@ import ./camera { Camera, Lens, Spot, sensor_pixels }
 import ./glimpse { Glimpse }
 import ./matching { edges_of, pairings }
 import ./quads { Quad }
-import ./sketch { min_span_radii }
+import ./shape { Shape, whole }
+import ./sketch { Window, max_flat_span, max_tolerance, min_span_radii }
 import ./sky { Direction }
 
 // The range is cut up until no ratio changes by more than this in a sweep. More sweeps mean more
@@ -83,6 +84,9 @@ pub type Sweep {
   span: Bounds,
   // The other five edges, shortest first, each divided by the span.
   ratios: [Bounds; 5],
+  // A pattern may be within tolerance if each of its ratios is between these.
+  least: Shape,
+  most: Shape,
   // The corners of a box around each of the other two spots, as in a Frame.
   lowest: [Vec3<F64>; 2],
   highest: [Vec3<F64>; 2],
@@ -110,6 +114,7 @@ fn Four.sweep(self, first: Figure, last: Figure, widest: Int) -> Sweep? {
   lows.sort()
   highs.sort()
 
+  tolerance = (min(@radius / max(span.low, least_span), max_tolerance) * F64(whole)).ceil()
   (a, b) = (try first.others(widest), try last.others(widest))
   slack = vec3(1.0, 1.0, 1.0).scale(bend * span.high)
   Sweep {
@@ -118,9 +123,37 @@ fn Four.sweep(self, first: Figure, last: Figure, widest: Int) -> Sweep? {
     pixel: Bounds { low: first.pixel, high: last.pixel },
     span: Bounds { ..span, low: max(span.low, least_span) },
     ratios: arrays.map([0, 1, 2, 3, 4], i => Bounds { low: lows[i], high: highs[i] }),
+    least: shape_of(lows, -tolerance),
+    most: shape_of(highs, tolerance),
     lowest: [a[0].min(b[0]) - slack, a[1].min(b[1]) - slack],
     highest: [a[0].max(b[0]) + slack, a[1].max(b[1]) + slack],
   }
+}
+
+// Rounds the ratios as a shape's are, and then moves them by this many of its units.
+inline fn shape_of(ratios: [F64; 5], shift: F64) -> Shape {
+  Shape {
+    ratios: arrays.map(ratios, ratio => {
+      u16(((ratio * F64(whole)).round_half_even() + shift).to_int_clamped(0, whole))
+    }),
+  }
+}
+
+// Adds windows that hold the sketch of any pattern that's within tolerance of the spots, and can be
+// laid over them, anywhere in the sweep.
+pub fn Sweep.add_windows(self, edit windows: List<Window>) {
+  // The widest pair may be out by one radius, and any other edge by one at each end.
+  radius = @four.radius
+  widest = (@span.high + radius) * @pixel.high
+  other = (@ratios[4].high * @span.high + 2.0 * radius) * @pixel.high
+  longest = if widest > max_flat_span { 2.0 } else { max(widest, other) }
+  sketch.add_windows_between(
+    @least,
+    @most,
+    (@span.low - radius) * @pixel.low,
+    longest,
+    edit windows,
+  )
 }
 
 // How far a length or a ratio can stray from its values at two pixel angles, as a share of the

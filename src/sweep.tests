@@ -43,7 +43,7 @@ test "at any field of view in the range, ends included, a sweep has the spots in
 
         // The bounds hold over the whole range too, where they bend the most.
         expect [0, 1, 2, 3, 4, 5].any(widest => {
-          four.sweep(four.at(first), four.at(last), widest) is some(whole) and whole.holds(figure)
+          four.sweep(four.at(first), four.at(last), widest) is some(long) and long.holds(figure)
         })
       }
     }
