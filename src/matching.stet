@@ -3,6 +3,7 @@
 // exact shape is compared with theirs.
 
 import arrays
+import ./camera
 import ./first_version
 import ./index { Candidate }
 import ./orientation { Orientation, Sighting }
@@ -11,19 +12,34 @@ import ./quads { Quad }
 import ./shape { Shape, are_close, whole }
 import ./sketch { max_flat_span, max_tolerance, min_span_radii }
 import ./sky { Direction, distance }
+import ./sweep { Frame, Sweep, Sweeper }
 
-// Each of the spots is the star in the same place. The first two spots are the widest pair.
-pub data Match { orientation: Orientation, spots: Quad, stars: Quad }
+// Each of the spots is the star in the same place. With a range, that's so at `field_of_view`.
+// Without one, the first two spots are the widest pair.
+pub data Match { orientation: Orientation, spots: Quad, stars: Quad, field_of_view: F64? = none }
 
 pub fn Match.pairs(self) -> [Pair; 4] {
   arrays.map([0, 1, 2, 3], i => Pair { spot: @spots[i], star: @stars[i] })
 }
 
-// A spot may be up to `radius` from its star.
-pub data Scene { spots: [Direction], stars: [Direction], radius: F64, pattern_count: Size }
+// A spot may be up to `radius` from its star. With a range, the sweeper stands in for both.
+pub data Scene {
+  spots: [Direction],
+  stars: [Direction],
+  radius: F64,
+  pattern_count: Size,
+  sweeper: read Sweeper? = none,
+}
 
 // Returns a match for each of the candidates that's within tolerance of the quad and fits over it.
 pub simd fn Scene.matches(self, quad: Quad, candidates: [Candidate]) -> List<Match> {
+  if @sweeper is some(sweeper) {
+    sweeps = sweeper.sweeps(quad)
+    return once_each(candidates).filter_map(candidate => {
+      @ways_in_range(sweeper, sweeps, quad, candidate.stars).first()
+    })
+  }
+
   target = @target_of(quad)
   if target.span < min_span_radii * @radius { return [] }
 
@@ -38,12 +54,73 @@ pub simd fn Scene.matches(self, quad: Quad, candidates: [Candidate]) -> List<Mat
 // Returns every way to lay a pattern over the spots of a match. One that's symmetric has several,
 // though it only votes with the first.
 pub fn Scene.ways_round(self, found: Match, stars: Quad) -> List<Match> {
+  if @sweeper is some(sweeper) {
+    return @ways_in_range(sweeper, sweeper.sweeps(found.spots), found.spots, stars)
+  }
+
   span = distance(@spots[found.spots[0]], @spots[found.spots[1]])
   var ways = List<Match>()
   for at, edge in edges_of(quads.corners(stars, @stars)) {
     if not @is_about(span, edge) { continue }
     for order in orders_of(stars, pairings[at]) {
       if @fit(found.spots, order) is some(way) { ways.push(way) }
+    }
+  }
+
+  ways
+}
+
+// A pattern may be in several of a quad's windows, but it only votes once.
+fn once_each(candidates: [Candidate]) -> List<Candidate> {
+  claim every candidate in candidates {
+    any kept in result { kept.id == candidate.id }
+  }
+
+  claim every j, kept in result {
+    candidates.has(kept) and every i in 0..j { result[i].id != kept.id }
+  }
+
+  var kept = List<Candidate>()
+  for candidate in candidates.sorted_by(candidate => candidate.id) {
+    if kept.last()?.id != candidate.id { kept.push(candidate) }
+  }
+
+  kept
+}
+
+// Returns each way to lay the stars over the spots, at a field of view where they're also within
+// tolerance. The spots stay in their order, since the widest pair may change with it.
+fn Scene.ways_in_range(
+  self,
+  sweeper: Sweeper,
+  sweeps: [Sweep],
+  spots: Quad,
+  stars: Quad,
+) -> List<Match> {
+  points = quads.corners(stars, @stars)
+  shape = Shape.of(points) else return []
+  var ways = List<Match>()
+  for sweep in sweeps {
+    if not sweep.admits(shape) { continue }
+    for at, edge in edges_of(points) {
+      if sweep.pixels_for(edge) is none { continue }
+      frame = Frame.of(points, pairings[at]) else continue
+      for way, turned in frame.ways_round() {
+        pixel = sweep.find(shape, turned) else continue
+        var laid = copy stars
+        for i, star in orders_of(stars, pairings[at])[way] {
+          laid[pairings[sweep.widest][i]] = star
+        }
+
+        if ways.any(earlier => earlier.stars == laid) { continue }
+
+        [a, b, _, _] = pairings[sweep.widest]
+        orientation = Orientation.through(
+          Sighting { seen: sweeper.direction_of(spots[a], pixel), star: @stars[laid[a]] },
+          Sighting { seen: sweeper.direction_of(spots[b], pixel), star: @stars[laid[b]] },
+        ) else continue
+        ways.push(Match { orientation, spots, stars: laid, field_of_view: camera.field_for(pixel) })
+      }
     }
   }
 

@@ -1,8 +1,11 @@
 import random
 import vectors { vec3 }
+import ./camera { Camera, FieldRange, Spot }
+import ./glimpse { Glimpse }
 import ./index { Index }
 import ./plain_index { PlainIndex }
 import ./plain_solver
+import ./samples
 import ./sketch { Sketch }
 import ./sky { Sky }
 import ./survey { Survey }
@@ -188,4 +191,136 @@ test "a lookup finds a near square that's as much larger than its spots as it ca
 test "a lookup finds the largest pattern that there can be, with two stars almost opposite" {
   sky = sky_of([(-90.0, 0.0), (each(80.0, 89.0, 89.99), 0.0), (10.0, 40.0), (-20.0, -30.0)])
   expect_found_to_the_edge(sky, radius, [[Stretch { a: 0, b: 2, share: -0.5 }]])
+}
+
+// Looks up the one quad of a glimpse that has a range.
+fn matches_in_range(sky: Sky, index: Index, view: Glimpse) -> List<Match> {
+  (spots, sweeper) = (view.directions(), Sweeper.of(view))
+  var survey = Survey.new(spots, view.camera.match_radius(), index.header.neighbors, [], sweeper)
+  expect survey.next_batch(8) and survey.quads.size == 1
+  Scene { ..scene_of(sky, spots), sweeper }.matches(survey.quads[0], index.lookup(survey.windows))
+}
+
+// The patterns that a full scan finds for four spots, with this camera.
+fn scan(plain: PlainIndex, camera: Camera, spots: [Spot]) -> List<List<u32>> {
+  points = quads.corners([0, 1, 2, 3], camera.directions_of(spots))
+  plain_solver.matches(points, camera.match_radius(), plain).filter_map(ways => {
+    (try ways.first()).sightings
+      .map(each => u32(plain.sky.stars.find(each.star) else panic("it's a star")))
+      .sorted()
+  })
+}
+
+// The sky has the stars in view, and near copies of them at other sizes, which may or may not
+// match.
+test "with a range, a lookup finds just what full scans find across it, and each pattern once" {
+  (low, jitter) = (each(0.1, 12.0, 35.0, 60.0), each(0.1, 0.5, 4.0))
+  range = FieldRange { low, high: 2.0 * low }
+  var rng = random.new(1), found = 0, missed = 0
+  for width in [60.0, 60.0, 250.0, 250.0, 600.0] {
+    spots = samples.four_spots(width, edit rng)
+    sky = Sky.parse(
+      List
+        .filled_by(60, _ => {
+          blur = 1.5 * jitter * rng.float()
+          moved = spots.map(spot => Spot {
+            x: spot.x + blur * rng.normal(),
+            y: spot.y + blur * rng.normal(),
+          })
+
+          samples.stars_behind(
+            moved,
+            Orientation.tumbled(edit rng),
+            (low * (0.9 + 1.2 * rng.float())).clamp(0.1, 120.0),
+          )
+        })
+        .join("")
+    )
+
+    (index, plain) = (Index.build(sky, 5), PlainIndex.new(sky, 5))
+    view = Glimpse { camera: Camera { field_of_view: low, jitter }, spots }.stated_as(range)
+    matches = matches_in_range(sky, index, view)
+    patterns = Set.of(matches.map(each => each.stars.sorted()))
+    expect patterns.size == matches.size
+    for step in 0..=300 {
+      camera = Camera { field_of_view: low * (1.0 + F64(step) / 300.0), jitter }
+      expect scan(plain, camera, spots).all(pattern => patterns.has(pattern))
+    }
+
+    for each in matches {
+      field_of_view = each.field_of_view else panic("it has a range")
+      expect field_of_view.is_near(range.nearest(field_of_view), 1e-12)
+      camera = Camera { field_of_view: range.nearest(field_of_view), jitter: jitter + 1e-4 }
+      expect scan(plain, camera, spots).has(each.stars.sorted())
+      seen = camera.directions_of(spots)
+      expect each.pairs().all(pair => {
+        distance(each.orientation.to_sky(seen[pair.spot]), sky.stars[pair.star])
+          <= camera.match_radius()
+      })
+    }
+
+    found += matches.size
+    missed += max(60 - matches.size, 0)
+  }
+
+  expect found > 10 and missed > 10
+}
+
+// Each spot is moved for as long as a full scan still finds the pattern at the true field of view.
+// That leaves just a sliver of the range in which it does, or one of its ends.
+test "with a range, a lookup finds a pattern that's at the edge of tolerance" {
+  (truth, jitter) = (each(0.2, 15.0, 60.0, 90.0, 120.0), each(0.0, 0.5, 3.0))
+  camera = Camera { field_of_view: truth, jitter }
+  ranges = [(0.5, 1.0), (0.7, 1.3), (1.0, 2.0), (1.0, 1.000001)].filter_map(((low, high)) => {
+    FieldRange.parse("{low * truth}", "{high * truth}")
+  })
+
+  var rng = random.new(1)
+  for width in [120.0, 120.0, 400.0, 400.0, 1024.0] {
+    exact = samples.four_spots(width, edit rng)
+    sky = Sky.parse(samples.stars_behind(exact, Orientation.tumbled(edit rng), truth))
+    (index, plain) = (Index.build(sky, 3), PlainIndex.new(sky, 3))
+    if scan(plain, camera, exact).is_empty() { continue }
+    for round in 0..12 {
+      // The first two rounds only change the size.
+      pulls = exact.map(spot => {
+        outward = (F64(2 * round) - 1.0) * 0.4
+        if round < 2 {
+          (outward * (spot.x - exact[0].x), outward * (spot.y - exact[0].y))
+        } else {
+          (80.0 * rng.normal(), 80.0 * rng.normal())
+        }
+      })
+
+      [amount, _] = boundary(amount => {
+        amount < 1.0 and not scan(plain, camera, pulled(exact, pulls, amount)).is_empty()
+      })
+
+      for range in ranges {
+        view = Glimpse { camera, spots: pulled(exact, pulls, amount) }.stated_as(range)
+        expect matches_in_range(sky, index, view).size == 1
+      }
+    }
+  }
+}
+
+fn pulled(spots: [Spot], pulls: [(F64, F64)], amount: F64) -> List<Spot> {
+  List.filled_by(4, i => Spot {
+    x: spots[i].x + amount * pulls[i].0,
+    y: spots[i].y + amount * pulls[i].1,
+  })
+}
+
+test "with a range, a square fits four ways round and a rectangle two, though they vote once" {
+  ((x, y), count) = each(((100.0, 100.0), 4), ((200.0, 100.0), 2))
+  truth = each(15.0, 100.0)
+  spots = [(x, y), (x, -y), (-x, y), (-x, -y)].map(((a, b)) => Spot { x: 512.0 + a, y: 512.0 + b })
+  var rng = random.new(1)
+  sky = Sky.parse(samples.stars_behind(spots, Orientation.tumbled(edit rng), truth))
+  view = Glimpse { camera: Camera { field_of_view: truth, jitter: 0.5 }, spots }.stated_as(
+    FieldRange { low: 0.6 * truth, high: 1.1 * truth }
+  )
+  [found] = matches_in_range(sky, Index.build(sky, 3), view) else panic("it votes once")
+  sweeper = Sweeper.of(view)
+  expect Scene { ..scene_of(sky, []), sweeper }.ways_round(found, found.stars).size == count
 }

@@ -1,8 +1,9 @@
 // Sample data that several modules' tests share.
+import arrays
 import crc
 import math
 import random
-import ./camera { Camera, Spot }
+import ./camera { Camera, FieldOfView, Spot, sensor_pixels }
 import ./glimpse { Glimpse }
 import ./index { Draft, Header }
 import ./orientation { Orientation }
@@ -78,15 +79,25 @@ pub fn sky_with(features: [Feature], seed: Int) -> Sky {
   Sky.parse(text) catch e { panic("the angles are in range, but {e}") }
 }
 
-// The lines of a sky file that put a star behind each of the spots of a 15-degree view.
-pub fn stars_behind(spots: [Spot], orientation: Orientation) -> Text {
-  lens = Camera { field_of_view: 15.0, jitter: 0.0 }.lens()
+// The lines of a sky file that put a star behind each of the spots of a view.
+pub fn stars_behind(
+  spots: [Spot],
+  orientation: Orientation,
+  field_of_view: FieldOfView = 15.0,
+) -> Text {
+  lens = Camera { field_of_view, jitter: 0.0 }.lens()
   spots
     .map(spot => {
       star = orientation.to_sky(lens.direction_of(spot))
       "{star.y.atan2(star.x).to_degrees().floor_mod(360.0)} {star.z.asin().to_degrees()}\n"
     })
     .join("")
+}
+
+// Four spots in a square this wide, which is in a corner of the sensor one time in four.
+pub fn four_spots(width: F64, edit rng: random.Rng) -> List<Spot> {
+  [left, top] = arrays.map([0, 1], _ => (sensor_pixels - width) * max(2.0 * rng.float() - 1.0, 0.0))
+  List.filled_by(4, _ => Spot { x: left + width * rng.float(), y: top + width * rng.float() })
 }
 
 // A glimpse whose spots have these directions and this match radius. They may be off its sensor.

@@ -48,6 +48,11 @@ pub fn Sweeper.sweeps(self, quad: Quad) -> List<Sweep> {
   sweeps
 }
 
+// Where a spot's light came from, at this pixel angle.
+pub fn Sweeper.direction_of(self, spot: u32, pixel: F64) -> Direction {
+  Lens { pixel_angle: pixel }.direction_of(@spots[spot])
+}
+
 type Four { spots: [Spot; 4], radius: F64 }
 
 // The four spots at one pixel angle. The edges are in radians.
@@ -156,6 +161,50 @@ pub fn Sweep.add_windows(self, edit windows: List<Window>) {
   )
 }
 
+// Whether a pattern of this shape may be within tolerance, somewhere in the sweep.
+pub inline fn Sweep.admits(self, shape: Shape) -> Bool {
+  [0, 1, 2, 3, 4].all(i => @least.ratios[i] <= shape.ratios[i] <= @most.ratios[i])
+}
+
+// The pixel angles at which the widest pair may be within a radius of two stars this far apart.
+pub inline fn Sweep.pixels_for(self, edge: F64) -> Bounds? {
+  low = max(@pixel.low, edge / (@span.high + @four.radius))
+  high = min(@pixel.high, edge / (@span.low - @four.radius))
+  if low <= high { Bounds { low, high } } else { none }
+}
+
+// Returns the pixel angles that the bounds don't rule out, for these stars to match the spots. In
+// a sweep of just one pixel angle, this is the rule for a stated field of view.
+inline fn Sweep.narrowed(self, shape: Shape, stars: Frame) -> Bounds? {
+  if not @admits(shape) { return none }
+  left = try @pixels_for(stars.span)
+  for i, other in stars.others {
+    (a, b) = (other.scale(1.0 / left.low), other.scale(1.0 / left.high))
+    gap = (a.min(b) - @highest[i]).max(@lowest[i] - a.max(b)).max(Vec3.zero())
+    if gap.length_squared() > @four.radius * @four.radius { return none }
+  }
+
+  left
+}
+
+// Returns a pixel angle at which the stars are within tolerance of the spots and fit over them, if
+// the sweep has any. What isn't ruled out is halved, so even a sliver of the range is found.
+pub fn Sweep.find(self, shape: Shape, stars: Frame) -> F64? {
+  left = try @narrowed(shape, stars)
+  middle = @four.at((left.low + left.high) / 2.0)
+  if @pixel.high - @pixel.low < hair * @pixel.low { return middle.pixel }
+  if @four.sweep(middle, middle, @widest)?.narrowed(shape, stars) is not none {
+    return middle.pixel
+  }
+
+  for (first, last) in [(@four.at(left.low), middle), (middle, @four.at(left.high))] {
+    half = @four.sweep(first, last, @widest) else continue
+    if half.find(shape, stars) is some(pixel) { return pixel }
+  }
+
+  none
+}
+
 // How far a length or a ratio can stray from its values at two pixel angles, as a share of the
 // larger. The most curved is a short radial edge at a distance r from the center, which goes as
 // 1/(1 + p²r²) for a pixel angle p. That strays by at most three quarters of this.
@@ -194,4 +243,13 @@ pub inline fn Frame.of(points: [Direction; 4], order: [u8; 4]) -> Frame? {
   })
 
   Frame { span: (a - b).length(), others }
+}
+
+// The frames of the same points in each of the four orders that begin with the same pair.
+pub inline fn Frame.ways_round(self) -> [Frame; 4] {
+  [c, d] = @others
+  [turned_c, turned_d] = arrays.map(@others, other => vec3(other.x, -other.y, -other.z))
+  arrays.map([[c, d], [d, c], [turned_c, turned_d], [turned_d, turned_c]], others => {
+    Frame { span: @span, others }
+  })
 }

@@ -1,13 +1,8 @@
 import random
 import ./camera { FieldOfView, FieldRange }
+import ./samples { four_spots }
 
 const all_four: Quad = [0, 1, 2, 3]
-
-// Four spots in a square this wide, which is in a corner of the sensor one time in four.
-pub fn four_spots(width: F64, edit rng: random.Rng) -> List<Spot> {
-  [left, top] = arrays.map([0, 1], _ => (sensor_pixels - width) * max(2.0 * rng.float() - 1.0, 0.0))
-  List.filled_by(4, _ => Spot { x: left + width * rng.float(), y: top + width * rng.float() })
-}
 
 fn sweeper_of(spots: [Spot], low: FieldOfView) -> Sweeper {
   view = Glimpse { camera: Camera { field_of_view: low, jitter: 0.1 }, spots }
