@@ -9,6 +9,9 @@ pub const sensor_pixels = 1024.0
 // pinhole stretches the edges of a wider one too far.
 pub type FieldOfView = F64 where 0.1 <= it <= 120.0, "has to be from 0.1 to 120 degrees"
 
+// This is enough decimals to tell any two fields of view apart.
+const max_places = 18
+
 pub const range_limits = "with both from 0.1 to 120, and HIGH more than LOW and at most twice it"
 
 // What's known of a field of view that's only roughly known. Both ends are included.
@@ -35,6 +38,23 @@ pub fn FieldRange.parse(low_text: Str, high_text: Str) -> FieldRange? {
 
 pub fn FieldRange.middle(self) -> FieldOfView { (@low + @high) / 2.0 }
 pub fn FieldRange.nearest(self, degrees: F64) -> FieldOfView { degrees.clamp(@low, @high) }
+
+// Rounds a field of view to the nearest number with this many decimals that's in the range. It gets
+// more decimals if the range has no such number.
+pub fn FieldRange.to_fixed(self, degrees: FieldOfView, places: Int) -> Text {
+  require @low <= degrees <= @high
+  claim result.to_float() is some(told) and @low <= told <= @high
+
+  for decimals in places..=max_places {
+    step = 0.1.powi(decimals)
+    for near in [degrees, degrees - step, degrees + step] {
+      text = near.to_fixed(decimals)
+      if text.to_float() is some(told) and @low <= told <= @high { return text }
+    }
+  }
+
+  panic("with enough decimals, a number reads back as itself")
+}
 
 // The standard deviation of a spot's position along each axis, in pixels.
 pub type Jitter = F64 where 0.0 <= it <= sensor_pixels, "has to be from 0 to 1024 pixels"
@@ -111,4 +131,17 @@ test "a spot's direction leads back to it" (camera: Camera, x: u8, y: u8) {
   expect camera.lens().spot_of(camera.lens().direction_of(spot)) is some(back)
     and back.x.is_near(spot.x, 1e-6)
     and back.y.is_near(spot.y, 1e-6)
+}
+
+test "a field of view is rounded to the nearest number in its range" {
+  (low, high, degrees, text) = each(
+    (14.0, 16.0, 15.36996, "15.3700"),
+    (14.0, 15.37, 15.37, "15.3700"),
+    (14.0, 15.36996, 15.36996, "15.3699"),
+    (15.37004, 16.0, 15.37004, "15.3701"),
+    (15.000011, 15.00002, 15.000012, "15.00002"),
+    (0.10000000000000002, 0.10000000000000003, 0.10000000000000002, "0.10000000000000002"),
+  )
+
+  expect FieldRange { low, high }.to_fixed(degrees, 4) == text
 }

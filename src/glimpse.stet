@@ -25,6 +25,11 @@ pub spec fn Glimpse.allows(self, camera: Camera) -> Bool {
   range.low <= camera.field_of_view <= range.high and identical(camera.jitter, @camera.jitter)
 }
 
+// The camera at the lower end of the range, if there is one.
+pub fn Glimpse.narrowest(self) -> Camera {
+  Camera { ..@camera, field_of_view: @range?.low else @camera.field_of_view }
+}
+
 // Returns the same spots, with nothing left of the field of view but the range, if there is one.
 pub fn Glimpse.stated_as(take self, range: FieldRange?) -> Glimpse {
   stated = range else return self

@@ -230,10 +230,16 @@ fn solution_text(solution: Solution, view: Glimpse, options: SolveOptions) -> Te
     }
   }
 
-  var text = "pointing at {fix.orientation.angles().to_fixed(view.camera.angle_places())}\n"
+  places = view.narrowest().angle_places()
+  var text = "pointing at {fix.orientation.angles().to_fixed(places)}\n"
   text.add("confirmed by {fix.pairs.size.with_commas()} stars ({spots}, {lookups})\n")
+  if view.range is some(range) {
+    text.add("field of view {range.to_fixed(fix.camera.field_of_view, places)} degrees\n")
+  }
+
   if roll.is_uncertain(fix, view) {
-    text.add("roll is uncertain: the confirming stars are too close together\n")
+    doubt = if view.range is none { "roll is" } else { "roll and field of view are" }
+    text.add("{doubt} uncertain: the confirming stars are too close together\n")
   }
 
   if options.pairs {

@@ -435,11 +435,12 @@ test "a craft is never called lost on an index that has even one pattern out of 
 // With so many specks, it takes more lookups than are done while the file is checked.
 test "solve gives the same answer from a file as from an index in memory" with scenarios {
   faults = each("--specks 5", "--specks 200 --seed 2", "--specks 100 --missing 1")
+  range = each("", "--fov-range 68:73")
   with_tool(() => {
     sky = Sky.parse(sky_text(410, 1))
     write_file("sky", sky_text(410, 1))
     write_file("index", index_bytes(sky, 11))
-    glimpse = run_command("glimpse sky --fov 70 {faults}").stdout
+    glimpse = run_command("glimpse sky --fov 70 {faults} {range}").stdout
 
     (view, stars, index) = (Glimpse.parse(glimpse), Grid.new(sky.stars), Index.build(sky, 11))
     var navigator = Navigator.new(sky, stars, index.header)
@@ -633,6 +634,109 @@ test "a range that's outside the limits is refused, with those limits" with scen
     ] {
       expect result.exit_code == 2 and result.stdout == ""
       expect result.stderr.contains("from 0.1 to 120, and HIGH more than LOW and at most twice it")
+    }
+  })
+}
+
+// Solves a view of the four groups. A comma stands for the end of a line.
+fn solve_in_range(range: Str, spots: Str, options: Str = "") -> CommandResult {
+  run_command(
+    "solve sky index - {options}",
+    input: "fov {range}, jitter 0.5, {spots}".replace(", ", "\n"),
+  )
+}
+
+const first_group: Text = "391 214, 464 726, 109 134, 900 608, 156 434, 656 119, 579 279, 504 488, "
+  + "152 624, 705 702, 630 939, 758 245"
+
+const twelve_stars = "confirmed by 12 stars (12 spots, 3 lookups)\n"
+
+test "solve finds the field of view in a range, and gives it before the pairs" with scenarios {
+  stars = [11, 6, 8, 10, 9, 7, 3, 12, 4, 5, 2, 1]
+  with_four_groups(() => {
+    expect solve_in_range("14 to 16", first_group, "--pairs") == CommandResult {
+      stdout: "pointing at ra 41.0000 dec 22.0000 roll 33.0000\n{twelve_stars}"
+        + "field of view 15.3700 degrees\n"
+        + List.filled_by(12, i => "spot {i + 1} is star {stars[i]}\n").join(""),
+    }
+  })
+}
+
+test "solve is still lost if its range has two fits, or none" with scenarios {
+  with_four_groups(() => {
+    expect solve_in_range("12 to 20", first_group) == ambiguous(12)
+    expect solve_in_range("16 to 17.5", first_group) == CommandResult {
+      exit_code: 1,
+      stdout: "still lost: too few stars confirm any orientation (12 spots, 495 lookups)\n",
+    }
+  })
+}
+
+test "solve holds the field of view at the nearer end, and never rounds it out of the range"
+    with scenarios {
+  with_four_groups(() => {
+    expect solve_in_range("17 to 18.2", first_group) == CommandResult {
+      stdout: "pointing at ra 352.0004 dec -31.0002 roll 254.0002\n{twelve_stars}"
+        + "field of view 18.2000 degrees\n",
+    }
+
+    for (range, told) in [("17 to 18.19998", "18.1999"), ("15.38001 to 16", "15.3801")] {
+      expect solve_in_range(range, first_group).stdout.lines()[2] == "field of view {told} degrees"
+    }
+  })
+}
+
+test "with a range, solve warns of the field of view too, before the pairs" with scenarios {
+  spots = "586 448, 706 463, 608 395, 742 316, 704 315, 718 352, 696 409, 758 380, 636 363, "
+    + "606 478, 636 434, 746 414"
+  answer = "pointing at ra 48.0000 dec -38.0000 roll 141.0000\n{twelve_stars}"
+    + "field of view 14.6300 degrees\n"
+    + "roll and field of view are uncertain: the confirming stars are too close together\n"
+  with_four_groups(() => {
+    expect solve_in_range("12 to 18", spots) == CommandResult { stdout: answer }
+    expect solve_in_range("12 to 18", spots, "--pairs").stdout.starts_with("{answer}spot 1 is")
+  })
+}
+
+test "solve finds a wide camera's field of view" with scenarios {
+  spots = "404 733, 184 230, 634 538, 278 885, 460 265, 150 794, 681 696, 431 458, 821 468, "
+    + "823 790, 133 582, 735 229"
+  with_four_groups(() => {
+    expect solve_in_range("45 to 90", spots) == CommandResult {
+      stdout: "pointing at ra 203.0000 dec 9.0000 roll 307.0000\n{twelve_stars}"
+        + "field of view 71.2900 degrees\n",
+    }
+  })
+}
+
+test "with a range, the lower end sets the decimals, and what's printed puts spots on their stars"
+    with scenarios {
+  (fov, range, places) = each(
+    (0.1234567, "0.1:0.2", 6),
+    (0.6123456, "0.49:0.9", 6),
+    (0.5123456, "0.5:0.9", 5),
+    (6.1234567, "4.9:9", 5),
+    (5.1234567, "5:10", 4),
+    (100.1234567, "60:120", 4),
+  )
+
+  with_tool(() => {
+    (glimpse, answer) = solve_patch(fov, "--ra 83.0000444 --dec 0.0000444 --fov-range {range}")
+    [angles, _, field, ..] = answer.lines().map(line => line.words().list()) else panic("it's lost")
+    for number in [angles[3], angles[5], angles[7], field[3]] {
+      expect number.cut('.').1?.size == places
+    }
+
+    camera = Camera { field_of_view: field[3].to_float() else panic("it's a number"), jitter: 0.0 }
+    (spots, stars) = (
+      camera.directions_of(Glimpse.parse(glimpse).spots),
+      Sky.parse(read_file("sky") else "").stars,
+    )
+    expect answer.lines().size >= 3 + 8
+    for line in answer.lines()[3..] {
+      [spot, star] = line.words().filter_map(word => word.to_int()) else panic("it's a pair")
+      miss = sky.distance(orientation_in(answer).to_sky(spots[spot - 1]), stars[star - 1])
+      expect miss < 0.1 * camera.match_radius()
     }
   })
 }

@@ -12,6 +12,8 @@ import ./quads { Quad }
 import ./sketch { Window }
 import ./sky { Direction, Sky, distance }
 import ./survey { Survey }
+import ./sweep { Sweeper }
+import ./orientation
 
 // Orientations in the same cell, about 2 degrees wide, count as the same vote. One that's on a
 // cell's edge has its votes split, which only delays it a little.
@@ -123,12 +125,12 @@ pub fn Navigator.open_poll(self, glimpse: Glimpse, first_batch: Size) -> Poll {
   seen = Projection.new(glimpse)
   (spots, radius) = (seen.spots[..], seen.radius)
   star_count = @checker.stars.points.size
-  if not confirm.is_possible(spots.size, star_count, radius) {
+  if not confirm.is_possible(spots.size, star_count, glimpse.narrowest().match_radius()) {
     return Poll { seen, clustered: [], survey: none, batch: first_batch }
   }
 
   clustered = clusters.clustered_spots(spots, radius, star_count)
-  survey = Survey.new(spots, radius, @header.neighbors, clustered)
+  survey = Survey.new(spots, radius, @header.neighbors, clustered, Sweeper.of(glimpse))
   Poll { seen, clustered, survey, batch: first_batch }
 }
 
@@ -156,6 +158,7 @@ pub fn Navigator.vote(edit self, edit poll: Poll, candidates: [Candidate]) -> So
     stars: @checker.stars.points,
     radius: seen.radius,
     pattern_count: @header.pattern_count,
+    sweeper: survey.sweeper,
   }
 
   for group in candidates.chunks_by(candidate => survey.owner_of(candidate.window)) {
@@ -165,7 +168,7 @@ pub fn Navigator.vote(edit self, edit poll: Poll, candidates: [Candidate]) -> So
     patterns = Frozen.of(voters.map(voter => voter.stars))
     for voter in voters {
       lead = Lead { voter, patterns }
-      cell = voter.orientation.cell(ballot_width)
+      cell = choice_of(voter, seen.glimpse, scene.stars).cell(ballot_width)
       edit ballot = poll.ballots.get_or_insert(cell, Ballot { latest: lead })
       is_due = ballot.add_vote(lead)
       if is_due and @follow(lead, scene, seen, poll.clustered) is some(verdict) {
@@ -179,18 +182,28 @@ pub fn Navigator.vote(edit self, edit poll: Poll, candidates: [Candidate]) -> So
   none
 }
 
+// With a range, a match may be at any field of view that's close enough. It votes as it would at
+// the best one, so that it agrees with the others.
+fn choice_of(voter: Match, glimpse: Glimpse, stars: [Direction]) -> orientation.Orientation {
+  degrees = voter.field_of_view else return voter.orientation
+  best = projection.best_fit(glimpse, voter.orientation, degrees, voter.pairs(), stars)
+  best?.0 else voter.orientation
+}
+
 // Gives the leading orientations a last check, once every quad has been looked up.
 pub fn Navigator.close(edit self, poll: Poll) -> Solution {
   claim identical(@stars(), (old self).stars())
   claim is_borne_out(result.verdict, poll.seen.glimpse, @stars())
   claim result.verdict is :too_few_stars or was_followed(result.verdict)
 
+  survey = poll.survey else return Solution { verdict: :too_few_stars, lookups: 0 }
   seen = poll.seen
   scene = Scene {
     spots: seen.spots,
     stars: @checker.stars.points,
     radius: seen.radius,
     pattern_count: @header.pattern_count,
+    sweeper: survey.sweeper,
   }
 
   leaders = poll.ballots.values().sorted_by(ballot => -ballot.votes)
@@ -258,8 +271,19 @@ fn is_rival(other: Fix, fix: Fix, glimpse: Glimpse) -> Bool {
   })
 }
 
-// Clustered spots are only taken into account if the others aren't enough.
+// With a range, `clustered` only goes by its middle. So if other spots turn out to be in clusters
+// at the field of view that's found, the check is made again.
 fn Navigator.check(edit self, voter: Match, seen: Projection, clustered: [Size]) -> Fix? {
+  fix = try @check_sparing(clustered, voter, seen)
+  if seen.glimpse.range is none { return fix }
+
+  spots = fix.camera.directions_of(seen.glimpse.spots)
+  found = clusters.clustered_spots(spots, fix.camera.match_radius(), @checker.stars.points.size)
+  if found == clustered { fix } else { @check_sparing(found, voter, seen) }
+}
+
+// Clustered spots are only taken into account if the others aren't enough.
+fn Navigator.check_sparing(edit self, clustered: [Size], voter: Match, seen: Projection) -> Fix? {
   if @check_without(clustered, voter, seen) is some(fix) { return fix }
   if clustered.is_empty() { none } else { @check_without([], voter, seen) }
 }
@@ -270,6 +294,7 @@ fn Navigator.check_without(
   voter: Match,
   take seen: Projection,
 ) -> Fix? {
+  if voter.field_of_view is some(degrees) { seen.move_to(degrees) }
   guess = try @checker.spread(voter.orientation, voter.pairs(), edit seen, left_out)
   @checker.confirm(guess, seen, left_out)
 }

@@ -50,25 +50,41 @@ pub fn Projection.fit(
   pairs: [Pair],
   stars: [Direction],
 ) -> Orientation? {
-  var sightings = pairs.map(pair => Sighting { seen: @spots[pair.spot], star: stars[pair.star] })
-  var orientation = try guess.refined(sightings)
-  range = @glimpse.range else return orientation
-
-  var camera = copy @camera
-  for _ in 0..max_zooms {
-    zoom = try orientation.best_zoom(sightings)
-    next = range.nearest(field_for(camera.pixel_angle() * zoom.exp()))
-    if next.is_near(camera.field_of_view, least_zoom * next) { break }
-
-    camera.field_of_view = next
-    lens = camera.lens()
-    for at, pair in pairs {
-      sightings[at].seen = lens.direction_of(@glimpse.spots[pair.spot])
-    }
-
-    orientation = try orientation.refined(sightings)
+  if @glimpse.range is none {
+    return guess.refined(pairs.map(pair => Sighting {
+      seen: @spots[pair.spot],
+      star: stars[pair.star],
+    }))
   }
 
-  @move_to(camera.field_of_view)
+  (orientation, degrees) = try best_fit(@glimpse, guess, @camera.field_of_view, pairs, stars)
+  @move_to(degrees)
   orientation
+}
+
+// Returns the orientation, and the field of view in the glimpse's range, that together fit the
+// pairs best. Returns none if the pairs don't settle them, or there's no range.
+pub fn best_fit(
+  glimpse: Glimpse,
+  guess: Orientation,
+  degrees: F64,
+  pairs: [Pair],
+  stars: [Direction],
+) -> (Orientation, FieldOfView)? {
+  range = try glimpse.range
+  var orientation = guess, next = range.nearest(degrees), zooms = 0
+  loop {
+    camera = Camera { ..glimpse.camera, field_of_view: next }
+    lens = camera.lens()
+    sightings = pairs.map(pair => {
+      Sighting { seen: lens.direction_of(glimpse.spots[pair.spot]), star: stars[pair.star] }
+    })
+
+    orientation = try orientation.refined(sightings)
+    next = range.nearest(field_for(lens.pixel_angle * (try orientation.best_zoom(sightings)).exp()))
+    zooms += 1
+    if next.is_near(camera.field_of_view, least_zoom * next) or zooms == max_zooms {
+      return (orientation, camera.field_of_view)
+    }
+  }
 }

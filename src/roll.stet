@@ -1,5 +1,6 @@
 // Stars that are close together fix where the craft points much better than they fix its roll. An
-// error that barely moves them can put the far side of the view several match radii out.
+// error that barely moves them can put the far side of the view several match radii out. The
+// same goes for the field of view, if that has to be found.
 
 import ./camera { sensor_pixels }
 import ./confirm { Fix }
