@@ -59,6 +59,7 @@ data SolveOptions {
 data TrialsOptions {
   count: Size = 1000,       // how many glimpses, each in a random orientation
   fov: FieldOfView = 15.0,  // the field of view, in degrees
+  fov_range: FieldRange?,   // tell the solver only this range for it, such as 14:16
   jitter: Jitter = 0.5,     // the standard deviation of a star's position, in pixels
   missing: Chance = 0.1,    // the chance that a star isn't seen
   specks: SpeckCount = 5,   // how many false spots to add
@@ -73,7 +74,7 @@ SkyOptions is cli.Cli { out as "-o --out FILE" }
 IndexOptions is cli.Cli { out as "-o --out FILE" }
 GlimpseOptions is cli.Cli { fov_range as "--fov-range LOW:HIGH", out as "-o --out FILE" }
 SolveOptions is cli.Cli
-TrialsOptions is cli.Cli
+TrialsOptions is cli.Cli { fov_range as "--fov-range LOW:HIGH" }
 
 const exit_lost: u8 = 1
 const exit_trouble: u8 = 2
@@ -265,7 +266,13 @@ fn run_trials(sky_file: cli.File, saved: cli.File, options: TrialsOptions) {
   faults = Faults { missing: options.missing, specks: options.specks }
 
   (scorecard, _) = cores.fold_stream(
-    Series { camera, faults, left: options.count, rng: random.new(options.seed) },
+    Series {
+      camera,
+      range: options.fov_range,
+      faults,
+      left: options.count,
+      rng: random.new(options.seed),
+    },
     (edit series) => series.next_batch(stars),
     :any_order,
     Scorecard.new(),
@@ -274,7 +281,7 @@ fn run_trials(sky_file: cli.File, saved: cli.File, options: TrialsOptions) {
   )
 
   if scorecard.may_have_missed { index.audit(sky) }
-  io.write_stdout(scorecard.report())
+  io.write_stdout(scorecard.report(has_range: options.fov_range is not none))
 }
 
 fn score(take navigator: Navigator, index: Index, batch: [Trial]) -> Scorecard {
@@ -282,7 +289,7 @@ fn score(take navigator: Navigator, index: Index, batch: [Trial]) -> Scorecard {
   for trial in batch {
     start = Clock.monotonic()
     solution = navigator.solve(trial.view, index)
-    scorecard.add(solution, trial.truth, trial.view, Clock.monotonic() - start)
+    scorecard.add(solution, trial, Clock.monotonic() - start)
   }
 
   scorecard

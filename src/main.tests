@@ -537,7 +537,7 @@ test "trials that are shared among cores score what one loop would" with scenari
       truth = Orientation.tumbled(edit rng)
       view =
         Glimpse.simulate(sky.stars, truth, camera, Faults { missing: 0.1, specks: 5 }, edit rng)
-      scorecard.add(navigator.solve(view, index), truth, view, 0ms)
+      scorecard.add(navigator.solve(view, index), Trial { truth, camera, view }, 0ms)
     }
 
     // The last row is the times.
@@ -631,6 +631,7 @@ test "a range that's outside the limits is refused, with those limits" with scen
     for result in [
       run_command("solve sky index -", input: "fov {range.replace(":", " to ")}\njitter 1\n"),
       run_command("glimpse sky --fov-range {range}"),
+      run_command("trials sky index --fov-range {range}"),
     ] {
       expect result.exit_code == 2 and result.stdout == ""
       expect result.stderr.contains("from 0.1 to 120, and HIGH more than LOW and at most twice it")
@@ -738,5 +739,22 @@ test "with a range, the lower end sets the decimals, and what's printed puts spo
       miss = sky.distance(orientation_in(answer).to_sky(spots[spot - 1]), stars[star - 1])
       expect miss < 0.1 * camera.match_radius()
     }
+  })
+}
+
+test "trials tells the solver only the range, and adds a row for the field of view" with scenarios {
+  with_glimpse(() => {
+    inside = run_command("trials sky index --count 5 --fov 100 --fov-range 60:110").stdout
+      .lines()
+      .map(line => "{line}")
+    expect inside[0] == "5 trials: 5 solved, 0 still lost, 0 wrong"
+    expect inside[3].starts_with("error with roll") and inside[4].starts_with("fov error (arcsec)")
+    expect inside[4].words()
+      .list()[3..]
+      .all(word => word.to_float() is some(error) and 0.0 < error < 900.0)
+
+    outside = run_command("trials sky index --count 2 --fov 100 --fov-range 60:90").stdout
+    expect outside.starts_with("2 trials: 0 solved, 2 still lost, 0 wrong\n")
+    expect outside.lines()[4].words().list() == ["fov", "error", "(arcsec)", "-", "-", "-"]
   })
 }

@@ -13,7 +13,7 @@ import ./sketch { Window }
 import ./sky { Direction, Sky, distance }
 import ./survey { Survey }
 import ./sweep { Sweeper }
-import ./orientation
+import ./orientation { Orientation }
 
 // Orientations in the same cell, about 2 degrees wide, count as the same vote. One that's on a
 // cell's edge has its votes split, which only delays it a little.
@@ -184,7 +184,7 @@ pub fn Navigator.vote(edit self, edit poll: Poll, candidates: [Candidate]) -> So
 
 // With a range, a match may be at any field of view that's close enough. It votes as it would at
 // the best one, so that it agrees with the others.
-fn choice_of(voter: Match, glimpse: Glimpse, stars: [Direction]) -> orientation.Orientation {
+fn choice_of(voter: Match, glimpse: Glimpse, stars: [Direction]) -> Orientation {
   degrees = voter.field_of_view else return voter.orientation
   best = projection.best_fit(glimpse, voter.orientation, degrees, voter.pairs(), stars)
   best?.0 else voter.orientation

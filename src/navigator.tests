@@ -2,7 +2,7 @@ import math
 import random
 import ./camera { Camera, Spot }
 import ./glimpse { Faults }
-import ./orientation { Angles, Orientation }
+import ./orientation { Angles }
 import ./quads
 import ./plain_index { PlainIndex }
 import ./plain_solver { Answer }

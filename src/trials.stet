@@ -2,7 +2,8 @@
 
 import random
 import sorted/numbers
-import ./camera { Camera, Spot, sensor_pixels }
+import ./camera { Camera, FieldRange, Spot, sensor_pixels }
+import ./confirm { Fix }
 import ./glimpse { Faults, Glimpse }
 import ./grid { Grid }
 import ./navigator { Solution }
@@ -13,11 +14,12 @@ import ./sky { distance }
 // A batch of this many spots is far more work than it takes to hand it to a core.
 const batch_spots = 1024
 
-pub data Trial { truth: Orientation, view: Glimpse }
+// `camera` is the true one. The solver only gets the view, which may just have a range.
+pub data Trial { truth: Orientation, camera: Camera, view: Glimpse }
 
 // The trials that are still to come. One generator makes them all, in order, so a seed gives the
 // same ones on any number of cores.
-pub data Series { camera: Camera, faults: Faults, left: Size, rng: random.Rng }
+pub data Series { camera: Camera, range: FieldRange?, faults: Faults, left: Size, rng: random.Rng }
 
 pub fn Series.next_batch(edit self, stars: Grid) -> List<Trial>? {
   if @left == 0 { return none }
@@ -26,10 +28,10 @@ pub fn Series.next_batch(edit self, stars: Grid) -> List<Trial>? {
   while @left > 0 and work < batch_spots {
     truth = Orientation.tumbled(edit @rng)
     in_view = glimpse.stars_in_view(stars, truth, @camera)
-    view = Glimpse.simulate(in_view, truth, @camera, @faults, edit @rng)
+    view = Glimpse.simulate(in_view, truth, @camera, @faults, edit @rng).stated_as(@range)
     work += view.spots.size + 1
     @left -= 1
-    batch.push(Trial { truth, view })
+    batch.push(Trial { truth, camera: @camera, view })
   }
 
   batch
@@ -44,9 +46,10 @@ pub type Scorecard {
   uncertain_solved: Size = 0,
   uncertain_wrong: Size = 0,
 
-  // These three have an entry for each trial that was solved. The errors are in arcseconds.
+  // These four have an entry for each trial that was solved. The errors are in arcseconds.
   pointing_errors: List<F64> = [],
   total_errors: List<F64> = [],
+  field_errors: List<F64> = [],
   confirming_stars: List<F64> = [],
 
   // These two have an entry for every trial.
@@ -56,20 +59,14 @@ pub type Scorecard {
 
 pub fn Scorecard.new() -> Scorecard { Scorecard {} }
 
-pub fn Scorecard.add(
-  edit self,
-  solution: Solution,
-  truth: Orientation,
-  view: Glimpse,
-  time: Duration,
-) {
-  camera = view.camera
+pub fn Scorecard.add(edit self, solution: Solution, trial: Trial, time: Duration) {
+  Trial { truth, camera, view } = trial
   @lookups.push(F64(solution.lookups))
   @milliseconds.push(1000.0 * time.float_seconds())
   @may_have_missed |= solution.may_have_missed()
   match solution.verdict {
     :too_few_stars | :ambiguous(_, _) => @lost += 1
-    :found(fix) if is_wrong(fix.orientation, truth, camera) => {
+    :found(fix) if is_wrong(fix, truth, camera) => {
       @wrong += 1
       @uncertain_wrong += Int(roll.is_uncertain(fix, view))
     }
@@ -80,6 +77,7 @@ pub fn Scorecard.add(
         arcseconds(distance(fix.orientation.to_sky(center), truth.to_sky(center)))
       )
       @total_errors.push(arcseconds(fix.orientation.angle_to(truth)))
+      @field_errors.push(3600.0 * (fix.camera.field_of_view - camera.field_of_view).abs())
       @confirming_stars.push(F64(fix.pairs.size))
     }
   }
@@ -93,24 +91,32 @@ pub fn Scorecard.merge(edit self, other: Scorecard) {
   @uncertain_wrong += other.uncertain_wrong
   @pointing_errors.extend(other.pointing_errors)
   @total_errors.extend(other.total_errors)
+  @field_errors.extend(other.field_errors)
   @confirming_stars.extend(other.confirming_stars)
   @lookups.extend(other.lookups)
   @milliseconds.extend(other.milliseconds)
 }
 
 // An answer is wrong if it puts a corner of the view more than two match radii from where it was.
-fn is_wrong(answer: Orientation, truth: Orientation, camera: Camera) -> Bool {
-  (lens, limit) = (camera.lens(), 2.0 * camera.match_radius())
+// It does so by its own field of view, and the radii are the true camera's.
+fn is_wrong(answer: Fix, truth: Orientation, camera: Camera) -> Bool {
+  (found_lens, lens, limit) = (answer.camera.lens(), camera.lens(), 2.0 * camera.match_radius())
   edges = [0.0, sensor_pixels]
   edges.any(x => edges.any(y => {
-    corner = lens.direction_of(Spot { x, y })
-    distance(answer.to_sky(corner), truth.to_sky(corner)) > limit
+    found = answer.orientation.to_sky(found_lens.direction_of(Spot { x, y }))
+    distance(found, truth.to_sky(lens.direction_of(Spot { x, y }))) > limit
   }))
 }
 
 fn arcseconds(radians: F64) -> F64 { 3600.0 * radians.to_degrees() }
 
-pub fn Scorecard.report(self) -> Text {
+pub fn Scorecard.report(self, has_range: Bool = false) -> Text {
+  field_row = if has_range {
+    spread_row("fov error (arcsec)", @field_errors, places: 1)
+  } else {
+    ""
+  }
+
   trials = @lookups.size.with_noun("trial", "trials")
   solved = @total_errors.size.with_commas()
   "{trials}: {solved} solved, {@lost.with_commas()} still lost, {@wrong.with_commas()} wrong\n"
@@ -118,6 +124,7 @@ pub fn Scorecard.report(self) -> Text {
     + row("", ["median", "95%", "worst"])
     + spread_row("pointing error (arcsec)", @pointing_errors, places: 1)
     + spread_row("error with roll (arcsec)", @total_errors, places: 1)
+    + field_row
     + spread_row("confirming stars", @confirming_stars, places: 0, worst: :lowest)
     + spread_row("lookups", @lookups, places: 0)
     + spread_row("solve time (ms)", @milliseconds, places: 2)

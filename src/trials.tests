@@ -6,9 +6,9 @@ import ./samples { glimpse_of, odd_sky }
 const default_camera = Camera { field_of_view: 15.0, jitter: 0.5 }
 
 // Ten spots down the diagonal, this many pixels apart along each axis.
-fn view_of(step: F64) -> Glimpse {
+fn trial_of(truth: Orientation, step: F64) -> Trial {
   spots = List.filled_by(10, i => Spot { x: step * F64(i), y: step * F64(i) })
-  Glimpse { camera: default_camera, spots }
+  Trial { truth, camera: default_camera, view: Glimpse { camera: default_camera, spots } }
 }
 
 fn pointed(right_ascension: F64, roll: F64) -> Orientation {
@@ -27,14 +27,13 @@ fn solved() -> Solution {
 
 test "a report, worked by hand" {
   var card = Scorecard.new()
-  card.add(solved(), pointed(0.01, 0.0), view_of(100.0), 1ms)
-  card.add(solved(), pointed(0.0, 0.02), view_of(100.0), 2ms)
-  card.add(solved(), pointed(0.1, 0.0), view_of(100.0), 3ms)
-  card.add(solved(), pointed(0.0, 1.0), view_of(100.0), 4ms)
+  card.add(solved(), trial_of(pointed(0.01, 0.0), 100.0), 1ms)
+  card.add(solved(), trial_of(pointed(0.0, 0.02), 100.0), 2ms)
+  card.add(solved(), trial_of(pointed(0.1, 0.0), 100.0), 3ms)
+  card.add(solved(), trial_of(pointed(0.0, 1.0), 100.0), 4ms)
   card.add(
     Solution { verdict: :too_few_stars, lookups: 500 },
-    pointed(0.0, 0.0),
-    view_of(100.0),
+    trial_of(pointed(0.0, 0.0), 100.0),
     20ms,
   )
   expect card.report() == """
@@ -49,11 +48,32 @@ test "a report, worked by hand" {
     """
 }
 
+// The answer has 15 degrees. Two radii are 3.9 pixels, and a corner is 724 from the center.
+test "with a range, a report has the field of view's error, and a large one makes an answer wrong" {
+  var card = Scorecard.new()
+  for field_of_view in [14.99, 15.02, 15.08, 15.09, 14.91] {
+    trial = trial_of(pointed(0.0, 0.0), 100.0)
+    card.add(solved(), Trial { ..trial, camera: Camera { field_of_view, jitter: 0.5 } }, 1ms)
+  }
+
+  expect card.report(has_range: true) == """
+    5 trials: 3 solved, 0 still lost, 2 wrong
+                                median       95%     worst
+    pointing error (arcsec)        0.0       0.0       0.0
+    error with roll (arcsec)       0.0       0.0       0.0
+    fov error (arcsec)            72.0     288.0     288.0
+    confirming stars                10        10        10
+    lookups                          3         3         3
+    solve time (ms)               1.00      1.00      1.00
+
+    """
+}
+
 test "two orientations that fit count as still lost, and cast no doubt on the index" {
   :found(fix) = solved().verdict else panic("it's solved")
   var card = Scorecard.new()
   solution = Solution { verdict: :ambiguous(fix, fix), lookups: 3 }
-  card.add(solution, pointed(0.0, 0.0), view_of(100.0), 1ms)
+  card.add(solution, trial_of(pointed(0.0, 0.0), 100.0), 1ms)
   expect card.report().starts_with("1 trial: 0 solved, 1 still lost, 0 wrong\n")
   expect not card.may_have_missed
 }
@@ -61,8 +81,8 @@ test "two orientations that fit count as still lost, and cast no doubt on the in
 test "an uncertain roll gets a second line, whether it's solved or wrong" {
   (truth, solved_count, wrong) = each((pointed(0.0, 0.0), 1, 0), (pointed(0.0, 1.0), 0, 1))
   var card = Scorecard.new()
-  card.add(solved(), truth, view_of(5.0), 1ms)
-  card.add(solved(), truth, view_of(100.0), 1ms)
+  card.add(solved(), trial_of(truth, 5.0), 1ms)
+  card.add(solved(), trial_of(truth, 100.0), 1ms)
   expect card.report().starts_with("""
     2 trials: {2 * solved_count} solved, 0 still lost, {2 * wrong} wrong
     uncertain roll: {solved_count} solved, {wrong} wrong
