@@ -1,6 +1,6 @@
 import math
 import random
-import ./camera { Camera, Spot }
+import ./camera { Camera, FieldRange, Spot }
 import ./glimpse { Faults }
 import ./orientation { Angles }
 import ./quads
@@ -25,11 +25,16 @@ fn Craft.solve(self, view: Glimpse) -> Solution {
   navigator.solve(view, @index)
 }
 
+// Tries a test without a range, and with one that's as wide as it can be.
+fn any_range(camera: Camera) -> FieldRange? {
+  each(none, FieldRange { low: 0.75 * camera.field_of_view, high: 1.5 * camera.field_of_view })
+}
+
 // Checks a fix by the rule in NOTES.md, with none of the solver's own bookkeeping.
 fn expect_confirmed(fix: Fix, sky: Sky, view: Glimpse) {
   var confirming = Set<Int>()
   for number, star in sky.stars {
-    at = view.camera.lens().spot_of(fix.orientation.to_camera(star)) else continue
+    at = fix.camera.lens().spot_of(fix.orientation.to_camera(star)) else continue
     if view.spots.any(spot => (spot.x - at.x).hypot(spot.y - at.y) < 4.0) { confirming.add(number) }
   }
 
@@ -38,13 +43,15 @@ fn expect_confirmed(fix: Fix, sky: Sky, view: Glimpse) {
 
 test "glimpses are solved, despite jitter, missing stars and specks" {
   faults = each(Faults { missing: 0.0, specks: 0 }, usual, Faults { missing: 0.3, specks: 25 })
+  range = any_range(wide)
   sky = random_sky(600, 1)
   craft = craft_in(sky)
   var rng = random.new(1)
   for _ in 0..10 {
     truth = Orientation.tumbled(edit rng)
-    view = Glimpse.simulate(sky.stars, truth, wide, faults, edit rng)
+    view = Glimpse.simulate(sky.stars, truth, wide, faults, edit rng).stated_as(range)
     :found(fix) = craft.solve(view).verdict else panic("it's still lost")
+    expect fix.camera.field_of_view.is_near(60.0, 0.05)
     expect fix.orientation.angle_to(truth).to_degrees() < 0.1
     expect_confirmed(fix, sky, view)
   }
@@ -65,6 +72,7 @@ test "a perfect camera is solved exactly, at the poles and at a half turn" {
 test "another sky, a mirror image or a cloud of specks leaves the craft lost" {
   (sky, other) = (random_sky(600, 1), random_sky(600, 2))
   craft = craft_in(sky)
+  range = any_range(wide)
   var rng = random.new(1)
   for _ in 0..5 {
     truth = Orientation.tumbled(edit rng)
@@ -74,7 +82,7 @@ test "another sky, a mirror image or a cloud of specks leaves the craft lost" {
       Glimpse { camera: wide, spots: real.spots.map(spot => Spot { x: spot.y, y: spot.x }) },
       Glimpse.simulate(sky.stars, truth, wide, Faults { missing: 1.0, specks: 80 }, edit rng),
     ] {
-      solution = craft.solve(view)
+      solution = craft.solve(view.stated_as(range))
       expect solution.verdict is :too_few_stars and solution.lookups > 100
     }
   }
@@ -87,27 +95,31 @@ fn equator_sky(seed: Int) -> Sky {
 
 test "another sky leaves the craft lost, though both have all their stars on the equator" {
   (craft, other) = (craft_in(equator_sky(1)), equator_sky(2))
+  range = any_range(narrow)
   var rng = random.new(1)
   for step in 0..12 {
     truth =
       Orientation.of(Angles { right_ascension: 30.0 * F64(step), declination: 0.0, roll: 40.0 })
-    expect craft.solve(Glimpse.simulate(other.stars, truth, narrow, usual, edit rng)).verdict
-      is :too_few_stars
+    expect craft.solve(
+      Glimpse.simulate(other.stars, truth, narrow, usual, edit rng).stated_as(range)
+    ).verdict is :too_few_stars
   }
 }
 
 // Two skies with the same features look alike from afar, so many wrong guesses hit some stars.
 fn expect_no_false_fix(features: [Feature], declination: F64) {
   (craft, other) = (craft_in(sky_with(features, 1)), sky_with(features, 2))
+  range = any_range(narrow)
   var rng = random.new(1)
   for _ in 0..4 {
     (right_ascension, roll) = (360.0 * rng.float(), 360.0 * rng.float())
     truth = Orientation.of(Angles { right_ascension, declination, roll })
-    expect craft.solve(Glimpse.simulate(other.stars, truth, narrow, usual, edit rng)).verdict
-      is :too_few_stars
+    expect craft.solve(
+      Glimpse.simulate(other.stars, truth, narrow, usual, edit rng).stated_as(range)
+    ).verdict is :too_few_stars
 
     own = Glimpse.simulate(craft.sky.stars, truth, narrow, usual, edit rng)
-    verdict = craft.solve(own).verdict
+    verdict = craft.solve(own.stated_as(range)).verdict
     if verdict is :too_few_stars { continue }
     expect verdict is :found(fix) and fix.orientation.angle_to(truth).to_degrees() < 0.2
   }
@@ -138,10 +150,11 @@ test "a clear view is still solved with any cluster in it, whether of stars or o
   cluster = Feature.clusters(1, each(8, 30, 100, 400), each(0.0, 0.2, 1.0, 4.0))
   seen = sky_with([:field(600), cluster], 1)
   craft = craft_in(each(seen, sky_with([:field(600)], 1)))
+  range = any_range(wide)
   var rng = random.new(1)
   for right_ascension in [0.0, 20.0] {
     truth = Orientation.of(Angles { right_ascension, declination: 0.0, roll: 30.0 })
-    view = Glimpse.simulate(seen.stars, truth, wide, usual, edit rng)
+    view = Glimpse.simulate(seen.stars, truth, wide, usual, edit rng).stated_as(range)
     :found(fix) = craft.solve(view).verdict else panic("it's still lost")
     expect fix.orientation.angle_to(truth).to_degrees() < 0.1
     expect_confirmed(fix, craft.sky, view)
@@ -315,6 +328,86 @@ test "spots that coincide or line up leave the craft lost" (
 ) {
   spots = places.map(((x, y)) => Spot { x: 128.0 * F64(x), y: 128.0 * F64(y) })
   expect craft_in(random_sky(12, 1)).solve(Glimpse { camera, spots }).verdict is :too_few_stars
+}
+
+test "so they do with any range" (
+  range: FieldRange,
+  jitter: Column,
+  places: List<(Column, Column)>,
+) {
+  spots = places.first_items(12).map(((x, y)) => Spot { x: 128.0 * F64(x), y: 128.0 * F64(y) })
+  view = Glimpse { camera: Camera { ..wide, jitter: F64(jitter) }, spots }.stated_as(range)
+  expect craft_in(random_sky(12, 1)).solve(view).verdict is :too_few_stars
+}
+
+test "a twin at another field of view is a rival just if that's in the range" (seed: Int) {
+  var rng = random.new(seed)
+  for (truth, twin) in [(15.0, 19.0), (19.0, 15.0), (70.0, 110.0)] {
+    spots = lopsided_spots(4, 60.0, edit rng) + lopsided_spots(10, 250.0, edit rng)
+    craft = craft_in(
+      Sky.parse(
+        stars_behind(spots, anywhere_at(85.0, edit rng), truth)
+          + stars_behind(spots, anywhere_at(-85.0, edit rng), twin)
+      )
+    )
+
+    view = Glimpse { camera: narrow, spots }
+    both = FieldRange { low: min(truth, twin), high: max(truth, twin) }
+    expect craft.solve(view.stated_as(both)).verdict is :ambiguous(_, _)
+    one = FieldRange { low: 0.9 * truth, high: 1.1 * truth }
+    expect craft.solve(view.stated_as(one)).verdict is :found(fix)
+      and fix.camera.field_of_view.is_near(truth, 1e-6)
+  }
+}
+
+// Every star is double, and its two halves are a small zoom apart, with no turn at all.
+test "a field of view is a rival if it moves a confirming spot by over two match radii" {
+  radii = each(1.9, 2.1)
+  var rng = random.new(1)
+  inner = lopsided_spots(4, 30.0, edit rng).map(spot => Spot { ..spot, x: spot.x + 300.0 })
+  outer = [0.9, 1.7, 2.2, 3.0, 3.4, 4.3, 4.8, 5.4].map(turn => {
+    Spot { x: 512.0 + 480.0 * turn.cos(), y: 512.0 + 480.0 * turn.sin() }
+  })
+
+  aim = anywhere_at(0.0, edit rng)
+  sky = Sky.parse(
+    [1.0, 1.0 + radii * 1.95 / 480.0].map(zoom => stars_behind(inner + outer, aim, zoom)).join("")
+  )
+
+  view = Glimpse { camera: narrow, spots: inner + outer }
+  verdict = craft_in(sky).solve(view.stated_as(FieldRange { low: 0.9, high: 1.8 })).verdict
+  expect if radii > 2.0 { verdict is :ambiguous(_, _) } else { verdict is :found(_) }
+}
+
+// The match radius and the clusters both differ between the range's middle and its ends.
+test "with a range, the stars confirm as they would if the answer's field of view were stated" {
+  (range, camera) = (
+    FieldRange { low: 60.0, high: 120.0 },
+    Camera { field_of_view: each(61.0, 119.0), jitter: 1.0 },
+  )
+  sky = sky_with([:field(600), :clusters(60, 9, 1.0)], 1)
+  craft = craft_in(sky)
+  var rng = random.new(1)
+  for _ in 0..4 {
+    view = Glimpse.simulate(sky.stars, anywhere_at(20.0, edit rng), camera, usual, edit rng)
+    :found(fix) = craft.solve(view.stated_as(range)).verdict else panic("it's still lost")
+    spots = fix.camera.directions_of(view.spots)
+    clustered = clusters.clustered_spots(spots, fix.camera.match_radius(), sky.stars.size)
+    stars = Grid.new(sky.stars)
+    var checker = Checker.new(stars)
+    stated = Projection.new(Glimpse { camera: fix.camera, spots: view.spots })
+    expect checker.confirm(fix.orientation, stated, clustered)?.pairs == fix.pairs
+  }
+}
+
+test "a range is searched so long as its lower end leaves little enough to luck" {
+  sky = random_sky(600, 1)
+  var rng = random.new(1)
+  camera = Camera { field_of_view: 60.0, jitter: 8.0 }
+  view = Glimpse.simulate(sky.stars, Orientation.tumbled(edit rng), camera, usual, edit rng)
+  ranged = view.stated_as(FieldRange { low: 60.0, high: 120.0 })
+  expect craft_in(sky).solve(Glimpse { ..ranged, range: none }).lookups == 0
+  expect craft_in(sky).solve(ranged).lookups > 0
 }
 
 // Expects the same answers as the plain solver's, down to the last bit of the orientation.
