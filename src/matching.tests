@@ -204,11 +204,8 @@ fn matches_in_range(sky: Sky, index: Index, view: Glimpse) -> List<Match> {
 // The patterns that a full scan finds for four spots, with this camera.
 fn scan(plain: PlainIndex, camera: Camera, spots: [Spot]) -> List<List<u32>> {
   points = quads.corners([0, 1, 2, 3], camera.directions_of(spots))
-  plain_solver.matches(points, camera.match_radius(), plain).filter_map(ways => {
-    (try ways.first()).sightings
-      .map(each => u32(plain.sky.stars.find(each.star) else panic("it's a star")))
-      .sorted()
-  })
+  plain_solver.matches(points, camera.match_radius(), plain)
+    .filter_map(ways => ways.first()?.stars.sorted())
 }
 
 // The sky has the stars in view, and near copies of them at other sizes, which may or may not

@@ -5,7 +5,7 @@ import ./glimpse { Faults }
 import ./orientation { Angles }
 import ./quads
 import ./plain_index { PlainIndex }
-import ./plain_solver { Answer }
+import ./plain_solver { Answer, Found }
 import ./samples { Feature, Oddity, odd_sky, random_sky, sky_with, stars_behind }
 
 // A small sky and a wide camera see about as many stars at once as the defaults do.
@@ -419,7 +419,14 @@ fn compare_with_plain(sky: Sky, neighbors: quads.NeighborCount, views: [Glimpse]
     solution = navigator.solve(view, craft.index)
     lookups = solution.lookups
     answer = match solution.verdict {
-      :found(fix) => Answer { fix: (fix.orientation, fix.pairs), lookups }
+      :found(fix) => Answer {
+        fix: Found {
+          orientation: fix.orientation,
+          field_of_view: fix.camera.field_of_view,
+          pairs: fix.pairs,
+        },
+        lookups,
+      }
       :ambiguous(_, _) => Answer { fix: none, lookups, has_rival: true }
       :too_few_stars => Answer { fix: none, lookups }
     }
@@ -468,4 +475,33 @@ test "any small sky is solved just as the plain solver does it" (
   seed: Int,
 ) {
   compare_on_odd_sky(oddity, stars, neighbors, seed)
+}
+
+// The plain solver searches for the field of view in another way, so their last bits differ.
+test "a range is solved as the plain solver does it, whether or not the truth is in it" {
+  (stars, truth, low, high) = each(
+    (600, 45.0, 30.0, 60.0),
+    (600, 45.0, 40.0, 44.9),
+    (600, 45.0, 50.0, 55.0),
+    (120, 110.0, 60.0, 120.0),
+  )
+
+  (sky, camera) = (random_sky(stars, 1), Camera { field_of_view: truth, jitter: 0.5 })
+  (craft, plain) = (craft_in(sky, 5), PlainIndex.new(sky, 5))
+  var rng = random.new(1)
+  for _ in 0..3 {
+    view = Glimpse.simulate(sky.stars, Orientation.tumbled(edit rng), camera, usual, edit rng)
+      .stated_as(FieldRange { low, high })
+    (solution, answer) = (craft.solve(view), plain_solver.solve(plain, view))
+    expect solution.lookups == answer.lookups and (answer.fix is none) == (low > truth)
+    expected = answer.fix else {
+      expect solution.verdict is :too_few_stars
+      continue
+    }
+
+    expect solution.verdict is :found(fix)
+      and fix.pairs == expected.pairs
+      and fix.orientation.angle_to(expected.orientation) < 1e-8
+      and fix.camera.field_of_view.is_near(expected.field_of_view, 1e-6)
+  }
 }

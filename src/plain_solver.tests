@@ -1,5 +1,6 @@
 // The plain solver, which the fast one is compared with. It does one thing at a time, with none of
 // the filters, grids or batches.
+import ./camera { Camera, FieldOfView }
 import ./glimpse { Glimpse }
 import ./kd_tree { KdTree, Nearby }
 import ./orientation { Orientation, Sighting }
@@ -8,27 +9,55 @@ import ./projection { Pair }
 import ./shape { Shape }
 import ./sky { Direction, distance }
 
-pub data Answer { fix: (Orientation, List<Pair>)?, lookups: Int, has_rival: Bool = false }
+pub data Found { orientation: Orientation, field_of_view: FieldOfView, pairs: List<Pair> }
+pub data Answer { fix: Found?, lookups: Int, has_rival: Bool = false }
 
-pub data Match { orientation: Orientation, sightings: List<Sighting> }
-type Ballot { latest: Match, votes: Int = 0, next_check: Int = 3 }
+// `places` says which of the four points is on each of the stars.
+pub data Match { orientation: Orientation, places: [Int; 4], stars: List<u32> }
 
-// `clear` has the numbers of the spots that aren't in clusters.
-type Scene { spots: List<Direction>, clear: List<Int>, stars: read KdTree, radius: F64 }
+// A match of these spots, in the order of its stars, at this field of view.
+type Voter { found: Match, spots: List<Size>, field_of_view: FieldOfView }
+type Ballot { latest: Voter, votes: Int = 0, next_check: Int = 3 }
+
+// The spots at one field of view.
+type Scene {
+  glimpse: read Glimpse,
+  field_of_view: FieldOfView,
+  spots: List<Direction>,
+  stars: read KdTree,
+  radius: F64,
+}
+
+// A range is scanned in this many steps, so a pattern that only matches between two is missed.
+const scan_steps = 150
+
+fn scene_at(field_of_view: FieldOfView, glimpse: Glimpse, stars: KdTree) -> Scene {
+  spots = Camera { ..glimpse.camera, field_of_view }.directions_of(glimpse.spots)
+  pixel = 2.0 * (field_of_view.to_radians() / 2.0).tan() / 1024.0
+  Scene {
+    glimpse,
+    field_of_view,
+    spots,
+    stars,
+    radius: (3.5 * glimpse.camera.jitter + 0.2) * pixel,
+  }
+}
+
+// The numbers of the spots that aren't in clusters.
+fn Scene.clear(self) -> List<Int> {
+  List.filled_by(@spots.size, spot => spot).filter(spot => {
+    company = @spots.count(other => distance(other, @spots[spot]) < 8.0 * @radius)
+    F64(company) <= 8.0 + 48.0 * F64(@stars.points.size) * @radius * @radius
+  })
+}
 
 pub fn solve(index: PlainIndex, glimpse: Glimpse) -> Answer {
   stars = KdTree.new(index.sky.stars)
-  spots = glimpse.directions()
-  pixel = 2.0 * (glimpse.camera.field_of_view.to_radians() / 2.0).tan() / 1024.0
-  radius = (3.5 * glimpse.camera.jitter + 0.2) * pixel
-  clear = List.filled_by(spots.size, spot => spot).filter(spot => {
-    company = spots.count(other => distance(other, spots[spot]) < 8.0 * radius)
-    F64(company) <= 8.0 + 48.0 * F64(stars.points.size) * radius * radius
-  })
-
-  scene = Scene { spots, clear, stars, radius }
+  scene = scene_at(glimpse.camera.field_of_view, glimpse, stars)
+  (spots, clear) = (scene.spots, scene.clear())
+  narrowest = scene_at(glimpse.range?.low else scene.field_of_view, glimpse, stars)
   var lookups = 0, ballots = Map<[Int; 3], Ballot>()
-  if not is_enough(min(spots.size, stars.points.size), scene.luck(spots.size)) {
+  if not is_enough(min(spots.size, stars.points.size), narrowest.luck(spots.size)) {
     return Answer { fix: none, lookups }
   }
 
@@ -36,20 +65,23 @@ pub fn solve(index: PlainIndex, glimpse: Glimpse) -> Answer {
   for anchor in spots.sorted_indexes((a, b) => a.x > b.x).sorted_by(spot => not clear.has(spot)) {
     for quad in plain_index.quads_at(rows, u32(anchor)) {
       lookups += 1
-      for ways in matches(corners(quad, spots), scene.radius, index) {
-        found = ways.first() else continue
-        edit ballot = ballots.get_or_insert(found.orientation.cell(0.035), Ballot { latest: found })
-        ballot.latest = found
+      for ways in scene.lookup(quad.map(spot => spot), index) {
+        voter = ways.first() else continue
+        edit ballot =
+          ballots.get_or_insert(scene.choice(voter).cell(0.035), Ballot { latest: voter })
+        ballot.latest = voter
         ballot.votes += 1
         if ballot.votes < ballot.next_check { continue }
         ballot.next_check *= 2
-        if scene.check(found) is some(fix) { return scene.answer(fix, found, index, lookups) }
+        if scene.check(clear, voter) is some(fix) {
+          return scene.answer(fix, voter, index, lookups)
+        }
       }
     }
   }
 
   for ballot in ballots.values().sorted_by(ballot => -ballot.votes).first_items(16) {
-    if scene.check(ballot.latest) is some(fix) {
+    if scene.check(clear, ballot.latest) is some(fix) {
       return scene.answer(fix, ballot.latest, index, lookups)
     }
   }
@@ -57,20 +89,54 @@ pub fn solve(index: PlainIndex, glimpse: Glimpse) -> Answer {
   Answer { fix: none, lookups }
 }
 
-fn Scene.answer(
-  self,
-  fix: (Orientation, List<Pair>),
-  voter: Match,
-  index: PlainIndex,
-  lookups: Int,
-) -> Answer {
-  four = corners([0, 1, 2, 3], voter.sightings.map(each => each.seen))
-  confirming = fix.1.map(pair => @spots[pair.spot])
-  for way in matches(four, @radius, index).flat_map(ways => ways) {
-    (other, _) = @check(way) else continue
-    if confirming.any(spot => distance(other.to_sky(spot), fix.0.to_sky(spot)) > 2.0 * @radius) {
-      return Answer { fix: none, lookups, has_rival: true }
+// For each pattern that's within tolerance at any field of view, returns each way that it fits.
+fn Scene.lookup(self, four: [Size], index: PlainIndex) -> List<List<Voter>> {
+  fields: List<FieldOfView> = if @glimpse.range is some(range) {
+    List.filled_by(
+      scan_steps + 1,
+      i => range.nearest(range.low + (range.high - range.low) * F64(i) / F64(scan_steps)),
+    )
+  } else {
+    [@field_of_view]
+  }
+
+  var patterns = Map<List<u32>, Map<List<u32>, Voter>>()
+  for field_of_view in fields {
+    there = scene_at(field_of_view, @glimpse, @stars)
+    points = corners([0, 1, 2, 3], four.map(spot => there.spots[spot]))
+    for found in matches(points, there.radius, index).flat_map(ways => ways) {
+      spots = found.places.map(at => four[at])
+      laid = [0, 1, 2, 3].sorted_by(i => spots[i]).map(i => found.stars[i])
+      _ = patterns
+        .get_or_insert(laid.sorted(), Map())
+        .get_or_insert(laid, Voter { found, spots, field_of_view })
     }
+  }
+
+  patterns.values().map(ways => ways.values())
+}
+
+fn Voter.pairs(self) -> List<Pair> {
+  List.filled_by(4, i => Pair { spot: @spots[i], star: @found.stars[i] })
+}
+
+fn Scene.choice(self, voter: Voter) -> Orientation {
+  if @glimpse.range is none { return voter.found.orientation }
+  var scene = copy self
+  scene.refit(voter.found.orientation, voter.pairs()) else voter.found.orientation
+}
+
+fn Scene.answer(self, fix: Found, voter: Voter, index: PlainIndex, lookups: Int) -> Answer {
+  own = scene_at(fix.field_of_view, @glimpse, @stars)
+  for way in @lookup(voter.spots, index).flat_map(ways => ways) {
+    other = @check(@clear(), way) else continue
+    its = scene_at(other.field_of_view, @glimpse, @stars)
+    is_rival = fix.pairs.any(pair => {
+      there = other.orientation.to_sky(its.spots[pair.spot])
+      distance(there, fix.orientation.to_sky(own.spots[pair.spot])) > 2.0 * own.radius
+    })
+
+    if is_rival { return Answer { fix: none, lookups, has_rival: true } }
   }
 
   Answer { fix, lookups }
@@ -96,18 +162,26 @@ pub fn matches(points: [Direction; 4], radius: F64, index: PlainIndex) -> List<L
   tolerance = (min(radius / span, 0.02) * 65_535.0).ceil().to_int() else panic("it's small")
   index.lookup(shape, u16(tolerance)).map(pattern => {
     overlay(spots, span, corners(pattern.stars, index.sky.stars), radius)
+      .map(((orientation, order)) => {
+        Match { orientation, places: widest, stars: order.map(at => pattern.stars[at]) }
+      })
   })
 }
 
-fn overlay(spots: [Direction], span: F64, stars: [Direction; 4], radius: F64) -> List<Match> {
-  var ways = List<Match>()
+fn overlay(
+  spots: [Direction],
+  span: F64,
+  stars: [Direction; 4],
+  radius: F64,
+) -> List<(Orientation, [Int; 4])> {
+  var ways = List<(Orientation, [Int; 4])>()
   for [a, b, c, d] in pairings {
     if (distance(stars[a], stars[b]) - span).abs() > radius { continue }
     for order in [[a, b, c, d], [a, b, d, c], [b, a, c, d], [b, a, d, c]] {
       sightings = List.filled_by(4, i => Sighting { seen: spots[i], star: stars[order[i]] })
       orientation = Orientation.through(sightings[0], sightings[1]) else continue
       if sightings[2..].all(each => distance(orientation.to_sky(each.seen), each.star) <= radius) {
-        ways.push(Match { orientation, sightings })
+        ways.push((orientation, order))
       }
     }
   }
@@ -115,18 +189,24 @@ fn overlay(spots: [Direction], span: F64, stars: [Direction; 4], radius: F64) ->
   ways
 }
 
-fn Scene.check(self, voter: Match) -> (Orientation, List<Pair>)? {
-  @check_with(@clear, voter) else @check_with(List.filled_by(@spots.size, spot => spot), voter)
+fn Scene.check(self, clear: [Int], voter: Voter) -> Found? {
+  every_spot = List.filled_by(@spots.size, spot => spot)
+  start = scene_at(voter.field_of_view, @glimpse, @stars)
+  first = try (start.check_with(clear, voter) else start.check_with(every_spot, voter))
+  if @glimpse.range is none { return first }
+  its_clear = scene_at(first.field_of_view, @glimpse, @stars).clear()
+  start.check_with(its_clear, voter) else start.check_with(every_spot, voter)
 }
 
-fn Scene.check_with(self, chosen: [Int], voter: Match) -> (Orientation, List<Pair>)? {
+fn Scene.check_with(take self, chosen: [Int], voter: Voter) -> Found? {
   var orientation = try @spread(chosen, voter), earlier = List<List<Pair>>()
   loop {
     (pairs, near_misses) = @pair_up(orientation, chosen)
     luck = max(@luck(chosen.size), F64(near_misses) / 64.0)
     if earlier.has(pairs) {
       line_luck = min(F64(near_misses) / 4.0 + 2.0, @line_luck(orientation, chosen))
-      return if is_enough(pairs.size, max(luck, line_luck)) { (orientation, pairs) } else { none }
+      if not is_enough(pairs.size, max(luck, line_luck)) { return none }
+      return Found { orientation, field_of_view: @field_of_view, pairs }
     }
 
     if earlier.size == 50 or is_hopeless(pairs.size, luck) { return none }
@@ -135,13 +215,13 @@ fn Scene.check_with(self, chosen: [Int], voter: Match) -> (Orientation, List<Pai
   }
 }
 
-fn Scene.spread(self, chosen: [Int], voter: Match) -> Orientation? {
-  center = voter.sightings[0].seen
-  var reach = try voter.sightings.map(seed => distance(seed.seen, center)).max_by(x => x)
-  var orientation = try voter.orientation.refined(voter.sightings)
+fn Scene.spread(edit self, chosen: [Int], voter: Voter) -> Orientation? {
+  gaps = @spots.map(spot => distance(spot, @spots[voter.spots[0]]))
+  var reach = try voter.spots.map(seed => gaps[seed]).max_by(x => x)
+  var orientation = try @refit(voter.found.orientation, voter.pairs())
   loop {
     reach = 2.0 * max(reach, @radius)
-    near = chosen.filter(spot => distance(@spots[spot], center) <= reach)
+    near = chosen.filter(spot => gaps[spot] <= reach)
     if near.size == chosen.size { return orientation }
     (pairs, near_misses) = @pair_up(orientation, near)
     if is_hopeless(pairs.size, max(@luck(near.size), F64(near_misses) / 64.0)) { return none }
@@ -149,11 +229,30 @@ fn Scene.spread(self, chosen: [Int], voter: Match) -> Orientation? {
   }
 }
 
-fn Scene.refit(self, start: Orientation, pairs: [Pair]) -> Orientation? {
-  start.refined(pairs.map(pair => Sighting {
-    seen: @spots[pair.spot],
-    star: @stars.points[pair.star],
-  }))
+// With a range, this first closes in on the field of view that leaves the least misfit.
+fn Scene.refit(edit self, start: Orientation, pairs: [Pair]) -> Orientation? {
+  if @glimpse.range is some(range) {
+    var low = range.low, high = range.high
+    for _ in 0..50 {
+      (a, b) = (low + (high - low) / 3.0, high - (high - low) / 3.0)
+      if try @misfit(a, start, pairs) < try @misfit(b, start, pairs) { high = b } else { low = a }
+    }
+
+    moved = scene_at(low, @glimpse, @stars)
+    (@field_of_view, @spots, @radius) = (moved.field_of_view, moved.spots, moved.radius)
+  }
+
+  start.refined(@sightings(pairs))
+}
+
+fn Scene.misfit(self, field_of_view: FieldOfView, start: Orientation, pairs: [Pair]) -> F64? {
+  sightings = scene_at(field_of_view, @glimpse, @stars).sightings(pairs)
+  best = try start.refined(sightings)
+  sightings.sum(each => distance(best.to_sky(each.seen), each.star).powi(2))
+}
+
+fn Scene.sightings(self, pairs: [Pair]) -> List<Sighting> {
+  pairs.map(pair => Sighting { seen: @spots[pair.spot], star: @stars.points[pair.star] })
 }
 
 fn Scene.pair_up(self, orientation: Orientation, chosen: [Int]) -> (List<Pair>, Int) {
