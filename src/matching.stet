@@ -80,8 +80,16 @@ fn once_each(candidates: [Candidate]) -> List<Candidate> {
     candidates.has(kept) and every i in 0..j { result[i].id != kept.id }
   }
 
+  sorted = candidates.sorted_by(candidate => candidate.id)
   var kept = List<Candidate>()
-  for candidate in candidates.sorted_by(candidate => candidate.id) {
+  for at, candidate in sorted {
+    invariant every j, each in kept {
+      sorted.has(each)
+        and at > 0
+        and each.id <= sorted[at - 1].id
+        and every i in 0..j { kept[i].id < each.id }
+    }
+
     if kept.last()?.id != candidate.id { kept.push(candidate) }
   }
 

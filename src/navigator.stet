@@ -274,6 +274,9 @@ fn is_rival(other: Fix, fix: Fix, glimpse: Glimpse) -> Bool {
 // With a range, `clustered` only goes by its middle. So if other spots turn out to be in clusters
 // at the field of view that's found, the check is made again.
 fn Navigator.check(edit self, voter: Match, seen: Projection, clustered: [Size]) -> Fix? {
+  claim identical(@stars(), (old self).stars())
+  claim if result is some(given) { given.lines_up(seen.glimpse, @stars(), radius_of(given)) }
+
   fix = try @check_sparing(clustered, voter, seen)
   if seen.glimpse.range is none { return fix }
 
@@ -284,6 +287,9 @@ fn Navigator.check(edit self, voter: Match, seen: Projection, clustered: [Size])
 
 // Clustered spots are only taken into account if the others aren't enough.
 fn Navigator.check_sparing(edit self, clustered: [Size], voter: Match, seen: Projection) -> Fix? {
+  claim identical(@stars(), (old self).stars())
+  claim if result is some(given) { given.lines_up(seen.glimpse, @stars(), radius_of(given)) }
+
   if @check_without(clustered, voter, seen) is some(fix) { return fix }
   if clustered.is_empty() { none } else { @check_without([], voter, seen) }
 }
