@@ -50,13 +50,37 @@ for seed in 1 2 3 4 5 6 7 8 9 10; do
   expect_text out "still lost: too few stars"
 done
 
-# Nor does another ring of stars, though it's so dense that any turn along it hits most of them.
+# With a range, the field of view is found too, in milliseconds.
+expect_exit 0 trials sky.txt sky.idx --fov-range 12:18
+expect_text out "1,000 trials: 1,000 solved"
+awk '/^solve time/ { is_quick = $4 < 5 } END { exit !is_quick }' out || fail "a range is slow"
+awk '/^fov error/ { is_close = $6 < 60 } END { exit !is_close }' out || fail "its fov is off"
+for conditions in "--fov 15.15 --fov-range 14:16 --jitter 4" "--fov 61 --fov-range 60:120" \
+  "--fov 120 --fov-range 60:120"; do
+  expect_exit 0 trials sky.txt sky.idx --count 50 $conditions
+  expect_text out "50 trials: 50 solved"
+done
+
+# However wide it is, specks and another sky are lost, and 60 specks take a second at most.
+expect_exit 0 trials sky.txt sky.idx --count 100 --missing 1 --specks 60 --fov-range 12:18
+expect_text out "0 solved, 100 still lost, 0 wrong"
+awk '/^solve time/ { is_quick = $4 < 1000 } END { exit !is_quick }' out || fail "specks are slow"
+expect_exit 0 trials sky.txt sky.idx --count 4 --missing 1 --specks 60 --fov-range 60:120
+expect_text out "0 solved, 4 still lost, 0 wrong"
+for seed in 1 2 3 4 5 6 7 8 9 10; do
+  "$PROGRAM" glimpse other.txt --seed $seed --fov-range 10:20 | expect_exit 1 solve sky.txt sky.idx -
+  expect_text out "still lost: too few stars"
+done
+
+# Another ring of stars gets no orientation, though it's so dense that any turn along it hits most of them.
 for seed in 1 2; do
   "$PROGRAM" sky --stars 1200 --seed $seed | awk '!/^#/ { print $1, 80 }' > ring$seed.txt
 done
 expect_exit 0 index ring1.txt --neighbors 7 -o ring.idx
-"$PROGRAM" glimpse ring2.txt --dec 80 | expect_exit 1 solve ring1.txt ring.idx -
-expect_text out "still lost: too few stars"
+for range in "" "--fov-range 10:20"; do
+  "$PROGRAM" glimpse ring2.txt --dec 80 $range | expect_exit 1 solve ring1.txt ring.idx -
+  expect_text out "still lost: too few stars"
+done
 
 # Takes the number of stars in a cluster and its width in degrees, and looks at another sky's.
 expect_lost_soon() {
