@@ -321,3 +321,23 @@ test "with a range, a square fits four ways round and a rectangle two, though th
   sweeper = Sweeper.of(view)
   expect Scene { ..scene_of(sky, []), sweeper }.ways_round(found, found.stars).size == count
 }
+
+// The longer diagonal is seen nearly two radii short, which makes the other one the widest pair.
+test "with a range, a lookup finds a near square that's too large for all but its upper end" {
+  truth = each(0.3, 15.0, 100.0)
+  camera = Camera { field_of_view: truth, jitter: 0.5 }
+  [stars, spots] = [(60.0, 60.0 - 0.45 * 1.95), (60.0 - 0.95 * 1.95, 60.0 - 0.9 * 1.95)].map(
+    ((x, y)) => {
+      [(x, 0.0), (-x, 0.0), (0.0, y), (0.0, -y)].map(((a, b)) => Spot {
+        x: 512.0 + a,
+        y: 512.0 + b,
+      })
+    }
+  ) else panic("there are two")
+
+  var rng = random.new(1)
+  sky = Sky.parse(samples.stars_behind(stars, Orientation.tumbled(edit rng), truth))
+  view = Glimpse { camera, spots }.stated_as(FieldRange { low: 0.99 * truth, high: truth })
+  expect scan(PlainIndex.new(sky, 3), camera, spots).size == 1
+  expect matches_in_range(sky, Index.build(sky, 3), view).size == 1
+}

@@ -69,6 +69,13 @@ test "with a range, a report has the field of view's error, and a large one make
     """
 }
 
+test "an answer is judged by the true camera's match radius" {
+  var card = Scorecard.new()
+  trial = trial_of(pointed(0.0, 0.0), 100.0)
+  card.add(solved(), Trial { ..trial, camera: Camera { field_of_view: 15.09, jitter: 0.6 } }, 1ms)
+  expect card.wrong == 0
+}
+
 test "two orientations that fit count as still lost, and cast no doubt on the index" {
   :found(fix) = solved().verdict else panic("it's solved")
   var card = Scorecard.new()
