@@ -40,12 +40,43 @@ Answers with an uncertain roll count as solved or wrong like any others. If ther
 
 `glimpse` and `trials` take `--fov` (15 degrees by default), `--jitter` (0.5 pixels), `--missing` (0.1) and `--specks` (5). Each command's `--help` has the rest. The exit code is 1 if `solve` is still lost, 3 if the index is refused, and 2 for any other trouble.
 
+## When the field of view is only roughly known
+State a range, and `solve` finds the field of view too. In a glimpse, that's a line such as `fov 14 to 16`. Both ends are from 0.1 to 120, and the upper is more than the lower and at most twice it. Any index serves any range.
+
+    ./starnav glimpse sky.txt --ra 83 --dec -5 --roll 30 --fov 15.37 --fov-range 14:16 -o glimpse.txt
+    ./starnav solve sky.txt sky.idx glimpse.txt
+
+That prints the orientation and field of view that together fit the confirming stars best:
+
+    pointing at ra 82.9995 dec -5.0005 roll 29.9902
+    confirmed by 42 stars (47 spots, 3 lookups)
+    field of view 15.3747 degrees
+
+If the best fit is outside the range, the field of view is held at the nearer end. Stars that are close together fix it no better than the roll, so the warning follows that line, and reads:
+
+    roll and field of view are uncertain: the confirming stars are too close together
+
+In `glimpse` and `trials`, `--fov` is still the truth, and the solver is told only `--fov-range`. `./starnav trials sky.txt sky.idx --fov-range 12:18` has the same glimpses as above:
+
+    1,000 trials: 1,000 solved, 0 still lost, 0 wrong
+                                median       95%     worst
+    pointing error (arcsec)        4.6       9.5      14.7
+    error with roll (arcsec)      25.9      70.6     141.1
+    fov error (arcsec)             6.3      18.4      28.1
+    confirming stars                49        38        28
+    lookups                          4       121       319
+    solve time (ms)               0.06      0.27      0.79
+
+So a range costs about 2% or less in the errors of pointing and roll, and that's also so with only 14 stars in view. The field of view is typically out by 6 arcseconds, which moves a corner of the view by a twelfth of a pixel.
+
 ## How it works
 1. **Patterns** (src/quads.stet, src/shape.stet). Each star is grouped with every three of its 11 nearest neighbors. A group's shape is its five shorter distances divided by its longest.
 2. **Buckets** (src/sketch.stet, src/shards.stet). Each ratio is quantised to 24 cells of 8 steps. The five cells are hashed to a bucket, and the group's size moves it along from there. A lookup probes every cell and size that the camera's jitter could have moved the group into. A bucket only holds each pattern's steps and a number that leads to its stars, so the exact shape is worked out for the few that are close.
 3. **Votes** (src/survey.stet, src/matching.stet, src/navigator.stet). The glimpse's spots are grouped by the same rule. A stored pattern that's within tolerance of four of them, and can be laid over them, votes for an orientation.
 4. **Confirming** (src/confirm.stet). An orientation with three votes is refined by least squares and checked against the spots, leaving out those in tight clusters (src/clusters.stet) unless they're needed. It takes at least 8 stars, and more where that many could line up by luck.
 5. **Rivals** (src/navigator.stet). The four spots that led to the answer are laid over every pattern that matched them, every way round. If one of those is confirmed too, and puts one of the answer's confirming spots more than two match radii from where the answer does, the craft is still lost.
+
+With a range, a group's size is unknown, and in a wide camera its shape changes too. So the range is cut into parts in which the shape hardly changes, and each part is probed (src/sweep.stet). For each pattern that turns up, what's left of the range is halved until the pattern matches or is ruled out. Refining then fits the field of view along with the orientation (src/projection.stet).
 
 The camera is a pinhole with a sensor of 1024 by 1024 pixels. It doesn't measure brightness. At roll 0, north is up and east is to the left, and a positive roll turns the camera clockwise.
 
@@ -54,6 +85,7 @@ Skies and glimpses are text, so you can write your own. A sky has a line for eac
 ## Where an answer can mislead
 - Only the four spots that led to the answer are tried for a rival, so an answer may not be the only orientation that fits. Another is missed if it doesn't put those four on a stored pattern within tolerance, as when one of their stars is absent there or they weren't grouped together. In a sky that partly repeats itself, the answer can then be far from the truth.
 - If all the confirming stars are in one small cluster, the roll can be out by about half a degree. `solve` warns of that when the sensor's farthest corner is more than 1.5 spreads from the middle of the spots that `--pairs` lists. Their *middle* is their mean position in pixels, and their *spread* is the square root of the sum of their squared distances from it. A few poor rolls get past that rule: in one sky of lone clusters, 6 of 110 wrong answers had no warning.
+- A field of view that's exactly at an end of the range may be held there, with the truth outside. If the truth is just outside, a part of the view can still confirm an answer. With `--fov 15.15 --fov-range 12:15`, 2 of 200 trials got one, and both were wrong.
 
 ## Speed
 These were measured on four cores of a shared machine, whose times vary by half.
@@ -70,6 +102,19 @@ To say that too few stars confirm any orientation, the solver has to try every g
 
 Looking for a rival adds little in a random sky. Where every star is a close double, each of the extra matches has to be checked, and a solve takes about 1.3 ms.
 
+A range takes longer, since a group then matches patterns of many sizes. These are the solver's times, with 10,000 stars unless it says otherwise.
+
+| View | Range | With the field of view stated | With the range |
+|-|-|-|-|
+| A typical solve at 15 degrees | 12 to 18 | 0.03 ms | 0.07 ms |
+| A typical solve at 60 degrees | 45 to 90 | 0.3 ms | 3 ms |
+| A typical solve at 118 degrees | 60 to 120 | | 20 ms |
+| A typical solve at 1.5 degrees, in a million stars | 1 to 2 | 0.07 ms | 1.4 ms |
+| Lost, with 60 specks | 12 to 18 | 1 ms | 12 ms |
+| Lost, with 60 specks | 60 to 120 | | 0.2 s |
+| Lost, with 730 spots of another sky at 60 degrees | 45 to 90 | 0.3 s | 23 s |
+| Lost, with 2,400 spots of another sky at 120 degrees | 60 to 120 | 7 s | 7 minutes, in 0.9 GB |
+
 slow/study.sh times a study of the first two skies.
 
 ## What's proved
@@ -77,6 +122,7 @@ slow/study.sh times a study of the first two skies.
 - A lookup returns every stored pattern whose sketch is in the window, with that pattern's own stars. That holds in a loaded index, and while `solve` reads the file. "Stored" means in the bucket that its sketch leads to.
 - The proof stops at the window. That a pattern within tolerance has its sketch in the window is floating-point work, and only tested. The tests go to each edge of a window, with patterns that are a hair from the next step of a ratio or of size.
 - Of a window's candidates that fit over the spots, each that's within tolerance is chosen to vote, once, and no other is. Working out shapes and the tolerance, laying them over the spots and counting the votes are only tested.
+- With a range, each of a group's candidates is tried once, however many of its windows it's in. That those windows hold every pattern that's within tolerance anywhere in the range, and that just those patterns vote, is only tested, against full scans. The search allows a ten-millionth for rounding, so a pattern that's out by about that much may vote.
 
 **Building.**
 - A batch keeps every pattern that it's given, and an index holds every pattern of its batches, in the right shard and bucket. Choosing the patterns and sketching them are only tested.
@@ -88,7 +134,8 @@ slow/study.sh times a study of the first two skies.
 
 **Fixes.**
 - `solve` only reports an orientation with at least 8 different stars of the sky that it read, each paired with its own spot, which that orientation puts within the match radius of it. The claim spells out that radius by itself. The rule is checked on every solve. The geometry that it uses, the printing of the answer and the higher bar for crowded views are only tested.
-- `solve` only says that more than one fits when it has two such orientations, and the second puts one of the first's confirming spots more than two match radii from where the first does.
+- With a range, that holds at the answer's field of view and with its match radius, and that field of view is in the range. That the printed number is in the range too is checked on every call. That it's the best fit is only tested.
+- `solve` only says that more than one fits when it has two such orientations, and the second puts one of the first's confirming spots more than two match radii from where the first does. Each goes by its own field of view, and the radii are the first's.
 - An orientation is only reported after every other way that was listed for its four spots has been checked, and none gave a rival. Listing those ways, and that the check confirms each that it should, are only tested.
 - That doesn't prove that an orientation is found, or that it's the true one. Both are only tested.
 
@@ -98,8 +145,8 @@ Anyone can put a checksum right, and checking that every pattern is in its place
 - Before `solve` or `trials` calls a craft lost for too few stars after any lookup, the whole index is compared with the one that the sky gives. With a million stars, that takes 1.7 GB of memory. An index with a few patterns out of place can still give a fix, which is confirmed against the sky itself, but a rival that's among those patterns is missed.
 
 ## What's only tested
-- That the solver's answers are, to the last bit, those of the plain version in src/plain_index.tests and src/plain_solver.tests, even in skies whose stars tie, coincide or crowd together.
-- That glimpses do get solved, accurately and quickly, even with a cluster among their stars, and that specks, a mirror image or another sky leave the craft lost. Another sky is also tried with its stars in belts and clusters.
+- That the solver's answers are, to the last bit, those of the plain version in src/plain_index.tests and src/plain_solver.tests, even in skies whose stars tie, coincide or crowd together. With a range, they're compared in random skies, and may differ in their last bits.
+- That glimpses do get solved, accurately and quickly, even with a cluster among their stars, and that specks, a mirror image or another sky leave the craft lost. Another sky is also tried with its stars in belts and clusters, and all of that with a range as wide as it can be.
 - That the warning about roll comes exactly when its rule says, and that `trials` counts it.
 - That shapes survive rotation, and that reading a sky, the groups and the searches for neighbors agree with plain versions.
 - That a whole saved index reads back, that one in the earlier format does too, and that different skies get different fingerprints.
