@@ -85,7 +85,7 @@ Skies and glimpses are text, so you can write your own. A sky has a line for eac
 ## Where an answer can mislead
 - Only the four spots that led to the answer are tried for a rival, so an answer may not be the only orientation that fits. Another is missed if it doesn't put those four on a stored pattern within tolerance, as when one of their stars is absent there or they weren't grouped together. In a sky that partly repeats itself, the answer can then be far from the truth.
 - If all the confirming stars are in one small cluster, the roll can be out by about half a degree. `solve` warns of that when the sensor's farthest corner is more than 1.5 spreads from the middle of the spots that `--pairs` lists. Their *middle* is their mean position in pixels, and their *spread* is the square root of the sum of their squared distances from it. A few poor rolls get past that rule: in one sky of lone clusters, 6 of 110 wrong answers had no warning.
-- A field of view that's exactly at an end of the range may be held there, with the truth outside. If the truth is just outside, a part of the view can still confirm an answer. With `--fov 15.15 --fov-range 12:15`, 2 of 200 trials got one, and both were wrong.
+- If the true field of view is a little outside the range, a part of the view can still confirm an answer, which is held at that end. With `--fov 15.15 --fov-range 12:15`, 2 of 200 trials got one, and both were wrong.
 
 ## Speed
 These were measured on four cores of a shared machine, whose times vary by half.
@@ -108,10 +108,10 @@ A range takes longer, since a group then matches patterns of many sizes. These a
 |-|-|-|-|
 | A typical solve at 15 degrees | 12 to 18 | 0.03 ms | 0.07 ms |
 | A typical solve at 60 degrees | 45 to 90 | 0.3 ms | 3 ms |
-| A typical solve at 118 degrees | 60 to 120 | | 20 ms |
+| A typical solve at 118 degrees | 60 to 120 | 6 ms | 20 ms |
 | A typical solve at 1.5 degrees, in a million stars | 1 to 2 | 0.07 ms | 1.4 ms |
 | Lost, with 60 specks | 12 to 18 | 1 ms | 12 ms |
-| Lost, with 60 specks | 60 to 120 | | 0.2 s |
+| Lost, with 60 specks | 60 to 120 | 1 ms | 0.2 s |
 | Lost, with 730 spots of another sky at 60 degrees | 45 to 90 | 0.3 s | 23 s |
 | Lost, with 2,400 spots of another sky at 120 degrees | 60 to 120 | 7 s | 7 minutes, in 0.9 GB |
 
@@ -122,7 +122,7 @@ slow/study.sh times a study of the first two skies.
 - A lookup returns every stored pattern whose sketch is in the window, with that pattern's own stars. That holds in a loaded index, and while `solve` reads the file. "Stored" means in the bucket that its sketch leads to.
 - The proof stops at the window. That a pattern within tolerance has its sketch in the window is floating-point work, and only tested. The tests go to each edge of a window, with patterns that are a hair from the next step of a ratio or of size.
 - Of a window's candidates that fit over the spots, each that's within tolerance is chosen to vote, once, and no other is. Working out shapes and the tolerance, laying them over the spots and counting the votes are only tested.
-- With a range, each of a group's candidates is tried once, however many of its windows it's in. That those windows hold every pattern that's within tolerance anywhere in the range, and that just those patterns vote, is only tested, against full scans. The search allows a ten-millionth for rounding, so a pattern that's out by about that much may vote.
+- With a range, a group has several windows, and its candidates are cut down to exactly one for each pattern. That those windows hold every pattern that's within tolerance anywhere in the range, and that just those patterns vote, is only tested, against full scans. The search allows a ten-millionth for rounding, so a pattern that's out by about that much may vote.
 
 **Building.**
 - A batch keeps every pattern that it's given, and an index holds every pattern of its batches, in the right shard and bucket. Choosing the patterns and sketching them are only tested.

@@ -22,7 +22,7 @@ pub fn Match.pairs(self) -> [Pair; 4] {
   arrays.map([0, 1, 2, 3], i => Pair { spot: @spots[i], star: @stars[i] })
 }
 
-// A spot may be up to `radius` from its star. With a range, the sweeper stands in for both.
+// A spot may be up to `radius` from its star. With a range, `sweeper` has the spots and radius.
 pub data Scene {
   spots: [Direction],
   stars: [Direction],
