@@ -340,17 +340,18 @@ test "so they do with any range" (
   expect craft_in(random_sky(12, 1)).solve(view).verdict is :too_few_stars
 }
 
-test "a twin at another field of view is a rival just if that's in the range" (seed: Int) {
+// A rival has to be a stored pattern, and a wide camera's twin has other stars as neighbors. With
+// 27 neighbors, any four stars are a pattern.
+fn try_twins(seed: Int) {
   var rng = random.new(seed)
   for (truth, twin) in [(15.0, 19.0), (19.0, 15.0), (70.0, 110.0)] {
     spots = lopsided_spots(4, 60.0, edit rng) + lopsided_spots(10, 250.0, edit rng)
-    craft = craft_in(
-      Sky.parse(
-        stars_behind(spots, anywhere_at(85.0, edit rng), truth)
-          + stars_behind(spots, anywhere_at(-85.0, edit rng), twin)
-      )
+    sky = Sky.parse(
+      stars_behind(spots, anywhere_at(85.0, edit rng), truth)
+        + stars_behind(spots, anywhere_at(-85.0, edit rng), twin)
     )
 
+    craft = craft_in(sky, 27)
     view = Glimpse { camera: narrow, spots }
     both = FieldRange { low: min(truth, twin), high: max(truth, twin) }
     expect craft.solve(view.stated_as(both)).verdict is :ambiguous(_, _)
@@ -359,6 +360,12 @@ test "a twin at another field of view is a rival just if that's in the range" (s
       and fix.camera.field_of_view.is_near(truth, 1e-6)
   }
 }
+
+test "a twin at another field of view is a rival just if that's in the range" (seed: Int) {
+  try_twins(seed)
+}
+
+test "so it is where the twin's stars have other nearest neighbors" { try_twins(2048) }
 
 // Every star is double, and its two halves are a small zoom apart, with no turn at all.
 test "a field of view is a rival if it moves a confirming spot by over two match radii" {
