@@ -2,7 +2,7 @@
 // is laid over the spots, which rules out a mirror image and shows which star is which, and its
 // exact shape is compared with theirs.
 
-import arrays
+import ./array
 import ./camera
 import ./first_version
 import ./index { Candidate }
@@ -19,7 +19,7 @@ import ./sweep { Frame, Sweep, Sweeper }
 pub data Match { orientation: Orientation, spots: Quad, stars: Quad, field_of_view: F64? = none }
 
 pub fn Match.pairs(self) -> [Pair; 4] {
-  arrays.map([0, 1, 2, 3], i => Pair { spot: @spots[i], star: @stars[i] })
+  array.map([0, 1, 2, 3], i => Pair { spot: @spots[i], star: @stars[i] })
 }
 
 // A spot may be up to `radius` from its star. With a range, `sweeper` has the spots and radius.

@@ -1,8 +1,8 @@
 // Sample data that several modules' tests share.
-import arrays
 import crc
 import math
 import random
+import ./array
 import ./camera { Camera, FieldOfView, Spot, sensor_pixels }
 import ./glimpse { Glimpse }
 import ./index { Draft, Header }
@@ -96,7 +96,7 @@ pub fn stars_behind(
 
 // Four spots in a square this wide, which is in a corner of the sensor one time in four.
 pub fn four_spots(width: F64, edit rng: random.Rng) -> List<Spot> {
-  [left, top] = arrays.map([0, 1], _ => (sensor_pixels - width) * max(2.0 * rng.float() - 1.0, 0.0))
+  [left, top] = array.map([0, 1], _ => (sensor_pixels - width) * max(2.0 * rng.float() - 1.0, 0.0))
   List.filled_by(4, _ => Spot { x: left + width * rng.float(), y: top + width * rng.float() })
 }
 

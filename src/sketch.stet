@@ -1,7 +1,7 @@
 // Coarse descriptions of quads, which are what the index is keyed by. They're worked out eight at a
 // time in single precision, with margins that cover the difference from an exact Shape.
 
-import arrays
+import ./array
 import ./quads { Quad, Trio, trios }
 import ./shape { Shape, whole }
 import ./sky { Direction }
@@ -167,8 +167,8 @@ pub fn add_windows_between(
   edit windows: List<Window>,
 ) {
   add_box(
-    arrays.map(lowest.ratios, ratio => step_of(F32(ratio) / F32(whole) - ratio_margin)),
-    arrays.map(highest.ratios, ratio => step_of(F32(ratio) / F32(whole) + ratio_margin)),
+    array.map(lowest.ratios, ratio => step_of(F32(ratio) / F32(whole) - ratio_margin)),
+    array.map(highest.ratios, ratio => step_of(F32(ratio) / F32(whole) + ratio_margin)),
     (size_of(F32(shortest) * (1.0 - size_margin)), size_of(F32(longest) * (1.0 + size_margin))),
     edit windows,
   )

@@ -79,8 +79,8 @@ test "windows between two shapes hold each sketch that's between them once, howe
     points = List.filled_by(4, _ => nudged(vec3(0.6, 0.0, 0.8), 0.05, edit rng))
     (exact, sketch) = (shape_of(points), sketch_of(points))
     span = points.flat_map(a => points.map(b => distance(a, b))).max_by(x => x) else 0.0
-    [lowest, highest] = arrays.map([-1, 1], sign => Shape {
-      ratios: arrays.map(exact.ratios, ratio => {
+    [lowest, highest] = array.map([-1, 1], sign => Shape {
+      ratios: array.map(exact.ratios, ratio => {
         u16((Int(ratio) + sign * rng.below(reach + 1)).clamp(0, whole))
       }),
     })

@@ -5,8 +5,8 @@
 // Lengths here are divided by the pixel angle, so the match radius is the same at any field of
 // view, and the spots change only by the pinhole's distortion.
 
-import arrays
 import vectors { Vec3, vec3 }
+import ./array
 import ./camera { Camera, Lens, Spot, sensor_pixels }
 import ./glimpse { Glimpse }
 import ./matching { edges_of, pairings }
@@ -31,7 +31,7 @@ pub type Sweeper { spots: List<Spot>, pixel: Bounds, radius: F64 }
 pub fn Sweeper.of(glimpse: Glimpse) -> Sweeper? {
   range = try glimpse.range
   [low, high] =
-    arrays.map([range.low, range.high], end => Camera { ..glimpse.camera, field_of_view: end })
+    array.map([range.low, range.high], end => Camera { ..glimpse.camera, field_of_view: end })
   Sweeper {
     spots: glimpse.spots,
     pixel: Bounds { low: low.pixel_angle(), high: high.pixel_angle() },
@@ -42,7 +42,7 @@ pub fn Sweeper.of(glimpse: Glimpse) -> Sweeper? {
 // Returns a sweep for each part of the range and each pair that may be the widest there, unless the
 // spots are too blurred to have a shape.
 pub fn Sweeper.sweeps(self, quad: Quad) -> List<Sweep> {
-  four = Four { spots: arrays.map(quad, spot => @spots[spot]), radius: @radius }
+  four = Four { spots: array.map(quad, spot => @spots[spot]), radius: @radius }
   var sweeps = List<Sweep>()
   four.add_sweeps(four.at(@pixel.low), four.at(@pixel.high), edit sweeps)
   sweeps
@@ -60,7 +60,7 @@ type Figure { pixel: F64, points: [Direction; 4], edges: [F64; 6] }
 
 inline fn Four.at(self, pixel: F64) -> Figure {
   lens = Lens { pixel_angle: pixel }
-  points = arrays.map(@spots, spot => lens.direction_of(spot))
+  points = array.map(@spots, spot => lens.direction_of(spot))
   Figure { pixel, points, edges: edges_of(points) }
 }
 
@@ -127,7 +127,7 @@ fn Four.sweep(self, first: Figure, last: Figure, widest: Int) -> Sweep? {
     widest,
     pixel: Bounds { low: first.pixel, high: last.pixel },
     span: Bounds { ..span, low: max(span.low, least_span) },
-    ratios: arrays.map([0, 1, 2, 3, 4], i => Bounds { low: lows[i], high: highs[i] }),
+    ratios: array.map([0, 1, 2, 3, 4], i => Bounds { low: lows[i], high: highs[i] }),
     least: shape_of(lows, -tolerance),
     most: shape_of(highs, tolerance),
     lowest: [a[0].min(b[0]) - slack, a[1].min(b[1]) - slack],
@@ -138,7 +138,7 @@ fn Four.sweep(self, first: Figure, last: Figure, widest: Int) -> Sweep? {
 // Rounds the ratios as a shape's are, and then moves them by this many of its units.
 inline fn shape_of(ratios: [F64; 5], shift: F64) -> Shape {
   Shape {
-    ratios: arrays.map(ratios, ratio => {
+    ratios: array.map(ratios, ratio => {
       u16(((ratio * F64(whole)).round_half_even() + shift).to_int_clamped(0, whole))
     }),
   }
@@ -225,7 +225,7 @@ inline fn between(first: F64, last: F64, bend: F64) -> Bounds {
 
 inline fn Figure.others(self, widest: Int) -> [Vec3<F64>; 2]? {
   frame = try Frame.of(@points, pairings[widest])
-  arrays.map(frame.others, other => other.scale(1.0 / @pixel))
+  array.map(frame.others, other => other.scale(1.0 / @pixel))
 }
 
 // Four points as seen from the first two, which are `span` apart. The others are measured from the
@@ -235,10 +235,10 @@ pub data Frame { span: F64, others: [Vec3<F64>; 2] }
 
 // Returns none if the pair is in one place, or opposite.
 pub inline fn Frame.of(points: [Direction; 4], order: [u8; 4]) -> Frame? {
-  [a, b, c, d] = arrays.map(order, at => points[at])
+  [a, b, c, d] = array.map(order, at => points[at])
   (middle, along) = (try (a + b).normalize(), try (a - b).normalize())
   across = middle.cross(along)
-  others = arrays.map([c - middle, d - middle], way => {
+  others = array.map([c - middle, d - middle], way => {
     vec3(way.dot(middle), way.dot(along), way.dot(across))
   })
 
@@ -248,8 +248,8 @@ pub inline fn Frame.of(points: [Direction; 4], order: [u8; 4]) -> Frame? {
 // The frames of the same points in each of the four orders that begin with the same pair.
 pub inline fn Frame.ways_round(self) -> [Frame; 4] {
   [c, d] = @others
-  [turned_c, turned_d] = arrays.map(@others, other => vec3(other.x, -other.y, -other.z))
-  arrays.map([[c, d], [d, c], [turned_c, turned_d], [turned_d, turned_c]], others => {
+  [turned_c, turned_d] = array.map(@others, other => vec3(other.x, -other.y, -other.z))
+  array.map([[c, d], [d, c], [turned_c, turned_d], [turned_d, turned_c]], others => {
     Frame { span: @span, others }
   })
 }

@@ -29,7 +29,7 @@ test "at any field of view in the range, ends included, a sweep has the spots in
     for width in [30.0, 200.0, 1024.0] {
       sweeper = sweeper_of(four_spots(width, edit rng), low)
       sweeps = sweeper.sweeps(all_four)
-      four = Four { spots: arrays.map(all_four, at => sweeper.spots[at]), radius: sweeper.radius }
+      four = Four { spots: array.map(all_four, at => sweeper.spots[at]), radius: sweeper.radius }
       Bounds { low: first, high: last } = sweeper.pixel
       for pixel in List.filled_by(40, _ => first + (last - first) * rng.float()) + [first, last] {
         figure = four.at(pixel)
