@@ -229,6 +229,7 @@ fn solution_text(solution: Solution, view: Glimpse, options: SolveOptions) -> Te
     :too_few_stars => {
       return "still lost: too few stars confirm any orientation ({spots}, {lookups})\n"
     }
+    :gave_up => return "still lost: gave up after {lookups} ({spots})\n"
   }
 
   places = view.narrowest().angle_places()

@@ -33,13 +33,18 @@ const max_batch = 64
 // Each core needs its own, but they can share the stars and the index.
 pub type Navigator { header: read Header, checker: Checker }
 
+// The most lookups that one solve may make.
+pub type LookupLimit = Int where it >= 1, "has to be at least 1"
+
 // The craft is still lost unless it's `found`.
-pub type Verdict = found(Fix) | ambiguous(first: Fix, rival: Fix) | too_few_stars
+pub type Verdict = found(Fix) | ambiguous(first: Fix, rival: Fix) | too_few_stars | gave_up
 
 pub data Solution { verdict: Verdict, lookups: Size }
 
 // Whether a pattern that's missing from the index, or out of place, could be why it's still lost.
-pub fn Solution.may_have_missed(self) -> Bool { @verdict is :too_few_stars and @lookups > 0 }
+pub fn Solution.may_have_missed(self) -> Bool {
+  @verdict is :too_few_stars | :gave_up and @lookups > 0
+}
 
 // A match, and all the patterns that matched the same four spots, which is where rivals come from.
 type Lead { voter: Match, patterns: Frozen<List<Quad>> }
@@ -71,7 +76,7 @@ pub spec fn is_borne_out(verdict: Verdict, glimpse: Glimpse, stars: [Direction])
         and rival.lines_up(glimpse, stars, radius_of(rival))
         and moves_a_spot(rival, first, glimpse)
     }
-    :too_few_stars => true
+    :too_few_stars | :gave_up => true
   }
 }
 
@@ -94,12 +99,17 @@ pub spec fn moves_a_spot(other: Fix, fix: Fix, glimpse: Glimpse) -> Bool {
 
 pub spec fn Navigator.stars(self) -> [Direction] { @checker.stars.points }
 
-pub fn Navigator.solve(edit self, glimpse: Glimpse, index: Index) -> Solution {
+pub fn Navigator.solve(
+  edit self,
+  glimpse: Glimpse,
+  index: Index,
+  limit: LookupLimit? = none,
+) -> Solution {
   require index.header.sky_fingerprint == @header.sky_fingerprint
   claim is_borne_out(result.verdict, glimpse, @stars())
   claim identical(@stars(), (old self).stars())
 
-  var poll = @open_poll(glimpse, min_batch)
+  var poll = @open_poll(glimpse, min_batch, limit)
   while poll.next_batch() {
     if @vote(edit poll, index.lookup(poll.windows())) is some(solution) { return solution }
   }
@@ -114,30 +124,42 @@ pub type Poll {
   // This is none if too few spots could match for there to be any use in searching.
   survey: Survey?,
   batch: Size,
+  limit: LookupLimit?,
+  // How many quads came before the survey's latest batch.
   lookups: Size = 0,
+  // Whether the limit was reached with quads still to come.
+  is_cut_short: Bool = false,
   ballots: Map<[Int; 3], Ballot> = Map(),
 }
 
 // The size of the first batch makes no difference to the solution.
-pub fn Navigator.open_poll(self, glimpse: Glimpse, first_batch: Size) -> Poll {
+pub fn Navigator.open_poll(
+  self,
+  glimpse: Glimpse,
+  first_batch: Size,
+  limit: LookupLimit? = none,
+) -> Poll {
   claim identical(result.seen.glimpse.value, glimpse)
 
   seen = Projection.new(glimpse)
   (spots, radius) = (seen.spots[..], seen.radius)
   star_count = @checker.stars.points.size
   if not confirm.is_possible(spots.size, star_count, glimpse.narrowest().match_radius()) {
-    return Poll { seen, clustered: [], survey: none, batch: first_batch }
+    return Poll { seen, clustered: [], survey: none, batch: first_batch, limit }
   }
 
   clustered = clusters.clustered_spots(spots, radius, star_count)
   survey = Survey.new(spots, radius, @header.neighbors, clustered, Sweeper.of(glimpse))
-  Poll { seen, clustered, survey, batch: first_batch }
+  Poll { seen, clustered, survey, batch: first_batch, limit }
 }
 
-// Returns false if there are no more quads to look up.
+// Returns false if there are no more quads to look up, or the limit allows no more.
 pub fn Poll.next_batch(edit self) -> Bool {
   edit survey = @survey else return false
-  survey.next_batch(@batch)
+  @lookups += survey.quads.size
+  count = if @limit is some(limit) { min(@batch, limit - @lookups) } else { @batch }
+  @is_cut_short = count == 0 and survey.has_more()
+  survey.next_batch(count)
 }
 
 pub fn Poll.windows(self) -> [Window] { (@survey else return []).windows }
@@ -177,8 +199,8 @@ pub fn Navigator.vote(edit self, edit poll: Poll, candidates: [Candidate]) -> So
     }
   }
 
-  poll.lookups += survey.quads.size
-  poll.batch = (poll.lookups / 2).round_up(min_batch).clamp(min_batch, max_batch)
+  done = poll.lookups + survey.quads.size
+  poll.batch = (done / 2).round_up(min_batch).clamp(min_batch, max_batch)
   none
 }
 
@@ -190,11 +212,13 @@ fn choice_of(voter: Match, glimpse: Glimpse, stars: [Direction]) -> Orientation 
   best?.0 else voter.orientation
 }
 
-// Gives the leading orientations a last check, once every quad has been looked up.
+// Gives the leading orientations a last check, unless the limit left some quads out.
 pub fn Navigator.close(edit self, poll: Poll) -> Solution {
   claim identical(@stars(), (old self).stars())
   claim is_borne_out(result.verdict, poll.seen.glimpse, @stars())
-  claim result.verdict is :too_few_stars or was_followed(result.verdict)
+  claim result.verdict is :too_few_stars | :gave_up or was_followed(result.verdict)
+
+  if poll.is_cut_short { return Solution { verdict: :gave_up, lookups: poll.lookups } }
 
   survey = poll.survey else return Solution { verdict: :too_few_stars, lookups: 0 }
   seen = poll.seen

@@ -19,10 +19,10 @@ fn craft_in(sky: Sky, neighbors: quads.NeighborCount = 7) -> Craft {
   Craft { sky, index: Index.build(sky, neighbors) catch _ { panic("a small index fits") } }
 }
 
-fn Craft.solve(self, view: Glimpse) -> Solution {
+fn Craft.solve(self, view: Glimpse, limit: LookupLimit? = none) -> Solution {
   stars = Grid.new(@sky.stars)
   var navigator = Navigator.new(@sky, stars, @index.header)
-  navigator.solve(view, @index)
+  navigator.solve(view, @index, limit)
 }
 
 // Tries a test without a range, and with one that's as wide as it can be.
@@ -169,6 +169,10 @@ test "an orientation that never gets a quorum is still checked in the end" {
   view = Glimpse.simulate(sky.stars, truth, wide, Faults { missing: 0.0, specks: 0 }, edit rng)
   solution = craft_in(sky, 3).solve(view)
   expect solution.lookups == 2 and solution.verdict is :found(fix) and fix.pairs.size == 8
+
+  // The first vote would be enough for a last check, but a solve that gives up doesn't make one.
+  expect craft_in(sky, 3).solve(view, 1) == Solution { verdict: :gave_up, lookups: 1 }
+  expect craft_in(sky, 3).solve(view, 2) == solution
 }
 
 // Returns pairs of spots on opposite sides of the center, from `reach` to twice that many pixels
@@ -423,22 +427,27 @@ fn compare_with_plain(sky: Sky, neighbors: quads.NeighborCount, views: [Glimpse]
   var navigator = Navigator.new(sky, stars, craft.index.header)
   plain = PlainIndex.new(sky, neighbors)
   for view in views {
-    solution = navigator.solve(view, craft.index)
-    lookups = solution.lookups
-    answer = match solution.verdict {
-      :found(fix) => Answer {
-        fix: Found {
-          orientation: fix.orientation,
-          field_of_view: fix.camera.field_of_view,
-          pairs: fix.pairs,
-        },
-        lookups,
-      }
-      :ambiguous(_, _) => Answer { fix: none, lookups, has_rival: true }
-      :too_few_stars => Answer { fix: none, lookups }
+    for limit in [none, LookupLimit.of(10)] {
+      answer = answer_of(navigator.solve(view, craft.index, limit))
+      expect answer == plain_solver.solve(plain, view, limit)
     }
+  }
+}
 
-    expect answer == plain_solver.solve(plain, view)
+fn answer_of(solution: Solution) -> Answer {
+  lookups = solution.lookups
+  match solution.verdict {
+    :found(fix) => Answer {
+      fix: Found {
+        orientation: fix.orientation,
+        field_of_view: fix.camera.field_of_view,
+        pairs: fix.pairs,
+      },
+      lookups,
+    }
+    :ambiguous(_, _) => Answer { fix: none, lookups, has_rival: true }
+    :too_few_stars => Answer { fix: none, lookups }
+    :gave_up => Answer { fix: none, lookups, gave_up: true }
   }
 }
 
@@ -511,4 +520,52 @@ test "a range is solved as the plain solver does it, whether or not the truth is
       and fix.orientation.angle_to(expected.orientation) < 1e-8
       and fix.camera.field_of_view.is_near(expected.field_of_view, 1e-6)
   }
+}
+
+// Tries limits at the edges of the first batches, and around the count that the solve needs.
+// Returns what it gives with no limit.
+fn expect_limits_only_cut_short(craft: Craft, view: Glimpse) -> Solution {
+  unlimited = craft.solve(view)
+  needed = unlimited.lookups
+  limits = [1, 2, 7, 8, 9, 16, 17, needed / 2, needed - 1, needed, needed + 1, Int.max_value()]
+  for limit in limits.filter_map(count => LookupLimit.of(count)) {
+    expect craft.solve(view, limit)
+      == if needed <= limit { unlimited } else { Solution { verdict: :gave_up, lookups: limit } }
+  }
+
+  unlimited
+}
+
+test "a limit leaves a solve just as it was, or else stops it at exactly that many lookups" {
+  faults = each(usual, Faults { missing: 0.4, specks: 100 }, Faults { missing: 1.0, specks: 40 })
+  range = any_range(wide)
+  sky = random_sky(600, 1)
+  craft = craft_in(sky)
+  var rng = random.new(1)
+  for _ in 0..4 {
+    view = Glimpse.simulate(sky.stars, Orientation.tumbled(edit rng), wide, faults, edit rng)
+    solution = expect_limits_only_cut_short(craft, view.stated_as(range))
+    expect (solution.verdict is :found(_)) == (faults.missing < 1.0)
+  }
+}
+
+test "so it does in any small sky" (
+  oddity: Oddity,
+  stars: FewStars,
+  neighbors: FewNeighbors,
+  seed: Int,
+) {
+  sky = odd_sky(oddity, stars, seed)
+  var rng = random.new(seed)
+  truth = Orientation.of(Angles { right_ascension: 0.0, declination: 0.0, roll: 30.0 })
+  view = Glimpse.simulate(sky.stars, truth, wide, usual, edit rng)
+  _ = expect_limits_only_cut_short(craft_in(sky, neighbors), view)
+}
+
+test "so it does where more than one orientation fits" {
+  sky = odd_sky(:lattice, 70, 1)
+  var rng = random.new(1)
+  truth = Orientation.of(Angles { right_ascension: 0.0, declination: 0.0, roll: 30.0 })
+  view = Glimpse.simulate(sky.stars, truth, narrow, usual, edit rng).stated_as(any_range(narrow))
+  expect expect_limits_only_cut_short(craft_in(sky), view).verdict is :ambiguous(_, _)
 }

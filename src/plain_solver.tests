@@ -10,7 +10,7 @@ import ./shape { Shape }
 import ./sky { Direction, distance }
 
 pub data Found { orientation: Orientation, field_of_view: FieldOfView, pairs: List<Pair> }
-pub data Answer { fix: Found?, lookups: Int, has_rival: Bool = false }
+pub data Answer { fix: Found?, lookups: Int, has_rival: Bool = false, gave_up: Bool = false }
 
 // `places` says which of the four points is on each of the stars.
 pub data Match { orientation: Orientation, places: [Int; 4], stars: List<u32> }
@@ -51,7 +51,7 @@ fn Scene.clear(self) -> List<Int> {
   })
 }
 
-pub fn solve(index: PlainIndex, glimpse: Glimpse) -> Answer {
+pub fn solve(index: PlainIndex, glimpse: Glimpse, max_lookups: Int? = none) -> Answer {
   stars = KdTree.new(index.sky.stars)
   scene = scene_at(glimpse.camera.field_of_view, glimpse, stars)
   (spots, clear) = (scene.spots, scene.clear())
@@ -64,6 +64,7 @@ pub fn solve(index: PlainIndex, glimpse: Glimpse) -> Answer {
   rows = plain_index.rows_of(spots, index.neighbors)
   for anchor in spots.sorted_indexes((a, b) => a.x > b.x).sorted_by(spot => not clear.has(spot)) {
     for quad in plain_index.quads_at(rows, u32(anchor)) {
+      if max_lookups == lookups { return Answer { fix: none, lookups, gave_up: true } }
       lookups += 1
       for ways in scene.lookup(quad.map(spot => spot), index) {
         voter = ways.first() else continue

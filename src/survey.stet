@@ -55,12 +55,7 @@ pub fn Survey.new(
 pub fn Survey.next_batch(edit self, count: Size) -> Bool {
   @quads.clear()
   @windows.clear()
-  while @quads.size < count {
-    if @trios_done == @trios.size {
-      @start_on(u32(@next_anchor() else break))
-      continue
-    }
-
+  while @quads.size < count and @has_more() {
     chosen = @trios[@trios_done..].first_items(count - @quads.size)
     row = @neighborhoods.known.row(@anchor)
     for trio in chosen { @quads.push(quads.quad_of(@anchor, row, trio)) }
@@ -77,6 +72,12 @@ pub fn Survey.next_batch(edit self, count: Size) -> Bool {
   }
 
   not @quads.is_empty()
+}
+
+// Whether any quad is still to come. This moves on to the next anchor that has one.
+pub fn Survey.has_more(edit self) -> Bool {
+  while @trios_done == @trios.size { @start_on(u32(@next_anchor() else return false)) }
+  true
 }
 
 // The position in the batch of the quad that has this window.

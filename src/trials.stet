@@ -65,7 +65,7 @@ pub fn Scorecard.add(edit self, solution: Solution, trial: Trial, time: Duration
   @milliseconds.push(1000.0 * time.float_seconds())
   @may_have_missed |= solution.may_have_missed()
   match solution.verdict {
-    :too_few_stars | :ambiguous(_, _) => @lost += 1
+    :too_few_stars | :ambiguous(_, _) | :gave_up => @lost += 1
     :found(fix) if is_wrong(fix, truth, camera) => {
       @wrong += 1
       @uncertain_wrong += Int(roll.is_uncertain(fix, view))
