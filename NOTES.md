@@ -25,7 +25,7 @@
 - A spot is in a cluster if the spots within 8 match radii of it number more than 8, plus three times what an even sky would put there. Clustered spots are searched last, and they're only counted or listed if the other spots aren't enough.
 - If no orientation with three votes is confirmed, the 16 with the most votes are checked once every group of spots has been looked up.
 - A solve only gives up at its limit if a group of spots is still to be looked up, and the leading orientations then get no last check. One whose last group is its Nth lookup ends as it would without a limit.
-- A limit is written in plain digits, and like the other options' whole numbers it has to be under 2^63.
+- A limit is read like the other options' whole numbers, so it has no commas and is under 2^63.
 - A symmetric pattern only votes for the first way round that it fits. If it's the only pattern in view and that way is wrong, the craft is lost for too few stars.
 - A rival comes from the four spots that led to the answer, laid over another stored pattern that's within tolerance, or over the same one another way round. It's confirmed by the usual rule, whether by more stars or fewer, and it puts one of the answer's confirming spots more than two match radii from where the answer does. It needs no votes, and adds no lookups. A pattern that fits over the spots but is out of tolerance gives no rival.
 - A rival may have any field of view in the range. It and the answer each place the spots by their own, and the two match radii are the answer's.

@@ -11,7 +11,7 @@ import ./grid { Grid }
 import ./index { Draft, Index, Refusal, is_intact }
 import ./index_file { SavedIndex }
 import ./lines
-import ./navigator { Navigator, Poll, Solution, is_borne_out }
+import ./navigator { LookupLimit, Navigator, Poll, Solution, is_borne_out }
 import ./orientation { Angles, Orientation }
 import ./quads { NeighborCount }
 import ./roll
@@ -53,7 +53,8 @@ data GlimpseOptions {
 }
 
 data SolveOptions {
-  pairs: Bool,  // also list which star each spot is, counting both from 1
+  pairs: Bool,                       // also list which star each spot is, counting both from 1
+  max_lookups: LookupLimit? = none,  // give up after N lookups
 }
 
 data TrialsOptions {
@@ -148,7 +149,7 @@ fn solve(
 
   (stars, header) = (Grid.new(sky.stars), copy index.header)
   var navigator = Navigator.new(sky, stars, header)
-  solution = solve_saved(edit navigator, view, edit index, sky)
+  solution = solve_saved(edit navigator, view, options.max_lookups, edit index, sky)
   if solution.may_have_missed() {
     index.load(sky)
     index.index().audit(sky)
@@ -161,6 +162,7 @@ fn solve(
 fn solve_saved(
   edit navigator: Navigator,
   view: Glimpse,
+  limit: LookupLimit?,
   edit index: SavedIndex,
   sky: Sky,
 ) -> Solution {
@@ -175,7 +177,7 @@ fn solve_saved(
   }
 
   if not index.is_loaded() {
-    var poll = navigator.open_poll(view, scanned_lookups)
+    var poll = navigator.open_poll(view, scanned_lookups, limit)
     if poll_saved(edit navigator, edit poll, edit index, sky) is some(solution) {
       index.check(sky)
       return solution
@@ -184,7 +186,7 @@ fn solve_saved(
     index.load(sky)
   }
 
-  navigator.solve(view, index.index())
+  navigator.solve(view, index.index(), limit)
 }
 
 // Returns none if the first batch has too many candidates.

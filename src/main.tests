@@ -158,6 +158,8 @@ test "an index of version 1 still opens" with scenarios {
   with_glimpse(() => {
     write_file("older", PlainIndex.new(Sky.parse(sky_text(150, 1)), 5).first_version_file())
     expect run_command("solve sky older glimpse") == run_command("solve sky index glimpse")
+    expect run_command("solve sky older glimpse --max-lookups 1").stdout
+      .starts_with("still lost: gave up after 1 lookup (")
   })
 }
 
@@ -413,6 +415,7 @@ test "a craft is never called lost on an index that has even one pattern out of 
     with scenarios {
   (command, code) = each(
     ("solve sky index specks", 1),
+    ("solve sky index specks --max-lookups 1", 1),
     ("trials sky index --count 2 --fov 90 --missing 1 --specks 30", 0),
   )
 
@@ -448,6 +451,11 @@ test "solve gives the same answer from a file as from an index in memory" with s
     expect (solution.lookups <= scanned_lookups) == (faults == "--specks 5")
     expect run_command("solve sky index - --pairs", input: glimpse).stdout
       == solution_text(solution, view, SolveOptions { pairs: true })
+
+    for limit in [scanned_lookups, scanned_lookups + 1] {
+      expect run_command("solve sky index - --pairs --max-lookups {limit}", input: glimpse).stdout
+        == solution_text(navigator.solve(view, index, limit), view, SolveOptions { pairs: true })
+    }
   })
 }
 
@@ -756,5 +764,69 @@ test "trials tells the solver only the range, and adds a row for the field of vi
     outside = run_command("trials sky index --count 2 --fov 100 --fov-range 60:90").stdout
     expect outside.starts_with("2 trials: 0 solved, 2 still lost, 0 wrong\n")
     expect outside.lines()[4].words().list() == ["fov", "error", "(arcsec)", "-", "-", "-"]
+  })
+}
+
+const lone_group = """
+  126.19541574 -10.82106781, 123.55755781 -9.65929662, 130.35622095 -16.16974972
+  120.49873537 -14.16626117, 132.48692284 -15.79878140, 124.62704154 -21.48289267
+  131.29040301 -19.10123768, 125.46637111 -16.87130180, 123.06660211 -18.43286984
+  125.90047864 -13.01948585, 128.07378060 -19.97718800, 121.20012656 -20.64237223
+  """
+
+const lone_group_spots: Text = "888 386, 175 107, 696 404, 523 478, 223 833, 286 363, "
+  + "545 104, 316 725, 817 600, 614 732, 457 879, 148 300"
+
+fn with_lone_group(scene: fn()) {
+  with_tool(() => {
+    write_file("sky", lone_group.replace(", ", "\n"))
+    expect run_command("index sky -o index").exit_code == 0
+    scene()
+  })
+}
+
+fn gave_up(after: Str) -> CommandResult {
+  CommandResult { exit_code: 1, stdout: "still lost: gave up after {after}\n" }
+}
+
+test "solve answers within its limit, and otherwise only says that it gave up" with scenarios {
+  with_lone_group(() => {
+    for limit in [3, Int.max_value()] {
+      expect solve_in_range("15", lone_group_spots, "--max-lookups {limit}") == CommandResult {
+        stdout: "pointing at ra 126.0000 dec -17.0000 roll 58.0000\n{twelve_stars}",
+      }
+    }
+
+    expect solve_in_range("15", lone_group_spots, "--max-lookups 2 --pairs")
+      == gave_up("2 lookups (12 spots)")
+    expect solve_in_range("12 to 18", lone_group_spots, "--max-lookups 1")
+      == gave_up("1 lookup (12 spots)")
+  })
+}
+
+test "solve only gives up if there's still a group to look up" with scenarios {
+  mirrored = "136 386, 849 107, 328 404, 501 478, 801 833, 738 363, "
+    + "479 104, 708 725, 207 600, 410 732, 567 879, 876 300"
+  specks =
+    "766 411, 676 177, 923 575, 271 825, 584 694, 781 747, 257 276, 908 272, 636 421, 779 925, "
+      + "622 290, 174 190, 526 129, 201 468, 385 645, 402 886, 313 354, 261 550, 735 516, 256 918"
+  with_lone_group(() => {
+    expect solve_in_range("15", mirrored, "--max-lookups 495") == CommandResult {
+      exit_code: 1,
+      stdout: "still lost: too few stars confirm any orientation (12 spots, 495 lookups)\n",
+    }
+
+    expect solve_in_range("15", mirrored, "--max-lookups 494") == gave_up("494 lookups (12 spots)")
+    expect solve_in_range("12 to 18", specks, "--max-lookups 1000")
+      == gave_up("1,000 lookups (20 spots)")
+    expect solve_in_range("15", "5 5", "--max-lookups 1") == solve_in_range("15", "5 5")
+  })
+}
+
+test "a limit that isn't a whole number from 1 up is refused, by the option's name" with scenarios {
+  limit = each("0", "-1", "1.5", "1e3", "ten", "")
+  with_lone_group(() => {
+    result = solve_in_range("15", lone_group_spots, "--max-lookups {limit}")
+    expect result.exit_code == 2 and result.stdout == "" and result.stderr.contains("--max-lookups")
   })
 }
