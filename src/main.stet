@@ -58,13 +58,14 @@ data SolveOptions {
 }
 
 data TrialsOptions {
-  count: Size = 1000,       // how many glimpses, each in a random orientation
-  fov: FieldOfView = 15.0,  // the field of view, in degrees
-  fov_range: FieldRange?,   // tell the solver only this range for it, such as 14:16
-  jitter: Jitter = 0.5,     // the standard deviation of a star's position, in pixels
-  missing: Chance = 0.1,    // the chance that a star isn't seen
-  specks: SpeckCount = 5,   // how many false spots to add
-  seed: Int = 1,            // the same seed gives the same glimpses
+  count: Size = 1000,         // how many glimpses, each in a random orientation
+  fov: FieldOfView = 15.0,    // the field of view, in degrees
+  fov_range: FieldRange?,     // tell the solver only this range for it, such as 14:16
+  jitter: Jitter = 0.5,       // the standard deviation of a star's position, in pixels
+  missing: Chance = 0.1,      // the chance that a star isn't seen
+  specks: SpeckCount = 5,     // how many false spots to add
+  seed: Int = 1,              // the same seed gives the same glimpses
+  max_lookups: LookupLimit?,  // give up on a trial after N lookups
 }
 
 type Turn = F64 where 0.0 <= it <= 360.0, "has to be from 0 to 360 degrees"
@@ -279,7 +280,12 @@ fn run_trials(sky_file: cli.File, saved: cli.File, options: TrialsOptions) {
     (edit series) => series.next_batch(stars),
     :any_order,
     Scorecard.new(),
-    (take batch) => score(Navigator.new(sky, stars, index.header), index, batch),
+    (take batch) => score(
+      Navigator.new(sky, stars, index.header),
+      index,
+      batch,
+      options.max_lookups,
+    ),
     (edit total, take part) => total.merge(part),
   )
 
@@ -287,11 +293,16 @@ fn run_trials(sky_file: cli.File, saved: cli.File, options: TrialsOptions) {
   io.write_stdout(scorecard.report(has_range: options.fov_range is not none))
 }
 
-fn score(take navigator: Navigator, index: Index, batch: [Trial]) -> Scorecard {
+fn score(
+  take navigator: Navigator,
+  index: Index,
+  batch: [Trial],
+  limit: LookupLimit?,
+) -> Scorecard {
   var scorecard = Scorecard.new()
   for trial in batch {
     start = Clock.monotonic()
-    solution = navigator.solve(trial.view, index)
+    solution = navigator.solve(trial.view, index, limit)
     scorecard.add(solution, trial, Clock.monotonic() - start)
   }
 

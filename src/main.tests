@@ -417,6 +417,7 @@ test "a craft is never called lost on an index that has even one pattern out of 
     ("solve sky index specks", 1),
     ("solve sky index specks --max-lookups 1", 1),
     ("trials sky index --count 2 --fov 90 --missing 1 --specks 30", 0),
+    ("trials sky index --count 2 --fov 90 --missing 1 --specks 30 --max-lookups 1", 0),
   )
 
   with_glimpse(() => {
@@ -826,7 +827,48 @@ test "solve only gives up if there's still a group to look up" with scenarios {
 test "a limit that isn't a whole number from 1 up is refused, by the option's name" with scenarios {
   limit = each("0", "-1", "1.5", "1e3", "ten", "")
   with_lone_group(() => {
-    result = solve_in_range("15", lone_group_spots, "--max-lookups {limit}")
-    expect result.exit_code == 2 and result.stdout == "" and result.stderr.contains("--max-lookups")
+    for result in [
+      solve_in_range("15", lone_group_spots, "--max-lookups {limit}"),
+      run_command("trials sky index --max-lookups {limit}"),
+    ] {
+      expect result.exit_code == 2 and result.stdout == ""
+      expect result.stderr.contains("--max-lookups")
+    }
+  })
+}
+
+// Each trial is solved here with no limit, and then cut short by the rule in README.md.
+test "in trials, the limit is for each one" with scenarios {
+  (limit, do_some_give_up) = each((5, true), (100_000, false))
+  (range, option) = each((none, ""), (FieldRange.parse("60", "110"), "--fov-range 60:110"))
+  with_glimpse(() => {
+    sky = Sky.parse(sky_text(150, 1))
+    (stars, index) = (Grid.new(sky.stars), Index.build(sky, 5))
+    var navigator = Navigator.new(sky, stars, index.header)
+    camera = Camera { field_of_view: 90.0, jitter: 0.5 }
+    var rng = random.new(1), scorecard = Scorecard.new(), cut_short = 0
+    for _ in 0..100 {
+      truth = Orientation.tumbled(edit rng)
+      view = Glimpse.simulate(
+        sky.stars,
+        truth,
+        camera,
+        Faults { missing: 0.1, specks: 5 },
+        edit rng,
+      ).stated_as(range)
+      var solution = navigator.solve(view, index)
+      if solution.lookups > limit {
+        solution = Solution { verdict: :gave_up, lookups: limit }
+        cut_short += 1
+      }
+
+      scorecard.add(solution, Trial { truth, camera, view }, 0ms)
+    }
+
+    result = run_command("trials sky index --count 100 --fov 90 --max-lookups {limit} {option}")
+    expect result.exit_code == 0 and cut_short < 100 and (cut_short > 0) == do_some_give_up
+    expect result.stdout.contains("\ngave up: {cut_short}\n") == do_some_give_up
+    expect result.stdout.cut_text("solve time").0
+      == scorecard.report(has_range: range is not none).cut_text("solve time").0
   })
 }

@@ -42,6 +42,9 @@ pub type Scorecard {
   wrong: Size = 0,
   pub readonly may_have_missed: Bool = false,
 
+  // How many of the lost trials reached their limit.
+  gave_up: Size = 0,
+
   // How many of the solved trials, and of the wrong ones, have an uncertain roll.
   uncertain_solved: Size = 0,
   uncertain_wrong: Size = 0,
@@ -65,7 +68,11 @@ pub fn Scorecard.add(edit self, solution: Solution, trial: Trial, time: Duration
   @milliseconds.push(1000.0 * time.float_seconds())
   @may_have_missed |= solution.may_have_missed()
   match solution.verdict {
-    :too_few_stars | :ambiguous(_, _) | :gave_up => @lost += 1
+    :too_few_stars | :ambiguous(_, _) => @lost += 1
+    :gave_up => {
+      @lost += 1
+      @gave_up += 1
+    }
     :found(fix) if is_wrong(fix, truth, camera) => {
       @wrong += 1
       @uncertain_wrong += Int(roll.is_uncertain(fix, view))
@@ -86,6 +93,7 @@ pub fn Scorecard.add(edit self, solution: Solution, trial: Trial, time: Duration
 pub fn Scorecard.merge(edit self, other: Scorecard) {
   @lost += other.lost
   @wrong += other.wrong
+  @gave_up += other.gave_up
   @may_have_missed |= other.may_have_missed
   @uncertain_solved += other.uncertain_solved
   @uncertain_wrong += other.uncertain_wrong
@@ -121,6 +129,7 @@ pub fn Scorecard.report(self, has_range: Bool = false) -> Text {
   solved = @total_errors.size.with_commas()
   "{trials}: {solved} solved, {@lost.with_commas()} still lost, {@wrong.with_commas()} wrong\n"
     + @uncertain_line()
+    + @gave_up_line()
     + row("", ["median", "95%", "worst"])
     + spread_row("pointing error (arcsec)", @pointing_errors, places: 1)
     + spread_row("error with roll (arcsec)", @total_errors, places: 1)
@@ -134,6 +143,10 @@ fn Scorecard.uncertain_line(self) -> Text {
   (solved, wrong) = (@uncertain_solved, @uncertain_wrong)
   if solved + wrong == 0 { return "" }
   "uncertain roll: {solved.with_commas()} solved, {wrong.with_commas()} wrong\n"
+}
+
+fn Scorecard.gave_up_line(self) -> Text {
+  if @gave_up == 0 { "" } else { "gave up: {@gave_up.with_commas()}\n" }
 }
 
 type End = lowest | highest

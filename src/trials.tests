@@ -97,6 +97,30 @@ test "an uncertain roll gets a second line, whether it's solved or wrong" {
     """)
 }
 
+test "trials that give up are still lost, and are counted just above the heading" {
+  var card = Scorecard.new(), other = Scorecard.new()
+  trial = trial_of(pointed(0.0, 0.0), 5.0)
+  card.add(solved(), trial, 1ms)
+  card.add(Solution { verdict: :too_few_stars, lookups: 4 }, trial, 1ms)
+  for _ in 0..1000 {
+    other.add(Solution { verdict: :gave_up, lookups: 7 }, trial, 1ms)
+  }
+
+  card.merge(other)
+  expect card.report() == """
+    1,002 trials: 1 solved, 1,001 still lost, 0 wrong
+    uncertain roll: 1 solved, 0 wrong
+    gave up: 1,000
+                                median       95%     worst
+    pointing error (arcsec)        0.0       0.0       0.0
+    error with roll (arcsec)       0.0       0.0       0.0
+    confirming stars                10        10        10
+    lookups                          7         7         7
+    solve time (ms)               1.00      1.00      1.00
+
+    """
+}
+
 test "a row ranks its values from the best" {
   values = List.filled_by(200, i => F64((i * 7) % 200 + 1))
   expect spread_row("", values, 0).words().list() == ["100", "190", "200"]
