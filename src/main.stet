@@ -11,7 +11,7 @@ import ./grid { Grid }
 import ./index { Draft, Index, Refusal, is_intact }
 import ./index_file { SavedIndex }
 import ./lines
-import ./navigator { LookupLimit, Navigator, Poll, Solution, is_borne_out }
+import ./navigator { LookupLimit, Navigator, Poll, Solution, is_borne_out, keeps_to }
 import ./orientation { Angles, Orientation }
 import ./quads { NeighborCount }
 import ./roll
@@ -134,6 +134,8 @@ fn solve(
     }
   }
 
+  claim before solution_text(solution, _, _) { keeps_to(solution, options.max_lookups) }
+
   // No answer is given until every byte of the index has passed a checksum.
   claim before io.write_stdout(_) {
     every contents: List<u8> {
@@ -168,7 +170,9 @@ fn solve_saved(
   sky: Sky,
 ) -> Solution {
   proved require identical(navigator.stars(), sky.stars[..])
-  claim if succeeds { is_borne_out(result.verdict, view, sky.stars) }
+  claim if succeeds {
+    is_borne_out(result.verdict, view, sky.stars) and keeps_to(result, limit)
+  }
 
   claim index.file.name == old index.file.name
   claim every contents: List<u8> {
@@ -200,6 +204,7 @@ fn poll_saved(
   claim identical(navigator.stars(), (old navigator).stars())
   claim if succeeds and result is some(solution) {
     is_borne_out(solution.verdict, old poll.seen.glimpse, navigator.stars())
+      and keeps_to(solution, old poll.limit)
   }
 
   claim index.file.name == old index.file.name
@@ -299,6 +304,8 @@ fn score(
   batch: [Trial],
   limit: LookupLimit?,
 ) -> Scorecard {
+  claim before Scorecard.add(_, solution, _, _) { keeps_to(solution, limit) }
+
   var scorecard = Scorecard.new()
   for trial in batch {
     start = Clock.monotonic()

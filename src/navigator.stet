@@ -97,6 +97,12 @@ pub spec fn moves_a_spot(other: Fix, fix: Fix, glimpse: Glimpse) -> Bool {
   }
 }
 
+// It tells of no more lookups than the limit, and only gives up at exactly that many.
+pub spec fn keeps_to(solution: Solution, limit: LookupLimit?) -> Bool {
+  most = limit else return solution.verdict is not :gave_up
+  if solution.verdict is :gave_up { solution.lookups == most } else { solution.lookups <= most }
+}
+
 pub spec fn Navigator.stars(self) -> [Direction] { @checker.stars.points }
 
 pub fn Navigator.solve(
@@ -107,6 +113,7 @@ pub fn Navigator.solve(
 ) -> Solution {
   require index.header.sky_fingerprint == @header.sky_fingerprint
   claim is_borne_out(result.verdict, glimpse, @stars())
+  claim keeps_to(result, limit)
   claim identical(@stars(), (old self).stars())
 
   var poll = @open_poll(glimpse, min_batch, limit)
@@ -124,12 +131,20 @@ pub type Poll {
   // This is none if too few spots could match for there to be any use in searching.
   survey: Survey?,
   batch: Size,
-  limit: LookupLimit?,
+  pub readonly limit: LookupLimit?,
   // How many quads came before the survey's latest batch.
   lookups: Size = 0,
   // Whether the limit was reached with quads still to come.
   is_cut_short: Bool = false,
   ballots: Map<[Int; 3], Ballot> = Map(),
+}
+  // All of its batches together are within the limit.
+  claim if @limit is some(most) { @lookups + @quads().size <= most }
+  claim if @is_cut_short { @limit is some(most) and @lookups == most }
+
+spec fn Poll.quads(self) -> [Quad] {
+  survey = @survey else return []
+  survey.quads
 }
 
 // The size of the first batch makes no difference to the solution.
@@ -139,7 +154,7 @@ pub fn Navigator.open_poll(
   first_batch: Size,
   limit: LookupLimit? = none,
 ) -> Poll {
-  claim identical(result.seen.glimpse.value, glimpse)
+  claim identical(result.seen.glimpse.value, glimpse) and result.limit == limit
 
   seen = Projection.new(glimpse)
   (spots, radius) = (seen.spots[..], seen.radius)
@@ -155,11 +170,15 @@ pub fn Navigator.open_poll(
 
 // Returns false if there are no more quads to look up, or the limit allows no more.
 pub fn Poll.next_batch(edit self) -> Bool {
+  // No quad goes uncounted.
+  claim @lookups == old @lookups + (old self).quads().size
+  claim @limit == old @limit and identical(@seen, old @seen)
+
   edit survey = @survey else return false
   @lookups += survey.quads.size
-  count = if @limit is some(limit) { min(@batch, limit - @lookups) } else { @batch }
-  @is_cut_short = count == 0 and survey.has_more()
-  survey.next_batch(count)
+  limit = @limit else return survey.next_batch(@batch)
+  @is_cut_short = @lookups == limit and survey.has_more()
+  survey.next_batch(min(@batch, limit - @lookups))
 }
 
 pub fn Poll.windows(self) -> [Window] { (@survey else return []).windows }
@@ -169,6 +188,13 @@ pub fn Navigator.vote(edit self, edit poll: Poll, candidates: [Candidate]) -> So
   claim identical(@stars(), (old self).stars())
   claim identical(poll.seen, old poll.seen)
   claim if result is some(solution) { is_borne_out(solution.verdict, poll.seen.glimpse, @stars()) }
+
+  claim poll.limit == old poll.limit and poll.lookups == old poll.lookups
+  claim poll.quads() == (old poll).quads()
+  claim if result is some(solution) { keeps_to(solution, poll.limit) }
+
+  // Votes only come from the batch's quads, whatever the candidates are.
+  claim before Scene.matches(_, quad, _) { (old poll).quads().has(quad) }
 
   // No answer skips the search for a rival.
   claim if result is some(solution) { was_followed(solution.verdict) }
@@ -217,6 +243,8 @@ pub fn Navigator.close(edit self, poll: Poll) -> Solution {
   claim identical(@stars(), (old self).stars())
   claim is_borne_out(result.verdict, poll.seen.glimpse, @stars())
   claim result.verdict is :too_few_stars | :gave_up or was_followed(result.verdict)
+  claim keeps_to(result, poll.limit)
+  claim if result.verdict is :gave_up { Navigator.follow never called }
 
   if poll.is_cut_short { return Solution { verdict: :gave_up, lookups: poll.lookups } }
 
@@ -263,6 +291,7 @@ fn Navigator.follow(
 ) -> Verdict? {
   claim identical(@stars(), (old self).stars())
   claim if result is some(verdict) { is_borne_out(verdict, seen.glimpse, @stars()) }
+  claim result is not some(:gave_up)
 
   // An answer only stands if every other way was checked, and none of them gave a rival.
   claim if result is some(:found(answer)) {

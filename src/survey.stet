@@ -33,6 +33,8 @@ pub fn Survey.new(
   clustered: [Size] = [],
   take sweeper: Sweeper? = none,
 ) -> Survey {
+  claim result.quads.is_empty()
+
   // A spot near the edge has neighbors that are out of view, so start in the middle, where x is
   // highest. Clusters come last.
   var ranks = spots.map(spot => -spot.x)
@@ -53,6 +55,8 @@ pub fn Survey.new(
 
 // Replaces the batch with the next `count` quads, or all that are left. Returns false if none were.
 pub fn Survey.next_batch(edit self, count: Size) -> Bool {
+  claim @quads.size <= count
+
   @quads.clear()
   @windows.clear()
   while @quads.size < count and @has_more() {
