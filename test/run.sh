@@ -72,6 +72,23 @@ for seed in 1 2 3 4 5 6 7 8 9 10; do
   expect_text out "still lost: too few stars"
 done
 
+# A limit gives up soon on a view that would take half a minute to be called lost.
+expect_exit 0 glimpse other.txt --fov 60 --fov-range 45:90 -o hopeless.txt
+started=$(date +%s)
+expect_exit 1 solve sky.txt sky.idx hopeless.txt --max-lookups 500
+expect_text out "still lost: gave up after 500 lookups (732 spots)"
+[ $(($(date +%s) - started)) -le 2 ] || fail "giving up took over 2 seconds"
+
+# These are the counts in README.md.
+expect_exit 0 trials sky.txt sky.idx --max-lookups 10
+expect_text out "1,000 trials: 828 solved, 172 still lost, 0 wrong"
+expect_text out "gave up: 172"
+expect_exit 0 trials sky.txt sky.idx --max-lookups 100
+expect_text out "1,000 trials: 921 solved, 79 still lost, 0 wrong"
+expect_text out "gave up: 79"
+expect_exit 0 trials sky.txt sky.idx --max-lookups 1000
+expect_text out "1,000 trials: 1,000 solved"
+
 # Another ring of stars gets no orientation, though it's so dense that any turn along it hits most of them.
 for seed in 1 2; do
   "$PROGRAM" sky --stars 1200 --seed $seed | awk '!/^#/ { print $1, 80 }' > ring$seed.txt
