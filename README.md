@@ -69,6 +69,29 @@ In `glimpse` and `trials`, `--fov` is still the truth, and the solver is told on
 
 So a range costs about 2% or less in the errors of pointing and roll, and that's also so with only 14 stars in view. The field of view is typically out by 6 arcseconds, which moves a corner of the view by a twelfth of a pixel.
 
+## Giving up early
+A fresh glimpse can be worth more than a long search. `solve` and `trials` take `--max-lookups N`, where N is a whole number, at least 1. A solve that needs N lookups or fewer gives just what it would without the limit. Any other stops after its Nth, with no last check of the leading orientations.
+
+    ./starnav sky --seed 2 -o other.txt
+    ./starnav glimpse other.txt --fov 60 --fov-range 45:90 -o hopeless.txt
+    ./starnav solve sky.txt sky.idx hopeless.txt --max-lookups 500
+
+That exits with 1, and prints only this, even with `--pairs`:
+
+    still lost: gave up after 500 lookups (732 spots)
+
+It takes 0.09 s from start to finish. Without the limit, that view takes 79,905 lookups and about half a minute.
+
+In `trials`, the limit is for each trial. One that gives up counts as still lost, with N lookups. If any do, a line such as `gave up: 172` comes just above the table's heading. Of the default 1,000 trials, none is wrong with any of these limits:
+
+| `--max-lookups` | Solved | Gave up |
+|-|-|-|
+| 10 | 828 | 172 |
+| 100 | 921 | 79 |
+| 1,000 | 1,000 | 0 |
+
+The limit is on lookups, and not on time. A pattern that's out of place could be why a solve ran out of them, so the whole index is still checked against the sky before you're told that it gave up. With a million stars, giving up therefore takes about 3 s, however low the limit.
+
 ## How it works
 1. **Patterns** (src/quads.stet, src/shape.stet). Each star is grouped with every three of its 11 nearest neighbors. A group's shape is its five shorter distances divided by its longest.
 2. **Buckets** (src/sketch.stet, src/shards.stet). Each ratio is quantised to 24 cells of 8 steps. The five cells are hashed to a bucket, and the group's size moves it along from there. A lookup probes every cell and size that the camera's jitter could have moved the group into. A bucket only holds each pattern's steps and a number that leads to its stars, so the exact shape is worked out for the few that are close.
@@ -139,14 +162,20 @@ slow/study.sh times a study of the first two skies.
 - An orientation is only reported after every other way that was listed for its four spots has been checked, and none gave a rival. Listing those ways, and that the check confirms each that it should, are only tested.
 - That doesn't prove that an orientation is found, or that it's the true one. Both are only tested.
 
+**Limits.**
+- With a limit of N, the batches of one search hold at most N groups of spots in all, and only a batch's groups are matched for votes.
+- No solution that `solve` prints or `trials` scores has more than N lookups. One that gives up has exactly N, and got no last check. None gives up without a limit. Printing the counts is only tested.
+- That a limit never changes an answer, and that a solve only gives up if it needed more than N, are only tested.
+
 ## What's checked as it runs
 Anyone can put a checksum right, and checking that every pattern is in its place takes as long as indexing. So there are two checks, which are tested and not proved.
 - Whenever an index is read, two to eight patterns of each shard are worked out again from the sky. That refuses one whose patterns have been moved wholesale.
-- Before `solve` or `trials` calls a craft lost for too few stars after any lookup, the whole index is compared with the one that the sky gives. With a million stars, that takes 1.7 GB of memory. An index with a few patterns out of place can still give a fix, which is confirmed against the sky itself, but a rival that's among those patterns is missed.
+- Before `solve` or `trials` calls a craft lost for too few stars after any lookup, or says that it gave up, the whole index is compared with the one that the sky gives. With a million stars, that takes 1.7 GB of memory. An index with a few patterns out of place can still give a fix, which is confirmed against the sky itself, but a rival that's among those patterns is missed.
 
 ## What's only tested
 - That the solver's answers are, to the last bit, those of the plain version in src/plain_index.tests and src/plain_solver.tests, even in skies whose stars tie, coincide or crowd together. With a range, they're compared in random skies, and may differ in their last bits.
 - That glimpses do get solved, accurately and quickly, even with a cluster among their stars, and that specks, a mirror image or another sky leave the craft lost. Another sky is also tried with its stars in belts and clusters, and all of that with a range as wide as it can be.
+- That a solve with a limit gives exactly what it gives without one, or else gives up. That's tried with limits just under, at and over the lookups that it needs, with and without a range.
 - That the warning about roll comes exactly when its rule says, and that `trials` counts it.
 - That shapes survive rotation, and that reading a sky, the groups and the searches for neighbors agree with plain versions.
 - That a whole saved index reads back, that one in the earlier format does too, and that different skies get different fingerprints.
