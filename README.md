@@ -141,31 +141,31 @@ A range takes longer, since a group then matches patterns of many sizes. These a
 slow/study.sh times a study of the first two skies.
 
 ## What's proved
-**Lookups.** A *sketch* is a pattern's quantised ratios and size, and a *window* is the range of sketches that a lookup asks for.
-- A lookup returns every stored pattern whose sketch is in the window, with that pattern's own stars. That holds in a loaded index, and while `solve` reads the file. "Stored" means in the bucket that its sketch leads to.
-- The proof stops at the window. That a pattern within tolerance has its sketch in the window is floating-point work, and only tested. The tests go to each edge of a window, with patterns that are a hair from the next step of a ratio or of size.
-- Of a window's candidates that fit over the spots, each that's within tolerance is chosen to vote, once, and no other is. Working out shapes and the tolerance, laying them over the spots and counting the votes are only tested.
-- With a range, a group has several windows, and its candidates are cut down to exactly one for each pattern. That those windows hold every pattern that's within tolerance anywhere in the range, and that just those patterns vote, is only tested, against full scans. The search allows a ten-millionth for rounding, so a pattern that's out by about that much may vote.
+**Answers.** These are about the sky and glimpse as `solve` read them. Reading them, the geometry and printing the answer are only tested.
+- `solve` only reports an orientation that puts at least 8 different stars each within the match radius of its own spot. That radius is 3.5 times the stated jitter, plus 0.2 pixels. The rule is checked on every solve.
+- With a range, that holds at the answer's field of view, which is in the range. That the printed number is in the range too is checked on every call. That it's the best fit is only tested.
+- `solve` only says that more than one fits when it has two such orientations, and the second puts one of the first's confirming spots more than two match radii from where the first does.
+- An orientation is only reported after each possible rival that was listed has been checked and ruled out. Listing them, and that the check recognizes a real one, are only tested.
 
-**Building.**
-- A batch keeps every pattern that it's given, and an index holds every pattern of its batches, in the right shard and bucket. Choosing the patterns and sketching them are only tested.
-- Every section that's built passes the check that's made when it's read, and a header reads back as itself. Writing them out in order, and passing the sample below, are only tested. That neighbors are stars of the sky is checked on every build.
+None of that proves that an orientation is found, or that it's the true one. Eight stars can line up by luck, and the higher bar that guards against that is only tested. It's known to fail in a sky that's written in whole or half degrees, where even a view of another such sky can get an answer (see REVIEWS.md).
 
-**Accepting an index.** The claims about a file suppose that nothing changes it while it's read.
-- `solve` and `trials` print no answer until every byte of the index is under a checksum that's right. Changing any one byte of a header or a section makes its checksum wrong.
-- An index is only opened if it has the sky's fingerprint and number of stars, and an accepted one names only stars in that sky.
-
-**Fixes.**
-- `solve` only reports an orientation with at least 8 different stars of the sky that it read, each paired with its own spot, which that orientation puts within the match radius of it. The claim spells out that radius by itself. The rule is checked on every solve. The geometry that it uses, the printing of the answer and the higher bar for crowded views are only tested.
-- With a range, that holds at the answer's field of view and with its match radius, and that field of view is in the range. That the printed number is in the range too is checked on every call. That it's the best fit is only tested.
-- `solve` only says that more than one fits when it has two such orientations, and the second puts one of the first's confirming spots more than two match radii from where the first does. Each goes by its own field of view, and the radii are the first's.
-- An orientation is only reported after every other way that was listed for its four spots has been checked, and none gave a rival. Listing those ways, and that the check confirms each that it should, are only tested.
-- That doesn't prove that an orientation is found, or that it's the true one. Both are only tested.
-
-**Limits.**
-- With a limit of N, the batches of one search hold at most N groups of spots in all, and only a batch's groups are matched for votes.
-- No solution that `solve` prints or `trials` scores has more than N lookups. One that gives up has exactly N, and got no last check. None gives up without a limit. Printing the counts is only tested.
+**`--max-lookups N`.**
+- A search takes votes from at most N groups of spots.
+- No result of `solve` or of a trial counts more than N lookups. One that gives up counts exactly N, and got no last check. None gives up without a limit. Printing the counts is only tested.
 - That a limit never changes an answer, and that a solve only gives up if it needed more than N, are only tested.
+
+**Lookups.** The index files each pattern by its rounded ratios and size, and a lookup asks for all those between two bounds.
+- A lookup returns every correctly filed pattern that's between its bounds, with that pattern's own stars. That holds in a loaded index, and while `solve` reads the file. That the bounds are wide enough for every pattern within tolerance is only tested, right up to their edges.
+- Without a range, of the returned patterns that fit over the spots, each that's within tolerance is chosen to vote, once, and no other is. Working out shapes and the tolerance, laying patterns over the spots and counting the votes are only tested.
+- With a range, a group of spots may return a pattern several times, and exactly one copy is kept. That just the patterns within tolerance somewhere in the range then vote is only tested, against full scans. The search allows a ten-millionth for rounding, so a pattern that's out by about that much may vote.
+
+**Building an index.**
+- Every pattern that's chosen is correctly filed. Choosing the patterns, and working out their ratios and sizes, are only tested.
+- The header and each section that's built pass the checks of their checksum and layout that are made when they're read. Writing them out in order, and passing the sample below, are only tested. That neighbors are stars of the sky is checked on every build.
+
+**Accepting an index.** These suppose that nothing changes the file while it's read.
+- `solve` and `trials` print no answer until every byte of the index is under a checksum that's right. Changing any one byte of the header or a section makes its checksum wrong.
+- An index is only accepted if it has the sky's fingerprint, which is a hash of the stars' positions, and it then names only stars in that sky.
 
 ## What's checked as it runs
 Anyone can put a checksum right, and checking that every pattern is in its place takes as long as indexing. So there are two checks, which are tested and not proved.
