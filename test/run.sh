@@ -99,6 +99,32 @@ for range in "" "--fov-range 10:20"; do
   expect_text out "still lost: too few stars"
 done
 
+# Nor does another sky that's in whole degrees, though any turn by whole degrees hits a fifth of it.
+for seed in 1 2; do
+  "$PROGRAM" sky --seed $seed | awk '!/^#/ { printf "%.0f %.0f\n", $1, $2 }' > whole$seed.txt
+done
+expect_exit 0 index whole1.txt -o whole.idx
+tr , '\n' > view.txt << END
+fov 15,jitter 0.5
+897.045 939.179,974.241 263.175,410.005 914.949,580.541 215.527,1015.633 210.982
+177.965 504.219,747.257 910.819,406.705 337.395,57.131 585.290,937.932 648.564
+396.843 10.700,1.132 545.356,757.356 97.147,264.449 648.741,894.446 31.345
+635.012 831.042,476.445 472.150,784.767 858.974,672.783 1018.094,216.123 365.284
+695.064 631.692,475.784 472.130,366.768 40.273,729.159 245.319,213.328 646.207
+173.972 208.543,417.024 92.719,750.314 672.649,225.838 119.601,49.437 244.227
+381.639 485.243,446.869 860.132,169.191 663.775,597.311 886.467,601.898 645.439
+879.347 274.419,281.469 161.275,200.586 269.771,130.393 133.678,281.080 160.561
+823.123 805.462,335.970 201.627,521.849 994.103,526.624 174.830,74.685 91.876
+31.770 981.643,744.707 0.842,811.323 138.289,485.720 228.913,430.750 766.697
+225.225 702.486,287.658 500.396,546.536 605.204
+END
+expect_exit 1 solve whole1.txt whole.idx view.txt
+expect_text out "still lost: too few stars confirm any orientation (53 spots, 5,276 lookups)"
+
+# Its own views are still solved.
+expect_exit 0 trials whole1.txt whole.idx
+awk 'NR == 1 { gsub(",", ""); exit !($3 >= 500 && $8 == 0) }' out || fail "too few are right"
+
 # Takes the number of stars in a cluster and its width in degrees, and looks at another sky's.
 expect_lost_soon() {
   for seed in 1 2; do
