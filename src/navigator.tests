@@ -6,7 +6,7 @@ import ./orientation { Angles }
 import ./quads
 import ./plain_index { PlainIndex }
 import ./plain_solver { Answer, Found }
-import ./samples { Feature, Oddity, odd_sky, random_sky, sky_with, stars_behind }
+import ./samples { Feature, Oddity, Rounding, odd_sky, random_sky, sky_with, stars_behind }
 
 // A small sky and a wide camera see about as many stars at once as the defaults do.
 const wide = Camera { field_of_view: 60.0, jitter: 0.5 }
@@ -135,6 +135,69 @@ test "a belt of stars gives no false fix, whether it's straight, curved, thin or
 test "clusters give no false fix, whatever their size" {
   (count, stars_each) = each((300, 3), (100, 10), (50, 30))
   expect_no_false_fix([:clusters(count, stars_each, each(0.02, 0.1, 0.5))], 0.0)
+}
+
+// Any rounding, on or off the round numbers, and a view of the middle of a sky that has it.
+fn any_rounding(edit rng: random.Rng) -> (Rounding, Orientation, Camera) {
+  (across, up) = [(1.0, 1.0), (0.5, 0.5), (1.0, 0.5), (2.0, 2.0), (0.1, 0.1)][rng.below(5)]
+  offset = [0.0, 0.0, 0.25][rng.below(3)]
+  (right_ascension, declination) = (F64(rng.below(360)) + offset, F64(rng.between(-55, 55)))
+  (
+    Rounding { across, up, right_ascension, declination, chance: 0.05 + 0.25 * rng.float() },
+    Orientation.of(Angles { right_ascension, declination, roll: 360.0 * rng.float() }),
+    Camera { field_of_view: (10.0 + 5.0 * rng.float()) * up, jitter: 0.5 },
+  )
+}
+
+test "where two skies are rounded alike, a view only gets its true orientation in its own" (
+  seed: Int,
+) {
+  set_time_limit(120s)
+  var rng = random.new(seed)
+  (rounding, truth, camera) = any_rounding(edit rng)
+  (craft, other) = (craft_in(rounding.sky(rng.below(1 << 30)), 4), rounding.sky(rng.below(1 << 30)))
+  range = FieldRange { low: 0.8 * camera.field_of_view, high: 1.2 * camera.field_of_view }
+  stated: FieldRange? = if rng.chance(0.25) { range } else { none }
+  view = Glimpse.simulate(other.stars, truth, camera, usual, edit rng)
+  expect craft.solve(view.stated_as(stated)).verdict is not :found(_)
+
+  own = Glimpse.simulate(craft.sky.stars, truth, camera, usual, edit rng)
+  :found(fix) = craft.solve(own.stated_as(stated)).verdict else return
+  expect fix.orientation.angle_to(truth).to_degrees() < 0.5
+}
+
+test "a rounded sky's own views are solved, and another's have too few stars, however crowded" {
+  set_time_limit(120s)
+  (step, chance) = (each(1.0, 0.5), each(0.2, 0.6))
+  rounding = Rounding { across: step, up: step, right_ascension: 0.0, declination: 20.0, chance }
+  (craft, other) = (craft_in(rounding.sky(1), 5), rounding.sky(2))
+  camera = Camera { field_of_view: 15.0 * step, jitter: 0.5 }
+  var rng = random.new(3)
+  for roll in [0.0, 100.0, 200.0] {
+    truth = Orientation.of(Angles { right_ascension: 0.0, declination: 20.0, roll })
+    own = Glimpse.simulate(craft.sky.stars, truth, camera, usual, edit rng)
+    strange = Glimpse.simulate(other.stars, truth, camera, usual, edit rng)
+    expect craft.solve(strange).verdict is :too_few_stars
+    expect craft.solve(own).verdict is :found(fix)
+      and fix.orientation.angle_to(truth).to_degrees() < 0.1
+  }
+}
+
+test "where every point of a lattice has a star, more than one orientation fits" {
+  step = each(0.5, 1.0, 3.0)
+  sky = Rounding {
+    across: step,
+    up: step,
+    right_ascension: 0.0,
+    declination: 0.0,
+    chance: 1.0,
+  }.sky(1)
+
+  var rng = random.new(3)
+  truth = Orientation.of(Angles { right_ascension: 0.2, declination: 0.3, roll: 30.0 })
+  camera = Camera { field_of_view: 6.0 * step, jitter: 0.5 }
+  expect craft_in(sky).solve(Glimpse.simulate(sky.stars, truth, camera, usual, edit rng)).verdict
+    is :ambiguous(_, _)
 }
 
 test "a tight cluster doesn't outweigh the stars around it" {

@@ -128,3 +128,20 @@ pub fn heap_up(layout: Layout, edit shard: [u8]) { shard[..buckets_size(layout) 
 
 // The size of a shard's list of where its buckets start.
 pub fn buckets_size(layout: Layout) -> Int { layout.shard_size(0) - 64 }
+
+// A sky whose angles are rounded to a lattice. Each point in a patch of 30 by 30 has a star with
+// this chance, and some have two. The steps and the patch's middle are in degrees.
+pub data Rounding { across: F64, up: F64, right_ascension: F64, declination: F64, chance: F64 }
+
+pub fn Rounding.sky(self, seed: Int) -> Sky {
+  var rng = random.new(seed), text = ""
+  for i in -15..15 {
+    for j in -15..15 {
+      right_ascension = (@right_ascension + @across * F64(i)).floor_mod(360.0)
+      line = "{right_ascension.to_fixed(2)} {(@declination + @up * F64(j)).to_fixed(2)}\n"
+      if rng.chance(@chance) { text.add(line.repeat(1 + Int(rng.chance(0.1)))) }
+    }
+  }
+
+  Sky.parse(text) catch e { panic("the angles are in range, but {e}") }
+}
