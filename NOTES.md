@@ -6,7 +6,7 @@
 ## Rules that must always hold
 1. A lookup finds every stored pattern that a full scan would find within tolerance, right up to the edge. With a range, that's at any field of view in it, ends included, for wide cameras too. Each votes at most once, and no others vote.
 2. I'm told an orientation only when enough different stars confirm it. Otherwise I'm told that the craft is still lost.
-3. A view of some other sky, or of nothing but specks, never gets an orientation, however wide the range.
+3. A view of some other sky, or of nothing but specks, never gets an orientation, however wide the range, and even when both skies are in whole or half degrees.
 4. A damaged index, or one that was built from another sky, is refused. I'm never told that the craft is lost because a pattern is missing from the index or out of place.
 5. Turning the craft doesn't change how four stars are described.
 6. With ten thousand stars and about a million patterns, indexing takes seconds at most and a typical solve milliseconds, despite jitter, missing stars and false specks.
@@ -21,6 +21,7 @@
 - It takes at least 8 stars to confirm an orientation, and more when the view is so crowded or blurred that 8 could line up by luck.
 - A spot confirms a star if it's within the match radius, which is 3.5 times the glimpse's stated jitter plus 0.2 pixels, as measured at the center of the view.
 - Beyond the four stars of a pattern, there have to be so many that a wrong orientation would hit them less than once in a billion tries. That's an estimate, from how crowded the sky is on average, around the spots, and along any line of stars through them.
+- The rule for a lattice in README.md takes the coarsest steps in right ascension and declination that fit the confirming stars, wherever they start. It doesn't apply if a cell is no larger than a match circle. Spots on one point count once. The chance is never taken as less than that of a star in one cell of an even sky.
 - Stars that are within two match radii of a confirming spot count as one.
 - A spot is in a cluster if the spots within 8 match radii of it number more than 8, plus three times what an even sky would put there. Clustered spots are searched last, and they're only counted or listed if the other spots aren't enough.
 - If no orientation with three votes is confirmed, the 16 with the most votes are checked once every group of spots has been looked up.

@@ -92,11 +92,18 @@ In `trials`, the limit is for each trial. One that gives up counts as still lost
 
 The limit is on lookups, and not on time. A pattern that's out of place could be why a solve ran out of them, so the whole index is still checked against the sky before you're told that it gave up. With a million stars, giving up therefore takes about 3 s, however low the limit.
 
+## Rounded skies
+If a sky is written in whole or half degrees, its stars are on a lattice, and a wrong guess can lay every spot on a point of it. With 10,000 stars in whole degrees, a fifth of those points have a star. So **confirming stars that are all on a lattice have to beat its luck too**. Each spot that lands on a point is taken to hit a star as often as the points around the spots have one, and there have to be more hits than that would give once in a billion tries. At the defaults, that's about 35 of 50 spots. An orientation that falls short is never the answer. If none of its spots lands on an empty point, as in a full grid, it still counts toward "more than one orientation fits".
+
+The rule has limits:
+- It only knows lattices in right ascension and declination, in whole hundredths of a degree, and one confirming star that's off the lattice turns it off. So another sky's view can still get an orientation if both are in thirds of a degree, were turned after rounding, or are only partly rounded.
+- A rounded sky needs more stars in view. The default sky in whole degrees solves every default trial, but only about one in nine with `--fov 8`.
+
 ## How it works
 1. **Patterns** (src/quads.stet, src/shape.stet). Each star is grouped with every three of its 11 nearest neighbors. A group's shape is its five shorter distances divided by its longest.
 2. **Buckets** (src/sketch.stet, src/shards.stet). Each ratio is quantised to 24 cells of 8 steps. The five cells are hashed to a bucket, and the group's size moves it along from there. A lookup probes every cell and size that the camera's jitter could have moved the group into. A bucket only holds each pattern's steps and a number that leads to its stars, so the exact shape is worked out for the few that are close.
 3. **Votes** (src/survey.stet, src/matching.stet, src/navigator.stet). The glimpse's spots are grouped by the same rule. A stored pattern that's within tolerance of four of them, and can be laid over them, votes for an orientation.
-4. **Confirming** (src/confirm.stet). An orientation with three votes is refined by least squares and checked against the spots, leaving out those in tight clusters (src/clusters.stet) unless they're needed. It takes at least 8 stars, and more where that many could line up by luck.
+4. **Confirming** (src/confirm.stet). An orientation with three votes is refined by least squares and checked against the spots, leaving out those in tight clusters (src/clusters.stet) unless they're needed. It takes at least 8 stars, and more where that many could line up by luck, as on a lattice (src/lattice.stet).
 5. **Rivals** (src/navigator.stet). The four spots that led to the answer are laid over every pattern that matched them, every way round. If one of those is confirmed too, and puts one of the answer's confirming spots more than two match radii from where the answer does, the craft is still lost.
 
 With a range, a group's size is unknown, and in a wide camera its shape changes too. So the range is cut into parts in which the shape hardly changes, and each part is probed (src/sweep.stet). For each pattern that turns up, what's left of the range is halved until the pattern matches or is ruled out. Refining then fits the field of view along with the orientation (src/projection.stet).
@@ -147,7 +154,7 @@ slow/study.sh times a study of the first two skies.
 - `solve` only says that more than one fits when it has two such orientations, and the second puts one of the first's confirming spots more than two match radii from where the first does.
 - An orientation is only reported after each possible rival that was listed has been checked and ruled out. Listing them, and that the check recognizes a real one, are only tested.
 
-None of that proves that an orientation is found, or that it's the true one. Eight stars can line up by luck, and the higher bar that guards against that is only tested. It's known to fail in a sky that's written in whole or half degrees, where even a view of another such sky can get an answer (see REVIEWS.md).
+None of that proves that an orientation is found, or that it's the true one. Eight stars can line up by luck, and the higher bar that guards against that is only tested. So is the rule for rounded skies, though an orientation that it has marked as falling short is proved never to be the answer.
 
 **`--max-lookups N`.**
 - A search takes votes from at most N groups of spots.
@@ -174,7 +181,7 @@ Anyone can put a checksum right, and checking that every pattern is in its place
 
 ## What's only tested
 - That the solver's answers are, to the last bit, those of the plain version in src/plain_index.tests and src/plain_solver.tests, even in skies whose stars tie, coincide or crowd together. With a range, they're compared in random skies, and may differ in their last bits.
-- That glimpses do get solved, accurately and quickly, even with a cluster among their stars, and that specks, a mirror image or another sky leave the craft lost. Another sky is also tried with its stars in belts and clusters, and all of that with a range as wide as it can be.
+- That glimpses do get solved, accurately and quickly, even with a cluster among their stars, and that specks, a mirror image or another sky leave the craft lost. Another sky is also tried with its stars in belts and clusters, and all of that with a range as wide as it can be. Rounded skies are tried with steps from a tenth of a degree to two.
 - That a solve with a limit gives exactly what it gives without one, or else gives up. That's tried with limits just under, at and over the lookups that it needs, with and without a range.
 - That the warning about roll comes exactly when its rule says, and that `trials` counts it.
 - That shapes survive rotation, and that reading a sky, the groups and the searches for neighbors agree with plain versions.

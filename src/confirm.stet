@@ -6,6 +6,7 @@ import ./camera { Camera }
 import ./glimpse { Glimpse }
 import ./grid { Gathered, Grid }
 import ./kd_tree { KdTree, Nearby }
+import ./lattice { Odds }
 import ./orientation { Orientation }
 import ./projection { Pair, Projection }
 import ./sky { Direction, distance }
@@ -33,6 +34,9 @@ pub type Fix {
   pub readonly orientation: Orientation,
   pub readonly camera: Camera,
   pub readonly pairs: List<Pair>,
+  // Whether it could be luck on a lattice, though no spot misses. In a full grid, all fixes are
+  // like that. Such a fix can show that more than one orientation fits, but it's never the answer.
+  pub readonly is_only_a_rival: Bool,
 }
   claim @pairs.size >= 8
 
@@ -145,7 +149,14 @@ pub fn Checker.confirm(
     return none
   }
 
-  Fix { orientation, camera: seen.camera, pairs: tally.pairs }
+  var is_only_a_rival = false
+  if lattice.odds_of(tally.pairs, orientation, seen, chosen, @stars) is some(odds)
+      and not beats_lattice(odds) {
+    if odds.misses > 0 { return none }
+    is_only_a_rival = true
+  }
+
+  Fix { orientation, camera: seen.camera, pairs: tally.pairs, is_only_a_rival }
 }
 
 // A wrong guess that lays a line of spots along a line of stars hits more of them still.
@@ -340,6 +351,22 @@ fn is_enough(stars: Size, lucky_hits: F64) -> Bool {
   // This is the Chernoff bound on the chance of so many hits.
   hits = F64(stars - pattern_stars)
   hits > lucky_hits and hits - lucky_hits + hits * (lucky_hits / hits).ln() < max_luck.ln()
+}
+
+// Whether a wrong guess that lays the spots on a lattice is unlikely enough to hit so many stars.
+fn beats_lattice(odds: Odds) -> Bool {
+  (hits, misses) = (F64(odds.hits - pattern_stars), F64(odds.misses))
+  lucky_hits = (hits + misses) * odds.chance
+  if hits <= lucky_hits { return false }
+
+  // This is the Chernoff bound for a fixed number of tries, since the chance of each isn't small.
+  of_misses = if odds.misses == 0 {
+    0.0
+  } else {
+    misses * (1.0 + (hits - lucky_hits) / misses).ln()
+  }
+
+  hits * (lucky_hits / hits).ln() + of_misses < max_luck.ln()
 }
 
 // Whether a guess is within two standard deviations of luck, on a sample that's large enough to

@@ -130,6 +130,28 @@ fn chance_of_at_least(hits: Int, mean: F64) -> F64 {
   total
 }
 
+// This adds up the binomial distribution's tail, likewise.
+test "on a lattice too, enough stars are too many for luck, and not many more are asked for" {
+  (chance, misses) = (each(0.001, 0.06, 0.22, 0.6), each(0, 1, 5, 40))
+  needed = List
+      .filled_by(400, hits => beats_lattice(Odds { hits: hits + 4, misses, chance }))
+      .find(true)
+    else panic("400 will do")
+  expect chance_of_at_most(misses, needed + misses, 1.0 - chance) < 1e-9
+  fewer = 3 * needed / 4 - 1
+  expect chance_of_at_most(misses, fewer + misses, 1.0 - chance) > 1e-9
+}
+
+fn chance_of_at_most(count: Int, tries: Int, chance: F64) -> F64 {
+  var term = (1.0 - chance).powi(tries), total = 0.0
+  for k in 0..=count {
+    total += term
+    term *= F64(tries - k) / F64(k + 1) * chance / (1.0 - chance)
+  }
+
+  total
+}
+
 // The view is so crowded that a spot which misses its own star hits another one time in ten.
 test "in a crowded view, a guess with the wrong roll is corrected or dropped, and never reported" {
   stars = patch(2500, 8.0, 1)

@@ -70,7 +70,7 @@ pub fn Navigator.new(sky: Sky, stars: Grid, header: Header) -> Navigator {
 // least 8 pairs, so at least 8 different stars confirm any that's reported.
 pub spec fn is_borne_out(verdict: Verdict, glimpse: Glimpse, stars: [Direction]) -> Bool {
   match verdict {
-    :found(fix) => fix.lines_up(glimpse, stars, radius_of(fix))
+    :found(fix) => fix.lines_up(glimpse, stars, radius_of(fix)) and not fix.is_only_a_rival
     :ambiguous(first, rival) => {
       first.lines_up(glimpse, stars, radius_of(first))
         and rival.lines_up(glimpse, stars, radius_of(rival))
@@ -311,7 +311,7 @@ fn Navigator.follow(
     if is_rival(other, fix, seen.glimpse) { return :ambiguous(fix, other) }
   }
 
-  :found(fix)
+  if fix.is_only_a_rival { none } else { :found(fix) }
 }
 
 // A double star gives several matches that all settle on one orientation, and those aren't rivals.

@@ -544,6 +544,15 @@ test "an odd sky is solved just as the plain solver does it" {
   compare_on_odd_sky(each(Oddity.all), each(12, 70), 5, 1)
 }
 
+test "a rounded sky is solved just as the plain solver does it" {
+  set_time_limit(120s)
+  var rng = random.new(each(0..8))
+  (rounding, truth, camera) = any_rounding(edit rng)
+  compare_with_plain(rounding.sky(1), 4, [1, 2].map(seed => {
+    Glimpse.simulate(rounding.sky(seed).stars, truth, camera, usual, edit rng)
+  }))
+}
+
 type FewStars = Int where 0 <= it <= 30
 type FewNeighbors = Int where 3 <= it <= 6
 

@@ -1,5 +1,7 @@
 // The plain solver, which the fast one is compared with. It does one thing at a time, with none of
 // the filters, grids or batches.
+import math
+import vectors { vec3 }
 import ./camera { Camera, FieldOfView }
 import ./glimpse { Glimpse }
 import ./kd_tree { KdTree, Nearby }
@@ -9,7 +11,13 @@ import ./projection { Pair }
 import ./shape { Shape }
 import ./sky { Direction, distance }
 
-pub data Found { orientation: Orientation, field_of_view: FieldOfView, pairs: List<Pair> }
+pub data Found {
+  orientation: Orientation,
+  field_of_view: FieldOfView,
+  pairs: List<Pair>,
+  is_only_a_rival: Bool = false,
+}
+
 pub data Answer { fix: Found?, lookups: Int, has_rival: Bool = false, gave_up: Bool = false }
 
 // `places` says which of the four points is on each of the stars.
@@ -74,17 +82,13 @@ pub fn solve(index: PlainIndex, glimpse: Glimpse, max_lookups: Int? = none) -> A
         ballot.votes += 1
         if ballot.votes < ballot.next_check { continue }
         ballot.next_check *= 2
-        if scene.check(clear, voter) is some(fix) {
-          return scene.answer(fix, voter, index, lookups)
-        }
+        if scene.answer(clear, voter, index, lookups) is some(answer) { return answer }
       }
     }
   }
 
   for ballot in ballots.values().sorted_by(ballot => -ballot.votes).first_items(16) {
-    if scene.check(clear, ballot.latest) is some(fix) {
-      return scene.answer(fix, ballot.latest, index, lookups)
-    }
+    if scene.answer(clear, ballot.latest, index, lookups) is some(answer) { return answer }
   }
 
   Answer { fix: none, lookups }
@@ -127,10 +131,11 @@ fn Scene.choice(self, voter: Voter) -> Orientation {
   scene.refit(voter.found.orientation, voter.pairs()) else voter.found.orientation
 }
 
-fn Scene.answer(self, fix: Found, voter: Voter, index: PlainIndex, lookups: Int) -> Answer {
+fn Scene.answer(self, clear: [Int], voter: Voter, index: PlainIndex, lookups: Int) -> Answer? {
+  fix = try @check(clear, voter)
   own = scene_at(fix.field_of_view, @glimpse, @stars)
   for way in @lookup(voter.spots, index).flat_map(ways => ways) {
-    other = @check(@clear(), way) else continue
+    other = @check(clear, way) else continue
     its = scene_at(other.field_of_view, @glimpse, @stars)
     is_rival = fix.pairs.any(pair => {
       there = other.orientation.to_sky(its.spots[pair.spot])
@@ -140,7 +145,7 @@ fn Scene.answer(self, fix: Found, voter: Voter, index: PlainIndex, lookups: Int)
     if is_rival { return Answer { fix: none, lookups, has_rival: true } }
   }
 
-  Answer { fix, lookups }
+  if fix.is_only_a_rival { none } else { Answer { fix, lookups } }
 }
 
 const pairings: [[Int; 4]; 6] = [
@@ -207,7 +212,9 @@ fn Scene.check_with(take self, chosen: [Int], voter: Voter) -> Found? {
     if earlier.has(pairs) {
       line_luck = min(F64(near_misses) / 4.0 + 2.0, @line_luck(orientation, chosen))
       if not is_enough(pairs.size, max(luck, line_luck)) { return none }
-      return Found { orientation, field_of_view: @field_of_view, pairs }
+      (is_lucky, misses) = @lattice_luck(orientation, chosen, pairs) else (false, 0)
+      if is_lucky and misses > 0 { return none }
+      return Found { orientation, field_of_view: @field_of_view, pairs, is_only_a_rival: is_lucky }
     }
 
     if earlier.size == 50 or is_hopeless(pairs.size, luck) { return none }
@@ -296,6 +303,79 @@ fn Scene.line_luck(self, orientation: Orientation, chosen: [Int]) -> F64 {
   }
 
   luck
+}
+
+// Returns whether the pairs could be luck on their stars' lattice, and how many spots miss on it.
+fn Scene.lattice_luck(
+  self,
+  orientation: Orientation,
+  chosen: [Int],
+  pairs: [Pair],
+) -> (Bool, Int)? {
+  hits = pairs.filter_map(pair => in_hundredths(@stars.points[pair.star]))
+  if hits.size < pairs.size { return none }
+  (x0, y0) = hits[0]
+  across = largest_step(hits.map(((x, _)) => x - x0) + [36_000], 36_000)
+  up = largest_step(hits.map(((_, y)) => y - y0), 18_000)
+  cell = (F64(across) / 100.0).to_radians() * (F64(up) / 100.0).to_radians()
+  if cell <= math.pi * @radius * @radius { return none }
+
+  starred = Set.of(@stars.points.filter_map(in_hundredths))
+  var taken = Set.of(hits)
+  for spot in chosen.filter(spot => not pairs.any(pair => pair.spot == spot)) {
+    place = orientation.to_sky(@spots[spot])
+    (x, y) = hundredths_of(place)
+    point = (
+      (x0 + across * try ((x - F64(x0)) / F64(across)).round().to_int()).floor_mod(36_000),
+      y0 + up * try ((y - F64(y0)) / F64(up)).round().to_int(),
+    )
+
+    if distance(place, direction_at(point)) <= @radius { taken.add(point) }
+  }
+
+  var around = Set<(Int, Int)>()
+  for (x, y) in taken {
+    for i in 0..9 {
+      point = ((x + across * (i % 3 - 1)).floor_mod(36_000), y + up * (i / 3 - 1))
+      if point.1.abs() <= 9000 and not taken.has(point) { around.add(point) }
+    }
+  }
+
+  chance = max(
+    F64(around.intersection(starred).size) / F64(max(around.size, 1)),
+    1.0 - (-F64(@stars.points.size) * cell / (4.0 * math.pi)).exp(),
+  )
+
+  misses = taken.difference(starred).size
+  (k, m) = (F64(pairs.size - 4), F64(misses))
+  share = k / (k + m)
+  bound = (chance / share).pow(k) * ((1.0 - chance) / (1.0 - share)).pow(m)
+  (share <= chance or bound >= 1e-9, misses)
+}
+
+fn largest_step(gaps: [Int], most: Int) -> Int {
+  for step in reverse 1..=most {
+    if gaps.all(gap => gap % step == 0) {
+      return if step == most { 1 } else { step }
+    }
+  }
+
+  1
+}
+
+fn hundredths_of(at: Direction) -> (F64, F64) {
+  (100.0 * at.y.atan2(at.x).to_degrees(), 100.0 * at.z.asin().to_degrees())
+}
+
+fn in_hundredths(star: Direction) -> (Int, Int)? {
+  (x, y) = hundredths_of(star)
+  point = ((try x.round().to_int()).floor_mod(36_000), try y.round().to_int())
+  if distance(star, direction_at(point)) < 1e-11 { point } else { none }
+}
+
+fn direction_at(point: (Int, Int)) -> Direction {
+  (x, y) = ((F64(point.0) / 100.0).to_radians(), (F64(point.1) / 100.0).to_radians())
+  vec3(y.cos() * x.cos(), y.cos() * x.sin(), y.sin())
 }
 
 fn is_enough(stars: Int, luck: F64) -> Bool {
