@@ -41,6 +41,14 @@ test "glimpse tumbles as its seed says" with scenarios {
   })
 }
 
+test "the default tumble isn't aimed at the default sky's first star" with scenarios {
+  with_tool(() => {
+    write_file("sky", "253.051860 2.342517\n")
+    view = Glimpse.parse(run_command("glimpse sky --fov 1 --missing 0 --specks 0").stdout)
+    expect view.spots.is_empty()
+  })
+}
+
 test "an option that's out of range is refused" with scenarios {
   options = each("--fov 0", "--fov 180", "--jitter -1", "--missing 1.5", "--dec 91", "--ra 361")
   with_tool(() => {

@@ -174,6 +174,10 @@ expect_text out "2,000 trials: 2,000 solved"
 expect_text out "lookups                          3       101       307"
 "$PROGRAM" glimpse large.txt --fov 5 | expect_exit 0 solve large.txt large.idx -
 
+# The sky's own seed doesn't flatter a narrow camera. Other seeds solve 133, give or take 11.
+expect_exit 0 trials large.txt large.idx --fov 1.3 --count 4000
+awk 'NR == 1 { exit !(95 <= $3 && $3 <= 170) }' out || fail "the tumbles aren't random"
+
 # An index is refused if it's for another sky, or has one changed byte.
 expect_exit 3 solve other.txt sky.idx glimpse.txt
 expect_text err "different sky"
