@@ -49,6 +49,41 @@ test "the default tumble isn't aimed at the default sky's first star" with scena
   })
 }
 
+// Each of an invented sky's stars is swapped for a group that the narrowest camera could solve. The
+// groups fill a hundred-thousandth of the sphere, so a fair tumble sees none of them. The last gap
+// between the seeds is the one between a seed's streams.
+test "neither glimpse nor trials tumbles onto the stars, whatever the two seeds" with scenarios {
+  (seed, gap) = (each(1, 0, 7, -1, Int.min_value() + 1), each(0, 1, -1, 0x78dd_e6e5_fd29_f054))
+  with_tool(() => {
+    var rng = random.new(5), groups = ""
+    for line in sky_text(30, seed + gap).lines()[1..] {
+      [right_ascension, declination] =
+        line.words().filter_map(word => word.to_float()) else panic("it's a star")
+      spots = List.filled_by(12, _ => Spot { x: 1024.0 * rng.float(), y: 1024.0 * rng.float() })
+      aim = Orientation.of(Angles { right_ascension, declination, roll: 0.0 })
+      groups.add(samples.stars_behind(spots, aim, 0.1))
+    }
+
+    write_file("sky", groups)
+    expect run_command("index sky --neighbors 5 -o index").exit_code == 0
+    options = "--seed {seed} --fov 0.15 --missing 0 --specks 0"
+    expect run_command("trials sky index --count 100 {options}").stdout
+      .starts_with("100 trials: 0 solved, 100 still lost")
+    for aim in ["", "--roll 5"] {
+      expect Glimpse.parse(run_command("glimpse sky {aim} {options}").stdout).spots.is_empty()
+    }
+  })
+}
+
+test "a seed keeps its sky, and its glimpse if all three angles are given" with scenarios {
+  with_tool(() => {
+    expect run_command("sky --stars 1 -o sky").exit_code == 0
+    expect (read_file("sky") else "").ends_with("\n253.051860 2.342517\n")
+    expect run_command("glimpse sky --ra 253 --dec 2 --roll 30 --specks 2 --seed 7").stdout
+      .ends_with("jitter 0.5\n498.571 494.349\n413.395 155.460\n62.210 106.942\n")
+  })
+}
+
 test "an option that's out of range is refused" with scenarios {
   options = each("--fov 0", "--fov 180", "--jitter -1", "--missing 1.5", "--dec 91", "--ra 361")
   with_tool(() => {
