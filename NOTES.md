@@ -16,6 +16,7 @@
 10. The field of view that I'm told is within my range. With it and the orientation, at least 8 different stars each lie within the match radius of their own spot.
 11. With a limit of N lookups, no lookup after the Nth casts a vote, and I'm never told of more than N.
 12. A limit never changes an orientation. Any that I'm told is just the one that I'd be told without it, with the same stars and count of lookups.
+13. A random tumble is unrelated to the sky, whatever their seeds.
 
 ## Other rules
 - It takes at least 8 stars to confirm an orientation, and more when the view is so crowded or blurred that 8 could line up by luck.
@@ -42,5 +43,6 @@
 - An index of version 1 is checked, and its patterns are then worked out again from the sky. New ones are version 2.
 - An index that's both damaged and from another sky is called damaged, and a refused index is reported before a bad glimpse.
 - A sky's fingerprint depends on its stars' positions and order, and not on comments or spacing. But 0, -0 and 360 count as different angles.
+- `glimpse` has the tumble of the first trial with its seed, but not its noise. The noise is the same whether the angles are given or tumbled to.
 - A star that jitter pushes off the sensor isn't seen.
 - The field of view is from 0.1 to 120 degrees, jitter is at most the sensor's width, and a star is grouped with 3 to 32 neighbors. An index holds fewer than 2^32 stars and patterns.

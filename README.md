@@ -14,7 +14,7 @@ That prints:
     pointing at ra 82.9996 dec -5.0005 roll 29.9875
     confirmed by 42 stars (47 spots, 3 lookups)
 
-Leave out the angles for a random tumble. A glimpse of nothing but specks leaves the craft lost:
+Leave out the angles for a random tumble, which has nothing to do with the sky's seed. A glimpse of nothing but specks leaves the craft lost:
 
     ./starnav glimpse sky.txt --missing 1 --specks 60 | ./starnav solve sky.txt sky.idx -
 
@@ -30,11 +30,11 @@ If the confirming stars fix the pointing but not the roll, `solve` still answers
 
     1,000 trials: 1,000 solved, 0 still lost, 0 wrong
                                 median       95%     worst
-    pointing error (arcsec)        4.5       9.4      15.0
-    error with roll (arcsec)      25.6      70.7     141.1
-    confirming stars                49        38        28
-    lookups                          4       122       319
-    solve time (ms)               0.03      0.08      0.15
+    pointing error (arcsec)        4.7       9.5      14.7
+    error with roll (arcsec)      25.1      68.9     125.6
+    confirming stars                48        37        28
+    lookups                          4       125       412
+    solve time (ms)               0.03      0.07      0.16
 
 Answers with an uncertain roll count as solved or wrong like any others. If there are any, a second line says how many, such as `uncertain roll: 87 solved, 16 wrong`.
 
@@ -60,14 +60,14 @@ In `glimpse` and `trials`, `--fov` is still the truth, and the solver is told on
 
     1,000 trials: 1,000 solved, 0 still lost, 0 wrong
                                 median       95%     worst
-    pointing error (arcsec)        4.6       9.5      14.7
-    error with roll (arcsec)      25.9      70.6     141.1
-    fov error (arcsec)             6.3      18.4      28.1
-    confirming stars                49        38        28
-    lookups                          4       121       319
+    pointing error (arcsec)        4.7       9.5      15.7
+    error with roll (arcsec)      25.2      68.9     125.6
+    fov error (arcsec)             6.5      18.7      34.3
+    confirming stars                48        37        28
+    lookups                          4       125       412
     solve time (ms)               0.06      0.27      0.79
 
-So a range costs about 2% or less in the errors of pointing and roll, and that's also so with only 14 stars in view. The field of view is typically out by 6 arcseconds, which moves a corner of the view by a twelfth of a pixel.
+So a range costs about 2% or less in the errors of pointing and roll, and that's also so with only 14 stars in view. The field of view is typically out by 6 or 7 arcseconds, which moves a corner of the view by a twelfth of a pixel.
 
 ## Giving up early
 A fresh glimpse can be worth more than a long search. `solve` and `trials` take `--max-lookups N`, where N is a whole number, at least 1. A solve that needs N lookups or fewer gives just what it would without the limit. Any other stops after its Nth, with no last check of the leading orientations.
@@ -78,16 +78,16 @@ A fresh glimpse can be worth more than a long search. `solve` and `trials` take 
 
 That exits with 1, and prints only this, even with `--pairs`:
 
-    still lost: gave up after 500 lookups (732 spots)
+    still lost: gave up after 500 lookups (707 spots)
 
 It takes 0.09 s from start to finish. Without the limit, that view takes 79,905 lookups and about half a minute.
 
-In `trials`, the limit is for each trial. One that gives up counts as still lost, with N lookups. If any do, a line such as `gave up: 172` comes just above the table's heading. Of the default 1,000 trials, none is wrong with any of these limits:
+In `trials`, the limit is for each trial. One that gives up counts as still lost, with N lookups. If any do, a line such as `gave up: 182` comes just above the table's heading. Of the default 1,000 trials, none is wrong with any of these limits:
 
 | `--max-lookups` | Solved | Gave up |
 |-|-|-|
-| 10 | 828 | 172 |
-| 100 | 921 | 79 |
+| 10 | 818 | 182 |
+| 100 | 929 | 71 |
 | 1,000 | 1,000 | 0 |
 
 The limit is on lookups, and not on time. A pattern that's out of place could be why a solve ran out of them, so the whole index is still checked against the sky before you're told that it gave up. With a million stars, giving up therefore takes about 3 s, however low the limit.

@@ -101,7 +101,7 @@ fn build_index(sky_file: cli.File, options: IndexOptions) {
 
 fn simulate_glimpse(sky_file: cli.File, options: GlimpseOptions) {
   if options.out is some(out) { refuse_to_overwrite(sky_file, out) }
-  var rng = random.new(options.seed)
+  var rng = trials.tumble_rng(options.seed, 0)
   tumbled = Orientation.tumbled(edit rng).angles()
   truth = Angles {
     right_ascension: options.ra else tumbled.right_ascension,
@@ -109,10 +109,14 @@ fn simulate_glimpse(sky_file: cli.File, options: GlimpseOptions) {
     roll: options.roll else tumbled.roll,
   }
 
+  // The noise starts at the seed's fourth number. Moving it would change every aimed glimpse.
+  var noise = random.new(options.seed)
+  for _ in 0..3 { _ = noise.float() }
+
   camera = Camera { field_of_view: options.fov, jitter: options.jitter }
   faults = Faults { missing: options.missing, specks: options.specks }
   sky = read_sky(sky_file)
-  view = Glimpse.simulate(sky.stars, Orientation.of(truth), camera, faults, edit rng)
+  view = Glimpse.simulate(sky.stars, Orientation.of(truth), camera, faults, edit noise)
     .stated_as(options.fov_range)
 
   // The truth is only a comment, so the solver never sees it.
@@ -275,13 +279,7 @@ fn run_trials(sky_file: cli.File, saved: cli.File, options: TrialsOptions) {
   faults = Faults { missing: options.missing, specks: options.specks }
 
   (scorecard, _) = cores.fold_stream(
-    Series {
-      camera,
-      range: options.fov_range,
-      faults,
-      left: options.count,
-      rng: random.new(options.seed),
-    },
+    Series { camera, range: options.fov_range, faults, seed: options.seed, count: options.count },
     (edit series) => series.next_batch(stars),
     :any_order,
     Scorecard.new(),

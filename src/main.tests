@@ -555,8 +555,8 @@ test "trials counts the answers that solve would warn of, if there are any" with
     corners =
       [0.0, 1024.0].flat_map(x => [0.0, 1024.0].map(y => camera.lens().direction_of(Spot { x, y })))
     var solved = 0, wrong = 0
-    rng = random.new(1)
-    for _ in 0..200 {
+    for number in 0..200 {
+      rng = trials.tumble_rng(1, number)
       truth = Orientation.tumbled(edit rng)
       view =
         Glimpse.simulate(sky.stars, truth, camera, Faults { missing: 0.1, specks: 5 }, edit rng)
@@ -584,8 +584,9 @@ test "trials that are shared among cores score what one loop would" with scenari
     (stars, index) = (Grid.new(sky.stars), Index.build(sky, 5))
     var navigator = Navigator.new(sky, stars, index.header)
     camera = Camera { field_of_view: 90.0, jitter: 0.5 }
-    var rng = random.new(1), scorecard = Scorecard.new()
-    for _ in 0..100 {
+    var scorecard = Scorecard.new()
+    for number in 0..100 {
+      var rng = trials.tumble_rng(1, number)
       truth = Orientation.tumbled(edit rng)
       view =
         Glimpse.simulate(sky.stars, truth, camera, Faults { missing: 0.1, specks: 5 }, edit rng)
@@ -889,8 +890,9 @@ test "in trials, the limit is for each one" with scenarios {
     (stars, index) = (Grid.new(sky.stars), Index.build(sky, 5))
     var navigator = Navigator.new(sky, stars, index.header)
     camera = Camera { field_of_view: 90.0, jitter: 0.5 }
-    var rng = random.new(1), scorecard = Scorecard.new(), cut_short = 0
-    for _ in 0..100 {
+    var scorecard = Scorecard.new(), cut_short = 0
+    for number in 0..100 {
+      var rng = trials.tumble_rng(1, number)
       truth = Orientation.tumbled(edit rng)
       view = Glimpse.simulate(
         sky.stars,

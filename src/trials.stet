@@ -1,6 +1,7 @@
 // Measures the navigator over many simulated glimpses, whose true orientations are known.
 
 import random
+import xxh
 import sorted/numbers
 import ./camera { Camera, FieldRange, Spot, sensor_pixels }
 import ./confirm { Fix }
@@ -17,20 +18,33 @@ const batch_spots = 1024
 // `camera` is the true one. The solver only gets the view, which may just have a range.
 pub data Trial { truth: Orientation, camera: Camera, view: Glimpse }
 
-// The trials that are still to come. One generator makes them all, in order, so a seed gives the
-// same ones on any number of cores.
-pub data Series { camera: Camera, range: FieldRange?, faults: Faults, left: Size, rng: random.Rng }
+// The generator for one of a seed's tumbles. A sky's stars come from `random.new(seed)`, and each
+// `random.stream` is that for some other seed, so only a hash keeps tumbles apart from every sky.
+pub fn tumble_rng(seed: Int, number: Size) -> random.Rng {
+  random.new(xxh.xxh64(u64(number).le_bytes(), u64.wrap(seed)))
+}
+
+// The trials of a seed, of which `done` have been made. They're the same on any number of cores.
+pub data Series {
+  camera: Camera,
+  range: FieldRange?,
+  faults: Faults,
+  seed: Int,
+  count: Size,
+  done: Size = 0,
+}
 
 pub fn Series.next_batch(edit self, stars: Grid) -> List<Trial>? {
-  if @left == 0 { return none }
+  if @done == @count { return none }
 
   var batch = List<Trial>(), work = 0
-  while @left > 0 and work < batch_spots {
-    truth = Orientation.tumbled(edit @rng)
+  while @done < @count and work < batch_spots {
+    var rng = tumble_rng(@seed, @done)
+    truth = Orientation.tumbled(edit rng)
     in_view = glimpse.stars_in_view(stars, truth, @camera)
-    view = Glimpse.simulate(in_view, truth, @camera, @faults, edit @rng).stated_as(@range)
+    view = Glimpse.simulate(in_view, truth, @camera, @faults, edit rng).stated_as(@range)
     work += view.spots.size + 1
-    @left -= 1
+    @done += 1
     batch.push(Trial { truth, camera: @camera, view })
   }
 

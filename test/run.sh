@@ -76,16 +76,16 @@ done
 expect_exit 0 glimpse other.txt --fov 60 --fov-range 45:90 -o hopeless.txt
 started=$(date +%s)
 expect_exit 1 solve sky.txt sky.idx hopeless.txt --max-lookups 500
-expect_text out "still lost: gave up after 500 lookups (732 spots)"
+expect_text out "still lost: gave up after 500 lookups (707 spots)"
 [ $(($(date +%s) - started)) -le 2 ] || fail "giving up took over 2 seconds"
 
 # These are the counts in README.md.
 expect_exit 0 trials sky.txt sky.idx --max-lookups 10
-expect_text out "1,000 trials: 828 solved, 172 still lost, 0 wrong"
-expect_text out "gave up: 172"
+expect_text out "1,000 trials: 818 solved, 182 still lost, 0 wrong"
+expect_text out "gave up: 182"
 expect_exit 0 trials sky.txt sky.idx --max-lookups 100
-expect_text out "1,000 trials: 921 solved, 79 still lost, 0 wrong"
-expect_text out "gave up: 79"
+expect_text out "1,000 trials: 929 solved, 71 still lost, 0 wrong"
+expect_text out "gave up: 71"
 expect_exit 0 trials sky.txt sky.idx --max-lookups 1000
 expect_text out "1,000 trials: 1,000 solved"
 
@@ -165,13 +165,13 @@ mv out expected
 cat sky.idx | expect_exit 0 solve sky.txt /dev/stdin glimpse.txt
 cmp out expected || fail "a piped index gave another answer"
 
-# A larger sky is read and indexed on all cores. These are the answers that the plain code gave.
+# A larger sky is read and indexed on all cores. The plain code gave as many patterns.
 expect_exit 0 sky --stars 100000 -o large.txt
 expect_exit 0 index large.txt -o large.idx
 expect_text err "indexed 11,369,221 patterns of 100,000 stars"
 expect_exit 0 trials large.txt large.idx --count 2000 --fov 5
 expect_text out "2,000 trials: 2,000 solved"
-expect_text out "lookups                          3       101       307"
+expect_text out "lookups                          4       134       419"
 "$PROGRAM" glimpse large.txt --fov 5 | expect_exit 0 solve large.txt large.idx -
 
 # The sky's own seed doesn't flatter a narrow camera. Other seeds solve 133, give or take 11.
