@@ -917,3 +917,54 @@ test "in trials, the limit is for each one" with scenarios {
       == scorecard.report(has_range: range is not none).cut_text("solve time").0
   })
 }
+
+// A lone star, and three groups of twelve that were each seen at a little over 15 degrees.
+const three_groups = """
+  253.051860 2.342517
+  62.03992574 23.49733064, 65.97088373 16.81705322, 58.74633790 22.18112567
+  68.99623366 21.54776311, 62.32885585 25.85511669, 59.99099679 23.57476915
+  61.83654628 18.12452502, 65.40099054 24.45039671, 63.06871058 15.96653312
+  65.13109089 20.57312050, 68.17628568 20.38867509, 66.23067911 18.69626601
+  164.23904327 -33.52141506, 151.54800130 -33.01766759, 158.13038318 -28.70458488
+  154.75333034 -35.13916974, 153.89995597 -33.38459059, 160.71657433 -29.17587659
+  159.06102646 -34.01296400, 157.06653636 -30.22948455, 157.70829625 -35.87919602
+  158.49284374 -38.45216871, 161.43085123 -32.96429040, 158.79707035 -30.91648437
+  331.75599225 45.08925266, 334.85325052 46.46682561, 323.08715789 47.47178984
+  332.02104687 42.49887417, 328.46634446 47.25631156, 331.55106932 48.03933080
+  324.07831693 42.13838346, 335.31116719 42.35601840, 329.34921443 45.08353182
+  331.60666811 39.57238684, 335.77586639 41.05985232, 333.36739085 40.12169861
+  """
+
+const field_warning = "field of view is doubtful: the stars fit another one better\n"
+
+test "solve warns of a field of view that's just too far off, and not of one that just isn't"
+    with scenarios {
+  further = "507 303, 580 815, 724 245, 235 668, 395 187, 604 220, 740 583, 302 377, "
+    + "766 748, 472 578, 323 702, 491 722"
+  nearer = "787 286, 194 696, 673 755, 281 482, 299 609, 785 645, 526 422, 565 700, "
+    + "395 355, 338 184, 677 408, 626 607"
+  with_tool(() => {
+    expect solve_listed(three_groups, further) == CommandResult {
+      stdout: "pointing at ra 64.0000 dec 21.0000 roll 37.0000\n{twelve_stars}{field_warning}",
+    }
+
+    expect solve_listed(three_groups, nearer) == CommandResult {
+      stdout: "pointing at ra 158.0000 dec -33.0000 roll 212.0000\n{twelve_stars}",
+    }
+  })
+}
+
+test "with a range, that warning comes after the field of view and before the pairs"
+    with scenarios {
+  spots = "450 566, 393 730, 173 227, 623 535, 267 457, 254 607, 530 147, 670 693, "
+    + "420 455, 810 465, 761 698, 796 563"
+  with_tool(() => {
+    write_file("sky", three_groups.replace(", ", "\n"))
+    expect run_command("index sky -o index").exit_code == 0
+    expect solve_in_range("12 to 15", spots, "--pairs") == CommandResult {
+      stdout: "pointing at ra 331.0000 dec 44.0000 roll 105.0000\n{twelve_stars}"
+        + "field of view 15.0000 degrees\n{field_warning}"
+        + List.filled_by(12, i => "spot {i + 1} is star {i + 26}\n").join(""),
+    }
+  })
+}
