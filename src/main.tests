@@ -4,6 +4,8 @@ import server/scenarios {
   write_file,
 }
 import ./camera { Spot }
+import ./confirm { Fix }
+import ./orientation { Sighting }
 import ./plain_index { PlainIndex }
 import ./samples { index_bytes, sky_text, with_forged_shards }
 import ./survey { Survey }
@@ -966,5 +968,78 @@ test "with a range, that warning comes after the field of view and before the pa
         + "field of view 15.0000 degrees\n{field_warning}"
         + List.filled_by(12, i => "spot {i + 1} is star {i + 26}\n").join(""),
     }
+  })
+}
+
+// The rule in README.md. This closes in on the best fit by thirds, with none of the solver's steps.
+// Returns how many of the answer's match radii it moves the farthest corner.
+fn radii_to_best_fit(fix: Fix, view: Glimpse, sky: Sky) -> F64 {
+  var low = 0.1, high = 120.0
+  for _ in 0..70 {
+    (a, b) = (low + (high - low) / 3.0, high - (high - low) / 3.0)
+    if fit_at(a, fix, view, sky).1 < fit_at(b, fix, view, sky).1 { high = b } else { low = a }
+  }
+
+  (best, lens) = (fit_at(low, fix, view, sky).0, Camera { field_of_view: low, jitter: 0.0 }.lens())
+  var farthest = 0.0
+  for (x, y) in [(0.0, 0.0), (0.0, 1024.0), (1024.0, 0.0), (1024.0, 1024.0)] {
+    told = fix.orientation.to_sky(fix.camera.lens().direction_of(Spot { x, y }))
+    farthest = max(farthest, (best.to_sky(lens.direction_of(Spot { x, y })) - told).length())
+  }
+
+  farthest / fix.camera.match_radius()
+}
+
+// Returns the orientation that fits the pairs best at this field of view, and its misfit.
+fn fit_at(field_of_view: FieldOfView, fix: Fix, view: Glimpse, sky: Sky) -> (Orientation, F64) {
+  spots = Camera { field_of_view, jitter: 0.0 }.directions_of(view.spots)
+  sightings = fix.pairs.map(pair => Sighting { seen: spots[pair.spot], star: sky.stars[pair.star] })
+  best = fix.orientation.refined(sightings) else panic("eight stars will do")
+  (best, sightings.sum(each => (best.to_sky(each.seen) - each.star).length_squared()))
+}
+
+// The stars are in any part of the view, and the truth is up to 0.8% from what's stated.
+test "with any camera, solve doubts the field of view exactly when the rule says" with scenarios {
+  (stated, line) = each(
+    (0.1, "0.1"),
+    (15.0, "15"),
+    (119.0, "119"),
+    (0.2, "0.1 to 0.2"),
+    (15.0, "12 to 15"),
+    (15.0, "15 to 15.01"),
+    (70.0, "70 to 120"),
+  )
+
+  with_tool(() => {
+    var rng = random.new(1), outcomes = Set<(Bool, Bool)>()
+    for _ in 0..60 {
+      width = 200.0 + 824.0 * rng.float()
+      (left, top) = ((1024.0 - width) * rng.float(), (1024.0 - width) * rng.float())
+      spots = List.filled_by(20, _ => Spot {
+        x: left + width * rng.float(),
+        y: top + width * rng.float(),
+      })
+
+      truth = max(stated * (0.992 + 0.016 * rng.float()), 0.1)
+      stars = samples.stars_behind(spots, Orientation.tumbled(edit rng), truth)
+      text = "fov {line}\njitter 0.5\n" + spots.map(spot => "{spot.x} {spot.y}\n").join("")
+      (sky, view) = (Sky.parse(stars), Glimpse.parse(text))
+      (grid, index) = (Grid.new(sky.stars), Index.build(sky, 5))
+      var navigator = Navigator.new(sky, grid, index.header)
+      :found(fix) = navigator.solve(view, index).verdict else continue
+
+      write_file("sky", stars)
+      write_file("index", index_bytes(sky, 5))
+      result = run_command("solve sky index -", input: text)
+      is_uncertain = result.stdout.contains("uncertain")
+      is_off = radii_to_best_fit(fix, view, sky) > 1.0
+      expect result.exit_code == 0
+      expect result.stdout.ends_with(field_warning) == (is_off and not is_uncertain)
+      expect result.stdout.lines().size
+        == 2 + Int(view.range is not none) + Int(is_off or is_uncertain)
+      outcomes.add((is_off, is_uncertain))
+    }
+
+    expect outcomes.size == 4
   })
 }

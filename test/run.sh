@@ -61,6 +61,11 @@ for conditions in "--fov 15.15 --fov-range 14:16 --jitter 4" "--fov 61 --fov-ran
   expect_text out "50 trials: 50 solved"
 done
 
+# If the truth is just outside it, the answers are wrong, and each is warned of.
+expect_exit 0 trials sky.txt sky.idx --fov 15.08 --fov-range 12:15 --count 300
+awk 'NR == 1 { wrong = $8 } /^(uncertain roll|doubtful field of view): / { warned += $(NF - 1) }
+  END { exit !(warned == wrong && wrong > 250) }' out || fail "a wrong answer had no warning"
+
 # However wide it is, specks and another sky are lost, and 60 specks take a second at most.
 expect_exit 0 trials sky.txt sky.idx --count 100 --missing 1 --specks 60 --fov-range 12:18
 expect_text out "0 solved, 100 still lost, 0 wrong"
