@@ -17,6 +17,7 @@
 11. With a limit of N lookups, no lookup after the Nth casts a vote, and I'm never told of more than N.
 12. A limit never changes an orientation. Any that I'm told is just the one that I'd be told without it, with the same stars and count of lookups.
 13. A random tumble is unrelated to the sky, whatever their seeds.
+14. I'm warned that the field of view is doubtful exactly when the rule in README.md says, with or without a range. I'm still given the answer.
 
 ## Other rules
 - It takes at least 8 stars to confirm an orientation, and more when the view is so crowded or blurred that 8 could line up by luck.

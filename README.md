@@ -26,6 +26,12 @@ If the confirming stars fix the pointing but not the roll, `solve` still answers
 
     roll is uncertain: the confirming stars are too close together
 
+Otherwise, if the field of view seems to be slightly off, that line is as below. The answer and the exit code are the same, but the corners of the view may be well out.
+
+    field of view is doubtful: the stars fit another one better
+
+"Where an answer can mislead" has the rules for both.
+
 `./starnav trials sky.txt sky.idx` solves many glimpses, and compares the answers with the truth:
 
     1,000 trials: 1,000 solved, 0 still lost, 0 wrong
@@ -36,7 +42,7 @@ If the confirming stars fix the pointing but not the roll, `solve` still answers
     lookups                          4       125       412
     solve time (ms)               0.03      0.07      0.16
 
-Answers with an uncertain roll count as solved or wrong like any others. If there are any, a second line says how many, such as `uncertain roll: 87 solved, 16 wrong`.
+Answers with a warning count as solved or wrong like any others. If there are any, a line for each warning says how many, such as `uncertain roll: 87 solved, 16 wrong` and then `doubtful field of view: 5 solved, 294 wrong`.
 
 `glimpse` and `trials` take `--fov` (15 degrees by default), `--jitter` (0.5 pixels), `--missing` (0.1) and `--specks` (5). Each command's `--help` has the rest. The exit code is 1 if `solve` is still lost, 3 if the index is refused, and 2 for any other trouble.
 
@@ -115,7 +121,10 @@ Skies and glimpses are text, so you can write your own. A sky has a line for eac
 ## Where an answer can mislead
 - Only the four spots that led to the answer are tried for a rival, so an answer may not be the only orientation that fits. Another is missed if it doesn't put those four on a stored pattern within tolerance, as when one of their stars is absent there or they weren't grouped together. In a sky that partly repeats itself, the answer can then be far from the truth.
 - If all the confirming stars are in one small cluster, the roll can be out by about half a degree. `solve` warns of that when the sensor's farthest corner is more than 1.5 spreads from the middle of the spots that `--pairs` lists. Their *middle* is their mean position in pixels, and their *spread* is the square root of the sum of their squared distances from it. A few poor rolls get past that rule: in one sky of lone clusters, 6 of 110 wrong answers had no warning.
-- If the true field of view is a little outside the range, a part of the view can still confirm an answer, which is held at that end. With `--fov 15.15 --fov-range 12:15`, 2 of 200 trials got one, and both were wrong.
+- If the true field of view is a little off the stated one, or a little outside the range, the middle of the view can still confirm an answer that's wrong at the corners. `trials sky.txt sky.idx --fov 15.08 --fov-range 12:15 --count 300` has 291 wrong, each with a warning. `solve` finds the best fit to the stars that `--pairs` lists, as if the range were 0.1 to 120. It calls the field of view doubtful if that puts a corner of the sensor more than one of the answer's match radii from where the answer does, unless the roll is uncertain. Three things get past that rule:
+  - An error of under a match radius at the corners, which is about 0.04 degrees at the defaults.
+  - An answer whose listed stars don't show the error, since they're few or some are paired by luck. With `--fov 15.3 --fov-range 12:15 --jitter 2`, 16 of 962 wrong answers had no warning.
+  - A true field of view that's over 120 degrees or under 0.1.
 
 ## Speed
 These were measured on four cores of a shared machine, whose times vary by half.
@@ -183,7 +192,7 @@ Anyone can put a checksum right, and checking that every pattern is in its place
 - That the solver's answers are, to the last bit, those of the plain version in src/plain_index.tests and src/plain_solver.tests, even in skies whose stars tie, coincide or crowd together. With a range, they're compared in random skies, and may differ in their last bits.
 - That glimpses do get solved, accurately and quickly, even with a cluster among their stars, and that specks, a mirror image or another sky leave the craft lost. Another sky is also tried with its stars in belts and clusters, and all of that with a range as wide as it can be. Rounded skies are tried with steps from a tenth of a degree to two.
 - That a solve with a limit gives exactly what it gives without one, or else gives up. That's tried with limits just under, at and over the lookups that it needs, with and without a range.
-- That the warning about roll comes exactly when its rule says, and that `trials` counts it.
+- That the warnings about roll and field of view come exactly when their rules say, and that `trials` counts them.
 - That shapes survive rotation, and that reading a sky, the groups and the searches for neighbors agree with plain versions.
 - That a whole saved index reads back, that one in the earlier format does too, and that different skies get different fingerprints.
 - That a kill, a power loss or a failing disk never leaves half a file, and that `--out` never replaces the sky that's being read.

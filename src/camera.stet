@@ -64,6 +64,13 @@ pub data Camera { field_of_view: FieldOfView, jitter: Jitter }
 // A point of light, in pixels from the sensor's top left corner.
 pub data Spot { x: F64, y: F64 }
 
+pub const corners: [Spot; 4] = [
+  Spot { x: 0.0, y: 0.0 },
+  Spot { x: sensor_pixels, y: 0.0 },
+  Spot { x: 0.0, y: sensor_pixels },
+  Spot { x: sensor_pixels, y: sensor_pixels },
+]
+
 pub fn Spot.is_on_sensor(self) -> Bool { 0.0 <= @x <= sensor_pixels and 0.0 <= @y <= sensor_pixels }
 
 // The angle in radians that a pixel covers at the center of the view, where it covers the most.

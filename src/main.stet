@@ -14,9 +14,9 @@ import ./lines
 import ./navigator { LookupLimit, Navigator, Poll, Solution, is_borne_out, keeps_to }
 import ./orientation { Angles, Orientation }
 import ./quads { NeighborCount }
-import ./roll
 import ./sky { Sky, StarCount }
 import ./trials { Scorecard, Series, Trial }
+import ./warnings
 
 // Works out where a lost spacecraft is pointing, from one noisy view of an invented sky.
 type Command =
@@ -132,13 +132,13 @@ fn solve(
   options: SolveOptions,
 ) -> u8 {
   // The answer is about the sky and the glimpse that were read.
-  claim before solution_text(solution, _, _) {
+  claim before solution_text(solution, _, _, _) {
     any read_sky(_) returned known {
       any read_glimpse(_) returned seen { is_borne_out(solution.verdict, seen, known.stars) }
     }
   }
 
-  claim before solution_text(solution, _, _) { keeps_to(solution, options.max_lookups) }
+  claim before solution_text(solution, _, _, _) { keeps_to(solution, options.max_lookups) }
 
   // No answer is given until every byte of the index has passed a checksum.
   claim before io.write_stdout(_) {
@@ -162,7 +162,7 @@ fn solve(
     index.index().audit(sky)
   }
 
-  io.write_stdout(solution_text(solution, view, options))
+  io.write_stdout(solution_text(solution, view, sky, options))
   if solution.verdict is :found(_) { 0 } else { exit_lost }
 }
 
@@ -232,7 +232,7 @@ fn poll_saved(
   navigator.close(poll)
 }
 
-fn solution_text(solution: Solution, view: Glimpse, options: SolveOptions) -> Text {
+fn solution_text(solution: Solution, view: Glimpse, sky: Sky, options: SolveOptions) -> Text {
   spots = view.spots.size.with_noun("spot", "spots")
   lookups = solution.lookups.with_noun("lookup", "lookups")
   fix = match solution.verdict {
@@ -251,9 +251,14 @@ fn solution_text(solution: Solution, view: Glimpse, options: SolveOptions) -> Te
     text.add("field of view {range.to_fixed(fix.camera.field_of_view, places)} degrees\n")
   }
 
-  if roll.is_uncertain(fix, view) {
-    doubt = if view.range is none { "roll is" } else { "roll and field of view are" }
-    text.add("{doubt} uncertain: the confirming stars are too close together\n")
+  match warnings.about(solution.verdict, view, sky.stars) {
+    some(:uncertain_roll) => {
+      doubt = if view.range is none { "roll is" } else { "roll and field of view are" }
+      text.add("{doubt} uncertain: the confirming stars are too close together\n")
+    }
+    some(:doubtful_field) =>
+      text.add("field of view is doubtful: the stars fit another one better\n")
+    none => {}
   }
 
   if options.pairs {
@@ -285,6 +290,7 @@ fn run_trials(sky_file: cli.File, saved: cli.File, options: TrialsOptions) {
     Scorecard.new(),
     (take batch) => score(
       Navigator.new(sky, stars, index.header),
+      sky,
       index,
       batch,
       options.max_lookups,
@@ -298,17 +304,19 @@ fn run_trials(sky_file: cli.File, saved: cli.File, options: TrialsOptions) {
 
 fn score(
   take navigator: Navigator,
+  sky: Sky,
   index: Index,
   batch: [Trial],
   limit: LookupLimit?,
 ) -> Scorecard {
-  claim before Scorecard.add(_, solution, _, _) { keeps_to(solution, limit) }
+  claim before Scorecard.add(_, solution, _, _, _) { keeps_to(solution, limit) }
 
   var scorecard = Scorecard.new()
   for trial in batch {
     start = Clock.monotonic()
     solution = navigator.solve(trial.view, index, limit)
-    scorecard.add(solution, trial, Clock.monotonic() - start)
+    time = Clock.monotonic() - start
+    scorecard.add(solution, trial, time, warnings.about(solution.verdict, trial.view, sky.stars))
   }
 
   scorecard

@@ -496,11 +496,13 @@ test "solve gives the same answer from a file as from an index in memory" with s
     solution = navigator.solve(view, index)
     expect (solution.lookups <= scanned_lookups) == (faults == "--specks 5")
     expect run_command("solve sky index - --pairs", input: glimpse).stdout
-      == solution_text(solution, view, SolveOptions { pairs: true })
+      == solution_text(solution, view, sky, SolveOptions { pairs: true })
 
     for limit in [scanned_lookups, scanned_lookups + 1] {
       expect run_command("solve sky index - --pairs --max-lookups {limit}", input: glimpse).stdout
-        == solution_text(navigator.solve(view, index, limit), view, SolveOptions { pairs: true })
+        == solution_text(navigator.solve(view, index, limit), view, sky, SolveOptions {
+          pairs: true,
+        })
     }
   })
 }
@@ -519,7 +521,7 @@ test "so it does in a lattice, where the first lookups find too much to keep" wi
 
     var navigator = Navigator.new(sky, stars, index.header)
     expect run_command("solve sky index - --pairs", input: glimpse).stdout
-      == solution_text(navigator.solve(view, index), view, SolveOptions { pairs: true })
+      == solution_text(navigator.solve(view, index), view, sky, SolveOptions { pairs: true })
   })
 }
 
@@ -564,7 +566,8 @@ test "trials counts the answers that solve would warn of, if there are any" with
         Glimpse.simulate(sky.stars, truth, camera, Faults { missing: 0.1, specks: 5 }, edit rng)
       solution = navigator.solve(view, index)
       :found(fix) = solution.verdict else continue
-      if not solution_text(solution, view, SolveOptions { pairs: false }).contains(roll_warning) {
+      if not solution_text(solution, view, sky, SolveOptions { pairs: false })
+          .contains(roll_warning) {
         continue
       }
 
@@ -592,7 +595,9 @@ test "trials that are shared among cores score what one loop would" with scenari
       truth = Orientation.tumbled(edit rng)
       view =
         Glimpse.simulate(sky.stars, truth, camera, Faults { missing: 0.1, specks: 5 }, edit rng)
-      scorecard.add(navigator.solve(view, index), Trial { truth, camera, view }, 0ms)
+      solution = navigator.solve(view, index)
+      warning = warnings.about(solution.verdict, view, sky.stars)
+      scorecard.add(solution, Trial { truth, camera, view }, 0ms, warning)
     }
 
     // The last row is the times.
@@ -909,7 +914,8 @@ test "in trials, the limit is for each one" with scenarios {
         cut_short += 1
       }
 
-      scorecard.add(solution, Trial { truth, camera, view }, 0ms)
+      warning = warnings.about(solution.verdict, view, sky.stars)
+      scorecard.add(solution, Trial { truth, camera, view }, 0ms, warning)
     }
 
     result = run_command("trials sky index --count 100 --fov 90 --max-lookups {limit} {option}")
@@ -1041,5 +1047,38 @@ test "with any camera, solve doubts the field of view exactly when the rule says
     }
 
     expect outcomes.size == 4
+  })
+}
+
+test "trials counts the answers whose field of view solve would doubt" with scenarios {
+  with_glimpse(() => {
+    expect not run_command("trials sky index --count 40 --fov 90").stdout.contains("doubtful")
+
+    sky = Sky.parse(sky_text(150, 1))
+    (stars, index) = (Grid.new(sky.stars), Index.build(sky, 5))
+    var navigator = Navigator.new(sky, stars, index.header)
+    camera = Camera { field_of_view: 90.45, jitter: 0.5 }
+    var series = Series {
+      camera,
+      range: FieldRange.parse("80", "90"),
+      faults: Faults { missing: 0.1, specks: 5 },
+      seed: 1,
+      count: 40,
+    }
+
+    var doubted = Scorecard.new()
+    while series.next_batch(stars) is some(batch) {
+      for trial in batch {
+        solution = navigator.solve(trial.view, index)
+        text = solution_text(solution, trial.view, sky, SolveOptions { pairs: false })
+        if text.contains(field_warning) { doubted.add(solution, trial, 0ms, none) }
+      }
+    }
+
+    [_, solved, _, wrong] = doubted.report().lines()[0].words().filter_map(word => word.to_int())
+      else panic("it has four")
+    expect solved + wrong > 20
+    expect run_command("trials sky index --count 40 --fov 90.45 --fov-range 80:90").stdout
+      .contains("\ndoubtful field of view: {solved} solved, {wrong} wrong\n")
   })
 }

@@ -233,8 +233,9 @@ pub fn Navigator.vote(edit self, edit poll: Poll, candidates: [Candidate]) -> So
 // With a range, a match may be at any field of view that's close enough. It votes as it would at
 // the best one, so that it agrees with the others.
 fn choice_of(voter: Match, glimpse: Glimpse, stars: [Direction]) -> Orientation {
-  degrees = voter.field_of_view else return voter.orientation
-  best = projection.best_fit(glimpse, voter.orientation, degrees, voter.pairs(), stars)
+  (some(degrees), some(range)) = (voter.field_of_view, glimpse.range) else return voter.orientation
+  ends = (range.low, range.high)
+  best = projection.best_fit(glimpse, ends, voter.orientation, degrees, voter.pairs(), stars)
   best?.0 else voter.orientation
 }
 

@@ -50,29 +50,31 @@ pub fn Projection.fit(
   pairs: [Pair],
   stars: [Direction],
 ) -> Orientation? {
-  if @glimpse.range is none {
-    return guess.refined(pairs.map(pair => Sighting {
-      seen: @spots[pair.spot],
-      star: stars[pair.star],
-    }))
-  }
+  range = @glimpse.range else return guess.refined(pairs.map(pair => Sighting {
+    seen: @spots[pair.spot],
+    star: stars[pair.star],
+  }))
 
-  (orientation, degrees) = try best_fit(@glimpse, guess, @camera.field_of_view, pairs, stars)
+  (orientation, degrees) =
+    try best_fit(@glimpse, (range.low, range.high), guess, @camera.field_of_view, pairs, stars)
   @move_to(degrees)
   orientation
 }
 
-// Returns the orientation, and the field of view in the glimpse's range, that together fit the
-// pairs best. Returns none if the pairs don't settle them, or there's no range.
+// Returns the orientation, and the field of view between the two ends, that together fit the
+// pairs best. Returns none if the pairs don't settle them.
 pub fn best_fit(
   glimpse: Glimpse,
+  ends: (FieldOfView, FieldOfView),
   guess: Orientation,
   degrees: F64,
   pairs: [Pair],
   stars: [Direction],
 ) -> (Orientation, FieldOfView)? {
-  range = try glimpse.range
-  var orientation = guess, next = range.nearest(degrees), zooms = 0
+  require ends.0 <= ends.1
+
+  (low, high) = ends
+  var orientation = guess, next = degrees.clamp(low, high), zooms = 0
   loop {
     camera = Camera { ..glimpse.camera, field_of_view: next }
     lens = camera.lens()
@@ -81,7 +83,8 @@ pub fn best_fit(
     })
 
     orientation = try orientation.refined(sightings)
-    next = range.nearest(field_for(lens.pixel_angle * (try orientation.best_zoom(sightings)).exp()))
+    next =
+      field_for(lens.pixel_angle * (try orientation.best_zoom(sightings)).exp()).clamp(low, high)
     zooms += 1
     if next.is_near(camera.field_of_view, least_zoom * next) or zooms == max_zooms {
       return (orientation, camera.field_of_view)

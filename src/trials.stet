@@ -3,14 +3,14 @@
 import random
 import xxh
 import sorted/numbers
-import ./camera { Camera, FieldRange, Spot, sensor_pixels }
+import ./camera { Camera, FieldRange, Spot, corners, sensor_pixels }
 import ./confirm { Fix }
 import ./glimpse { Faults, Glimpse }
 import ./grid { Grid }
 import ./navigator { Solution }
 import ./orientation { Orientation }
-import ./roll
 import ./sky { distance }
+import ./warnings { Warning }
 
 // A batch of this many spots is far more work than it takes to hand it to a core.
 const batch_spots = 1024
@@ -59,9 +59,9 @@ pub type Scorecard {
   // How many of the lost trials reached their limit.
   gave_up: Size = 0,
 
-  // How many of the solved trials, and of the wrong ones, have an uncertain roll.
-  uncertain_solved: Size = 0,
-  uncertain_wrong: Size = 0,
+  // The answers that have each warning.
+  uncertain_roll: Warned = Warned {},
+  doubtful_field: Warned = Warned {},
 
   // These four have an entry for each trial that was solved. The errors are in arcseconds.
   pointing_errors: List<F64> = [],
@@ -74,10 +74,28 @@ pub type Scorecard {
   milliseconds: List<F64> = [],
 }
 
+type Warned { solved: Size = 0, wrong: Size = 0 }
+
+fn Warned.add(edit self, other: Warned) {
+  @solved += other.solved
+  @wrong += other.wrong
+}
+
+fn Warned.line(self, label: Str) -> Text {
+  if @solved + @wrong == 0 { return "" }
+  "{label}: {@solved.with_commas()} solved, {@wrong.with_commas()} wrong\n"
+}
+
 pub fn Scorecard.new() -> Scorecard { Scorecard {} }
 
-pub fn Scorecard.add(edit self, solution: Solution, trial: Trial, time: Duration) {
-  Trial { truth, camera, view } = trial
+pub fn Scorecard.add(
+  edit self,
+  solution: Solution,
+  trial: Trial,
+  time: Duration,
+  warning: Warning?,
+) {
+  (truth, camera) = (trial.truth, trial.camera)
   @lookups.push(F64(solution.lookups))
   @milliseconds.push(1000.0 * time.float_seconds())
   @may_have_missed |= solution.may_have_missed()
@@ -89,10 +107,10 @@ pub fn Scorecard.add(edit self, solution: Solution, trial: Trial, time: Duration
     }
     :found(fix) if is_wrong(fix, truth, camera) => {
       @wrong += 1
-      @uncertain_wrong += Int(roll.is_uncertain(fix, view))
+      @count(warning, Warned { wrong: 1 })
     }
     :found(fix) => {
-      @uncertain_solved += Int(roll.is_uncertain(fix, view))
+      @count(warning, Warned { solved: 1 })
       center = camera.lens().direction_of(Spot { x: sensor_pixels / 2.0, y: sensor_pixels / 2.0 })
       @pointing_errors.push(
         arcseconds(distance(fix.orientation.to_sky(center), truth.to_sky(center)))
@@ -104,13 +122,21 @@ pub fn Scorecard.add(edit self, solution: Solution, trial: Trial, time: Duration
   }
 }
 
+fn Scorecard.count(edit self, warning: Warning?, answer: Warned) {
+  match warning {
+    some(:uncertain_roll) => @uncertain_roll.add(answer)
+    some(:doubtful_field) => @doubtful_field.add(answer)
+    none => {}
+  }
+}
+
 pub fn Scorecard.merge(edit self, other: Scorecard) {
   @lost += other.lost
   @wrong += other.wrong
   @gave_up += other.gave_up
   @may_have_missed |= other.may_have_missed
-  @uncertain_solved += other.uncertain_solved
-  @uncertain_wrong += other.uncertain_wrong
+  @uncertain_roll.add(other.uncertain_roll)
+  @doubtful_field.add(other.doubtful_field)
   @pointing_errors.extend(other.pointing_errors)
   @total_errors.extend(other.total_errors)
   @field_errors.extend(other.field_errors)
@@ -123,11 +149,10 @@ pub fn Scorecard.merge(edit self, other: Scorecard) {
 // It does so by its own field of view, and the radii are the true camera's.
 fn is_wrong(answer: Fix, truth: Orientation, camera: Camera) -> Bool {
   (found_lens, lens, limit) = (answer.camera.lens(), camera.lens(), 2.0 * camera.match_radius())
-  edges = [0.0, sensor_pixels]
-  edges.any(x => edges.any(y => {
-    found = answer.orientation.to_sky(found_lens.direction_of(Spot { x, y }))
-    distance(found, truth.to_sky(lens.direction_of(Spot { x, y }))) > limit
-  }))
+  corners.any(corner => {
+    found = answer.orientation.to_sky(found_lens.direction_of(corner))
+    distance(found, truth.to_sky(lens.direction_of(corner))) > limit
+  })
 }
 
 fn arcseconds(radians: F64) -> F64 { 3600.0 * radians.to_degrees() }
@@ -142,7 +167,8 @@ pub fn Scorecard.report(self, has_range: Bool = false) -> Text {
   trials = @lookups.size.with_noun("trial", "trials")
   solved = @total_errors.size.with_commas()
   "{trials}: {solved} solved, {@lost.with_commas()} still lost, {@wrong.with_commas()} wrong\n"
-    + @uncertain_line()
+    + @uncertain_roll.line("uncertain roll")
+    + @doubtful_field.line("doubtful field of view")
     + @gave_up_line()
     + row("", ["median", "95%", "worst"])
     + spread_row("pointing error (arcsec)", @pointing_errors, places: 1)
@@ -151,12 +177,6 @@ pub fn Scorecard.report(self, has_range: Bool = false) -> Text {
     + spread_row("confirming stars", @confirming_stars, places: 0, worst: :lowest)
     + spread_row("lookups", @lookups, places: 0)
     + spread_row("solve time (ms)", @milliseconds, places: 2)
-}
-
-fn Scorecard.uncertain_line(self) -> Text {
-  (solved, wrong) = (@uncertain_solved, @uncertain_wrong)
-  if solved + wrong == 0 { return "" }
-  "uncertain roll: {solved.with_commas()} solved, {wrong.with_commas()} wrong\n"
 }
 
 fn Scorecard.gave_up_line(self) -> Text {

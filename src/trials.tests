@@ -5,10 +5,8 @@ import ./samples { glimpse_of, odd_sky }
 
 const default_camera = Camera { field_of_view: 15.0, jitter: 0.5 }
 
-// Ten spots down the diagonal, this many pixels apart along each axis.
-fn trial_of(truth: Orientation, step: F64) -> Trial {
-  spots = List.filled_by(10, i => Spot { x: step * F64(i), y: step * F64(i) })
-  Trial { truth, camera: default_camera, view: Glimpse { camera: default_camera, spots } }
+fn trial_of(truth: Orientation) -> Trial {
+  Trial { truth, camera: default_camera, view: Glimpse { camera: default_camera, spots: [] } }
 }
 
 fn pointed(right_ascension: F64, roll: F64) -> Orientation {
@@ -27,14 +25,15 @@ fn solved() -> Solution {
 
 test "a report, worked by hand" {
   var card = Scorecard.new()
-  card.add(solved(), trial_of(pointed(0.01, 0.0), 100.0), 1ms)
-  card.add(solved(), trial_of(pointed(0.0, 0.02), 100.0), 2ms)
-  card.add(solved(), trial_of(pointed(0.1, 0.0), 100.0), 3ms)
-  card.add(solved(), trial_of(pointed(0.0, 1.0), 100.0), 4ms)
+  card.add(solved(), trial_of(pointed(0.01, 0.0)), 1ms, none)
+  card.add(solved(), trial_of(pointed(0.0, 0.02)), 2ms, none)
+  card.add(solved(), trial_of(pointed(0.1, 0.0)), 3ms, none)
+  card.add(solved(), trial_of(pointed(0.0, 1.0)), 4ms, none)
   card.add(
     Solution { verdict: :too_few_stars, lookups: 500 },
-    trial_of(pointed(0.0, 0.0), 100.0),
+    trial_of(pointed(0.0, 0.0)),
     20ms,
+    none,
   )
   expect card.report() == """
     5 trials: 2 solved, 1 still lost, 2 wrong
@@ -52,8 +51,8 @@ test "a report, worked by hand" {
 test "with a range, a report has the field of view's error, and a large one makes an answer wrong" {
   var card = Scorecard.new()
   for field_of_view in [14.99, 15.02, 15.08, 15.09, 14.91] {
-    trial = trial_of(pointed(0.0, 0.0), 100.0)
-    card.add(solved(), Trial { ..trial, camera: Camera { field_of_view, jitter: 0.5 } }, 1ms)
+    trial = trial_of(pointed(0.0, 0.0))
+    card.add(solved(), Trial { ..trial, camera: Camera { field_of_view, jitter: 0.5 } }, 1ms, none)
   }
 
   expect card.report(has_range: true) == """
@@ -71,8 +70,13 @@ test "with a range, a report has the field of view's error, and a large one make
 
 test "an answer is judged by the true camera's match radius" {
   var card = Scorecard.new()
-  trial = trial_of(pointed(0.0, 0.0), 100.0)
-  card.add(solved(), Trial { ..trial, camera: Camera { field_of_view: 15.09, jitter: 0.6 } }, 1ms)
+  trial = trial_of(pointed(0.0, 0.0))
+  card.add(
+    solved(),
+    Trial { ..trial, camera: Camera { field_of_view: 15.09, jitter: 0.6 } },
+    1ms,
+    none,
+  )
   expect card.wrong == 0
 }
 
@@ -80,36 +84,42 @@ test "two orientations that fit count as still lost, and cast no doubt on the in
   :found(fix) = solved().verdict else panic("it's solved")
   var card = Scorecard.new()
   solution = Solution { verdict: :ambiguous(fix, fix), lookups: 3 }
-  card.add(solution, trial_of(pointed(0.0, 0.0), 100.0), 1ms)
+  card.add(solution, trial_of(pointed(0.0, 0.0)), 1ms, none)
   expect card.report().starts_with("1 trial: 0 solved, 1 still lost, 0 wrong\n")
   expect not card.may_have_missed
 }
 
-test "an uncertain roll gets a second line, whether it's solved or wrong" {
+test "a warning gets a second line, whether it's solved or wrong" {
+  (warning, label) = each(
+    (Warning.uncertain_roll, "uncertain roll"),
+    (Warning.doubtful_field, "doubtful field of view"),
+  )
   (truth, solved_count, wrong) = each((pointed(0.0, 0.0), 1, 0), (pointed(0.0, 1.0), 0, 1))
   var card = Scorecard.new()
-  card.add(solved(), trial_of(truth, 5.0), 1ms)
-  card.add(solved(), trial_of(truth, 100.0), 1ms)
+  card.add(solved(), trial_of(truth), 1ms, warning)
+  card.add(solved(), trial_of(truth), 1ms, none)
   expect card.report().starts_with("""
     2 trials: {2 * solved_count} solved, 0 still lost, {2 * wrong} wrong
-    uncertain roll: {solved_count} solved, {wrong} wrong
+    {label}: {solved_count} solved, {wrong} wrong
 
     """)
 }
 
 test "trials that give up are still lost, and are counted just above the heading" {
   var card = Scorecard.new(), other = Scorecard.new()
-  trial = trial_of(pointed(0.0, 0.0), 5.0)
-  card.add(solved(), trial, 1ms)
-  card.add(Solution { verdict: :too_few_stars, lookups: 4 }, trial, 1ms)
+  trial = trial_of(pointed(0.0, 0.0))
+  other.add(solved(), trial, 1ms, :doubtful_field)
+  card.add(solved(), trial, 1ms, :uncertain_roll)
+  card.add(Solution { verdict: :too_few_stars, lookups: 4 }, trial, 1ms, none)
   for _ in 0..1000 {
-    other.add(Solution { verdict: :gave_up, lookups: 7 }, trial, 1ms)
+    other.add(Solution { verdict: :gave_up, lookups: 7 }, trial, 1ms, none)
   }
 
   card.merge(other)
   expect card.report() == """
-    1,002 trials: 1 solved, 1,001 still lost, 0 wrong
+    1,003 trials: 2 solved, 1,001 still lost, 0 wrong
     uncertain roll: 1 solved, 0 wrong
+    doubtful field of view: 1 solved, 0 wrong
     gave up: 1,000
                                 median       95%     worst
     pointing error (arcsec)        0.0       0.0       0.0
