@@ -1,7 +1,7 @@
 # Notes
 
 ## Open questions
-- Should a solve that gives up still compare the whole index with the sky? We do, since a pattern that's out of place could be why it ran out of lookups, and rule 4 forbids calling the craft lost for that. It adds about 20 ms with 10,000 stars, but 2.5 s with a million, whatever the limit. The alternative is to exempt giving up from rule 4.
+None.
 
 ## Rules that must always hold
 1. A lookup finds every stored pattern that a full scan would find within tolerance, right up to the edge. With a range, that's at any field of view in it, ends included, for wide cameras too. Each votes at most once, and no others vote.
@@ -18,6 +18,7 @@
 12. A limit never changes an orientation. Any that I'm told is just the one that I'd be told without it, with the same stars and count of lookups.
 13. A random tumble is unrelated to the sky, whatever their seeds.
 14. I'm warned that the field of view is doubtful exactly when the rule in README.md says, with or without a range. I'm still given the answer.
+15. A hopeless search ends early by the count of votes in README.md, and never by the clock. In a random, unrounded sky, that never costs me an answer that would have come within a second.
 
 ## Other rules
 - It takes at least 8 stars to confirm an orientation, and more when the view is so crowded or blurred that 8 could line up by luck.
@@ -26,8 +27,8 @@
 - The rule for a lattice in README.md takes the coarsest steps in right ascension and declination that fit the confirming stars, wherever they start. It doesn't apply if a cell is no larger than a match circle. Spots on one point count once. The chance is never taken as less than that of a star in one cell of an even sky.
 - Stars that are within two match radii of a confirming spot count as one.
 - A spot is in a cluster if the spots within 8 match radii of it number more than 8, plus three times what an even sky would put there. Clustered spots are searched last, and they're only counted or listed if the other spots aren't enough.
-- If no orientation with three votes is confirmed, the 16 with the most votes are checked once every group of spots has been looked up.
-- A solve only gives up at its limit if a group of spots is still to be looked up, and the leading orientations then get no last check. One whose last group is its Nth lookup ends as it would without a limit.
+- If no orientation with three votes is confirmed, the 16 with the most votes are checked once every group of spots has been looked up. A search that ends as hopeless gets no such check.
+- A solve only gives up at its limit if a group of spots is still to be looked up, and the leading orientations then get no last check. One whose Nth lookup is its last group, or makes it hopeless, ends as it would without a limit.
 - A limit is read like the other options' whole numbers, so it has no commas and is under 2^63.
 - A symmetric pattern only votes for the first way round that it fits. If it's the only pattern in view and that way is wrong, the craft is lost for too few stars.
 - A rival comes from the four spots that led to the answer, laid over another stored pattern that's within tolerance, or over the same one another way round. It's confirmed by the usual rule, whether by more stars or fewer, and it puts one of the answer's confirming spots more than two match radii from where the answer does. It needs no votes, and adds no lookups. A pattern that fits over the spots but is out of tolerance gives no rival.

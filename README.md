@@ -98,6 +98,13 @@ In `trials`, the limit is for each trial. One that gives up counts as still lost
 
 The limit is on lookups, and not on time. A pattern that's out of place could be why a solve ran out of them, so the whole index is still checked against the sky before you're told that it gave up. With a million stars, giving up therefore takes about 3 s, however low the limit.
 
+## Hopeless searches
+In a blurred view, or a sky of multiple stars, each lookup can match thousands of patterns by luck. So **a search ends with the lookup that brings its votes to 750,000, or 250,000 with a range**, where each takes longer. The craft is then lost for too few stars, with the lookups that were made, and the leading orientations get no last check. The rule only counts, so the answer is the same on any machine.
+
+    ./starnav glimpse sky.txt --fov 120 --jitter 1.5 | ./starnav solve sky.txt sky.idx -
+
+That's lost in about 6 s. A view that would have been solved after more votes is lost too. In random skies, no search that was measured got more than about half of them in a second.
+
 ## Rounded skies
 If a sky is written in whole or half degrees, its stars are on a lattice, and a wrong guess can lay every spot on a point of it. With 10,000 stars in whole degrees, a fifth of those points have a star. So **confirming stars that are all on a lattice have to beat its luck too**. Each spot that lands on a point is taken to hit a star as often as the points around the spots have one, and there have to be more hits than that would give once in a billion tries. At the defaults, that's about 35 of 50 spots. An orientation that falls short is never the answer. If none of its spots lands on an empty point, as in a full grid, it still counts toward "more than one orientation fits".
 

@@ -30,8 +30,15 @@ const runners_up = 16
 const min_batch = 8
 const max_batch = 64
 
+// A search is hopeless once it has had this many votes, since nearly all of them are by luck.
+// They're what takes the time, and this is about twice as many as a random sky gives in a second.
+const hopeless_votes = 750_000
+
+// With a range, a vote takes about this many times as long, so it counts for that many.
+const range_weight = 3
+
 // Each core needs its own, but they can share the stars and the index.
-pub type Navigator { header: read Header, checker: Checker }
+pub type Navigator { header: read Header, checker: Checker, max_votes: Size = hopeless_votes }
 
 // The most lookups that one solve may make.
 pub type LookupLimit = Int where it >= 1, "has to be at least 1"
@@ -137,6 +144,8 @@ pub type Poll {
   // Whether the limit was reached with quads still to come.
   is_cut_short: Bool = false,
   ballots: Map<[Int; 3], Ballot> = Map(),
+  // How many votes they've had in all, by weight.
+  votes: Size = 0,
 }
   // All of its batches together are within the limit.
   claim if @limit is some(most) { @lookups + @quads().size <= most }
@@ -183,7 +192,8 @@ pub fn Poll.next_batch(edit self) -> Bool {
 
 pub fn Poll.windows(self) -> [Window] { (@survey else return []).windows }
 
-// Counts the votes of a batch's candidates, and returns the solution if one is confirmed.
+// Counts the votes of a batch's candidates. Returns the solution if one is confirmed, or if the
+// search turns out to be hopeless.
 pub fn Navigator.vote(edit self, edit poll: Poll, candidates: [Candidate]) -> Solution? {
   claim identical(@stars(), (old self).stars())
   claim identical(poll.seen, old poll.seen)
@@ -197,7 +207,13 @@ pub fn Navigator.vote(edit self, edit poll: Poll, candidates: [Candidate]) -> So
   claim before Scene.matches(_, quad, _) { (old poll).quads().has(quad) }
 
   // No answer skips the search for a rival.
-  claim if result is some(solution) { was_followed(solution.verdict) }
+  claim if result is some(solution) {
+    solution.verdict is :too_few_stars or was_followed(solution.verdict)
+  }
+
+  // A search ends for too few stars only when it's hopeless, and never goes on when it is.
+  claim if result?.verdict is some(:too_few_stars) { poll.votes >= @max_votes }
+  claim if result is none and old poll.votes < @max_votes { poll.votes < @max_votes }
 
   survey = try poll.survey
   seen = poll.seen
@@ -222,6 +238,11 @@ pub fn Navigator.vote(edit self, edit poll: Poll, candidates: [Candidate]) -> So
       if is_due and @follow(lead, scene, seen, poll.clustered) is some(verdict) {
         return Solution { verdict, lookups: poll.lookups + at + 1 }
       }
+    }
+
+    poll.votes += voters.size * (if seen.glimpse.range is none { 1 } else { range_weight })
+    if poll.votes >= @max_votes {
+      return Solution { verdict: :too_few_stars, lookups: poll.lookups + at + 1 }
     }
   }
 
@@ -292,7 +313,7 @@ fn Navigator.follow(
 ) -> Verdict? {
   claim identical(@stars(), (old self).stars())
   claim if result is some(verdict) { is_borne_out(verdict, seen.glimpse, @stars()) }
-  claim result is not some(:gave_up)
+  claim result is not some(:gave_up | :too_few_stars)
 
   // An answer only stands if every other way was checked, and none of them gave a rival.
   claim if result is some(:found(answer)) {

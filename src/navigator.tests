@@ -13,7 +13,7 @@ const wide = Camera { field_of_view: 60.0, jitter: 0.5 }
 const narrow = Camera { field_of_view: 15.0, jitter: 0.5 }
 const usual = Faults { missing: 0.1, specks: 5 }
 
-type Craft { sky: Sky, index: Index }
+type Craft { sky: Sky, index: Index, max_votes: Size = hopeless_votes }
 
 fn craft_in(sky: Sky, neighbors: quads.NeighborCount = 7) -> Craft {
   Craft { sky, index: Index.build(sky, neighbors) catch _ { panic("a small index fits") } }
@@ -22,6 +22,7 @@ fn craft_in(sky: Sky, neighbors: quads.NeighborCount = 7) -> Craft {
 fn Craft.solve(self, view: Glimpse, limit: LookupLimit? = none) -> Solution {
   stars = Grid.new(@sky.stars)
   var navigator = Navigator.new(@sky, stars, @index.header)
+  navigator.max_votes = @max_votes
   navigator.solve(view, @index, limit)
 }
 
@@ -640,4 +641,48 @@ test "so it does where more than one orientation fits" {
   truth = Orientation.of(Angles { right_ascension: 0.0, declination: 0.0, roll: 30.0 })
   view = Glimpse.simulate(sky.stars, truth, narrow, usual, edit rng).stated_as(any_range(narrow))
   expect expect_limits_only_cut_short(craft_in(sky), view).verdict is :ambiguous(_, _)
+}
+
+// A blurred view of a sky like `random_sky(3000, 1)`, in which many lookups get a vote by luck.
+fn hopeless_view() -> Glimpse {
+  var rng = random.new(3)
+  (truth, camera) = (Orientation.tumbled(edit rng), Camera { field_of_view: 30.0, jitter: 8.0 })
+  Glimpse.simulate(random_sky(3000, 2).stars, truth, camera, usual, edit rng)
+    .stated_as(each(none, FieldRange { low: 29.9, high: 30.1 }))
+}
+
+test "a hopeless search ends at the lookup that uses up its votes, as the plain solver's does" {
+  (sky, view) = (random_sky(3000, 1), hopeless_view())
+  (craft, plain) = (craft_in(sky, 5), PlainIndex.new(sky, 5))
+  needed = craft.solve(view).lookups
+  for max_votes in [1, 3, 4, 12, 13] {
+    solution = Craft { ..craft, max_votes }.solve(view)
+    expect solution.verdict is :too_few_stars and solution.may_have_missed()
+    expect solution.lookups < needed
+    expect answer_of(solution) == plain_solver.solve(plain, view, none, max_votes)
+  }
+}
+
+test "a limit only cuts a hopeless search short if it's under the lookups that it makes" {
+  craft = Craft { ..craft_in(random_sky(3000, 1)), max_votes: each(4, 100) }
+  expect expect_limits_only_cut_short(craft, hopeless_view()).verdict is :too_few_stars
+}
+
+test "running out of votes never changes an answer, and only ever leaves the craft lost sooner" {
+  (sky, range) = (random_sky(600, 1), any_range(wide))
+  craft = craft_in(sky)
+  var rng = random.new(3), kept = 0
+  for _ in 0..10 {
+    (truth, camera) = (Orientation.tumbled(edit rng), Camera { ..wide, jitter: 3.0 })
+    view = Glimpse.simulate(sky.stars, truth, camera, usual, edit rng).stated_as(range)
+    patient = craft.solve(view)
+    for max_votes in [1, 4, 16, 64, 256] {
+      hasty = Craft { ..craft, max_votes }.solve(view)
+      expect hasty == patient
+        or (hasty.verdict is :too_few_stars and hasty.lookups < patient.lookups)
+      kept += Int(hasty == patient)
+    }
+  }
+
+  expect 0 < kept < 50
 }

@@ -59,12 +59,17 @@ fn Scene.clear(self) -> List<Int> {
   })
 }
 
-pub fn solve(index: PlainIndex, glimpse: Glimpse, max_lookups: Int? = none) -> Answer {
+pub fn solve(
+  index: PlainIndex,
+  glimpse: Glimpse,
+  max_lookups: Int? = none,
+  max_votes: Int = 750_000,
+) -> Answer {
   stars = KdTree.new(index.sky.stars)
   scene = scene_at(glimpse.camera.field_of_view, glimpse, stars)
   (spots, clear) = (scene.spots, scene.clear())
   narrowest = scene_at(glimpse.range?.low else scene.field_of_view, glimpse, stars)
-  var lookups = 0, ballots = Map<[Int; 3], Ballot>()
+  var lookups = 0, votes = 0, ballots = Map<[Int; 3], Ballot>()
   if not is_enough(min(spots.size, stars.points.size), narrowest.luck(spots.size)) {
     return Answer { fix: none, lookups }
   }
@@ -80,9 +85,14 @@ pub fn solve(index: PlainIndex, glimpse: Glimpse, max_lookups: Int? = none) -> A
           ballots.get_or_insert(scene.choice(voter).cell(0.035), Ballot { latest: voter })
         ballot.latest = voter
         ballot.votes += 1
+        votes += 1
         if ballot.votes < ballot.next_check { continue }
         ballot.next_check *= 2
         if scene.answer(clear, voter, index, lookups) is some(answer) { return answer }
+      }
+
+      if votes * (if glimpse.range is none { 1 } else { 3 }) >= max_votes {
+        return Answer { fix: none, lookups }
       }
     }
   }
