@@ -24,7 +24,7 @@ None.
 - It takes at least 8 stars to confirm an orientation, and more when the view is so crowded or blurred that 8 could line up by luck.
 - A spot confirms a star if it's within the match radius, which is 3.5 times the glimpse's stated jitter plus 0.2 pixels, as measured at the center of the view.
 - Beyond the four stars of a pattern, there have to be so many that a wrong orientation would hit them less than once in a billion tries. That's an estimate, from how crowded the sky is on average, around the spots, and along any line of stars through them.
-- The rule for a lattice in README.md takes the coarsest steps in right ascension and declination that fit the confirming stars, wherever they start. It doesn't apply if a cell is no larger than a match circle. Spots on one point count once. The chance is never taken as less than that of a star in one cell of an even sky.
+- The rule for a lattice in README.md takes the coarsest steps in right ascension and declination that fit the confirming stars, wherever they start. It doesn't apply if a cell is no larger than a match circle. Spots on one point count once. The chance is never taken as less than that of a star in one cell of an even sky. A guess is dropped early if, around its pattern, over three spots miss and its hits are within two standard deviations of that luck.
 - Stars that are within two match radii of a confirming spot count as one.
 - A spot is in a cluster if the spots within 8 match radii of it number more than 8, plus three times what an even sky would put there. Clustered spots are searched last, and they're only counted or listed if the other spots aren't enough.
 - If no orientation with three votes is confirmed, the 16 with the most votes are checked once every group of spots has been looked up. A search that ends as hopeless gets no such check.

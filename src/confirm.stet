@@ -26,6 +26,9 @@ const crowd_radii = 8.0
 // A line of stars through a spot is looked for among this many of the nearest.
 const line_sample = 9
 
+// The right guess only misses on a lattice where a speck lands on a point, as this many might.
+const stray_misses = 3
+
 // A right guess usually settles in two or three fits.
 const max_fits = 50
 
@@ -103,6 +106,8 @@ pub fn Checker.spread(
     if near.size + left_out.size >= gaps.size { return orientation }
     tally = @pair_up(orientation, seen.spots, near, seen.radius)
     if is_hopeless(tally.pairs.size, tally.lucky_hits) { return none }
+    odds = lattice.odds_of(tally.pairs, orientation, seen, near, @stars)
+    if odds is some(known) and is_hopeless_on_lattice(known) { return none }
     orientation = try seen.fit(orientation, tally.pairs, @stars.points)
   }
 }
@@ -145,15 +150,16 @@ pub fn Checker.confirm(
   }
 
   if not is_enough(tally.pairs.size, tally.lucky_hits) { return none }
-  if not @beats_lines(tally, orientation, chosen.map(spot => seen.spots[spot]), seen.radius) {
-    return none
-  }
 
   var is_only_a_rival = false
   if lattice.odds_of(tally.pairs, orientation, seen, chosen, @stars) is some(odds)
       and not beats_lattice(odds) {
     if odds.misses > 0 { return none }
     is_only_a_rival = true
+  }
+
+  if not @beats_lines(tally, orientation, chosen.map(spot => seen.spots[spot]), seen.radius) {
+    return none
   }
 
   Fix { orientation, camera: seen.camera, pairs: tally.pairs, is_only_a_rival }
@@ -353,10 +359,12 @@ fn is_enough(stars: Size, lucky_hits: F64) -> Bool {
   hits > lucky_hits and hits - lucky_hits + hits * (lucky_hits / hits).ln() < max_luck.ln()
 }
 
+fn lucky_hits_of(odds: Odds) -> F64 { F64(odds.hits - pattern_stars + odds.misses) * odds.chance }
+
 // Whether a wrong guess that lays the spots on a lattice is unlikely enough to hit so many stars.
 fn beats_lattice(odds: Odds) -> Bool {
   (hits, misses) = (F64(odds.hits - pattern_stars), F64(odds.misses))
-  lucky_hits = (hits + misses) * odds.chance
+  lucky_hits = lucky_hits_of(odds)
   if hits <= lucky_hits { return false }
 
   // This is the Chernoff bound for a fixed number of tries, since the chance of each isn't small.
@@ -373,4 +381,9 @@ fn beats_lattice(odds: Odds) -> Bool {
 // tell. A crowded view gives thousands of wrong guesses, too many to check against every spot.
 fn is_hopeless(stars: Size, lucky_hits: F64) -> Bool {
   lucky_hits >= 2.0 and F64(stars - pattern_stars) < lucky_hits + 2.0 * lucky_hits.sqrt()
+}
+
+// In a nearly full lattice, even the right guess is close to luck, but it has hardly any misses.
+fn is_hopeless_on_lattice(odds: Odds) -> Bool {
+  odds.misses > stray_misses and is_hopeless(odds.hits, lucky_hits_of(odds))
 }

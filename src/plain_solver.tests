@@ -222,7 +222,8 @@ fn Scene.check_with(take self, chosen: [Int], voter: Voter) -> Found? {
     if earlier.has(pairs) {
       line_luck = min(F64(near_misses) / 4.0 + 2.0, @line_luck(orientation, chosen))
       if not is_enough(pairs.size, max(luck, line_luck)) { return none }
-      (is_lucky, misses) = @lattice_luck(orientation, chosen, pairs) else (false, 0)
+      (chance, misses) = @lattice_luck(orientation, chosen, pairs) else (0.0, 0)
+      is_lucky = not beats_lattice(pairs.size, misses, chance)
       if is_lucky and misses > 0 { return none }
       return Found { orientation, field_of_view: @field_of_view, pairs, is_only_a_rival: is_lucky }
     }
@@ -243,6 +244,8 @@ fn Scene.spread(edit self, chosen: [Int], voter: Voter) -> Orientation? {
     if near.size == chosen.size { return orientation }
     (pairs, near_misses) = @pair_up(orientation, near)
     if is_hopeless(pairs.size, max(@luck(near.size), F64(near_misses) / 64.0)) { return none }
+    (chance, misses) = @lattice_luck(orientation, near, pairs) else (0.0, 0)
+    if misses > 3 and is_hopeless(pairs.size, F64(pairs.size - 4 + misses) * chance) { return none }
     orientation = try @refit(orientation, pairs)
   }
 }
@@ -315,15 +318,10 @@ fn Scene.line_luck(self, orientation: Orientation, chosen: [Int]) -> F64 {
   luck
 }
 
-// Returns whether the pairs could be luck on their stars' lattice, and how many spots miss on it.
-fn Scene.lattice_luck(
-  self,
-  orientation: Orientation,
-  chosen: [Int],
-  pairs: [Pair],
-) -> (Bool, Int)? {
+// Returns the chance that a point of the paired stars' lattice has a star, and how many spots miss.
+fn Scene.lattice_luck(self, orientation: Orientation, chosen: [Int], pairs: [Pair]) -> (F64, Int)? {
   hits = pairs.filter_map(pair => in_hundredths(@stars.points[pair.star]))
-  if hits.size < pairs.size { return none }
+  if hits.is_empty() or hits.size < pairs.size { return none }
   (x0, y0) = hits[0]
   across = largest_step(hits.map(((x, _)) => x - x0) + [36_000], 36_000)
   up = largest_step(hits.map(((_, y)) => y - y0), 18_000)
@@ -356,11 +354,13 @@ fn Scene.lattice_luck(
     1.0 - (-F64(@stars.points.size) * cell / (4.0 * math.pi)).exp(),
   )
 
-  misses = taken.difference(starred).size
-  (k, m) = (F64(pairs.size - 4), F64(misses))
+  (chance, taken.difference(starred).size)
+}
+
+fn beats_lattice(stars: Int, misses: Int, chance: F64) -> Bool {
+  (k, m) = (F64(stars - 4), F64(misses))
   share = k / (k + m)
-  bound = (chance / share).pow(k) * ((1.0 - chance) / (1.0 - share)).pow(m)
-  (share <= chance or bound >= 1e-9, misses)
+  share > chance and (chance / share).pow(k) * ((1.0 - chance) / (1.0 - share)).pow(m) < 1e-9
 }
 
 fn largest_step(gaps: [Int], most: Int) -> Int {
