@@ -10,7 +10,7 @@ None.
 4. A damaged index, or one that was built from another sky, is refused. I'm never told that the craft is lost because a pattern is missing from the index or out of place.
 5. Turning the craft doesn't change how four stars are described.
 6. With ten thousand stars and about a million patterns, indexing takes seconds at most and a typical solve milliseconds, despite jitter, missing stars and false specks.
-7. A failed or interrupted command never leaves me half a file, and never overwrites the sky that it reads.
+7. A failed or interrupted command never leaves me half a file under the name that I gave, and never overwrites the sky that it reads.
 8. I'm never told an orientation that has a rival, and I'm only told that more than one fits when two really are confirmed.
 9. I'm warned that the roll is uncertain exactly when the confirming stars are too close together, by the rule in README.md. With a range, the warning covers the field of view too. I'm still given the answer.
 10. The field of view that I'm told is within my range. With it and the orientation, at least 8 different stars each lie within the match radius of their own spot.

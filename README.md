@@ -42,7 +42,7 @@ Otherwise, if the field of view seems to be slightly off, that line is as below.
     lookups                          4       125       412
     solve time (ms)               0.03      0.07      0.16
 
-Answers with a warning count as solved or wrong like any others. If there are any, a line for each warning says how many, such as `uncertain roll: 87 solved, 16 wrong` and then `doubtful field of view: 5 solved, 294 wrong`.
+Answers with a warning count as solved or wrong like any others. If there are any, a line for each warning says how many, such as `uncertain roll: 87 solved, 16 wrong` and then `doubtful field of view: 8 solved, 290 wrong`.
 
 `glimpse` and `trials` take `--fov` (15 degrees by default), `--jitter` (0.5 pixels), `--missing` (0.1) and `--specks` (5). Each command's `--help` has the rest. The exit code is 1 if `solve` is still lost, 3 if the index is refused, and 2 for any other trouble.
 
@@ -71,7 +71,7 @@ In `glimpse` and `trials`, `--fov` is still the truth, and the solver is told on
     fov error (arcsec)             6.5      18.7      34.3
     confirming stars                48        37        28
     lookups                          4       125       412
-    solve time (ms)               0.06      0.27      0.79
+    solve time (ms)               0.09      0.40      1.35
 
 So a range costs about 2% or less in the errors of pointing and roll, and that's also so with only 14 stars in view. The field of view is typically out by 6 or 7 arcseconds, which moves a corner of the view by a twelfth of a pixel.
 
@@ -86,7 +86,7 @@ That exits with 1, and prints only this, even with `--pairs`:
 
     still lost: gave up after 500 lookups (707 spots)
 
-It takes 0.09 s from start to finish. Without the limit, that view takes 79,905 lookups and about half a minute.
+It takes about 0.15 s from start to finish. Without the limit, that view takes 25,107 lookups and about 7 s.
 
 In `trials`, the limit is for each trial. One that gives up counts as still lost, with N lookups. If any do, a line such as `gave up: 182` comes just above the table's heading. Of the default 1,000 trials, none is wrong with any of these limits:
 
@@ -103,14 +103,14 @@ In a blurred view, or a sky of multiple stars, each lookup can match thousands o
 
     ./starnav glimpse sky.txt --fov 120 --jitter 1.5 | ./starnav solve sky.txt sky.idx -
 
-That's lost in about 6 s. A view that would have been solved after more votes is lost too. In random skies, no search that was measured got more than about half of them in a second.
+That's lost in about 6 s. A view that would have been solved after more votes is lost too. In random skies, the quickest search that was measured took a second and a half to get that many, so an answer that comes within a second isn't affected.
 
 ## Rounded skies
 If a sky is written in whole or half degrees, its stars are on a lattice, and a wrong guess can lay every spot on a point of it. With 10,000 stars in whole degrees, a fifth of those points have a star. So **confirming stars that are all on a lattice have to beat its luck too**. Each spot that lands on a point is taken to hit a star as often as the points around the spots have one, and there have to be more hits than that would give once in a billion tries. At the defaults, that's about 35 of 50 spots. An orientation that falls short is never the answer. If none of its spots lands on an empty point, as in a full grid, it still counts toward "more than one orientation fits".
 
 The rule has limits:
 - It only knows lattices in right ascension and declination, in whole hundredths of a degree, and one confirming star that's off the lattice turns it off. So another sky's view can still get an orientation if both are in thirds of a degree, were turned after rounding, or are only partly rounded.
-- A rounded sky needs more stars in view. The default sky in whole degrees solves every default trial, but only about one in nine with `--fov 8`.
+- A rounded sky needs more stars in view. The default sky in whole degrees solves every default trial, but with `--fov 8` only 91 of 1,000, against 968 unrounded.
 
 ## How it works
 1. **Patterns** (src/quads.stet, src/shape.stet). Each star is grouped with every three of its 11 nearest neighbors. A group's shape is its five shorter distances divided by its longest.
@@ -124,6 +124,8 @@ With a range, a group's size is unknown, and in a wide camera its shape changes 
 The camera is a pinhole with a sensor of 1024 by 1024 pixels. It doesn't measure brightness. At roll 0, north is up and east is to the left, and a positive roll turns the camera clockwise.
 
 Skies and glimpses are text, so you can write your own. A sky has a line for each star, with its right ascension and declination in degrees. A glimpse has the lines `fov 15` and `jitter 0.5`, and then each spot's x and y from the top left corner. Lines that start with # are ignored, which is where `glimpse` puts the true orientation. The index's format is at the top of src/index.stet. An index in the earlier, larger format still opens, but `solve` then takes ten to thirty times as long, so build it again.
+
+A file that's saved with `-o` is always whole. But a save that's interrupted, as by Ctrl-C, can leave a hidden file beside it, with a name like `.sky.txt.243db30f0e1dc28c.saving~`. The next save to that name removes it, or you can.
 
 ## Where an answer can mislead
 - Only the four spots that led to the answer are tried for a rival, so an answer may not be the only orientation that fits. Another is missed if it doesn't put those four on a stored pattern within tolerance, as when one of their stars is absent there or they weren't grouped together. In a sky that partly repeats itself, the answer can then be far from the truth.
@@ -144,24 +146,27 @@ These were measured on four cores of a shared machine, whose times vary by half.
 
 `solve` checks the whole index, but only loads it if the first 512 lookups aren't enough. `trials` loads it, and runs on all cores.
 
-To say that too few stars confirm any orientation, the solver has to try every group of spots. That takes about 1 ms for 60 spots, 0.2 s for 650, and 7 s for the 2,400 in a 120-degree view. Checking the whole index against the sky then adds about 20 ms for 10,000 stars, 0.2 s for 100,000 and 2.5 s for a million. Dense clusters and lines give many wrong guesses: it takes about 3 s for a cluster of 1,000 stars, and 5 to 25 s for a few hundred spots in lines.
+To say that too few stars confirm any orientation, the solver tries every group of spots, unless the search turns out to be hopeless first. That takes about 2 ms for 60 spots, 0.4 s for 700, and 3 s for the 2,400 in a 120-degree view. Blurred, a wide view takes 4 to 8 s, and one of another sky in whole degrees up to 15 s. Checking the whole index against the sky then adds about 20 ms for 10,000 stars, 0.2 s for 100,000 and 2.5 s for a million. Dense clusters and lines give many wrong guesses: it takes about 2 s for a cluster of 1,000 stars, and 4 s or more for a few hundred spots in lines.
 
-Looking for a rival adds little in a random sky. Where every star is a close double, each of the extra matches has to be checked, and a solve takes about 1.3 ms.
+Looking for a rival adds little in a random sky. Where every star is a close double, each of the extra matches has to be checked, and a solve takes about 1.3 ms. In whole degrees, it takes about 0.4 ms.
+
+Close companions also make a sky harder to solve. Stars that blur together count as one, but they all add to the crowding that raises the bar against luck. In a sky of 2,500 stars, 93 of 100 trials are solved. With each star made into a close two, three or four, that falls to 48, 5 and 0. None is wrong.
 
 A range takes longer, since a group then matches patterns of many sizes. These are the solver's times, with 10,000 stars unless it says otherwise.
 
 | View | Range | With the field of view stated | With the range |
 |-|-|-|-|
-| A typical solve at 15 degrees | 12 to 18 | 0.03 ms | 0.07 ms |
-| A typical solve at 60 degrees | 45 to 90 | 0.3 ms | 3 ms |
-| A typical solve at 118 degrees | 60 to 120 | 6 ms | 20 ms |
-| A typical solve at 1.5 degrees, in a million stars | 1 to 2 | 0.07 ms | 1.4 ms |
-| Lost, with 60 specks | 12 to 18 | 1 ms | 12 ms |
-| Lost, with 60 specks | 60 to 120 | 1 ms | 0.2 s |
-| Lost, with 730 spots of another sky at 60 degrees | 45 to 90 | 0.3 s | 23 s |
-| Lost, with 2,400 spots of another sky at 120 degrees | 60 to 120 | 7 s | 7 minutes, in 0.9 GB |
+| A typical solve at 15 degrees | 12 to 18 | 0.03 ms | 0.1 ms |
+| A typical solve at 60 degrees | 45 to 90 | 0.6 ms | 4 ms |
+| A typical solve at 118 degrees | 60 to 120 | 14 ms | 33 ms |
+| A typical solve at 1.5 degrees, in a million stars | 1 to 2 | 0.1 ms | 2 ms |
+| Lost, with 60 specks | 12 to 18 | 2 ms | 20 ms |
+| Lost, with 60 specks | 60 to 120 | 2 ms | 0.4 s |
+| Lost, with 700 spots of another sky at 60 degrees | 45 to 90 | 0.4 s | 7 s |
+| Lost, with 2,400 spots of another sky at 120 degrees | 60 to 120 | 3 s | 4 s |
+| Lost, in a sky of close fours | 12 to 18 | 0.7 s | 3 s |
 
-slow/study.sh times a study of the first two skies.
+slow/study.sh times a study of the first two skies, and slow/waits.sh times hopeless views.
 
 ## What's proved
 **Answers.** These are about the sky and glimpse as `solve` read them. Reading them, the geometry and printing the answer are only tested.
@@ -199,7 +204,9 @@ Anyone can put a checksum right, and checking that every pattern is in its place
 - That the solver's answers are, to the last bit, those of the plain version in src/plain_index.tests and src/plain_solver.tests, even in skies whose stars tie, coincide or crowd together. With a range, they're compared in random skies, and may differ in their last bits.
 - That glimpses do get solved, accurately and quickly, even with a cluster among their stars, and that specks, a mirror image or another sky leave the craft lost. Another sky is also tried with its stars in belts and clusters, and all of that with a range as wide as it can be. Rounded skies are tried with steps from a tenth of a degree to two.
 - That a solve with a limit gives exactly what it gives without one, or else gives up. That's tried with limits just under, at and over the lookups that it needs, with and without a range.
+- That a hopeless search ends at the lookup that its rule says, and how long that takes.
+- That a tumble doesn't follow the sky's stars, with equal or related seeds.
 - That the warnings about roll and field of view come exactly when their rules say, and that `trials` counts them.
 - That shapes survive rotation, and that reading a sky, the groups and the searches for neighbors agree with plain versions.
 - That a whole saved index reads back, that one in the earlier format does too, and that different skies get different fingerprints.
-- That a kill, a power loss or a failing disk never leaves half a file, and that `--out` never replaces the sky that's being read.
+- That a kill, a power loss or a failing disk never leaves half a file under the name that you gave, and that `--out` never replaces the sky that's being read.

@@ -1,4 +1,5 @@
 # Reviews
+Bugs 1 to 4 below have since been fixed, and a field of view that's slightly off now gets a warning. Every seed's tumble has changed too, so a recipe's view is no longer the one that's described.
 
 ## 2027-01-07, at 66b67a4
 Below, sky.txt and sky.idx are the default sky and its index, as in README.md.

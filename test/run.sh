@@ -77,7 +77,7 @@ for seed in 1 2 3 4 5 6 7 8 9 10; do
   expect_text out "still lost: too few stars"
 done
 
-# A limit gives up soon on a view that would take half a minute to be called lost.
+# A limit gives up soon on a view that would take seconds to be called lost.
 expect_exit 0 glimpse other.txt --fov 60 --fov-range 45:90 -o hopeless.txt
 started=$(date +%s)
 expect_exit 1 solve sky.txt sky.idx hopeless.txt --max-lookups 500
