@@ -110,6 +110,7 @@ If a sky is written in whole or half degrees, its stars are on a lattice, and a 
 
 The rule has limits:
 - It only knows lattices in right ascension and declination, in whole hundredths of a degree, and one confirming star that's off the lattice turns it off. So another sky's view can still get an orientation if both are in thirds of a degree, were turned after rounding, or are only partly rounded.
+- Confirming stars that all share one right ascension can fool it. With the skies of seeds 1 and 2 in whole degrees, as a.txt and b.txt, `glimpse b.txt --seed 8 --jitter 0.1` gets an orientation against a.txt, from eight stars at ra 252. At that jitter, 2 of seeds 1 to 3,500 do, and none does at the default.
 - A rounded sky needs more stars in view. The default sky in whole degrees solves every default trial, but with `--fov 8` only 91 of 1,000, against 968 unrounded.
 
 ## How it works
@@ -170,7 +171,7 @@ slow/study.sh times a study of the first two skies, and slow/waits.sh times hope
 
 ## What's proved
 **Answers.** These are about the sky and glimpse as `solve` read them. Reading them, the geometry and printing the answer are only tested.
-- `solve` only reports an orientation that puts at least 8 different stars each within the match radius of its own spot. That radius is 3.5 times the stated jitter, plus 0.2 pixels. The rule is checked on every solve.
+- `solve` only reports an orientation that puts at least 8 different stars each within the match radius of its own spot. That radius is 3.5 times the stated jitter, plus 0.2 pixels, as measured at the center of the view. The rule is checked on every solve.
 - With a range, that holds at the answer's field of view, which is in the range. That the printed number is in the range too is checked on every call. That it's the best fit is only tested.
 - `solve` only says that more than one fits when it has two such orientations, and the second puts one of the first's confirming spots more than two match radii from where the first does.
 - An orientation is only reported after each possible rival that was listed has been checked and ruled out. Listing them, and that the check recognizes a real one, are only tested.

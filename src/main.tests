@@ -318,7 +318,7 @@ test "solve warns of stars that are just too close together, and not of those th
   })
 }
 
-// The rule in NOTES.md. Lengths are multiplied by the number of spots, so that nothing is rounded.
+// The rule in README.md. Lengths are multiplied by the number of spots, so nothing is rounded.
 fn deserves_warning(pixels: [(Int, Int)]) -> Bool {
   (n, x, y) = (pixels.size, pixels.sum(each => each.0), pixels.sum(each => each.1))
   squares = pixels.sum(each => (n * each.0 - x).pow(2) + (n * each.1 - y).pow(2))

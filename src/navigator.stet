@@ -87,7 +87,7 @@ pub spec fn is_borne_out(verdict: Verdict, glimpse: Glimpse, stars: [Direction])
   }
 }
 
-// This is written out from NOTES.md, so that a slip in `match_radius` can't change it too.
+// This is written out from README.md, so that a slip in `match_radius` can't change it too.
 spec fn radius_of(fix: Fix) -> F64 {
   pixel = 2.0 * (fix.camera.field_of_view.to_radians() / 2.0).tan() / 1024.0
   (3.5 * fix.camera.jitter + 0.2) * pixel
