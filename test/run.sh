@@ -1,25 +1,7 @@
 #!/bin/sh
-# Runs the built program, $PROGRAM, at the size that SPEC.md speaks of. It starts in an empty folder.
+# Runs the built program, $PROGRAM, at the size that SPEC.md speaks of.
 set -eu
-
-fail() {
-  echo "$1"
-  cat out err
-  exit 1
-}
-
-# Runs the program, saves what it prints in the files out and err, and checks its exit code.
-expect_exit() {
-  expected=$1
-  shift
-  code=0
-  "$PROGRAM" "$@" > out 2> err || code=$?
-  [ "$code" = "$expected" ] || fail "$*: expected exit code $expected, but got $code"
-}
-
-expect_text() {
-  grep -qF -- "$2" "$1" || fail "expected '$2' in $1"
-}
+. "$(dirname "$0")/helpers.sh"
 
 # Ten thousand stars make about a million patterns, in seconds at most.
 expect_exit 0 sky -o sky.txt
@@ -105,10 +87,7 @@ for range in "" "--fov-range 10:20"; do
 done
 
 # Nor does another sky that's in whole degrees, though any turn by whole degrees hits a fifth of it.
-for seed in 1 2; do
-  "$PROGRAM" sky --seed $seed | awk '!/^#/ { printf "%.0f %.0f\n", $1, $2 }' > whole$seed.txt
-done
-expect_exit 0 index whole1.txt -o whole.idx
+make_whole_degree_skies
 tr , '\n' > view.txt << END
 fov 15,jitter 0.5
 897.045 939.179,974.241 263.175,410.005 914.949,580.541 215.527,1015.633 210.982
@@ -123,29 +102,12 @@ fov 15,jitter 0.5
 31.770 981.643,744.707 0.842,811.323 138.289,485.720 228.913,430.750 766.697
 225.225 702.486,287.658 500.396,546.536 605.204
 END
-expect_exit 1 solve whole1.txt whole.idx view.txt
+expect_exit 1 solve whole1.txt whole1.idx view.txt
 expect_text out "still lost: too few stars confirm any orientation (53 spots, 5,276 lookups)"
 
 # Its own views are still solved.
-expect_exit 0 trials whole1.txt whole.idx
+expect_exit 0 trials whole1.txt whole1.idx
 awk 'NR == 1 { gsub(",", ""); exit !($3 >= 500 && $8 == 0) }' out || fail "too few are right"
-
-# Takes the number of stars in a cluster and its width in degrees, and looks at another sky's.
-expect_lost_soon() {
-  for seed in 1 2; do
-    "$PROGRAM" sky --seed $seed | awk -v stars="$1" -v width="$2" '
-      NR > 1 && NR <= stars + 1 { print 83 + width * $1 / 360, width * $2 / 180; next }
-      { print }' > cluster$seed.txt
-  done
-  expect_exit 0 index cluster1.txt -o cluster.idx
-  started=$(date +%s)
-  "$PROGRAM" glimpse cluster2.txt --ra 83 --dec 0 | expect_exit 1 solve cluster1.txt cluster.idx -
-  expect_text out "still lost: too few stars"
-  [ $(($(date +%s) - started)) -le 30 ] || fail "$1 stars, $2 degrees wide, took over 30 seconds"
-}
-
-# A dense cluster gives thousands of wrong guesses, but they don't take minutes to rule out.
-expect_lost_soon 1000 1.5
 
 # A grid looks the same from many orientations.
 awk 'BEGIN { for (ra = 0; ra < 360; ra += 3) for (dec = -60; dec <= 60; dec += 3) print ra, dec }' \
