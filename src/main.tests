@@ -414,6 +414,16 @@ test "solve names a glimpse that it can't read" with scenarios {
   })
 }
 
+test "solve counts comments and blank lines when it names a bad line" with scenarios {
+  with_glimpse(() => {
+    expect run_command("solve sky index -", input: "# a note\nfov 15\n\njitter 0.5\n5 5\n5 1025\n")
+      == CommandResult {
+        exit_code: 2,
+        stderr: "starnav: \"-\": line 6: expected x and y, from 0 to 1024\n",
+      }
+  })
+}
+
 fn refused(reason: Str) -> CommandResult {
   CommandResult { exit_code: 3, stderr: "starnav: the index is refused: {reason}\n" }
 }
@@ -429,6 +439,14 @@ test "solve refuses an index that's damaged or mismatched" with scenarios {
     damaged[1000] ^= 4
     write_file("index", damaged)
     expect run_command("solve sky index glimpse") == refused("it's damaged")
+  })
+}
+
+test "solve refuses another sky's index before it reads a bad glimpse" with scenarios {
+  with_glimpse(() => {
+    write_file("two", "10 20\n30 40\n")
+    expect run_command("solve two index -", input: "not a glimpse\n")
+      == refused("it was built from a different sky")
   })
 }
 
@@ -537,6 +555,24 @@ test "trials counts what was solved and what stayed lost" with scenarios {
 
     write_file("other", sky_text(150, 2))
     expect run_command("trials other index") == refused("it was built from a different sky")
+  })
+}
+
+test "with no trials, each row has dashes, and a range still adds its row" with scenarios {
+  with_glimpse(() => {
+    expect run_command("trials sky index --count 0 --fov-range 12:18") == CommandResult {
+      stdout: """
+        0 trials: 0 solved, 0 still lost, 0 wrong
+                                    median       95%     worst
+        pointing error (arcsec)          -         -         -
+        error with roll (arcsec)         -         -         -
+        fov error (arcsec)               -         -         -
+        confirming stars                 -         -         -
+        lookups                          -         -         -
+        solve time (ms)                  -         -         -
+
+        """,
+    }
   })
 }
 

@@ -6,8 +6,13 @@ set -eu
 
 expect_exit 0 sky -o sky.txt
 expect_exit 0 index sky.txt -o sky.idx
-expect_lost_within 30 sky sky --fov 120 --jitter 1.5
 expect_lost_within 30 sky sky --fov 90 --jitter 2
+
+# These counts of lookups pin the count of votes that ends a search, without a range and with one.
+expect_lost_within 30 sky sky --fov 120 --jitter 1.5
+expect_text out "(2,424 spots, 18,554 lookups)"
+expect_lost_within 30 sky sky --ra 83 --dec -5 --roll 30 --fov 60 --jitter 4 --fov-range 45:90
+expect_text out "still lost: too few stars confirm any orientation (712 spots, 3,492 lookups)"
 
 # Each star is one of four, in a row two pixels long.
 "$PROGRAM" sky --stars 2500 |
