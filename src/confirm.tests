@@ -131,7 +131,7 @@ fn chance_of_at_least(hits: Int, mean: F64) -> F64 {
 }
 
 // This adds up the binomial distribution's tail, likewise.
-test "on a lattice too, enough stars are too many for luck, and not many more are asked for" {
+test "on a lattice, enough stars are too many for luck, and not many more are asked for" {
   (chance, misses) = (each(0.001, 0.06, 0.22, 0.6), each(0, 1, 5, 40))
   needed = List
       .filled_by(400, hits => beats_lattice(Odds { hits: hits + 4, misses, chance }))

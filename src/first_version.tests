@@ -1,3 +1,4 @@
+// index.tests also tries these files with flipped bits, cut short and with other skies.
 import ./index { Index }
 import ./plain_index { PlainIndex }
 import ./samples { random_sky }
@@ -20,36 +21,7 @@ test "a file that version 1 wrote gives the same index as building one does" {
   expect Index.decode(file, small_sky()) == Index.build(small_sky(), 4)
 }
 
-test "an index is refused if any one bit is flipped" {
-  (sky, file) = (small_sky(), small_file())
-  for bit in 0..8 * file.size {
-    var changed = copy file
-    changed[bit / 8] ^= u8(1) << (bit % 8)
-    expected: Refusal = if bit < 56 {
-      :not_an_index
-    } else if bit < 64 {
-      :other_version
-    } else {
-      :damaged
-    }
-
-    expect Index.decode(changed, sky) fails expected
-  }
-}
-
-test "an index is refused if it's cut short anywhere, or added to" {
-  (sky, file) = (small_sky(), small_file())
-  for size in 0..7 { expect Index.decode(file[..size], sky) fails :not_an_index }
-  for size in 7..file.size { expect Index.decode(file[..size], sky) fails :damaged }
-  expect Index.decode(file + [0], sky) fails :damaged
-}
-
-test "an index is refused for any other sky" {
-  other = each(random_sky(6, 2), random_sky(5, 1), random_sky(7, 1))
-  expect Index.decode(small_file(), other) fails :other_sky
-}
-
-test "a right checksum doesn't excuse impossible contents" {
+test "a right checksum doesn't excuse impossible contents in a file of version 1" {
   sky = small_sky()
   expect Index.decode(forged((edit _) => {}), sky).header.neighbors == 4
 

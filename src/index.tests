@@ -8,6 +8,10 @@ type FewNeighbors = Int where 3 <= it <= 6
 fn small_sky() -> Sky { random_sky(6, 1) }
 fn small_file() -> List<u8> { index_bytes(small_sky(), 4) }
 
+fn small_file_of_each_version() -> List<u8> {
+  each(small_file(), PlainIndex.new(small_sky(), 4).first_version_file())
+}
+
 // The small file's header is followed by one shard, and one section of rows.
 const shard_at = 32
 const rows_size = 6 * 4 * 4 + checksum_size
@@ -54,7 +58,7 @@ test "each pattern is stored with the shape of its stars" (
   compare_with_plain(odd_sky(oddity, stars, seed), neighbors)
 }
 
-test "so it is in an index of several batches, shards and sections of rows" {
+test "each pattern keeps its shape in an index of several batches, shards and sections of rows" {
   (stars, neighbors) = each((2100, 3), (410, 11))
   compare_with_plain(random_sky(stars, 1), neighbors)
 }
@@ -63,8 +67,8 @@ test "stars that are all in one place make no patterns" {
   expect Index.build(Sky.parse("1 2\n".repeat(9)), 5).header.pattern_count == 0
 }
 
-test "an index is refused if any one bit is flipped" {
-  (sky, file) = (small_sky(), small_file())
+test "an index of either version is refused if any one bit is flipped" {
+  (sky, file) = (small_sky(), small_file_of_each_version())
   for bit in 0..8 * file.size {
     var changed = copy file
     changed[bit / 8] ^= u8(1) << (bit % 8)
@@ -80,16 +84,16 @@ test "an index is refused if any one bit is flipped" {
   }
 }
 
-test "an index is refused if it's cut short anywhere, or added to" {
-  (sky, file) = (small_sky(), small_file())
-  for size in 0..magic.size { expect Index.decode(file[..size], sky) fails :not_an_index }
-  for size in magic.size..file.size { expect Index.decode(file[..size], sky) fails :damaged }
+test "an index of either version is refused if it's cut short anywhere, or added to" {
+  (sky, file) = (small_sky(), small_file_of_each_version())
+  for size in 0..7 { expect Index.decode(file[..size], sky) fails :not_an_index }
+  for size in 7..file.size { expect Index.decode(file[..size], sky) fails :damaged }
   expect Index.decode(file + [0], sky) fails :damaged
 }
 
-test "an index is refused for any other sky" {
+test "an index of either version is refused for any other sky" {
   other = each(random_sky(6, 2), random_sky(5, 1), random_sky(7, 1))
-  expect Index.decode(small_file(), other) fails :other_sky
+  expect Index.decode(small_file_of_each_version(), other) fails :other_sky
 }
 
 test "a right checksum doesn't excuse impossible contents" {
@@ -110,7 +114,7 @@ test "a right checksum doesn't excuse impossible contents" {
   expect Index.decode(no_such_pattern, sky) fails :damaged
 }
 
-test "nor does it excuse patterns that are where no lookup would find them" {
+test "a right checksum doesn't excuse patterns that are where no lookup would find them" {
   sky = random_sky(410, 1)
   file = index_bytes(sky, 11)
   expect Index.decode(with_forged_shards(file, (_, edit _) => {}), sky) succeeds

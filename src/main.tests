@@ -525,7 +525,8 @@ test "solve gives the same answer from a file as from an index in memory" with s
   })
 }
 
-test "so it does in a lattice, where the first lookups find too much to keep" with scenarios {
+test "solve answers from a file as from memory when its first lookups find too much to keep"
+    with scenarios {
   with_tool(() => {
     text = List.filled_by(225, i => "{i % 15} {i / 15 - 7}\n").join("")
     sky = Sky.parse(text)
@@ -925,7 +926,7 @@ test "a limit that isn't a whole number from 1 up is refused, by the option's na
 }
 
 // Each trial is solved here with no limit, and then cut short by the rule in README.md.
-test "in trials, the limit is for each one" with scenarios {
+test "in trials, the limit on lookups is for each trial" with scenarios {
   (limit, do_some_give_up) = each((5, true), (100_000, false))
   (range, option) = each((none, ""), (FieldRange.parse("60", "110"), "--fov-range 60:110"))
   with_glimpse(() => {
@@ -998,7 +999,7 @@ test "solve warns of a field of view that's just too far off, and not of one tha
   })
 }
 
-test "with a range, that warning comes after the field of view and before the pairs"
+test "with a range, a doubtful field of view is warned of after its line and before the pairs"
     with scenarios {
   spots = "450 566, 393 730, 173 227, 623 535, 267 457, 254 607, 530 147, 670 693, "
     + "420 455, 810 465, 761 698, 796 563"

@@ -398,7 +398,7 @@ test "spots that coincide or line up leave the craft lost" (
   expect craft_in(random_sky(12, 1)).solve(Glimpse { camera, spots }).verdict is :too_few_stars
 }
 
-test "so they do with any range" (
+test "spots that coincide or line up leave the craft lost with any range" (
   range: FieldRange,
   jitter: Column,
   places: List<(Column, Column)>,
@@ -433,7 +433,9 @@ test "a twin at another field of view is a rival just if that's in the range" (s
   try_twins(seed)
 }
 
-test "so it is where the twin's stars have other nearest neighbors" { try_twins(2048) }
+test "a twin in the range is a rival even if its stars have other nearest neighbors" {
+  try_twins(2048)
+}
 
 // Every star is double, and its two halves are a small zoom apart, with no turn at all.
 test "a field of view is a rival if it moves a confirming spot by over two match radii" {
@@ -622,7 +624,7 @@ test "a limit leaves a solve just as it was, or else stops it at exactly that ma
   }
 }
 
-test "so it does in any small sky" (
+test "in any small sky, a limit leaves a solve as it was, or stops it at that many lookups" (
   oddity: Oddity,
   stars: FewStars,
   neighbors: FewNeighbors,
@@ -635,7 +637,7 @@ test "so it does in any small sky" (
   _ = expect_limits_only_cut_short(craft_in(sky, neighbors), view)
 }
 
-test "so it does where more than one orientation fits" {
+test "where more than one orientation fits, a limit leaves a solve as it was, or stops it" {
   sky = odd_sky(:lattice, 70, 1)
   var rng = random.new(1)
   truth = Orientation.of(Angles { right_ascension: 0.0, declination: 0.0, roll: 30.0 })

@@ -79,7 +79,7 @@ test "the groups come in the plain version's order, even where stars tie" (
   compare_with_plain(odd_sky(oddity, stars, seed).stars, count)
 }
 
-test "so they do with many stars, or many neighbors" {
+test "the groups come in the plain version's order with many stars, or many neighbors" {
   (stars, count) = each((1100, 4), (300, 11), (36, 20))
   compare_with_plain(random_sky(stars, 1).stars, count)
 }

@@ -74,12 +74,12 @@ test "a lookup finds all that a full scan does" (count: u8, corner: u8, seed: In
   _ = check_lookups(Layout.new(count), count, corner, seed)
 }
 
-test "so it does across the edges of cells, and it finds few others" {
+test "across the edges of cells, a lookup finds all that a full scan does, and few others" {
   (needed, found) = check_lookups(Layout.new(1_650_000), 2000, each(0, 96, 192), 1)
   expect needed > 100 and found < needed * 5 / 4
 }
 
-test "so it does with references of any width" {
+test "a lookup finds all that a full scan does, with references of any width" {
   _ = check_lookups(
     Layout.new(each(200, 60_000, (1 << 24) - 1, 1 << 24, 1 << 33, 1 << 45)),
     200,

@@ -70,7 +70,9 @@ test "an invented sky is read just as the plain version does it, in pieces of an
   compare_with_plain(sky_text(600, 1), each(0, 100, piece_bytes))
 }
 
-test "so are numbers of any length, and lines with one odd byte" (seed: Int) {
+test "numbers of any length, and lines with one odd byte, are read as the plain version does it" (
+  seed: Int,
+) {
   var rng = random.new(seed)
   for _ in 0..20 {
     numbers = [360.0 * rng.float(), 180.0 * rng.float() - 90.0, -0.0].map(
