@@ -5,12 +5,49 @@ import server/scenarios {
 }
 import ./camera { Spot }
 import ./confirm { Fix }
+import ./navigator { Craft, craft_in }
 import ./orientation { Sighting }
 import ./plain_index { PlainIndex }
-import ./samples { index_bytes, sky_text, with_forged_shards }
+import ./samples { index_bytes, random_sky, sky_text, with_forged_shards }
 import ./survey { Survey }
 
 fn with_tool(scene: fn()) { scenarios.run(main, autostart: false, scene) }
+
+fn index_sky(text: Str, neighbors: Int = 11) {
+  write_file("sky", text)
+  expect run_command("index sky --neighbors {neighbors} -o index").exit_code == 0
+}
+
+// Runs a test's commands on a machine that has these stars and their index. A comma stands for the
+// end of a line.
+fn with_stars(stars: Str, neighbors: Int = 11, scene: fn()) {
+  with_tool(() => {
+    index_sky(stars.replace(", ", "\n"), neighbors)
+    scene()
+  })
+}
+
+// Solves a view of the sky that was indexed. A comma stands for the end of a line.
+fn solve_spots(spots: Str, options: Str = "", fov: Str = "15") -> CommandResult {
+  view = "fov {fov}, jitter 0.5, {spots}".replace(", ", "\n")
+  run_command("solve sky index - {options}", input: view)
+}
+
+// What `trials` simulates with its default seed and faults, by one plain loop over the whole sky.
+fn plain_trials(sky: Sky, count: Size, fov: FieldOfView, range: FieldRange? = none) -> List<Trial> {
+  camera = Camera { field_of_view: fov, jitter: 0.5 }
+  List.filled_by(count, number => {
+    var rng = trials.tumble_rng(1, number)
+    truth = Orientation.tumbled(edit rng)
+    view = Glimpse.simulate(sky.stars, truth, camera, Faults { missing: 0.1, specks: 5 }, edit rng)
+    Trial { truth, camera, view: view.stated_as(range) }
+  })
+}
+
+// What `solve` prints for a solution.
+fn printed(solution: Solution, view: Glimpse, sky: Sky, pairs: Bool = false) -> Text {
+  solution_text(solution, view, sky, SolveOptions { pairs })
+}
 
 test "sky prints or saves a sky" with scenarios {
   with_tool(() => {
@@ -66,8 +103,7 @@ test "neither glimpse nor trials tumbles onto the stars, whatever the two seeds"
       groups.add(samples.stars_behind(spots, aim, 0.1))
     }
 
-    write_file("sky", groups)
-    expect run_command("index sky --neighbors 5 -o index").exit_code == 0
+    index_sky(groups, neighbors: 5)
     options = "--seed {seed} --fov 0.15 --missing 0 --specks 0"
     expect run_command("trials sky index --count 100 {options}").stdout
       .starts_with("100 trials: 0 solved, 100 still lost")
@@ -145,6 +181,9 @@ fn with_glimpse(scene: fn()) {
   })
 }
 
+// The sky and index of `with_glimpse`, in memory.
+fn small_craft() -> Craft { craft_in(random_sky(150, 1), 5) }
+
 test "solve says where the craft is pointing, from a file or from standard input" with scenarios {
   with_glimpse(() => {
     result = run_command("solve sky index glimpse")
@@ -162,8 +201,7 @@ fn solve_patch(fov: F64, aim: Str) -> (Text, Text) {
   var rng = random.new(1)
   stars =
     List.filled_by(40, _ => "{83.0 + fov * (rng.float() - 0.5)} {fov * (rng.float() - 0.5)}\n")
-  write_file("sky", stars.join(""))
-  expect run_command("index sky --neighbors 5 -o index").exit_code == 0
+  index_sky(stars.join(""), neighbors: 5)
   glimpse = run_command("glimpse sky {aim} --fov {fov} --jitter 0").stdout
   (glimpse, run_command("solve sky index - --pairs", input: glimpse).stdout)
 }
@@ -191,8 +229,8 @@ test "with any camera, the angles as printed put each listed spot on its star" w
     expect answer.lines().size >= 2 + 8
     for line in answer.lines()[2..] {
       [spot, star] = line.words().filter_map(word => word.to_int()) else panic("it's a pair")
-      for printed in [orientation_in(answer), orientation_in(glimpse)] {
-        miss = sky.distance(printed.to_sky(view.directions()[spot - 1]), stars[star - 1])
+      for told in [orientation_in(answer), orientation_in(glimpse)] {
+        miss = sky.distance(told.to_sky(view.directions()[spot - 1]), stars[star - 1])
         expect miss < 0.1 * view.camera.match_radius()
       }
     }
@@ -209,10 +247,7 @@ test "an index of version 1 still opens" with scenarios {
 }
 
 test "solve can list which star each spot is" with scenarios {
-  with_tool(() => {
-    write_file("sky", "180 0\n0 0\n4 1\n1 3\n2.5 -1\n6 6\n357 2\n355 -4\n358 -6\n")
-    expect run_command("index sky -o index").exit_code == 0
-
+  with_stars("180 0, 0 0, 4 1, 1 3, 2.5 -1, 6 6, 357 2, 355 -4, 358 -6", () => {
     // The ninth spot is a speck, and the others are the stars from the last to the second.
     camera = Camera { field_of_view: 15.0, jitter: 0.5 }
     stars = Sky.parse(read_file("sky") else "").stars
@@ -260,14 +295,6 @@ const six_groups = """
   303.574448 -36.965424, 304.665238 -37.074394, 309.146939 -32.283107
   """
 
-// Indexes a sky, and solves one view of it. A comma stands for the end of a line.
-fn solve_listed(stars: Str, spots: Str, options: Str = "", neighbors: Int = 11) -> CommandResult {
-  write_file("sky", stars.replace(", ", "\n"))
-  expect run_command("index sky --neighbors {neighbors} -o index").exit_code == 0
-  view = "fov 15, jitter 0.5, {spots}".replace(", ", "\n")
-  run_command("solve sky index - {options}", input: view)
-}
-
 fn ambiguous(spots: Int) -> CommandResult {
   CommandResult {
     exit_code: 1,
@@ -282,9 +309,7 @@ test "solve is still lost if the stars have a twin, or fit another way round" wi
   )
 
   options = each("", "--pairs")
-  with_tool(() => {
-    expect solve_listed(six_groups, spots, options) == ambiguous(10)
-  })
+  with_stars(six_groups, () => { expect solve_spots(spots, options) == ambiguous(10) })
 }
 
 const roll_warning = "roll is uncertain: the confirming stars are too close together\n"
@@ -293,13 +318,12 @@ test "solve warns of the roll before it lists a cluster's pairs, whatever specks
     with scenarios {
   cluster =
     "490 603, 472 475, 584 573, 549 473, 484 447, 458 490, 501 481, 491 506, 522 487, 568 586"
-  with_tool(() => {
-    expect solve_listed(six_groups, "{cluster}, 40 60, 980 90, 930 970", "--pairs")
-      == CommandResult {
-        stdout: "pointing at ra 130.0000 dec 25.0000 roll 40.0000\n"
-          + "confirmed by 10 stars (13 spots, 74 lookups)\n{roll_warning}"
-          + List.filled_by(10, i => "spot {i + 1} is star {i + 31}\n").join(""),
-      }
+  with_stars(six_groups, () => {
+    expect solve_spots("{cluster}, 40 60, 980 90, 930 970", "--pairs") == CommandResult {
+      stdout: "pointing at ra 130.0000 dec 25.0000 roll 40.0000\n"
+        + "confirmed by 10 stars (13 spots, 74 lookups)\n{roll_warning}"
+        + List.filled_by(10, i => "spot {i + 1} is star {i + 31}\n").join(""),
+    }
   })
 }
 
@@ -308,12 +332,12 @@ test "solve warns of stars that are just too close together, and not of those th
   closer = "534 601, 212 953, 223 731, 297 469, 342 753, 200 559, 272 500, 321 671, 517 878, 83 885"
   wider = "480 943, 246 501, 226 700, 224 787, 493 673, 140 787, 338 941, 134 495, 189 471, 529 702"
   confirmed = "confirmed by 10 stars (10 spots, 3 lookups)\n"
-  with_tool(() => {
-    expect solve_listed(six_groups, closer) == CommandResult {
+  with_stars(six_groups, () => {
+    expect solve_spots(closer) == CommandResult {
       stdout: "pointing at ra 250.0000 dec 35.0000 roll 120.0000\n{confirmed}{roll_warning}",
     }
 
-    expect solve_listed(six_groups, wider)
+    expect solve_spots(wider)
       == CommandResult { stdout: "pointing at ra 310.0000 dec -35.0000 roll 200.0000\n{confirmed}" }
   })
 }
@@ -333,7 +357,8 @@ fn expect_right_warning(stars: [(Int, Int)]) -> Bool {
   sky = samples.stars_behind(stars.map(((x, y)) => Spot { x: F64(x), y: F64(y) }), aim)
   var pixels: List<(Int, Int)> = [(3, 5), (1020, 9), (500, 1021)]
   pixels.extend(stars)
-  result = solve_listed(sky, pixels.map(((x, y)) => "{x} {y}").join(", "), "--pairs", 5)
+  index_sky(sky, neighbors: 5)
+  result = solve_spots(pixels.map(((x, y)) => "{x} {y}").join(", "), "--pairs")
   expect result.exit_code == 0
 
   listed = result.stdout.lines().filter_map(line => {
@@ -393,8 +418,8 @@ test "solve finds its only pattern, a near square whose longer diagonal is seen 
     100.250323 5.978469, 109.405292 15.123343, 108.012764 16.081473, 107.615341 14.758809
     """
   spots = "462 512, 562 512, 512 462.1, 512 561.9, 100 130, 900 90, 940 880, 140 930"
-  with_tool(() => {
-    expect solve_listed(stars, spots, neighbors: 3) == CommandResult {
+  with_stars(stars, neighbors: 3, () => {
+    expect solve_spots(spots) == CommandResult {
       stdout: "pointing at ra 100.0000 dec 15.0000 roll 50.0000\n"
         + "confirmed by 8 stars (8 spots, 5 lookups)\n",
     }
@@ -504,23 +529,18 @@ test "solve gives the same answer from a file as from an index in memory" with s
   faults = each("--specks 5", "--specks 200 --seed 2", "--specks 100 --missing 1")
   range = each("", "--fov-range 68:73")
   with_tool(() => {
-    sky = Sky.parse(sky_text(410, 1))
-    write_file("sky", sky_text(410, 1))
-    write_file("index", index_bytes(sky, 11))
+    index_sky(sky_text(410, 1))
+    craft = craft_in(random_sky(410, 1), 11)
     glimpse = run_command("glimpse sky --fov 70 {faults} {range}").stdout
-
-    (view, stars, index) = (Glimpse.parse(glimpse), Grid.new(sky.stars), Index.build(sky, 11))
-    var navigator = Navigator.new(sky, stars, index.header)
-    solution = navigator.solve(view, index)
+    view = Glimpse.parse(glimpse)
+    solution = craft.solve(view)
     expect (solution.lookups <= scanned_lookups) == (faults == "--specks 5")
     expect run_command("solve sky index - --pairs", input: glimpse).stdout
-      == solution_text(solution, view, sky, SolveOptions { pairs: true })
+      == printed(solution, view, craft.sky, pairs: true)
 
     for limit in [scanned_lookups, scanned_lookups + 1] {
       expect run_command("solve sky index - --pairs --max-lookups {limit}", input: glimpse).stdout
-        == solution_text(navigator.solve(view, index, limit), view, sky, SolveOptions {
-          pairs: true,
-        })
+        == printed(craft.solve(view, limit), view, craft.sky, pairs: true)
     }
   })
 }
@@ -529,18 +549,15 @@ test "solve answers from a file as from memory when its first lookups find too m
     with scenarios {
   with_tool(() => {
     text = List.filled_by(225, i => "{i % 15} {i / 15 - 7}\n").join("")
-    sky = Sky.parse(text)
-    write_file("sky", text)
-    write_file("index", index_bytes(sky, 7))
+    index_sky(text, neighbors: 7)
+    craft = craft_in(Sky.parse(text), 7)
     glimpse = run_command("glimpse sky --ra 7 --dec 0 --fov 10").stdout
 
-    (view, stars, index) = (Glimpse.parse(glimpse), Grid.new(sky.stars), Index.build(sky, 7))
+    view = Glimpse.parse(glimpse)
     var survey = Survey.new(view.directions(), view.camera.match_radius(), 7)
-    expect survey.next_batch(scanned_lookups) and index.lookup(survey.windows).size > 10_000
-
-    var navigator = Navigator.new(sky, stars, index.header)
+    expect survey.next_batch(scanned_lookups) and craft.index.lookup(survey.windows).size > 10_000
     expect run_command("solve sky index - --pairs", input: glimpse).stdout
-      == solution_text(navigator.solve(view, index), view, sky, SolveOptions { pairs: true })
+      == printed(craft.solve(view), view, craft.sky, pairs: true)
   })
 }
 
@@ -589,31 +606,21 @@ test "trials counts the answers that solve would warn of, if there are any" with
       })
       .join("")
 
-    sky = Sky.parse(text)
-    (stars, index) = (Grid.new(sky.stars), Index.build(sky, 5))
-    var navigator = Navigator.new(sky, stars, index.header)
+    craft = craft_in(Sky.parse(text), 5)
     camera = Camera { field_of_view: 15.0, jitter: 0.5 }
     corners =
       [0.0, 1024.0].flat_map(x => [0.0, 1024.0].map(y => camera.lens().direction_of(Spot { x, y })))
     var solved = 0, wrong = 0
-    for number in 0..200 {
-      rng = trials.tumble_rng(1, number)
-      truth = Orientation.tumbled(edit rng)
-      view =
-        Glimpse.simulate(sky.stars, truth, camera, Faults { missing: 0.1, specks: 5 }, edit rng)
-      solution = navigator.solve(view, index)
+    for Trial { truth, view, .. } in plain_trials(craft.sky, 200, 15.0) {
+      solution = craft.solve(view)
       :found(fix) = solution.verdict else continue
-      if not solution_text(solution, view, sky, SolveOptions { pairs: false })
-          .contains(roll_warning) {
-        continue
-      }
+      if not printed(solution, view, craft.sky).contains(roll_warning) { continue }
 
       misses = corners.map(at => (fix.orientation.to_sky(at) - truth.to_sky(at)).length())
       if misses.any(miss => miss > 2.0 * camera.match_radius()) { wrong += 1 } else { solved += 1 }
     }
 
-    write_file("sky", text)
-    write_file("index", index_bytes(sky, 5))
+    index_sky(text, neighbors: 5)
     expect solved > wrong > 0
     expect run_command("trials sky index --count 200").stdout.lines()[1]
       == "uncertain roll: {solved} solved, {wrong} wrong"
@@ -622,19 +629,12 @@ test "trials counts the answers that solve would warn of, if there are any" with
 
 test "trials that are shared among cores score what one loop would" with scenarios {
   with_glimpse(() => {
-    sky = Sky.parse(sky_text(150, 1))
-    (stars, index) = (Grid.new(sky.stars), Index.build(sky, 5))
-    var navigator = Navigator.new(sky, stars, index.header)
-    camera = Camera { field_of_view: 90.0, jitter: 0.5 }
+    craft = small_craft()
     var scorecard = Scorecard.new()
-    for number in 0..100 {
-      var rng = trials.tumble_rng(1, number)
-      truth = Orientation.tumbled(edit rng)
-      view =
-        Glimpse.simulate(sky.stars, truth, camera, Faults { missing: 0.1, specks: 5 }, edit rng)
-      solution = navigator.solve(view, index)
-      warning = warnings.about(solution.verdict, view, sky.stars)
-      scorecard.add(solution, Trial { truth, camera, view }, 0ms, warning)
+    for trial in plain_trials(craft.sky, 100, 90.0) {
+      solution = craft.solve(trial.view)
+      warning = warnings.about(solution.verdict, trial.view, craft.sky.stars)
+      scorecard.add(solution, trial, 0ms, warning)
     }
 
     // The last row is the times.
@@ -646,8 +646,7 @@ test "trials that are shared among cores score what one loop would" with scenari
 test "an index can be rebuilt while another run reads or rebuilds it" with scenarios {
   other = each("trials sky index --count 0", "index sky --neighbors 3 -o index")
   with_tool(() => {
-    write_file("sky", sky_text(6, 1))
-    expect run_command("index sky -o index").exit_code == 0
+    index_sky(sky_text(6, 1))
     check_concurrent("index sky --neighbors 4 -o index", other)
   })
 }
@@ -668,14 +667,6 @@ const four_groups = """
   195.253527 15.399836, 172.421826 13.409327, 210.370849 6.365792, 194.425227 -7.982230
   """
 
-fn with_four_groups(scene: fn()) {
-  with_tool(() => {
-    write_file("sky", four_groups.replace(", ", "\n"))
-    expect run_command("index sky -o index").exit_code == 0
-    scene()
-  })
-}
-
 test "glimpse states a range, and keeps the true field of view in a comment" with scenarios {
   spots = [
     (630, 939),
@@ -691,7 +682,7 @@ test "glimpse states a range, and keeps the true field of view in a comment" wit
     (758, 245),
     (464, 726),
   ]
-  with_four_groups(() => {
+  with_stars(four_groups, () => {
     aim = "--ra 41 --dec 22 --roll 33 --fov 15.37 --jitter 0 --missing 0 --specks 0"
     expect run_command("glimpse sky {aim} --fov-range 14:16") == CommandResult {
       stdout: "# truth: ra 41.0000 dec 22.0000 roll 33.0000\n# true fov 15.37\n"
@@ -724,7 +715,7 @@ test "a range that's outside the limits is refused, with those limits" with scen
     "nan:16",
     "14:x",
   )
-  with_four_groups(() => {
+  with_stars(four_groups, () => {
     for result in [
       run_command("solve sky index -", input: "fov {range.replace(":", " to ")}\njitter 1\n"),
       run_command("glimpse sky --fov-range {range}"),
@@ -736,14 +727,6 @@ test "a range that's outside the limits is refused, with those limits" with scen
   })
 }
 
-// Solves a view of the four groups. A comma stands for the end of a line.
-fn solve_in_range(range: Str, spots: Str, options: Str = "") -> CommandResult {
-  run_command(
-    "solve sky index - {options}",
-    input: "fov {range}, jitter 0.5, {spots}".replace(", ", "\n"),
-  )
-}
-
 const first_group: Text = "391 214, 464 726, 109 134, 900 608, 156 434, 656 119, 579 279, 504 488, "
   + "152 624, 705 702, 630 939, 758 245"
 
@@ -751,8 +734,8 @@ const twelve_stars = "confirmed by 12 stars (12 spots, 3 lookups)\n"
 
 test "solve finds the field of view in a range, and gives it before the pairs" with scenarios {
   stars = [11, 6, 8, 10, 9, 7, 3, 12, 4, 5, 2, 1]
-  with_four_groups(() => {
-    expect solve_in_range("14 to 16", first_group, "--pairs") == CommandResult {
+  with_stars(four_groups, () => {
+    expect solve_spots(first_group, "--pairs", fov: "14 to 16") == CommandResult {
       stdout: "pointing at ra 41.0000 dec 22.0000 roll 33.0000\n{twelve_stars}"
         + "field of view 15.3700 degrees\n"
         + List.filled_by(12, i => "spot {i + 1} is star {stars[i]}\n").join(""),
@@ -761,9 +744,9 @@ test "solve finds the field of view in a range, and gives it before the pairs" w
 }
 
 test "solve is still lost if its range has two fits, or none" with scenarios {
-  with_four_groups(() => {
-    expect solve_in_range("12 to 20", first_group) == ambiguous(12)
-    expect solve_in_range("16 to 17.5", first_group) == CommandResult {
+  with_stars(four_groups, () => {
+    expect solve_spots(first_group, fov: "12 to 20") == ambiguous(12)
+    expect solve_spots(first_group, fov: "16 to 17.5") == CommandResult {
       exit_code: 1,
       stdout: "still lost: too few stars confirm any orientation (12 spots, 495 lookups)\n",
     }
@@ -772,14 +755,15 @@ test "solve is still lost if its range has two fits, or none" with scenarios {
 
 test "solve holds the field of view at the nearer end, and never rounds it out of the range"
     with scenarios {
-  with_four_groups(() => {
-    expect solve_in_range("17 to 18.2", first_group) == CommandResult {
+  with_stars(four_groups, () => {
+    expect solve_spots(first_group, fov: "17 to 18.2") == CommandResult {
       stdout: "pointing at ra 352.0004 dec -31.0002 roll 254.0002\n{twelve_stars}"
         + "field of view 18.2000 degrees\n",
     }
 
     for (range, told) in [("17 to 18.19998", "18.1999"), ("15.38001 to 16", "15.3801")] {
-      expect solve_in_range(range, first_group).stdout.lines()[2] == "field of view {told} degrees"
+      expect solve_spots(first_group, fov: range).stdout.lines()[2]
+        == "field of view {told} degrees"
     }
   })
 }
@@ -790,17 +774,17 @@ test "with a range, solve warns of the field of view too, before the pairs" with
   answer = "pointing at ra 48.0000 dec -38.0000 roll 141.0000\n{twelve_stars}"
     + "field of view 14.6300 degrees\n"
     + "roll and field of view are uncertain: the confirming stars are too close together\n"
-  with_four_groups(() => {
-    expect solve_in_range("12 to 18", spots) == CommandResult { stdout: answer }
-    expect solve_in_range("12 to 18", spots, "--pairs").stdout.starts_with("{answer}spot 1 is")
+  with_stars(four_groups, () => {
+    expect solve_spots(spots, fov: "12 to 18") == CommandResult { stdout: answer }
+    expect solve_spots(spots, "--pairs", fov: "12 to 18").stdout.starts_with("{answer}spot 1 is")
   })
 }
 
 test "solve finds a wide camera's field of view" with scenarios {
   spots = "404 733, 184 230, 634 538, 278 885, 460 265, 150 794, 681 696, 431 458, 821 468, "
     + "823 790, 133 582, 735 229"
-  with_four_groups(() => {
-    expect solve_in_range("45 to 90", spots) == CommandResult {
+  with_stars(four_groups, () => {
+    expect solve_spots(spots, fov: "45 to 90") == CommandResult {
       stdout: "pointing at ra 203.0000 dec 9.0000 roll 307.0000\n{twelve_stars}"
         + "field of view 71.2900 degrees\n",
     }
@@ -866,29 +850,21 @@ const lone_group = """
 const lone_group_spots: Text = "888 386, 175 107, 696 404, 523 478, 223 833, 286 363, "
   + "545 104, 316 725, 817 600, 614 732, 457 879, 148 300"
 
-fn with_lone_group(scene: fn()) {
-  with_tool(() => {
-    write_file("sky", lone_group.replace(", ", "\n"))
-    expect run_command("index sky -o index").exit_code == 0
-    scene()
-  })
-}
-
 fn gave_up(after: Str) -> CommandResult {
   CommandResult { exit_code: 1, stdout: "still lost: gave up after {after}\n" }
 }
 
 test "solve answers within its limit, and otherwise only says that it gave up" with scenarios {
-  with_lone_group(() => {
+  with_stars(lone_group, () => {
     for limit in [3, Int.max_value()] {
-      expect solve_in_range("15", lone_group_spots, "--max-lookups {limit}") == CommandResult {
+      expect solve_spots(lone_group_spots, "--max-lookups {limit}") == CommandResult {
         stdout: "pointing at ra 126.0000 dec -17.0000 roll 58.0000\n{twelve_stars}",
       }
     }
 
-    expect solve_in_range("15", lone_group_spots, "--max-lookups 2 --pairs")
+    expect solve_spots(lone_group_spots, "--max-lookups 2 --pairs")
       == gave_up("2 lookups (12 spots)")
-    expect solve_in_range("12 to 18", lone_group_spots, "--max-lookups 1")
+    expect solve_spots(lone_group_spots, "--max-lookups 1", fov: "12 to 18")
       == gave_up("1 lookup (12 spots)")
   })
 }
@@ -899,24 +875,24 @@ test "solve only gives up if there's still a group to look up" with scenarios {
   specks =
     "766 411, 676 177, 923 575, 271 825, 584 694, 781 747, 257 276, 908 272, 636 421, 779 925, "
       + "622 290, 174 190, 526 129, 201 468, 385 645, 402 886, 313 354, 261 550, 735 516, 256 918"
-  with_lone_group(() => {
-    expect solve_in_range("15", mirrored, "--max-lookups 495") == CommandResult {
+  with_stars(lone_group, () => {
+    expect solve_spots(mirrored, "--max-lookups 495") == CommandResult {
       exit_code: 1,
       stdout: "still lost: too few stars confirm any orientation (12 spots, 495 lookups)\n",
     }
 
-    expect solve_in_range("15", mirrored, "--max-lookups 494") == gave_up("494 lookups (12 spots)")
-    expect solve_in_range("12 to 18", specks, "--max-lookups 1000")
+    expect solve_spots(mirrored, "--max-lookups 494") == gave_up("494 lookups (12 spots)")
+    expect solve_spots(specks, "--max-lookups 1000", fov: "12 to 18")
       == gave_up("1,000 lookups (20 spots)")
-    expect solve_in_range("15", "5 5", "--max-lookups 1") == solve_in_range("15", "5 5")
+    expect solve_spots("5 5", "--max-lookups 1") == solve_spots("5 5")
   })
 }
 
 test "a limit that isn't a whole number from 1 up is refused, by the option's name" with scenarios {
   limit = each("0", "-1", "1.5", "1e3", "ten", "")
-  with_lone_group(() => {
+  with_stars(lone_group, () => {
     for result in [
-      solve_in_range("15", lone_group_spots, "--max-lookups {limit}"),
+      solve_spots(lone_group_spots, "--max-lookups {limit}"),
       run_command("trials sky index --max-lookups {limit}"),
     ] {
       expect result.exit_code == 2 and result.stdout == ""
@@ -930,29 +906,17 @@ test "in trials, the limit on lookups is for each trial" with scenarios {
   (limit, do_some_give_up) = each((5, true), (100_000, false))
   (range, option) = each((none, ""), (FieldRange.parse("60", "110"), "--fov-range 60:110"))
   with_glimpse(() => {
-    sky = Sky.parse(sky_text(150, 1))
-    (stars, index) = (Grid.new(sky.stars), Index.build(sky, 5))
-    var navigator = Navigator.new(sky, stars, index.header)
-    camera = Camera { field_of_view: 90.0, jitter: 0.5 }
+    craft = small_craft()
     var scorecard = Scorecard.new(), cut_short = 0
-    for number in 0..100 {
-      var rng = trials.tumble_rng(1, number)
-      truth = Orientation.tumbled(edit rng)
-      view = Glimpse.simulate(
-        sky.stars,
-        truth,
-        camera,
-        Faults { missing: 0.1, specks: 5 },
-        edit rng,
-      ).stated_as(range)
-      var solution = navigator.solve(view, index)
+    for trial in plain_trials(craft.sky, 100, 90.0, range) {
+      var solution = craft.solve(trial.view)
       if solution.lookups > limit {
         solution = Solution { verdict: :gave_up, lookups: limit }
         cut_short += 1
       }
 
-      warning = warnings.about(solution.verdict, view, sky.stars)
-      scorecard.add(solution, Trial { truth, camera, view }, 0ms, warning)
+      warning = warnings.about(solution.verdict, trial.view, craft.sky.stars)
+      scorecard.add(solution, trial, 0ms, warning)
     }
 
     result = run_command("trials sky index --count 100 --fov 90 --max-lookups {limit} {option}")
@@ -988,12 +952,12 @@ test "solve warns of a field of view that's just too far off, and not of one tha
     + "766 748, 472 578, 323 702, 491 722"
   nearer = "787 286, 194 696, 673 755, 281 482, 299 609, 785 645, 526 422, 565 700, "
     + "395 355, 338 184, 677 408, 626 607"
-  with_tool(() => {
-    expect solve_listed(three_groups, further) == CommandResult {
+  with_stars(three_groups, () => {
+    expect solve_spots(further) == CommandResult {
       stdout: "pointing at ra 64.0000 dec 21.0000 roll 37.0000\n{twelve_stars}{field_warning}",
     }
 
-    expect solve_listed(three_groups, nearer) == CommandResult {
+    expect solve_spots(nearer) == CommandResult {
       stdout: "pointing at ra 158.0000 dec -33.0000 roll 212.0000\n{twelve_stars}",
     }
   })
@@ -1003,10 +967,8 @@ test "with a range, a doubtful field of view is warned of after its line and bef
     with scenarios {
   spots = "450 566, 393 730, 173 227, 623 535, 267 457, 254 607, 530 147, 670 693, "
     + "420 455, 810 465, 761 698, 796 563"
-  with_tool(() => {
-    write_file("sky", three_groups.replace(", ", "\n"))
-    expect run_command("index sky -o index").exit_code == 0
-    expect solve_in_range("12 to 15", spots, "--pairs") == CommandResult {
+  with_stars(three_groups, () => {
+    expect solve_spots(spots, "--pairs", fov: "12 to 15") == CommandResult {
       stdout: "pointing at ra 331.0000 dec 44.0000 roll 105.0000\n{twelve_stars}"
         + "field of view 15.0000 degrees\n{field_warning}"
         + List.filled_by(12, i => "spot {i + 1} is star {i + 26}\n").join(""),
@@ -1067,12 +1029,9 @@ test "with any camera, solve doubts the field of view exactly when the rule says
       stars = samples.stars_behind(spots, Orientation.tumbled(edit rng), truth)
       text = "fov {line}\njitter 0.5\n" + spots.map(spot => "{spot.x} {spot.y}\n").join("")
       (sky, view) = (Sky.parse(stars), Glimpse.parse(text))
-      (grid, index) = (Grid.new(sky.stars), Index.build(sky, 5))
-      var navigator = Navigator.new(sky, grid, index.header)
-      :found(fix) = navigator.solve(view, index).verdict else continue
+      :found(fix) = craft_in(sky, 5).solve(view).verdict else continue
 
-      write_file("sky", stars)
-      write_file("index", index_bytes(sky, 5))
+      index_sky(stars, neighbors: 5)
       result = run_command("solve sky index -", input: text)
       is_uncertain = result.stdout.contains("uncertain")
       is_off = radii_to_best_fit(fix, view, sky) > 1.0
@@ -1091,24 +1050,12 @@ test "trials counts the answers whose field of view solve would doubt" with scen
   with_glimpse(() => {
     expect not run_command("trials sky index --count 40 --fov 90").stdout.contains("doubtful")
 
-    sky = Sky.parse(sky_text(150, 1))
-    (stars, index) = (Grid.new(sky.stars), Index.build(sky, 5))
-    var navigator = Navigator.new(sky, stars, index.header)
-    camera = Camera { field_of_view: 90.45, jitter: 0.5 }
-    var series = Series {
-      camera,
-      range: FieldRange.parse("80", "90"),
-      faults: Faults { missing: 0.1, specks: 5 },
-      seed: 1,
-      count: 40,
-    }
-
+    craft = small_craft()
     var doubted = Scorecard.new()
-    while series.next_batch(stars) is some(batch) {
-      for trial in batch {
-        solution = navigator.solve(trial.view, index)
-        text = solution_text(solution, trial.view, sky, SolveOptions { pairs: false })
-        if text.contains(field_warning) { doubted.add(solution, trial, 0ms, none) }
+    for trial in plain_trials(craft.sky, 40, 90.45, FieldRange.parse("80", "90")) {
+      solution = craft.solve(trial.view)
+      if printed(solution, trial.view, craft.sky).contains(field_warning) {
+        doubted.add(solution, trial, 0ms, none)
       }
     }
 

@@ -13,13 +13,14 @@ const wide = Camera { field_of_view: 60.0, jitter: 0.5 }
 const narrow = Camera { field_of_view: 15.0, jitter: 0.5 }
 const usual = Faults { missing: 0.1, specks: 5 }
 
-type Craft { sky: Sky, index: Index, max_votes: Size = hopeless_votes }
+// A sky and its index in memory, for solving views without the command.
+pub type Craft { pub sky: Sky, pub index: Index, max_votes: Size = hopeless_votes }
 
-fn craft_in(sky: Sky, neighbors: quads.NeighborCount = 7) -> Craft {
+pub fn craft_in(sky: Sky, neighbors: quads.NeighborCount = 7) -> Craft {
   Craft { sky, index: Index.build(sky, neighbors) catch _ { panic("a small index fits") } }
 }
 
-fn Craft.solve(self, view: Glimpse, limit: LookupLimit? = none) -> Solution {
+pub fn Craft.solve(self, view: Glimpse, limit: LookupLimit? = none) -> Solution {
   stars = Grid.new(@sky.stars)
   var navigator = Navigator.new(@sky, stars, @index.header)
   navigator.max_votes = @max_votes
