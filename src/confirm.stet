@@ -6,28 +6,15 @@ import ./camera { Camera }
 import ./glimpse { Glimpse }
 import ./grid { Gathered, Grid }
 import ./kd_tree { KdTree, Nearby }
-import ./lattice { Odds }
+import ./lattice
+import ./luck { crowd_radii }
 import ./orientation { Orientation }
 import ./projection { Pair, Projection }
 import ./sky { Direction, distance }
 import ./surroundings { Surroundings }
 
-const fewest_stars = 8
-
-// A guess comes from a pattern, so four stars line up whether it's right or wrong.
-const pattern_stars = 4
-
-// The most likely that it may be for a wrong guess to line up as many other stars by luck.
-const max_luck = 1e-9
-
-// How crowded the sky is around a spot is measured out to this many match radii.
-const crowd_radii = 8.0
-
 // A line of stars through a spot is looked for among this many of the nearest.
 const line_sample = 9
-
-// The right guess only misses on a lattice where a speck lands on a point, as this many might.
-const stray_misses = 3
 
 // A right guess usually settles in two or three fits.
 const max_fits = 50
@@ -105,9 +92,9 @@ pub fn Checker.spread(
     near = positions_within(gaps, reach)
     if near.size + left_out.size >= gaps.size { return orientation }
     tally = @pair_up(orientation, seen.spots, near, seen.radius)
-    if is_hopeless(tally.pairs.size, tally.lucky_hits) { return none }
+    if luck.may_explain(tally.pairs.size, tally.lucky_hits) { return none }
     odds = lattice.odds_of(tally.pairs, orientation, seen, near, @stars)
-    if odds is some(known) and is_hopeless_on_lattice(known) { return none }
+    if odds is some(known) and known.may_be_luck() { return none }
     orientation = try seen.fit(orientation, tally.pairs, @stars.points)
   }
 }
@@ -143,17 +130,17 @@ pub fn Checker.confirm(
   while not earlier.has(tally.pairs) {
     // One that's still moving can have hundreds of stars on one side, and be wrong on the other.
     if earlier.size == max_fits { return none }
-    if is_hopeless(tally.pairs.size, tally.lucky_hits) { return none }
+    if luck.may_explain(tally.pairs.size, tally.lucky_hits) { return none }
     earlier.push(tally.pairs)
     orientation = try seen.fit(orientation, tally.pairs, @stars.points)
     tally = @pair_up(orientation, seen.spots, chosen, seen.radius)
   }
 
-  if not is_enough(tally.pairs.size, tally.lucky_hits) { return none }
+  if not luck.is_enough(tally.pairs.size, tally.lucky_hits) { return none }
 
   var is_only_a_rival = false
   if lattice.odds_of(tally.pairs, orientation, seen, chosen, @stars) is some(odds)
-      and not beats_lattice(odds) {
+      and not odds.beat_luck() {
     if odds.misses > 0 { return none }
     is_only_a_rival = true
   }
@@ -175,14 +162,16 @@ fn Checker.beats_lines(
 ) -> Bool {
   // A line gives a hit for every `crowd_radii` near misses. Most fixes beat that with room to
   // spare.
-  if is_enough(tally.pairs.size, 2.0 * (F64(tally.near_misses) / crowd_radii + 1.0)) { return true }
+  if luck.is_enough(tally.pairs.size, 2.0 * (F64(tally.near_misses) / crowd_radii + 1.0)) {
+    return true
+  }
 
   var lucky_hits = 0.0
   for at in orientation.all_to_sky(spots) {
     lucky_hits += luck_on_a_line(@offsets_around(at), radius)
   }
 
-  is_enough(tally.pairs.size, lucky_hits)
+  luck.is_enough(tally.pairs.size, lucky_hits)
 }
 
 // Returns the way from a place to each of its `line_sample` nearest stars, nearest first.
@@ -213,12 +202,6 @@ fn luck_on_a_line(offsets: [Vec3<F64>], radius: F64) -> F64 {
   }
 
   F64(most - 2) * radius / farthest.length()
-}
-
-// Returns false if there's no use in searching, since it wouldn't be enough for every spot to
-// match.
-pub fn is_possible(spot_count: Size, star_count: Size, radius: F64) -> Bool {
-  is_enough(min(spot_count, star_count), average_luck(spot_count, star_count, radius))
 }
 
 spec fn is_rising(xs: [Size]) -> Bool {
@@ -294,9 +277,7 @@ fn Checker.pair_up(
     }
   }
 
-  // In a cluster, a wrong guess hits far more stars than the sky's average would suggest.
-  local_luck = F64(near_misses) / (crowd_radii * crowd_radii)
-  lucky_hits = max(average_luck(chosen.size, @stars.points.size, radius), local_luck)
+  lucky_hits = luck.hits_in_crowd(chosen.size, @stars.points.size, near_misses, radius)
   Tally { pairs, near_misses, lucky_hits }
 }
 
@@ -343,47 +324,4 @@ fn Checker.crowd_by_tree(edit self, at: Direction, reach: F64) -> Crowd {
 
 fn Checker.build_tree(edit self) {
   if @tree is none { @tree = KdTree.new(@stars.points) }
-}
-
-// How many spots a wrong guess puts on stars, on average. A star's circle is r²/4 of the sphere.
-fn average_luck(spot_count: Size, star_count: Size, radius: F64) -> F64 {
-  F64(spot_count) * F64(star_count) * radius * radius / 4.0
-}
-
-// Whether this many stars confirm a guess, where a wrong one would hit `lucky_hits` on average.
-fn is_enough(stars: Size, lucky_hits: F64) -> Bool {
-  if stars < fewest_stars { return false }
-
-  // This is the Chernoff bound on the chance of so many hits.
-  hits = F64(stars - pattern_stars)
-  hits > lucky_hits and hits - lucky_hits + hits * (lucky_hits / hits).ln() < max_luck.ln()
-}
-
-fn lucky_hits_of(odds: Odds) -> F64 { F64(odds.hits - pattern_stars + odds.misses) * odds.chance }
-
-// Whether a wrong guess that lays the spots on a lattice is unlikely enough to hit so many stars.
-fn beats_lattice(odds: Odds) -> Bool {
-  (hits, misses) = (F64(odds.hits - pattern_stars), F64(odds.misses))
-  lucky_hits = lucky_hits_of(odds)
-  if hits <= lucky_hits { return false }
-
-  // This is the Chernoff bound for a fixed number of tries, since the chance of each isn't small.
-  of_misses = if odds.misses == 0 {
-    0.0
-  } else {
-    misses * (1.0 + (hits - lucky_hits) / misses).ln()
-  }
-
-  hits * (lucky_hits / hits).ln() + of_misses < max_luck.ln()
-}
-
-// Whether a guess is within two standard deviations of luck, on a sample that's large enough to
-// tell. A crowded view gives thousands of wrong guesses, too many to check against every spot.
-fn is_hopeless(stars: Size, lucky_hits: F64) -> Bool {
-  lucky_hits >= 2.0 and F64(stars - pattern_stars) < lucky_hits + 2.0 * lucky_hits.sqrt()
-}
-
-// In a nearly full lattice, even the right guess is close to luck, but it has hardly any misses.
-fn is_hopeless_on_lattice(odds: Odds) -> Bool {
-  odds.misses > stray_misses and is_hopeless(odds.hits, lucky_hits_of(odds))
 }

@@ -53,7 +53,7 @@ test "eight stars confirm an orientation, and seven don't" {
   expect confirm(rolled(0.0), as_seen(stars[..8]), stars) is some(fix)
     and fix.pairs == List.filled_by(8, i => Pair { spot: i, star: u32(i) })
   expect confirm(rolled(0.0), as_seen(stars[..7]), stars) is none
-  expect is_possible(8, 20, radius) and not is_possible(7, 20, radius)
+  expect luck.is_possible(8, 20, radius) and not luck.is_possible(7, 20, radius)
 }
 
 test "a rough guess is refined until it takes in the distant stars too" {
@@ -108,48 +108,6 @@ test "luck along a line is about what the line gives, and next to none among sca
   }
 
   expect (total / 500.0).is_near(expected, 0.2 * expected + 1e-5)
-}
-
-// This adds up the Poisson distribution's tail, which the code only bounds. A guess may get two
-// chances, with and without the clustered spots.
-test "enough stars are too many for luck, and not many more are asked for" {
-  for lucky_hits in [0.001, 0.03, 0.5, 3.0, 40.0] {
-    needed = List.filled_by(200, n => is_enough(n, lucky_hits)).find(true) else panic("200 will do")
-    expect 2.0 * chance_of_at_least(needed - 4, lucky_hits) < 1e-9
-    expect needed == 8 or chance_of_at_least(needed - 4 - 5, lucky_hits) > 1e-9
-  }
-}
-
-fn chance_of_at_least(hits: Int, mean: F64) -> F64 {
-  var term = (-mean).exp(), total = 0.0
-  for k in 0..400 {
-    if k >= hits { total += term }
-    term *= mean / F64(k + 1)
-  }
-
-  total
-}
-
-// This adds up the binomial distribution's tail, likewise.
-test "on a lattice, enough stars are too many for luck, and not many more are asked for" {
-  (chance, misses) = (each(0.001, 0.06, 0.22, 0.6), each(0, 1, 5, 40))
-  needed = List
-      .filled_by(400, hits => beats_lattice(Odds { hits: hits + 4, misses, chance }))
-      .find(true)
-    else panic("400 will do")
-  expect chance_of_at_most(misses, needed + misses, 1.0 - chance) < 1e-9
-  fewer = 3 * needed / 4 - 1
-  expect chance_of_at_most(misses, fewer + misses, 1.0 - chance) > 1e-9
-}
-
-fn chance_of_at_most(count: Int, tries: Int, chance: F64) -> F64 {
-  var term = (1.0 - chance).powi(tries), total = 0.0
-  for k in 0..=count {
-    total += term
-    term *= F64(tries - k) / F64(k + 1) * chance / (1.0 - chance)
-  }
-
-  total
 }
 
 // The view is so crowded that a spot which misses its own star hits another one time in ten.

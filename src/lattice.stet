@@ -5,6 +5,7 @@
 import math
 import vectors { vec3 }
 import ./grid { Gathered, Grid }
+import ./luck { max_luck, pattern_stars }
 import ./orientation { Orientation }
 import ./projection { Pair, Projection }
 import ./sky { Direction, distance }
@@ -16,9 +17,31 @@ const unit = math.tau / F64(full_turn)
 // In radians, this is more than rounding can move a star, and less than a file's sixth decimal.
 const hair = 1e-11
 
+// The right guess only misses where a speck lands on a point, as this many might.
+const stray_misses = 3
+
 // Of the spots that land on a lattice's points, how many confirm a star, and how many have none.
 // `chance` is how likely a point is to have one.
 pub data Odds { hits: Size, misses: Size, chance: F64 }
+
+fn Odds.lucky_hits(self) -> F64 { F64(@hits - pattern_stars + @misses) * @chance }
+
+// Whether a wrong guess that lays the spots on the lattice is unlikely enough to hit so many stars.
+pub fn Odds.beat_luck(self) -> Bool {
+  (hits, misses) = (F64(@hits - pattern_stars), F64(@misses))
+  lucky_hits = @lucky_hits()
+  if hits <= lucky_hits { return false }
+
+  // This is the Chernoff bound for a fixed number of tries, since the chance of each isn't small.
+  of_misses = if @misses == 0 { 0.0 } else { misses * (1.0 + (hits - lucky_hits) / misses).ln() }
+  hits * (lucky_hits / hits).ln() + of_misses < max_luck.ln()
+}
+
+// Whether a guess does so little better than luck that it can be dropped early. In a nearly full
+// lattice, even the right guess is close to luck, but it has hardly any misses.
+pub fn Odds.may_be_luck(self) -> Bool {
+  @misses > stray_misses and luck.may_explain(@hits, @lucky_hits())
+}
 
 // Returns none unless the paired stars are on a lattice whose cells are larger than a match circle.
 pub fn odds_of(

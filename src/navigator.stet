@@ -6,6 +6,7 @@ import ./confirm { Checker, Fix }
 import ./glimpse { Glimpse }
 import ./grid { Grid }
 import ./index { Candidate, Header, Index }
+import ./luck
 import ./matching { Match, Scene }
 import ./projection { Projection }
 import ./quads { Quad }
@@ -168,7 +169,7 @@ pub fn Navigator.open_poll(
   seen = Projection.new(glimpse)
   (spots, radius) = (seen.spots[..], seen.radius)
   star_count = @checker.stars.points.size
-  if not confirm.is_possible(spots.size, star_count, glimpse.narrowest().match_radius()) {
+  if not luck.is_possible(spots.size, star_count, glimpse.narrowest().match_radius()) {
     return Poll { seen, clustered: [], survey: none, batch: first_batch, limit }
   }
 

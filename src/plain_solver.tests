@@ -228,7 +228,7 @@ fn Scene.check_with(take self, chosen: [Int], voter: Voter) -> Found? {
       return Found { orientation, field_of_view: @field_of_view, pairs, is_only_a_rival: is_lucky }
     }
 
-    if earlier.size == 50 or is_hopeless(pairs.size, luck) { return none }
+    if earlier.size == 50 or is_near_luck(pairs.size, luck) { return none }
     earlier.push(pairs)
     orientation = try @refit(orientation, pairs)
   }
@@ -243,9 +243,12 @@ fn Scene.spread(edit self, chosen: [Int], voter: Voter) -> Orientation? {
     near = chosen.filter(spot => gaps[spot] <= reach)
     if near.size == chosen.size { return orientation }
     (pairs, near_misses) = @pair_up(orientation, near)
-    if is_hopeless(pairs.size, max(@luck(near.size), F64(near_misses) / 64.0)) { return none }
+    if is_near_luck(pairs.size, max(@luck(near.size), F64(near_misses) / 64.0)) { return none }
     (chance, misses) = @lattice_luck(orientation, near, pairs) else (0.0, 0)
-    if misses > 3 and is_hopeless(pairs.size, F64(pairs.size - 4 + misses) * chance) { return none }
+    if misses > 3 and is_near_luck(pairs.size, F64(pairs.size - 4 + misses) * chance) {
+      return none
+    }
+
     orientation = try @refit(orientation, pairs)
   }
 }
@@ -393,6 +396,6 @@ fn is_enough(stars: Int, luck: F64) -> Bool {
   stars >= 8 and hits > luck and hits - luck + hits * (luck / hits).ln() < 1e-9.ln()
 }
 
-fn is_hopeless(stars: Int, luck: F64) -> Bool {
+fn is_near_luck(stars: Int, luck: F64) -> Bool {
   luck >= 2.0 and F64(stars - 4) < luck + 2.0 * luck.sqrt()
 }
