@@ -2,12 +2,13 @@
 // agree, that orientation is checked, so a typical solve only looks up a handful of patterns.
 
 import ./clusters
-import ./confirm { Checker, Fix }
+import ./confirm { Fix }
 import ./glimpse { Glimpse }
 import ./grid { Grid }
 import ./index { Candidate, Header, Index }
 import ./luck
 import ./matching { Match, Scene }
+import ./pairer { Pairer }
 import ./projection { Projection }
 import ./quads { Quad }
 import ./sketch { Window }
@@ -39,7 +40,7 @@ const hopeless_votes = 750_000
 const range_weight = 3
 
 // Each core needs its own, but they can share the stars and the index.
-pub type Navigator { header: read Header, checker: Checker, max_votes: Size = hopeless_votes }
+pub type Navigator { header: read Header, pairer: Pairer, max_votes: Size = hopeless_votes }
 
 // The most lookups that one solve may make.
 pub type LookupLimit = Int where it >= 1, "has to be at least 1"
@@ -71,7 +72,7 @@ pub fn Navigator.new(sky: Sky, stars: Grid, header: Header) -> Navigator {
   proved require identical(stars.points, sky.stars[..])
   claim identical(result.stars(), sky.stars[..])
 
-  Navigator { header, checker: Checker.new(stars) }
+  Navigator { header, pairer: Pairer.new(stars) }
 }
 
 // Each of the verdict's fixes lines up, and a rival really is another orientation. A fix has at
@@ -111,7 +112,7 @@ pub spec fn keeps_to(solution: Solution, limit: LookupLimit?) -> Bool {
   if solution.verdict is :gave_up { solution.lookups == most } else { solution.lookups <= most }
 }
 
-pub spec fn Navigator.stars(self) -> [Direction] { @checker.stars.points }
+pub spec fn Navigator.stars(self) -> [Direction] { @pairer.stars.points }
 
 pub fn Navigator.solve(
   edit self,
@@ -168,7 +169,7 @@ pub fn Navigator.open_poll(
 
   seen = Projection.new(glimpse)
   (spots, radius) = (seen.spots[..], seen.radius)
-  star_count = @checker.stars.points.size
+  star_count = @pairer.stars.points.size
   if not luck.is_possible(spots.size, star_count, glimpse.narrowest().match_radius()) {
     return Poll { seen, clustered: [], survey: none, batch: first_batch, limit }
   }
@@ -220,7 +221,7 @@ pub fn Navigator.vote(edit self, edit poll: Poll, candidates: [Candidate]) -> So
   seen = poll.seen
   scene = Scene {
     spots: seen.spots,
-    stars: @checker.stars.points,
+    stars: @pairer.stars.points,
     radius: seen.radius,
     pattern_count: @header.pattern_count,
     sweeper: survey.sweeper,
@@ -275,7 +276,7 @@ pub fn Navigator.close(edit self, poll: Poll) -> Solution {
   seen = poll.seen
   scene = Scene {
     spots: seen.spots,
-    stars: @checker.stars.points,
+    stars: @pairer.stars.points,
     radius: seen.radius,
     pattern_count: @header.pattern_count,
     sweeper: survey.sweeper,
@@ -357,7 +358,7 @@ fn Navigator.check(edit self, voter: Match, seen: Projection, clustered: [Size])
   if seen.glimpse.range is none { return fix }
 
   spots = fix.camera.directions_of(seen.glimpse.spots)
-  found = clusters.clustered_spots(spots, fix.camera.match_radius(), @checker.stars.points.size)
+  found = clusters.clustered_spots(spots, fix.camera.match_radius(), @pairer.stars.points.size)
   if found == clustered { fix } else { @check_sparing(found, voter, seen) }
 }
 
@@ -377,6 +378,6 @@ fn Navigator.check_without(
   take seen: Projection,
 ) -> Fix? {
   if voter.field_of_view is some(degrees) { seen.move_to(degrees) }
-  guess = try @checker.spread(voter.orientation, voter.pairs(), edit seen, left_out)
-  @checker.confirm(guess, seen, left_out)
+  guess = try confirm.spread(edit @pairer, voter.orientation, voter.pairs(), edit seen, left_out)
+  confirm.confirm(edit @pairer, guess, seen, left_out)
 }

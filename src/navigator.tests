@@ -288,8 +288,8 @@ fn expect_verdict(
   shared: Int,
 ) {
   (view, stars) = (Glimpse { camera: narrow, spots }, Grid.new(craft.sky.stars))
-  var checker = Checker.new(stars)
-  is_confirmed = checker.confirm(other, Projection.new(view)) is not none
+  var pairer = Pairer.new(stars)
+  is_confirmed = confirm.confirm(edit pairer, other, Projection.new(view)) is not none
   expect shared == 8 or is_confirmed == (shared > 8)
 
   verdict = craft.solve(view).verdict
@@ -472,9 +472,9 @@ test "with a range, the stars confirm as they would if the answer's field of vie
     spots = fix.camera.directions_of(view.spots)
     clustered = clusters.clustered_spots(spots, fix.camera.match_radius(), sky.stars.size)
     stars = Grid.new(sky.stars)
-    var checker = Checker.new(stars)
+    var pairer = Pairer.new(stars)
     stated = Projection.new(Glimpse { camera: fix.camera, spots: view.spots })
-    expect checker.confirm(fix.orientation, stated, clustered)?.pairs == fix.pairs
+    expect confirm.confirm(edit pairer, fix.orientation, stated, clustered)?.pairs == fix.pairs
   }
 }
 

@@ -1,5 +1,5 @@
-import ./confirm { Checker }
 import ./orientation { Angles }
+import ./pairer { Pairer }
 import ./projection { Projection }
 import ./samples { glimpse_of, odd_sky }
 
@@ -18,8 +18,9 @@ fn solved() -> Solution {
   stars = odd_sky(:scattered, 10, 1).stars
   view = Glimpse { ..glimpse_of(stars, 1e-4), camera: default_camera }
   grid = Grid.new(stars)
-  var checker = Checker.new(grid)
-  fix = checker.confirm(pointed(0.0, 0.0), Projection.new(view)) else panic("they all line up")
+  var pairer = Pairer.new(grid)
+  fix = confirm.confirm(edit pairer, pointed(0.0, 0.0), Projection.new(view))
+    else panic("they all line up")
   Solution { verdict: :found(fix), lookups: 3 }
 }
 
