@@ -1,3 +1,4 @@
+// These also test refine.stet, whose guesses are what gets confirmed.
 import random
 import ./camera { FieldRange }
 import ./grid { Grid }
@@ -40,7 +41,12 @@ fn spread_out(
 ) -> Orientation? {
   (grid, view) = (Grid.new(stars), glimpse_of(spots, reach))
   var pairer = Pairer.new(grid), seen = Projection.new(view)
-  spread(edit pairer, guess, List.filled_by(4, i => Pair { spot: i, star: u32(i) }), edit seen)
+  refine.spread(
+    edit pairer,
+    guess,
+    List.filled_by(4, i => Pair { spot: i, star: u32(i) }),
+    edit seen,
+  )
 }
 
 fn pair_up(guess: Orientation, spots: [Direction], stars: [Direction]) -> Tally {

@@ -11,6 +11,7 @@ import ./matching { Match, Scene }
 import ./pairer { Pairer }
 import ./projection { Projection }
 import ./quads { Quad }
+import ./refine
 import ./sketch { Window }
 import ./sky { Direction, Sky, distance }
 import ./survey { Survey }
@@ -378,6 +379,6 @@ fn Navigator.check_without(
   take seen: Projection,
 ) -> Fix? {
   if voter.field_of_view is some(degrees) { seen.move_to(degrees) }
-  guess = try confirm.spread(edit @pairer, voter.orientation, voter.pairs(), edit seen, left_out)
+  guess = try refine.spread(edit @pairer, voter.orientation, voter.pairs(), edit seen, left_out)
   confirm.confirm(edit @pairer, guess, seen, left_out)
 }
