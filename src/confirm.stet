@@ -1,9 +1,9 @@
-// Decides whether a guessed orientation is right, by checking it against every spot in view. A Fix
+// Decides whether a guessed orientation is right, by checking it against every spot in view. A Fit
 // can only come from here, so however a guess was made, it's never reported without this check.
 
 import ./camera { Camera }
 import ./glimpse { Glimpse }
-import ./lattice
+import ./lattice { Standing }
 import ./line_luck
 import ./luck
 import ./orientation { Orientation }
@@ -12,49 +12,44 @@ import ./projection { Pair, Projection }
 import ./refine
 import ./sky { Direction }
 
-// The camera has the field of view that was stated, or else the one that was found.
-pub type Fix {
+// An orientation that puts enough spots on stars. The camera has the field of view that was stated,
+// or else the one that was found.
+pub type Fit {
   pub readonly orientation: Orientation,
   pub readonly camera: Camera,
   pub readonly pairs: List<Pair>,
-  // Whether it could be luck on a lattice, though no spot misses. In a full grid, all fixes are
-  // like that. Such a fix can show that more than one orientation fits, but it's never the answer.
-  pub readonly is_only_a_rival: Bool,
+  pub readonly standing: Standing,
 }
   claim @pairs.size >= 8
 
-pub spec fn Fix.lines_up(self, glimpse: Glimpse, stars: [Direction], radius: F64) -> Bool {
+// Only a fit that has beaten every kind of luck can be an answer.
+pub type Fix = Fit where it.standing is :confirmed
+
+pub spec fn Fit.lines_up(self, glimpse: Glimpse, stars: [Direction], radius: F64) -> Bool {
   glimpse.allows(@camera)
     and line_up(@pairs, @orientation, @camera.directions_of(glimpse.spots), stars, radius)
 }
 
-// Refines the guess, and returns it if enough of the spots then land within the match radius of a
-// star.
-pub fn confirm(
+// Refines the guess, and returns it if more spots land on stars than luck would give in a crowd or
+// along a line. If it falls short on a lattice it may still be returned, as only a rival.
+pub fn judge(
   edit pairer: Pairer,
   guess: Orientation,
   take seen: Projection,
   left_out: [Size] = [],
-) -> Fix? {
-  claim if result is some(fix) {
-    fix.lines_up((old seen).glimpse, pairer.stars.points, fix.camera.match_radius())
+) -> Fit? {
+  claim if result is some(fit) {
+    fit.lines_up((old seen).glimpse, pairer.stars.points, fit.camera.match_radius())
   }
 
   chosen = all_but(left_out, seen.spots.size)
   (orientation, tally) = try refine.settle(edit pairer, guess, edit seen, chosen)
   if not luck.is_enough(tally.pairs.size, tally.lucky_hits) { return none }
-
-  var is_only_a_rival = false
-  if lattice.odds_of(tally.pairs, orientation, seen, chosen, pairer.stars) is some(odds)
-      and not odds.beat_luck() {
-    if odds.misses > 0 { return none }
-    is_only_a_rival = true
-  }
-
+  standing = try lattice.standing_of(tally.pairs, orientation, seen, chosen, pairer.stars)
   spots = chosen.map(spot => seen.spots[spot])
   if not line_luck.is_beaten(edit pairer, tally, orientation, spots, seen.radius) { return none }
 
-  Fix { orientation, camera: seen.camera, pairs: tally.pairs, is_only_a_rival }
+  Fit { orientation, camera: seen.camera, pairs: tally.pairs, standing }
 }
 
 // Returns the numbers below `count` that aren't in `left_out`, which is in order.

@@ -20,14 +20,45 @@ const hair = 1e-11
 // The right guess only misses where a speck lands on a point, as this many might.
 const stray_misses = 3
 
+// On a lattice, a guess that could be luck is still `only_a_rival` if no spot misses. In a full
+// grid, every guess is like that. It can show that more than one orientation fits, but isn't an
+// answer.
+pub type Standing = confirmed | only_a_rival
+
+// Judges a guess that has settled on these pairs, out of the chosen spots. It's `confirmed` unless
+// they're on a lattice and don't beat its luck. Returns none if it isn't even a rival.
+pub fn standing_of(
+  pairs: [Pair],
+  orientation: Orientation,
+  seen: Projection,
+  chosen: [Size],
+  stars: Grid,
+) -> Standing? {
+  odds = odds_of(pairs, orientation, seen, chosen, stars) else return :confirmed
+  if odds.beat_luck() { :confirmed } else if odds.misses == 0 { :only_a_rival } else { none }
+}
+
+// Whether a guess does so little better than a lattice's luck that it can be dropped early. In a
+// nearly full lattice, even the right guess is close to luck, but it has hardly any misses.
+pub fn may_explain(
+  pairs: [Pair],
+  orientation: Orientation,
+  seen: Projection,
+  chosen: [Size],
+  stars: Grid,
+) -> Bool {
+  odds = odds_of(pairs, orientation, seen, chosen, stars) else return false
+  odds.misses > stray_misses and luck.may_explain(odds.hits, odds.lucky_hits())
+}
+
 // Of the spots that land on a lattice's points, how many confirm a star, and how many have none.
 // `chance` is how likely a point is to have one.
-pub data Odds { hits: Size, misses: Size, chance: F64 }
+type Odds { hits: Size, misses: Size, chance: F64 }
 
 fn Odds.lucky_hits(self) -> F64 { F64(@hits - pattern_stars + @misses) * @chance }
 
 // Whether a wrong guess that lays the spots on the lattice is unlikely enough to hit so many stars.
-pub fn Odds.beat_luck(self) -> Bool {
+fn Odds.beat_luck(self) -> Bool {
   (hits, misses) = (F64(@hits - pattern_stars), F64(@misses))
   lucky_hits = @lucky_hits()
   if hits <= lucky_hits { return false }
@@ -37,14 +68,8 @@ pub fn Odds.beat_luck(self) -> Bool {
   hits * (lucky_hits / hits).ln() + of_misses < max_luck.ln()
 }
 
-// Whether a guess does so little better than luck that it can be dropped early. In a nearly full
-// lattice, even the right guess is close to luck, but it has hardly any misses.
-pub fn Odds.may_be_luck(self) -> Bool {
-  @misses > stray_misses and luck.may_explain(@hits, @lucky_hits())
-}
-
 // Returns none unless the paired stars are on a lattice whose cells are larger than a match circle.
-pub fn odds_of(
+fn odds_of(
   pairs: [Pair],
   orientation: Orientation,
   seen: Projection,

@@ -2,7 +2,7 @@
 // agree, that orientation is checked, so a typical solve only looks up a handful of patterns.
 
 import ./clusters
-import ./confirm { Fix }
+import ./confirm { Fit, Fix }
 import ./glimpse { Glimpse }
 import ./grid { Grid }
 import ./index { Candidate, Header, Index }
@@ -47,7 +47,7 @@ pub type Navigator { header: read Header, pairer: Pairer, max_votes: Size = hope
 pub type LookupLimit = Int where it >= 1, "has to be at least 1"
 
 // The craft is still lost unless it's `found`.
-pub type Verdict = found(Fix) | ambiguous(first: Fix, rival: Fix) | too_few_stars | gave_up
+pub type Verdict = found(Fix) | ambiguous(first: Fit, rival: Fit) | too_few_stars | gave_up
 
 pub data Solution { verdict: Verdict, lookups: Size }
 
@@ -76,11 +76,11 @@ pub fn Navigator.new(sky: Sky, stars: Grid, header: Header) -> Navigator {
   Navigator { header, pairer: Pairer.new(stars) }
 }
 
-// Each of the verdict's fixes lines up, and a rival really is another orientation. A fix has at
+// Each of the verdict's fits lines up, and a rival really is another orientation. A fit has at
 // least 8 pairs, so at least 8 different stars confirm any that's reported.
 pub spec fn is_borne_out(verdict: Verdict, glimpse: Glimpse, stars: [Direction]) -> Bool {
   match verdict {
-    :found(fix) => fix.lines_up(glimpse, stars, radius_of(fix)) and not fix.is_only_a_rival
+    :found(fix) => fix.lines_up(glimpse, stars, radius_of(fix)) and fix.standing is :confirmed
     :ambiguous(first, rival) => {
       first.lines_up(glimpse, stars, radius_of(first))
         and rival.lines_up(glimpse, stars, radius_of(rival))
@@ -91,19 +91,19 @@ pub spec fn is_borne_out(verdict: Verdict, glimpse: Glimpse, stars: [Direction])
 }
 
 // This is written out from README.md, so that a slip in `match_radius` can't change it too.
-spec fn radius_of(fix: Fix) -> F64 {
-  pixel = 2.0 * (fix.camera.field_of_view.to_radians() / 2.0).tan() / 1024.0
-  (3.5 * fix.camera.jitter + 0.2) * pixel
+spec fn radius_of(fit: Fit) -> F64 {
+  pixel = 2.0 * (fit.camera.field_of_view.to_radians() / 2.0).tan() / 1024.0
+  (3.5 * fit.camera.jitter + 0.2) * pixel
 }
 
-// Whether `other` puts one of the fix's confirming spots over two radii from where the fix does.
-pub spec fn moves_a_spot(other: Fix, fix: Fix, glimpse: Glimpse) -> Bool {
-  any pair in fix.pairs {
+// Whether `other` puts one of the fit's confirming spots over two radii from where the fit does.
+pub spec fn moves_a_spot(other: Fit, fit: Fit, glimpse: Glimpse) -> Bool {
+  any pair in fit.pairs {
     glimpse.spots.get(pair.spot) is some(spot)
       and distance(
         other.orientation.to_sky(other.camera.lens().direction_of(spot)),
-        fix.orientation.to_sky(fix.camera.lens().direction_of(spot)),
-      ) > 2.0 * radius_of(fix)
+        fit.orientation.to_sky(fit.camera.lens().direction_of(spot)),
+      ) > 2.0 * radius_of(fit)
   }
 }
 
@@ -329,46 +329,46 @@ fn Navigator.follow(
     }
   }
 
-  fix = try @check(lead.voter, seen, clustered)
+  fit = try @check(lead.voter, seen, clustered)
   for way in lead.ways(scene) {
     if way.stars == lead.voter.stars { continue }
     other = @check(way, seen, clustered) else continue
-    if is_rival(other, fix, seen.glimpse) { return :ambiguous(fix, other) }
+    if is_rival(other, fit, seen.glimpse) { return :ambiguous(fit, other) }
   }
 
-  if fix.is_only_a_rival { none } else { :found(fix) }
+  :found(try Fix.of(fit))
 }
 
 // A double star gives several matches that all settle on one orientation, and those aren't rivals.
-fn is_rival(other: Fix, fix: Fix, glimpse: Glimpse) -> Bool {
-  (other_lens, lens, radius) = (other.camera.lens(), fix.camera.lens(), fix.camera.match_radius())
-  fix.pairs.any(pair => {
+fn is_rival(other: Fit, fit: Fit, glimpse: Glimpse) -> Bool {
+  (other_lens, lens, radius) = (other.camera.lens(), fit.camera.lens(), fit.camera.match_radius())
+  fit.pairs.any(pair => {
     spot = glimpse.spots[pair.spot]
     there = other.orientation.to_sky(other_lens.direction_of(spot))
-    distance(there, fix.orientation.to_sky(lens.direction_of(spot))) > 2.0 * radius
+    distance(there, fit.orientation.to_sky(lens.direction_of(spot))) > 2.0 * radius
   })
 }
 
 // With a range, `clustered` only goes by its middle. So if other spots turn out to be in clusters
 // at the field of view that's found, the check is made again.
-fn Navigator.check(edit self, voter: Match, seen: Projection, clustered: [Size]) -> Fix? {
+fn Navigator.check(edit self, voter: Match, seen: Projection, clustered: [Size]) -> Fit? {
   claim identical(@stars(), (old self).stars())
   claim if result is some(given) { given.lines_up(seen.glimpse, @stars(), radius_of(given)) }
 
-  fix = try @check_sparing(clustered, voter, seen)
-  if seen.glimpse.range is none { return fix }
+  fit = try @check_sparing(clustered, voter, seen)
+  if seen.glimpse.range is none { return fit }
 
-  spots = fix.camera.directions_of(seen.glimpse.spots)
-  found = clusters.clustered_spots(spots, fix.camera.match_radius(), @pairer.stars.points.size)
-  if found == clustered { fix } else { @check_sparing(found, voter, seen) }
+  spots = fit.camera.directions_of(seen.glimpse.spots)
+  found = clusters.clustered_spots(spots, fit.camera.match_radius(), @pairer.stars.points.size)
+  if found == clustered { fit } else { @check_sparing(found, voter, seen) }
 }
 
 // Clustered spots are only taken into account if the others aren't enough.
-fn Navigator.check_sparing(edit self, clustered: [Size], voter: Match, seen: Projection) -> Fix? {
+fn Navigator.check_sparing(edit self, clustered: [Size], voter: Match, seen: Projection) -> Fit? {
   claim identical(@stars(), (old self).stars())
   claim if result is some(given) { given.lines_up(seen.glimpse, @stars(), radius_of(given)) }
 
-  if @check_without(clustered, voter, seen) is some(fix) { return fix }
+  if @check_without(clustered, voter, seen) is some(fit) { return fit }
   if clustered.is_empty() { none } else { @check_without([], voter, seen) }
 }
 
@@ -377,8 +377,8 @@ fn Navigator.check_without(
   left_out: [Size],
   voter: Match,
   take seen: Projection,
-) -> Fix? {
+) -> Fit? {
   if voter.field_of_view is some(degrees) { seen.move_to(degrees) }
   guess = try refine.spread(edit @pairer, voter.orientation, voter.pairs(), edit seen, left_out)
-  confirm.confirm(edit @pairer, guess, seen, left_out)
+  confirm.judge(edit @pairer, guess, seen, left_out)
 }

@@ -289,7 +289,7 @@ fn expect_verdict(
 ) {
   (view, stars) = (Glimpse { camera: narrow, spots }, Grid.new(craft.sky.stars))
   var pairer = Pairer.new(stars)
-  is_confirmed = confirm.confirm(edit pairer, other, Projection.new(view)) is not none
+  is_confirmed = confirm.judge(edit pairer, other, Projection.new(view)) is not none
   expect shared == 8 or is_confirmed == (shared > 8)
 
   verdict = craft.solve(view).verdict
@@ -474,7 +474,7 @@ test "with a range, the stars confirm as they would if the answer's field of vie
     stars = Grid.new(sky.stars)
     var pairer = Pairer.new(stars)
     stated = Projection.new(Glimpse { camera: fix.camera, spots: view.spots })
-    expect confirm.confirm(edit pairer, fix.orientation, stated, clustered)?.pairs == fix.pairs
+    expect confirm.judge(edit pairer, fix.orientation, stated, clustered)?.pairs == fix.pairs
   }
 }
 

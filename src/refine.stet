@@ -32,8 +32,7 @@ pub fn spread(
     if near.size + left_out.size >= gaps.size { return orientation }
     tally = pairer.pair_up(orientation, seen.spots, near, seen.radius)
     if luck.may_explain(tally.pairs.size, tally.lucky_hits) { return none }
-    odds = lattice.odds_of(tally.pairs, orientation, seen, near, pairer.stars)
-    if odds is some(known) and known.may_be_luck() { return none }
+    if lattice.may_explain(tally.pairs, orientation, seen, near, pairer.stars) { return none }
     orientation = try seen.fit(orientation, tally.pairs, pairer.stars.points)
   }
 }

@@ -19,9 +19,9 @@ fn solved() -> Solution {
   view = Glimpse { ..glimpse_of(stars, 1e-4), camera: default_camera }
   grid = Grid.new(stars)
   var pairer = Pairer.new(grid)
-  fix = confirm.confirm(edit pairer, pointed(0.0, 0.0), Projection.new(view))
+  fit = confirm.judge(edit pairer, pointed(0.0, 0.0), Projection.new(view))
     else panic("they all line up")
-  Solution { verdict: :found(fix), lookups: 3 }
+  Solution { verdict: :found(Fix(fit)), lookups: 3 }
 }
 
 test "a report, worked by hand" {
