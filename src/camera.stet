@@ -7,7 +7,11 @@ pub const sensor_pixels = 1024.0
 
 // In degrees, from edge to edge. A sky file's positions are too coarse for a narrower camera, and a
 // pinhole stretches the edges of a wider one too far.
-pub type FieldOfView = F64 where 0.1 <= it <= 120.0, "has to be from 0.1 to 120 degrees"
+pub const narrowest_field = 0.1
+pub const widest_field = 120.0
+
+pub type FieldOfView = F64
+  where narrowest_field <= it <= widest_field, "has to be from 0.1 to 120 degrees"
 
 // This is enough decimals to tell any two fields of view apart.
 const max_places = 18

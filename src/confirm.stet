@@ -8,6 +8,7 @@ import ./line_luck
 import ./luck
 import ./orientation { Orientation }
 import ./pairer { Pairer, is_rising, line_up }
+import ./pose { Pose }
 import ./projection { Pair, Projection }
 import ./refine
 import ./sky { Direction }
@@ -24,6 +25,8 @@ pub type Fit {
 
 // Only a fit that has beaten every kind of luck can be an answer.
 pub type Fix = Fit where it.standing is :confirmed
+
+pub fn Fit.pose(self) -> Pose { Pose.new(@orientation, @camera) }
 
 pub spec fn Fit.lines_up(self, glimpse: Glimpse, stars: [Direction], radius: F64) -> Bool {
   glimpse.allows(@camera)

@@ -341,12 +341,8 @@ fn Navigator.follow(
 
 // A double star gives several matches that all settle on one orientation, and those aren't rivals.
 fn is_rival(other: Fit, fit: Fit, glimpse: Glimpse) -> Bool {
-  (other_lens, lens, radius) = (other.camera.lens(), fit.camera.lens(), fit.camera.match_radius())
-  fit.pairs.any(pair => {
-    spot = glimpse.spots[pair.spot]
-    there = other.orientation.to_sky(other_lens.direction_of(spot))
-    distance(there, fit.orientation.to_sky(lens.direction_of(spot))) > 2.0 * radius
-  })
+  (there, here, limit) = (other.pose(), fit.pose(), 2.0 * fit.camera.match_radius())
+  fit.pairs.any(pair => there.gap_to(here, glimpse.spots[pair.spot]) > limit)
 }
 
 // With a range, `clustered` only goes by its middle. So if other spots turn out to be in clusters

@@ -9,6 +9,7 @@ import ./glimpse { Faults, Glimpse }
 import ./grid { Grid }
 import ./navigator { Solution }
 import ./orientation { Orientation }
+import ./pose { Pose }
 import ./sky { distance }
 import ./warnings { Warning }
 
@@ -148,11 +149,8 @@ pub fn Scorecard.merge(edit self, other: Scorecard) {
 // An answer is wrong if it puts a corner of the view more than two match radii from where it was.
 // It does so by its own field of view, and the radii are the true camera's.
 fn is_wrong(answer: Fix, truth: Orientation, camera: Camera) -> Bool {
-  (found_lens, lens, limit) = (answer.camera.lens(), camera.lens(), 2.0 * camera.match_radius())
-  corners.any(corner => {
-    found = answer.orientation.to_sky(found_lens.direction_of(corner))
-    distance(found, truth.to_sky(lens.direction_of(corner))) > limit
-  })
+  (found, actual, limit) = (answer.pose(), Pose.new(truth, camera), 2.0 * camera.match_radius())
+  corners.any(corner => found.gap_to(actual, corner) > limit)
 }
 
 fn arcseconds(radians: F64) -> F64 { 3600.0 * radians.to_degrees() }

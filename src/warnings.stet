@@ -1,12 +1,13 @@
 // An answer can be confirmed, and still be well out at the corners of the view. These are the
 // signs.
 
-import ./camera { Camera, sensor_pixels }
+import ./camera { Camera, narrowest_field, sensor_pixels, widest_field }
 import ./confirm { Fix }
 import ./glimpse { Glimpse }
 import ./navigator { Verdict }
+import ./pose { Pose }
 import ./projection
-import ./sky { Direction, distance }
+import ./sky { Direction }
 
 const max_spreads = 1.5
 
@@ -39,16 +40,13 @@ fn is_roll_uncertain(fix: Fix, view: Glimpse) -> Bool {
 fn is_field_doubtful(fix: Fix, view: Glimpse, stars: [Direction]) -> Bool {
   (best, field_of_view) = projection.best_fit(
     view,
-    (0.1, 120.0),
+    (narrowest_field, widest_field),
     fix.orientation,
     fix.camera.field_of_view,
     fix.pairs,
     stars,
   ) else return false
 
-  (best_lens, lens) = (Camera { ..fix.camera, field_of_view }.lens(), fix.camera.lens())
-  camera.corners.any(corner => {
-    there = best.to_sky(best_lens.direction_of(corner))
-    distance(there, fix.orientation.to_sky(lens.direction_of(corner))) > fix.camera.match_radius()
-  })
+  (there, here) = (Pose.new(best, Camera { ..fix.camera, field_of_view }), fix.pose())
+  camera.corners.any(corner => there.gap_to(here, corner) > fix.camera.match_radius())
 }
