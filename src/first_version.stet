@@ -1,4 +1,4 @@
-// What's still needed of version 1 of the index. Its numbers are little-endian:
+// Opens an index that's in version 1 of the format. Its numbers are little-endian:
 //
 //   7 bytes   "STARNAV"
 //   1 byte    the format's version
@@ -11,15 +11,13 @@
 import crc
 import ./index { Refusal, has_right_checksum }
 import ./quads { NeighborCount }
-import ./shape { Shape, whole }
+import ./shape { Shape }
 import ./sky { Sky }
+import ./voting_order
 
 const header_size = 24
 const pattern_size = 26
 const checksum_size = 4
-
-const cell_width = 1024
-const cells_per_axis = 64
 
 // Checks a file, and returns its number of neighbors. That and the sky give all its patterns.
 pub fn check(file: [u8], sky: Sky) -> NeighborCount fails Refusal {
@@ -50,32 +48,10 @@ fn are_sound(patterns: [u8], count: Size, star_count: Size) -> Bool {
       if pattern.load_le32(10 + 4 * i) >= star_count { return false }
     }
 
-    bucket = bucket_of(Shape { ratios }, count)
+    bucket = voting_order.bucket_of(Shape { ratios }, count)
     if bucket < last_bucket { return false }
     last_bucket = bucket
   }
 
   true
-}
-
-// Version 1 found a lookup's patterns in the order of this number, and then of their ids. They
-// still vote in that order, since it decides between two orientations that both fit.
-pub fn voting_rank(shape: Shape, target: Shape, tolerance: u16, pattern_count: Size) -> Int {
-  var cells = 1
-  for ratio in target.ratios {
-    first = max(Int(ratio) - tolerance, 0) / cell_width
-    cells *= min(Int(ratio) + tolerance, whole) / cell_width - first + 1
-  }
-
-  if cells > pattern_count { bucket_of(shape, pattern_count) } else { cell_of(shape) }
-}
-
-inline fn cell_of(shape: Shape) -> Int {
-  var cell = 0
-  for ratio in shape.ratios { cell = cell * cells_per_axis + Int(ratio) / cell_width }
-  cell
-}
-
-inline fn bucket_of(shape: Shape, pattern_count: Size) -> Int {
-  Int((u64(cell_of(shape)) *% 0x9e37_79b9_7f4a_7c15).mul_high(u64(pattern_count / 2 + 1)))
 }

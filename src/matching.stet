@@ -4,7 +4,6 @@
 
 import ./array
 import ./camera
-import ./first_version
 import ./index { Candidate }
 import ./orientation { Orientation, Sighting }
 import ./projection { Pair }
@@ -13,6 +12,7 @@ import ./shape { Shape, are_close, whole }
 import ./sketch { max_flat_span, max_tolerance, min_span_radii }
 import ./sky { Direction, distance }
 import ./sweep { Frame, Sweep, Sweeper }
+import ./voting_order { VotingOrder }
 
 // Each of the spots is the star in the same place. With a range, that's so at `field_of_view`.
 // Without one, the first two spots are the widest pair.
@@ -27,7 +27,7 @@ pub data Scene {
   spots: [Direction],
   stars: [Direction],
   radius: F64,
-  pattern_count: Size,
+  order: VotingOrder,
   sweeper: read Sweeper? = none,
 }
 
@@ -183,7 +183,7 @@ fn Scene.voters(self, fits: [(Candidate, Match)], wanted: Shape, tolerance: u16)
     stored = @shape_of(fit.0) else continue
     if not stored.is_within(tolerance, wanted) or ids.has(fit.0.id) { continue }
     ids.add(fit.0.id)
-    rank = first_version.voting_rank(stored, wanted, tolerance, @pattern_count)
+    rank = @order.rank(stored, wanted, tolerance)
     voters.push(Voter { rank, id: fit.0.id, at })
   }
 

@@ -14,7 +14,7 @@ const radius = 0.0005
 const lopsided = "10 0\n14 1\n11 3\n12.5 -1\n"
 
 fn scene_of(sky: Sky, spots: [Direction]) -> Scene {
-  Scene { spots, stars: sky.stars, radius, pattern_count: 1 }
+  Scene { spots, stars: sky.stars, radius, order: VotingOrder { pattern_count: 1 } }
 }
 
 // Looks up the one quad that four spots make.

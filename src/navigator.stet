@@ -8,6 +8,7 @@ import ./grid { Grid }
 import ./index { Candidate, Header, Index }
 import ./luck
 import ./matching { Match, Scene }
+import ./orientation { Orientation }
 import ./pairer { Pairer }
 import ./projection { Projection }
 import ./quads { Quad }
@@ -16,7 +17,7 @@ import ./sketch { Window }
 import ./sky { Direction, Sky, distance }
 import ./survey { Survey }
 import ./sweep { Sweeper }
-import ./orientation { Orientation }
+import ./voting_order { VotingOrder }
 
 // Orientations in the same cell, about 2 degrees wide, count as the same vote. One that's on a
 // cell's edge has its votes split, which only delays it a little.
@@ -224,7 +225,7 @@ pub fn Navigator.vote(edit self, edit poll: Poll, candidates: [Candidate]) -> So
     spots: seen.spots,
     stars: @pairer.stars.points,
     radius: seen.radius,
-    pattern_count: @header.pattern_count,
+    order: VotingOrder { pattern_count: @header.pattern_count },
     sweeper: survey.sweeper,
   }
 
@@ -279,7 +280,7 @@ pub fn Navigator.close(edit self, poll: Poll) -> Solution {
     spots: seen.spots,
     stars: @pairer.stars.points,
     radius: seen.radius,
-    pattern_count: @header.pattern_count,
+    order: VotingOrder { pattern_count: @header.pattern_count },
     sweeper: survey.sweeper,
   }
 
