@@ -6,12 +6,13 @@ import ./array
 import ./camera
 import ./index { Candidate }
 import ./orientation { Orientation, Sighting }
+import ./pairings { edges_of, orders_of, pairings }
 import ./projection { Pair }
 import ./quads { Quad }
 import ./shape { Shape, are_close, whole }
 import ./sketch { max_flat_span, max_tolerance, min_span_radii }
 import ./sky { Direction, distance }
-import ./sweep { Frame, Sweep, Sweeper }
+import ./sweep { PairLayout, Sweep, Sweeper }
 import ./voting_order { VotingOrder }
 
 // Each of the spots is the star in the same place. With a range, that's so at `field_of_view`.
@@ -112,8 +113,8 @@ fn Scene.ways_in_range(
     if not sweep.admits(shape) { continue }
     for at, edge in edges_of(points) {
       if sweep.pixels_for(edge) is none { continue }
-      frame = Frame.of(points, pairings[at]) else continue
-      for way, turned in frame.ways_round() {
+      layout = PairLayout.of(points, pairings[at]) else continue
+      for way, turned in layout.ways_round() {
         pixel = sweep.find(shape, turned) else continue
         var laid = copy stars
         for i, star in orders_of(stars, pairings[at])[way] {
@@ -209,16 +210,6 @@ spec fn are_different(voters: [Voter]) -> Bool {
   }
 }
 
-// Each of the six pairs among four things, followed by the other two.
-pub const pairings: [[u8; 4]; 6] = [
-  [0, 1, 2, 3],
-  [0, 2, 1, 3],
-  [0, 3, 1, 2],
-  [1, 2, 0, 3],
-  [1, 3, 0, 2],
-  [2, 3, 0, 1],
-]
-
 // The first two spots are the widest pair, `span` apart, and `others` is where the other two are.
 type Target { spots: Quad, span: F64, others: [Offset; 2] }
 
@@ -228,13 +219,6 @@ type Offset { along: F64, across: F64 }
 inline fn Offset.is_beyond(self, limit: F64, other: Offset, sign: F64) -> Bool {
   (along, across) = (sign * @along - other.along, sign * @across - other.across)
   along * along + across * across > limit * limit
-}
-
-// The lengths of the six pairings.
-pub inline fn edges_of(points: [Direction; 4]) -> [F64; 6] {
-  var edges = [0.0; 6]
-  for at, [a, b, _, _] in pairings { edges[at] = distance(points[a], points[b]) }
-  edges
 }
 
 inline fn offsets_of(points: [Direction; 4], pairing: [u8; 4], span: F64) -> [Offset; 2] {
@@ -298,12 +282,6 @@ inline fn Scene.overlay(self, target: Target, stars: Quad) -> Match? {
 
 // Whether a pair of stars is about as far apart as the widest pair of spots.
 inline fn Scene.is_about(self, span: F64, edge: F64) -> Bool { (edge - span).abs() <= @radius }
-
-// The four orders of the stars that begin with the pairing's pair.
-inline fn orders_of(stars: Quad, pairing: [u8; 4]) -> [Quad; 4] {
-  (a, b, c, d) = (stars[pairing[0]], stars[pairing[1]], stars[pairing[2]], stars[pairing[3]])
-  [[a, b, c, d], [a, b, d, c], [b, a, c, d], [b, a, d, c]]
-}
 
 // Lines up the first two spots with their stars, and returns the match if the others then fit too.
 fn Scene.fit(self, spots: Quad, stars: Quad) -> Match? {

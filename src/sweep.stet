@@ -9,7 +9,7 @@ import vectors { Vec3, vec3 }
 import ./array
 import ./camera { Camera, Lens, Spot, sensor_pixels }
 import ./glimpse { Glimpse }
-import ./matching { edges_of, pairings }
+import ./pairings { edges_of, pairings }
 import ./quads { Quad }
 import ./shape { Shape, whole }
 import ./sketch { Window, max_flat_span, max_tolerance, min_span_radii }
@@ -92,7 +92,7 @@ pub type Sweep {
   // A pattern may be within tolerance if each of its ratios is between these.
   least: Shape,
   most: Shape,
-  // The corners of a box around each of the other two spots, as in a Frame.
+  // The corners of a box around each of the other two spots, as in a PairLayout.
   lowest: [Vec3<F64>; 2],
   highest: [Vec3<F64>; 2],
 }
@@ -175,7 +175,7 @@ pub inline fn Sweep.pixels_for(self, edge: F64) -> Bounds? {
 
 // Returns the pixel angles that the bounds don't rule out, for these stars to match the spots. In
 // a sweep of just one pixel angle, this is the rule for a stated field of view.
-inline fn Sweep.narrowed(self, shape: Shape, stars: Frame) -> Bounds? {
+inline fn Sweep.narrowed(self, shape: Shape, stars: PairLayout) -> Bounds? {
   if not @admits(shape) { return none }
   left = try @pixels_for(stars.span)
   for i, other in stars.others {
@@ -189,7 +189,7 @@ inline fn Sweep.narrowed(self, shape: Shape, stars: Frame) -> Bounds? {
 
 // Returns a pixel angle at which the stars are within tolerance of the spots and fit over them, if
 // the sweep has any. What isn't ruled out is halved, so even a sliver of the range is found.
-pub fn Sweep.find(self, shape: Shape, stars: Frame) -> F64? {
+pub fn Sweep.find(self, shape: Shape, stars: PairLayout) -> F64? {
   left = try @narrowed(shape, stars)
   middle = @four.at((left.low + left.high) / 2.0)
   if @pixel.high - @pixel.low < hair * @pixel.low { return middle.pixel }
@@ -224,17 +224,17 @@ inline fn between(first: F64, last: F64, bend: F64) -> Bounds {
 }
 
 inline fn Figure.others(self, widest: Int) -> [Vec3<F64>; 2]? {
-  frame = try Frame.of(@points, pairings[widest])
-  array.map(frame.others, other => other.scale(1.0 / @pixel))
+  layout = try PairLayout.of(@points, pairings[widest])
+  array.map(layout.others, other => other.scale(1.0 / @pixel))
 }
 
 // Four points as seen from the first two, which are `span` apart. The others are measured from the
 // middle of those, outward, along them and across them. To lay spots over stars is to line up these
 // axes.
-pub data Frame { span: F64, others: [Vec3<F64>; 2] }
+pub data PairLayout { span: F64, others: [Vec3<F64>; 2] }
 
 // Returns none if the pair is in one place, or opposite.
-pub inline fn Frame.of(points: [Direction; 4], order: [u8; 4]) -> Frame? {
+pub inline fn PairLayout.of(points: [Direction; 4], order: [u8; 4]) -> PairLayout? {
   [a, b, c, d] = array.map(order, at => points[at])
   (middle, along) = (try (a + b).normalize(), try (a - b).normalize())
   across = middle.cross(along)
@@ -242,14 +242,14 @@ pub inline fn Frame.of(points: [Direction; 4], order: [u8; 4]) -> Frame? {
     vec3(way.dot(middle), way.dot(along), way.dot(across))
   })
 
-  Frame { span: (a - b).length(), others }
+  PairLayout { span: (a - b).length(), others }
 }
 
-// The frames of the same points in each of the four orders that begin with the same pair.
-pub inline fn Frame.ways_round(self) -> [Frame; 4] {
+// The layouts of the same points in each of the four orders that begin with the same pair.
+pub inline fn PairLayout.ways_round(self) -> [PairLayout; 4] {
   [c, d] = @others
   [turned_c, turned_d] = array.map(@others, other => vec3(other.x, -other.y, -other.z))
   array.map([[c, d], [d, c], [turned_c, turned_d], [turned_d, turned_c]], others => {
-    Frame { span: @span, others }
+    PairLayout { span: @span, others }
   })
 }
