@@ -4,7 +4,6 @@ import server/scenarios { run_command }
 import ./commands/helpers { index_sky }
 import ./navigator { craft_in }
 import ./samples { random_sky, sky_text }
-import ./survey { Survey }
 
 pub fn with_tool(scene: fn()) { scenarios.run(main, autostart: false, scene) }
 
@@ -43,8 +42,10 @@ test "solve answers from a file as from memory when its first lookups find too m
     glimpse = run_command("glimpse sky --ra 7 --dec 0 --fov 10").stdout
 
     view = Glimpse.parse(glimpse)
-    var survey = Survey.new(view.directions(), view.camera.match_radius(), 7)
-    expect survey.next_batch(scanned_lookups) and craft.index.lookup(survey.windows).size > 10_000
+    stars = Grid.new(craft.sky.stars)
+    navigator = Navigator.new(craft.sky, stars, craft.index.header)
+    var poll = navigator.open_poll(view, scanned_lookups)
+    expect poll.next_batch() and craft.index.lookup(poll.windows()).size > 10_000
     expect run_command("solve sky index - --pairs", input: glimpse).stdout
       == printed(craft.solve(view), view, craft.sky, pairs: true)
   })

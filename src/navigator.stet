@@ -7,8 +7,8 @@ import ./glimpse { Glimpse }
 import ./grid { Grid }
 import ./index { Candidate, Header, Index }
 import ./luck
-import ./matching { Match, Scene }
-import ./orientation { Orientation }
+import ./matcher { Matcher }
+import ./matching { Match }
 import ./pairer { Pairer }
 import ./projection { Projection }
 import ./quads { Quad }
@@ -16,7 +16,6 @@ import ./refine
 import ./sketch { Window }
 import ./sky { Direction, Sky, distance }
 import ./survey { Survey }
-import ./sweep { Sweeper }
 import ./voting_order { VotingOrder }
 
 // Orientations in the same cell, about 2 degrees wide, count as the same vote. One that's on a
@@ -61,8 +60,8 @@ pub fn Solution.may_have_missed(self) -> Bool {
 type Lead { voter: Match, patterns: Frozen<List<Quad>> }
 
 // Every way to lay one of the patterns over the four spots, including the voter's own.
-fn Lead.ways(self, scene: Scene) -> List<Match> {
-  @patterns.value.flat_map(stars => scene.ways_round(@voter, stars))
+fn Lead.ways(self, matcher: Matcher, all_stars: [Direction]) -> List<Match> {
+  @patterns.value.flat_map(stars => matcher.ways_round(@voter, stars, all_stars))
 }
 
 // The votes for one orientation. A check starts from the latest voter alone, since the others may
@@ -177,7 +176,9 @@ pub fn Navigator.open_poll(
   }
 
   clustered = clusters.clustered_spots(spots, radius, star_count)
-  survey = Survey.new(spots, radius, @header.neighbors, clustered, Sweeper.of(glimpse))
+  order = VotingOrder { pattern_count: @header.pattern_count }
+  matcher = Matcher.new(seen, order)
+  survey = Survey.new(spots, @header.neighbors, matcher, clustered)
   Poll { seen, clustered, survey, batch: first_batch, limit }
 }
 
@@ -208,7 +209,7 @@ pub fn Navigator.vote(edit self, edit poll: Poll, candidates: [Candidate]) -> So
   claim if result is some(solution) { keeps_to(solution, poll.limit) }
 
   // Votes only come from the batch's quads, whatever the candidates are.
-  claim before Scene.matches(_, quad, _) { (old poll).quads().has(quad) }
+  claim before Matcher.matches(_, quad, _, _) { (old poll).quads().has(quad) }
 
   // No answer skips the search for a rival.
   claim if result is some(solution) {
@@ -221,25 +222,19 @@ pub fn Navigator.vote(edit self, edit poll: Poll, candidates: [Candidate]) -> So
 
   survey = try poll.survey
   seen = poll.seen
-  scene = Scene {
-    spots: seen.spots,
-    stars: @pairer.stars.points,
-    radius: seen.radius,
-    order: VotingOrder { pattern_count: @header.pattern_count },
-    sweeper: survey.sweeper,
-  }
+  matcher = survey.matcher
 
   for group in candidates.chunks_by(candidate => survey.owner_of(candidate.window)) {
     at = survey.owner_of(group[0].window)
-    voters = scene.matches(survey.quads[at], group)
+    voters = matcher.matches(survey.quads[at], group, @pairer.stars.points)
     if voters.is_empty() { continue }
     patterns = Frozen.of(voters.map(voter => voter.stars))
     for voter in voters {
       lead = Lead { voter, patterns }
-      cell = choice_of(voter, seen.glimpse, scene.stars).cell(ballot_width)
+      cell = matcher.choice_of(voter, @pairer.stars.points).cell(ballot_width)
       edit ballot = poll.ballots.get_or_insert(cell, Ballot { latest: lead })
       is_due = ballot.add_vote(lead)
-      if is_due and @follow(lead, scene, seen, poll.clustered) is some(verdict) {
+      if is_due and @follow(lead, matcher, seen, poll.clustered) is some(verdict) {
         return Solution { verdict, lookups: poll.lookups + at + 1 }
       }
     }
@@ -255,15 +250,6 @@ pub fn Navigator.vote(edit self, edit poll: Poll, candidates: [Candidate]) -> So
   none
 }
 
-// With a range, a match may be at any field of view that's close enough. It votes as it would at
-// the best one, so that it agrees with the others.
-fn choice_of(voter: Match, glimpse: Glimpse, stars: [Direction]) -> Orientation {
-  (some(degrees), some(range)) = (voter.field_of_view, glimpse.range) else return voter.orientation
-  ends = (range.low, range.high)
-  best = projection.best_fit(glimpse, ends, voter.orientation, degrees, voter.pairs(), stars)
-  best?.0 else voter.orientation
-}
-
 // Gives the leading orientations a last check, unless the limit left some quads out.
 pub fn Navigator.close(edit self, poll: Poll) -> Solution {
   claim identical(@stars(), (old self).stars())
@@ -276,17 +262,11 @@ pub fn Navigator.close(edit self, poll: Poll) -> Solution {
 
   survey = poll.survey else return Solution { verdict: :too_few_stars, lookups: 0 }
   seen = poll.seen
-  scene = Scene {
-    spots: seen.spots,
-    stars: @pairer.stars.points,
-    radius: seen.radius,
-    order: VotingOrder { pattern_count: @header.pattern_count },
-    sweeper: survey.sweeper,
-  }
+  matcher = survey.matcher
 
   leaders = poll.ballots.values().sorted_by(ballot => -ballot.votes)
   for ballot in leaders.first_items(runners_up) {
-    if @follow(ballot.latest, scene, seen, poll.clustered) is some(verdict) {
+    if @follow(ballot.latest, matcher, seen, poll.clustered) is some(verdict) {
       return Solution { verdict, lookups: poll.lookups }
     }
   }
@@ -311,7 +291,7 @@ spec fn was_followed(verdict: Verdict) -> Bool {
 fn Navigator.follow(
   edit self,
   lead: Lead,
-  scene: Scene,
+  matcher: Matcher,
   seen: Projection,
   clustered: [Size],
 ) -> Verdict? {
@@ -321,7 +301,7 @@ fn Navigator.follow(
 
   // An answer only stands if every other way was checked, and none of them gave a rival.
   claim if result is some(:found(answer)) {
-    every way in lead.ways(scene) {
+    every way in lead.ways(matcher, @stars()) {
       way.stars == lead.voter.stars
         or any Navigator.check(_, tried, _, _) returned checked {
           identical(tried, way)
@@ -331,7 +311,7 @@ fn Navigator.follow(
   }
 
   fit = try @check(lead.voter, seen, clustered)
-  for way in lead.ways(scene) {
+  for way in lead.ways(matcher, @pairer.stars.points) {
     if way.stars == lead.voter.stars { continue }
     other = @check(way, seen, clustered) else continue
     if is_rival(other, fit, seen.glimpse) { return :ambiguous(fit, other) }
@@ -375,7 +355,7 @@ fn Navigator.check_without(
   voter: Match,
   take seen: Projection,
 ) -> Fit? {
-  if voter.field_of_view is some(degrees) { seen.move_to(degrees) }
+  seen.move_to(voter.field_of_view)
   guess = try refine.spread(edit @pairer, voter.orientation, voter.pairs(), edit seen, left_out)
   confirm.judge(edit @pairer, guess, seen, left_out)
 }

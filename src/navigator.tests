@@ -2,7 +2,7 @@ import math
 import random
 import ./camera { Camera, FieldRange, Spot }
 import ./glimpse { Faults }
-import ./orientation { Angles }
+import ./orientation { Angles, Orientation }
 import ./quads
 import ./plain_index { PlainIndex }
 import ./plain_solver { Answer, Found }

@@ -1,19 +1,18 @@
 // Goes through the quads of a glimpse's spots, a batch at a time.
 
+import ./matcher { Matcher }
 import ./quads { NeighborCount, Quad, SpotNeighborhoods, Trio }
 import ./sketch { Spacing, Window }
 import ./sky { Direction }
-import ./sweep { Sweeper }
 
 pub type Survey {
-  // The latest batch: each quad, and the window in which to look for its pattern. With a range, a
-  // quad has any number of windows, and `owners` says whose each is.
+  // The latest batch: its quads, and the windows in which to look for their patterns. `owners` says
+  // whose each window is.
   pub readonly quads: List<Quad> = [],
   pub readonly windows: List<Window> = [],
   owners: List<Size> = [],
-  pub readonly sweeper: Sweeper?,
+  pub readonly matcher: Matcher,
   spots: List<Direction>,
-  radius: F64,
   neighborhoods: SpotNeighborhoods,
   // Spots are taken as anchors from the lowest rank up.
   ranks: List<F64>,
@@ -28,10 +27,9 @@ pub type Survey {
 
 pub fn Survey.new(
   spots: [Direction],
-  radius: F64,
   neighbors: NeighborCount,
+  take matcher: Matcher,
   clustered: [Size] = [],
-  take sweeper: Sweeper? = none,
 ) -> Survey {
   claim result.quads.is_empty()
 
@@ -42,9 +40,8 @@ pub fn Survey.new(
   first = ranks.find_min_by(rank => rank)
 
   var survey = Survey {
-    sweeper,
+    matcher,
     spots,
-    radius,
     neighborhoods: SpotNeighborhoods.new(spots, neighbors),
     ranks,
   }
@@ -59,19 +56,22 @@ pub fn Survey.next_batch(edit self, count: Size) -> Bool {
 
   @quads.clear()
   @windows.clear()
+  @owners.clear()
   while @quads.size < count and @has_more() {
-    chosen = @trios[@trios_done..].first_items(count - @quads.size)
+    first = @quads.size
+    chosen = @trios[@trios_done..].first_items(count - first)
     row = @neighborhoods.known.row(@anchor)
     for trio in chosen { @quads.push(quads.quad_of(@anchor, row, trio)) }
-    if @sweeper is none { @spacing.add_windows(chosen, @radius, edit @windows) }
     @trios_done += chosen.size
-  }
-
-  if @sweeper is some(sweeper) {
-    @owners.clear()
-    for at, quad in @quads {
-      for sweep in sweeper.sweeps(quad) { sweep.add_windows(edit @windows) }
-      @owners.grow_to(@windows.size, at)
+    match @matcher {
+      :stated(stated) => {
+        @spacing.add_windows(chosen, stated.radius, edit @windows)
+        for at in first..@quads.size { @owners.push(at) }
+      }
+      :ranged(ranged) => for at in first..@quads.size {
+        ranged.add_windows(@quads[at], edit @windows)
+        @owners.grow_to(@windows.size, at)
+      }
     }
   }
 
@@ -85,9 +85,7 @@ pub fn Survey.has_more(edit self) -> Bool {
 }
 
 // The position in the batch of the quad that has this window.
-pub inline fn Survey.owner_of(self, window: u32) -> Size {
-  if @sweeper is none { window } else { @owners[window] }
-}
+pub inline fn Survey.owner_of(self, window: u32) -> Size { @owners[window] }
 
 fn Survey.next_anchor(edit self) -> Int? {
   if @waiting is none {

@@ -7,7 +7,7 @@
 
 import vectors { Vec3, vec3 }
 import ./array
-import ./camera { Camera, Lens, Spot, sensor_pixels }
+import ./camera { Camera, FieldRange, Lens, Spot, sensor_pixels }
 import ./glimpse { Glimpse }
 import ./pairings { edges_of, pairings }
 import ./quads { Quad }
@@ -24,12 +24,10 @@ const hair = 1e-7
 
 pub data Bounds { low: F64, high: F64 }
 
-// A glimpse that has a range. `pixel` has the pixel angles at its ends.
+// A glimpse's spots, and the pixel angles at the ends of its range.
 pub type Sweeper { spots: List<Spot>, pixel: Bounds, radius: F64 }
 
-// Returns none if the glimpse has no range.
-pub fn Sweeper.of(glimpse: Glimpse) -> Sweeper? {
-  range = try glimpse.range
+pub fn Sweeper.new(glimpse: Glimpse, range: FieldRange) -> Sweeper {
   [low, high] =
     array.map([range.low, range.high], end => Camera { ..glimpse.camera, field_of_view: end })
   Sweeper {

@@ -1,12 +1,12 @@
 import random
-import ./camera { FieldOfView, FieldRange }
+import ./camera { FieldOfView }
 import ./samples { four_spots }
 
 const all_four: Quad = [0, 1, 2, 3]
 
 fn sweeper_of(spots: [Spot], low: FieldOfView) -> Sweeper {
   view = Glimpse { camera: Camera { field_of_view: low, jitter: 0.1 }, spots }
-  Sweeper.of(view.stated_as(FieldRange { low, high: 2.0 * low })) else panic("it has a range")
+  Sweeper.new(view, FieldRange { low, high: 2.0 * low })
 }
 
 fn Bounds.has(self, value: F64) -> Bool { @low <= value <= @high }

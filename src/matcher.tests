@@ -3,26 +3,40 @@ import vectors { vec3 }
 import ./camera { Camera, FieldRange, Spot }
 import ./glimpse { Glimpse }
 import ./index { Index }
+import ./pairings { edges_of, pairings }
 import ./plain_index { PlainIndex }
 import ./plain_solver
+import ./quads
 import ./samples
+import ./shape { Shape }
 import ./sketch { Sketch }
-import ./sky { Sky }
+import ./sky { Sky, distance }
 import ./survey { Survey }
 
 const radius = 0.0005
 const lopsided = "10 0\n14 1\n11 3\n12.5 -1\n"
 
-fn scene_of(sky: Sky, spots: [Direction]) -> Scene {
-  Scene { spots, stars: sky.stars, radius, order: VotingOrder { pattern_count: 1 } }
+const any_order = VotingOrder { pattern_count: 1 }
+
+fn stated_for(spots: [Direction], slip: F64 = radius) -> Matcher {
+  :stated(StatedMatcher {
+    field_of_view: 15.0,
+    spots: Frozen.of(copy spots),
+    radius: slip,
+    order: any_order,
+  })
 }
 
 // Looks up the one quad that four spots make.
+fn look_up(spots: [Direction], matcher: Matcher, sky: Sky, index: Index) -> List<Match> {
+  var survey = Survey.new(spots, index.header.neighbors, matcher)
+  expect survey.next_batch(8) and survey.quads.size == 1
+  matcher.matches(survey.quads[0], index.lookup(survey.windows), sky.stars)
+}
+
 fn matches_in(sky: Sky, spots: [Direction]) -> List<Match> {
   index = Index.build(sky, 3) catch _ { panic("it has one pattern") }
-  var survey = Survey.new(spots, radius, 3)
-  expect survey.next_batch(8) and survey.quads.size == 1
-  scene_of(sky, spots).matches(survey.quads[0], index.lookup(survey.windows))
+  look_up(spots, stated_for(spots), sky, index)
 }
 
 test "four jittered spots, in any order, are matched to their own stars" (seed: Int) {
@@ -50,7 +64,7 @@ test "a square fits four ways round, a rectangle two and a lopsided pattern one"
     each(("9 1\n11 1\n11 -1\n9 -1\n", 4), ("8 1\n12 1\n12 -1\n8 -1\n", 2), (lopsided, 1))
   sky = Sky.parse(text)
   [found] = matches_in(sky, sky.stars) else panic("a pattern votes once")
-  expect scene_of(sky, sky.stars).ways_round(found, found.stars).size == count
+  expect stated_for(sky.stars).ways_round(found, found.stars, sky.stars).size == count
 }
 
 test "the same shape doesn't match if it's mirrored, or of another size" {
@@ -110,10 +124,7 @@ fn expect_found_to_the_edge(sky: Sky, slip: F64, distortions: [List<Stretch>]) {
     })
 
     spots = stretched(sky.stars, stretches, amount)
-    var survey = Survey.new(spots, slip, 3)
-    expect survey.next_batch(1)
-    scene = Scene { ..scene_of(sky, spots), radius: slip }
-    expect scene.matches(survey.quads[0], index.lookup(survey.windows)).size == 1
+    expect look_up(spots, stated_for(spots, slip), sky, index).size == 1
   }
 }
 
@@ -195,10 +206,7 @@ test "a lookup finds the largest pattern that there can be, with two stars almos
 
 // Looks up the one quad of a glimpse that has a range.
 fn matches_in_range(sky: Sky, index: Index, view: Glimpse) -> List<Match> {
-  (spots, sweeper) = (view.directions(), Sweeper.of(view))
-  var survey = Survey.new(spots, view.camera.match_radius(), index.header.neighbors, [], sweeper)
-  expect survey.next_batch(8) and survey.quads.size == 1
-  Scene { ..scene_of(sky, spots), sweeper }.matches(survey.quads[0], index.lookup(survey.windows))
+  look_up(view.directions(), Matcher.new(Projection.new(view), any_order), sky, index)
 }
 
 // The patterns that a full scan finds for four spots, with this camera.
@@ -245,7 +253,7 @@ test "with a range, a lookup finds just what full scans find across it, and each
     }
 
     for each in matches {
-      field_of_view = each.field_of_view else panic("it has a range")
+      field_of_view = each.field_of_view
       expect field_of_view.is_near(range.nearest(field_of_view), 1e-12)
       camera = Camera { field_of_view: range.nearest(field_of_view), jitter: jitter + 1e-4 }
       expect scan(plain, camera, spots).has(each.stars.sorted())
@@ -318,8 +326,8 @@ test "with a range, a square fits four ways round and a rectangle two, though th
     FieldRange { low: 0.6 * truth, high: 1.1 * truth }
   )
   [found] = matches_in_range(sky, Index.build(sky, 3), view) else panic("it votes once")
-  sweeper = Sweeper.of(view)
-  expect Scene { ..scene_of(sky, []), sweeper }.ways_round(found, found.stars).size == count
+  matcher = Matcher.new(Projection.new(view), any_order)
+  expect matcher.ways_round(found, found.stars, sky.stars).size == count
 }
 
 // The longer diagonal is seen nearly two radii short, which makes the other one the widest pair.
