@@ -11,11 +11,12 @@ import ./grid { Grid }
 import ./index { Draft, Index, Refusal, is_intact }
 import ./index_file { SavedIndex }
 import ./lines
-import ./navigator { LookupLimit, Navigator, Poll, Solution, is_borne_out, keeps_to }
+import ./navigator { Navigator, Poll }
 import ./orientation { Angles, Orientation }
 import ./quads { NeighborCount }
 import ./sky { Sky, StarCount }
 import ./trials { Scorecard, Series, Trial }
+import ./verdicts { LookupLimit, Solution, is_borne_out, keeps_to }
 import ./warnings
 
 // Works out where a lost spacecraft is pointing, from one noisy view of an invented sky.

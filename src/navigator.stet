@@ -2,20 +2,19 @@
 // agree, that orientation is checked, so a typical solve only looks up a handful of patterns.
 
 import ./clusters
-import ./confirm { Fit, Fix }
 import ./glimpse { Glimpse }
 import ./grid { Grid }
 import ./index { Candidate, Header, Index }
+import ./leads { Lead }
 import ./luck
 import ./matcher { Matcher }
-import ./matching { Match }
 import ./pairer { Pairer }
 import ./projection { Projection }
 import ./quads { Quad }
-import ./refine
 import ./sketch { Window }
-import ./sky { Direction, Sky, distance }
+import ./sky { Direction, Sky }
 import ./survey { Survey }
+import ./verdicts { LookupLimit, Solution, Verdict, is_borne_out, keeps_to }
 import ./voting_order { VotingOrder }
 
 // Orientations in the same cell, about 2 degrees wide, count as the same vote. One that's on a
@@ -43,27 +42,6 @@ const range_weight = 3
 // Each core needs its own, but they can share the stars and the index.
 pub type Navigator { header: read Header, pairer: Pairer, max_votes: Size = hopeless_votes }
 
-// The most lookups that one solve may make.
-pub type LookupLimit = Int where it >= 1, "has to be at least 1"
-
-// The craft is still lost unless it's `found`.
-pub type Verdict = found(Fix) | ambiguous(first: Fit, rival: Fit) | too_few_stars | gave_up
-
-pub data Solution { verdict: Verdict, lookups: Size }
-
-// Whether a pattern that's missing from the index, or out of place, could be why it's still lost.
-pub fn Solution.may_have_missed(self) -> Bool {
-  @verdict is :too_few_stars | :gave_up and @lookups > 0
-}
-
-// A match, and all the patterns that matched the same four spots, which is where rivals come from.
-type Lead { voter: Match, patterns: Frozen<List<Quad>> }
-
-// Every way to lay one of the patterns over the four spots, including the voter's own.
-fn Lead.ways(self, matcher: Matcher, all_stars: [Direction]) -> List<Match> {
-  @patterns.value.flat_map(stars => matcher.ways_round(@voter, stars, all_stars))
-}
-
 // The votes for one orientation. A check starts from the latest voter alone, since the others may
 // only have landed in its cell by luck.
 type Ballot { latest: Lead, votes: Size = 0, next_check: Size = quorum }
@@ -74,43 +52,6 @@ pub fn Navigator.new(sky: Sky, stars: Grid, header: Header) -> Navigator {
   claim identical(result.stars(), sky.stars[..])
 
   Navigator { header, pairer: Pairer.new(stars) }
-}
-
-// Each of the verdict's fits lines up, and a rival really is another orientation. A fit has at
-// least 8 pairs, so at least 8 different stars confirm any that's reported.
-pub spec fn is_borne_out(verdict: Verdict, glimpse: Glimpse, stars: [Direction]) -> Bool {
-  match verdict {
-    :found(fix) => fix.lines_up(glimpse, stars, radius_of(fix)) and fix.standing is :confirmed
-    :ambiguous(first, rival) => {
-      first.lines_up(glimpse, stars, radius_of(first))
-        and rival.lines_up(glimpse, stars, radius_of(rival))
-        and moves_a_spot(rival, first, glimpse)
-    }
-    :too_few_stars | :gave_up => true
-  }
-}
-
-// This is written out from README.md, so that a slip in `match_radius` can't change it too.
-spec fn radius_of(fit: Fit) -> F64 {
-  pixel = 2.0 * (fit.camera.field_of_view.to_radians() / 2.0).tan() / 1024.0
-  (3.5 * fit.camera.jitter + 0.2) * pixel
-}
-
-// Whether `other` puts one of the fit's confirming spots over two radii from where the fit does.
-pub spec fn moves_a_spot(other: Fit, fit: Fit, glimpse: Glimpse) -> Bool {
-  any pair in fit.pairs {
-    glimpse.spots.get(pair.spot) is some(spot)
-      and distance(
-        other.orientation.to_sky(other.camera.lens().direction_of(spot)),
-        fit.orientation.to_sky(fit.camera.lens().direction_of(spot)),
-      ) > 2.0 * radius_of(fit)
-  }
-}
-
-// It tells of no more lookups than the limit, and only gives up at exactly that many.
-pub spec fn keeps_to(solution: Solution, limit: LookupLimit?) -> Bool {
-  most = limit else return solution.verdict is not :gave_up
-  if solution.verdict is :gave_up { solution.lookups == most } else { solution.lookups <= most }
 }
 
 pub spec fn Navigator.stars(self) -> [Direction] { @pairer.stars.points }
@@ -234,7 +175,8 @@ pub fn Navigator.vote(edit self, edit poll: Poll, candidates: [Candidate]) -> So
       cell = matcher.choice_of(voter, @pairer.stars.points).cell(ballot_width)
       edit ballot = poll.ballots.get_or_insert(cell, Ballot { latest: lead })
       is_due = ballot.add_vote(lead)
-      if is_due and @follow(lead, matcher, seen, poll.clustered) is some(verdict) {
+      if is_due
+          and leads.follow(edit @pairer, lead, matcher, seen, poll.clustered) is some(verdict) {
         return Solution { verdict, lookups: poll.lookups + at + 1 }
       }
     }
@@ -256,7 +198,7 @@ pub fn Navigator.close(edit self, poll: Poll) -> Solution {
   claim is_borne_out(result.verdict, poll.seen.glimpse, @stars())
   claim result.verdict is :too_few_stars | :gave_up or was_followed(result.verdict)
   claim keeps_to(result, poll.limit)
-  claim if result.verdict is :gave_up { Navigator.follow never called }
+  claim if result.verdict is :gave_up { leads.follow never called }
 
   if poll.is_cut_short { return Solution { verdict: :gave_up, lookups: poll.lookups } }
 
@@ -266,7 +208,7 @@ pub fn Navigator.close(edit self, poll: Poll) -> Solution {
 
   leaders = poll.ballots.values().sorted_by(ballot => -ballot.votes)
   for ballot in leaders.first_items(runners_up) {
-    if @follow(ballot.latest, matcher, seen, poll.clustered) is some(verdict) {
+    if leads.follow(edit @pairer, ballot.latest, matcher, seen, poll.clustered) is some(verdict) {
       return Solution { verdict, lookups: poll.lookups }
     }
   }
@@ -284,78 +226,5 @@ fn Ballot.add_vote(edit self, lead: Lead) -> Bool {
 }
 
 spec fn was_followed(verdict: Verdict) -> Bool {
-  last Navigator.follow returned some(given) and identical(given, verdict)
-}
-
-// Checks a lead, and then its rivals. Returns none if the lead isn't confirmed.
-fn Navigator.follow(
-  edit self,
-  lead: Lead,
-  matcher: Matcher,
-  seen: Projection,
-  clustered: [Size],
-) -> Verdict? {
-  claim identical(@stars(), (old self).stars())
-  claim if result is some(verdict) { is_borne_out(verdict, seen.glimpse, @stars()) }
-  claim result is not some(:gave_up | :too_few_stars)
-
-  // An answer only stands if every other way was checked, and none of them gave a rival.
-  claim if result is some(:found(answer)) {
-    every way in lead.ways(matcher, @stars()) {
-      way.stars == lead.voter.stars
-        or any Navigator.check(_, tried, _, _) returned checked {
-          identical(tried, way)
-            and not (checked is some(other) and moves_a_spot(other, answer, seen.glimpse))
-        }
-    }
-  }
-
-  fit = try @check(lead.voter, seen, clustered)
-  for way in lead.ways(matcher, @pairer.stars.points) {
-    if way.stars == lead.voter.stars { continue }
-    other = @check(way, seen, clustered) else continue
-    if is_rival(other, fit, seen.glimpse) { return :ambiguous(fit, other) }
-  }
-
-  :found(try Fix.of(fit))
-}
-
-// A double star gives several matches that all settle on one orientation, and those aren't rivals.
-fn is_rival(other: Fit, fit: Fit, glimpse: Glimpse) -> Bool {
-  (there, here, limit) = (other.pose(), fit.pose(), 2.0 * fit.camera.match_radius())
-  fit.pairs.any(pair => there.gap_to(here, glimpse.spots[pair.spot]) > limit)
-}
-
-// With a range, `clustered` only goes by its middle. So if other spots turn out to be in clusters
-// at the field of view that's found, the check is made again.
-fn Navigator.check(edit self, voter: Match, seen: Projection, clustered: [Size]) -> Fit? {
-  claim identical(@stars(), (old self).stars())
-  claim if result is some(given) { given.lines_up(seen.glimpse, @stars(), radius_of(given)) }
-
-  fit = try @check_sparing(clustered, voter, seen)
-  if seen.glimpse.range is none { return fit }
-
-  spots = fit.camera.directions_of(seen.glimpse.spots)
-  found = clusters.clustered_spots(spots, fit.camera.match_radius(), @pairer.stars.points.size)
-  if found == clustered { fit } else { @check_sparing(found, voter, seen) }
-}
-
-// Clustered spots are only taken into account if the others aren't enough.
-fn Navigator.check_sparing(edit self, clustered: [Size], voter: Match, seen: Projection) -> Fit? {
-  claim identical(@stars(), (old self).stars())
-  claim if result is some(given) { given.lines_up(seen.glimpse, @stars(), radius_of(given)) }
-
-  if @check_without(clustered, voter, seen) is some(fit) { return fit }
-  if clustered.is_empty() { none } else { @check_without([], voter, seen) }
-}
-
-fn Navigator.check_without(
-  edit self,
-  left_out: [Size],
-  voter: Match,
-  take seen: Projection,
-) -> Fit? {
-  seen.move_to(voter.field_of_view)
-  guess = try refine.spread(edit @pairer, voter.orientation, voter.pairs(), edit seen, left_out)
-  confirm.judge(edit @pairer, guess, seen, left_out)
+  last leads.follow returned some(given) and identical(given, verdict)
 }

@@ -1,6 +1,7 @@
 import math
 import random
 import ./camera { Camera, FieldRange, Spot }
+import ./confirm { Fix }
 import ./glimpse { Faults }
 import ./orientation { Angles, Orientation }
 import ./quads

@@ -7,10 +7,10 @@ import ./camera { Camera, FieldRange, Spot, corners, sensor_pixels }
 import ./confirm { Fix }
 import ./glimpse { Faults, Glimpse }
 import ./grid { Grid }
-import ./navigator { Solution }
 import ./orientation { Orientation }
 import ./pose { Pose }
 import ./sky { distance }
+import ./verdicts { Solution }
 import ./warnings { Warning }
 
 // A batch of this many spots is far more work than it takes to hand it to a core.

@@ -4,10 +4,10 @@
 import ./camera { Camera, narrowest_field, sensor_pixels, widest_field }
 import ./confirm { Fix }
 import ./glimpse { Glimpse }
-import ./navigator { Verdict }
 import ./pose { Pose }
 import ./projection
 import ./sky { Direction }
+import ./verdicts { Verdict }
 
 const max_spreads = 1.5
 

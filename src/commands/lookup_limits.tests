@@ -1,8 +1,8 @@
 // Giving up early, by `--max-lookups`.
 import server/scenarios { CommandResult, run_command }
 import ../camera { FieldRange }
-import ../navigator { Solution }
 import ../trials { Scorecard }
+import ../verdicts { Solution }
 import ../warnings
 import ./helpers { plain_trials, small_craft, solve_spots, twelve_stars, with_glimpse, with_stars }
 
