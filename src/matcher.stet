@@ -49,3 +49,12 @@ pub fn Matcher.choice_of(self, voter: Match, all_stars: [Direction]) -> Orientat
     :ranged(ranged) => ranged.choice_of(voter, all_stars)
   }
 }
+
+// What a vote counts for toward a hopeless search. With a range, it takes about three times as
+// long.
+pub fn Matcher.vote_cost(self) -> Size {
+  match self {
+    :stated(_) => 1
+    :ranged(_) => 3
+  }
+}

@@ -1,6 +1,7 @@
 // Solves a glimpse. Each pattern that matches four spots votes for an orientation. As soon as a few
 // agree, that orientation is checked, so a typical solve only looks up a handful of patterns.
 
+import ./ballots { Ballots }
 import ./clusters
 import ./glimpse { Glimpse }
 import ./grid { Grid }
@@ -8,6 +9,7 @@ import ./index { Candidate, Header, Index }
 import ./leads { Lead }
 import ./luck
 import ./matcher { Matcher }
+import ./matching { Match }
 import ./pairer { Pairer }
 import ./projection { Projection }
 import ./quads { Quad }
@@ -17,34 +19,22 @@ import ./survey { Survey }
 import ./verdicts { LookupLimit, Solution, Verdict, is_borne_out, keeps_to }
 import ./voting_order { VotingOrder }
 
-// Orientations in the same cell, about 2 degrees wide, count as the same vote. One that's on a
-// cell's edge has its votes split, which only delays it a little.
-const ballot_width = 0.035
-
-// An orientation is checked when it has this many votes, and again each time that they double.
-const quorum = 3
-
-// If no orientation with a quorum is confirmed, this many of the leading ones get a last check.
-const runners_up = 16
-
 // Quads are looked up in batches. Each is half as large as all those before it, within these
 // limits, since the first few quads are usually enough.
 const min_batch = 8
 const max_batch = 64
 
-// A search is hopeless once it has had this many votes, since nearly all of them are by luck.
-// They're what takes the time, and this is about twice as many as a random sky gives in a second.
-const hopeless_votes = 750_000
-
-// With a range, a vote takes about this many times as long, so it counts for that many.
-const range_weight = 3
+// A search is hopeless once its votes have cost this much, since nearly all of them are by luck.
+// They're what takes the time, and this is about twice what a random sky gives in a second.
+const hopeless_cost = 750_000
 
 // Each core needs its own, but they can share the stars and the index.
-pub type Navigator { header: read Header, pairer: Pairer, max_votes: Size = hopeless_votes }
-
-// The votes for one orientation. A check starts from the latest voter alone, since the others may
-// only have landed in its cell by luck.
-type Ballot { latest: Lead, votes: Size = 0, next_check: Size = quorum }
+pub type Navigator {
+  header: read Header,
+  pairer: Pairer,
+  // Only tests change this, so that a small search can be hopeless.
+  max_cost: Size = hopeless_cost,
+}
 
 pub fn Navigator.new(sky: Sky, stars: Grid, header: Header) -> Navigator {
   require header.sky_fingerprint == sky.fingerprint
@@ -81,15 +71,15 @@ pub type Poll {
   clustered: List<Size>,
   // This is none if too few spots could match for there to be any use in searching.
   survey: Survey?,
-  batch: Size,
+  first_batch: Size,
   pub readonly limit: LookupLimit?,
   // How many quads came before the survey's latest batch.
   lookups: Size = 0,
   // Whether the limit was reached with quads still to come.
   is_cut_short: Bool = false,
-  ballots: Map<[Int; 3], Ballot> = Map(),
-  // How many votes they've had in all, by weight.
-  votes: Size = 0,
+  ballots: Ballots = Ballots.new(),
+  // What all the votes so far have cost, by `Matcher.vote_cost`.
+  cost: Size = 0,
 }
   // All of its batches together are within the limit.
   claim if @limit is some(most) { @lookups + @quads().size <= most }
@@ -113,14 +103,14 @@ pub fn Navigator.open_poll(
   (spots, radius) = (seen.spots[..], seen.radius)
   star_count = @pairer.stars.points.size
   if not luck.is_possible(spots.size, star_count, glimpse.narrowest().match_radius()) {
-    return Poll { seen, clustered: [], survey: none, batch: first_batch, limit }
+    return Poll { seen, clustered: [], survey: none, first_batch, limit }
   }
 
   clustered = clusters.clustered_spots(spots, radius, star_count)
   order = VotingOrder { pattern_count: @header.pattern_count }
   matcher = Matcher.new(seen, order)
   survey = Survey.new(spots, @header.neighbors, matcher, clustered)
-  Poll { seen, clustered, survey, batch: first_batch, limit }
+  Poll { seen, clustered, survey, first_batch, limit }
 }
 
 // Returns false if there are no more quads to look up, or the limit allows no more.
@@ -131,15 +121,20 @@ pub fn Poll.next_batch(edit self) -> Bool {
 
   edit survey = @survey else return false
   @lookups += survey.quads.size
-  limit = @limit else return survey.next_batch(@batch)
+  size = if @lookups == 0 { @first_batch } else { batch_after(@lookups) }
+  limit = @limit else return survey.next_batch(size)
   @is_cut_short = @lookups == limit and survey.has_more()
-  survey.next_batch(min(@batch, limit - @lookups))
+  survey.next_batch(min(size, limit - @lookups))
+}
+
+fn batch_after(lookups: Size) -> Size {
+  (lookups / 2).round_up(min_batch).clamp(min_batch, max_batch)
 }
 
 pub fn Poll.windows(self) -> [Window] { (@survey else return []).windows }
 
-// Counts the votes of a batch's candidates. Returns the solution if one is confirmed, or if the
-// search turns out to be hopeless.
+// Takes the votes of a batch's candidates, a lookup at a time. Returns the solution if they lead to
+// a verdict, or if the search turns out to be hopeless.
 pub fn Navigator.vote(edit self, edit poll: Poll, candidates: [Candidate]) -> Solution? {
   claim identical(@stars(), (old self).stars())
   claim identical(poll.seen, old poll.seen)
@@ -158,37 +153,54 @@ pub fn Navigator.vote(edit self, edit poll: Poll, candidates: [Candidate]) -> So
   }
 
   // A search ends for too few stars only when it's hopeless, and never goes on when it is.
-  claim if result?.verdict is some(:too_few_stars) { poll.votes >= @max_votes }
-  claim if result is none and old poll.votes < @max_votes { poll.votes < @max_votes }
+  claim if result?.verdict is some(:too_few_stars) { poll.cost >= @max_cost }
+  claim if result is none and old poll.cost < @max_cost { poll.cost < @max_cost }
 
   survey = try poll.survey
-  seen = poll.seen
   matcher = survey.matcher
-
   for group in candidates.chunks_by(candidate => survey.owner_of(candidate.window)) {
     at = survey.owner_of(group[0].window)
     voters = matcher.matches(survey.quads[at], group, @pairer.stars.points)
     if voters.is_empty() { continue }
-    patterns = Frozen.of(voters.map(voter => voter.stars))
-    for voter in voters {
-      lead = Lead { voter, patterns }
-      cell = matcher.choice_of(voter, @pairer.stars.points).cell(ballot_width)
-      edit ballot = poll.ballots.get_or_insert(cell, Ballot { latest: lead })
-      is_due = ballot.add_vote(lead)
-      if is_due
-          and leads.follow(edit @pairer, lead, matcher, seen, poll.clustered) is some(verdict) {
-        return Solution { verdict, lookups: poll.lookups + at + 1 }
-      }
+
+    lookups = poll.lookups + at + 1
+    if @cast(voters, edit poll.ballots, matcher, poll.seen, poll.clustered) is some(verdict) {
+      return Solution { verdict, lookups }
     }
 
-    poll.votes += voters.size * (if seen.glimpse.range is none { 1 } else { range_weight })
-    if poll.votes >= @max_votes {
-      return Solution { verdict: :too_few_stars, lookups: poll.lookups + at + 1 }
+    poll.cost += voters.size * matcher.vote_cost()
+    if poll.cost >= @max_cost { return Solution { verdict: :too_few_stars, lookups } }
+  }
+
+  none
+}
+
+// Casts one lookup's votes, and follows each that makes its ballot due for a check, until that
+// gives a verdict.
+fn Navigator.cast(
+  edit self,
+  voters: [Match],
+  edit ballots: Ballots,
+  matcher: Matcher,
+  seen: Projection,
+  clustered: [Size],
+) -> Verdict? {
+  claim identical(@stars(), (old self).stars())
+  claim if result is some(verdict) {
+    is_borne_out(verdict, seen.glimpse, @stars()) and was_followed(verdict)
+  }
+
+  claim result is not some(:gave_up | :too_few_stars)
+
+  patterns = Frozen.of(voters.map(voter => voter.stars))
+  for voter in voters {
+    lead = Lead { voter, patterns }
+    is_due = ballots.add_vote(matcher.choice_of(voter, @pairer.stars.points), lead)
+    if is_due and leads.follow(edit @pairer, lead, matcher, seen, clustered) is some(verdict) {
+      return verdict
     }
   }
 
-  done = poll.lookups + survey.quads.size
-  poll.batch = (done / 2).round_up(min_batch).clamp(min_batch, max_batch)
   none
 }
 
@@ -203,26 +215,13 @@ pub fn Navigator.close(edit self, poll: Poll) -> Solution {
   if poll.is_cut_short { return Solution { verdict: :gave_up, lookups: poll.lookups } }
 
   survey = poll.survey else return Solution { verdict: :too_few_stars, lookups: 0 }
-  seen = poll.seen
-  matcher = survey.matcher
-
-  leaders = poll.ballots.values().sorted_by(ballot => -ballot.votes)
-  for ballot in leaders.first_items(runners_up) {
-    if leads.follow(edit @pairer, ballot.latest, matcher, seen, poll.clustered) is some(verdict) {
-      return Solution { verdict, lookups: poll.lookups }
-    }
+  for lead in poll.ballots.leaders() {
+    verdict =
+      leads.follow(edit @pairer, lead, survey.matcher, poll.seen, poll.clustered) else continue
+    return Solution { verdict, lookups: poll.lookups }
   }
 
   Solution { verdict: :too_few_stars, lookups: poll.lookups }
-}
-
-// Returns true if it's time to check the ballot.
-fn Ballot.add_vote(edit self, lead: Lead) -> Bool {
-  @latest = lead
-  @votes += 1
-  if @votes < @next_check { return false }
-  @next_check *= 2
-  true
 }
 
 spec fn was_followed(verdict: Verdict) -> Bool {

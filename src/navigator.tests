@@ -15,7 +15,7 @@ const narrow = Camera { field_of_view: 15.0, jitter: 0.5 }
 const usual = Faults { missing: 0.1, specks: 5 }
 
 // A sky and its index in memory, for solving views without the command.
-pub type Craft { pub sky: Sky, pub index: Index, max_votes: Size = hopeless_votes }
+pub type Craft { pub sky: Sky, pub index: Index, max_cost: Size = hopeless_cost }
 
 pub fn craft_in(sky: Sky, neighbors: quads.NeighborCount = 7) -> Craft {
   Craft { sky, index: Index.build(sky, neighbors) catch _ { panic("a small index fits") } }
@@ -24,7 +24,7 @@ pub fn craft_in(sky: Sky, neighbors: quads.NeighborCount = 7) -> Craft {
 pub fn Craft.solve(self, view: Glimpse, limit: LookupLimit? = none) -> Solution {
   stars = Grid.new(@sky.stars)
   var navigator = Navigator.new(@sky, stars, @index.header)
-  navigator.max_votes = @max_votes
+  navigator.max_cost = @max_cost
   navigator.solve(view, @index, limit)
 }
 
@@ -659,16 +659,16 @@ test "a hopeless search ends at the lookup that uses up its votes, as the plain 
   (sky, view) = (random_sky(3000, 1), hopeless_view())
   (craft, plain) = (craft_in(sky, 5), PlainIndex.new(sky, 5))
   needed = craft.solve(view).lookups
-  for max_votes in [1, 3, 4, 12, 13] {
-    solution = Craft { ..craft, max_votes }.solve(view)
+  for max_cost in [1, 3, 4, 12, 13] {
+    solution = Craft { ..craft, max_cost }.solve(view)
     expect solution.verdict is :too_few_stars and solution.may_have_missed()
     expect solution.lookups < needed
-    expect answer_of(solution) == plain_solver.solve(plain, view, none, max_votes)
+    expect answer_of(solution) == plain_solver.solve(plain, view, none, max_cost)
   }
 }
 
 test "a limit only cuts a hopeless search short if it's under the lookups that it makes" {
-  craft = Craft { ..craft_in(random_sky(3000, 1)), max_votes: each(4, 100) }
+  craft = Craft { ..craft_in(random_sky(3000, 1)), max_cost: each(4, 100) }
   expect expect_limits_only_cut_short(craft, hopeless_view()).verdict is :too_few_stars
 }
 
@@ -680,8 +680,8 @@ test "running out of votes never changes an answer, and only ever leaves the cra
     (truth, camera) = (Orientation.tumbled(edit rng), Camera { ..wide, jitter: 3.0 })
     view = Glimpse.simulate(sky.stars, truth, camera, usual, edit rng).stated_as(range)
     patient = craft.solve(view)
-    for max_votes in [1, 4, 16, 64, 256] {
-      hasty = Craft { ..craft, max_votes }.solve(view)
+    for max_cost in [1, 4, 16, 64, 256] {
+      hasty = Craft { ..craft, max_cost }.solve(view)
       expect hasty == patient
         or (hasty.verdict is :too_few_stars and hasty.lookups < patient.lookups)
       kept += Int(hasty == patient)
