@@ -54,6 +54,8 @@ pub fn follow(
 
 // A double star gives several matches that all settle on one orientation, and those aren't rivals.
 fn is_rival(other: Fit, fit: Fit, glimpse: Glimpse) -> Bool {
+  claim result == moves_a_spot(other, fit, glimpse)
+
   (there, here, limit) = (other.pose(), fit.pose(), 2.0 * fit.camera.match_radius())
   fit.pairs.any(pair => there.gap_to(here, glimpse.spots[pair.spot]) > limit)
 }
