@@ -50,8 +50,7 @@ pub fn Matcher.choice_of(self, voter: Match, all_stars: [Direction]) -> Orientat
   }
 }
 
-// What a vote counts for toward a hopeless search. With a range, it takes about three times as
-// long.
+// What a vote counts for toward a hopeless search, which goes by about how long it takes.
 pub fn Matcher.vote_cost(self) -> Size {
   match self {
     :stated(_) => 1
